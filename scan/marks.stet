@@ -63,8 +63,8 @@ inline fn mark_window(window: [u8]) -> WindowMarks {
   var quotes = equal_to(window, '"') | (equal_to(window, '\'') & ~apostrophes)
 
   if within(window, 0x80, 0xff) != 0 {
-    // In UTF-8, ‘ ’ “ ” and … are E2 80 and then 98, 99, 9C, 9D and A6. « and » are C2 AB and C2
-    // BB.
+    // In UTF-8, ‘ ’ “ ” and … are E2 80 and then 98, 99, 9C, 9D and A6.
+    // « is C2 AB, and » is C2 BB.
     punctuation = equal_to(window, 0xe2) & (equal_to(window, 0x80) >> 1)
     curly_apostrophes = (in_words <<% 1) & (in_words >> 3)
     singles = (within(window, 0x98, 0x99) >> 2) & ~curly_apostrophes

@@ -1,0 +1,39 @@
+// A desk's word lists. The defaults suit English wire copy.
+//
+// An entry matches whole words. If it starts with a capital, so must the copy, and apart from that
+// the case of A to Z is ignored: "Mass." matches "MASS." but not "mass.".
+
+pub data Style {
+  // No sentence ends after one of these. The final period is optional here and in `abbreviations`.
+  titles: List<Text> = standard_titles,
+  // One of these only ends a sentence before an opener, or at the end of a paragraph.
+  abbreviations: List<Text> = standard_abbreviations,
+  // Names whose marks don't end a sentence, such as "Panic! at the Disco". A space matches any run
+  // of spaces and line breaks.
+  exceptions: List<Text> = [],
+  // Words that start sentences and not names, as "The" does in "He left the U.S. The trip…".
+  openers: List<Text> = standard_openers,
+}
+
+pub const standard_titles = word_list("""
+  Adm. Amb. Atty. Brig. Capt. Cmdr. Col. Cpl. Det. Dr. Drs. Fr. Gen. Gov. Govs. Hon. Insp. Lt. Maj.
+  Messrs. Mlle. Mme. Mr. Mrs. Ms. Msgr. Mx. Pfc. Pres. Prof. Pvt. Rep. Reps. Rev. Rt. Sen. Sens.
+  Sgt. Spc. Supt. e.g. i.e. vs.
+  """)
+
+// "St." is here and not a title, because a story may well end on Main St.
+pub const standard_abbreviations = word_list("""
+  Jan. Feb. Mar. Apr. Aug. Sep. Sept. Oct. Nov. Dec.
+  Ala. Ariz. Ark. Calif. Colo. Conn. Del. Fla. Ga. Ill. Ind. Kan. Ky. La. Mass. Md. Mich. Minn.
+  Miss. Mo. Mont. Neb. Nev. Okla. Ore. Pa. Tenn. Va. Vt. Wash. Wis. Wyo.
+  Assn. Ave. Blvd. Bros. Co. Corp. Cos. Dept. Inc. Jr. Ltd. Mt. No. Nos. Rd. Sr. St. Ste. Univ.
+  approx. etc. ft. lb. lbs. oz. pp. v. vol.
+  """)
+
+pub const standard_openers = word_list("""
+  A According After Although An And As At Because Before But Despite During For He Her His How
+  However I If In It Its Many Meanwhile Most My Neither Now On Our She Since So Some That The Their
+  Then There These They This Those Under We What When Where While Who Why With Yet You
+  """)
+
+fn word_list(words: Str) -> List<Text> { words.words().map(word => Text(word)) }
