@@ -76,3 +76,9 @@ pub inline fn is_stop(char: Char) -> Bool { char is '.' | '!' | '?' | '…' }
 pub fn breaks_paragraph(spaces: Str) -> Bool {
   spaces.bytes.find('\n') is some(line_feed) and line_feed + 1 < spaces.size
 }
+
+// Whether only spaces come between the start of a line and this offset.
+pub fn starts_line(text: Str, offset: Size) -> Bool {
+  start = skip_spaces_back(text, offset)
+  start == 0 or text[start..offset].has('\n')
+}

@@ -1,0 +1,84 @@
+// Judges which stops end a sentence.
+
+import ../sentence { Sentence }
+import ./chars
+import ./lexicon { Lexicon }
+
+// A possible ending. In `Inc.") The`, the word ends and the mark is at the period, `end` is after
+// the bracket, and `next_start` is at the T.
+data Candidate { word_end: Size, mark: Size, end: Size, next_start: Size }
+
+// Returns the story's sentences. Whatever follows the last true ending counts as one too.
+pub fn sentences(text: Str, stops: [Size], lexicon: Lexicon) -> List<Sentence> {
+  var found = List<Sentence>(), start = chars.skip_spaces(text, 0)
+  var word_end: Size = 0, previous_mark: Size = 0
+  for mark in stops {
+    // Stopping at the previous mark keeps a long row of periods from being read again for each.
+    reached = chars.skip_back(text, mark, previous_mark, char => not chars.is_in_word(char))
+    if reached > previous_mark { word_end = reached }
+    previous_mark = mark
+
+    end = chars.skip(text, mark + chars.at(text, mark).utf8_size(), char => is_closer(char))
+    next_start = chars.skip_spaces(text, end)
+    if next_start == end or next_start == text.size { continue }
+    if is_ending(text, Candidate { word_end, mark, end, next_start }, lexicon) {
+      found.push(Sentence { start, end, next_start })
+      start = next_start
+    }
+  }
+
+  if start < text.size {
+    end = chars.skip_spaces_back(text, text.size)
+    found.push(Sentence { start, end, next_start: text.size })
+  }
+
+  found
+}
+
+// The first rule that applies decides.
+inline fn is_ending(text: Str, candidate: Candidate, lexicon: Lexicon) -> Bool {
+  Candidate { word_end, mark, end, next_start } = candidate
+  if lexicon.has(:title, text, word_end) { return false }
+  if chars.breaks_paragraph(text[end..next_start]) { return true }
+
+  next_word = chars.skip(text, next_start, char => not (chars.is_in_word(char) or char.is_space()))
+  first = chars.at(text, next_word)
+  if first.is_space() or chars.is_lowercase(first) { return false }
+  if lexicon.has(:exception, text, mark) { return false }
+  if text[mark] is '!' | '?' { return true }
+  if is_ellipsis(text, mark) { return is_closer(chars.before(text, end)) }
+  if is_initial(text, mark) or lexicon.has(:abbreviation, text, mark) {
+    return is_opener(text, next_word, lexicon)
+  }
+
+  not is_list_number(text, mark)
+}
+
+inline fn is_closer(char: Char) -> Bool { char is '"' | '\'' | '”' | '’' | '»' | ')' | ']' }
+
+// Whether the mark is "…", or the last period of "..." or ". . .".
+inline fn is_ellipsis(text: Str, mark: Size) -> Bool {
+  previous = chars.before(text, mark)
+  text[mark] != '.' or previous == '.' or previous.is_space()
+}
+
+// Whether a period follows a lone letter, as in "John F.", "U.S." and "p.m.", but not "AT&T.".
+inline fn is_initial(text: Str, period: Size) -> Bool {
+  letter = chars.before(text, period)
+  if not (chars.is_lowercase(letter) or chars.is_capital(letter)) { return false }
+  previous = chars.before(text, period - letter.utf8_size())
+  if chars.is_in_word(previous) or previous == '&' { return false }
+  chars.is_capital(letter) or previous == '.'
+}
+
+// The A of "J. A. Smith" and the I of "I-95" aren't openers.
+fn is_opener(text: Str, word_start: Size, lexicon: Lexicon) -> Bool {
+  end = chars.word_end(text, word_start)
+  lexicon.has(:opener, text, end) and chars.at(text, end) is not '.' | '-'
+}
+
+// Whether a period follows one or two digits that start a line, as in "2. Boil water."
+inline fn is_list_number(text: Str, period: Size) -> Bool {
+  start = chars.skip_back(text, period, max(period - 2, 0), char => char is '0'..='9')
+  start < period and chars.starts_line(text, start)
+}

@@ -1,0 +1,66 @@
+import wirecut { Desk, Style }
+
+// Each sample has a | wherever a sentence should end, apart from its last.
+fn expect_endings(samples: [Str], style: Style = Style {}) {
+  desk = Desk.new(style)
+  for sample in samples {
+    text = sample.replace("|", "")
+    found = desk.sentences(text).map(sentence => text[sentence.start..sentence.end])
+    expect found == sample.split('|').map(part => part.trim())
+  }
+}
+
+test "a stop ends a sentence before a capital or a digit" {
+  expect_endings([
+    "It fell.| Why?| Nobody knows!| 40 people left.",
+    "  It fell.|\r\nWhy?!|\t(Nobody knows.)| $5 million is gone.  \n",
+    "He said “no.”| \"Why not?\"| ‘Élan’ left.| Émile stayed",
+    "It fell. then it rose. élan won. - Or not",
+  ])
+}
+
+test "a listed title never ends one" {
+  expect_endings([
+    "Dr. Lee met Lt. Gov. Diaz and then-SEN. Ng.| They left.",
+    "Call the Dr. The pain is back",
+    "Call the Dr.\n\nThe pain is back",
+    "\"Call the Dr.\" He did (ask Mr.) And Mrs. ...\n\nLee",
+    "Call dr. Lee, not a sales rep.| She knows.",
+  ])
+}
+
+test "an abbreviation or an initial only ends one before an opener or a new paragraph" {
+  expect_endings([
+    "The U.S. Army left St. Louis on Jan. 5 at 4 p.m. Monday.| It's No. 1.",
+    "He left the U.S.| The trip ended at 4 p.m.| \"It's over.\"",
+    "John F. Kennedy met J. A. Smith and É. Zola near U.S. I-95.",
+    "He joined Acme Inc.|\n\nSales rose in the U.S.|\n   Costs fell in the U.S.\nMidwest.",
+    "She was ill.| Doctors said no.| Lee sued AT&T.| Verizon didn't.",
+  ])
+}
+
+test "a decimal, an address or a list's number doesn't end one" {
+  expect_endings([
+    "It rose 3.5% to $1.25.| 12 fell .5 point, says Example.Com.| Lee is 42.| Ng isn't.",
+    "Do this:\n1. Boil water.|\n  12. Wait until\n2027.| Drink.",
+  ])
+}
+
+test "an ellipsis only ends one before a closing mark or a new paragraph" {
+  expect_endings([
+    "We saw ... Lee… Ng . . . Diaz... Cho.",
+    "\"We tried ...\"| Lee left…|\n\nNg stayed.",
+  ])
+}
+
+test "a desk's exceptions don't end one" {
+  expect_endings(
+    [
+      "Panic! At The\nDisco met Yahoo! Finance.| Don't panic!| At the end, they left.",
+      "He won Jeopardy!|\n\nThen he left.",
+    ],
+    Style { exceptions: ["Panic! at the Disco", "Yahoo!", "Jeopardy!"] },
+  )
+}
+
+test "a blank story has no sentences" { expect Desk.new().sentences(each("", " \r\n\u{a0}")) == [] }
