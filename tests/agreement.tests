@@ -1,0 +1,45 @@
+// Compares the package with the plain scan, on jumbles of everything that a rule mentions.
+
+import random
+import wirecut { Desk, Style }
+import ./plain
+
+const house_style = Style { exceptions: ["Yahoo!", "Lee? The U.S. Tour", "… A"] }
+
+const words = """
+  Lee The the A I He said asked ran players Dr DR dr Gov rep Inc mass Mass U.S p.m e.g J É é 東京 7 42
+  2027 3.5 AT&T Yahoo Tour em Lee? U.S. $ -
+  """
+
+const openings = ["", "", "", "", "", "", "", "\"", "\"", "“", "'", "‘", "’", "«", "(", "—", "\"'"]
+const stops = ["", "", "", "", ".", ".", ".", ".", ",", ":", "?", "!", "…", "...", " .", "?!"]
+const closings = ["", "", "", "", "", "", "", "\"", "\"", "”", "'", "’", "»", ")", "'\"", " \""]
+const gaps = [" ", " ", " ", " ", " ", " ", " ", "", "  ", "\n", "\r\n", "\n\n", "\n\t", "\u{a0}"]
+
+fn pick(edit rng: random.Rng, choices: [Str]) -> Text { choices[rng.below(choices.size)] }
+
+fn jumble(edit rng: random.Rng) -> Text {
+  vocabulary = words.words().list()
+  var text = ""
+  for _ in 0..rng.below(50) {
+    text.add(pick(edit rng, openings))
+    text.add(pick(edit rng, vocabulary))
+    text.add(pick(edit rng, stops))
+    text.add(pick(edit rng, closings))
+    text.add(pick(edit rng, gaps))
+  }
+
+  text
+}
+
+fn expect_agreement(desk: Desk, text: Str) {
+  expect (text, desk.sentences(text)) == (text, plain.sentences(text, house_style))
+}
+
+test "jumbled copy has the plain scan's boundaries" (seed: u64) {
+  desk = Desk.new(house_style)
+  var rng = random.new(seed)
+  for _ in 0..10 { expect_agreement(desk, jumble(edit rng)) }
+}
+
+test "so has any text" (text: Text) { expect_agreement(Desk.new(house_style), text) }

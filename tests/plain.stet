@@ -1,0 +1,133 @@
+// The package's rules as a plain scan, with no masks, hashing or shortcuts. It takes only types
+// from the package, and must never call its code, or one slip would change both.
+
+import unicode
+import wirecut { Sentence, Style }
+
+// A run of characters between spaces.
+data Token { start: Size, end: Size }
+
+fn tokens(text: Str) -> List<Token> {
+  var found = List<Token>()
+  for (at, char) in unicode.char_indices(text) {
+    if char.is_space() { continue }
+    end = at + char.utf8_size()
+    if edit found.last() is some(token) and token.end == at {
+      token.end = end
+    } else {
+      found.push(Token { start: at, end })
+    }
+  }
+
+  found
+}
+
+pub fn sentences(text: Str, style: Style) -> List<Sentence> {
+  var found = List<Sentence>(), first = 0
+  all = tokens(text)
+  for index, token in all {
+    next = all.get(index + 1)
+    if next is some(following) and not ends_sentence(text, token, following, style) { continue }
+    found.push(Sentence {
+      start: all[first].start,
+      end: token.end,
+      next_start: next?.start else text.size,
+    })
+
+    first = index + 1
+  }
+
+  found
+}
+
+fn ends_sentence(text: Str, token: Token, next: Token, style: Style) -> Bool {
+  (body, closers) =
+    unicode.split_suffix_where(text[token.start..token.end], c => is_any(c, `"'”’»)]`))
+  stop = last_char(body)
+  if not is_any(stop, ".!?…") { return false }
+  mark = token.start + body.size - stop.utf8_size()
+  before = text[..mark]
+  if ends_in_title(before, style) { return false }
+  if is_paragraph_break(text[token.end..next.start]) { return true }
+
+  (_, upcoming) = unicode.split_prefix_where(text[next.start..next.end], c => not is_word_char(c))
+  if upcoming.is_empty() or unicode.is_lower(first_char(upcoming)) { return false }
+  if style.exceptions.any(phrase => is_in_exception(text, mark, phrase)) { return false }
+  if is_any(stop, "!?") { return true }
+  if stop == '…' or before.ends_with(".") or last_char(before).is_space() {
+    return not closers.is_empty()
+  }
+
+  if is_abbreviated(before, style) {
+    (word, rest) = unicode.split_prefix_where(upcoming, c => is_word_char(c))
+    return ends_in_any(word, style.openers) and not is_any(first_char(rest), ".-")
+  }
+
+  line = before[(before.bytes.find_last('\n') else 0)..]
+  number = unicode.trim(line)
+  not (1 <= number.size <= 2 and number.bytes.all(byte => byte.is_digit()))
+}
+
+fn ends_in_title(before: Str, style: Style) -> Bool {
+  ends_in_any(unicode.split_suffix_where(before, c => not is_word_char(c)).0, style.titles)
+}
+
+fn is_abbreviated(before: Str, style: Style) -> Bool {
+  (rest, word) = unicode.split_suffix_where(before, c => is_word_char(c))
+  letter = first_char(word)
+  is_initial = word.char_count() == 1
+    and not rest.ends_with("&")
+    and (unicode.is_upper(letter) or (unicode.is_lower(letter) and rest.ends_with(".")))
+
+  is_initial
+    or ends_in_any(before, style.abbreviations)
+    or style.titles.any(title => ends_in(before, title.lower_ascii().trim_suffix(".")))
+}
+
+fn is_in_exception(text: Str, mark: Size, phrase: Str) -> Bool {
+  // The |s keep the spaces beside the mark from being trimmed.
+  before = unicode.words("{text[..mark]}|").join(" ")
+  after = unicode.words(text[mark..]).join(" ")
+  whole = unicode.words(phrase).join(" ")
+  unicode.char_indices(whole).any(((at, _)) => {
+    rest = whole[at..]
+    after.lower_ascii().starts_with(rest.lower_ascii())
+      and not (is_word_char(last_char(rest)) and is_word_char(first_char(after[rest.size..])))
+      and ends_in(before, "{whole[..at]}|")
+  })
+}
+
+fn ends_in_any(text: Str, entries: [Text]) -> Bool {
+  entries.any(entry => ends_in(text, entry.trim_suffix(".")))
+}
+
+fn ends_in(text: Str, entry: Str) -> Bool {
+  tail = text.last_bytes(entry.size)
+  if not tail.equals_no_case_ascii(entry) { return false }
+  if unicode.is_upper(first_char(entry)) and not unicode.is_upper(first_char(tail)) { return false }
+  not (is_word_char(first_char(tail)) and is_word_char(last_char(text[..text.size - tail.size])))
+}
+
+fn is_paragraph_break(gap: Str) -> Bool {
+  gap.count("\n") >= 2 or (gap.has('\n') and not gap.ends_with("\n"))
+}
+
+fn is_word_char(char: Char) -> Bool { unicode.is_letter(char) or unicode.is_digit(char) }
+
+fn is_any(char: Char, choices: Str) -> Bool {
+  for choice in choices.chars {
+    if choice == char { return true }
+  }
+
+  false
+}
+
+fn first_char(text: Str) -> Char {
+  var rest = text
+  rest.next_char() else ' '
+}
+
+fn last_char(text: Str) -> Char {
+  var rest = text
+  rest.next_back() else ' '
+}
