@@ -1,6 +1,6 @@
 // Judges which stops end a sentence.
 
-import ../sentence { Sentence }
+import ../sentence { Sentence, Tie }
 import ./chars
 import ./lexicon { Lexicon }
 
@@ -29,7 +29,9 @@ pub fn sentences(text: Str, stops: [Size], lexicon: Lexicon) -> List<Sentence> {
 
   if start < text.size {
     end = chars.skip_spaces_back(text, text.size)
-    found.push(Sentence { start, end, next_start: text.size })
+    last_word_end = chars.skip_back(text, end, 0, char => not chars.is_in_word(char))
+    tie: Tie? = if lexicon.has(:title, text, last_word_end) { :title } else { none }
+    found.push(Sentence { start, end, next_start: text.size, tie })
   }
 
   found

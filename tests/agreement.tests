@@ -1,7 +1,7 @@
 // Compares the package with the plain scan, on jumbles of everything that a rule mentions.
 
 import random
-import wirecut { Desk, Style }
+import wirecut { Desk, Limit, Style }
 import ./plain
 
 const house_style = Style { exceptions: ["Yahoo!", "Lee? The U.S. Tour", "… A"] }
@@ -33,7 +33,21 @@ fn jumble(edit rng: random.Rng) -> Text {
 }
 
 fn expect_agreement(desk: Desk, text: Str) {
-  expect (text, desk.sentences(text)) == (text, plain.sentences(text, house_style))
+  story = desk.read(text)
+  sentences = plain.read(text, house_style)
+  expect (text, story.sentences) == (text, sentences)
+
+  for sentence in sentences {
+    count = text[..sentence.end].char_count()
+    limits: List<Limit> = [
+      :bytes(sentence.end - 1),
+      :bytes(sentence.end),
+      :characters(count - 1),
+      :characters(count),
+    ]
+
+    expect story.trim_each(limits) == limits.map(limit => plain.trim(text, sentences, limit))
+  }
 }
 
 test "jumbled copy has the plain scan's boundaries" (seed: u64) {

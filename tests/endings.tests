@@ -5,7 +5,7 @@ fn expect_endings(samples: [Str], style: Style = Style {}) {
   desk = Desk.new(style)
   for sample in samples {
     text = sample.replace("|", "")
-    found = desk.sentences(text).map(sentence => text[sentence.start..sentence.end])
+    found = desk.read(text).sentences.map(sentence => text[sentence.start..sentence.end])
     expect found == sample.split('|').map(part => part.trim())
   }
 }
@@ -63,4 +63,6 @@ test "a desk's exceptions don't end one" {
   )
 }
 
-test "a blank story has no sentences" { expect Desk.new().sentences(each("", " \r\n\u{a0}")) == [] }
+test "a blank story has no sentences" {
+  expect Desk.new().read(each("", " \r\n\u{a0}")).sentences == []
+}

@@ -2,7 +2,7 @@
 // from the package, and must never call its code, or one slip would change both.
 
 import unicode
-import wirecut { Sentence, Style }
+import wirecut { Limit, Sentence, Style }
 
 // A run of characters between spaces.
 data Token { start: Size, end: Size }
@@ -22,7 +22,27 @@ fn tokens(text: Str) -> List<Token> {
   found
 }
 
-pub fn sentences(text: Str, style: Style) -> List<Sentence> {
+pub fn trim(text: Str, sentences: [Sentence], limit: Limit) -> Str? {
+  for sentence in reverse sentences {
+    opening = text[..sentence.end]
+    fits = match limit {
+      :bytes(most) => opening.size <= most
+      :characters(most) => opening.char_count() <= most
+    }
+
+    if fits and sentence.tie is none { return opening }
+  }
+
+  none
+}
+
+pub fn read(text: Str, style: Style) -> List<Sentence> {
+  var all = split(text, style)
+  if edit all.last() is some(last) and ends_in_title(text, style) { last.tie = :title }
+  all
+}
+
+fn split(text: Str, style: Style) -> List<Sentence> {
   var found = List<Sentence>(), first = 0
   all = tokens(text)
   for index, token in all {
