@@ -13,8 +13,19 @@ pub type Style = style.Style
 pub type BadEntry = lexicon.BadEntry
 pub type Sentence = sentence.Sentence
 pub type Tie = sentence.Tie
+pub type Span = sentence.Span
 pub type Story = story.Story
 pub type Limit = story.Limit
+
+// An editor's span that's backward or not inside the story, as one made for an earlier update may
+// be.
+pub data BadSpan { span: Span, story_size: Size }
+
+BadSpan is Shown {
+  fn text(self) -> Text {
+    "the span {@span.start}..{@span.end} isn't part of a story of {@story_size} bytes"
+  }
+}
 
 // A Style that's ready to use. Make one, and read every story with it.
 pub type Desk { lexicon: Lexicon }
@@ -24,7 +35,16 @@ pub fn Desk.new(house_style: Style = Style {}) -> Desk fails BadEntry {
 }
 
 // Finds a story's sentences, in time that's linear in its size. Read each update once, and trim the
-// result for every outlet.
-pub fn Desk.read(self, text: Str) -> Story {
-  story.new(text, endings.sentences(text, marks.find(text).stops, @lexicon))
+// result for every outlet. The sentences that a span of `inseparable` touches are sent together or
+// not at all. Spans may overlap, and be in any order.
+pub fn Desk.read(self, text: Str, inseparable: [Span] = []) -> Story fails BadSpan {
+  for span in inseparable {
+    if not (0 <= span.start <= span.end <= text.size) {
+      fail BadSpan { span, story_size: text.size }
+    }
+  }
+
+  var sentences = endings.sentences(text, marks.find(text).stops, @lexicon)
+  sentence.tie_spans(edit sentences, inseparable.sorted_by(span => span.start), :editor)
+  story.new(text, sentences)
 }

@@ -1,7 +1,7 @@
 // Compares the package with the plain scan, on jumbles of everything that a rule mentions.
 
 import random
-import wirecut { Desk, Limit, Style }
+import wirecut { Desk, Limit, Span, Style }
 import ./plain
 
 const house_style = Style { exceptions: ["Yahoo!", "Lee? The U.S. Tour", "… A"] }
@@ -32,9 +32,9 @@ fn jumble(edit rng: random.Rng) -> Text {
   text
 }
 
-fn expect_agreement(desk: Desk, text: Str) {
-  story = desk.read(text)
-  sentences = plain.read(text, house_style)
+fn expect_agreement(desk: Desk, text: Str, inseparable: [Span] = []) {
+  story = desk.read(text, inseparable)
+  sentences = plain.read(text, house_style, inseparable)
   expect (text, story.sentences) == (text, sentences)
 
   for sentence in sentences {
@@ -53,7 +53,16 @@ fn expect_agreement(desk: Desk, text: Str) {
 test "jumbled copy has the plain scan's boundaries" (seed: u64) {
   desk = Desk.new(house_style)
   var rng = random.new(seed)
-  for _ in 0..10 { expect_agreement(desk, jumble(edit rng)) }
+  for _ in 0..10 {
+    text = jumble(edit rng)
+    var inseparable = List<Span>()
+    for _ in 0..rng.below(4) {
+      start = rng.below(text.size + 1)
+      inseparable.push(Span { start, end: min(start + rng.below(60), text.size) })
+    }
+
+    expect_agreement(desk, text, inseparable)
+  }
 }
 
 test "so has any text" (text: Text) { expect_agreement(Desk.new(house_style), text) }

@@ -2,7 +2,7 @@
 // from the package, and must never call its code, or one slip would change both.
 
 import unicode
-import wirecut { Limit, Sentence, Style }
+import wirecut { Limit, Sentence, Span, Style }
 
 // A run of characters between spaces.
 data Token { start: Size, end: Size }
@@ -36,9 +36,16 @@ pub fn trim(text: Str, sentences: [Sentence], limit: Limit) -> Str? {
   none
 }
 
-pub fn read(text: Str, style: Style) -> List<Sentence> {
+pub fn read(text: Str, style: Style, inseparable: [Span] = []) -> List<Sentence> {
   var all = split(text, style)
   if edit all.last() is some(last) and ends_in_title(text, style) { last.tie = :title }
+  for edit sentence in all {
+    is_marked =
+      inseparable.any(span => span.start < sentence.end and span.end > sentence.next_start)
+
+    if sentence.tie is none and is_marked { sentence.tie = :editor }
+  }
+
   all
 }
 

@@ -1,4 +1,4 @@
-import wirecut { Desk }
+import wirecut { BadSpan, Desk, Span }
 
 test "each limit gets the longest opening that fits, or none" {
   story = Desk.new().read("It fell. Dr. Lee came. All left.\n")
@@ -35,4 +35,34 @@ test "a story that breaks off after a title is trimmed back" {
   story = Desk.new().read(text)
   expect story.trim(:bytes(100)) == "It fell."
   expect story.sentences[1].tie == :title
+}
+
+const charges = "Lee was held. He was charged. He denies it. A trial is due."
+
+// Returns where `charges` may be cut.
+fn cuts(inseparable: [(Int, Int)]) -> List<Int> {
+  story = Desk.new().read(charges, inseparable.map(((start, end)) => Span { start, end }))
+  story.sentences.filter(sentence => sentence.tie is none).map(sentence => sentence.end)
+}
+
+test "inseparable sentences are sent together or not at all" {
+  story = Desk.new().read(charges, [Span { start: 14, end: 43 }])
+  expect story.trim_each([:bytes(42), :bytes(43)]) == [charges[..13], charges[..43]]
+}
+
+test "a span ties the sentences that it touches, and the spaces at its ends don't count" {
+  expect cuts([]) == [13, 29, 43, 59]
+  expect cuts([(28, 31)]) == [13, 43, 59]
+  expect cuts([(13, 44)]) == [13, 43, 59]
+  expect cuts([(13, 30), (5, 5), (59, 59)]) == [13, 29, 43, 59]
+  expect cuts([(0, 59)]) == [59]
+}
+
+test "spans may be out of order, or inside each other" {
+  expect cuts([(30, 59), (0, 29)]) == [29, 59]
+  expect cuts([(2, 4), (0, 43), (15, 16)]) == [43, 59]
+}
+
+test "a span that isn't part of the story is refused" {
+  expect cuts([each((-1, 5), (6, 5), (0, 60))]) fails BadSpan { story_size: 59, .. }
 }
