@@ -8,6 +8,8 @@ pub data Sentence { start: Size, end: Size, next_start: Size, tie: Tie? = none }
 pub type Tie =
   // The story itself breaks off after a title.
   | title
+  // It ends inside a quotation.
+  | quotation
   // An editor's span has text on both sides of the cut.
   | editor
 

@@ -13,6 +13,8 @@ pub data Style {
   exceptions: List<Text> = [],
   // Words that start sentences and not names, as "The" does in "He left the U.S. The trip…".
   openers: List<Text> = standard_openers,
+  // Words that start with an apostrophe, which would otherwise open a quotation.
+  elisions: List<Text> = standard_elisions,
 }
 
 pub const standard_titles = word_list("""
@@ -35,5 +37,8 @@ pub const standard_openers = word_list("""
   However I If In It Its Many Meanwhile Most My Neither Now On Our She Since So Some That The Their
   Then There These They This Those Under We What When Where While Who Why With Yet You
   """)
+
+pub const standard_elisions =
+  word_list("'bout 'cause 'em 'er 'im 'n 'round 's 't 'til 'till 'tis 'twas")
 
 fn word_list(words: Str) -> List<Text> { words.words().map(word => Text(word)) }

@@ -5,6 +5,7 @@ pub module
 import ./scan/endings
 import ./scan/lexicon { Lexicon }
 import ./scan/marks
+import ./scan/quotations
 import ./sentence
 import ./story
 import ./style
@@ -44,7 +45,10 @@ pub fn Desk.read(self, text: Str, inseparable: [Span] = []) -> Story fails BadSp
     }
   }
 
-  var sentences = endings.sentences(text, marks.find(text).stops, @lexicon)
+  marked = marks.find(text)
+  quoted = quotations.find(text, marked.quotes, @lexicon)
+  var sentences = endings.sentences(text, marked.stops, @lexicon)
+  sentence.tie_spans(edit sentences, quoted, :quotation)
   sentence.tie_spans(edit sentences, inseparable.sorted_by(span => span.start), :editor)
   story.new(text, sentences)
 }

@@ -82,3 +82,15 @@ pub fn starts_line(text: Str, offset: Size) -> Bool {
   start = skip_spaces_back(text, offset)
   start == 0 or text[start..offset].has('\n')
 }
+
+// Returns the start of the first paragraph after this offset, or else the end of the text.
+pub fn next_paragraph(text: Str, from: Size) -> Size {
+  var offset = from
+  while text.bytes[offset..].find('\n') is some(distance) {
+    line_feed = offset + distance
+    offset = skip_spaces(text, line_feed)
+    if breaks_paragraph(text[line_feed..offset]) { return offset }
+  }
+
+  text.size
+}

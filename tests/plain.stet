@@ -3,6 +3,7 @@
 
 import unicode
 import wirecut { Limit, Sentence, Span, Style }
+import ./plain_quotes
 
 // A run of characters between spaces.
 data Token { start: Size, end: Size }
@@ -39,6 +40,11 @@ pub fn trim(text: Str, sentences: [Sentence], limit: Limit) -> Str? {
 pub fn read(text: Str, style: Style, inseparable: [Span] = []) -> List<Sentence> {
   var all = split(text, style)
   if edit all.last() is some(last) and ends_in_title(text, style) { last.tie = :title }
+  quoted = plain_quotes.quoted_bytes(text, style)
+  for edit sentence in all {
+    if sentence.tie is none and quoted[sentence.end] { sentence.tie = :quotation }
+  }
+
   for edit sentence in all {
     is_marked =
       inseparable.any(span => span.start < sentence.end and span.end > sentence.next_start)
@@ -124,7 +130,7 @@ fn is_in_exception(text: Str, mark: Size, phrase: Str) -> Bool {
   })
 }
 
-fn ends_in_any(text: Str, entries: [Text]) -> Bool {
+pub fn ends_in_any(text: Str, entries: [Text]) -> Bool {
   entries.any(entry => ends_in(text, entry.trim_suffix(".")))
 }
 
@@ -135,13 +141,13 @@ fn ends_in(text: Str, entry: Str) -> Bool {
   not (is_word_char(first_char(tail)) and is_word_char(last_char(text[..text.size - tail.size])))
 }
 
-fn is_paragraph_break(gap: Str) -> Bool {
+pub fn is_paragraph_break(gap: Str) -> Bool {
   gap.count("\n") >= 2 or (gap.has('\n') and not gap.ends_with("\n"))
 }
 
-fn is_word_char(char: Char) -> Bool { unicode.is_letter(char) or unicode.is_digit(char) }
+pub fn is_word_char(char: Char) -> Bool { unicode.is_letter(char) or unicode.is_digit(char) }
 
-fn is_any(char: Char, choices: Str) -> Bool {
+pub fn is_any(char: Char, choices: Str) -> Bool {
   for choice in choices.chars {
     if choice == char { return true }
   }
@@ -149,12 +155,12 @@ fn is_any(char: Char, choices: Str) -> Bool {
   false
 }
 
-fn first_char(text: Str) -> Char {
+pub fn first_char(text: Str) -> Char {
   var rest = text
   rest.next_char() else ' '
 }
 
-fn last_char(text: Str) -> Char {
+pub fn last_char(text: Str) -> Char {
   var rest = text
   rest.next_back() else ' '
 }

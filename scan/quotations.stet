@@ -1,0 +1,117 @@
+// Pairs quotation marks. Where copy can be read two ways, it takes the reading with the longer
+// quotation, because a story that's trimmed early does less harm than one that's cut mid-quote.
+
+import ../sentence { Span }
+import ./chars
+import ./lexicon { Lexicon }
+import ./quote_marks { Kind, Role }
+
+// The outermost quotation that's open. Marks of other kinds are ignored until it closes.
+data Open { kind: Kind, start: Size, depth: Size }
+
+// A mark that was taken to leave no quotation open, perhaps wrongly. The doubt lasts until the next
+// paragraph starts.
+data Doubt { at: Size, next_paragraph: Size }
+
+type Pairing {
+  text: Str,
+  found: List<Span> = [],
+  open: Open? = none,
+  // For each Kind.
+  doubts: [Doubt?; 3] = [none; 3],
+  // The paragraph that was last asked for. Well-formed copy seldom needs one.
+  paragraph: Size = 0,
+  next_paragraph: Size = 0,
+}
+
+// Returns the outermost quotations with their marks, in order and apart. One that's never closed
+// ends a byte past the text, so that the story's own end is inside it.
+pub fn find(text: Str, quotes: [Size], lexicon: Lexicon) -> List<Span> {
+  var pairing = Pairing { text }
+  for at in quotes {
+    mark = chars.at(text, at)
+    kind = quote_marks.kind_of(mark)
+    span = Span { start: at, end: at + mark.utf8_size() }
+    match pairing.open {
+      none => pairing.step_outside(kind, quote_marks.role_of(text, at, lexicon), span)
+      some(open) => if open.kind == kind {
+        pairing.step_inside(open, quote_marks.role_of(text, at, lexicon), span)
+      }
+    }
+  }
+
+  if pairing.open is some(open) { pairing.add(open.start, text.size + 1) }
+  take pairing.found
+}
+
+inline fn Pairing.step_inside(edit self, open: Open, role: Role, mark: Span) {
+  match role {
+    // A quotation of several paragraphs opens again in each, and closes only in the last.
+    :opens => {
+      depth = if chars.starts_line(@text, mark.start) { 1 } else { open.depth + 1 }
+      @open = Open { ..open, depth }
+    }
+    :closes | :toggles | :may_close if open.depth > 1 => {
+      @open = Open { ..open, depth: open.depth - 1 }
+    }
+    :closes | :toggles | :may_close => {
+      @add(open.start, mark.end)
+      @open = none
+      if role is :may_close { @start_doubting(open.kind, mark.start) }
+    }
+    :may_open | :apostrophe => {}
+  }
+}
+
+inline fn Pairing.step_outside(edit self, kind: Kind, role: Role, mark: Span) {
+  if @doubts[Int(kind)] is some(doubt) {
+    // The doubted quotation went on after all, if it closes here or reopens the next paragraph.
+    if mark.start < doubt.next_paragraph and role is :closes | :toggles | :may_close {
+      @add(doubt.at, mark.end)
+      return
+    }
+
+    if mark.start == doubt.next_paragraph and role is :opens | :toggles | :may_open {
+      @open = Open { kind, start: doubt.at, depth: 1 }
+      return
+    }
+  }
+
+  match role {
+    :opens | :toggles => @open = Open { kind, start: mark.start, depth: 1 }
+    :may_open => @start_doubting(kind, mark.start)
+
+    // Its opening mark was lost or misread, and could have been anywhere in the paragraph.
+    :closes => {
+      @move_to_paragraph_of(mark.start)
+      @add(@paragraph, mark.end)
+    }
+    :may_close | :apostrophe => {}
+  }
+}
+
+// An earlier doubt in the same paragraph is kept, since it reaches further back.
+fn Pairing.start_doubting(edit self, kind: Kind, at: Size) {
+  if @doubts[Int(kind)] is some(doubt) and at < doubt.next_paragraph { return }
+  @move_to_paragraph_of(at)
+  @doubts[Int(kind)] = Doubt { at, next_paragraph: @next_paragraph }
+}
+
+// It only moves forward, so all calls together read the text once.
+fn Pairing.move_to_paragraph_of(edit self, at: Size) {
+  while @next_paragraph <= at {
+    @paragraph = @next_paragraph
+    @next_paragraph = chars.next_paragraph(@text, @paragraph)
+  }
+}
+
+// Adds a quotation, and merges into it those that it overlaps or touches.
+inline fn Pairing.add(edit self, start: Size, end: Int) {
+  var span = Span { start, end }
+  while @found.last() is some(last) and last.end >= span.start {
+    span.start = min(span.start, last.start)
+    _ = @found.pop()
+  }
+
+  @found.push(span)
+}

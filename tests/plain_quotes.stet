@@ -1,0 +1,97 @@
+// The part of the plain scan that follows quotations. It must never call the package's code either.
+
+import unicode
+import wirecut { Style }
+import ./plain { ends_in_any, first_char, is_any, is_paragraph_break, is_word_char, last_char }
+
+type Role = opens | closes | toggles | may_open | may_close | apostrophe
+
+const kinds = ["\"“”", "'‘’", "«»"]
+
+// Returns whether each byte is in a quotation, with one more item for the end of the text.
+pub fn quoted_bytes(text: Str, style: Style) -> List<Bool> {
+  var quoted = List.filled(text.size + 1, false)
+  var open_kind = 0, open_at = 0, depth = 0, paragraph = 0
+
+  // For each kind, the first doubtful mark in this paragraph, and in the one before.
+  var doubts: [Int?; 3] = [none; 3], earlier_doubts: [Int?; 3] = [none; 3]
+  for (at, char) in unicode.char_indices(text) {
+    if char.is_space() { continue }
+    (_, gap) = unicode.split_suffix_where(text[..at], c => c.is_space())
+    if is_paragraph_break(gap) {
+      (paragraph, earlier_doubts, doubts) = (at, doubts, [none; 3])
+    }
+
+    kind = kinds.find_where(marks => is_any(char, marks)) else continue
+    end = at + char.utf8_size()
+    role = role_of(text[..at], char, text[end..], style)
+    is_closing = role is :closes | :toggles | :may_close
+    if depth > 0 {
+      if kind != open_kind { continue }
+      if role is :opens {
+        depth = if gap.has('\n') { 1 } else { depth + 1 }
+      }
+
+      if is_closing { depth -= 1 }
+      if depth == 0 {
+        quoted[open_at..end].fill(true)
+        if role is :may_close { doubts[kind] = doubts[kind] else at }
+      }
+    } else if is_closing and doubts[kind] is some(doubt) {
+      quoted[doubt..end].fill(true)
+    } else if at == paragraph
+        and role is :opens | :toggles | :may_open
+        and earlier_doubts[kind] is some(doubt) {
+      (open_kind, open_at, depth) = (kind, doubt, 1)
+    } else if role is :opens | :toggles {
+      (open_kind, open_at, depth) = (kind, at, 1)
+    } else if role is :may_open {
+      doubts[kind] = doubts[kind] else at
+    } else if role is :closes {
+      quoted[paragraph..end].fill(true)
+    }
+  }
+
+  if depth > 0 { quoted[open_at..].fill(true) }
+  quoted
+}
+
+fn role_of(before: Str, mark: Char, after: Str, style: Style) -> Role {
+  if mark == '«' { return :opens }
+  if mark == '»' { return :closes }
+  previous = last_char(before)
+  next = first_char(after)
+  is_free_before = previous.is_space() or is_any(previous, "([")
+  if is_any(mark, kinds[0]) {
+    if is_any(previous, "0123456789") and mark != '“' { return :may_close }
+    if is_free_before and not next.is_space() { return :opens }
+    if next.is_space() and not is_free_before { return :closes }
+    if mark == '“' { return :opens }
+    return if mark == '”' or is_any(next, ".,;:!?)]") { :closes } else { :toggles }
+  }
+
+  (word, _) = unicode.split_prefix_where(after, c => is_word_char(c))
+  if not word.is_empty() {
+    if mark == '’' or is_word_char(previous) { return :apostrophe }
+    if mark == '\'' and is_any(previous, ".!?)]") { return :apostrophe }
+    if mark == '\'' and previous == ',' { return :toggles }
+    elisions = style.elisions.map(entry => Text(entry.trim_prefix("'")))
+    return if is_any(next, "0123456789") or ends_in_any(word, elisions) {
+      :may_open
+    } else {
+      :opens
+    }
+  }
+
+  if mark == '‘' and (is_free_before or not next.is_space()) { return :opens }
+  if mark == '\'' and is_free_before {
+    return if next.is_space() { :toggles } else { :opens }
+  }
+
+  is_doubtful = is_free_before
+    or (before.ends_with("S.") and mark != '‘')
+    or is_any(previous, "sS0123456789")
+    or (is_word_char(previous) and next.is_space())
+
+  if is_doubtful { :may_close } else { :closes }
+}

@@ -1,0 +1,81 @@
+import wirecut { Desk, Style }
+
+// Each sample has a | wherever it may be cut, and nowhere else.
+fn expect_cuts(samples: [Str], style: Style = Style {}) {
+  desk = Desk.new(style)
+  for sample in samples {
+    var shown = sample.replace("|", "")
+    text = copy shown
+    for sentence in reverse desk.read(text).sentences {
+      if sentence.tie is none { shown.insert(sentence.end, "|") }
+    }
+
+    expect shown == sample
+  }
+}
+
+test "sentences that share a quotation are tied, whatever its marks" {
+  (open, close) = each(("\"", "\""), ("“", "”"), ("'", "'"), ("‘", "’"), ("«", "»"), ("“", "\""))
+  expect_cuts([
+    "It fell.| {open}We ran. We didn't stop,{close} Lee said.| All left.|",
+    "Lee said: {open}We ran. We hid.{close}| All left.|",
+    "It fell.|\n\n{open}We ran.\n\n{open}We hid.\n{open}We left,{close} Lee said.| All left.|",
+  ])
+}
+
+test "a nested quotation doesn't close the one around it" {
+  expect_cuts([
+    `"He said 'no.' Then he left," Lee said.| All left.|`,
+    `“He said “no” to me. Then “yes” to her. I left,” Lee said.| All left.|`,
+    `‘He said “no. Never.” I left,’ Lee said.| All left.|`,
+    `" 'No,' he said. I said, 'Why?' " she recalled.| All left.|`,
+  ])
+}
+
+test "a quotation that's never closed holds back the rest of the story" {
+  expect_cuts([
+    `It fell.| Lee said: "We ran. We hid.`,
+    "It fell.| Lee said: ‘we ran.\n\nWe hid.",
+    "\"We ran, Lee said.\n\nIt fell.\n\n\"We hid,\" Ng said.| All left.|",
+  ])
+}
+
+test "a closing mark with no opening one ties its paragraph so far" {
+  expect_cuts(["It fell.|\n\nWe ran. We hid,\" Lee said.| All left.|"])
+}
+
+test "apostrophes and units don't open a quotation" {
+  expect_cuts([
+    "It's Lee Jr.'s.| The players' bus left.| The U.S.' role grew.| Hawai‘i won.|",
+    "They won in the '90s.| Go get 'em.| All left.|",
+    "It's rock 'n' roll.| ’Tis the café’s.| All left.|",
+    `He is 6'2" tall.| A 12"-wide pipe burst.| It is 5' deep.|`,
+  ])
+
+  expect_cuts(["It hit 'Iolani Palace.| All left.|"], Style { elisions: ["'Iolani"] })
+}
+
+test "nor do they close one that goes on" {
+  expect_cuts([
+    "It fell.| ‘The players’ bus crashed. We ran,’ Lee said.| All left.|",
+    "It fell.| ‘The players’ bus crashed. Blame the drivers’, Lee said.| All left.|",
+    "It fell.| ‘The players’ bus “crashed”.\n\n‘We ran,’ Lee said.| All left.|",
+    `It fell.| "The 12" pipe burst. We ran," Lee said.| All left.|`,
+    "It fell.|\n\n'20 died. We ran,' Lee said.| All left.|",
+  ])
+}
+
+test "a mark that may be an apostrophe closes a quotation that doesn't go on" {
+  expect_cuts([
+    "He called them ‘lies’ today.| All left.|\n\nThe players’ bus stayed.|",
+    `It ended "3-2" today.| "We won," Lee said.|`,
+  ])
+}
+
+test "marks that are curled or spaced badly still pair up" {
+  expect_cuts([
+    `”We ran. We—“ Lee said.| All left.|`,
+    `Lee said,"We ran. We hid,"and left.| All left.|`,
+    `Lee said " We ran. We hid " today.| All left.|`,
+  ])
+}
