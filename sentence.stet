@@ -10,6 +10,8 @@ pub type Tie =
   | title
   // It ends inside a quotation.
   | quotation
+  // A quotation is on one side of the cut, and its attribution on the other.
+  | attribution
   // An editor's span has text on both sides of the cut.
   | editor
 

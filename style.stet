@@ -15,6 +15,8 @@ pub data Style {
   openers: List<Text> = standard_openers,
   // Words that start with an apostrophe, which would otherwise open a quotation.
   elisions: List<Text> = standard_elisions,
+  // Words that show which sentence attributes a quotation.
+  speech_verbs: List<Text> = standard_speech_verbs,
 }
 
 pub const standard_titles = word_list("""
@@ -40,5 +42,11 @@ pub const standard_openers = word_list("""
 
 pub const standard_elisions =
   word_list("'bout 'cause 'em 'er 'im 'n 'round 's 't 'til 'till 'tis 'twas")
+
+pub const standard_speech_verbs = word_list("""
+  according added adds announced answered argued asked asks called cried declared demanded explained
+  insisted noted posted read recalled replied responded said say saying says screamed shouted stated
+  tells testified told tweeted warned whispered wondered writes wrote yelled
+  """)
 
 fn word_list(words: Str) -> List<Text> { words.words().map(word => Text(word)) }

@@ -2,6 +2,7 @@
 
 pub module
 
+import ./scan/attribution
 import ./scan/endings
 import ./scan/lexicon { Lexicon }
 import ./scan/marks
@@ -49,6 +50,7 @@ pub fn Desk.read(self, text: Str, inseparable: [Span] = []) -> Story fails BadSp
   quoted = quotations.find(text, marked.quotes, @lexicon)
   var sentences = endings.sentences(text, marked.stops, @lexicon)
   sentence.tie_spans(edit sentences, quoted, :quotation)
+  attribution.tie(edit sentences, text, quoted, @lexicon)
   sentence.tie_spans(edit sentences, inseparable.sorted_by(span => span.start), :editor)
   story.new(text, sentences)
 }

@@ -70,6 +70,7 @@ pub inline fn is_capital(char: Char) -> Bool {
 }
 
 pub inline fn is_stop(char: Char) -> Bool { char is '.' | '!' | '?' | '…' }
+pub inline fn is_closer(char: Char) -> Bool { char is '"' | '\'' | '”' | '’' | '»' | ')' | ']' }
 
 // Whether a run of spaces separates paragraphs, by a blank line or an indented one. A bare line
 // break doesn't, since wire copy is often wrapped.

@@ -18,7 +18,7 @@ pub fn sentences(text: Str, stops: [Size], lexicon: Lexicon) -> List<Sentence> {
     if reached > previous_mark { word_end = reached }
     previous_mark = mark
 
-    end = chars.skip(text, mark + chars.at(text, mark).utf8_size(), char => is_closer(char))
+    end = chars.skip(text, mark + chars.at(text, mark).utf8_size(), char => chars.is_closer(char))
     next_start = chars.skip_spaces(text, end)
     if next_start == end or next_start == text.size { continue }
     if is_ending(text, Candidate { word_end, mark, end, next_start }, lexicon) {
@@ -47,8 +47,12 @@ inline fn is_ending(text: Str, candidate: Candidate, lexicon: Lexicon) -> Bool {
   first = chars.at(text, next_word)
   if first.is_space() or chars.is_lowercase(first) { return false }
   if lexicon.has(:exception, text, mark) { return false }
-  if text[mark] is '!' | '?' { return true }
-  if is_ellipsis(text, mark) { return is_closer(chars.before(text, end)) }
+  if text[mark] is '!' | '?' {
+    is_quoted = end > mark + 1 and text[end - 1] is not ')' | ']'
+    return not (is_quoted and is_attribution(text, next_start, lexicon))
+  }
+
+  if is_ellipsis(text, mark) { return chars.is_closer(chars.before(text, end)) }
   if is_initial(text, mark) or lexicon.has(:abbreviation, text, mark) {
     return is_opener(text, next_word, lexicon)
   }
@@ -56,7 +60,20 @@ inline fn is_ending(text: Str, candidate: Candidate, lexicon: Lexicon) -> Bool {
   not is_list_number(text, mark)
 }
 
-inline fn is_closer(char: Char) -> Bool { char is '"' | '\'' | '”' | '’' | '»' | ')' | ']' }
+// Whether a name and a speech verb come next, as in `"Why?" Dr. Ann Lee asked.`
+fn is_attribution(text: Str, from: Size, lexicon: Lexicon) -> Bool {
+  var at = from
+  while chars.is_capital(chars.at(text, at)) {
+    end = chars.skip(text, at, char => chars.is_in_word(char) or char is '.' | '-' | '\'' | '’')
+    is_name =
+      text[end - 1] != '.' or is_initial(text, end - 1) or lexicon.has(:title, text, end - 1)
+    if not is_name or not chars.at(text, end).is_space() { return false }
+    at = chars.skip_spaces(text, end)
+  }
+
+  chars.is_lowercase(chars.at(text, at))
+    and lexicon.has(:speech_verb, text, chars.word_end(text, at))
+}
 
 // Whether the mark is "…", or the last period of "..." or ". . .".
 inline fn is_ellipsis(text: Str, mark: Size) -> Bool {

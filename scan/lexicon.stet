@@ -4,7 +4,7 @@ import unicode
 import ../style { Style }
 import ./chars
 
-pub type Kind = title | abbreviation | exception | opener | elision
+pub type Kind = title | abbreviation | exception | opener | elision | speech_verb
 
 // An entry of a Style that could never match, which would silently leave copy unprotected.
 pub data BadEntry { entry: Text, reason: Text }
@@ -33,6 +33,7 @@ pub fn Lexicon.new(style: Style) -> Lexicon fails BadEntry {
 
   for word in style.abbreviations { lexicon.add_word(:abbreviation, word) }
   for word in style.openers { lexicon.add_word(:opener, word) }
+  for word in style.speech_verbs { lexicon.add_word(:speech_verb, word) }
   for word in style.elisions {
     lexicon.add_word(:elision, word.trim_prefix("'").trim_prefix("’"))
   }

@@ -66,3 +66,11 @@ test "a desk's exceptions don't end one" {
 test "a blank story has no sentences" {
   expect Desk.new().read(each("", " \r\n\u{a0}")).sentences == []
 }
+
+test "a quoted question or cry goes on into its attribution" {
+  expect_endings([
+    `"Why?" he asked.| "Why?" Dr. Ann J. O'Lee-Ng asked.| ‘Run!’ I shouted.`,
+    `Lee asked, "Why?"| Nobody knew.| Ng said so.| (Why?)| Lee asked.| Why?| Lee asked.`,
+    `Lee cried "Run!"| Ng.| Diaz said so.`,
+  ])
+}

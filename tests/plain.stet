@@ -3,6 +3,7 @@
 
 import unicode
 import wirecut { Limit, Sentence, Span, Style }
+import ./plain_attribution
 import ./plain_quotes
 
 // A run of characters between spaces.
@@ -45,6 +46,7 @@ pub fn read(text: Str, style: Style, inseparable: [Span] = []) -> List<Sentence>
     if sentence.tie is none and quoted[sentence.end] { sentence.tie = :quotation }
   }
 
+  for index in plain_attribution.tied(text, all, quoted, style) { all[index].tie = :attribution }
   for edit sentence in all {
     is_marked =
       inseparable.any(span => span.start < sentence.end and span.end > sentence.next_start)
@@ -86,7 +88,11 @@ fn ends_sentence(text: Str, token: Token, next: Token, style: Style) -> Bool {
   (_, upcoming) = unicode.split_prefix_where(text[next.start..next.end], c => not is_word_char(c))
   if upcoming.is_empty() or unicode.is_lower(first_char(upcoming)) { return false }
   if style.exceptions.any(phrase => is_in_exception(text, mark, phrase)) { return false }
-  if is_any(stop, "!?") { return true }
+  if is_any(stop, "!?") {
+    is_quoted = is_any(last_char(closers), `"'”’»`)
+    return not (is_quoted and plain_attribution.names_speaker(text[next.start..], style))
+  }
+
   if stop == '…' or before.ends_with(".") or last_char(before).is_space() {
     return not closers.is_empty()
   }
@@ -105,14 +111,16 @@ fn ends_in_title(before: Str, style: Style) -> Bool {
   ends_in_any(unicode.split_suffix_where(before, c => not is_word_char(c)).0, style.titles)
 }
 
-fn is_abbreviated(before: Str, style: Style) -> Bool {
+pub fn ends_in_initial(before: Str) -> Bool {
   (rest, word) = unicode.split_suffix_where(before, c => is_word_char(c))
   letter = first_char(word)
-  is_initial = word.char_count() == 1
+  word.char_count() == 1
     and not rest.ends_with("&")
     and (unicode.is_upper(letter) or (unicode.is_lower(letter) and rest.ends_with(".")))
+}
 
-  is_initial
+fn is_abbreviated(before: Str, style: Style) -> Bool {
+  ends_in_initial(before)
     or ends_in_any(before, style.abbreviations)
     or style.titles.any(title => ends_in(before, title.lower_ascii().trim_suffix(".")))
 }

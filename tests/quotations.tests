@@ -79,3 +79,44 @@ test "marks that are curled or spaced badly still pair up" {
     `Lee said " We ran. We hid " today.| All left.|`,
   ])
 }
+
+test "a quotation that stands alone is tied to the attribution in its paragraph" {
+  expect_cuts([
+    `"We will rebuild." That was the mayor's vow.| All left.|`,
+    "It fell.|\n\n\"We ran,\" Lee said. \"We hid. We left.\"|\n\nNg said it rained.|",
+    "Ng said it fell.|\n\n‘We will rebuild’. That was the mayor's vow.| All left.|",
+    `It fell.| The mayor was blunt. "We will rebuild."|`,
+  ])
+}
+
+test "a speech verb outside quotations picks one of two neighbors" {
+  expect_cuts([
+    `"We ran," Lee said. "We hid."| All left.|`,
+    `It fell.| "We will rebuild." The mayor said so twice.| All left.|`,
+    "Lee wrote to staff.\n\n\"We will rebuild.\"|\n\nAll left.|",
+    `The sign "Ng said no" fell.| "We will rebuild." Lee said so.|`,
+  ])
+}
+
+test "if either neighbor could be the attribution, both are kept" {
+  expect_cuts([
+    `It fell.| Lee was blunt. "We will rebuild." Ng nodded.| All left.|`,
+    `Ng said it fell. "Is it over?" Lee mused.| All left.|`,
+    "Lee stood.\n\n\"We ran.\"\n\n\"We hid.\"\n\nNg sat.| All left.|",
+  ])
+}
+
+test "a dateline, a headline or an abbreviated ending isn't an attribution" {
+  expect_cuts([
+    `OSLO (AP) — "We will rebuild." That was the mayor's vow.| All left.|`,
+    `It hit the U.S. "Rebuild now." That was the mayor's call.| All left.|`,
+    "Bridge falls\n\n\"We will rebuild.\" That was the mayor's vow.| All left.|",
+  ])
+}
+
+test "a quotation that's introduced or attributed in its own sentence needs no neighbor" {
+  expect_cuts([
+    `It fell.| She starred in "Cats."| "We ran," Lee said.| He said one word — "no."| All left.|`,
+    "It fell.| Lee said:\n\n\"We ran.\"| All left.|",
+  ])
+}

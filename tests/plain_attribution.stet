@@ -1,0 +1,92 @@
+// The part of the plain scan that finds attributions. It must never call the package's code either.
+
+import unicode
+import wirecut { Sentence, Style }
+import ./plain {
+  ends_in_any, ends_in_initial, first_char, is_any, is_paragraph_break, is_word_char, last_char,
+}
+
+// Whether the text starts with a name and then a speech verb.
+pub fn names_speaker(text: Str, style: Style) -> Bool {
+  for token in unicode.words(text) {
+    if not unicode.is_upper(first_char(token)) {
+      (word, _) = unicode.split_prefix_where(token, c => is_word_char(c))
+      return unicode.is_lower(first_char(word)) and ends_in_any(word, style.speech_verbs)
+    }
+
+    if not token.char_list().all(c => is_word_char(c) or is_any(c, ".-'’")) { return false }
+    if token.strip_suffix(".") is some(body) {
+      if not (ends_in_initial(body) or ends_in_any(body, style.titles)) { return false }
+    }
+  }
+
+  false
+}
+
+// Sentences that are joined by quotations. `last` is the index of the last one.
+data Passage { start: Size, end: Size, last: Size }
+
+// Returns the indexes of the sentences that an attribution ties to the next.
+pub fn tied(text: Str, sentences: [Sentence], quoted: [Bool], style: Style) -> List<Size> {
+  var passages = List<Passage>()
+  for index, sentence in sentences {
+    start = if index > 0 and quoted[sentences[index - 1].end] {
+      passages.pop()?.start
+    } else {
+      none
+    }
+
+    passages.push(Passage { start: start else sentence.start, end: sentence.end, last: index })
+  }
+
+  var found = List<Size>()
+  for index, passage in passages {
+    if not stands_alone(text, passage, quoted, style) { continue }
+
+    // A neighbor scores 2 for being in the same paragraph, and 1 for having a speech verb.
+    var before = -1, after = -1
+    if passages.get(index - 1) is some(previous) {
+      before = Int(speaks(text, previous, quoted, style))
+      if not is_paragraph_break(text[previous.end..passage.start]) { before += 2 }
+    }
+
+    if passages.get(index + 1) is some(next) {
+      after = Int(speaks(text, next, quoted, style))
+      if not is_paragraph_break(text[passage.end..next.start]) { after += 2 }
+    }
+
+    (body, _) = unicode.split_suffix_where(text[..passage.end], c => is_any(c, `"'”’»)]`))
+    runs_on = after >= 2 and is_any(last_char(body), "?!")
+    if before >= max(after, 0) { found.push(passages[index - 1].last) }
+    if after >= max(before, 0) or runs_on { found.push(passage.last) }
+  }
+
+  found
+}
+
+fn stands_alone(text: Str, passage: Passage, quoted: [Bool], style: Style) -> Bool {
+  var end = passage.end
+  while end > passage.start and not quoted[end - 1] { end -= 1 }
+  var start = end
+  while start > passage.start and quoted[start - 1] { start -= 1 }
+  if start == end or has_words(text[end..passage.end]) { return false }
+  if not has_words(text[passage.start..start]) { return true }
+
+  (_, lead) = unicode.split_suffix_where(text[..start], c => not is_word_char(c))
+  (_, gap) = unicode.split_suffix_where(lead, c => c.is_space())
+  (is_paragraph_break(gap) or lead.char_list().any(c => is_any(c, "-–—.")))
+    and not speaks(text, passage, quoted, style)
+}
+
+fn has_words(text: Str) -> Bool { text.char_list().any(c => is_word_char(c)) }
+
+fn speaks(text: Str, passage: Passage, quoted: [Bool], style: Style) -> Bool {
+  var unquoted = ""
+  for (at, char) in unicode.char_indices(text[passage.start..passage.end]) {
+    unquoted.push_char(
+      if is_word_char(char) and not quoted[passage.start + at] { char } else { ' ' }
+    )
+  }
+
+  unquoted.words().any(word => ends_in_any(word, style.speech_verbs))
+}
