@@ -57,7 +57,7 @@ inline fn is_ending(text: Str, candidate: Candidate, lexicon: Lexicon) -> Bool {
     return is_opener(text, next_word, lexicon)
   }
 
-  not is_list_number(text, mark)
+  not is_list_number(text, mark, lexicon)
 }
 
 // Whether a name and a speech verb come next, as in `"Why?" Dr. Ann Lee asked.`
@@ -97,7 +97,17 @@ fn is_opener(text: Str, word_start: Size, lexicon: Lexicon) -> Bool {
 }
 
 // Whether a period follows one or two digits that start a line, as in "2. Boil water."
-inline fn is_list_number(text: Str, period: Size) -> Bool {
+inline fn is_list_number(text: Str, period: Size, lexicon: Lexicon) -> Bool {
   start = chars.skip_back(text, period, max(period - 2, 0), char => char is '0'..='9')
-  start < period and chars.starts_line(text, start)
+  start < period and chars.starts_line(text, start) and not is_wrapped_number(text, start, lexicon)
+}
+
+// Whether a number that starts a line belongs to an abbreviation on the line above, as in "Jan. 5".
+// It doesn't if that line is itself numbered, like "1. Acme Inc."
+fn is_wrapped_number(text: Str, start: Size, lexicon: Lexicon) -> Bool {
+  above = text[..chars.skip_spaces_back(text, start)]
+  above.ends_with(".")
+    and lexicon.has(:abbreviation, text, above.size - 1)
+    and not chars.breaks_paragraph(text[above.size..start])
+    and not chars.at(text, chars.skip_spaces(text, above.bytes.find_last('\n') else 0)).is_digit()
 }

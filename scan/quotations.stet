@@ -9,8 +9,8 @@ import ./quote_marks { Kind, Role }
 // The outermost quotation that's open. Marks of other kinds are ignored until it closes.
 data Open { kind: Kind, start: Size, depth: Size }
 
-// A mark that was taken to leave no quotation open, perhaps wrongly. The doubt lasts until the next
-// paragraph starts.
+// A mark that was taken to leave no quotation open, perhaps wrongly. The doubt lasts until a sure
+// closing mark, or the start of the next paragraph.
 data Doubt { at: Size, next_paragraph: Size }
 
 type Pairing {
@@ -54,11 +54,7 @@ inline fn Pairing.step_inside(edit self, open: Open, role: Role, mark: Span) {
     :closes | :toggles | :may_close if open.depth > 1 => {
       @open = Open { ..open, depth: open.depth - 1 }
     }
-    :closes | :toggles | :may_close => {
-      @add(open.start, mark.end)
-      @open = none
-      if role is :may_close { @start_doubting(open.kind, mark.start) }
-    }
+    :closes | :toggles | :may_close => @close(open.kind, open.start, role, mark)
     :may_open | :apostrophe => {}
   }
 }
@@ -67,7 +63,7 @@ inline fn Pairing.step_outside(edit self, kind: Kind, role: Role, mark: Span) {
   if @doubts[Int(kind)] is some(doubt) {
     // The doubted quotation went on after all, if it closes here or reopens the next paragraph.
     if mark.start < doubt.next_paragraph and role is :closes | :toggles | :may_close {
-      @add(doubt.at, mark.end)
+      @close(kind, doubt.at, role, mark)
       return
     }
 
@@ -84,10 +80,16 @@ inline fn Pairing.step_outside(edit self, kind: Kind, role: Role, mark: Span) {
     // Its opening mark was lost or misread, and could have been anywhere in the paragraph.
     :closes => {
       @move_to_paragraph_of(mark.start)
-      @add(@paragraph, mark.end)
+      @close(kind, @paragraph, role, mark)
     }
     :may_close | :apostrophe => {}
   }
+}
+
+inline fn Pairing.close(edit self, kind: Kind, start: Size, role: Role, mark: Span) {
+  @add(start, mark.end)
+  @open = none
+  if role is :may_close { @start_doubting(kind, mark.start) } else { @doubts[Int(kind)] = none }
 }
 
 // An earlier doubt in the same paragraph is kept, since it reaches further back.

@@ -11,7 +11,7 @@ pub type Role =
   | closes
   // It faces neither way, so it closes a quotation if there's one to close.
   | toggles
-  // It's more likely an elision, as in '90s.
+  // It's more likely an elision, as in '08 or 'em.
   | may_open
   // It may be a possessive or a unit, as in players' and 12".
   | may_close
@@ -75,7 +75,11 @@ fn role_before_word(text: Str, at: Size, lexicon: Lexicon) -> Role {
   if mark == '\'' and previous == ',' { return :toggles }
 
   word = at + mark.utf8_size()
-  is_elided = text[word].is_digit() or lexicon.has(:elision, text, chars.word_end(text, word))
+  end = chars.word_end(text, word)
+
+  // As in '90s.
+  if text[word].is_digit() and text[word..end].ends_with("0s") { return :apostrophe }
+  is_elided = text[word].is_digit() or lexicon.has(:elision, text, end)
   if is_elided { :may_open } else { :opens }
 }
 

@@ -43,6 +43,7 @@ test "a decimal, an address or a list's number doesn't end one" {
   expect_endings([
     "It rose 3.5% to $1.25.| 12 fell .5 point, says Example.Com.| Lee is 42.| Ng isn't.",
     "Do this:\n1. Boil water.|\n  12. Wait until\n2027.| Drink.",
+    "It fell on Jan.\n5.| Top firms:\n1. Acme Inc.\n2. Zeta Corp.",
   ])
 }
 

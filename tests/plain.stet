@@ -97,14 +97,24 @@ fn ends_sentence(text: Str, token: Token, next: Token, style: Style) -> Bool {
     return not closers.is_empty()
   }
 
-  if is_abbreviated(before, style) {
+  if ends_in_initial(before) or ends_in_abbreviation(before, style) {
     (word, rest) = unicode.split_prefix_where(upcoming, c => is_word_char(c))
     return ends_in_any(word, style.openers) and not is_any(first_char(rest), ".-")
   }
 
-  line = before[(before.bytes.find_last('\n') else 0)..]
-  number = unicode.trim(line)
-  not (1 <= number.size <= 2 and number.bytes.all(byte => byte.is_digit()))
+  not ends_in_list_number(before, style)
+}
+
+fn ends_in_list_number(before: Str, style: Style) -> Bool {
+  (rest, number) = unicode.split_suffix_where(before, c => c.is_digit())
+  (above, gap) = unicode.split_suffix_where(rest, c => c.is_space())
+  if number.size is not 1 | 2 { return false }
+  if above.is_empty() or is_paragraph_break(gap) { return true }
+  if not gap.has('\n') { return false }
+
+  line_above = unicode.trim(above.lines().last() else "")
+  word = above.strip_suffix(".") else return true
+  first_char(line_above).is_digit() or not ends_in_abbreviation(word, style)
 }
 
 fn ends_in_title(before: Str, style: Style) -> Bool {
@@ -119,9 +129,8 @@ pub fn ends_in_initial(before: Str) -> Bool {
     and (unicode.is_upper(letter) or (unicode.is_lower(letter) and rest.ends_with(".")))
 }
 
-fn is_abbreviated(before: Str, style: Style) -> Bool {
-  ends_in_initial(before)
-    or ends_in_any(before, style.abbreviations)
+fn ends_in_abbreviation(before: Str, style: Style) -> Bool {
+  ends_in_any(before, style.abbreviations)
     or style.titles.any(title => ends_in(before, title.lower_ascii().trim_suffix(".")))
 }
 

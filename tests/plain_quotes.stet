@@ -35,10 +35,11 @@ pub fn quoted_bytes(text: Str, style: Style) -> List<Bool> {
       if is_closing { depth -= 1 }
       if depth == 0 {
         quoted[open_at..end].fill(true)
-        if role is :may_close { doubts[kind] = doubts[kind] else at }
+        doubts[kind] = if role is :may_close { doubts[kind] else at } else { none }
       }
     } else if is_closing and doubts[kind] is some(doubt) {
       quoted[doubt..end].fill(true)
+      if role is not :may_close { doubts[kind] = none }
     } else if at == paragraph
         and role is :opens | :toggles | :may_open
         and earlier_doubts[kind] is some(doubt) {
@@ -75,6 +76,7 @@ fn role_of(before: Str, mark: Char, after: Str, style: Style) -> Role {
     if mark == '’' or is_word_char(previous) { return :apostrophe }
     if mark == '\'' and is_any(previous, ".!?)]") { return :apostrophe }
     if mark == '\'' and previous == ',' { return :toggles }
+    if is_any(next, "0123456789") and word.ends_with("0s") { return :apostrophe }
     elisions = style.elisions.map(entry => Text(entry.trim_prefix("'")))
     return if is_any(next, "0123456789") or ends_in_any(word, elisions) {
       :may_open

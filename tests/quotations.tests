@@ -48,6 +48,7 @@ test "apostrophes and units don't open a quotation" {
   expect_cuts([
     "It's Lee Jr.'s.| The players' bus left.| The U.S.' role grew.| Hawai‘i won.|",
     "They won in the '90s.| Go get 'em.| All left.|",
+    "They won in the '90s.|\n\n'We ran,' Lee said.|",
     "It's rock 'n' roll.| ’Tis the café’s.| All left.|",
     `He is 6'2" tall.| A 12"-wide pipe burst.| It is 5' deep.|`,
   ])
@@ -68,6 +69,7 @@ test "nor do they close one that goes on" {
 test "a mark that may be an apostrophe closes a quotation that doesn't go on" {
   expect_cuts([
     "He called them ‘lies’ today.| All left.|\n\nThe players’ bus stayed.|",
+    "\"The 12\" pipe burst,\" Lee said.|\n\n\"We ran,\" Ng said.|",
     `It ended "3-2" today.| "We won," Lee said.|`,
   ])
 }

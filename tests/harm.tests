@@ -1,0 +1,65 @@
+// Writes stories from parts whose right cuts are known, so that these tests don't depend on the
+// rules that the package and the plain scan share.
+
+import random
+import wirecut { Desk }
+
+// No part may be cut inside. < and > stand for the story's quotation marks, and a part is put on a
+// line of its own if it has a standalone quotation.
+const sentences = [
+  "Dr. Ann B. Lee met Lt. Gov. Díaz at 4 p.m. Monday.",
+  "The U.S. Army spent $3.5 million in St. Louis, Mo., on Jan. 5.",
+  "Did Mr. O'Neil's team win in the '90s?",
+  "<We ran. We didn't stop! Would you?> Sen. Ng asked.",
+  "Prof. Émile Roy said: <It's over. Go home.>",
+  "<The players' bus crashed. The 12\" pipe burst,> Ms. Cho said.",
+  "<It fell.\n\n<We saw it. It was loud.\n\n<Then it stopped,> Mrs. Day said.",
+]
+
+const paragraphs = [
+  "<We will rebuild. We must.> That was Rep. Fox's vow.",
+  "<We ran,> Capt. Orr said. <We hid. We waited.>",
+  "Gen. Poe was blunt. <Leave now.>",
+]
+
+const marks = [("\"", "\""), ("“", "”"), ("'", "'"), ("‘", "’")]
+
+// `cuts` has the end of each part.
+data Written { text: Text, cuts: List<Size> }
+
+fn write(edit rng: random.Rng) -> Written {
+  (open, close) = marks[rng.below(marks.size)]
+  var text = "", cuts = List<Size>()
+  for _ in 0..1 + rng.below(6) {
+    parts = if rng.below(3) == 0 {
+      [paragraphs[rng.below(paragraphs.size)]].map(part => part)
+    } else {
+      List.filled_by(1 + rng.below(3), _ => sentences[rng.below(sentences.size)])
+    }
+
+    for part in parts {
+      for char in part.replace("<", open).replace(">", close).chars {
+        text.push_char(if char == ' ' and rng.below(10) == 0 { '\n' } else { char })
+      }
+
+      cuts.push(text.size)
+      text.add(" ")
+    }
+
+    text.add("\n\n")
+  }
+
+  Written { text, cuts }
+}
+
+test "every limit gets the most whole parts that fit" (seed: u64) {
+  var rng = random.new(seed)
+  Written { text, cuts } = write(edit rng)
+  story = Desk.new().read(text)
+  for limit in 0..=text.size {
+    by_bytes = cuts.last_where(cut => cut <= limit)
+    by_characters = cuts.last_where(cut => text[..cut].char_count() <= limit)
+    expect story.trim(:bytes(limit)) == by_bytes.map(cut => text[..cut])
+    expect story.trim(:characters(limit)) == by_characters.map(cut => text[..cut])
+  }
+}
