@@ -15,6 +15,7 @@ pub type Story {
 
 pub fn new(text: Str, take sentences: List<Sentence>) -> Story {
   var char_counts = List<Size>(), counted_to: Size = 0, count: Size = 0
+  char_counts.reserve(sentences.size)
   for sentence in sentences {
     count += text[counted_to..sentence.end].char_count()
     counted_to = sentence.end

@@ -22,6 +22,7 @@ data Sides { before: Bool, after: Bool }
 
 // The sentences need their :quotation ties already.
 pub fn tie(edit sentences: List<Sentence>, text: Str, quotations: [Span], lexicon: Lexicon) {
+  if quotations.is_empty() { return }
   scan = Scan { text, quotations, lexicon }
   all = passages(sentences, quotations)
   for index, passage in all {
@@ -39,6 +40,7 @@ pub fn tie(edit sentences: List<Sentence>, text: Str, quotations: [Span], lexico
 
 fn passages(sentences: [Sentence], quotations: [Span]) -> List<Passage> {
   var found = List<Passage>(), first: Size = 0, quotes_end: Size = 0
+  found.reserve(sentences.size)
   for last, Sentence { end, next_start, tie, .. } in sentences {
     if tie is some(:quotation) and last < sentences.size - 1 { continue }
     first_quote = quotes_end

@@ -22,9 +22,15 @@ pub inline fn skip(text: Str, from: Size, matches: fn(Char) -> Bool) -> Size {
   while offset < text.size {
     decreases text.size - offset
 
-    char = at(text, offset)
-    if not matches(char) { break }
-    offset += char.utf8_size()
+    // With its own branch, a step over ASCII doesn't wait for the byte's size to be worked out.
+    if text[offset] < 0x80 {
+      if not matches(Char(text[offset])) { break }
+      offset += 1
+    } else {
+      char = at(text, offset)
+      if not matches(char) { break }
+      offset += char.utf8_size()
+    }
   }
 
   offset
@@ -37,9 +43,14 @@ pub inline fn skip_back(text: Str, from: Size, floor: Size, matches: fn(Char) ->
   while offset > floor {
     decreases offset
 
-    char = before(text, offset)
-    if not matches(char) { break }
-    offset -= char.utf8_size()
+    if text[offset - 1] < 0x80 {
+      if not matches(Char(text[offset - 1])) { break }
+      offset -= 1
+    } else {
+      char = before(text, offset)
+      if not matches(char) { break }
+      offset -= char.utf8_size()
+    }
   }
 
   offset
@@ -74,8 +85,8 @@ pub inline fn is_closer(char: Char) -> Bool { char is '"' | '\'' | '”' | '’'
 
 // Whether a run of spaces separates paragraphs, by a blank line or an indented one. A bare line
 // break doesn't, since wire copy is often wrapped.
-pub fn breaks_paragraph(spaces: Str) -> Bool {
-  spaces.bytes.find('\n') is some(line_feed) and line_feed + 1 < spaces.size
+pub inline fn breaks_paragraph(spaces: Str) -> Bool {
+  spaces.size >= 2 and (spaces[0] == '\n' or spaces.bytes[..spaces.size - 1].has('\n'))
 }
 
 // Whether only spaces come between the start of a line and this offset.

@@ -12,6 +12,7 @@ data Candidate { word_end: Size, mark: Size, end: Size, next_start: Size }
 pub fn sentences(text: Str, stops: [Size], lexicon: Lexicon) -> List<Sentence> {
   var found = List<Sentence>(), start = chars.skip_spaces(text, 0)
   var word_end: Size = 0, previous_mark: Size = 0
+  found.reserve(stops.size + 1)
   for mark in stops {
     // Stopping at the previous mark keeps a long row of periods from being read again for each.
     reached = chars.skip_back(text, mark, previous_mark, char => not chars.is_in_word(char))

@@ -6,6 +6,8 @@ import ./chars
 
 pub type Kind = title | abbreviation | exception | opener | elision | speech_verb
 
+inline fn Kind.bit(self) -> u8 { u8(1) << Int(self) }
+
 // An entry of a Style that could never match, which would silently leave copy unprotected.
 pub data BadEntry { entry: Text, reason: Text }
 
@@ -18,12 +20,19 @@ pub BadEntry is Shown {
 type Entry { kind: Kind, key: u64, needs_capital: Bool, before: List<Text>, after: List<Text> }
 
 const bucket_bits = 12
+const bucket_count = 1 << bucket_bits
 
-// Most words of a story hash to an empty bucket, and cost one load.
-pub type Lexicon { buckets: List<List<Entry>> } where buckets.size == 1 << bucket_bits
+// `kinds` has a byte for each bucket, with a bit for each Kind that's in it. It's small enough to
+// stay in the fastest cache, and most words of a story go no further.
+pub type Lexicon { buckets: List<List<Entry>>, kinds: List<u8> }
+  where buckets.size == bucket_count and kinds.size == bucket_count
 
 pub fn Lexicon.new(style: Style) -> Lexicon fails BadEntry {
-  var lexicon = Lexicon { buckets: List.filled(1 << bucket_bits, List<Entry>()) }
+  var lexicon = Lexicon {
+    buckets: List.filled(bucket_count, List<Entry>()),
+    kinds: List.filled(bucket_count, u8(0)),
+  }
+
   for title in style.titles {
     lexicon.add_word(:title, title)
 
@@ -75,6 +84,7 @@ fn Lexicon.add_exception(edit self, entry: Str) fails BadEntry {
 
 fn Lexicon.add(edit self, kind: Kind, before: Str, after: Str) {
   key = word_key(before, before.size)
+  @kinds[bucket_of(key)] |= kind.bit()
   @buckets[bucket_of(key)].push(Entry {
     kind,
     key,
@@ -87,6 +97,10 @@ fn Lexicon.add(edit self, kind: Kind, before: Str, after: Str) {
 // Whether an entry of this kind has its anchor at this offset of the text.
 pub inline fn Lexicon.has(self, kind: Kind, text: Str, anchor: Size) -> Bool {
   key = word_key(text, anchor)
+  (@kinds[bucket_of(key)] & kind.bit()) != 0 and @bucket_has(kind, key, text, anchor)
+}
+
+fn Lexicon.bucket_has(self, kind: Kind, key: u64, text: Str, anchor: Size) -> Bool {
   @buckets[bucket_of(key)].any(entry => {
     entry.key == key and entry.kind == kind and entry.matches(text, anchor)
   })
