@@ -12,11 +12,50 @@ pub type Story {
   // How many characters the text has up to the end of each sentence.
   char_counts: List<Size>,
 }
+  claim @char_counts.size == @sentences.size
+  claim every index, sentence in @sentences {
+    sentence.end <= @text.size
+      and @text.is_boundary(sentence.end)
+      and @char_counts[index] == @text[..sentence.end].char_count()
+  }
+
+  claim every later in 0..@sentences.size {
+    every earlier in 0..later {
+      @sentences[earlier].end <= @sentences[later].end
+        and @char_counts[earlier] <= @char_counts[later]
+    }
+  }
+
+pub spec fn Limit.allows(self, opening: Str) -> Bool {
+  match self {
+    :bytes(most) => opening.size <= most
+    :characters(most) => opening.char_count() <= most
+  }
+}
 
 pub fn new(text: Str, take sentences: List<Sentence>) -> Story {
+  claim result.text == text and result.sentences == old sentences
+
   var char_counts = List<Size>(), counted_to: Size = 0, count: Size = 0
   char_counts.reserve(sentences.size)
-  for sentence in sentences {
+  for index, sentence in sentences {
+    invariant char_counts.size == index and counted_to <= text.size and text.is_boundary(counted_to)
+    invariant count == text[..counted_to].char_count()
+    invariant every done in 0..index {
+      sentences[done].end <= counted_to
+        and text.is_boundary(sentences[done].end)
+        and char_counts[done] == text[..sentences[done].end].char_count()
+        and char_counts[done] <= count
+    }
+
+    invariant every later in 0..index {
+      every earlier in 0..later {
+        sentences[earlier].end <= sentences[later].end
+          and char_counts[earlier] <= char_counts[later]
+      }
+    }
+
+    proof counts_add_up(text, counted_to, sentence.end)
     count += text[counted_to..sentence.end].char_count()
     counted_to = sentence.end
     char_counts.push(count)
@@ -25,9 +64,29 @@ pub fn new(text: Str, take sentences: List<Sentence>) -> Story {
   Story { text, sentences, char_counts }
 }
 
+proof fn counts_add_up(text: [u8], middle: Int, end: Int) {
+  claim if 0 <= middle <= end <= text.size {
+    text[..end].char_count() == text[..middle].char_count() + text[middle..end].char_count()
+  }
+
+  if 0 <= middle < end <= text.size { counts_add_up(text, middle, end - 1) }
+}
+
 // Returns the longest opening that's within the limit and ends with an untied sentence, or none if
 // no such opening fits.
 pub fn Story.trim(self, limit: Limit) -> Str? {
+  claim never panics
+  claim if result is some(opening) { @text.starts_with(opening) and limit.allows(opening) }
+  claim if result is some(opening) {
+    any sentence in @sentences { sentence.end == opening.size and sentence.tie is none }
+  }
+
+  claim every sentence in @sentences {
+    if sentence.tie is none and limit.allows(@text[..sentence.end]) {
+      result is some(opening) and opening.size >= sentence.end
+    }
+  }
+
   fitting = match limit {
     :bytes(most) => @sentences.partition_point(sentence => sentence.end <= most)
     :characters(most) => @char_counts.partition_point(count => count <= most)
@@ -38,4 +97,9 @@ pub fn Story.trim(self, limit: Limit) -> Str? {
 }
 
 // Returns what `trim` does for each limit, in the same order.
-pub fn Story.trim_each(self, limits: [Limit]) -> List<Str?> { limits.map(limit => @trim(limit)) }
+pub fn Story.trim_each(self, limits: [Limit]) -> List<Str?> {
+  claim result.size == limits.size
+  claim every index, limit in limits { result[index] == @trim(limit) }
+
+  limits.map(limit => @trim(limit))
+}
