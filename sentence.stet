@@ -18,12 +18,44 @@ pub type Tie =
 // The bytes text[start..end] of a story.
 pub data Span { start: Int, end: Int }
 
-// Ties each untied sentence after which a cut would send some of a span and drop some. A span may
-// include the spaces after its last sentence. Spans may overlap, and are in order of their starts.
+// Whether a cut after the sentence would send some of the span and drop some. The spaces after a
+// span's last sentence don't count.
+pub spec fn Span.is_split_after(self, sentence: Sentence) -> Bool {
+  @start < sentence.end and sentence.next_start < @end
+}
+
+// Whether `after` is `before`, with perhaps more ties.
+pub spec fn only_gained_ties(before: [Sentence], after: [Sentence]) -> Bool {
+  after.size == before.size and every index, sentence in before {
+    after[index].end == sentence.end
+      and after[index].next_start == sentence.next_start
+      and (sentence.tie is none or after[index].tie is not none)
+  }
+}
+
+// Ties each untied sentence that would split a span. The spans may overlap.
 pub fn tie_spans(edit sentences: List<Sentence>, spans: [Span], tie: Tie) {
+  require every later in 1..spans.size { spans[later - 1].start <= spans[later].start }
+  claim only_gained_ties(old sentences, sentences)
+  claim every sentence in sentences {
+    every span in spans {
+      if span.is_split_after(sentence) { sentence.tie is not none }
+    }
+  }
+
   var started: Size = 0, furthest_end = 0
-  for edit sentence in sentences {
+  for index, edit sentence in sentences {
+    invariant started <= spans.size and every span in spans[..started] { span.end <= furthest_end }
+    invariant every done in sentences[..index] {
+      every span in spans {
+        if span.is_split_after(done) { done.tie is not none }
+      }
+    }
+
     while started < spans.size and spans[started].start < sentence.end {
+      invariant started <= spans.size
+        and every span in spans[..started] { span.end <= furthest_end }
+
       furthest_end = max(furthest_end, spans[started].end)
       started += 1
     }

@@ -1,6 +1,6 @@
 // Trims a story whose sentences and ties are known.
 
-import ./sentence { Sentence }
+import ./sentence { Sentence, Span }
 
 // An outlet's limit. Bytes are UTF-8's, and characters are Unicode code points.
 pub type Limit = bytes(Int) | characters(Int)
@@ -30,6 +30,14 @@ pub spec fn Limit.allows(self, opening: Str) -> Bool {
   match self {
     :bytes(most) => opening.size <= most
     :characters(most) => opening.char_count() <= most
+  }
+}
+
+pub spec fn Story.never_splits(self, spans: [Span]) -> Bool {
+  every sentence in @sentences {
+    every span in spans {
+      if span.is_split_after(sentence) { sentence.tie is not none }
+    }
   }
 }
 

@@ -40,6 +40,13 @@ pub fn Desk.new(house_style: Style = Style {}) -> Desk fails BadEntry {
 // result for every outlet. The sentences that a span of `inseparable` touches are sent together or
 // not at all. Spans may overlap, and be in any order.
 pub fn Desk.read(self, text: Str, inseparable: [Span] = []) -> Story fails BadSpan {
+  claim fails == inseparable.any(span => not (0 <= span.start <= span.end <= text.size))
+  claim if succeeds { result.text == text }
+  claim if succeeds { result.never_splits(inseparable) }
+  claim if succeeds {
+    result.never_splits(quotations.find(text, marks.find(text).quotes, @lexicon))
+  }
+
   for span in inseparable {
     if not (0 <= span.start <= span.end <= text.size) {
       fail BadSpan { span, story_size: text.size }

@@ -22,6 +22,8 @@ data Sides { before: Bool, after: Bool }
 
 // The sentences need their :quotation ties already.
 pub fn tie(edit sentences: List<Sentence>, text: Str, quotations: [Span], lexicon: Lexicon) {
+  claim sentence.only_gained_ties(old sentences, sentences)
+
   if quotations.is_empty() { return }
   scan = Scan { text, quotations, lexicon }
   all = passages(sentences, quotations)
