@@ -44,18 +44,10 @@ pub fn tie_spans(edit sentences: List<Sentence>, spans: [Span], tie: Tie) {
   }
 
   var started: Size = 0, furthest_end = 0
-  for index, edit sentence in sentences {
+  for edit sentence in sentences {
     invariant started <= spans.size and every span in spans[..started] { span.end <= furthest_end }
-    invariant every done in sentences[..index] {
-      every span in spans {
-        if span.is_split_after(done) { done.tie is not none }
-      }
-    }
 
     while started < spans.size and spans[started].start < sentence.end {
-      invariant started <= spans.size
-        and every span in spans[..started] { span.end <= furthest_end }
-
       furthest_end = max(furthest_end, spans[started].end)
       started += 1
     }

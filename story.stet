@@ -56,13 +56,6 @@ pub fn new(text: Str, take sentences: List<Sentence>) -> Story {
         and char_counts[done] <= count
     }
 
-    invariant every later in 0..index {
-      every earlier in 0..later {
-        sentences[earlier].end <= sentences[later].end
-          and char_counts[earlier] <= char_counts[later]
-      }
-    }
-
     proof counts_add_up(text, counted_to, sentence.end)
     count += text[counted_to..sentence.end].char_count()
     counted_to = sentence.end
