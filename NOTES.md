@@ -14,3 +14,18 @@
 5. It never stops after a listed title, such as Dr.
 6. Sentences that I marked as inseparable go out together or not at all.
 7. The fast scan finds the same boundaries as a plain one.
+
+## Other rules
+- A paragraph starts after a blank line, or at an indented line. A bare line break is taken as wrapping.
+- A sentence ends at `.`, `!`, `?` or `…`, with any closing quotation marks and brackets, before a space and a word that doesn't start in lowercase, or before a new paragraph. So a headline or a dateline is part of the first sentence.
+- After an abbreviation, an initial or a form like "p.m.", it ends only before a listed opener or a new paragraph. "St." is an abbreviation, and so is a title in lowercase, such as "rep."
+- A title blocks an ending whatever marks follow it, even at the end of a paragraph or of the story.
+- An ellipsis ends a sentence only before a closing mark or a new paragraph, and a desk's exception only before a new paragraph.
+- One or two digits and a period at the start of a line are a list's number, and not an ending, unless they finish a wrapped abbreviation such as "Jan. 5".
+- `"Why?" Lee asked.` is one sentence, if a name and a listed speech verb follow the quotation.
+- Brackets don't tie sentences together.
+- Quotation marks are `"…"`, `'…'`, their curly forms and `«…»`. A quotation may reopen in each paragraph and close only in the last.
+- A quotation that's never closed holds back the rest of the story, or until one of its kind opens a line and closes. A closing mark with no opening one ties its paragraph up to there.
+- A mark that may be an apostrophe or a unit (`players'`, `12"`) closes a quotation, unless another closes it later in the paragraph or the next paragraph reopens it.
+- A quotation that stands alone is tied to a neighbor: one in its own paragraph first, then one with a speech verb, and otherwise both. A quoted question or cry is always tied to what follows it in its paragraph.
+- An opening keeps the story's leading spaces and has no trailing ones. A blank story, or a limit of zero or less, gets none.

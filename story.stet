@@ -41,6 +41,7 @@ pub spec fn Story.never_splits(self, spans: [Span]) -> Bool {
   }
 }
 
+// The sentences have to be in order, and end between characters of the text.
 pub fn new(text: Str, take sentences: List<Sentence>) -> Story {
   claim result.text == text and result.sentences == old sentences
 

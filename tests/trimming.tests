@@ -1,4 +1,4 @@
-import wirecut { BadSpan, Desk, Span }
+import wirecut { BadEntry, BadSpan, Desk, Span }
 
 test "each limit gets the longest opening that fits, or none" {
   story = Desk.new().read("It fell. Dr. Lee came. All left.\n")
@@ -65,4 +65,11 @@ test "spans may be out of order, or inside each other" {
 
 test "a span that isn't part of the story is refused" {
   expect cuts([each((-1, 5), (6, 5), (0, 60))]) fails BadSpan { story_size: 59, .. }
+}
+
+test "a refusal says what was wrong" {
+  bad_span = BadSpan { span: Span { start: 3, end: 9 }, story_size: 5 }
+  expect "{bad_span}" == "the span 3..9 isn't part of a story of 5 bytes"
+  bad_entry = BadEntry { entry: "Lt. Gov.", reason: "has a space" }
+  expect "{bad_entry}" == `the style's entry "Lt. Gov." has a space`
 }
