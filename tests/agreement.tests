@@ -2,6 +2,7 @@
 
 import random
 import wirecut { Desk, Limit, Span, Style }
+import ../bench/wire
 import ./plain
 
 const house_style = Style { exceptions: ["Yahoo!", "Lee? The U.S. Tour", "… A"] }
@@ -32,9 +33,9 @@ fn jumble(edit rng: random.Rng) -> Text {
   text
 }
 
-fn expect_agreement(desk: Desk, text: Str, inseparable: [Span] = []) {
+fn expect_agreement(desk: Desk, style: Style, text: Str, inseparable: [Span] = []) {
   story = desk.read(text, inseparable)
-  sentences = plain.read(text, house_style, inseparable)
+  sentences = plain.read(text, style, inseparable)
   expect (text, story.sentences) == (text, sentences)
 
   for sentence in sentences {
@@ -61,8 +62,15 @@ test "jumbled copy has the plain scan's boundaries" (seed: u64) {
       inseparable.push(Span { start, end: min(start + rng.below(60), text.size) })
     }
 
-    expect_agreement(desk, text, inseparable)
+    expect_agreement(desk, house_style, text, inseparable)
   }
 }
 
-test "so has any text" (text: Text) { expect_agreement(Desk.new(house_style), text) }
+test "so has any text" (text: Text) { expect_agreement(Desk.new(house_style), house_style, text) }
+
+test "so has the day's wire" (seed: u64) {
+  // The plain scan is too slow to try all 200 exceptions at every stop.
+  style = Style { exceptions: wire.house_style().exceptions[..5] }
+  update = wire.updates(1, seed)[0]
+  expect_agreement(Desk.new(style), style, update.text, update.inseparable)
+}
