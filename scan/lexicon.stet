@@ -3,6 +3,7 @@
 import unicode
 import ../style { Style }
 import ./chars
+import ./key_table { KeyTable, Slot }
 
 pub type Kind = title | abbreviation | exception | opener | elision | speech_verb
 
@@ -16,42 +17,43 @@ pub BadEntry is Shown {
 }
 
 // An entry is looked up at its anchor, which is the end of its last word, or in an exception, one
-// of its stops. `before` and `after` are its text on each side, split at the spaces.
-type Entry { kind: Kind, key: u64, needs_capital: Bool, before: List<Text>, after: List<Text> }
+// of its stops. `start`, `anchor` and `end` are offsets in the lexicon's spellings.
+data Entry { kind: Kind, needs_capital: Bool, start: Size, anchor: Size, end: Size }
 
-const bucket_bits = 12
-const bucket_count = 1 << bucket_bits
-
-// `kinds` has a byte for each bucket, with a bit for each Kind that's in it. It's small enough to
-// stay in the fastest cache, and most words of a story go no further.
-pub type Lexicon { buckets: List<List<Entry>>, kinds: List<u8> }
-  where buckets.size == bucket_count and kinds.size == bucket_count
-
-pub fn Lexicon.new(style: Style) -> Lexicon fails BadEntry {
-  var lexicon = Lexicon {
-    buckets: List.filled(bucket_count, List<Entry>()),
-    kinds: List.filled(bucket_count, u8(0)),
-  }
-
-  for title in style.titles {
-    lexicon.add_word(:title, title)
-
-    // "dr." may be a hurried title, but "rep." may end a sentence.
-    lexicon.add_word(:abbreviation, title.lower_ascii())
-  }
-
-  for word in style.abbreviations { lexicon.add_word(:abbreviation, word) }
-  for word in style.openers { lexicon.add_word(:opener, word) }
-  for word in style.speech_verbs { lexicon.add_word(:speech_verb, word) }
-  for word in style.elisions {
-    lexicon.add_word(:elision, word.trim_prefix("'").trim_prefix("’"))
-  }
-
-  for phrase in style.exceptions { lexicon.add_exception(phrase) }
-  lexicon
+// What the lists say about the words that have one key.
+data Word {
+  // A bit for each Kind that has an entry with this key.
+  kinds: u8 = 0,
+  // Where those entries start.
+  first_entry: u32 = 0,
 }
 
-fn Lexicon.add_word(edit self, kind: Kind, entry: Str) fails BadEntry {
+// Entries that share a key are together.
+pub type Lexicon { words: KeyTable<Word>, entries: List<Entry>, spellings: Text }
+
+type Draft { entries: List<Entry> = [], spellings: Text = "" }
+
+pub fn Lexicon.new(style: Style) -> Lexicon fails BadEntry {
+  var draft = Draft {}
+  for title in style.titles {
+    draft.add_word(:title, title)
+
+    // "dr." may be a hurried title, but "rep." may end a sentence.
+    draft.add_word(:abbreviation, title.lower_ascii())
+  }
+
+  for word in style.abbreviations { draft.add_word(:abbreviation, word) }
+  for word in style.openers { draft.add_word(:opener, word) }
+  for word in style.speech_verbs { draft.add_word(:speech_verb, word) }
+  for word in style.elisions {
+    draft.add_word(:elision, word.trim_prefix("'").trim_prefix("’"))
+  }
+
+  for phrase in style.exceptions { draft.add_exception(phrase) }
+  draft.finish()
+}
+
+fn Draft.add_word(edit self, kind: Kind, entry: Str) fails BadEntry {
   word = entry.trim().trim_suffix(".")
   if not chars.is_in_word(chars.before(word, word.size)) {
     fail BadEntry {
@@ -60,73 +62,102 @@ fn Lexicon.add_word(edit self, kind: Kind, entry: Str) fails BadEntry {
     }
   }
 
-  if word.char_list().any(char => char.is_space()) {
+  if chars.skip(word, 0, char => not char.is_space()) < word.size {
     fail BadEntry { entry, reason: "has a space, so list each of its words" }
   }
 
-  @add(kind, word, "")
+  @add(kind, word, [word.size])
 }
 
-fn Lexicon.add_exception(edit self, entry: Str) fails BadEntry {
+fn Draft.add_exception(edit self, entry: Str) fails BadEntry {
   phrase = unicode.words(entry).join(" ")
-  var has_stop = false
+  var stops = List<Size>()
   for (offset, char) in unicode.char_indices(phrase) {
-    if chars.is_stop(char) {
-      @add(:exception, phrase[..offset], phrase[offset..])
-      has_stop = true
-    }
+    if chars.is_stop(char) { stops.push(offset) }
   }
 
-  if not has_stop {
+  if stops.is_empty() {
     fail BadEntry { entry, reason: "has no mark that could end a sentence" }
   }
+
+  @add(:exception, phrase, stops)
 }
 
-fn Lexicon.add(edit self, kind: Kind, before: Str, after: Str) {
-  key = word_key(before, before.size)
-  @kinds[bucket_of(key)] |= kind.bit()
-  @buckets[bucket_of(key)].push(Entry {
-    kind,
-    key,
-    needs_capital: chars.is_capital(chars.at(before, 0)),
-    before: before.split(' ').map(word => Text(word)),
-    after: after.split(' ').map(word => Text(word)),
-  })
+fn Draft.add(edit self, kind: Kind, spelling: Str, anchors: [Size]) {
+  start = @spellings.size
+  needs_capital = chars.is_capital(chars.at(spelling, 0))
+  @spellings.add(spelling)
+  for anchor in anchors {
+    @entries.push(Entry {
+      kind,
+      needs_capital,
+      start,
+      anchor: start + anchor,
+      end: @spellings.size,
+    })
+  }
+}
+
+fn Draft.finish(take self) -> Lexicon {
+  Draft { entries: listed, spellings: joined } = take self
+  var groups = Map<u64, List<Entry>>()
+  for entry in listed { groups.get_or_insert(entry.key(joined), []).push(entry) }
+
+  var entries = List<Entry>(), words = List<Slot<Word>>()
+  entries.reserve_exact(listed.size)
+  for key, group in groups {
+    var word = Word { first_entry: u32(entries.size) }
+    for entry in group { word.kinds |= entry.kind.bit() }
+    entries.extend(group)
+    words.push(Slot { key, value: word })
+  }
+
+  Lexicon { words: KeyTable.new(words, Word {}), entries, spellings: joined }
+}
+
+inline fn Entry.key(self, spellings: Str) -> u64 {
+  word_key(spellings.bytes[@start..@anchor], @anchor - @start)
 }
 
 // Whether an entry of this kind has its anchor at this offset of the text.
 pub inline fn Lexicon.has(self, kind: Kind, text: Str, anchor: Size) -> Bool {
   key = word_key(text, anchor)
-  (@kinds[bucket_of(key)] & kind.bit()) != 0 and @bucket_has(kind, key, text, anchor)
+  slot = @words.slot(key)
+  ((slot.key == key) & ((slot.value.kinds & kind.bit()) != 0))
+    and @entries_have(slot, kind, text, anchor)
 }
 
-fn Lexicon.bucket_has(self, kind: Kind, key: u64, text: Str, anchor: Size) -> Bool {
-  @buckets[bucket_of(key)].any(entry => {
-    entry.key == key and entry.kind == kind and entry.matches(text, anchor)
-  })
+fn Lexicon.entries_have(self, slot: Slot<Word>, kind: Kind, text: Str, anchor: Size) -> Bool {
+  for entry in @entries[slot.value.first_entry..] {
+    if entry.key(@spellings) != slot.key { break }
+    if entry.kind == kind and entry.matches(@spellings, text, anchor) { return true }
+  }
+
+  false
 }
 
-fn Entry.matches(self, text: Str, anchor: Size) -> Bool {
-  start = match_before(text, anchor, @before) else return false
-  end = match_after(text, anchor, @after) else return false
+inline fn Entry.matches(self, spellings: [u8], text: Str, anchor: Size) -> Bool {
+  end = match_after(text, anchor, spellings[@anchor..@end]) else return false
+  start = match_before(text, anchor, spellings[@start..@anchor]) else return false
   if @needs_capital and not chars.is_capital(chars.at(text, start)) { return false }
 
   not is_inside_word(text, start) and not is_inside_word(text, end)
 }
 
-fn is_inside_word(text: Str, offset: Size) -> Bool {
+inline fn is_inside_word(text: Str, offset: Size) -> Bool {
   chars.is_in_word(chars.before(text, offset)) and chars.is_in_word(chars.at(text, offset))
 }
 
-// Returns where the pattern starts, if it ends at the anchor.
-fn match_before(text: Str, anchor: Size, pattern: [Text]) -> Size? {
+// Returns where the pattern starts, if it ends at the anchor. A space matches any run of them.
+inline fn match_before(text: Str, anchor: Size, pattern: [u8]) -> Size? {
   var start = anchor
-  for index, word in reverse pattern {
-    if not text.bytes[max(start - word.size, 0)..start].equals_no_case_ascii(word) { return none }
-    start -= word.size
-    if index > 0 {
+  for byte in reverse pattern {
+    if byte == ' ' {
       if not chars.before(text, start).is_space() { return none }
       start = chars.skip_spaces_back(text, start)
+    } else {
+      if start == 0 or text[start - 1].lower_ascii() != byte.lower_ascii() { return none }
+      start -= 1
     }
   }
 
@@ -134,25 +165,20 @@ fn match_before(text: Str, anchor: Size, pattern: [Text]) -> Size? {
 }
 
 // Returns where the pattern ends, if it starts at the anchor.
-fn match_after(text: Str, anchor: Size, pattern: [Text]) -> Size? {
+inline fn match_after(text: Str, anchor: Size, pattern: [u8]) -> Size? {
   var end = anchor
-  for index, word in pattern {
-    if index > 0 {
+  for byte in pattern {
+    if byte == ' ' {
       if not chars.at(text, end).is_space() { return none }
       end = chars.skip_spaces(text, end)
+    } else {
+      if end == text.size or text[end].lower_ascii() != byte.lower_ascii() { return none }
+      end += 1
     }
-
-    if not text.bytes[end..min(end + word.size, text.size)].equals_no_case_ascii(word) {
-      return none
-    }
-
-    end += word.size
   }
 
   end
 }
-
-inline fn bucket_of(key: u64) -> Int { Int((key *% 0x9e37_79b9_7f4a_7c15) >> (64 - bucket_bits)) }
 
 const ones: u64 = 0x0101_0101_0101_0101
 
