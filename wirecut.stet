@@ -4,6 +4,7 @@ pub module
 
 import ./scan/attribution
 import ./scan/endings
+import ./scan/glance { Glance }
 import ./scan/lexicon { Lexicon }
 import ./scan/marks
 import ./scan/quotations
@@ -30,10 +31,11 @@ BadSpan is Shown {
 }
 
 // A Style that's ready to use. Make one, and read every story with it.
-pub type Desk { lexicon: Lexicon }
+pub type Desk { lexicon: Lexicon, glance: Glance }
 
 pub fn Desk.new(house_style: Style = Style {}) -> Desk fails BadEntry {
-  Desk { lexicon: Lexicon.new(house_style) }
+  words = Lexicon.new(house_style)
+  Desk { glance: Glance.new(words), lexicon: words }
 }
 
 // Finds a story's sentences, in time that's linear in its size. Read each update once, and trim the
@@ -55,7 +57,7 @@ pub fn Desk.read(self, text: Str, inseparable: [Span] = []) -> Story fails BadSp
 
   marked = marks.find(text)
   quoted = quotations.find(text, marked.quotes, @lexicon)
-  var sentences = endings.sentences(text, marked.stops, @lexicon)
+  var sentences = endings.sentences(text, marked.stops, @lexicon, @glance)
   sentence.tie_spans(edit sentences, quoted, :quotation)
   attribution.tie(edit sentences, text, quoted, @lexicon)
   sentence.tie_spans(edit sentences, inseparable.sorted_by(span => span.start), :editor)

@@ -72,6 +72,11 @@ pub inline fn is_in_word(char: Char) -> Bool {
   unicode.is_letter(char) or unicode.is_digit(char)
 }
 
+// Whether a byte is a capital, a lowercase letter or a digit, in a form that suits a vector's lane.
+pub inline fn is_ascii_in_word(byte: u8) -> Bool {
+  ((byte | 0x20) -% 'a' < 26) | (byte -% '0' < 10)
+}
+
 pub inline fn is_lowercase(char: Char) -> Bool {
   if Int(char) < 0x80 { char is 'a'..='z' } else { unicode.is_lower(char) }
 }

@@ -2,6 +2,7 @@
 
 import ../sentence { Sentence, Tie }
 import ./chars
+import ./glance { Glance }
 import ./lexicon { Lexicon }
 
 // A possible ending. In `Inc.") The`, the word ends and the mark is at the period, `end` is after
@@ -9,11 +10,22 @@ import ./lexicon { Lexicon }
 data Candidate { word_end: Size, mark: Size, end: Size, next_start: Size }
 
 // Returns the story's sentences. Whatever follows the last true ending counts as one too.
-pub fn sentences(text: Str, stops: [Size], lexicon: Lexicon) -> List<Sentence> {
+pub simd fn sentences(text: Str, stops: [Size], lexicon: Lexicon, quick: Glance) -> List<Sentence> {
   var found = List<Sentence>(), start = chars.skip_spaces(text, 0)
   var word_end: Size = 0, previous_mark: Size = 0
   found.reserve(stops.size + 1)
   for mark in stops {
+    if glance.reach <= mark + 1 <= text.size - glance.reach {
+      judged = quick.judge(text.bytes[mark + 1 - glance.reach..mark + 1 + glance.reach])
+      if judged.verdict is :ends {
+        next_start = mark + 1 + judged.to_next_start
+        found.push(Sentence { start, end: mark + 1 + judged.to_end, next_start })
+        start = next_start
+      }
+
+      if judged.verdict is not :unsure { continue }
+    }
+
     // Stopping at the previous mark keeps a long row of periods from being read again for each.
     reached = chars.skip_back(text, mark, previous_mark, char => not chars.is_in_word(char))
     if reached > previous_mark { word_end = reached }

@@ -1,5 +1,6 @@
 // A Style's lists, in one hash table that's searched straight from the story's bytes.
 
+import arrays
 import unicode
 import ../style { Style }
 import ./chars
@@ -119,6 +120,18 @@ inline fn Entry.key(self, spellings: Str) -> u64 {
   word_key(spellings.bytes[@start..@anchor], @anchor - @start)
 }
 
+// An entry as it's spelled on each side of its anchor.
+pub data Listing { kind: Kind, needs_capital: Bool, before: Str, after: Str }
+
+pub fn Lexicon.listings(self) -> List<Listing> {
+  @entries.map(entry => Listing {
+    kind: entry.kind,
+    needs_capital: entry.needs_capital,
+    before: @spellings[entry.start..entry.anchor],
+    after: @spellings[entry.anchor..entry.end],
+  })
+}
+
 // Whether an entry of this kind has its anchor at this offset of the text.
 pub inline fn Lexicon.has(self, kind: Kind, text: Str, anchor: Size) -> Bool {
   key = word_key(text, anchor)
@@ -181,16 +194,23 @@ inline fn match_after(text: Str, anchor: Size, pattern: [u8]) -> Size? {
 }
 
 const ones: u64 = 0x0101_0101_0101_0101
+pub const lowercase_bits = ones * 0x20
 
 // Packs the ASCII letters and digits that end at an offset, at most eight, in lowercase. It tests
 // all eight bytes at once, since a loop over a word would end at a branch that can't be predicted.
-inline fn word_key(text: [u8], end: Size) -> u64 {
+pub inline fn word_key(text: [u8], end: Size) -> u64 {
   bytes = if end >= 8 { text.load_le64(end - 8) } else { short_word(text[..end]) }
-  lowered = bytes | (ones * 0x20)
+  lowered = bytes | lowercase_bits
   in_word = (bytes_within(lowered, 'a', 'z') | bytes_within(bytes, '0', '9')) & ~bytes
-  length = (~in_word & (ones * 0x80)).leading_zeros() / 8
-  if length == 0 { 0 } else { lowered >> (64 - 8 * length) }
+  key_of(bytes, (~in_word & (ones * 0x80)).leading_zeros() / 8)
 }
+
+// The key of a word that's the last `size` of these little-endian bytes.
+pub inline fn key_of(bytes: u64, size: Size) -> u64 { (bytes | lowercase_bits) & top_bytes[size] }
+
+const top_bytes: [u64; 9] = arrays.map([0, 1, 2, 3, 4, 5, 6, 7, 8], size => {
+  if size == 0 { 0 } else { ~u64(0) <<% (64 - 8 * size) }
+})
 
 // Returns fewer than eight bytes as the top of a little-endian word.
 fn short_word(bytes: [u8]) -> u64 {

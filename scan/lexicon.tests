@@ -41,9 +41,9 @@ test "a key holds the last word's bytes, whatever comes before it" {
     for length in 0..10 {
       text = concat([[u8(value)], "aZ09Azbcd"[..length]])
       var key: u64 = 0
-      for byte in reverse text.last_items(8) {
+      for back, byte in text.last_items(8).reversed() {
         if not (byte.is_letter() or byte.is_digit()) { break }
-        key = (key << 8) | u64(byte.lower_ascii())
+        key |= u64(byte.lower_ascii()) << (56 - 8 * back)
       }
 
       expect word_key(text, text.size) == key

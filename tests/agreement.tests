@@ -19,8 +19,8 @@ const gaps = [" ", " ", " ", " ", " ", " ", " ", "", "  ", "\n", "\r\n", "\n\n",
 
 fn pick(edit rng: random.Rng, choices: [Str]) -> Text { choices[rng.below(choices.size)] }
 
-fn jumble(edit rng: random.Rng) -> Text {
-  vocabulary = words.words().list()
+fn jumble(edit rng: random.Rng, word_list: Str = words) -> Text {
+  vocabulary = word_list.words().list()
   var text = ""
   for _ in 0..rng.below(50) {
     text.add(pick(edit rng, openings))
@@ -73,4 +73,24 @@ test "so has the day's wire" (seed: u64) {
   style = Style { exceptions: wire.house_style().exceptions[..5] }
   update = wire.updates(1, seed)[0]
   expect_agreement(Desk.new(style), style, update.text, update.inseparable)
+}
+
+// These are too long for a key, or aren't all ASCII letters, or share a key with another word.
+const odd_words = """
+  Abcdefg Abcdefgh Archimandrite mandrite Dña Él Después Tis 'Tis O'er añadió re-said v V s 07 A&B Lee
+  """
+
+test "so has copy for a desk with odd entries in its lists" (seed: u64) {
+  var rng = random.new(seed), style = Style {}
+  listed = odd_words.words().list()
+  for _ in 0..3 {
+    style.titles.push(pick(edit rng, listed))
+    style.abbreviations.push(pick(edit rng, listed))
+    style.openers.push(pick(edit rng, listed))
+    style.speech_verbs.push(pick(edit rng, listed))
+    style.exceptions.push("{pick(edit rng, listed)}. {pick(edit rng, listed)}")
+  }
+
+  desk = Desk.new(style)
+  for _ in 0..10 { expect_agreement(desk, style, jumble(edit rng, odd_words)) }
 }

@@ -98,8 +98,9 @@ fn ends_sentence(text: Str, token: Token, next: Token, style: Style) -> Bool {
   }
 
   if ends_in_initial(before) or ends_in_abbreviation(before, style) {
-    (word, rest) = unicode.split_prefix_where(upcoming, c => is_word_char(c))
-    return ends_in_any(word, style.openers) and not is_any(first_char(rest), ".-")
+    (_, rest) = unicode.split_prefix_where(upcoming, c => is_word_char(c))
+    return ends_in_any(text[..next.end - rest.size], style.openers)
+      and not is_any(first_char(rest), ".-")
   }
 
   not ends_in_list_number(before, style)

@@ -81,12 +81,10 @@ fn stands_alone(text: Str, passage: Passage, quoted: [Bool], style: Style) -> Bo
 fn has_words(text: Str) -> Bool { text.char_list().any(c => is_word_char(c)) }
 
 fn speaks(text: Str, passage: Passage, quoted: [Bool], style: Style) -> Bool {
-  var unquoted = ""
-  for (at, char) in unicode.char_indices(text[passage.start..passage.end]) {
-    unquoted.push_char(
-      if is_word_char(char) and not quoted[passage.start + at] { char } else { ' ' }
-    )
-  }
-
-  unquoted.words().any(word => ends_in_any(word, style.speech_verbs))
+  unicode.char_indices(text[passage.start..passage.end]).any(((offset, char)) => {
+    at = passage.start + offset
+    end = at + char.utf8_size()
+    ends_word = is_word_char(char) and not is_word_char(first_char(text[end..]))
+    ends_word and not quoted[at] and ends_in_any(text[..end], style.speech_verbs)
+  })
 }

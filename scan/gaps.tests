@@ -1,0 +1,11 @@
+test "the commonest gaps aren't crowded out of the table" {
+  for closer in closers[..3] {
+    for opener in openers[..3] {
+      for space in spaces[..3] {
+        whole = "{closer}{space}{opener}"
+        key = key_of(whole.bytes.load_le64_padded(), whole.size)
+        expect (whole, slot(key).key) == (whole, key)
+      }
+    }
+  }
+}
