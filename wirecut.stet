@@ -3,11 +3,11 @@
 pub module
 
 import ./scan/attribution
-import ./scan/endings
+import ./scan/endings { Splitter }
 import ./scan/glance { Glance }
 import ./scan/lexicon { Lexicon }
-import ./scan/marks
-import ./scan/quotations
+import ./scan/marks { Batch }
+import ./scan/quotations { Pairing }
 import ./sentence
 import ./story
 import ./style
@@ -45,9 +45,7 @@ pub fn Desk.read(self, text: Str, inseparable: [Span] = []) -> Story fails BadSp
   claim fails == inseparable.any(span => not (0 <= span.start <= span.end <= text.size))
   claim if succeeds { result.text == text }
   claim if succeeds { result.never_splits(inseparable) }
-  claim if succeeds {
-    result.never_splits(quotations.find(text, marks.find(text).quotes, @lexicon))
-  }
+  claim if succeeds { result.never_splits(@scan(text).quoted) }
 
   for span in inseparable {
     if not (0 <= span.start <= span.end <= text.size) {
@@ -55,11 +53,23 @@ pub fn Desk.read(self, text: Str, inseparable: [Span] = []) -> Story fails BadSp
     }
   }
 
-  marked = marks.find(text)
-  quoted = quotations.find(text, marked.quotes, @lexicon)
-  var sentences = endings.sentences(text, marked.stops, @lexicon, @glance)
+  Found { sentences: untied, quoted } = @scan(text)
+  var sentences = untied
   sentence.tie_spans(edit sentences, quoted, :quotation)
   attribution.tie(edit sentences, text, quoted, @lexicon)
   sentence.tie_spans(edit sentences, inseparable.sorted_by(span => span.start), :editor)
   story.new(text, sentences)
+}
+
+data Found { sentences: List<Sentence>, quoted: List<Span> }
+
+fn Desk.scan(self, text: Str) -> Found {
+  var batch = Batch.new(), splitter = Splitter.new(text), pairing = Pairing.new(text)
+  while not batch.is_last {
+    batch.advance(text)
+    splitter.add(batch, @lexicon, @glance)
+    pairing.add(batch, @lexicon)
+  }
+
+  Found { sentences: splitter.finish(@lexicon), quoted: pairing.finish() }
 }

@@ -74,7 +74,7 @@ pub inline fn is_in_word(char: Char) -> Bool {
 
 // Whether a byte is a capital, a lowercase letter or a digit, in a form that suits a vector's lane.
 pub inline fn is_ascii_in_word(byte: u8) -> Bool {
-  ((byte | 0x20) -% 'a' < 26) | (byte -% '0' < 10)
+  ((byte | 0x20) -% 'a' <= 25) | (byte -% '0' <= 9)
 }
 
 pub inline fn is_lowercase(char: Char) -> Bool {

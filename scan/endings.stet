@@ -1,53 +1,82 @@
 // Judges which stops end a sentence.
 
+import hint
 import ../sentence { Sentence, Tie }
 import ./chars
-import ./glance { Glance }
+import ./gaps
+import ./glance { Glance, Judged }
 import ./lexicon { Lexicon }
+import ./marks { Batch }
 
 // A possible ending. In `Inc.") The`, the word ends and the mark is at the period, `end` is after
 // the bracket, and `next_start` is at the T.
 data Candidate { word_end: Size, mark: Size, end: Size, next_start: Size }
 
+// A story's sentences so far.
+pub type Splitter {
+  text: Str,
+  found: List<Sentence> = [],
+  // Where the next sentence starts.
+  start: Size,
+  // The last stop that needed the full rules, and the end of the word before it.
+  previous_mark: Size = 0,
+  word_end: Size = 0,
+}
+
+pub inline fn Splitter.new(text: Str) -> Splitter {
+  Splitter { text, start: chars.skip_spaces(text, 0) }
+}
+
+pub fn Splitter.add(edit self, batch: Batch, lexicon: Lexicon, quick: Glance) {
+  var kept = [Judged {}; marks.capacity]
+  count = quick.sift(@text.bytes[batch.base..], batch.stops.all(), edit kept)
+  @found.reserve(count + 1)
+  for judged in kept[..count] {
+    after = batch.base + judged.after
+    if judged.verdict is :unsure {
+      @judge(after, lexicon)
+    } else {
+      @end_sentence(after + gaps.closers_size(judged.gap), after + gaps.spaces_end(judged.gap))
+    }
+  }
+}
+
+inline fn Splitter.end_sentence(edit self, end: Size, next_start: Size) {
+  @found.push(Sentence { start: @start, end, next_start })
+  @start = next_start
+}
+
+// Applies the full rules to a place where a stop may end.
+fn Splitter.judge(edit self, after: Size, lexicon: Lexicon) {
+  hint.no_inline()
+
+  if after == @text.size or not @text.is_boundary(after) { return }
+  stop = chars.before(@text, after)
+  end = chars.skip(@text, after, char => chars.is_closer(char))
+  next_start = chars.skip_spaces(@text, end)
+  if next_start == end or next_start == @text.size or not chars.is_stop(stop) { return }
+
+  // Stopping at the previous mark keeps a long row of periods from being read again for each.
+  mark = after - stop.utf8_size()
+  reached = chars.skip_back(@text, mark, @previous_mark, char => not chars.is_in_word(char))
+  if reached > @previous_mark { @word_end = reached }
+  @previous_mark = mark
+
+  if is_ending(@text, Candidate { word_end: @word_end, mark, end, next_start }, lexicon) {
+    @end_sentence(end, next_start)
+  }
+}
+
 // Returns the story's sentences. Whatever follows the last true ending counts as one too.
-pub simd fn sentences(text: Str, stops: [Size], lexicon: Lexicon, quick: Glance) -> List<Sentence> {
-  var found = List<Sentence>(), start = chars.skip_spaces(text, 0)
-  var word_end: Size = 0, previous_mark: Size = 0
-  found.reserve(stops.size + 1)
-  for mark in stops {
-    if glance.reach <= mark + 1 <= text.size - glance.reach {
-      judged = quick.judge(text.bytes[mark + 1 - glance.reach..mark + 1 + glance.reach])
-      if judged.verdict is :ends {
-        next_start = mark + 1 + judged.to_next_start
-        found.push(Sentence { start, end: mark + 1 + judged.to_end, next_start })
-        start = next_start
-      }
-
-      if judged.verdict is not :unsure { continue }
-    }
-
-    // Stopping at the previous mark keeps a long row of periods from being read again for each.
-    reached = chars.skip_back(text, mark, previous_mark, char => not chars.is_in_word(char))
-    if reached > previous_mark { word_end = reached }
-    previous_mark = mark
-
-    end = chars.skip(text, mark + chars.at(text, mark).utf8_size(), char => chars.is_closer(char))
-    next_start = chars.skip_spaces(text, end)
-    if next_start == end or next_start == text.size { continue }
-    if is_ending(text, Candidate { word_end, mark, end, next_start }, lexicon) {
-      found.push(Sentence { start, end, next_start })
-      start = next_start
-    }
+pub fn Splitter.finish(take self, lexicon: Lexicon) -> List<Sentence> {
+  if @start < @text.size {
+    end = chars.skip_spaces_back(@text, @text.size)
+    last_word_end = chars.skip_back(@text, end, 0, char => not chars.is_in_word(char))
+    tie: Tie? = if lexicon.has(:title, @text, last_word_end) { :title } else { none }
+    @found.push(Sentence { start: @start, end, next_start: @text.size, tie })
   }
 
-  if start < text.size {
-    end = chars.skip_spaces_back(text, text.size)
-    last_word_end = chars.skip_back(text, end, 0, char => not chars.is_in_word(char))
-    tie: Tie? = if lexicon.has(:title, text, last_word_end) { :title } else { none }
-    found.push(Sentence { start, end, next_start: text.size, tie })
-  }
-
-  found
+  take @found
 }
 
 // The first rule that applies decides.

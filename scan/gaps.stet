@@ -2,9 +2,13 @@
 
 import ./chars
 
-// Sizes in bytes of the closing marks, and of those with the spaces after them. Opening marks may
-// follow the spaces.
-pub data Gap { key: u64, closers_size: u8, size: u8, breaks_paragraph: Bool }
+// A gap is closing marks, spaces and opening marks. Its shape has where the first two end, and
+// whether the spaces separate paragraphs.
+pub type Shape = u8
+
+pub const paragraph_bit: Shape = 0x80
+pub inline fn closers_size(shape: Shape) -> Size { shape & 7 }
+pub inline fn spaces_end(shape: Shape) -> Size { (shape >> 3) & 15 }
 
 // The commonest come first. A gap that's left out is only slower to judge.
 const closers = ["", "\"", "”", "'", "’", ")", "'\"", "’”", "»"]
@@ -18,35 +22,37 @@ const openers = ["", "\"", "“", "'", "‘", "(", "$", "«"]
 
 pub const max_size = 8
 const slot_bits = 9
-const slots = fill_slots()
+const table = fill_table()
 
 // No gap has this key, since its bytes are letters.
-const unused = Gap { key: 0x6161_6161_6161_6161, closers_size: 0, size: 0, breaks_paragraph: false }
+const unused: u64 = 0x6161_6161_6161_6161
 
-fn fill_slots() -> [Gap; 1 << slot_bits] {
-  var table = [unused; 1 << slot_bits]
+data Table { keys: [u64; 1 << slot_bits], shapes: [Shape; 1 << slot_bits] }
+
+fn fill_table() -> Table {
+  var keys = [unused; 1 << slot_bits], shapes = [Shape(0); 1 << slot_bits]
   for closer in closers {
     for opener in openers {
       for space in spaces {
         whole = "{closer}{space}{opener}"
         if whole.size > max_size { continue }
         key = key_of(whole.bytes.load_le64_padded(), whole.size)
-        if table[slot_of(key)] != unused { continue }
-        table[slot_of(key)] = Gap {
-          key,
-          closers_size: u8(closer.size),
-          size: u8(closer.size + space.size),
-          breaks_paragraph: chars.breaks_paragraph(space),
-        }
+        if keys[slot_of(key)] != unused { continue }
+        keys[slot_of(key)] = key
+        shapes[slot_of(key)] = u8(closer.size | ((closer.size + space.size) << 3))
+        if chars.breaks_paragraph(space) { shapes[slot_of(key)] |= paragraph_bit }
       }
     }
   }
 
-  table
+  Table { keys, shapes }
 }
 
-// Returns the only gap in the table that could have this key.
-pub inline fn slot(key: u64) -> read Gap { slots[slot_of(key)] }
+// Looks up the gap that's the first `size` of these little-endian bytes.
+pub inline fn find(bytes: u64, size: Size) -> Shape? {
+  key = key_of(bytes, size)
+  if table.keys[slot_of(key)] == key { table.shapes[slot_of(key)] } else { none }
+}
 
 // A search found this multiplier, which keeps the commonest gaps apart.
 inline fn slot_of(key: u64) -> Int { Int((key *% 0x5a5a_8461_c050_b1d3) >> (64 - slot_bits)) }

@@ -3,8 +3,8 @@ test "the commonest gaps aren't crowded out of the table" {
     for opener in openers[..3] {
       for space in spaces[..3] {
         whole = "{closer}{space}{opener}"
-        key = key_of(whole.bytes.load_le64_padded(), whole.size)
-        expect (whole, slot(key).key) == (whole, key)
+        shape = find(whole.bytes.load_le64_padded(), whole.size)
+        expect (whole, shape.map(found => closers_size(found))) == (whole, closer.size)
       }
     }
   }

@@ -2,16 +2,18 @@
 // word before it, the gap after it and the next word. Nothing here branches on the copy, since a
 // processor can't guess which period is an ending. If it's unsure, endings.stet decides.
 
+import arrays
 import masks
 import ./chars
 import ./gaps
 import ./key_table { KeyTable, Slot, hash }
 import ./lexicon { Lexicon, Listing }
+import ./marks
 
 pub type Verdict = runs_on | ends | unsure
 
-// Sizes in bytes, from just after the period to the sentence's end and to the next one's start.
-pub data Judged { verdict: Verdict, to_end: u8, to_next_start: u8 }
+// A stop that ends at `after`. If it ends a sentence, `gap` has the sizes of what follows.
+pub data Judged { after: u16 = 0, gap: gaps.Shape = 0, verdict: Verdict = :runs_on }
 
 // What a word says about a period right after it. If it's several of these, the last one counts.
 type Sense =
@@ -51,7 +53,6 @@ table verdict_for(edge: Edge, sense: Sense, next: Next) -> Verdict {
 const edge_shift = 3
 const may_open_bit: u8 = 0x20
 const lowercase_bit: u8 = 0x40
-const paragraph_bit: u8 = 0x80
 
 const verdicts: [Verdict; 256] = table_of(clues => {
   sense = Sense.all.get(clues & 7) else :unclear
@@ -79,48 +80,33 @@ fn table_of<T: Plain>(item: fn(u8) -> T) -> [T; 256] {
   items
 }
 
-// A word's Sense if it starts with a capital, and if it doesn't.
-type Senses = [Sense; 2]
-
 const opener_bits = 11
 
 // `openers` has `may_open_bit` at the hash of each opener's first bytes.
-pub type Glance { words: KeyTable<Senses>, openers: [u8; 1 << opener_bits] }
+pub type Glance { words: KeyTable<Sense>, openers: [u8; 1 << opener_bits] }
 
 pub fn Glance.new(lexicon: Lexicon) -> Glance {
-  var senses = Map<u64, Senses>(), openers = [u8(0); 1 << opener_bits]
-  add_sense(edit senses, "", [:unclear; 2])
+  var senses = Map<u64, Sense>(), openers = [u8(0); 1 << opener_bits]
+  add_sense(edit senses, "", :unclear)
   for letter in 0..26 {
-    add_sense(edit senses, [u8('a' + letter)], [:abbreviation, :small_letter])
+    add_sense(edit senses, [u8('A' + letter)], :abbreviation)
+    add_sense(edit senses, [u8('a' + letter)], :small_letter)
   }
 
   for number in 0..100 {
-    add_sense(edit senses, "{number}", [:doubtful; 2])
-    add_sense(edit senses, number.zero_pad(2), [:doubtful; 2])
+    add_sense(edit senses, [u8('0' + number % 10)], :doubtful)
+    add_sense(edit senses, [u8('0' + number / 10), u8('0' + number % 10)], :doubtful)
   }
 
   for Listing { kind, needs_capital, before, after } in lexicon.listings() {
     match kind {
-      :title | :abbreviation => {
-        is_whole = before.size < 8 and before.bytes.all(byte => byte.is_letter() or byte.is_digit())
-        sense: Sense = if not is_whole {
-          :unclear
-        } else if kind is :title {
-          :title
-        } else {
-          :abbreviation
-        }
-
-        add_sense(edit senses, before, [
-          sense,
-          if is_whole and needs_capital { :ordinary } else { sense },
-        ])
-      }
-      :exception => if after.starts_with(".") { add_sense(edit senses, before, [:doubtful; 2]) }
+      :title => add_entry(edit senses, before, needs_capital, :title)
+      :abbreviation => add_entry(edit senses, before, needs_capital, :abbreviation)
+      :exception => if after.starts_with(".") { add_any_case(edit senses, before, :doubtful) }
       :opener => {
         word =
           before.bytes[chars.skip_back(before, before.size, 0, char => chars.is_in_word(char))..]
-        size = word.find_where(byte => not (byte.is_letter() or byte.is_digit())) else word.size
+        size = word.find_where(byte => not chars.is_ascii_in_word(byte)) else word.size
         openers[opener_slot(word.load_le64_padded(), min(size, 8))] = may_open_bit
       }
       :elision | :speech_verb => {}
@@ -128,49 +114,98 @@ pub fn Glance.new(lexicon: Lexicon) -> Glance {
   }
 
   Glance {
-    words: KeyTable.new(senses.map((key, value) => Slot { key, value }), [:ordinary; 2]),
+    words: KeyTable.new(senses.map((key, value) => Slot { key, value }), :ordinary),
     openers,
   }
 }
 
-fn add_sense(edit senses: Map<u64, Senses>, word: [u8], added: Senses) {
-  edit known = senses.get_or_insert(lexicon.word_key(word, word.size), [:ordinary; 2])
-  for case in 0..2 {
-    if Int(added[case]) > Int(known[case]) { known[case] = added[case] }
+fn add_entry(edit senses: Map<u64, Sense>, entry: [u8], needs_capital: Bool, sense: Sense) {
+  if entry.size >= 8 or not entry.all(byte => chars.is_ascii_in_word(byte)) {
+    add_any_case(edit senses, entry, :unclear)
+  } else if needs_capital {
+    add_sense(edit senses, entry, sense)
+  } else {
+    add_any_case(edit senses, entry, sense)
   }
 }
+
+fn add_any_case(edit senses: Map<u64, Sense>, text: [u8], sense: Sense) {
+  add_sense(edit senses, text.last_items(8).upper_ascii(), sense)
+  add_sense(edit senses, text.last_items(8).lower_ascii(), sense)
+}
+
+// Gives a sense to the text's last word.
+fn add_sense(edit senses: Map<u64, Sense>, text: [u8], sense: Sense) {
+  var bytes = [u8(0); 8], size: Size = 0
+  for byte in reverse text.last_items(8) {
+    if not chars.is_ascii_in_word(byte) { break }
+    size += 1
+    bytes[8 - size] = byte
+  }
+
+  edit known = senses.get_or_insert(word_key(bytes.load_le64(0), size), sense)
+  if Int(sense) > Int(known) { known = sense }
+}
+
+// The key of a word that's the last `size` of these bytes. Only its first letter keeps its case.
+inline fn word_key(bytes: u64, size: Size) -> u64 { bytes | word_paddings[size] }
+
+const word_paddings: [u64; 9] = arrays.map([0, 1, 2, 3, 4, 5, 6, 7, 8], size => {
+  var padding = [u8(0x20); 8]
+  padding[..8 - size].fill(0xff)
+  if size > 0 { padding[8 - size] = 0 }
+  padding.load_le64(0)
+})
 
 inline fn opener_slot(first_bytes: u64, size: Size) -> Int {
   Int(hash(gaps.key_of(first_bytes | lexicon.lowercase_bits, size)) >> (64 - opener_bits))
 }
 
-// A window has this many bytes on each side of the end of its mark.
-pub const reach = 16
+// Writes down the stops that don't surely run on, and returns how many there are.
+pub simd fn Glance.sift(
+  self,
+  text: [u8],
+  stops: [u16],
+  edit kept: [Judged; marks.capacity],
+) -> Size {
+  var count: Size = 0
+  for after in stops {
+    var gap: gaps.Shape = 0, verdict: Verdict = :unsure
+    if bytes_before <= after <= text.size - bytes_after {
+      (gap, verdict) = @judge(text[after - bytes_before..Int(after) + bytes_after])
+    }
 
-pub inline fn Glance.judge(self, window: [u8]) -> Judged {
-  require window.size == 2 * reach
-
-  in_words = u64(masks.bitmask_x32(k => chars.is_ascii_in_word(window[k])))
-  period = reach - 1
-  word_size = ((~in_words <<% (64 - period)) | (1 << 55)).leading_zeros()
-  key = lexicon.key_of(window.load_le64(period - 8), word_size)
-  slot = @words.slot(key)
-  sense = Int(slot.value[Int((window[period - word_size] >> 5) & 1)])
-
-  gap_size = ((in_words >> reach) | (1 << (gaps.max_size + 1))).trailing_zeros()
-  gap_key = gaps.key_of(window.load_le64(reach), gap_size)
-  gap = gaps.slot(gap_key)
-  if window[period] != '.' or gap_size > gaps.max_size or gap.key != gap_key {
-    return Judged { verdict: :unsure, to_end: 0, to_next_start: 0 }
+    // It's written either way, since a branch would cost more.
+    kept[count] = Judged { after, gap, verdict }
+    count += Int(verdict is not :runs_on)
   }
 
-  next_word = reach + gap_size
+  count
+}
+
+// A window has this many bytes on each side of the end of its mark.
+const bytes_before = 10
+const bytes_after = 22
+
+inline fn Glance.judge(self, window: [u8]) -> (gaps.Shape, Verdict) {
+  require window.size == bytes_before + bytes_after
+
+  period = bytes_before - 1
+  in_words = masks.bitmask_x32(k => chars.is_ascii_in_word(window[k]))
+  gap_size = ((in_words >> bytes_before) | (1 << (gaps.max_size + 1))).trailing_zeros()
+  gap = gaps.find(window.load_le64(bytes_before), gap_size) else return (0, :unsure)
+  if window[period] != '.' { return (0, :unsure) }
+
+  word_size = ((~in_words <<% (32 - period)) | (1 << 23)).leading_zeros()
+  key = word_key(window.load_le64(period - 8), word_size)
+  slot = @words.slot(key)
+  next_word = bytes_before + gap_size
   next_size = ((~in_words >> next_word) | (1 << 8)).trailing_zeros()
-  clues = u8(sense * Int(slot.key == key))
+  clues = (u8(Int(slot.value)) & (0 -% u8(Int(slot.key == key))))
     | edge_clues[window[period - word_size - 1]]
     | @openers[opener_slot(window.load_le64(next_word), next_size)]
     | case_clues[window[next_word]]
-    | (u8(Int(gap.breaks_paragraph)) * paragraph_bit)
+    | (gap & gaps.paragraph_bit)
 
-  Judged { verdict: verdicts[clues], to_end: gap.closers_size, to_next_start: gap.size }
+  (gap, verdicts[clues])
 }

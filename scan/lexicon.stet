@@ -198,7 +198,7 @@ pub const lowercase_bits = ones * 0x20
 
 // Packs the ASCII letters and digits that end at an offset, at most eight, in lowercase. It tests
 // all eight bytes at once, since a loop over a word would end at a branch that can't be predicted.
-pub inline fn word_key(text: [u8], end: Size) -> u64 {
+inline fn word_key(text: [u8], end: Size) -> u64 {
   bytes = if end >= 8 { text.load_le64(end - 8) } else { short_word(text[..end]) }
   lowered = bytes | lowercase_bits
   in_word = (bytes_within(lowered, 'a', 'z') | bytes_within(bytes, '0', '9')) & ~bytes
@@ -206,7 +206,7 @@ pub inline fn word_key(text: [u8], end: Size) -> u64 {
 }
 
 // The key of a word that's the last `size` of these little-endian bytes.
-pub inline fn key_of(bytes: u64, size: Size) -> u64 { (bytes | lowercase_bits) & top_bytes[size] }
+inline fn key_of(bytes: u64, size: Size) -> u64 { (bytes | lowercase_bits) & top_bytes[size] }
 
 const top_bytes: [u64; 9] = arrays.map([0, 1, 2, 3, 4, 5, 6, 7, 8], size => {
   if size == 0 { 0 } else { ~u64(0) <<% (64 - 8 * size) }

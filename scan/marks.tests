@@ -1,20 +1,29 @@
+// Where each mark ends.
+data Marks { stops: List<Size> = [], quotes: List<Size> = [] }
+
+fn find(text: [u8]) -> Marks {
+  var marks = Marks {}, batch = Batch.new()
+  while not batch.is_last {
+    batch.advance(text)
+    for end in batch.stops.all() { marks.stops.push(batch.base + end) }
+    for end in batch.quotes.all() { marks.quotes.push(batch.base + end) }
+  }
+
+  marks
+}
+
 // The same marks, found a byte at a time.
 fn plain_find(text: [u8]) -> Marks {
   var marks = Marks {}
   for at, byte in text {
-    rest = text[at..]
-    next = byte_or_space(text, at + 1)
-    runs_on = is_in_word(next)
-      or next is '.' | '!' | '?'
-      or (next == ' ' and byte_or_space(text, at + 2) is 'a'..='z')
-
-    if (byte is '.' | '!' | '?' and not runs_on) or rest.starts_with("…") { marks.stops.push(at) }
-    if ["\"", "“", "”", "«", "»"].any(mark => rest.starts_with(mark)) { marks.quotes.push(at) }
-    for mark in ["'", "‘", "’"] {
-      is_apostrophe =
-        is_in_word(byte_or_space(text, at - 1)) and is_in_word(byte_or_space(text, at + mark.size))
-
-      if rest.starts_with(mark) and not is_apostrophe { marks.quotes.push(at) }
+    if byte >= 0x80 and byte_or_space(text, at - 1) is not 0x80 | 0xc2 { continue }
+    is_before_word = is_in_word(byte_or_space(text, at + 1))
+    is_after_word = is_in_word(byte_or_space(text, if byte < 0x80 { at - 1 } else { at - 3 }))
+    match byte {
+      '.' | '!' | '?' | 0xa6 if not is_before_word => marks.stops.push(at + 1)
+      '\'' | 0x98 | 0x99 if not (is_before_word and is_after_word) => marks.quotes.push(at + 1)
+      '"' | 0x9c | 0x9d | 0xab | 0xbb => marks.quotes.push(at + 1)
+      else => {}
     }
   }
 
@@ -25,8 +34,9 @@ fn byte_or_space(text: [u8], at: Int) -> u8 { text.get(at) else ' ' }
 fn is_in_word(byte: u8) -> Bool { byte.is_letter() or byte.is_digit() }
 
 expect find("") == Marks {}
-expect find("Up 3.5 at Acme Inc. today. Why?").stops == [25, 30]
-expect find(`"Don't," he said. ‘It’s’`).quotes == [0, 7, 18, 27]
+expect find("Up 3.5 at Acme Inc. today. Why?").stops == [19, 26, 31]
+expect find(`"Don't," he said. ‘It’s’`).quotes == [1, 8, 21, 30]
+expect find("«a» “b”…") == Marks { stops: [16], quotes: [2, 5, 9, 13] }
 
 test "a mark is judged the same in every lane, and at both ends of the text" {
   sample = each("a. B", "a. b", "3.5", "?!", "a'b", "a' b", "a’b", "a’ b", "‘a", "“a”", "«a»", "a…")
@@ -78,4 +88,19 @@ const pieces: List<Text> = [
 test "the masks agree with a plain scan" (picks: List<u8>, repeats: u8) {
   text = picks.map(pick => pieces[pick % pieces.size]).join("").repeat(repeats % 8 + 1)
   expect find(text) == plain_find(text)
+}
+
+test "no mark is lost where a batch fills up" {
+  part = each(".", "\"", ".”")
+  for size in 180..400 {
+    text = part.repeat(size)
+    expect find(text) == plain_find(text)
+  }
+}
+
+test "no mark is lost where a long stretch ends" {
+  for extra in -70..70 by 3 {
+    text = "x".repeat(max_span + extra - 90) + "a.’ ".repeat(15)
+    expect find(text) == plain_find(text)
+  }
 }

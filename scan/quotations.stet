@@ -4,6 +4,7 @@
 import ../sentence { Span }
 import ./chars
 import ./lexicon { Lexicon }
+import ./marks { Batch }
 import ./quote_marks { Kind, Role }
 
 // The outermost quotation that's open. Marks of other kinds are ignored until it closes.
@@ -13,7 +14,8 @@ data Open { kind: Kind, start: Size, depth: Size }
 // closing mark, or the start of the next paragraph.
 data Doubt { at: Size, next_paragraph: Size }
 
-type Pairing {
+// A story's quotations so far.
+pub type Pairing {
   text: Str,
   found: List<Span> = [],
   open: Open? = none,
@@ -24,24 +26,32 @@ type Pairing {
   next_paragraph: Size = 0,
 }
 
-// Returns the outermost quotations with their marks, in order and apart. One that's never closed
-// ends a byte past the text, so that the story's own end is inside it.
-pub fn find(text: Str, quotes: [Size], lexicon: Lexicon) -> List<Span> {
-  var pairing = Pairing { text }
-  for at in quotes {
-    mark = chars.at(text, at)
+pub inline fn Pairing.new(text: Str) -> Pairing { Pairing { text } }
+
+pub fn Pairing.add(edit self, batch: Batch, lexicon: Lexicon) {
+  @found.reserve(batch.quotes.all().size / 2)
+  for place in batch.quotes.all() {
+    after = batch.base + place
+    if not @text.is_boundary(after) { continue }
+    mark = chars.before(@text, after)
+    if mark is not '"' | '“' | '”' | '\'' | '‘' | '’' | '«' | '»' { continue }
+    at = after - mark.utf8_size()
     kind = quote_marks.kind_of(mark)
-    span = Span { start: at, end: at + mark.utf8_size() }
-    match pairing.open {
-      none => pairing.step_outside(kind, quote_marks.role_of(text, at, lexicon), span)
+    span = Span { start: at, end: after }
+    match @open {
+      none => @step_outside(kind, quote_marks.role_of(@text, at, lexicon), span)
       some(open) => if open.kind == kind {
-        pairing.step_inside(open, quote_marks.role_of(text, at, lexicon), span)
+        @step_inside(open, quote_marks.role_of(@text, at, lexicon), span)
       }
     }
   }
+}
 
-  if pairing.open is some(open) { pairing.add(open.start, text.size + 1) }
-  take pairing.found
+// Returns the outermost quotations with their marks, in order and apart. One that's never closed
+// ends a byte past the text, so that the story's own end is inside it.
+pub fn Pairing.finish(take self) -> List<Span> {
+  if @open is some(open) { @add_quotation(open.start, @text.size + 1) }
+  take @found
 }
 
 inline fn Pairing.step_inside(edit self, open: Open, role: Role, mark: Span) {
@@ -87,7 +97,7 @@ inline fn Pairing.step_outside(edit self, kind: Kind, role: Role, mark: Span) {
 }
 
 inline fn Pairing.close(edit self, kind: Kind, start: Size, role: Role, mark: Span) {
-  @add(start, mark.end)
+  @add_quotation(start, mark.end)
   @open = none
   if role is :may_close { @start_doubting(kind, mark.start) } else { @doubts[Int(kind)] = none }
 }
@@ -108,7 +118,7 @@ fn Pairing.move_to_paragraph_of(edit self, at: Size) {
 }
 
 // Adds a quotation, and merges into it those that it overlaps or touches.
-inline fn Pairing.add(edit self, start: Size, end: Int) {
+inline fn Pairing.add_quotation(edit self, start: Size, end: Int) {
   var span = Span { start, end }
   while @found.last() is some(last) and last.end >= span.start {
     span.start = min(span.start, last.start)
