@@ -1,5 +1,6 @@
 // Trims a story whose sentences and ties are known.
 
+import ./char_counts
 import ./sentence { Sentence, Span }
 
 // An outlet's limit. Bytes are UTF-8's, and characters are Unicode code points.
@@ -45,33 +46,7 @@ pub spec fn Story.never_splits(self, spans: [Span]) -> Bool {
 pub fn new(text: Str, take sentences: List<Sentence>) -> Story {
   claim result.text == text and result.sentences == old sentences
 
-  var char_counts = List<Size>(), counted_to: Size = 0, count: Size = 0
-  char_counts.reserve(sentences.size)
-  for index, sentence in sentences {
-    invariant char_counts.size == index and counted_to <= text.size and text.is_boundary(counted_to)
-    invariant count == text[..counted_to].char_count()
-    invariant every done in 0..index {
-      sentences[done].end <= counted_to
-        and text.is_boundary(sentences[done].end)
-        and char_counts[done] == text[..sentences[done].end].char_count()
-        and char_counts[done] <= count
-    }
-
-    proof counts_add_up(text, counted_to, sentence.end)
-    count += text[counted_to..sentence.end].char_count()
-    counted_to = sentence.end
-    char_counts.push(count)
-  }
-
-  Story { text, sentences, char_counts }
-}
-
-proof fn counts_add_up(text: [u8], middle: Int, end: Int) {
-  claim if 0 <= middle <= end <= text.size {
-    text[..end].char_count() == text[..middle].char_count() + text[middle..end].char_count()
-  }
-
-  if 0 <= middle < end <= text.size { counts_add_up(text, middle, end - 1) }
+  Story { text, char_counts: char_counts.up_to_each(text, sentences), sentences }
 }
 
 // Returns the longest opening that's within the limit and ends with an untied sentence, or none if

@@ -14,6 +14,20 @@ test "a limit counts bytes or characters" {
   expect story.trim(:characters(18)) == story.text
 }
 
+test "characters are counted right wherever a sentence ends, in a story of any length" {
+  desk = Desk.new()
+  least = each(0, 8130, 16_330)
+  for shift in 0..70 {
+    text = "{"x".repeat(least + shift)} Café 東京 😀. Été. Ça va."
+    story = desk.read(text)
+    for sentence in story.sentences {
+      opening = text[..sentence.end]
+      expect story.trim(:characters(opening.char_count())) == opening
+      expect story.trim(:characters(opening.char_count() - 1)) != opening
+    }
+  }
+}
+
 test "nothing fits a limit of zero or less, and a blank story has nothing to send" {
   desk = Desk.new()
   expect desk.read("A.").trim(:characters(each(0, -1, Int.min_value()))) is none
