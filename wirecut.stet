@@ -8,6 +8,7 @@ import ./scan/glance { Glance }
 import ./scan/lexicon { Lexicon }
 import ./scan/marks { Batch }
 import ./scan/quotations { Pairing }
+import ./scan/speech_verbs { Verbs }
 import ./sentence
 import ./story
 import ./style
@@ -31,11 +32,11 @@ BadSpan is Shown {
 }
 
 // A Style that's ready to use. Make one, and read every story with it.
-pub type Desk { lexicon: Lexicon, glance: Glance }
+pub type Desk { lexicon: Lexicon, glance: Glance, verbs: Verbs }
 
 pub fn Desk.new(house_style: Style = Style {}) -> Desk fails BadEntry {
   words = Lexicon.new(house_style)
-  Desk { glance: Glance.new(words), lexicon: words }
+  Desk { glance: Glance.new(words), verbs: Verbs.new(words), lexicon: words }
 }
 
 // Finds a story's sentences, in time that's linear in its size. Read each update once, and trim the
@@ -56,7 +57,7 @@ pub fn Desk.read(self, text: Str, inseparable: [Span] = []) -> Story fails BadSp
   Found { sentences: untied, quoted } = @scan(text)
   var sentences = untied
   sentence.tie_spans(edit sentences, quoted, :quotation)
-  attribution.tie(edit sentences, text, quoted, @lexicon)
+  attribution.tie(edit sentences, text, quoted, @lexicon, @verbs)
   sentence.tie_spans(edit sentences, inseparable.sorted_by(span => span.start), :editor)
   story.new(text, sentences)
 }

@@ -4,79 +4,105 @@
 import ../sentence { Sentence, Span }
 import ./chars
 import ./lexicon { Lexicon }
+import ./speech_verbs { Verbs }
 
-// Sentences that are joined by quotations, or else a single one. It ends with sentences[last], and
+// Sentences that are joined by quotations, or else a single one. It's sentences[first..=last], and
 // holds quotations[first_quote..quotes_end].
-data Passage {
-  start: Size,
-  end: Size,
-  next_start: Size,
-  last: Size,
-  first_quote: Size,
-  quotes_end: Size,
-}
+data Passage { first: Size, last: Size, first_quote: Size, quotes_end: Size }
 
-type Scan { text: Str, quotations: [Span], lexicon: read Lexicon }
+type Scan {
+  text: Str,
+  sentences: [Sentence],
+  quotations: [Span],
+  lexicon: read Lexicon,
+  verbs: read Verbs,
+}
 
 data Sides { before: Bool, after: Bool }
 
 // The sentences need their :quotation ties already.
-pub fn tie(edit sentences: List<Sentence>, text: Str, quotations: [Span], lexicon: Lexicon) {
+pub fn tie(
+  edit sentences: List<Sentence>,
+  text: Str,
+  quotations: [Span],
+  lexicon: Lexicon,
+  verbs: Verbs,
+) {
   claim sentence.only_gained_ties(old sentences, sentences)
 
-  if quotations.is_empty() { return }
-  scan = Scan { text, quotations, lexicon }
-  all = passages(sentences, quotations)
-  for index, passage in all {
-    if not scan.stands_alone(passage) { continue }
-    sides = if index == 0 or index == all.size - 1 {
-      Sides { before: index > 0, after: index < all.size - 1 }
-    } else {
-      scan.attributing_sides(all[index - 1], passage, all[index + 1])
+  var last: Size = 0
+  for index, quote in quotations {
+    if is_mid_sentence(text, quote) { continue }
+    while sentences[last].end <= quote.start { last += 1 }
+    scan = Scan { text, sentences, quotations, lexicon, verbs }
+    last = scan.passage_end(last)
+    if index + 1 < quotations.size and quotations[index + 1].start < sentences[last].end {
+      continue
     }
 
-    if sides.before { sentences[all[index - 1].last].tie = :attribution }
+    passage = scan.passage_to(last, index + 1)
+    if not scan.stands_alone(passage) { continue }
+    sides = scan.attributing_sides(passage)
+    if sides.before { sentences[passage.first - 1].tie = :attribution }
     if sides.after { sentences[passage.last].tie = :attribution }
   }
 }
 
-fn passages(sentences: [Sentence], quotations: [Span]) -> List<Passage> {
-  var found = List<Passage>(), first: Size = 0, quotes_end: Size = 0
-  found.reserve(sentences.size)
-  for last, Sentence { end, next_start, tie, .. } in sentences {
-    if tie is some(:quotation) and last < sentences.size - 1 { continue }
-    first_quote = quotes_end
-    while quotes_end < quotations.size and quotations[quotes_end].start < end { quotes_end += 1 }
-    found.push(Passage {
-      start: sentences[first].start,
-      end,
-      next_start,
-      last,
-      first_quote,
-      quotes_end,
-    })
+// Whether it ends as most do, in a comma and then a word, as in `"We ran," Lee said.`
+inline fn is_mid_sentence(text: [u8], quote: Span) -> Bool {
+  if not (4 <= quote.end <= text.size - 2) { return false }
 
-    first = last + 1
-  }
-
-  found
+  // A curly mark has 0x80 as its middle byte.
+  mark_size = if text[quote.end - 1] < 0x80 { 1 } else { 2 + Int(text[quote.end - 2] == 0x80) }
+  (text[quote.end - mark_size - 1] == ',')
+    & (text[quote.end] == ' ')
+    & chars.is_ascii_in_word(text[quote.end + 1])
 }
 
-// Whether the passage ends with a quotation that none of its own words introduce.
+// Returns the last sentence of this one's passage.
+inline fn Scan.passage_end(self, member: Size) -> Size {
+  var last = member
+  while @sentences[last].tie is some(:quotation) and last < @sentences.size - 1 { last += 1 }
+  last
+}
+
+// Returns the passage that ends with this sentence.
+inline fn Scan.passage_to(self, last: Size, quotes_end: Size) -> Passage {
+  var first = last, first_quote = quotes_end
+  while first > 0 and @sentences[first - 1].tie is some(:quotation) { first -= 1 }
+  previous_end = if first > 0 { @sentences[first - 1].end } else { 0 }
+  while first_quote > 0 and @quotations[first_quote - 1].start >= previous_end { first_quote -= 1 }
+  Passage { first, last, first_quote, quotes_end }
+}
+
+// Returns the passage that starts with this sentence.
+inline fn Scan.passage_from(self, first: Size, first_quote: Size) -> Passage {
+  last = @passage_end(first)
+  var quotes_end = first_quote
+  while quotes_end < @quotations.size and @quotations[quotes_end].start < @sentences[last].end {
+    quotes_end += 1
+  }
+
+  Passage { first, last, first_quote, quotes_end }
+}
+
+inline fn Scan.start(self, passage: Passage) -> Size { @sentences[passage.first].start }
+inline fn Scan.end(self, passage: Passage) -> Size { @sentences[passage.last].end }
+
+// Whether none of the passage's own words follow its last quotation, or introduce it.
 inline fn Scan.stands_alone(self, passage: Passage) -> Bool {
-  if passage.quotes_end == passage.first_quote { return false }
   quote = @quotations[passage.quotes_end - 1]
-  next_word = chars.skip(@text[..passage.end], quote.end, char => not chars.is_in_word(char))
-  if next_word < passage.end { return false }
-  if quote.start <= passage.start { return true }
+  next_word = chars.skip(@text[..@end(passage)], quote.end, char => not chars.is_in_word(char))
+  if next_word < @end(passage) { return false }
+  if quote.start <= @start(passage) { return true }
 
   lead_start =
-    chars.skip_back(@text, quote.start, passage.start, char => not chars.is_in_word(char))
-  if lead_start == passage.start { return true }
+    chars.skip_back(@text, quote.start, @start(passage), char => not chars.is_in_word(char))
+  if lead_start == @start(passage) { return true }
 
   // The words before it may be a dateline, a headline, or a sentence that ends like "the U.S."
   lead = @text[lead_start..quote.start]
-  is_set_off = ["-", "–", "—", "."].any(mark => lead.contains(mark))
+  is_set_off = chars.skip(lead, 0, char => char is not '-' | '–' | '—' | '.') < lead.size
     or chars.breaks_paragraph(@text[chars.skip_spaces_back(@text, quote.start)..quote.start])
 
   is_set_off and not @has_speech_verb(passage)
@@ -84,9 +110,14 @@ inline fn Scan.stands_alone(self, passage: Passage) -> Bool {
 
 // Prefers a neighbor in the quotation's own paragraph, and then one with a speech verb. If that
 // doesn't settle it, both are kept.
-fn Scan.attributing_sides(self, previous: Passage, quote: Passage, next: Passage) -> Sides {
-  near = Sides { before: @runs_on(previous), after: @runs_on(quote) }
+inline fn Scan.attributing_sides(self, quote: Passage) -> Sides {
+  exists = Sides { before: quote.first > 0, after: quote.last < @sentences.size - 1 }
+  if not (exists.before and exists.after) { return exists }
+  near = Sides { before: @runs_on(quote.first - 1), after: @runs_on(quote.last) }
   if near.before != near.after { return near }
+
+  previous = @passage_to(quote.first - 1, quote.first_quote)
+  next = @passage_from(quote.last + 1, quote.quotes_end)
   speaks = Sides { before: @has_speech_verb(previous), after: @has_speech_verb(next) }
   if speaks.before == speaks.after { return Sides { before: true, after: true } }
 
@@ -97,34 +128,23 @@ fn Scan.attributing_sides(self, previous: Passage, quote: Passage, next: Passage
   }
 }
 
-// Whether the next passage is in the same paragraph.
-fn Scan.runs_on(self, passage: Passage) -> Bool {
-  not chars.breaks_paragraph(@text[passage.end..passage.next_start])
+// Whether the sentence after this one is in the same paragraph.
+inline fn Scan.runs_on(self, index: Size) -> Bool {
+  not chars.breaks_paragraph(@text[@sentences[index].end..@sentences[index].next_start])
 }
 
 fn Scan.is_question_or_cry(self, passage: Passage) -> Bool {
-  end = chars.skip_back(@text, passage.end, passage.start, char => chars.is_closer(char))
+  end = chars.skip_back(@text, @end(passage), @start(passage), char => chars.is_closer(char))
   chars.before(@text, end) is '?' | '!'
 }
 
 // Only words outside quotations count.
 fn Scan.has_speech_verb(self, passage: Passage) -> Bool {
-  var from = passage.start
+  var from = @start(passage)
   for quote in @quotations[passage.first_quote..passage.quotes_end] {
-    if @has_speech_verb_between(from, quote.start) { return true }
+    if @verbs.are_in(@text, from, quote.start, @lexicon) { return true }
     from = quote.end
   }
 
-  @has_speech_verb_between(from, passage.end)
-}
-
-fn Scan.has_speech_verb_between(self, start: Size, end: Size) -> Bool {
-  var at = start
-  while at < end {
-    word = chars.skip(@text[..end], at, char => not chars.is_in_word(char))
-    at = chars.word_end(@text[..end], word)
-    if at > word and @lexicon.has(:speech_verb, @text, at) { return true }
-  }
-
-  false
+  @verbs.are_in(@text, from, @end(passage), @lexicon)
 }

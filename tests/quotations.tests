@@ -88,6 +88,7 @@ test "a quotation that stands alone is tied to the attribution in its paragraph"
     "It fell.|\n\n\"We ran,\" Lee said. \"We hid. We left.\"|\n\nNg said it rained.|",
     "Ng said it fell.|\n\n‘We will rebuild’. That was the mayor's vow.| All left.|",
     `It fell.| The mayor was blunt. "We will rebuild."|`,
+    `«We will rebuild,.» That was the mayor's vow.| All left.|`,
   ])
 }
 
@@ -121,4 +122,15 @@ test "a quotation that's introduced or attributed in its own sentence needs no n
     `It fell.| She starred in "Cats."| "We ran," Lee said.| He said one word — "no."| All left.|`,
     "It fell.| Lee said:\n\n\"We ran.\"| All left.|",
   ])
+}
+
+test "a speech verb is found wherever it falls in a long sentence, however short it is" {
+  verb = each("said", "SAY", "añadió", "so", "k", "announced")
+  style = Style { speech_verbs: [verb.lower_ascii()] }
+  for padding in 1..140 {
+    expect_cuts(
+      ["It fell.| \"Go.\" Ng {"x".repeat(padding)} {verb} that.| {"Z".repeat(70)}.|"],
+      style,
+    )
+  }
 }

@@ -1,0 +1,84 @@
+// Searches a stretch of a story for a speech verb.
+
+import hint
+import masks
+import ./chars
+import ./key_table { hash }
+import ./lexicon { Lexicon }
+
+const filter_bits = 13
+
+// A filter with a bit for each verb's last four bytes, which few other words get past.
+pub type Verbs { endings: [u64; (1 << filter_bits) / 64] }
+
+// Only a byte's low five bits count, so that case doesn't.
+const byte_bits: u32 = 0x1f1f_1f1f
+
+inline fn bit_of(last_four: u32) -> Int {
+  Int(hash(u64(last_four & byte_bits)) >> (64 - filter_bits))
+}
+
+pub fn Verbs.new(lexicon: Lexicon) -> Verbs {
+  var verbs = Verbs { endings: [0; (1 << filter_bits) / 64] }
+  for listing in lexicon.listings() {
+    if listing.kind is :speech_verb { verbs.add(listing.before.bytes.last_items(4)) }
+  }
+
+  verbs
+}
+
+// A shorter verb is added with everything that could come before it.
+fn Verbs.add(edit self, ending: [u8]) {
+  if ending.size < 4 {
+    for byte in 0..32 { @add(concat([[u8(byte)], ending])) }
+  } else {
+    bit = bit_of(ending.load_le32(0))
+    @endings[bit / 64] |= u64(1) << (bit % 64)
+  }
+}
+
+const window_size = 64
+const stride = window_size - 1
+
+// Whether a verb's last byte is in text[start..end].
+pub simd fn Verbs.are_in(self, text: Str, start: Size, end: Size, lexicon: Lexicon) -> Bool {
+  for from in start..end by stride {
+    // Near the end of the text, every byte is tried.
+    all = if from + window_size <= text.size {
+      word_ends(text.bytes[from..from + window_size])
+    } else {
+      ~u64(0)
+    }
+
+    var lanes = all & ((u64(1) << min(end - from, stride)) - 1)
+    while lanes != 0 {
+      after = from + masks.first_set_bit(lanes) + 1
+      if after < 4 or @may_end(text.bytes.load_le32(after - 4)) {
+        if ends_at(text, after, lexicon) { return true }
+      }
+
+      lanes = masks.clear_first_set_bit(lanes)
+    }
+  }
+
+  false
+}
+
+// Marks each byte that could be a word's last.
+inline fn word_ends(window: [u8]) -> u64 {
+  require window.size == window_size
+
+  in_words = masks.bitmask_x64(k => chars.is_ascii_in_word(window[k]))
+  (in_words | masks.bitmask_x64(k => window[k] >= 0x80)) & ~(in_words >> 1)
+}
+
+inline fn Verbs.may_end(self, last_four: u32) -> Bool {
+  bit = bit_of(last_four)
+  ((@endings[bit / 64] >> (bit % 64)) & 1) != 0
+}
+
+fn ends_at(text: Str, offset: Size, lexicon: Lexicon) -> Bool {
+  hint.no_inline()
+
+  text.is_boundary(offset) and lexicon.has(:speech_verb, text, offset)
+}
