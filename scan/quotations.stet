@@ -1,6 +1,7 @@
 // Pairs quotation marks. Where copy can be read two ways, it takes the reading with the longer
 // quotation, because a story that's trimmed early does less harm than one that's cut mid-quote.
 
+import hint
 import ../sentence { Span }
 import ./chars
 import ./lexicon { Lexicon }
@@ -29,21 +30,43 @@ pub type Pairing {
 pub inline fn Pairing.new(text: Str) -> Pairing { Pairing { text } }
 
 pub fn Pairing.add(edit self, batch: Batch, lexicon: Lexicon) {
-  @found.reserve(batch.quotes.all().size / 2)
-  for place in batch.quotes.all() {
-    after = batch.base + place
-    if not @text.is_boundary(after) { continue }
-    mark = chars.before(@text, after)
-    if mark is not '"' | '“' | '”' | '\'' | '‘' | '’' | '«' | '»' { continue }
-    at = after - mark.utf8_size()
-    kind = quote_marks.kind_of(mark)
-    span = Span { start: at, end: after }
-    match @open {
-      none => @step_outside(kind, quote_marks.role_of(@text, at, lexicon), span)
-      some(open) => if open.kind == kind {
-        @step_inside(open, quote_marks.role_of(@text, at, lexicon), span)
-      }
+  ends = batch.quotes.all()
+  @found.reserve(ends.size / 2)
+  var index: Size = 0
+  while index < ends.size {
+    after = batch.base + ends[index]
+    if index + 1 < ends.size and @add_plain_pair(after, batch.base + ends[index + 1]) {
+      index += 2
+    } else {
+      @step(after, lexicon)
+      index += 1
     }
+  }
+}
+
+// Takes two marks at once if they plainly open and close a double quotation, as most do.
+inline fn Pairing.add_plain_pair(edit self, first_end: Size, second_end: Size) -> Bool {
+  if @open is not none or @doubts[Int(Kind.double)] is not none { return false }
+  start = quote_marks.plain_pair_start(@text, first_end, second_end) else return false
+  @found.push(Span { start, end: second_end })
+  true
+}
+
+// Applies the full rules to a place where a mark may end.
+fn Pairing.step(edit self, after: Size, lexicon: Lexicon) {
+  hint.no_inline()
+
+  if not @text.is_boundary(after) { return }
+  mark = chars.before(@text, after)
+  if mark is not '"' | '“' | '”' | '\'' | '‘' | '’' | '«' | '»' { return }
+  kind = quote_marks.kind_of(mark)
+  if @open is some(open) and open.kind != kind { return }
+
+  span = Span { start: after - mark.utf8_size(), end: after }
+  role = quote_marks.role_of(@text, span.start, lexicon)
+  match @open {
+    none => @step_outside(kind, role, span)
+    some(open) => @step_inside(open, role, span)
   }
 }
 

@@ -84,3 +84,30 @@ fn role_before_word(text: Str, at: Size, lexicon: Lexicon) -> Role {
 }
 
 inline fn is_before_opening(char: Char) -> Bool { char.is_space() or char is '(' | '[' }
+
+const plain_spaces = ascii_set(" \n\r\t")
+const before_closing = ascii_set_where(c => c is 'a'..='z' | 'A'..='Z' | ',' | '.' | '?' | '!')
+
+// If two marks that end at these offsets are both double, and the first surely opens and the second
+// surely closes, returns where the first starts.
+pub inline fn plain_pair_start(text: [u8], first_end: Size, second_end: Size) -> Size? {
+  if not (4 <= first_end < second_end <= text.size) { return none }
+  (first_size, before_first) = double_mark(text.load_le32(first_end - 4))
+  (second_size, before_second) = double_mark(text.load_le32(second_end - 4))
+  is_plain = first_size > 0
+    and second_size > 0
+    and plain_spaces.has(before_first)
+    and ' ' < text[first_end] < 0x80
+    and before_closing.has(before_second)
+    and (second_end == text.size or plain_spaces.has(text[second_end]))
+
+  if is_plain { first_end - first_size } else { none }
+}
+
+// Returns the size of the " “ or ” that ends four little-endian bytes, or 0, and the byte before
+// it.
+inline fn double_mark(bytes: u32) -> (Size, u8) {
+  is_curly = (bytes & 0xfeff_ff00) == 0x9c80_e200
+  size = Int((bytes >> 24) == '"') + 3 * Int(is_curly)
+  (size, u8.wrap(if is_curly { bytes } else { bytes >> 16 }))
+}
