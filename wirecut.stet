@@ -65,11 +65,12 @@ pub fn Desk.read(self, text: Str, inseparable: [Span] = []) -> Story fails BadSp
 data Found { sentences: List<Sentence>, quoted: List<Span> }
 
 fn Desk.scan(self, text: Str) -> Found {
-  var batch = Batch.new(), splitter = Splitter.new(text), pairing = Pairing.new(text)
-  while not batch.is_last {
-    batch.advance(text)
+  var batch = Batch.new(text), splitter = Splitter.new(text), pairing = Pairing.new(text)
+  loop {
     splitter.add(batch, @lexicon, @glance)
     pairing.add(batch, @lexicon)
+    if batch.is_last { break }
+    batch.advance(text)
   }
 
   Found { sentences: splitter.finish(@lexicon), quoted: pairing.finish() }

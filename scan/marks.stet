@@ -4,19 +4,17 @@
 import masks
 import ./chars
 
-// A mark is judged by the three bytes before its last one, and the byte after. Windows overlap by
-// that much, so no mask has to carry bits into the next one.
-const window_size = 64
-const bytes_before = 3
-const stride = 60
-const judged_lanes: u64 = ((1 << stride) - 1) << bytes_before
+const block_size = 64
 
 // How far ahead the text is fetched from memory.
-const lookahead = 1024
+const lookahead = 2048
 
 // The most marks of one sort that a batch holds, and the most text that it covers.
 pub const capacity = 256
 const max_span = 1 << 15
+
+// A batch with more marks than this may have no room for another block's.
+const nearly_full = capacity - block_size
 
 // Where some marks end, in rising order and counted from their batch's `base`.
 pub type Places { ends: [u16; capacity] = [0; capacity], count: Count = 0 }
@@ -24,8 +22,8 @@ type Count = Int where 0 <= it <= capacity
 
 pub inline fn Places.all(self) -> [u16] { @ends[..@count] }
 
-// The marks in one stretch of a story, which is the whole of most. Now and then a place is some
-// other character, or part of one, with the same two bytes as a mark ends in.
+// The marks in one stretch of a story, which is the whole of most. It has every mark that matters,
+// but also the odd byte that only looks like the end of one, so check a place before you trust it.
 pub type Batch {
   pub readonly base: Size = 0,
   // Each . ! ? or … that might end a sentence.
@@ -33,75 +31,76 @@ pub type Batch {
   // Each quotation mark, apart from plain apostrophes.
   pub readonly quotes: Places = Places {},
   pub readonly is_last: Bool = false,
-  next_window: Size = 0,
+  marked_to: Size = 0,
 }
 
-pub inline fn Batch.new() -> Batch { Batch {} }
+// Marks the first stretch of a text.
+pub inline fn Batch.new(text: [u8]) -> Batch {
+  var batch = Batch {}
+  if text.size < block_size {
+    var padded = [u8(' '); block_size]
+    padded[..text.size].copy_from(text)
+    batch.advance(padded)
+  } else {
+    batch.advance(text)
+  }
 
-// Bit k is about byte k of a window.
-data WindowMarks { stops: u64, quotes: u64 }
+  batch
+}
 
-// Moves on to the next stretch of the text.
+// Marks the next stretch.
 pub simd fn Batch.advance(edit self, text: [u8]) {
-  for ahead in 0..min(lookahead, text.size - @next_window) by window_size {
-    text.prefetch(@next_window + ahead)
-  }
+  require text.size >= block_size
 
-  // The last window ends where the text does, and so may start before the one that it stands for.
-  last_window = max(text.size - window_size, 0)
-  @base = min(@next_window, last_window)
+  // The last block ends where the text does, and so may overlap the one before it.
+  last_block = text.size - block_size
+  @base = min(@marked_to, last_block)
   stretch = text[@base..min(@base + max_span, text.size)]
-  var from = @next_window - @base, stops: Count = 0, quotes: Count = 0
-  var lanes = if @next_window == 0 { ~u64(0) >> 1 } else { judged_lanes }
-  while from + window_size < stretch.size
-      and stops <= capacity - window_size
-      and quotes <= capacity - window_size {
+  for ahead in 0..min(lookahead, stretch.size) by block_size { stretch.prefetch(ahead) }
+
+  // Most blocks have no quotation mark, so those that may have one are only listed at first.
+  var quoting = [u16(0); capacity], quoting_count: Count = 0, most_quotes: Size = 0
+  var from: Size = @marked_to - @base, stops: Size = 0
+  while from + block_size < stretch.size and stops <= nearly_full and most_quotes <= nearly_full {
     stretch.prefetch(from + lookahead)
-    found = mark_window(stretch[from..from + window_size])
-    stops += write_ends(edit @stops.ends[stops..stops + window_size], found.stops & lanes, from, 3)
-    quotes += write_ends(
-      edit @quotes.ends[quotes..quotes + window_size],
-      found.quotes & lanes,
-      from,
-      2,
-    )
-    from += stride
-    lanes = judged_lanes
+    block = stretch[from..from + block_size]
+    stops += write_ends(edit @stops.ends[stops..stops + block_size], stops_in(block), from, 2)
+    possible = possible_quotes_in(block)
+    quoting[quoting_count] = u16(from)
+    quoting_count += Int(possible != 0)
+    most_quotes += possible.count_ones()
+    from += block_size
   }
 
-  @next_window = @base + from
-  @is_last = @next_window >= last_window and max(stops, quotes) <= capacity - window_size
+  var quotes: Size = 0
+  for start in quoting[..quoting_count] {
+    found = quotes_in(stretch[start..Int(start) + block_size])
+    quotes += write_ends(edit @quotes.ends[quotes..quotes + block_size], found, start, 3)
+  }
+
+  @marked_to = @base + from
+  @is_last = @marked_to >= last_block and max(stops, quotes) <= nearly_full
   if @is_last {
-    found = if text.size >= window_size {
-      mark_window(text[last_window..last_window + window_size])
-    } else {
-      mark_window(padded(text))
-    }
-
-    lanes = if @next_window == 0 {
-      ~u64(0)
-    } else {
-      ~u64(0) <<% (@next_window + bytes_before - last_window)
-    }
-
+    block = text[last_block..]
+    overlap = @marked_to - last_block
     stops += write_ends(
-      edit @stops.ends[stops..stops + window_size],
-      found.stops & lanes,
-      last_window - @base,
+      edit @stops.ends[stops..stops + block_size],
+      stops_in(block) >> overlap,
+      from,
       3,
     )
     quotes += write_ends(
-      edit @quotes.ends[quotes..quotes + window_size],
-      found.quotes & lanes,
-      last_window - @base,
-      2,
+      edit @quotes.ends[quotes..quotes + block_size],
+      quotes_in(block) >> overlap,
+      from,
+      3,
     )
   }
 
   (@stops.count, @quotes.count) = (stops, quotes)
 }
 
-// Writes where each of a window's marks ends, and returns how many it has. The `usual` number is
+// Writes where each of a block's marks ends, and returns how many it has. The `usual` number is
 // written even if it has fewer, since a branch on that would often be guessed wrongly.
 inline fn write_ends(edit ends: [u16], mask: u64, from: Size, usual: Size) -> Size {
   var left = mask
@@ -120,41 +119,44 @@ inline fn write_ends(edit ends: [u16], mask: u64, from: Size, usual: Size) -> Si
   mask.count_ones()
 }
 
-fn padded(text: [u8]) -> [u8; window_size] {
-  var window = [u8(' '); window_size]
-  window[..text.size].copy_from(text)
-  window
-}
-
-inline fn mark_window(window: [u8]) -> WindowMarks {
-  require window.size == window_size
-
-  // In UTF-8, ‘ ’ “ ” and … are E2 80 and then 98, 99, 9C, 9D and A6.
-  // « is C2 AB, and » is C2 BB.
-  stops = any_of(window, stop_bytes)
-  singles = any_of(window, single_bytes)
-  doubles = any_of(window, double_bytes) | masks.bitmask_x64(k => window[k] == 0xbb)
-  high = masks.bitmask_x64(k => window[k] >= 0x80)
-  complete = ~high | (any_of(window, leading_bytes) <<% 1)
-
-  // Capitals, lowercase letters and digits drop the periods of "3.5" and "example.com", and the
-  // apostrophe of "don't".
-  in_words = masks.bitmask_x64(k => chars.is_ascii_in_word(window[k]))
-  before_word = in_words >> 1
-  after_word = (in_words <<% 1) | (high & (in_words <<% 3))
-  WindowMarks {
-    stops: stops & complete & ~before_word,
-    quotes: (doubles | (singles & ~(after_word & before_word))) & complete,
-  }
-}
-
-// Bytes whose low four bits differ, each at the index of those bits.
-type ByteSet = [u8; 16]
-
+// A mask has a bit at each mark's last byte. In UTF-8, ‘ ’ “ ” and … are E2 80 and then 98, 99, 9C,
+// 9D and A6. « is C2 AB, and » is C2 BB. A mark is kept if it would take a byte outside the block
+// to rule it out.
 const stop_bytes = byte_set(['.', '!', '?', 0xa6])
-const single_bytes = byte_set(['\'', 0x98, 0x99])
-const double_bytes = byte_set(['"', 0x9c, 0x9d, 0xab])
+const quote_bytes = byte_set(['"', '\'', 0x98, 0x99, 0x9c, 0x9d, 0xab])
+const single_quote_bytes = byte_set(['\'', 0x98, 0x99])
 const leading_bytes = byte_set([0x80, 0xc2])
+
+// An ending has a space or a closing mark next, and in ASCII only ] is above ). So this drops a
+// stop before a capital, a lowercase letter, a digit or a comma, as in "U.S", "3.5" and "Ore.,".
+inline fn stops_in(block: [u8]) -> u64 {
+  require block.size == block_size
+
+  runs_on = masks.bitmask_x64(k => (i8.wrap(block[k]) > 0x29) & (block[k] != ']'))
+  any_of(block, stop_bytes) & ~(runs_on >> 1)
+}
+
+inline fn possible_quotes_in(block: [u8]) -> u64 {
+  require block.size == block_size
+
+  any_of(block, quote_bytes) | masks.bitmask_x64(k => block[k] == 0xbb)
+}
+
+// This drops the apostrophe of "don't", and most other characters that end in a mark's last byte.
+inline fn quotes_in(block: [u8]) -> u64 {
+  require block.size == block_size
+
+  high = masks.bitmask_x64(k => block[k] >= 0x80)
+  lookalikes = high & (~any_of(block, leading_bytes) <<% 1)
+  in_words = masks.bitmask_x64(k => chars.is_ascii_in_word(block[k]))
+  after_word = (in_words <<% 1) | (high & (in_words <<% 3))
+  apostrophes = any_of(block, single_quote_bytes) & after_word & (in_words >> 1)
+  possible_quotes_in(block) & ~(lookalikes | apostrophes)
+}
+
+// Bytes whose low four bits differ, each at the index of those bits, so that one shuffle tests for
+// them all. The other indexes hold a byte that doesn't belong there, and so matches nothing.
+type ByteSet = [u8; 16]
 
 fn byte_set(bytes: [u8]) -> ByteSet {
   var set = [u8(0); 16]
@@ -165,8 +167,8 @@ fn byte_set(bytes: [u8]) -> ByteSet {
   set
 }
 
-inline fn any_of(window: [u8], set: ByteSet) -> u64 {
-  require window.size == window_size
+inline fn any_of(block: [u8], set: ByteSet) -> u64 {
+  require block.size == block_size
 
-  masks.bitmask_x64(k => set[Int(window[k] & 15)] == window[k])
+  masks.bitmask_x64(k => set[Int(block[k] & 15)] == block[k])
 }

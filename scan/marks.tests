@@ -2,26 +2,33 @@
 data Marks { stops: List<Size> = [], quotes: List<Size> = [] }
 
 fn find(text: [u8]) -> Marks {
-  var marks = Marks {}, batch = Batch.new()
-  while not batch.is_last {
-    batch.advance(text)
+  var marks = Marks {}, batch = Batch.new(text)
+  loop {
     for end in batch.stops.all() { marks.stops.push(batch.base + end) }
     for end in batch.quotes.all() { marks.quotes.push(batch.base + end) }
+    if batch.is_last { return marks }
+    batch.advance(text)
   }
-
-  marks
 }
 
 // The same marks, found a byte at a time.
 fn plain_find(text: [u8]) -> Marks {
   var marks = Marks {}
   for at, byte in text {
-    if byte >= 0x80 and byte_or_space(text, at - 1) is not 0x80 | 0xc2 { continue }
-    is_before_word = is_in_word(byte_or_space(text, at + 1))
-    is_after_word = is_in_word(byte_or_space(text, if byte < 0x80 { at - 1 } else { at - 3 }))
+    // Only the bytes of its own block are seen.
+    start = max(min(at - at % block_size, text.size - block_size), 0)
+    block = text[start..min(start + block_size, text.size)]
+    lane = at - start
+    next = byte_or_space(block, lane + 1)
+    if byte is '.' | '!' | '?' | 0xa6 and next is not '*'..='\\' | '^'..=0x7f {
+      marks.stops.push(at + 1)
+    }
+
+    if byte >= 0x80 and lane > 0 and block[lane - 1] is not 0x80 | 0xc2 { continue }
+    is_after_word = is_in_word(byte_or_space(block, lane - 1))
+      or (byte >= 0x80 and is_in_word(byte_or_space(block, lane - 3)))
     match byte {
-      '.' | '!' | '?' | 0xa6 if not is_before_word => marks.stops.push(at + 1)
-      '\'' | 0x98 | 0x99 if not (is_before_word and is_after_word) => marks.quotes.push(at + 1)
+      '\'' | 0x98 | 0x99 if not (is_in_word(next) and is_after_word) => marks.quotes.push(at + 1)
       '"' | 0x9c | 0x9d | 0xab | 0xbb => marks.quotes.push(at + 1)
       else => {}
     }
@@ -38,7 +45,7 @@ expect find("Up 3.5 at Acme Inc. today. Why?").stops == [19, 26, 31]
 expect find(`"Don't," he said. ‘It’s’`).quotes == [1, 8, 21, 30]
 expect find("«a» “b”…") == Marks { stops: [16], quotes: [2, 5, 9, 13] }
 
-test "a mark is judged the same in every lane, and at both ends of the text" {
+test "a mark is found in every lane, and at both ends of the text" {
   sample = each("a. B", "a. b", "3.5", "?!", "a'b", "a' b", "a’b", "a’ b", "‘a", "“a”", "«a»", "a…")
   for before in 0..130 {
     for after in [0, 1, 70] {
