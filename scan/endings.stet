@@ -3,7 +3,6 @@
 import hint
 import ../sentence { Sentence, Tie }
 import ./chars
-import ./gaps
 import ./glance { Glance, Judged }
 import ./lexicon { Lexicon }
 import ./marks { Batch }
@@ -36,7 +35,7 @@ pub fn Splitter.add(edit self, batch: Batch, lexicon: Lexicon, quick: Glance) {
     if judged.verdict is :unsure {
       @judge(after, lexicon)
     } else {
-      @end_sentence(after + gaps.closers_size(judged.gap), after + gaps.spaces_end(judged.gap))
+      @end_sentence(after + judged.gap.closers_end, after + judged.gap.spaces_end)
     }
   }
 }

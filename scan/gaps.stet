@@ -2,13 +2,12 @@
 
 import ./chars
 
-// A gap is closing marks, spaces and opening marks. Its shape has where the first two end, and
-// whether the spaces separate paragraphs.
-pub type Shape = u8
+// A gap is closing marks, spaces and opening marks. These say where the first two end.
+pub data Shape { closers_end: u8 = 0, spaces_end: u8 = 0 }
 
-pub const paragraph_bit: Shape = 0x80
-pub inline fn closers_size(shape: Shape) -> Size { shape & 7 }
-pub inline fn spaces_end(shape: Shape) -> Size { (shape >> 3) & 15 }
+// A gap's clues. A wide one has more than two bytes.
+pub const wide: u8 = 0x40
+pub const breaks_paragraph: u8 = 0x80
 
 // The commonest come first. A gap that's left out is only slower to judge.
 const closers = ["", "\"", "”", "'", "’", ")", "'\"", "’”", "»"]
@@ -20,56 +19,55 @@ const spaces = [
 
 const openers = ["", "\"", "“", "'", "‘", "(", "$", "«"]
 
-pub const max_size = 8
 const slot_bits = 9
-const table = fill_table()
+const slot_count = 1 << slot_bits
+pub type Slot = u16 where it < slot_count
+
+pub data Table { keys: [u64; slot_count], shapes: [Shape; slot_count], clues: [u8; slot_count] }
+
+pub const known = fill_table()
 
 // No gap has this key, since its bytes are letters.
 const unused: u64 = 0x6161_6161_6161_6161
 
-data Table { keys: [u64; 1 << slot_bits], shapes: [Shape; 1 << slot_bits] }
-
 fn fill_table() -> Table {
-  var keys = [unused; 1 << slot_bits], shapes = [Shape(0); 1 << slot_bits]
+  var table = Table {
+    keys: [unused; slot_count],
+    shapes: [Shape {}; slot_count],
+    clues: [0; slot_count],
+  }
+
   for closer in closers {
     for opener in openers {
-      for space in spaces {
-        whole = "{closer}{space}{opener}"
-        if whole.size > max_size { continue }
-        key = key_of(whole.bytes.load_le64_padded(), whole.size)
-        if keys[slot_of(key)] != unused { continue }
-        keys[slot_of(key)] = key
-        shapes[slot_of(key)] = u8(closer.size | ((closer.size + space.size) << 3))
-        if chars.breaks_paragraph(space) { shapes[slot_of(key)] |= paragraph_bit }
-      }
+      for space in spaces { table.add(closer, space, opener) }
     }
   }
 
-  Table { keys, shapes }
+  table
 }
 
-// Looks up the gap that's the first `size` of these little-endian bytes.
-pub inline fn find(bytes: u64, size: Size) -> Shape? {
-  key = key_of(bytes, size)
-  if table.keys[slot_of(key)] == key { table.shapes[slot_of(key)] } else { none }
+fn Table.add(edit self, closer: Str, space: Str, opener: Str) {
+  whole = closer + space + opener
+  is_break = chars.breaks_paragraph(space)
+
+  // A key of eight bytes doesn't show that a word comes next. That can't matter once a paragraph
+  // has started.
+  if whole.size > (if is_break and not opener.is_empty() { 8 } else { 7 }) { return }
+  key = key_of(whole)
+  slot = slot_of(key)
+  if @keys[slot] != unused { return }
+
+  @keys[slot] = key
+  @shapes[slot] = Shape { closers_end: u8(closer.size), spaces_end: u8(closer.size + space.size) }
+  @clues[slot] = if is_break { breaks_paragraph } else if whole.size > 2 { wide } else { 0 }
+}
+
+// A key is a gap's bytes, padded to eight with 0xff, which text never has.
+fn key_of(gap: [u8]) -> u64 {
+  var bytes = [u8(0xff); 8]
+  bytes[..gap.size].copy_from(gap)
+  bytes.load_le64(0)
 }
 
 // A search found this multiplier, which keeps the commonest gaps apart.
-inline fn slot_of(key: u64) -> Int { Int((key *% 0x5a5a_8461_c050_b1d3) >> (64 - slot_bits)) }
-
-// A key is a gap's bytes and then 0xff, which text never has. If the gap is too long, it's all
-// 0xff.
-pub inline fn key_of(bytes: u64, size: Size) -> u64 { bytes | paddings[size] }
-
-const paddings: [u64; 10] = [
-  ~u64(0),
-  ~u64(0xff),
-  ~u64(0xffff),
-  ~u64(0xff_ffff),
-  ~u64(0xffff_ffff),
-  ~u64(0xff_ffff_ffff),
-  ~u64(0xffff_ffff_ffff),
-  ~u64(0xff_ffff_ffff_ffff),
-  0,
-  ~u64(0),
-]
+pub inline fn slot_of(key: u64) -> Slot { u16((key *% 0x5a5a_8461_c050_b1d3) >> (64 - slot_bits)) }

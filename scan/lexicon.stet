@@ -1,10 +1,9 @@
 // A Style's lists, in one hash table that's searched straight from the story's bytes.
 
-import arrays
 import unicode
 import ../style { Style }
 import ./chars
-import ./key_table { KeyTable, Slot }
+import ./words { flags, hash, ones }
 
 pub type Kind = title | abbreviation | exception | opener | elision | speech_verb
 
@@ -21,16 +20,16 @@ pub BadEntry is Shown {
 // of its stops. `start`, `anchor` and `end` are offsets in the lexicon's spellings.
 data Entry { kind: Kind, needs_capital: Bool, start: Size, anchor: Size, end: Size }
 
-// What the lists say about the words that have one key.
-data Word {
-  // A bit for each Kind that has an entry with this key.
-  kinds: u8 = 0,
-  // Where those entries start.
-  first_entry: u32 = 0,
-}
+const filter_bits = 12
 
-// Entries that share a key are together.
-pub type Lexicon { words: KeyTable<Word>, entries: List<Entry>, spellings: Text }
+// Entries that share a key are together, and `ranges` says where. `kinds` has a bit for each Kind
+// at the hash of each key, and most words of a story go no further.
+pub type Lexicon {
+  kinds: [u8; 1 << filter_bits],
+  ranges: Map<u64, (Size, Size)>,
+  entries: List<Entry>,
+  spellings: Text,
+}
 
 type Draft { entries: List<Entry> = [], spellings: Text = "" }
 
@@ -101,24 +100,21 @@ fn Draft.add(edit self, kind: Kind, spelling: Str, anchors: [Size]) {
 
 fn Draft.finish(take self) -> Lexicon {
   Draft { entries: listed, spellings: joined } = take self
-  var groups = Map<u64, List<Entry>>()
-  for entry in listed { groups.get_or_insert(entry.key(joined), []).push(entry) }
-
-  var entries = List<Entry>(), words = List<Slot<Word>>()
+  keys = listed.map(
+    entry => word_key(joined.bytes[entry.start..entry.anchor], entry.anchor - entry.start)
+  )
+  var kinds = [u8(0); 1 << filter_bits], ranges = Map<u64, (Size, Size)>(), entries = List<Entry>()
   entries.reserve_exact(listed.size)
-  for key, group in groups {
-    var word = Word { first_entry: u32(entries.size) }
-    for entry in group { word.kinds |= entry.kind.bit() }
-    entries.extend(group)
-    words.push(Slot { key, value: word })
+  for index in keys.sorted_indexes((a, b) => a < b) {
+    kinds[filter_slot(keys[index])] |= listed[index].kind.bit()
+    ranges.get_or_insert(keys[index], (entries.size, entries.size)).1 += 1
+    entries.push(listed[index])
   }
 
-  Lexicon { words: KeyTable.new(words, Word {}), entries, spellings: joined }
+  Lexicon { kinds, ranges, entries, spellings: joined }
 }
 
-inline fn Entry.key(self, spellings: Str) -> u64 {
-  word_key(spellings.bytes[@start..@anchor], @anchor - @start)
-}
+inline fn filter_slot(key: u64) -> Int { Int(hash(key) >> (64 - filter_bits)) }
 
 // An entry as it's spelled on each side of its anchor.
 pub data Listing { kind: Kind, needs_capital: Bool, before: Str, after: Str }
@@ -135,18 +131,12 @@ pub fn Lexicon.listings(self) -> List<Listing> {
 // Whether an entry of this kind has its anchor at this offset of the text.
 pub inline fn Lexicon.has(self, kind: Kind, text: Str, anchor: Size) -> Bool {
   key = word_key(text, anchor)
-  slot = @words.slot(key)
-  ((slot.key == key) & ((slot.value.kinds & kind.bit()) != 0))
-    and @entries_have(slot, kind, text, anchor)
+  (@kinds[filter_slot(key)] & kind.bit()) != 0 and @entries_have(key, kind, text, anchor)
 }
 
-fn Lexicon.entries_have(self, slot: Slot<Word>, kind: Kind, text: Str, anchor: Size) -> Bool {
-  for entry in @entries[slot.value.first_entry..] {
-    if entry.key(@spellings) != slot.key { break }
-    if entry.kind == kind and entry.matches(@spellings, text, anchor) { return true }
-  }
-
-  false
+fn Lexicon.entries_have(self, key: u64, kind: Kind, text: Str, anchor: Size) -> Bool {
+  (first, end) = @ranges.get(key) else return false
+  @entries[first..end].any(entry => entry.kind == kind and entry.matches(@spellings, text, anchor))
 }
 
 inline fn Entry.matches(self, spellings: [u8], text: Str, anchor: Size) -> Bool {
@@ -193,35 +183,18 @@ inline fn match_after(text: Str, anchor: Size, pattern: [u8]) -> Size? {
   end
 }
 
-const ones: u64 = 0x0101_0101_0101_0101
-pub const lowercase_bits = ones * 0x20
-
 // Packs the ASCII letters and digits that end at an offset, at most eight, in lowercase. It tests
 // all eight bytes at once, since a loop over a word would end at a branch that can't be predicted.
 inline fn word_key(text: [u8], end: Size) -> u64 {
   bytes = if end >= 8 { text.load_le64(end - 8) } else { short_word(text[..end]) }
-  lowered = bytes | lowercase_bits
-  in_word = (bytes_within(lowered, 'a', 'z') | bytes_within(bytes, '0', '9')) & ~bytes
-  key_of(bytes, (~in_word & (ones * 0x80)).leading_zeros() / 8)
+  lowered = bytes | (ones * 0x20)
+  length = (~words.in_words(bytes) & flags).leading_zeros() / 8
+  if length == 0 { 0 } else { lowered >> (64 - 8 * length) }
 }
-
-// The key of a word that's the last `size` of these little-endian bytes.
-inline fn key_of(bytes: u64, size: Size) -> u64 { (bytes | lowercase_bits) & top_bytes[size] }
-
-const top_bytes: [u64; 9] = arrays.map([0, 1, 2, 3, 4, 5, 6, 7, 8], size => {
-  if size == 0 { 0 } else { ~u64(0) <<% (64 - 8 * size) }
-})
 
 // Returns fewer than eight bytes as the top of a little-endian word.
 fn short_word(bytes: [u8]) -> u64 {
   var word: u64 = 0
   for byte in bytes { word = (word >> 8) | (u64(byte) << 56) }
   word
-}
-
-// Sets the top bit of each byte whose low seven bits are in the range. No sum carries out of its
-// byte.
-inline fn bytes_within(bytes: u64, low: u8, high: u8) -> u64 {
-  seven_bits = bytes & (ones * 0x7f)
-  (seven_bits + ones * u64(0x80 - low)) & ~(seven_bits + ones * u64(0x7f - high))
 }

@@ -41,9 +41,9 @@ test "a key holds the last word's bytes, whatever comes before it" {
     for length in 0..10 {
       text = concat([[u8(value)], "aZ09Azbcd"[..length]])
       var key: u64 = 0
-      for back, byte in text.last_items(8).reversed() {
+      for byte in reverse text.last_items(8) {
         if not (byte.is_letter() or byte.is_digit()) { break }
-        key |= u64(byte.lower_ascii()) << (56 - 8 * back)
+        key = (key << 8) | u64(byte.lower_ascii())
       }
 
       expect word_key(text, text.size) == key

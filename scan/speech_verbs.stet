@@ -3,8 +3,8 @@
 import hint
 import masks
 import ./chars
-import ./key_table { hash }
 import ./lexicon { Lexicon }
+import ./words { hash }
 
 const filter_bits = 13
 
@@ -29,10 +29,12 @@ pub fn Verbs.new(lexicon: Lexicon) -> Verbs {
 
 // A shorter verb is added with everything that could come before it.
 fn Verbs.add(edit self, ending: [u8]) {
-  if ending.size < 4 {
-    for byte in 0..32 { @add(concat([[u8(byte)], ending])) }
-  } else {
-    bit = bit_of(ending.load_le32(0))
+  missing = 4 - ending.size
+  for earlier in 0..1 << (5 * missing) {
+    var bytes = [u8(0); 4]
+    for index in 0..missing { bytes[index] = u8((earlier >> (5 * index)) & 31) }
+    bytes[missing..].copy_from(ending)
+    bit = bit_of(bytes.load_le32(0))
     @endings[bit / 64] |= u64(1) << (bit % 64)
   }
 }

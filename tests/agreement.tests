@@ -94,3 +94,9 @@ test "so has copy for a desk with odd entries in its lists" (seed: u64) {
   desk = Desk.new(style)
   for _ in 0..10 { expect_agreement(desk, style, jumble(edit rng, odd_words)) }
 }
+
+test "so has copy for a desk with more entries than a glance has room for" {
+  style = Style { titles: List.filled_by(1500, index => "T{index}") }
+  text = List.filled_by(150, index => "Ask T{index * 19}. Lee").join(" ")
+  expect_agreement(Desk.new(style), style, text)
+}

@@ -75,3 +75,31 @@ test "a quoted question or cry goes on into its attribution" {
     `Lee cried "Run!"| Ng.| Diaz said so.`,
   ])
 }
+
+test "a period is judged the same in the middle of a story as near its ends" {
+  samples = [
+    "Ask Dr. Lee",
+    "Ask “Dr. Lee",
+    "Ask éDr.| Lee",
+    "Sue AT&T.| Lee",
+    "At 4 p.m. Monday",
+    "At 4 p.m.| Although",
+    "Plan b.| Lee",
+    "In Ore. (AP)",
+    "In Ore.| (The end)",
+    "In Ore.| “The end",
+    "On Jan. 5.| Lee",
+    "Do\n5. Lee",
+    "Do\n         5. Lee",
+    "Do\u{a0}\n\u{a0}5. Lee",
+    "Up 3.5.| Lee",
+    "Ask Messrs. Lee",
+    "Ask e.g. Lee",
+    "Go.”|\n\n“so",
+    "Go.” so",
+    "Go.\u{0}Lee",
+  ]
+
+  padding = each("", "Lee and Ng ")
+  for sample in samples { expect_endings(["{padding}{sample} {padding}"]) }
+}
