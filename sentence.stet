@@ -43,15 +43,12 @@ pub fn tie_spans(edit sentences: List<Sentence>, spans: [Span], tie: Tie) {
     }
   }
 
-  var started: Size = 0, furthest_end = 0
-  for edit sentence in sentences {
-    invariant started <= spans.size and every span in spans[..started] { span.end <= furthest_end }
-
-    while started < spans.size and spans[started].start < sentence.end {
-      furthest_end = max(furthest_end, spans[started].end)
-      started += 1
+  var index: Size = 0
+  for span in spans {
+    while index < sentences.size and sentences[index].end <= span.start { index += 1 }
+    while index < sentences.size and sentences[index].next_start < span.end {
+      if sentences[index].tie is none { sentences[index].tie = tie }
+      index += 1
     }
-
-    if sentence.next_start < furthest_end and sentence.tie is none { sentence.tie = tie }
   }
 }

@@ -75,7 +75,7 @@ pub simd fn Batch.advance(edit self, text: [u8]) {
   var quotes: Size = 0
   for start in quoting[..quoting_count] {
     found = quotes_in(stretch[start..Int(start) + block_size])
-    quotes += write_ends(edit @quotes.ends[quotes..quotes + block_size], found, start, 3)
+    quotes += write_ends(edit @quotes.ends[quotes..quotes + block_size], found, start, 2)
   }
 
   @marked_to = @base + from
