@@ -27,8 +27,15 @@ pub inline fn Splitter.new(text: Str) -> Splitter {
 }
 
 pub fn Splitter.add(edit self, batch: Batch, lexicon: Lexicon, quick: Glance) {
+  // A glance has a fixed cost, which isn't worth paying for an alert's only stop.
+  stops = batch.stops.all()
+  if stops.size <= 1 {
+    for after in stops { @judge(batch.base + after, lexicon) }
+    return
+  }
+
   var kept = [Judged {}; marks.capacity]
-  count = quick.sift(@text.bytes[batch.base..], batch.stops.all(), edit kept)
+  count = quick.sift(@text.bytes[batch.base..], stops, edit kept)
   @found.reserve(count + 1)
   for judged in kept[..count] {
     after = batch.base + judged.after

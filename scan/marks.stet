@@ -10,7 +10,7 @@ const block_size = 64
 const lookahead = 2048
 
 // The most marks of one sort that a batch holds, and the most text that it covers.
-pub const capacity = 256
+pub const capacity = 192
 const max_span = 1 << 15
 
 // A batch with more marks than this may have no room for another block's.
