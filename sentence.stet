@@ -24,6 +24,21 @@ pub spec fn Span.is_split_after(self, sentence: Sentence) -> Bool {
   @start < sentence.end and sentence.next_start < @end
 }
 
+pub spec fn are_in_order(sentences: [Sentence]) -> Bool {
+  every later in 0..sentences.size {
+    every earlier in 0..later {
+      sentences[earlier].end <= sentences[later].end
+        and sentences[earlier].next_start <= sentences[later].next_start
+    }
+  }
+}
+
+// Whether they're in order, and end between characters of the text.
+pub spec fn divide(text: Str, sentences: [Sentence]) -> Bool {
+  are_in_order(sentences)
+    and every sentence in sentences { sentence.end <= text.size and text.is_boundary(sentence.end) }
+}
+
 // Whether `after` is `before`, with perhaps more ties.
 pub spec fn only_gained_ties(before: [Sentence], after: [Sentence]) -> Bool {
   after.size == before.size and every index, sentence in before {
@@ -36,6 +51,7 @@ pub spec fn only_gained_ties(before: [Sentence], after: [Sentence]) -> Bool {
 // Ties each untied sentence that would split a span. The spans may overlap.
 pub fn tie_spans(edit sentences: List<Sentence>, spans: [Span], tie: Tie) {
   require every later in 1..spans.size { spans[later - 1].start <= spans[later].start }
+  proved require are_in_order(sentences)
   claim only_gained_ties(old sentences, sentences)
   claim every sentence in sentences {
     every span in spans {
@@ -44,11 +60,42 @@ pub fn tie_spans(edit sentences: List<Sentence>, spans: [Span], tie: Tie) {
   }
 
   var index: Size = 0
-  for span in spans {
-    while index < sentences.size and sentences[index].end <= span.start { index += 1 }
+  for done, span in spans {
+    invariant index <= sentences.size and only_gained_ties(old sentences, sentences)
+    invariant are_settled(sentences, index, spans)
+    invariant is_past(sentences, index, spans[..done])
+
+    prove every later in done..spans.size { span.start <= spans[later].start }
+    while index < sentences.size and sentences[index].end <= span.start {
+      invariant index <= sentences.size and are_settled(sentences, index, spans)
+      invariant is_past(sentences, index, spans[..done])
+
+      index += 1
+    }
+
     while index < sentences.size and sentences[index].next_start < span.end {
+      invariant index <= sentences.size and only_gained_ties(old sentences, sentences)
+      invariant are_settled(sentences, index, spans)
+      invariant is_past(sentences, index, spans[..done])
+
       if sentences[index].tie is none { sentences[index].tie = tie }
       index += 1
     }
+  }
+}
+
+// Whether the first few sentences are tied wherever they split a span.
+spec fn are_settled(sentences: [Sentence], count: Int, spans: [Span]) -> Bool {
+  every index in 0..count {
+    every span in spans {
+      if span.is_split_after(sentences[index]) { sentences[index].tie is not none }
+    }
+  }
+}
+
+// Whether no sentence from this one on can split these spans.
+spec fn is_past(sentences: [Sentence], from: Int, spans: [Span]) -> Bool {
+  every index in from..sentences.size {
+    every span in spans { span.end <= sentences[index].next_start }
   }
 }

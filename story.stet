@@ -42,9 +42,17 @@ pub spec fn Story.never_splits(self, spans: [Span]) -> Bool {
   }
 }
 
-// The sentences have to be in order, and end between characters of the text.
 pub fn new(text: Str, take sentences: List<Sentence>) -> Story {
+  proved require sentence.divide(text, sentences)
   claim result.text == text and result.sentences == old sentences
+
+  prove every later in 0..sentences.size {
+    every earlier in 0..later {
+      text[..sentences[earlier].end].char_count() <= text[..sentences[later].end].char_count()
+    }
+  } by {
+    char_counts.counts_add_up(text, sentences[earlier].end, sentences[later].end)
+  }
 
   Story { text, char_counts: char_counts.up_to_each(text, sentences), sentences }
 }

@@ -65,6 +65,8 @@ pub fn Desk.read(self, text: Str, inseparable: [Span] = []) -> Story fails BadSp
 data Found { sentences: List<Sentence>, quoted: List<Span> }
 
 fn Desk.scan(self, text: Str) -> Found {
+  claim sentence.divide(text, result.sentences)
+
   var batch = Batch.new(text), splitter = Splitter.new(text), pairing = Pairing.new(text)
   loop {
     splitter.add(batch, @lexicon, @glance)

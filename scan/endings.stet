@@ -1,7 +1,7 @@
 // Judges which stops end a sentence.
 
 import hint
-import ../sentence { Sentence, Tie }
+import ../sentence { Sentence }
 import ./chars
 import ./glance { Glance, Judged }
 import ./lexicon { Lexicon }
@@ -13,7 +13,7 @@ data Candidate { word_end: Size, mark: Size, end: Size, next_start: Size }
 
 // A story's sentences so far.
 pub type Splitter {
-  text: Str,
+  pub readonly text: Str,
   found: List<Sentence> = [],
   // Where the next sentence starts.
   start: Size,
@@ -21,6 +21,8 @@ pub type Splitter {
   previous_mark: Size = 0,
   word_end: Size = 0,
 }
+  claim sentence.divide(@text, @found)
+  claim every sentence in @found { sentence.end <= sentence.next_start <= @start }
 
 pub inline fn Splitter.new(text: Str) -> Splitter {
   Splitter { text, start: chars.skip_spaces(text, 0) }
@@ -48,6 +50,8 @@ pub fn Splitter.add(edit self, batch: Batch, lexicon: Lexicon, quick: Glance) {
 }
 
 inline fn Splitter.end_sentence(edit self, end: Size, next_start: Size) {
+  require @start <= end <= next_start, end <= @text.size, @text.is_boundary(end)
+
   @found.push(Sentence { start: @start, end, next_start })
   @start = next_start
 }
@@ -75,11 +79,13 @@ fn Splitter.judge(edit self, after: Size, lexicon: Lexicon) {
 
 // Returns the story's sentences. Whatever follows the last true ending counts as one too.
 pub fn Splitter.finish(take self, lexicon: Lexicon) -> List<Sentence> {
+  claim sentence.divide((old self).text, result)
+
   if @start < @text.size {
     end = chars.skip_spaces_back(@text, @text.size)
     last_word_end = chars.skip_back(@text, end, 0, char => not chars.is_in_word(char))
-    tie: Tie? = if lexicon.has(:title, @text, last_word_end) { :title } else { none }
-    @found.push(Sentence { start: @start, end, next_start: @text.size, tie })
+    @end_sentence(end, @text.size)
+    if lexicon.has(:title, @text, last_word_end) { @found[@found.size - 1].tie = :title }
   }
 
   take @found
