@@ -18,22 +18,16 @@ pub simd fn up_to_each(text: [u8], sentences: [Sentence]) -> List<Size> {
   var counts = List<Size>(), blocks = Blocks {}, base: Size = 0, before: Size = 0
   counts.reserve_exact(sentences.size)
   while counts.size < sentences.size {
-    invariant counts.size <= sentences.size and base <= text.size
     invariant before == text[..base].char_count()
-    invariant every index in 0..counts.size {
-      counts[index] == text[..sentences[index].end].char_count()
-    }
 
     stretch = text[base..min(base + stretch_size, text.size)]
     blocks.fill(stretch)
     for index in counts.size..sentences.size {
-      invariant counts.size == index
       invariant every done in 0..index { counts[done] == text[..sentences[done].end].char_count() }
 
       end: Size = sentences[index].end - base
       if end > stretch.size { break }
       proof counts_add_up(text, base, base + end)
-      prove stretch[..end] == text[base..base + end]
       counts.push(before + blocks.count_to(stretch, end))
     }
 

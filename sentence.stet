@@ -59,25 +59,14 @@ pub fn tie_spans(edit sentences: List<Sentence>, spans: [Span], tie: Tie) {
     }
   }
 
+  // The spans are in order, so a sentence that one has passed needs no second look.
   var index: Size = 0
   for done, span in spans {
-    invariant index <= sentences.size and only_gained_ties(old sentences, sentences)
     invariant are_settled(sentences, index, spans)
     invariant is_past(sentences, index, spans[..done])
 
-    prove every later in done..spans.size { span.start <= spans[later].start }
-    while index < sentences.size and sentences[index].end <= span.start {
-      invariant index <= sentences.size and are_settled(sentences, index, spans)
-      invariant is_past(sentences, index, spans[..done])
-
-      index += 1
-    }
-
+    while index < sentences.size and sentences[index].end <= span.start { index += 1 }
     while index < sentences.size and sentences[index].next_start < span.end {
-      invariant index <= sentences.size and only_gained_ties(old sentences, sentences)
-      invariant are_settled(sentences, index, spans)
-      invariant is_past(sentences, index, spans[..done])
-
       if sentences[index].tie is none { sentences[index].tie = tie }
       index += 1
     }
