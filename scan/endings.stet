@@ -1,6 +1,5 @@
 // Judges which stops end a sentence.
 
-import hint
 import ../sentence { Sentence }
 import ./chars
 import ./glance { Glance, Judged }
@@ -58,8 +57,6 @@ inline fn Splitter.end_sentence(edit self, end: Size, next_start: Size) {
 
 // Applies the full rules to a place where a stop may end.
 fn Splitter.judge(edit self, after: Size, lexicon: Lexicon) {
-  hint.no_inline()
-
   if after == @text.size or not @text.is_boundary(after) { return }
   stop = chars.before(@text, after)
   end = chars.skip(@text, after, char => chars.is_closer(char))
@@ -92,7 +89,7 @@ pub fn Splitter.finish(take self, lexicon: Lexicon) -> List<Sentence> {
 }
 
 // The first rule that applies decides.
-inline fn is_ending(text: Str, candidate: Candidate, lexicon: Lexicon) -> Bool {
+fn is_ending(text: Str, candidate: Candidate, lexicon: Lexicon) -> Bool {
   Candidate { word_end, mark, end, next_start } = candidate
   if lexicon.has(:title, text, word_end) { return false }
   if chars.breaks_paragraph(text[end..next_start]) { return true }

@@ -23,6 +23,7 @@ const slot_bits = 9
 const slot_count = 1 << slot_bits
 pub type Slot = u16 where it < slot_count
 
+// A key can only be in the slot that `slot_of` gives.
 pub data Table { keys: [u64; slot_count], shapes: [Shape; slot_count], clues: [u8; slot_count] }
 
 pub const known = fill_table()

@@ -101,9 +101,8 @@ pub fn Glance.new(lexicon: Lexicon) -> Glance {
       :abbreviation => add_entry(edit senses, before, needs_capital, :abbreviation)
       :exception => if after.starts_with(".") { add_any_case(edit senses, before, :doubtful) }
       :opener => {
-        word =
-          before.bytes[chars.skip_back(before, before.size, 0, char => chars.is_in_word(char))..]
-        openers[opener_slot(word.load_le64_padded() <<% 8)] = opener_next
+        last_word = chars.skip_back(before, before.size, 0, char => chars.is_in_word(char))
+        openers[opener_slot(before.bytes[last_word..].load_le64_padded() <<% 8)] = opener_next
       }
       :elision | :speech_verb => {}
     }
@@ -112,6 +111,7 @@ pub fn Glance.new(lexicon: Lexicon) -> Glance {
   Glance { senses: WordTable.new(senses, u8(Int(Sense.unclear))), openers }
 }
 
+// A key only stands for all of an entry that's ASCII letters and digits, with room for its edge.
 fn add_entry(edit senses: Map<Int, u8>, entry: [u8], needs_capital: Bool, sense: Sense) {
   if entry.size >= 7 or not entry.all(byte => chars.is_ascii_in_word(byte)) {
     add_any_case(edit senses, entry, :unclear)
@@ -148,7 +148,8 @@ inline fn word_key(behind: u64) -> u64 {
   behind & (edge -% 1) & ((ones * 0x5f) | (edge >> 3)) & ~0xff
 }
 
-// Hashes the first six bytes of the word that follows a gap of one or two, in any case.
+// `ahead` has the eight bytes after a stop. This hashes the first six bytes of the word that
+// follows a gap of one or two, in any case.
 inline fn opener_slot(ahead: u64) -> OpenerSlot {
   in_words = words.in_words(ahead)
   gap_bits = if (in_words & 0x8000) != 0 { 8 } else { 16 }
@@ -156,6 +157,7 @@ inline fn opener_slot(ahead: u64) -> OpenerSlot {
   u16(hash((ahead >> gap_bits) & (end -% 1) & 0x5f5f_5f5f_5f5f) >> (64 - opener_bits))
 }
 
+// The bytes before the next word, padded as gaps.stet pads them.
 inline fn gap_key(ahead: u64) -> u64 { ahead | (0 -% words.first_flagged(words.in_words(ahead))) }
 
 // The clues that need no lookup.
@@ -166,6 +168,7 @@ inline fn direct_clues(behind: u64, ahead: u64) -> u64 {
     | (if (behind & 0xff) == '.' { 0 } else { u64(Int(Sense.other_stop)) })
 }
 
+// A word is in mid-line if the byte before it is no line feed, and the one before that is no space.
 inline fn edge_clue(behind: u64) -> u64 {
   edge = edge_of(behind)
   byte = (edge <<% 8) -% edge

@@ -48,7 +48,8 @@ pub inline fn Batch.new(text: [u8]) -> Batch {
   batch
 }
 
-// Marks the next stretch.
+// Marks the next stretch. A small edit can cost this its version for AVX-512, and a story 4% of its
+// speed, so see that `stet build -v` still lists one.
 pub simd fn Batch.advance(edit self, text: [u8]) {
   require text.size >= block_size
 
@@ -83,18 +84,9 @@ pub simd fn Batch.advance(edit self, text: [u8]) {
   if @is_last {
     block = text[last_block..]
     overlap = @marked_to - last_block
-    stops += write_ends(
-      edit @stops.ends[stops..stops + block_size],
-      stops_in(block) >> overlap,
-      from,
-      3,
-    )
-    quotes += write_ends(
-      edit @quotes.ends[quotes..quotes + block_size],
-      quotes_in(block) >> overlap,
-      from,
-      3,
-    )
+    (last_stops, last_quotes) = (stops_in(block) >> overlap, quotes_in(block) >> overlap)
+    stops += write_ends(edit @stops.ends[stops..stops + block_size], last_stops, from, 3)
+    quotes += write_ends(edit @quotes.ends[quotes..quotes + block_size], last_quotes, from, 3)
   }
 
   (@stops.count, @quotes.count) = (stops, quotes)

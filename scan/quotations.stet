@@ -1,7 +1,6 @@
 // Pairs quotation marks. Where copy can be read two ways, it takes the reading with the longer
 // quotation, because a story that's trimmed early does less harm than one that's cut mid-quote.
 
-import hint
 import ../sentence { Span }
 import ./chars
 import ./lexicon { Lexicon }
@@ -54,8 +53,6 @@ inline fn Pairing.add_plain_pair(edit self, first_end: Size, second_end: Size) -
 
 // Applies the full rules to a place where a mark may end.
 fn Pairing.step(edit self, after: Size, lexicon: Lexicon) {
-  hint.no_inline()
-
   if not @text.is_boundary(after) { return }
   mark = chars.before(@text, after)
   if mark is not '"' | '“' | '”' | '\'' | '‘' | '’' | '«' | '»' { return }

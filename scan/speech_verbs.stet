@@ -1,6 +1,5 @@
 // Searches a stretch of a story for a speech verb.
 
-import hint
 import masks
 import ./chars
 import ./lexicon { Lexicon }
@@ -80,7 +79,5 @@ inline fn Verbs.may_end(self, last_four: u32) -> Bool {
 }
 
 fn ends_at(text: Str, offset: Size, lexicon: Lexicon) -> Bool {
-  hint.no_inline()
-
   text.is_boundary(offset) and lexicon.has(:speech_verb, text, offset)
 }
