@@ -22,6 +22,9 @@ const shapes = [
   ("", "Jan.\n5.\n", 1),
   ("", "1. Inc.\n", 0),
   ("", "Oh! My ", 0),
+  ("", "Цлл’s ", 0),
+  ("", "\"Go.\" Lee ran. ", 2),
+  ("", "\"Go\" ", 0),
 ]
 
 fn main() -> u8 {
