@@ -49,15 +49,26 @@ style.stet describes the lists: titles, abbreviations, exceptions, sentence open
 demo/main.stet sends one update to five outlets. Build it with `stet build demo/main.stet -o tmp/demo`.
 
 ## Speed
-One pass builds SIMD masks of stops, quotation marks, capitals and digits, 64 bytes at a time, and drops decimals and apostrophes there. Only the marks that are left get judged. On one core of an AMD EPYC, bench/main.stet reads a 3 KB story that's dense with abbreviations and trims it to four limits in about 6 µs (500 MB/s), which is 25 times as fast as the plain scan.
+One pass builds SIMD masks of stops and quotation marks, 64 bytes at a time, and drops decimals and apostrophes there. Vector code then marks the capitals, letters and digits around eight stops at once, and three lookups settle most of them (scan/glance.stet). The rest go to the full rules (scan/endings.stet), so a change to one of those rules has to be made in both.
+
+These are the best times on one core of a shared Intel Xeon with AVX-512. With only AVX2, the day's wire takes about an eighth longer.
+
+| Build and run | What it reads and trims | Time |
+|-|-|-|
+| bench/day.stet | A day's 20,000 made-up updates, fifty times, for twelve outlets | 1.6 s, or 1.6 µs an update |
+| bench/main.stet | A 3 KB story that's dense with abbreviations | 2 µs, over 50 times as fast as the plain scan |
+| bench/odd.stet | An update of 13 bytes | 0.13 µs |
+| bench/odd.stet | 3 KB of Russian, where every stop needs the full rules | 5.6 µs |
+
+A desk with 200 exceptions holds about 55 KB. Past a few hundred titles, abbreviations and exceptions of its own, more and more stops go to the full rules, which are slower but give the same answers.
 
 ## What's proved
-- A trimmed story is an exact prefix of the original, and is within its limit.
+- A trimmed story is an exact prefix of the original, and is within its limit, in bytes or in characters.
 - It ends with one of the untied sentences that were found, and no longer such opening fits. It's none only if none of them fits. Trimming never panics.
 - It never stops between two sentences that an editor's span joins. A span is refused exactly when it's backward or outside the text.
 - It never stops between two sentences that a quotation joins, or at the end of a story that leaves one open. Finding the sentences and the quotations is only tested.
 
 ## What's only tested
 - Where sentences end, that none ends after a listed title, which sentence is an attribution, and that nothing is tied without a reason. There are hand-written cases, and generated stories whose right cuts are known.
-- That the masks, boundaries and ties match a plain scan (tests/plain.stet), on generated copy.
-- That reading doesn't panic, and takes linear time on 8 MB of awkward copy (test/large.stet). Its indexes are checked as it runs.
+- That the masks, boundaries and ties match a plain scan (tests/plain.stet), on generated copy and word lists. NOTES.md has one known difference.
+- That reading doesn't panic, and takes linear time on 8 MB of awkward copy (test/large.stet). Its indexes, and the order of the sentences that it finds, are checked as it runs.
