@@ -1,7 +1,6 @@
 # Notes
 
 ## Open questions
-- **Should an exception that starts with its stop, such as "! Go", match right after a word?** In "Hey! Go on." the plain scan says yes and the package says no, which breaks rule 7. It's left so because tuning wasn't to change any answer.
 - **What does a limit count?** SPEC.md doesn't say, so each limit names its unit: UTF-8 bytes or characters (code points).
 - **How does an editor mark sentences as inseparable?** By byte spans that are passed beside the story. Markup in the text would show up in an exact prefix.
 - **May a story that fits be sent whole if it has no final period?** Yes, since copy often ends in a credit line. But if it stops inside a quotation or after a title, it's trimmed back even though it fits.

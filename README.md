@@ -60,7 +60,7 @@ These are the best times on one core of a shared Intel Xeon with AVX-512. With o
 | bench/odd.stet | An update of 13 bytes | 0.13 µs |
 | bench/odd.stet | 3 KB of Russian, where every stop needs the full rules | 5.6 µs |
 
-A desk with 200 exceptions holds about 55 KB. Past a few hundred titles, abbreviations and exceptions of its own, more and more stops go to the full rules, which are slower but give the same answers.
+A desk with 200 exceptions holds about 55 KB. Past a few hundred titles, abbreviations and exceptions of its own, more and more stops go to the full rules, which are slower but give the same answers. They all do if an exception starts with a period that could end a sentence, as ". Go" does.
 
 ## What's proved
 - A trimmed story is an exact prefix of the original, and is within its limit, in bytes or in characters.
@@ -70,5 +70,5 @@ A desk with 200 exceptions holds about 55 KB. Past a few hundred titles, abbrevi
 
 ## What's only tested
 - Where sentences end, that none ends after a listed title, which sentence is an attribution, and that nothing is tied without a reason. There are hand-written cases, and generated stories whose right cuts are known.
-- That the masks, boundaries and ties match a plain scan (tests/plain.stet), on generated copy and word lists. NOTES.md has one known difference.
+- That the masks, boundaries and ties match a plain scan (tests/plain.stet), on generated copy and word lists.
 - That reading doesn't panic, and takes linear time on 8 MB of awkward copy (test/large.stet). Its indexes, and the order of the sentences that it finds, are checked as it runs.

@@ -95,7 +95,8 @@ pub fn Glance.new(lexicon: Lexicon) -> Glance {
     add_sense(edit senses, [u8('0' + number / 10), u8('0' + number % 10)], :number)
   }
 
-  for Listing { kind, needs_capital, before, after } in lexicon.listings() {
+  listings = lexicon.listings()
+  for Listing { kind, needs_capital, before, after } in listings {
     match kind {
       :title => add_entry(edit senses, before, needs_capital, :title)
       :abbreviation => add_entry(edit senses, before, needs_capital, :abbreviation)
@@ -108,7 +109,20 @@ pub fn Glance.new(lexicon: Lexicon) -> Glance {
     }
   }
 
-  Glance { senses: WordTable.new(senses, u8(Int(Sense.unclear))), openers }
+  unclear = u8(Int(Sense.unclear))
+  if listings.any(listing => may_follow_any_word(listing)) {
+    return Glance { senses: WordTable.blank(unclear), openers }
+  }
+
+  Glance { senses: WordTable.new(senses, unclear), openers }
+}
+
+// Whether it's an exception like ". Go", which leaves no word with a clear sense. One like ".NET"
+// doesn't count, since its period is never an ending anyway.
+fn may_follow_any_word(listing: Listing) -> Bool {
+  listing.before.is_empty()
+    and listing.after.get(0) == '.'
+    and not chars.is_ascii_in_word(listing.after.get(1) else ' ')
 }
 
 // A key only stands for all of an entry that's ASCII letters and digits, with room for its edge.

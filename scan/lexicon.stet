@@ -131,6 +131,13 @@ pub fn Lexicon.listings(self) -> List<Listing> {
 // Whether an entry of this kind has its anchor at this offset of the text.
 pub inline fn Lexicon.has(self, kind: Kind, text: Str, anchor: Size) -> Bool {
   key = word_key(text, anchor)
+
+  // An exception that starts with its stop has the key 0, whatever word it follows.
+  @has_under(key, kind, text, anchor)
+    or (kind is :exception and key != 0 and @has_under(0, kind, text, anchor))
+}
+
+inline fn Lexicon.has_under(self, key: u64, kind: Kind, text: Str, anchor: Size) -> Bool {
   (@kinds[filter_slot(key)] & kind.bit()) != 0 and @entries_have(key, kind, text, anchor)
 }
 

@@ -13,6 +13,13 @@ pub type WordTable { multipliers: [u64; 1 << group_bits], slots: [Int; 1 << slot
 // group that didn't fit, by having the multiplier 0.
 const wildcard = Int.min_value()
 
+// Every key gets `unknown`.
+pub fn WordTable.blank(unknown: u8) -> WordTable {
+  var table = WordTable { multipliers: [0; 1 << group_bits], slots: [0; 1 << slot_bits] }
+  table.slots[0] = wildcard | unknown
+  table
+}
+
 // A key that isn't listed gets 0. But the key 0 gets `unknown`, and any other may: one in a
 // thousand does, and more if the table has over some 800 keys.
 pub fn WordTable.new(values: Map<Int, u8>, unknown: u8) -> WordTable {
@@ -21,8 +28,7 @@ pub fn WordTable.new(values: Map<Int, u8>, unknown: u8) -> WordTable {
     if key != 0 { groups[group_of(key)].push(key | value) }
   }
 
-  var table = WordTable { multipliers: [0; 1 << group_bits], slots: [0; 1 << slot_bits] }
-  table.slots[0] = wildcard | unknown
+  var table = WordTable.blank(unknown)
 
   // The largest groups are the hardest to fit, so they go first.
   for number in groups.sorted_indexes((a, b) => a.size > b.size) {

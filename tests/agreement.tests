@@ -95,6 +95,37 @@ test "so has copy for a desk with odd entries in its lists" (seed: u64) {
   for _ in 0..10 { expect_agreement(desk, style, jumble(edit rng, odd_words)) }
 }
 
+// Returns a few characters from anywhere in the text.
+fn clipping(edit rng: random.Rng, text: Str) -> Text {
+  text.last_bytes(rng.below(text.size + 1)).first_bytes(1 + rng.below(12)).trim()
+}
+
+test "so has copy for a desk whose entries are clipped from that copy" (seed: u64) {
+  var rng = random.new(seed), style = Style {}
+  text = jumble(edit rng) + jumble(edit rng, odd_words)
+  for _ in 0..40 {
+    entry = clipping(edit rng, text)
+    if entry.char_list().any(char => plain.is_any(char, ".!?…")) { style.exceptions.push(entry) }
+    is_word = plain.is_word_char(plain.last_char(entry.trim_suffix(".")))
+      and not entry.char_list().any(char => char.is_space())
+    if not is_word { continue }
+    match rng.below(5) {
+      0 => style.titles.push(entry)
+      1 => style.abbreviations.push(entry)
+      2 => style.openers.push(entry)
+      3 => style.elisions.push(entry)
+      else => style.speech_verbs.push(entry)
+    }
+  }
+
+  expect_agreement(Desk.new(style), style, text)
+}
+
+test "so has copy for a desk whose elision has a curly apostrophe, or a mark before it" {
+  style = Style { elisions: [each("’Iolani", "('Iolani")] }
+  expect_agreement(Desk.new(style), style, "It hit ('Iolani Palace). All left.")
+}
+
 test "so has copy for a desk with more entries than a glance has room for" {
   style = Style { titles: List.filled_by(1500, index => "T{index}") }
   text = List.filled_by(150, index => "Ask T{index * 19}. Lee").join(" ")

@@ -64,6 +64,18 @@ test "a desk's exceptions don't end one" {
   )
 }
 
+test "an exception that starts with its stop matches right after a word" {
+  expect_endings(["Hey! Go on.", "Hey!| Gone."], Style { exceptions: ["! Go"] })
+
+  // These periods are far enough from the story's ends for a glance.
+  expect_endings(
+    ["They all waited. Go on, he said.| They were 42. Go on, he said.| Lee went home."],
+    Style { exceptions: [". Go"] },
+  )
+  expect_endings(["They all (waited.) Lee left.| Ng went home."], Style { exceptions: [".)"] })
+  expect_endings(["They all waited. Lee left. Ng went home."], Style { exceptions: ["."] })
+}
+
 test "a blank story has no sentences" {
   expect Desk.new().read(each("", " \r\n\u{a0}")).sentences == []
 }
