@@ -1,26 +1,63 @@
 // Reads the characters around a byte offset. What lies outside the text counts as a space.
 
+part proofs/chars
+
 import unicode
 
+// The character that this byte is part of.
+pub spec fn holding(text: Str, offset: Int) -> Char {
+  opaque
+
+  claim if not (0 <= offset < text.size) { result == ' ' }
+  claim if 0 <= offset < text.size {
+    if text[offset] < 0x80 { Int(result) == text[offset] } else { Int(result) >= 0x80 }
+  }
+
+  if not (0 <= offset < text.size) { return ' ' }
+  if not text.is_boundary(offset) { return holding(text, offset - 1) }
+  proof is_whole(text, offset)
+  Char.of(u32(utf8_point(text, offset))) else ' '
+}
+
 pub inline fn at(text: Str, offset: Size) -> Char {
+  proved require text.is_boundary(offset)
+  claim result == holding(text, offset)
+  claim never panics
+
   if offset >= text.size { return ' ' }
   if text[offset] < 0x80 { return Char(text[offset]) }
-  (char, _) = text.bytes.decode_char(offset) else panic("offsets are between characters")
+  proof is_whole(text, offset)
+  (char, _) = text.bytes.decode_char(offset) else never
   char
 }
 
 pub inline fn before(text: Str, offset: Size) -> Char {
+  proved require text.is_boundary(offset)
+  claim result == holding(text, offset - 1)
+  claim never panics
+
   if offset == 0 { return ' ' }
   if text[offset - 1] < 0x80 { return Char(text[offset - 1]) }
+  proof ends_at(text, offset)
   var head = text[..offset]
-  head.next_back() else panic("the text before a later offset isn't empty")
+  head.next_back() else never
 }
 
 // Returns the end of the run of matching characters that starts at `from`.
 pub inline fn skip(text: Str, from: Size, matches: fn(Char) -> Bool) -> Size {
+  proved require text.is_boundary(from)
+  claim from <= result and text.is_boundary(result)
+  claim every index in from..result { matches(holding(text, index)) }
+  claim result == text.size or not matches(holding(text, result))
+  claim never panics
+
   var offset = from
   while offset < text.size {
     decreases text.size - offset
+    invariant text.is_boundary(offset)
+    invariant every index in from..offset { matches(holding(text, index)) }
+
+    proof starts_at(text, offset)
 
     // With its own branch, a step over ASCII doesn't wait for the byte's size to be worked out.
     if text[offset] < 0x80 {
@@ -39,9 +76,20 @@ pub inline fn skip(text: Str, from: Size, matches: fn(Char) -> Bool) -> Size {
 // Returns the start of the run of matching characters that ends at `from`, or `floor` if that's
 // later.
 pub inline fn skip_back(text: Str, from: Size, floor: Size, matches: fn(Char) -> Bool) -> Size {
+  proved require text.is_boundary(from)
+  claim result <= from and text.is_boundary(result)
+  claim if floor <= from and text.is_boundary(floor) { floor <= result }
+  claim every index in result..from { matches(holding(text, index)) }
+  claim result <= floor or not matches(holding(text, result - 1))
+
   var offset = from
   while offset > floor {
     decreases offset
+    invariant text.is_boundary(offset)
+    invariant if floor <= from and text.is_boundary(floor) { floor <= offset }
+    invariant every index in offset..from { matches(holding(text, index)) }
+
+    proof ends_at(text, offset)
 
     if text[offset - 1] < 0x80 {
       if not matches(Char(text[offset - 1])) { break }
@@ -57,14 +105,22 @@ pub inline fn skip_back(text: Str, from: Size, floor: Size, matches: fn(Char) ->
 }
 
 pub inline fn skip_spaces(text: Str, from: Size) -> Size {
+  proved require text.is_boundary(from)
+
   skip(text, from, char => char.is_space())
 }
 
 pub inline fn skip_spaces_back(text: Str, from: Size) -> Size {
+  proved require text.is_boundary(from)
+
   skip_back(text, from, 0, char => char.is_space())
 }
 
-pub inline fn word_end(text: Str, from: Size) -> Size { skip(text, from, char => is_in_word(char)) }
+pub inline fn word_end(text: Str, from: Size) -> Size {
+  proved require text.is_boundary(from)
+
+  skip(text, from, char => is_in_word(char))
+}
 
 // Words are runs of letters and digits, in any script.
 pub inline fn is_in_word(char: Char) -> Bool {
@@ -96,12 +152,19 @@ pub inline fn breaks_paragraph(spaces: Str) -> Bool {
 
 // Whether only spaces come between the start of a line and this offset.
 pub fn starts_line(text: Str, offset: Size) -> Bool {
+  proved require text.is_boundary(offset)
+
   start = skip_spaces_back(text, offset)
   start == 0 or text[start..offset].has('\n')
 }
 
 // Returns the start of the first paragraph after this offset, or else the end of the text.
 pub fn next_paragraph(text: Str, from: Size) -> Size {
+  proved require text.is_boundary(from)
+  claim text.is_boundary(result) and (from < result or result == text.size)
+  claim never panics
+  claim terminates
+
   var offset = from
   while text.bytes[offset..].find('\n') is some(distance) {
     line_feed = offset + distance

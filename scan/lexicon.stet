@@ -1,5 +1,7 @@
 // A Style's lists, in one hash table that's searched straight from the story's bytes.
 
+part proofs/lexicon
+
 import unicode
 import ../style { Style }
 import ./chars
@@ -30,31 +32,119 @@ pub type Lexicon {
   entries: List<Entry>,
   spellings: Text,
 }
+  claim every entry in @entries { entry.is_valid(@spellings) }
+  claim every _, range in @ranges { range.0 <= range.1 <= @entries.size }
+  claim every index, entry in @entries {
+    is_filed(@kinds, @ranges, entry.listing(@spellings).key(), entry.kind, index)
+  }
 
 type Draft { entries: List<Entry> = [], spellings: Text = "" }
+  claim every entry in @entries { entry.is_valid(@spellings) }
+
+// Every entry, as a plain list.
+pub spec fn Lexicon.all(self) -> [Listing] {
+  opaque
+
+  claim every listing in result { listing.is_valid() }
+
+  @listings()
+}
+
+pub spec fn Lexicon.knows(self, kind: Kind, word: Str) -> Bool {
+  any listing in @all() { listing.kind == kind and listing.before == word }
+}
+
+pub spec fn is_among(entries: [Text], word: Str) -> Bool {
+  any entry in entries { bare(entry) == word }
+}
+
+// What `has` answers, with no hashing.
+pub spec fn Lexicon.lists(self, kind: Kind, text: Str, anchor: Int) -> Bool {
+  opaque
+
+  text.is_boundary(anchor)
+    and any listing in @all() { listing.kind == kind and listing.matches(text, anchor) }
+}
+
+// Whether this word ends at this offset of the text, by the rule at the top of style.stet.
+pub spec fn is_spelled(word: Str, text: Str, end: Int) -> Bool {
+  start = end - word.size
+  0 <= start
+    and end <= text.size
+    and (every index in start..end {
+      text[index].lower_ascii() == word[index - start].lower_ascii()
+    })
+    and (chars.is_capital(chars.holding(text, start))
+      or not chars.is_capital(chars.holding(word, 0)))
+    and not splits_word(text, start)
+    and not splits_word(text, end)
+}
+
+pub spec fn splits_word(text: Str, offset: Int) -> Bool {
+  chars.is_in_word(chars.holding(text, offset - 1))
+    and chars.is_in_word(chars.holding(text, offset))
+}
 
 pub fn Lexicon.new(style: Style) -> Lexicon fails BadEntry {
+  claim if succeeds {
+    every word: Text { result.knows(:title, word) == is_among(style.titles, word) }
+  }
+
   var draft = Draft {}
-  for title in style.titles {
+  for done, title in style.titles {
+    invariant draft.has_just(style.titles[..done])
+
     draft.add_word(:title, title)
 
     // "dr." may be a hurried title, but "rep." may end a sentence.
     draft.add_word(:abbreviation, title.lower_ascii())
   }
 
-  for word in style.abbreviations { draft.add_word(:abbreviation, word) }
-  for word in style.openers { draft.add_word(:opener, word) }
-  for word in style.speech_verbs { draft.add_word(:speech_verb, word) }
+  for word in style.abbreviations {
+    invariant draft.has_just(style.titles)
+
+    draft.add_word(:abbreviation, word)
+  }
+
+  for word in style.openers {
+    invariant draft.has_just(style.titles)
+
+    draft.add_word(:opener, word)
+  }
+
+  for word in style.speech_verbs {
+    invariant draft.has_just(style.titles)
+
+    draft.add_word(:speech_verb, word)
+  }
+
   for word in style.elisions {
+    invariant draft.has_just(style.titles)
+
     draft.add_word(:elision, word.trim_prefix("'").trim_prefix("’"))
   }
 
-  for phrase in style.exceptions { draft.add_exception(phrase) }
+  for phrase in style.exceptions {
+    invariant draft.has_just(style.titles)
+
+    draft.add_exception(phrase)
+  }
+
   draft.finish()
 }
 
+// An entry without its optional period.
+pub fn bare(entry: Str) -> Str { entry.trim().trim_suffix(".") }
+
 fn Draft.add_word(edit self, kind: Kind, entry: Str) fails BadEntry {
-  word = entry.trim().trim_suffix(".")
+  proved require kind is not :exception
+  claim if succeeds {
+    every word: Text {
+      @has_title(word) == ((old self).has_title(word) or (kind is :title and word == bare(entry)))
+    }
+  }
+
+  word = bare(entry)
   if not chars.is_in_word(chars.before(word, word.size)) {
     fail BadEntry {
       entry,
@@ -70,6 +160,8 @@ fn Draft.add_word(edit self, kind: Kind, entry: Str) fails BadEntry {
 }
 
 fn Draft.add_exception(edit self, entry: Str) fails BadEntry {
+  claim every word: Text { @has_title(word) == (old self).has_title(word) }
+
   phrase = unicode.words(entry).join(" ")
   var stops = List<Size>()
   for (offset, char) in unicode.char_indices(phrase) {
@@ -84,10 +176,29 @@ fn Draft.add_exception(edit self, entry: Str) fails BadEntry {
 }
 
 fn Draft.add(edit self, kind: Kind, spelling: Str, anchors: [Size]) {
+  proved require every anchor in anchors {
+    spelling.is_boundary(anchor)
+      and spelling.get(anchor) != ' '
+      and (anchor < spelling.size) == (kind is :exception)
+  }
+
+  proved require kind is :exception or not (spelling.is_empty() or spelling.bytes.has(' '))
+  claim every word: Text {
+    @has_title(word)
+      == ((old self).has_title(word) or (kind is :title and word == spelling and anchors.size > 0))
+  }
+
   start = @spellings.size
   needs_capital = chars.is_capital(chars.at(spelling, 0))
   @spellings.add(spelling)
-  for anchor in anchors {
+  prove every entry in @entries { entry.listing(@spellings) == entry.listing(old @spellings) }
+  for done, anchor in anchors {
+    invariant @entries.size == old @entries.size + done and (old @entries).is_prefix_of(@entries)
+    invariant every index in old @entries.size..@entries.size {
+      @entries[index].kind == kind
+        and (kind is :exception or @entries[index].listing(@spellings).before == spelling)
+    }
+
     @entries.push(Entry {
       kind,
       needs_capital,
@@ -99,19 +210,36 @@ fn Draft.add(edit self, kind: Kind, spelling: Str, anchors: [Size]) {
 }
 
 fn Draft.finish(take self) -> Lexicon {
+  claim every word: Text { result.knows(:title, word) == (old self).has_title(word) }
+
   Draft { entries: listed, spellings: joined } = take self
-  keys = listed.map(
-    entry => word_key(joined.bytes[entry.start..entry.anchor], entry.anchor - entry.start)
-  )
+  keys = listed.map(entry => entry.listing(joined).key())
   var kinds = [u8(0); 1 << filter_bits], ranges = Map<u64, (Size, Size)>(), entries = List<Entry>()
   entries.reserve_exact(listed.size)
-  for index in keys.sorted_indexes((a, b) => a < b) {
+  order = keys.sorted_indexes((a, b) => a < b)
+  for done, index in order {
+    invariant entries.size == done
+      and every place in 0..done { entries[place] == listed[order[place]] }
+    invariant every entry in entries { entry.is_valid(joined) }
+    invariant every _, range in ranges { range.0 <= range.1 <= entries.size }
+    invariant every place, entry in entries {
+      is_filed(kinds, ranges, entry.listing(joined).key(), entry.kind, place)
+    }
+
     kinds[filter_slot(keys[index])] |= listed[index].kind.bit()
-    ranges.get_or_insert(keys[index], (entries.size, entries.size)).1 += 1
+    ranges.get_or_insert(keys[index], (entries.size, entries.size)).1 = entries.size + 1
     entries.push(listed[index])
   }
 
-  Lexicon { kinds, ranges, entries, spellings: joined }
+  prove every entry in listed { entries.has(entry) }
+  prove every entry in entries { listed.has(entry) }
+  lexicon = Lexicon { kinds, ranges, entries, spellings: joined }
+  proof unfold lexicon.all()
+  prove every index, entry in lexicon.entries {
+    lexicon.all()[index] == entry.listing(lexicon.spellings)
+  }
+
+  lexicon
 }
 
 inline fn filter_slot(key: u64) -> Int { Int(hash(key) >> (64 - filter_bits)) }
@@ -119,17 +247,55 @@ inline fn filter_slot(key: u64) -> Int { Int(hash(key) >> (64 - filter_bits)) }
 // An entry as it's spelled on each side of its anchor.
 pub data Listing { kind: Kind, needs_capital: Bool, before: Str, after: Str }
 
-pub fn Lexicon.listings(self) -> List<Listing> {
-  @entries.map(entry => Listing {
-    kind: entry.kind,
-    needs_capital: entry.needs_capital,
-    before: @spellings[entry.start..entry.anchor],
-    after: @spellings[entry.anchor..entry.end],
-  })
+pub spec fn Listing.is_valid(self) -> Bool {
+  if @kind is :exception { return not @after.is_empty() and @after[0] != ' ' }
+  @after.is_empty()
+    and not @before.is_empty()
+    and not @before.bytes.has(' ')
+    and @needs_capital == chars.is_capital(chars.holding(@before, 0))
 }
+
+pub fn Lexicon.listings(self) -> List<Listing> {
+  claim never panics
+  claim result.size == @entries.size
+  claim every index, entry in @entries { result[index] == entry.listing(@spellings) }
+
+  @entries.map(entry => entry.listing(@spellings))
+}
+
+inline fn Entry.listing(self, spellings: Str) -> Listing {
+  proved require @is_inside(spellings)
+
+  Listing {
+    kind: @kind,
+    needs_capital: @needs_capital,
+    before: spellings[@start..@anchor],
+    after: spellings[@anchor..@end],
+  }
+}
+
+fn Listing.key(self) -> u64 { word_key(@before, @before.size) }
 
 // Whether an entry of this kind has its anchor at this offset of the text.
 pub inline fn Lexicon.has(self, kind: Kind, text: Str, anchor: Size) -> Bool {
+  proved require text.is_boundary(anchor)
+  claim result == @lists(kind, text, anchor)
+  claim never panics
+  claim terminates
+
+  proof {
+    unfold @lists(kind, text, anchor)
+    unfold @all()
+  }
+
+  prove every listing in @all() {
+    if listing.matches(text, anchor) {
+      listing.key() == word_key(text, anchor) or (listing.kind is :exception and listing.key() == 0)
+    }
+  } by {
+    match_has_key(listing, text, anchor)
+  }
+
   key = word_key(text, anchor)
 
   // An exception that starts with its stop has the key 0, whatever word it follows.
@@ -138,30 +304,83 @@ pub inline fn Lexicon.has(self, kind: Kind, text: Str, anchor: Size) -> Bool {
 }
 
 inline fn Lexicon.has_under(self, key: u64, kind: Kind, text: Str, anchor: Size) -> Bool {
+  proved require text.is_boundary(anchor)
+
   (@kinds[filter_slot(key)] & kind.bit()) != 0 and @entries_have(key, kind, text, anchor)
 }
 
 fn Lexicon.entries_have(self, key: u64, kind: Kind, text: Str, anchor: Size) -> Bool {
+  proved require text.is_boundary(anchor)
+  claim result
+    == (@ranges.get(key) is some((first, end)) and any index in first..end {
+      @entries[index].kind == kind and @entries[index].listing(@spellings).matches(text, anchor)
+    })
+
   (first, end) = @ranges.get(key) else return false
-  @entries[first..end].any(entry => entry.kind == kind and entry.matches(@spellings, text, anchor))
+  @entries[first..end].any(
+    entry => entry.kind == kind and entry.listing(@spellings).matches(text, anchor)
+  )
 }
 
-inline fn Entry.matches(self, spellings: [u8], text: Str, anchor: Size) -> Bool {
-  end = match_after(text, anchor, spellings[@anchor..@end]) else return false
-  start = match_before(text, anchor, spellings[@start..@anchor]) else return false
+pub inline fn Listing.matches(self, text: Str, anchor: Size) -> Bool {
+  proved require text.is_boundary(anchor)
+  claim if @is_valid() and @kind is not :exception { result == is_spelled(@before, text, anchor) }
+  claim if result and not @before.is_empty() { words.ends_like(text, anchor, @before) }
+  claim if result and not @after.is_empty() and @after[0] != ' ' {
+    text.get(anchor)?.lower_ascii() == @after[0].lower_ascii()
+  }
+
+  claim if result and @after.size > 1 and @after[0] != ' ' and @after[1] != ' ' {
+    text.get(anchor + 1)?.lower_ascii() == @after[1].lower_ascii()
+  }
+
+  claim never panics
+  claim terminates
+
+  end = match_after(text, anchor, @after) else return false
+  start = match_before(text, anchor, @before) else return false
   if @needs_capital and not chars.is_capital(chars.at(text, start)) { return false }
 
+  proof same_last_word(text, anchor, @before)
   not is_inside_word(text, start) and not is_inside_word(text, end)
 }
 
 inline fn is_inside_word(text: Str, offset: Size) -> Bool {
+  proved require text.is_boundary(offset)
+  claim result == splits_word(text, offset)
+
   chars.is_in_word(chars.before(text, offset)) and chars.is_in_word(chars.at(text, offset))
 }
 
 // Returns where the pattern starts, if it ends at the anchor. A space matches any run of them.
 inline fn match_before(text: Str, anchor: Size, pattern: [u8]) -> Size? {
+  proved require text.is_boundary(anchor) and is_utf8(pattern)
+  spec tail = tail_start(pattern)
+  claim if result is some(start) {
+    text.is_boundary(start) and ends_with_part(text, anchor, pattern, tail)
+  }
+
+  claim if result is some(start) {
+    if tail == 0 {
+      start == anchor - pattern.size
+    } else {
+      chars.holding(text, anchor - pattern.size + tail - 1).is_space()
+    }
+  }
+
+  claim if tail == 0 and ends_with_part(text, anchor, pattern, 0) { result is not none }
+  claim never panics
+
   var start = anchor
-  for byte in reverse pattern {
+  for at, byte in reverse pattern {
+    invariant start <= anchor and (text.is_boundary(start) or not pattern.is_boundary(at))
+    invariant if at >= tail { start == anchor - pattern.size + at }
+    invariant ends_with_part(text, anchor, pattern, max(at, tail))
+    invariant if at < tail {
+      chars.holding(text, anchor - pattern.size + tail - 1).is_space()
+    }
+
+    proof if byte == ' ' { chars.is_whole(pattern, at) }
     if byte == ' ' {
       if not chars.before(text, start).is_space() { return none }
       start = chars.skip_spaces_back(text, start)
@@ -176,13 +395,27 @@ inline fn match_before(text: Str, anchor: Size, pattern: [u8]) -> Size? {
 
 // Returns where the pattern ends, if it starts at the anchor.
 inline fn match_after(text: Str, anchor: Size, pattern: [u8]) -> Size? {
+  proved require text.is_boundary(anchor) and is_utf8(pattern)
+  spec head = pattern.find_or_end(' ')
+  claim if result is some(end) {
+    text.is_boundary(end) and starts_with_part(text, anchor, pattern, head)
+  }
+
+  claim if pattern.is_empty() { result == anchor }
+  claim never panics
+
   var end = anchor
-  for byte in pattern {
+  for at, byte in pattern {
+    invariant end <= text.size and chars.rest_size(text, end) == chars.rest_size(pattern, at)
+    invariant if at <= head { end == anchor + at }
+    invariant starts_with_part(text, anchor, pattern, min(at, head))
+
     if byte == ' ' {
       if not chars.at(text, end).is_space() { return none }
       end = chars.skip_spaces(text, end)
     } else {
       if end == text.size or text[end].lower_ascii() != byte.lower_ascii() { return none }
+      proof chars.stay_in_step(text, end, pattern, at)
       end += 1
     }
   }
@@ -193,7 +426,21 @@ inline fn match_after(text: Str, anchor: Size, pattern: [u8]) -> Size? {
 // Packs the ASCII letters and digits that end at an offset, at most eight, in lowercase. It tests
 // all eight bytes at once, since a loop over a word would end at a branch that can't be predicted.
 inline fn word_key(text: [u8], end: Size) -> u64 {
+  proved require end <= text.size
+  spec size = min(words.last_size(text, end), 8)
+  claim every k in 0..8 {
+    byte_of(result, k) == if k < size { text[end - size + k].lower_ascii() } else { 0 }
+  }
+
+  claim never panics
+
   bytes = if end >= 8 { text.load_le64(end - 8) } else { short_word(text[..end]) }
+  prove every k in 0..8 { byte_of(bytes, k) == (text.get(end - 8 + k) else 0) }
+  proof packs_last_word(bytes, size)
+  last_word(bytes)
+}
+
+inline fn last_word(bytes: u64) -> u64 {
   lowered = bytes | (ones * 0x20)
   length = (~words.in_words(bytes) & flags).leading_zeros() / 8
   if length == 0 { 0 } else { lowered >> (64 - 8 * length) }
@@ -201,7 +448,16 @@ inline fn word_key(text: [u8], end: Size) -> u64 {
 
 // Returns fewer than eight bytes as the top of a little-endian word.
 fn short_word(bytes: [u8]) -> u64 {
+  proved require bytes.size < 8
+  claim every k in 0..8 { byte_of(result, k) == (bytes.get(bytes.size - 8 + k) else 0) }
+
   var word: u64 = 0
-  for byte in bytes { word = (word >> 8) | (u64(byte) << 56) }
+  for done, byte in bytes {
+    invariant every k in 0..8 { byte_of(word, k) == (bytes.get(done - 8 + k) else 0) }
+
+    proof shifts_in(word, byte)
+    word = (word >> 8) | (u64(byte) << 56)
+  }
+
   word
 }

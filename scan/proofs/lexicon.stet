@@ -1,0 +1,145 @@
+// Why a lookup by hash finds every entry that matches.
+
+part of lexicon
+
+spec fn Entry.is_inside(self, spellings: Str) -> Bool {
+  @start <= @anchor <= @end <= spellings.size
+    and spellings.is_boundary(@start)
+    and spellings.is_boundary(@anchor)
+    and spellings.is_boundary(@end)
+}
+
+spec fn Entry.is_valid(self, spellings: Str) -> Bool {
+  @is_inside(spellings) and @listing(spellings).is_valid()
+}
+
+spec fn Draft.has_title(self, word: Str) -> Bool {
+  any entry in @entries {
+    entry.kind is :title and entry.listing(@spellings).before == word
+  }
+}
+
+spec fn Draft.has_just(self, titles: [Text]) -> Bool {
+  every word: Text { @has_title(word) == is_among(titles, word) }
+}
+
+// Whether a lookup of this key and kind reaches the entry at this index.
+spec fn is_filed(
+  kinds: [u8; 1 << filter_bits],
+  ranges: Map<u64, (Size, Size)>,
+  key: u64,
+  kind: Kind,
+  index: Int,
+) -> Bool {
+  (kinds[filter_slot(key)] & kind.bit()) != 0
+    and ranges.get(key) is some(range)
+    and range.0 <= index < range.1
+}
+
+// Where the part of a pattern after its last space starts.
+spec fn tail_start(pattern: [u8]) -> Int {
+  opaque
+
+  claim 0 <= result <= pattern.size and (result == 0 or pattern[result - 1] == ' ')
+  claim every index in result..pattern.size { pattern[index] != ' ' }
+
+  if pattern.is_empty() or pattern[pattern.size - 1] == ' ' { return pattern.size }
+  tail_start(pattern[..pattern.size - 1])
+}
+
+// Whether text[..end] ends with pattern[from..], in any case.
+spec fn ends_with_part(text: [u8], end: Int, pattern: [u8], from: Int) -> Bool {
+  require 0 <= from <= pattern.size, end <= text.size
+
+  start = end - pattern.size
+  start + from >= 0 and every index in start + from..end {
+    text[index].lower_ascii() == pattern[index - start].lower_ascii()
+  }
+}
+
+// Whether text[start..] starts with pattern[..size], in any case.
+spec fn starts_with_part(text: [u8], start: Int, pattern: [u8], size: Int) -> Bool {
+  require 0 <= size <= pattern.size, 0 <= start
+
+  start + size <= text.size and every index in 0..size {
+    text[start + index].lower_ascii() == pattern[index].lower_ascii()
+  }
+}
+
+proof fn same_last_word(text: Str, end: Size, pattern: [u8]) {
+  require end <= text.size, ends_with_part(text, end, pattern, tail_start(pattern))
+
+  spec start = end - pattern.size + tail_start(pattern)
+
+  require tail_start(pattern) == 0 or chars.holding(text, start - 1).is_space()
+
+  claim if not pattern.is_empty() and not splits_word(text, start) {
+    words.ends_like(text, end, pattern)
+  }
+
+  if not pattern.is_empty() and not splits_word(text, start) {
+    prove words.last_size(text, end) <= end - start
+    prove words.last_size(pattern, pattern.size) <= end - start
+    prove words.last_size(text, end) <= words.last_size(pattern, pattern.size)
+    prove words.last_size(text, end) >= words.last_size(pattern, pattern.size)
+  }
+}
+
+proof fn match_has_key(listing: Listing, text: Str, anchor: Size) {
+  require text.is_boundary(anchor), listing.matches(text, anchor)
+  claim listing.key() == if listing.before.is_empty() { 0 } else { word_key(text, anchor) }
+
+  words.same_bytes(
+    listing.key(),
+    if listing.before.is_empty() { 0 } else { word_key(text, anchor) },
+  )
+}
+
+proof fn packs_last_word(bytes: u64, size: Int) {
+  require 0 <= size <= 8
+  require every k in 0..8 {
+    if k >= 7 - size { chars.is_ascii_in_word(byte_of(bytes, k)) == (k > 7 - size) }
+  }
+
+  claim every k in 0..8 {
+    byte_of(last_word(bytes), k)
+      == if k < size { byte_of(bytes, 8 - size + k).lower_ascii() } else { 0 }
+  }
+
+  others = ~words.in_words(bytes) & flags
+  lowered = bytes | (ones * 0x20)
+  prove every k in 0..8 {
+    (byte_of(others, k) == 0) == chars.is_ascii_in_word(byte_of(bytes, k))
+  } by bits
+
+  prove every k in 0..8 {
+    if chars.is_ascii_in_word(byte_of(bytes, k)) {
+      byte_of(lowered, k) == byte_of(bytes, k).lower_ascii()
+    }
+  } by bits
+
+  counts_clear_bytes(others, u8(size))
+  if size > 0 { keeps_top_bytes(lowered, u8(size)) }
+}
+
+proof fn keeps_top_bytes(word: u64, size: u8) {
+  require 1 <= size <= 8
+  claim every k in 0..8 {
+    byte_of(word >> (64 - 8 * size), k) == if k < size { byte_of(word, 8 - size + k) } else { 0 }
+  } by bits
+}
+
+proof fn counts_clear_bytes(word: u64, size: u8) {
+  require size <= 8
+  require every k in 0..8 {
+    if k + size >= 7 { (byte_of(word, k) == 0) == (k + size > 7) }
+  }
+
+  claim word.leading_zeros() / 8 == size by bits
+}
+
+proof fn shifts_in(word: u64, byte: u8) {
+  claim every k in 0..8 {
+    byte_of((word >> 8) | (u64(byte) << 56), k) == if k < 7 { byte_of(word, k + 1) } else { byte }
+  } by bits
+}
