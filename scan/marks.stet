@@ -1,6 +1,10 @@
 // The first pass over a story. It finds the few places that need judging, 64 bytes at a time, so
 // that the later passes never look at most of the text.
 
+must not panic
+
+part proofs/marks
+
 import masks
 import ./chars
 
@@ -34,13 +38,67 @@ pub type Batch {
   marked_to: Size = 0,
 }
 
+pub type Sort = stop | quote
+
+// Whether a mark of this sort that needs judging may end at this offset. endings.stet and
+// quotations.stet prove that their rules pass over every other place.
+pub spec fn Sort.matters(self, text: [u8], after: Int) -> Bool {
+  opaque
+
+  byte = byte_at(text, after - 1)
+  next = byte_at(text, after)
+  if self is :stop {
+    return byte is '.' | '!' | '?' | 0xa6 and (next <= ')' or next == ']' or next >= 0x80)
+  }
+
+  if byte >= 0x80 and byte_at(text, after - 2) is not 0x80 | 0xc2 { return false }
+  previous = byte_at(text, if byte >= 0x80 { after - 4 } else { after - 2 })
+  is_mid_word = chars.is_ascii_in_word(previous) and chars.is_ascii_in_word(next)
+  byte is '"' | 0x9c | 0x9d | 0xab | 0xbb or (byte is '\'' | 0x98 | 0x99 and not is_mid_word)
+}
+
+spec fn byte_at(text: [u8], offset: Int) -> u8 { text.get(offset) else ' ' }
+
+// Whether the ends rise, lie in text[from..to], and leave out no mark there that matters.
+pub spec fn Sort.is_listed(self, ends: [u16], base: Int, text: [u8], from: Int, to: Int) -> Bool {
+  (every later in 0..ends.size {
+    every earlier in 0..later { ends[earlier] < ends[later] }
+  })
+    and (every end in ends {
+      from < base + end <= to and byte_at(text, base + end - 1) != ' '
+    })
+    and every after in from + 1..to + 1 {
+      if @matters(text, after) {
+        any end in ends { base + end == after }
+      }
+    }
+}
+
+// Where its stretch ends.
+pub spec fn Batch.end(self, text: [u8]) -> Int {
+  if @is_last { text.size } else { @marked_to }
+}
+
+// Whether it has all the marks from this offset to its end.
+pub spec fn Batch.covers(self, text: [u8], from: Int) -> Bool {
+  @base <= from <= @end(text)
+    and (@is_last or (from < @marked_to < text.size and text.size >= block_size))
+    and Sort.stop.is_listed(@stops.all(), @base, text, from, @end(text))
+    and Sort.quote.is_listed(@quotes.all(), @base, text, from, @end(text))
+}
+
 // Marks the first stretch of a text.
 pub inline fn Batch.new(text: [u8]) -> Batch {
+  claim result.covers(text, 0)
+  claim terminates
+
   var batch = Batch {}
   if text.size < block_size {
     var padded = [u8(' '); block_size]
     padded[..text.size].copy_from(text)
     batch.advance(padded)
+    proof padding_is_ignored(:stop, batch.stops.all(), text, padded)
+    proof padding_is_ignored(:quote, batch.quotes.all(), text, padded)
   } else {
     batch.advance(text)
   }
@@ -52,6 +110,10 @@ pub inline fn Batch.new(text: [u8]) -> Batch {
 // speed, so see that `stet build -v` still lists one.
 pub simd fn Batch.advance(edit self, text: [u8]) {
   require text.size >= block_size
+  proved require @end(text) < text.size
+  claim @covers(text, (old self).end(text))
+  claim if text.size == block_size { @is_last }
+  claim terminates
 
   // The last block ends where the text does, and so may overlap the one before it.
   last_block = text.size - block_size
@@ -62,22 +124,50 @@ pub simd fn Batch.advance(edit self, text: [u8]) {
   // Most blocks have no quotation mark, so those that may have one are only listed at first.
   var quoting = [u16(0); capacity], quoting_count: Count = 0, most_quotes: Size = 0
   var from: Size = @marked_to - @base, stops: Size = 0
+  spec first = @marked_to
+  spec of_stops = Scope { sort: :stop, text, base: @base, from: first }
+  spec of_quotes = Scope { sort: :quote, text, base: @base, from: first }
+  spec var totals: List<Int> = [0]
   while from + block_size < stretch.size and stops <= nearly_full and most_quotes <= nearly_full {
+    invariant first <= @base + from and from < stretch.size and stops <= capacity
+    invariant first < @base + from or (stops == 0 and most_quotes == 0)
+    invariant Sort.stop.is_listed(@stops.ends[..stops], @base, text, first, @base + from)
+    invariant quoting_count <= most_quotes <= capacity
+    invariant has_quoting_blocks(quoting[..quoting_count], @base, text, first, @base + from)
+    invariant are_running_totals(totals, quoting[..quoting_count], stretch)
+      and totals[quoting_count] == most_quotes
+
     stretch.prefetch(from + lookahead)
     block = stretch[from..from + block_size]
-    stops += write_ends(edit @stops.ends[stops..stops + block_size], stops_in(block), from, 2)
+    proof masks_are_right(text, @base + from, block)
+    stops = append(edit @stops.ends, stops, stops_in(block), from, 2, proof_only(of_stops))
     possible = possible_quotes_in(block)
+    spec earlier = quoting[..quoting_count]
     quoting[quoting_count] = u16(from)
     quoting_count += Int(possible != 0)
     most_quotes += possible.count_ones()
+    spec totals = if possible != 0 { totals + [most_quotes] } else { totals }
+    proof bounds_the_quotes(block)
+    prove quoting[..quoting_count] == if possible != 0 { earlier + [u16(from)] } else { earlier }
     from += block_size
   }
 
   var quotes: Size = 0
-  for start in quoting[..quoting_count] {
+  spec var listed_to: Int = first
+  for done, start in quoting[..quoting_count] {
+    invariant quotes <= totals[done] and quotes <= capacity
+    invariant listed_to == if done == 0 { first } else { @base + quoting[done - 1] + block_size }
+    invariant Sort.quote.is_listed(@quotes.ends[..quotes], @base, text, first, listed_to)
+
+    prove every after in listed_to + 1..@base + start + 1 { not Sort.quote.matters(text, after) }
+    proof masks_are_right(text, @base + start, stretch[start..Int(start) + block_size])
     found = quotes_in(stretch[start..Int(start) + block_size])
-    quotes += write_ends(edit @quotes.ends[quotes..quotes + block_size], found, start, 2)
+    quotes = append(edit @quotes.ends, quotes, found, start, 2, proof_only(of_quotes))
+    spec listed_to = @base + start + block_size
   }
+
+  prove every after in listed_to + 1..@base + from + 1 { not Sort.quote.matters(text, after) }
+  prove Sort.quote.is_listed(@quotes.ends[..quotes], @base, text, first, @base + from)
 
   @marked_to = @base + from
   @is_last = @marked_to >= last_block and max(stops, quotes) <= nearly_full
@@ -85,25 +175,65 @@ pub simd fn Batch.advance(edit self, text: [u8]) {
     block = text[last_block..]
     overlap = @marked_to - last_block
     (last_stops, last_quotes) = (stops_in(block) >> overlap, quotes_in(block) >> overlap)
-    stops += write_ends(edit @stops.ends[stops..stops + block_size], last_stops, from, 3)
-    quotes += write_ends(edit @quotes.ends[quotes..quotes + block_size], last_quotes, from, 3)
+    proof masks_are_right(text, last_block, block)
+    proof drops_overlap(:stop, stops_in(block), text, last_block, overlap)
+    proof drops_overlap(:quote, quotes_in(block), text, last_block, overlap)
+    stops = append(edit @stops.ends, stops, last_stops, from, 3, proof_only(of_stops))
+    quotes = append(edit @quotes.ends, quotes, last_quotes, from, 3, proof_only(of_quotes))
   }
 
   (@stops.count, @quotes.count) = (stops, quotes)
 }
 
+// Adds the marks of the block at `from` to the first `count` ends, and returns the new count.
+inline fn append(
+  edit ends: [u16; capacity],
+  count: Size,
+  mask: u64,
+  from: Size,
+  usual: Size,
+  scope: ProofOnly<Scope>,
+) -> Size {
+  proved require count <= nearly_full and from < max_span and usual <= block_size
+  proved require scope.from <= scope.base + from <= scope.text.size
+  proved require scope.is_listed_to(ends[..count], scope.base + from)
+  proved require is_mask(scope.sort, mask, scope.text, scope.base + from)
+  claim result == count + mask.count_ones()
+  claim scope.is_listed_to(ends[..result], min(scope.base + from + block_size, scope.text.size))
+
+  added = write_ends(edit ends[count..count + block_size], mask, from, usual)
+  prove ends[..count + added] == (old ends)[..count] + ends[count..count + block_size][..added]
+  proof lists_join(scope, (old ends)[..count], ends[count..count + block_size][..added], mask, from)
+  count + added
+}
+
 // Writes where each of a block's marks ends, and returns how many it has. The `usual` number is
 // written even if it has fewer, since a branch on that would often be guessed wrongly.
 inline fn write_ends(edit ends: [u16], mask: u64, from: Size, usual: Size) -> Size {
+  proved require usual <= ends.size and ends.size == block_size and from < max_span
+  claim result == mask.count_ones() and lists_bits(ends[..result], mask, from, block_size)
+
   var left = mask
   for index in 0..usual {
+    invariant is_written(ends[..min(index, mask.count_ones())], mask, left, from)
+
+    spec written = ends[..min(index, mask.count_ones())]
+    proof writes_next(written, mask, left, from)
     ends[index] = u16(from + 1 + masks.first_set_bit(left))
+    prove ends[..min(index + 1, mask.count_ones())]
+      == if left == 0 { written } else { written + [ends[index]] }
     left = masks.clear_first_set_bit(left)
   }
 
   var index = usual
   while left != 0 {
+    decreases left
+    invariant is_written(ends[..min(index, mask.count_ones())], mask, left, from)
+
+    spec written = ends[..min(index, mask.count_ones())]
+    proof writes_next(written, mask, left, from)
     ends[index] = u16(from + 1 + masks.first_set_bit(left))
+    prove ends[..index + 1] == written + [ends[index]]
     left = masks.clear_first_set_bit(left)
     index += 1
   }
