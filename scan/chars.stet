@@ -122,6 +122,26 @@ pub inline fn word_end(text: Str, from: Size) -> Size {
   skip(text, from, char => is_in_word(char))
 }
 
+// Returns where the last word before this offset ends, or 0 if there's none.
+pub inline fn last_word_end(text: Str, from: Size) -> Size {
+  proved require text.is_boundary(from)
+
+  skip_back(text, from, 0, char => not is_in_word(char))
+}
+
+pub inline fn skip_closers(text: Str, from: Size) -> Size {
+  proved require text.is_boundary(from)
+
+  skip(text, from, char => is_closer(char))
+}
+
+// Passes over opening marks and the like, to a word or a space.
+pub inline fn skip_marks(text: Str, from: Size) -> Size {
+  proved require text.is_boundary(from)
+
+  skip(text, from, char => not (is_in_word(char) or char.is_space()))
+}
+
 // Words are runs of letters and digits, in any script.
 pub inline fn is_in_word(char: Char) -> Bool {
   if Int(char) < 0x80 { return char is 'a'..='z' | 'A'..='Z' | '0'..='9' }

@@ -8,7 +8,48 @@ import ./marks { Batch }
 
 // A possible ending. In `Inc.") The`, the word ends and the mark is at the period, `end` is after
 // the bracket, and `next_start` is at the T.
-data Candidate { word_end: Size, mark: Size, end: Size, next_start: Size }
+pub data Candidate { word_end: Size, mark: Size, end: Size, next_start: Size }
+
+pub spec fn follows_stop(text: Str, after: Int) -> Bool {
+  text.is_boundary(after) and chars.is_stop(chars.holding(text, after - 1))
+}
+
+pub spec fn candidate_at(text: Str, after: Int) -> Candidate {
+  opaque
+
+  require follows_stop(text, after)
+  claim result.is_inside(text) and result.mark < after <= result.end
+
+  proof chars.ends_at(text, after)
+
+  mark = after - chars.holding(text, after - 1).utf8_size()
+  end = chars.skip_closers(text, after)
+  Candidate {
+    word_end: chars.last_word_end(text, mark),
+    mark,
+    end,
+    next_start: chars.skip_spaces(text, end),
+  }
+}
+
+pub spec fn Candidate.is_inside(self, text: Str) -> Bool {
+  @word_end <= @mark < @end <= @next_start
+    and text.is_boundary(@word_end)
+    and text.is_boundary(@mark)
+    and text.is_boundary(@end)
+    and text.is_boundary(@next_start)
+}
+
+// Whether, by the full rules, a stop just before this offset ends a sentence that isn't the last.
+pub spec fn ends_after(text: Str, after: Int, lexicon: Lexicon) -> Bool {
+  opaque
+
+  claim if result { follows_stop(text, after) }
+
+  if not follows_stop(text, after) { return false }
+  candidate = candidate_at(text, after)
+  candidate.end < candidate.next_start < text.size and is_ending(text, candidate, lexicon)
+}
 
 // A story's sentences so far.
 pub type Splitter {
@@ -59,7 +100,7 @@ inline fn Splitter.end_sentence(edit self, end: Size, next_start: Size) {
 fn Splitter.judge(edit self, after: Size, lexicon: Lexicon) {
   if after == @text.size or not @text.is_boundary(after) { return }
   stop = chars.before(@text, after)
-  end = chars.skip(@text, after, char => chars.is_closer(char))
+  end = chars.skip_closers(@text, after)
   next_start = chars.skip_spaces(@text, end)
   if next_start == end or next_start == @text.size or not chars.is_stop(stop) { return }
 
@@ -80,7 +121,7 @@ pub fn Splitter.finish(take self, lexicon: Lexicon) -> List<Sentence> {
 
   if @start < @text.size {
     end = chars.skip_spaces_back(@text, @text.size)
-    last_word_end = chars.skip_back(@text, end, 0, char => not chars.is_in_word(char))
+    last_word_end = chars.last_word_end(@text, end)
     @end_sentence(end, @text.size)
     if lexicon.has(:title, @text, last_word_end) { @found[@found.size - 1].tie = :title }
   }
@@ -90,11 +131,16 @@ pub fn Splitter.finish(take self, lexicon: Lexicon) -> List<Sentence> {
 
 // The first rule that applies decides.
 fn is_ending(text: Str, candidate: Candidate, lexicon: Lexicon) -> Bool {
+  proved require candidate.is_inside(text)
+  claim if result { not lexicon.lists(:title, text, candidate.word_end) }
+  claim never panics
+  claim terminates
+
   Candidate { word_end, mark, end, next_start } = candidate
   if lexicon.has(:title, text, word_end) { return false }
   if chars.breaks_paragraph(text[end..next_start]) { return true }
 
-  next_word = chars.skip(text, next_start, char => not (chars.is_in_word(char) or char.is_space()))
+  next_word = chars.skip_marks(text, next_start)
   first = chars.at(text, next_word)
   if first.is_space() or chars.is_lowercase(first) { return false }
   if lexicon.has(:exception, text, mark) { return false }
@@ -113,8 +159,15 @@ fn is_ending(text: Str, candidate: Candidate, lexicon: Lexicon) -> Bool {
 
 // Whether a name and a speech verb come next, as in `"Why?" Dr. Ann Lee asked.`
 fn is_attribution(text: Str, from: Size, lexicon: Lexicon) -> Bool {
+  proved require text.is_boundary(from) and from > 0
+  claim never panics
+  claim terminates
+
   var at = from
   while chars.is_capital(chars.at(text, at)) {
+    decreases text.size - at
+    invariant text.is_boundary(at)
+
     end = chars.skip(text, at, char => chars.is_in_word(char) or char is '.' | '-' | '\'' | '’')
     is_name =
       text[end - 1] != '.' or is_initial(text, end - 1) or lexicon.has(:title, text, end - 1)
@@ -128,14 +181,19 @@ fn is_attribution(text: Str, from: Size, lexicon: Lexicon) -> Bool {
 
 // Whether the mark is "…", or the last period of "..." or ". . .".
 inline fn is_ellipsis(text: Str, mark: Size) -> Bool {
+  proved require text.is_boundary(mark) and mark < text.size
+
   previous = chars.before(text, mark)
   text[mark] != '.' or previous == '.' or previous.is_space()
 }
 
 // Whether a period follows a lone letter, as in "John F.", "U.S." and "p.m.", but not "AT&T.".
 inline fn is_initial(text: Str, period: Size) -> Bool {
+  proved require text.is_boundary(period)
+
   letter = chars.before(text, period)
   if not (chars.is_lowercase(letter) or chars.is_capital(letter)) { return false }
+  proof chars.ends_at(text, period)
   previous = chars.before(text, period - letter.utf8_size())
   if chars.is_in_word(previous) or previous == '&' { return false }
   chars.is_capital(letter) or previous == '.'
@@ -143,12 +201,16 @@ inline fn is_initial(text: Str, period: Size) -> Bool {
 
 // The A of "J. A. Smith" and the I of "I-95" aren't openers.
 fn is_opener(text: Str, word_start: Size, lexicon: Lexicon) -> Bool {
+  proved require text.is_boundary(word_start)
+
   end = chars.word_end(text, word_start)
   lexicon.has(:opener, text, end) and chars.at(text, end) is not '.' | '-'
 }
 
 // Whether a period follows one or two digits that start a line, as in "2. Boil water."
 inline fn is_list_number(text: Str, period: Size, lexicon: Lexicon) -> Bool {
+  proved require text.is_boundary(period)
+
   start = chars.skip_back(text, period, max(period - 2, 0), char => char is '0'..='9')
   start < period and chars.starts_line(text, start) and not is_wrapped_number(text, start, lexicon)
 }
@@ -156,6 +218,8 @@ inline fn is_list_number(text: Str, period: Size, lexicon: Lexicon) -> Bool {
 // Whether a number that starts a line belongs to an abbreviation on the line above, as in "Jan. 5".
 // It doesn't if that line is itself numbered, like "1. Acme Inc."
 fn is_wrapped_number(text: Str, start: Size, lexicon: Lexicon) -> Bool {
+  proved require text.is_boundary(start)
+
   above = text[..chars.skip_spaces_back(text, start)]
   above.ends_with(".")
     and lexicon.has(:abbreviation, text, above.size - 1)

@@ -70,3 +70,20 @@ pub proof fn stay_in_step(a: [u8], at_a: Int, b: [u8], at_b: Int) {
     unfold rest_size(b, at_b + 1) 4
   }
 }
+
+// The prover can't search Unicode's tables, so the build does.
+const marks_are_no_words: Bool = not (is_in_word('…')
+  or is_in_word('“')
+  or is_in_word('”')
+  or is_in_word('‘')
+  or is_in_word('’')
+  or is_in_word('«')
+  or is_in_word('»'))
+
+pub proof fn no_mark_is_in_a_word() {
+  claim every char: Char {
+    if char is '…' | '“' | '”' | '‘' | '’' | '«' | '»' { not is_in_word(char) }
+  }
+
+  prove marks_are_no_words
+}
