@@ -44,8 +44,6 @@ pub spec fn Candidate.is_inside(self, text: Str) -> Bool {
 pub spec fn ends_after(text: Str, after: Int, lexicon: Lexicon) -> Bool {
   opaque
 
-  claim if result { follows_stop(text, after) }
-
   if not follows_stop(text, after) { return false }
   candidate = candidate_at(text, after)
   candidate.end < candidate.next_start < text.size and is_ending(text, candidate, lexicon)

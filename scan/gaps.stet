@@ -1,5 +1,7 @@
 // A table of what usually lies between a period and the next word, such as `."` and a blank line.
 
+part proofs/gaps
+
 import ./chars
 
 // A gap is closing marks, spaces and opening marks. These say where the first two end.
@@ -24,7 +26,12 @@ const slot_count = 1 << slot_bits
 pub type Slot = u16 where it < slot_count
 
 // A key can only be in the slot that `slot_of` gives.
-pub data Table { keys: [u64; slot_count], shapes: [Shape; slot_count], clues: [u8; slot_count] }
+pub type Table {
+  pub readonly keys: [u64; slot_count],
+  pub readonly shapes: [Shape; slot_count],
+  pub readonly clues: [u8; slot_count],
+}
+  claim every slot in 0..slot_count { is_right(@keys[slot], @shapes[slot], @clues[slot]) }
 
 pub const known = fill_table()
 
@@ -58,9 +65,30 @@ fn Table.add(edit self, closer: Str, space: Str, opener: Str) {
   slot = slot_of(key)
   if @keys[slot] != unused { return }
 
-  @keys[slot] = key
-  @shapes[slot] = Shape { closers_end: u8(closer.size), spaces_end: u8(closer.size + space.size) }
-  @clues[slot] = if is_break { breaks_paragraph } else if whole.size > 2 { wide } else { 0 }
+  shape = Shape { closers_end: u8(closer.size), spaces_end: u8(closer.size + space.size) }
+  clues = if is_break { breaks_paragraph } else if whole.size > 2 { wide } else { 0 }
+  if not is_right(key, shape, clues) { panic("the full rules read each listed gap this way too") }
+  (@keys[slot], @shapes[slot], @clues[slot]) = (key, shape, clues)
+}
+
+// Whether a slot says what the full rules would find. Only the build runs this.
+fn is_right(key: u64, shape: Shape, clues: u8) -> Bool {
+  bytes = key.le_bytes()
+  key == unused
+    or (bytes[..bytes.find_or_end(0xff)].utf8() is some(gap) and describes(gap, shape, clues))
+}
+
+fn describes(gap: Str, shape: Shape, clues: u8) -> Bool {
+  Shape { closers_end, spaces_end } = shape
+  closers_end < spaces_end < 8
+    and closers_end == chars.skip_closers(gap, 0)
+    and spaces_end == chars.skip_spaces(gap, closers_end)
+    and gap.size == chars.skip_marks(gap, spaces_end)
+    and if chars.breaks_paragraph(gap[closers_end..spaces_end]) {
+      clues == breaks_paragraph
+    } else {
+      gap.size < 8 and clues == if gap.size > 2 { wide } else { 0 }
+    }
 }
 
 // A key is a gap's bytes, padded to eight with 0xff, which text never has.

@@ -87,3 +87,17 @@ pub proof fn no_mark_is_in_a_word() {
 
   prove marks_are_no_words
 }
+
+// A piece of a text has that text's characters.
+pub proof fn same_chars(text: Str, start: Int, piece: Str) {
+  require 0 <= start <= text.size - piece.size,
+    every index in 0..piece.size { piece[index] == text[start + index] }
+  claim every index in start..start + piece.size {
+    holding(text, index) == holding(piece, index - start)
+  } by {
+    first = start_of(piece, index - start)
+    starts_at(piece, first)
+    starts_at(text, start + first)
+    prove holding(text, start + first) == holding(piece, first)
+  }
+}
