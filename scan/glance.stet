@@ -3,6 +3,8 @@
 // after and the next word. Hardly anything here branches on the copy, since a processor can't guess
 // which period is an ending. If a glance is unsure, endings.stet decides.
 
+part proofs/glance_keys, proofs/glance_tables
+
 import ./chars
 import ./gaps { Shape }
 import ./lexicon { Lexicon, Listing }
@@ -80,41 +82,116 @@ fn next_of(clues: u8) -> Next {
 const opener_bits = 12
 type OpenerSlot = u16 where it < 1 << opener_bits
 
-// `openers` has `opener_next` at the hash of each opener's first bytes.
-pub type Glance { senses: WordTable, openers: [u8; 1 << opener_bits] }
+// It has `opener_next` at the hash of each opener's first bytes.
+type Openers = [u8; 1 << opener_bits]
+
+pub type Glance { senses: WordTable, openers: Openers }
+
+// Whether its tables were made from this lexicon.
+pub spec fn Glance.suits(self, lexicon: Lexicon) -> Bool {
+  opaque
+
+  has_senses(@senses, lexicon.all()) and has_openers(@openers, lexicon.all())
+}
 
 pub fn Glance.new(lexicon: Lexicon) -> Glance {
-  var senses = Map<Int, u8>(), openers = [u8(0); 1 << opener_bits]
-  for letter in 0..26 {
-    add_sense(edit senses, [u8('A' + letter)], :abbreviation)
-    add_sense(edit senses, [u8('a' + letter)], :small_letter)
-  }
-
-  for number in 0..100 {
-    add_sense(edit senses, [u8('0' + number % 10)], :number)
-    add_sense(edit senses, [u8('0' + number / 10), u8('0' + number % 10)], :number)
-  }
+  claim result.suits(lexicon)
 
   listings = lexicon.listings()
-  for Listing { kind, needs_capital, before, after } in listings {
-    match kind {
-      :title => add_entry(edit senses, before, needs_capital, :title)
-      :abbreviation => add_entry(edit senses, before, needs_capital, :abbreviation)
-      :exception => if after.starts_with(".") { add_any_case(edit senses, before, :doubtful) }
-      :opener => {
-        last_word = chars.skip_back(before, before.size, 0, char => chars.is_in_word(char))
-        openers[opener_slot(before.bytes[last_word..].load_le64_padded() <<% 8)] = opener_next
+  prove listings == lexicon.all()
+  Glance { senses: table_of_senses(listings), openers: table_of_openers(listings) }
+}
+
+fn table_of_senses(listings: [Listing]) -> WordTable {
+  claim has_senses(result, listings)
+
+  if listings.any(listing => may_follow_any_word(listing)) {
+    return WordTable.blank(Sense.unclear.clue())
+  }
+
+  var senses = copy basic_senses.by_key
+  for done, listing in listings {
+    invariant every key, _ in senses { word_table.is_key(key) }
+    invariant every key: Int {
+      if word_table.is_key(key) {
+        (senses.get(key) else 0) == sense_among(listings[..done], key).clue()
       }
-      :elision | :speech_verb => {}
+    }
+
+    prove every key: Int {
+      sense_among(listings[..done + 1], key).clue()
+        == max(sense_among(listings[..done], key).clue(), sense_from(listing, key).clue())
+    }
+
+    sense = sense_of(listing)
+    if sense is :ordinary { continue }
+    raise(edit senses, key_of(listing.before.bytes.upper_ascii()), sense)
+    if takes_any_case(listing) {
+      raise(edit senses, key_of(listing.before.bytes.lower_ascii()), sense)
     }
   }
 
-  unclear = u8(Int(Sense.unclear))
-  if listings.any(listing => may_follow_any_word(listing)) {
-    return Glance { senses: WordTable.blank(unclear), openers }
+  WordTable.new(senses, Sense.unclear.clue())
+}
+
+fn raise(edit senses: Map<Int, u8>, key: Int, sense: Sense) {
+  edit known = senses.get_or_insert(key, 0)
+  known = max(known, sense.clue())
+}
+
+inline fn Sense.clue(self) -> u8 { u8(Int(self)) }
+
+// The senses that letters and numbers have on any desk.
+const basic_senses = all_basic_senses()
+
+type BasicSenses { by_key: Map<Int, u8> }
+  claim every key, _ in @by_key { word_table.is_key(key) }
+  claim every key: Int {
+    if word_table.is_key(key) { (@by_key.get(key) else 0) == basic_sense(key).clue() }
   }
 
-  Glance { senses: WordTable.new(senses, unclear), openers }
+fn all_basic_senses() -> BasicSenses {
+  var senses = Map<Int, u8>()
+  for bytes in 0..1 << 16 {
+    invariant every key: Int {
+      senses.get(key)
+        == if word_table.is_key(key) and key < bytes * 256 and basic_sense(key) is not :ordinary {
+          basic_sense(key).clue()
+        } else {
+          none
+        }
+    }
+
+    sense = basic_sense(bytes * 256)
+    if sense is not :ordinary { senses[bytes * 256] = sense.clue() }
+  }
+
+  BasicSenses { by_key: senses }
+}
+
+// In a key, a digit that isn't its word's first has lost the bit 0x20.
+fn basic_sense(key: Int) -> Sense {
+  match (key / 0x1_0000, key / 0x100 % 0x100) {
+    (0, 'A'..='Z') => :abbreviation
+    (0, 'a'..='z') => :small_letter
+    (0, '0'..='9') | ('0'..='9', 0x10..=0x19) => :number
+    else => :ordinary
+  }
+}
+
+// The sense that an entry gives to the word before its anchor.
+fn sense_of(listing: Listing) -> Sense {
+  match listing.kind {
+    :title | :abbreviation if not fits_key(listing.before) => :unclear
+    :title => :title
+    :abbreviation => :abbreviation
+    :exception if listing.after.get(0) == '.' => :doubtful
+    :exception | :opener | :elision | :speech_verb => :ordinary
+  }
+}
+
+fn takes_any_case(listing: Listing) -> Bool {
+  not listing.needs_capital or sense_of(listing) is :unclear | :doubtful
 }
 
 // Whether it's an exception like ". Go", which leaves no word with a clear sense. One like ".NET"
@@ -126,28 +203,52 @@ fn may_follow_any_word(listing: Listing) -> Bool {
 }
 
 // A key only stands for all of an entry that's ASCII letters and digits, with room for its edge.
-fn add_entry(edit senses: Map<Int, u8>, entry: [u8], needs_capital: Bool, sense: Sense) {
-  if entry.size >= 7 or not entry.all(byte => chars.is_ascii_in_word(byte)) {
-    add_any_case(edit senses, entry, :unclear)
-  } else if needs_capital {
-    add_sense(edit senses, entry, sense)
-  } else {
-    add_any_case(edit senses, entry, sense)
-  }
+fn fits_key(entry: [u8]) -> Bool {
+  entry.size < 7 and entry.all(byte => chars.is_ascii_in_word(byte))
 }
 
-fn add_any_case(edit senses: Map<Int, u8>, text: [u8], sense: Sense) {
-  add_sense(edit senses, text.last_items(8).upper_ascii(), sense)
-  add_sense(edit senses, text.last_items(8).lower_ascii(), sense)
-}
+// The key of the text's last word.
+fn key_of(text: [u8]) -> Int {
+  claim is_key_of(u64.wrap(result), text, text.size) and word_table.is_key(result)
+  claim never panics
 
-// Gives a sense to the text's last word.
-fn add_sense(edit senses: Map<Int, u8>, text: [u8], sense: Sense) {
   last = text.last_items(7)
   var bytes = [u8(0); 8]
   bytes[7 - last.size..7].copy_from(last)
-  edit known = senses.get_or_insert(Int(word_key(bytes.load_be64(0))), 0)
-  known = max(known, u8(Int(sense)))
+  behind = bytes.load_be64(0)
+  proof loads_backward(bytes, 8)
+  proof finds_key(behind, text, text.size)
+  Int(word_key(behind))
+}
+
+// The next word of the copy may be any word of an opener like "O'er".
+fn table_of_openers(listings: [Listing]) -> Openers {
+  claim has_openers(result, listings)
+
+  var openers = [u8(0); 1 << opener_bits]
+  for done, listing in listings {
+    invariant has_openers(openers, listings[..done])
+
+    if listing.kind is not :opener { continue }
+    entry = listing.before.bytes
+    for start in 0..entry.size {
+      invariant has_openers(openers, listings[..done]) and has_words(openers, entry, start)
+
+      if starts_word(entry, start) { openers[slot_of_word(entry, start)] = opener_next }
+    }
+  }
+
+  openers
+}
+
+fn starts_word(entry: [u8], start: Size) -> Bool {
+  not chars.is_ascii_in_word(entry.get(start - 1) else ' ')
+}
+
+fn slot_of_word(entry: [u8], start: Size) -> OpenerSlot {
+  require start <= entry.size
+
+  opener_slot(entry[start..].load_le64_padded() <<% 8)
 }
 
 // `behind` has a stop in its lowest byte, and then the seven bytes before it, nearest first. This
@@ -162,13 +263,17 @@ inline fn word_key(behind: u64) -> u64 {
   behind & (edge -% 1) & ((ones * 0x5f) | (edge >> 3)) & ~0xff
 }
 
-// `ahead` has the eight bytes after a stop. This hashes the first six bytes of the word that
+// `ahead` has the eight bytes after a stop. This returns the first six bytes of the word that
 // follows a gap of one or two, in any case.
-inline fn opener_slot(ahead: u64) -> OpenerSlot {
+inline fn opener_key(ahead: u64) -> u64 {
   in_words = words.in_words(ahead)
   gap_bits = if (in_words & 0x8000) != 0 { 8 } else { 16 }
   end = words.first_flagged(~(in_words >> gap_bits) & flags)
-  u16(hash((ahead >> gap_bits) & (end -% 1) & 0x5f5f_5f5f_5f5f) >> (64 - opener_bits))
+  (ahead >> gap_bits) & (end -% 1) & 0x5f5f_5f5f_5f5f
+}
+
+inline fn opener_slot(ahead: u64) -> OpenerSlot {
+  u16(hash(opener_key(ahead)) >> (64 - opener_bits))
 }
 
 // The bytes before the next word, padded as gaps.stet pads them.
