@@ -42,11 +42,15 @@ pub spec fn Candidate.is_inside(self, text: Str) -> Bool {
 
 // Whether, by the full rules, a stop just before this offset ends a sentence that isn't the last.
 pub spec fn ends_after(text: Str, after: Int, lexicon: Lexicon) -> Bool {
+  follows_stop(text, after) and candidate_at(text, after).passes(text, lexicon)
+}
+
+pub spec fn Candidate.passes(self, text: Str, lexicon: Lexicon) -> Bool {
   opaque
 
-  if not follows_stop(text, after) { return false }
-  candidate = candidate_at(text, after)
-  candidate.end < candidate.next_start < text.size and is_ending(text, candidate, lexicon)
+  require @is_inside(text)
+
+  @end < @next_start < text.size and is_ending(text, self, lexicon)
 }
 
 // A story's sentences so far.
@@ -128,7 +132,7 @@ pub fn Splitter.finish(take self, lexicon: Lexicon) -> List<Sentence> {
 }
 
 // The first rule that applies decides.
-fn is_ending(text: Str, candidate: Candidate, lexicon: Lexicon) -> Bool {
+pub fn is_ending(text: Str, candidate: Candidate, lexicon: Lexicon) -> Bool {
   proved require candidate.is_inside(text)
   claim if result { not lexicon.lists(:title, text, candidate.word_end) }
   claim never panics
@@ -178,7 +182,7 @@ fn is_attribution(text: Str, from: Size, lexicon: Lexicon) -> Bool {
 }
 
 // Whether the mark is "…", or the last period of "..." or ". . .".
-inline fn is_ellipsis(text: Str, mark: Size) -> Bool {
+pub inline fn is_ellipsis(text: Str, mark: Size) -> Bool {
   proved require text.is_boundary(mark) and mark < text.size
 
   previous = chars.before(text, mark)
@@ -186,7 +190,7 @@ inline fn is_ellipsis(text: Str, mark: Size) -> Bool {
 }
 
 // Whether a period follows a lone letter, as in "John F.", "U.S." and "p.m.", but not "AT&T.".
-inline fn is_initial(text: Str, period: Size) -> Bool {
+pub inline fn is_initial(text: Str, period: Size) -> Bool {
   proved require text.is_boundary(period)
 
   letter = chars.before(text, period)
@@ -198,7 +202,7 @@ inline fn is_initial(text: Str, period: Size) -> Bool {
 }
 
 // The A of "J. A. Smith" and the I of "I-95" aren't openers.
-fn is_opener(text: Str, word_start: Size, lexicon: Lexicon) -> Bool {
+pub fn is_opener(text: Str, word_start: Size, lexicon: Lexicon) -> Bool {
   proved require text.is_boundary(word_start)
 
   end = chars.word_end(text, word_start)
@@ -206,7 +210,7 @@ fn is_opener(text: Str, word_start: Size, lexicon: Lexicon) -> Bool {
 }
 
 // Whether a period follows one or two digits that start a line, as in "2. Boil water."
-inline fn is_list_number(text: Str, period: Size, lexicon: Lexicon) -> Bool {
+pub inline fn is_list_number(text: Str, period: Size, lexicon: Lexicon) -> Bool {
   proved require text.is_boundary(period)
 
   start = chars.skip_back(text, period, max(period - 2, 0), char => char is '0'..='9')

@@ -3,11 +3,12 @@
 // after and the next word. Hardly anything here branches on the copy, since a processor can't guess
 // which period is an ending. If a glance is unsure, endings.stet decides.
 
-part proofs/glance_keys, proofs/glance_tables
+part proofs/glance_keys, proofs/glance_tables, proofs/glance_verdicts
 
 import ./chars
+import ./endings
 import ./gaps { Shape }
-import ./lexicon { Lexicon, Listing }
+import ./lexicon { Kind, Lexicon, Listing, is_spelled }
 import ./marks
 import ./word_table { WordTable }
 import ./words { flags, hash, ones }
@@ -16,6 +17,17 @@ pub type Verdict = runs_on | ends | unsure
 
 // A stop that ends at `after`. If it ends a sentence, `gap` is what follows.
 pub data Judged { after: u16 = 0, gap: Shape = Shape {}, verdict: Verdict = :runs_on }
+
+// Whether it's either unsure, or says what the full rules do of the stop that ends at `after`.
+pub spec fn Verdict.is_right(self, gap: Shape, text: Str, after: Int, lexicon: Lexicon) -> Bool {
+  match self {
+    :unsure => true
+    :runs_on => not endings.ends_after(text, after, lexicon)
+    :ends => endings.ends_after(text, after, lexicon)
+      and endings.candidate_at(text, after).end == after + gap.closers_end
+      and endings.candidate_at(text, after).next_start == after + gap.spaces_end
+  }
+}
 
 // What a word says about a period right after it. If it's several of these, the last one counts.
 type Sense =
@@ -40,7 +52,8 @@ type Edge = mid_line | may_start_line | period | odd
 // What follows the gap. A `capital` may be a digit too, and is surely not an opener.
 type Next = capital | may_open | lowercase | paragraph
 
-// The rules of endings.is_ending, as far as these clues go.
+// The rules of endings.is_ending, as far as these clues go. If the two come to differ, the proof in
+// proofs/glance_verdicts.stet fails.
 table verdict_for(sense: Sense, edge: Edge, next: Next) -> Verdict {
   :unclear or :other_stop        | _                            | _          => :unsure
   :ordinary                      | _                            | :lowercase => :runs_on
@@ -308,6 +321,19 @@ inline fn edge_clue(behind: u64) -> u64 {
 
 inline fn clue_of(edge: Edge) -> u64 { u64(Int(edge) << edge_shift) }
 
+inline fn Glance.look_up(
+  self,
+  clues: u8,
+  word: u64,
+  next_word: OpenerSlot,
+  gap: u64,
+  gap_slot: gaps.Slot,
+) -> Verdict {
+  sense = @senses.get(Int.wrap(word))
+  likely = verdicts[clues | sense | @openers[next_word] | gaps.known.clues[gap_slot]]
+  if gaps.known.keys[gap_slot] == gap { likely } else { :unsure }
+}
+
 // Stops are taken in groups, and each group in rows that fill a vector.
 const row_size = 8
 const group_size = 96
@@ -346,9 +372,7 @@ pub simd fn Glance.sift(
 
     for index, after in group {
       slot = gap_slots[index]
-      sense = @senses.get(Int.wrap(behind[index]))
-      likely = verdicts[clues[index] | sense | @openers[next_words[index]] | gaps.known.clues[slot]]
-      verdict: Verdict = if gaps.known.keys[slot] == ahead[index] { likely } else { :unsure }
+      verdict = @look_up(clues[index], behind[index], next_words[index], ahead[index], slot)
 
       // It's written either way, since a branch would cost more.
       kept[count] = Judged { after, gap: gaps.known.shapes[slot], verdict }
