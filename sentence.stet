@@ -1,5 +1,7 @@
 // Sentences, and the ties that keep a story from being cut between them.
 
+import ./scan/chars
+
 // Offsets are in bytes. text[start..end] is the sentence with its closing marks, and the spaces
 // after it run to `next_start`, where the next sentence starts or the story ends.
 pub data Sentence { start: Size, end: Size, next_start: Size, tie: Tie? = none }
@@ -33,16 +35,39 @@ pub spec fn are_in_order(sentences: [Sentence]) -> Bool {
   }
 }
 
-// Whether they're in order, and end between characters of the text.
+// Whether they follow one another, with only spaces between them, and split no character.
+pub spec fn are_laid_out(text: Str, sentences: [Sentence]) -> Bool {
+  (every sentence in sentences {
+    sentence.is_inside(text) and chars.are_spaces(text, sentence.end, sentence.next_start)
+  })
+    and (every later in 1..sentences.size {
+      sentences[later - 1].next_start == sentences[later].start
+    })
+    and every later in 0..sentences.size {
+      every earlier in 0..later { sentences[earlier].next_start <= sentences[later].start }
+    }
+}
+
+pub spec fn Sentence.is_inside(self, text: Str) -> Bool {
+  @start < @end <= @next_start
+    and text.is_boundary(@start)
+    and text.is_boundary(@end)
+    and text.is_boundary(@next_start)
+}
+
+// Whether they also run to the end of the text.
 pub spec fn divide(text: Str, sentences: [Sentence]) -> Bool {
-  are_in_order(sentences)
-    and every sentence in sentences { sentence.end <= text.size and text.is_boundary(sentence.end) }
+  are_laid_out(text, sentences) and match sentences.last() {
+    some(last) => last.next_start == text.size
+    none => chars.are_spaces(text, 0, text.size)
+  }
 }
 
 // Whether `after` is `before`, with perhaps more ties.
 pub spec fn only_gained_ties(before: [Sentence], after: [Sentence]) -> Bool {
   after.size == before.size and every index, sentence in before {
-    after[index].end == sentence.end
+    after[index].start == sentence.start
+      and after[index].end == sentence.end
       and after[index].next_start == sentence.next_start
       and (sentence.tie is none or after[index].tie is not none)
   }

@@ -3,12 +3,13 @@
 pub module
 
 import ./scan/attribution
-import ./scan/endings { Splitter }
+import ./scan/endings
 import ./scan/glance { Glance }
 import ./scan/lexicon { Lexicon }
 import ./scan/marks { Batch }
 import ./scan/quotations { Pairing }
 import ./scan/speech_verbs { Verbs }
+import ./scan/splitter { Splitter, plain_sentences_are_sound }
 import ./sentence
 import ./story
 import ./style
@@ -33,6 +34,7 @@ BadSpan is Shown {
 
 // A Style that's ready to use. Make one, and read every story with it.
 pub type Desk { lexicon: Lexicon, glance: Glance, verbs: Verbs }
+  claim @glance.suits(@lexicon)
 
 pub fn Desk.new(house_style: Style = Style {}) -> Desk fails BadEntry {
   words = Lexicon.new(house_style)
@@ -66,14 +68,22 @@ data Found { sentences: List<Sentence>, quoted: List<Span> }
 
 fn Desk.scan(self, text: Str) -> Found {
   claim sentence.divide(text, result.sentences)
+  claim result.sentences == endings.plain_sentences(text, @lexicon)
 
   var batch = Batch.new(text), splitter = Splitter.new(text), pairing = Pairing.new(text)
   loop {
+    spec left = text.size - batch.start
+
+    decreases left
+    invariant batch.covers(text)
+    invariant splitter.text == text and splitter.has_read(batch.start, @lexicon)
+
     splitter.add(batch, @lexicon, @glance)
     pairing.add(batch, @lexicon)
     if batch.is_last { break }
     batch.advance(text)
   }
 
+  proof plain_sentences_are_sound(text, @lexicon)
   Found { sentences: splitter.finish(@lexicon), quoted: pairing.finish() }
 }

@@ -19,6 +19,14 @@ pub spec fn holding(text: Str, offset: Int) -> Char {
   Char.of(u32(utf8_point(text, offset))) else ' '
 }
 
+pub spec fn are_spaces(text: Str, from: Int, to: Int) -> Bool {
+  every index in from..to { holding(text, index).is_space() }
+}
+
+pub spec fn has_no_word(text: Str, from: Int, to: Int) -> Bool {
+  every index in from..to { not is_in_word(holding(text, index)) }
+}
+
 pub inline fn at(text: Str, offset: Size) -> Char {
   proved require text.is_boundary(offset)
   claim result == holding(text, offset)

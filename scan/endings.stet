@@ -1,10 +1,8 @@
 // Judges which stops end a sentence.
 
-import ../sentence { Sentence }
+import ../sentence { Sentence, Tie }
 import ./chars
-import ./glance { Glance, Judged }
 import ./lexicon { Lexicon }
-import ./marks { Batch }
 
 // A possible ending. In `Inc.") The`, the word ends and the mark is at the period, `end` is after
 // the bracket, and `next_start` is at the T.
@@ -53,82 +51,37 @@ pub spec fn Candidate.passes(self, text: Str, lexicon: Lexicon) -> Bool {
   @end < @next_start < text.size and is_ending(text, self, lexicon)
 }
 
-// A story's sentences so far.
-pub type Splitter {
-  pub readonly text: Str,
-  found: List<Sentence> = [],
-  // Where the next sentence starts.
-  start: Size,
-  // The last stop that needed the full rules, and the end of the word before it.
-  previous_mark: Size = 0,
-  word_end: Size = 0,
-}
-  claim sentence.divide(@text, @found)
-  claim every sentence in @found { sentence.end <= sentence.next_start <= @start }
+// The sentences that a plain scan finds, by trying the full rules at every offset. Whatever follows
+// the last true ending counts as one too.
+pub spec fn plain_sentences(text: Str, lexicon: Lexicon) -> [Sentence] {
+  opaque
 
-pub inline fn Splitter.new(text: Str) -> Splitter {
-  Splitter { text, start: chars.skip_spaces(text, 0) }
+  ended = ended_by(text, lexicon, text.size)
+  start = start_after(text, ended)
+  if start >= text.size { return ended }
+  end = chars.skip_spaces_back(text, text.size)
+  tie: Tie? = if ends_in_title(text, end, lexicon) { :title } else { none }
+  ended + [Sentence { start, end, next_start: text.size, tie }]
 }
 
-pub fn Splitter.add(edit self, batch: Batch, lexicon: Lexicon, quick: Glance) {
-  // A glance has a fixed cost, which isn't worth paying for an alert's only stop.
-  stops = batch.stops.all()
-  if stops.size <= 1 {
-    for after in stops { @judge(batch.base + after, lexicon) }
-    return
-  }
-
-  var kept = [Judged {}; marks.capacity]
-  count = quick.sift(@text.bytes[batch.base..], stops, edit kept)
-  @found.reserve(count + 1)
-  for judged in kept[..count] {
-    after = batch.base + judged.after
-    if judged.verdict is :unsure {
-      @judge(after, lexicon)
-    } else {
-      @end_sentence(after + judged.gap.closers_end, after + judged.gap.spaces_end)
-    }
-  }
+// Those whose stops are in text[..to].
+pub spec fn ended_by(text: Str, lexicon: Lexicon, to: Int) -> [Sentence] {
+  if to <= 0 { return [] }
+  earlier = ended_by(text, lexicon, to - 1)
+  if not ends_after(text, to, lexicon) { return earlier }
+  Candidate { end, next_start, .. } = candidate_at(text, to)
+  earlier + [Sentence { start: start_after(text, earlier), end, next_start }]
 }
 
-inline fn Splitter.end_sentence(edit self, end: Size, next_start: Size) {
-  require @start <= end <= next_start, end <= @text.size, @text.is_boundary(end)
-
-  @found.push(Sentence { start: @start, end, next_start })
-  @start = next_start
+pub spec fn start_after(text: Str, sentences: [Sentence]) -> Size {
+  if sentences.last() is some(last) { last.next_start } else { chars.skip_spaces(text, 0) }
 }
 
-// Applies the full rules to a place where a stop may end.
-fn Splitter.judge(edit self, after: Size, lexicon: Lexicon) {
-  if after == @text.size or not @text.is_boundary(after) { return }
-  stop = chars.before(@text, after)
-  end = chars.skip_closers(@text, after)
-  next_start = chars.skip_spaces(@text, end)
-  if next_start == end or next_start == @text.size or not chars.is_stop(stop) { return }
+// Whether the last word of text[..end] is a title, whatever marks follow it.
+pub spec fn ends_in_title(text: Str, end: Size, lexicon: Lexicon) -> Bool {
+  opaque
 
-  // Stopping at the previous mark keeps a long row of periods from being read again for each.
-  mark = after - stop.utf8_size()
-  reached = chars.skip_back(@text, mark, @previous_mark, char => not chars.is_in_word(char))
-  if reached > @previous_mark { @word_end = reached }
-  @previous_mark = mark
-
-  if is_ending(@text, Candidate { word_end: @word_end, mark, end, next_start }, lexicon) {
-    @end_sentence(end, next_start)
-  }
-}
-
-// Returns the story's sentences. Whatever follows the last true ending counts as one too.
-pub fn Splitter.finish(take self, lexicon: Lexicon) -> List<Sentence> {
-  claim sentence.divide((old self).text, result)
-
-  if @start < @text.size {
-    end = chars.skip_spaces_back(@text, @text.size)
-    last_word_end = chars.last_word_end(@text, end)
-    @end_sentence(end, @text.size)
-    if lexicon.has(:title, @text, last_word_end) { @found[@found.size - 1].tie = :title }
-  }
-
-  take @found
+  text.is_boundary(end) and lexicon.lists(:title, text, chars.last_word_end(text, end))
 }
 
 // The first rule that applies decides.

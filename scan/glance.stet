@@ -3,7 +3,7 @@
 // after and the next word. Hardly anything here branches on the copy, since a processor can't guess
 // which period is an ending. If a glance is unsure, endings.stet decides.
 
-part proofs/glance_keys, proofs/glance_tables, proofs/glance_verdicts
+part proofs/glance_keys, proofs/glance_sifting, proofs/glance_tables, proofs/glance_verdicts
 
 import ./chars
 import ./endings
@@ -334,6 +334,52 @@ inline fn Glance.look_up(
   if gaps.known.keys[gap_slot] == gap { likely } else { :unsure }
 }
 
+// What `sift` makes of one stop.
+pub spec fn Glance.judge(self, text: [u8], after: u16) -> Judged {
+  opaque
+
+  claim result.after == after
+
+  if not (8 <= after <= text.size - 8) { return Judged { after, verdict: :unsure } }
+  ahead = text.load_le64(after)
+  gap = gaps.known.shapes[gaps.slot_of(gap_key(ahead))]
+  Judged { after, gap, verdict: @verdict_on(text.load_be64(after - 8), ahead) }
+}
+
+// A sure glance gives the full rules' answer, for any story and any desk.
+pub proof fn is_never_wrong(quick: Glance, lexicon: Lexicon, text: Str, base: Size, after: u16) {
+  require quick.suits(lexicon), base <= text.size
+
+  spec judged = quick.judge(text.bytes[base..], after)
+  claim judged.verdict.is_right(judged.gap, text, base + after, lexicon)
+
+  unfold quick.judge(text.bytes[base..], after)
+  if 8 <= after <= text.size - base - 8 {
+    loads_same(text.bytes[base..], after - 8, text, base + after - 8)
+    loads_same(text.bytes[base..], after, text, base + after)
+    agrees_with_full_rules(quick, lexicon, text, base + after)
+  }
+}
+
+// Whether `kept` has those of the first few stops that don't surely run on, in order.
+pub spec fn Glance.has_sifted(self, text: [u8], stops: [u16], done: Int, kept: [Judged]) -> Bool {
+  require 0 <= done <= stops.size
+
+  (every later in 0..kept.size {
+    every earlier in 0..later { kept[earlier].after < kept[later].after }
+  })
+    and (every judged in kept {
+      done > 0
+        and stops[0] <= judged.after <= stops[done - 1]
+        and (judged.verdict is :unsure
+          or (judged.verdict is :ends and judged == @judge(text, judged.after)))
+    })
+    and every index in 0..done {
+      @judge(text, stops[index]).verdict is :runs_on
+        or any judged in kept { judged.after == stops[index] }
+    }
+}
+
 // Stops are taken in groups, and each group in rows that fill a vector.
 const row_size = 8
 const group_size = 96
@@ -345,11 +391,22 @@ pub simd fn Glance.sift(
   stops: [u16],
   edit kept: [Judged; marks.capacity],
 ) -> Size {
+  proved require stops.size <= marks.capacity and marks.rise(stops)
+  claim result <= stops.size and @has_sifted(text, stops, stops.size, kept[..result])
+  claim never panics
+  claim terminates
+
   var behind = [u64(0); group_size], ahead = [u64(0); group_size], clues = [u8(0); group_size]
   var next_words = [OpenerSlot(0); group_size], gap_slots = [gaps.Slot(0); group_size]
   var count: Size = 0
-  for group in stops.chunks(group_size) {
+  var first: Size = 0
+  while first < stops.size {
+    invariant count <= first <= stops.size and @has_sifted(text, stops, first, kept[..count])
+
+    group = stops[first..min(first + group_size, stops.size)]
     for index, after in group {
+      invariant every done in 0..index { is_loaded(text, group[done], behind[done], ahead[done]) }
+
       if 8 <= after <= text.size - 8 {
         behind[index] = text.load_be64(after - 8)
         ahead[index] = text.load_le64(after)
@@ -359,8 +416,19 @@ pub simd fn Glance.sift(
     }
 
     // The bytes on each side are replaced by their keys.
+    spec loaded = Lanes { behind, ahead, clues, next_words, gap_slots }
     for row in 0..group.size.ceil_div(row_size) {
+      invariant Lanes { behind, ahead, clues, next_words, gap_slots }.are_keyed(
+        loaded,
+        row * row_size,
+      )
+
       for lane in 0..row_size {
+        invariant Lanes { behind, ahead, clues, next_words, gap_slots }.are_keyed(
+          loaded,
+          row * row_size + lane,
+        )
+
         index = row * row_size + lane
         clues[index] = u8.wrap(direct_clues(behind[index], ahead[index]))
         next_words[index] = opener_slot(ahead[index])
@@ -371,13 +439,29 @@ pub simd fn Glance.sift(
     }
 
     for index, after in group {
+      invariant count <= first + index and @has_sifted(text, stops, first + index, kept[..count])
+
+      spec earlier = kept[..count]
       slot = gap_slots[index]
       verdict = @look_up(clues[index], behind[index], next_words[index], ahead[index], slot)
 
       // It's written either way, since a branch would cost more.
       kept[count] = Judged { after, gap: gaps.known.shapes[slot], verdict }
+      proof sifts_one_more(
+        self,
+        text,
+        stops,
+        first + index,
+        earlier,
+        kept[count],
+        loaded.behind[index],
+        loaded.ahead[index],
+      )
+      prove kept[..count] == earlier and kept[..count + 1] == earlier + [kept[count]]
       count += Int(verdict is not :runs_on)
     }
+
+    first += group.size
   }
 
   count

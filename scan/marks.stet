@@ -30,6 +30,8 @@ pub inline fn Places.all(self) -> [u16] { @ends[..@count] }
 // but also the odd byte that only looks like the end of one, so check a place before you trust it.
 pub type Batch {
   pub readonly base: Size = 0,
+  // Where its stretch starts, which is where the one before it ended.
+  pub readonly start: ProofOnly<Size> = proof_only(0),
   // Each . ! ? or … that might end a sentence.
   pub readonly stops: Places = Places {},
   // Each quotation mark, apart from plain apostrophes.
@@ -59,11 +61,15 @@ pub spec fn Sort.matters(self, text: [u8], after: Int) -> Bool {
 
 spec fn byte_at(text: [u8], offset: Int) -> u8 { text.get(offset) else ' ' }
 
+pub spec fn rise(ends: [u16]) -> Bool {
+  every later in 0..ends.size {
+    every earlier in 0..later { ends[earlier] < ends[later] }
+  }
+}
+
 // Whether the ends rise, lie in text[from..to], and leave out no mark there that matters.
 pub spec fn Sort.is_listed(self, ends: [u16], base: Int, text: [u8], from: Int, to: Int) -> Bool {
-  (every later in 0..ends.size {
-    every earlier in 0..later { ends[earlier] < ends[later] }
-  })
+  rise(ends)
     and (every end in ends {
       from < base + end <= to and byte_at(text, base + end - 1) != ' '
     })
@@ -79,17 +85,17 @@ pub spec fn Batch.end(self, text: [u8]) -> Int {
   if @is_last { text.size } else { @marked_to }
 }
 
-// Whether it has all the marks from this offset to its end.
-pub spec fn Batch.covers(self, text: [u8], from: Int) -> Bool {
-  @base <= from <= @end(text)
-    and (@is_last or (from < @marked_to < text.size and text.size >= block_size))
-    and Sort.stop.is_listed(@stops.all(), @base, text, from, @end(text))
-    and Sort.quote.is_listed(@quotes.all(), @base, text, from, @end(text))
+// Whether it has all the marks of its stretch.
+pub spec fn Batch.covers(self, text: [u8]) -> Bool {
+  @base <= @start <= @end(text)
+    and (@is_last or (@start < @marked_to < text.size and text.size >= block_size))
+    and Sort.stop.is_listed(@stops.all(), @base, text, @start, @end(text))
+    and Sort.quote.is_listed(@quotes.all(), @base, text, @start, @end(text))
 }
 
 // Marks the first stretch of a text.
 pub inline fn Batch.new(text: [u8]) -> Batch {
-  claim result.covers(text, 0)
+  claim result.start == 0 and result.covers(text)
   claim terminates
 
   var batch = Batch {}
@@ -111,7 +117,7 @@ pub inline fn Batch.new(text: [u8]) -> Batch {
 pub simd fn Batch.advance(edit self, text: [u8]) {
   require text.size >= block_size
   proved require @end(text) < text.size
-  claim @covers(text, (old self).end(text))
+  claim @start == (old self).end(text) and @covers(text)
   claim if text.size == block_size { @is_last }
   claim terminates
 
@@ -125,6 +131,7 @@ pub simd fn Batch.advance(edit self, text: [u8]) {
   var quoting = [u16(0); capacity], quoting_count: Count = 0, most_quotes: Size = 0
   var from: Size = @marked_to - @base, stops: Size = 0
   spec first = @marked_to
+  @start = proof_only(first)
   spec of_stops = Scope { sort: :stop, text, base: @base, from: first }
   spec of_quotes = Scope { sort: :quote, text, base: @base, from: first }
   spec var totals: List<Int> = [0]

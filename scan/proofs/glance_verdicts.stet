@@ -2,7 +2,7 @@
 
 part of glance
 
-// What `sift` makes of one stop.
+// The verdict on a stop that has these bytes on each side.
 spec fn Glance.verdict_on(self, behind: u64, ahead: u64) -> Verdict {
   @look_up(
     u8.wrap(direct_clues(behind, ahead)),

@@ -128,9 +128,7 @@ proof fn fewer_bits(part: u64, whole: u64) {
 
 // Whether the ends are those of the mask's bits below `limit`, in order.
 spec fn lists_bits(ends: [u16], mask: u64, from: Int, limit: Int) -> Bool {
-  (every later in 0..ends.size {
-    every earlier in 0..later { ends[earlier] < ends[later] }
-  })
+  rise(ends)
     and (every end in ends { from < end <= from + limit and has_bit(mask, end - from - 1) })
     and every k in 0..limit {
       if has_bit(mask, k) {
