@@ -69,6 +69,8 @@ data Found { sentences: List<Sentence>, quoted: List<Span> }
 fn Desk.scan(self, text: Str) -> Found {
   claim sentence.divide(text, result.sentences)
   claim result.sentences == endings.plain_sentences(text, @lexicon)
+  claim result.quoted == quotations.plain_quotations(text, @lexicon)
+  claim terminates
 
   var batch = Batch.new(text), splitter = Splitter.new(text), pairing = Pairing.new(text)
   loop {
@@ -77,6 +79,7 @@ fn Desk.scan(self, text: Str) -> Found {
     decreases left
     invariant batch.covers(text)
     invariant splitter.text == text and splitter.has_read(batch.start, @lexicon)
+    invariant pairing.text == text and pairing.has_read(batch.start, @lexicon)
 
     splitter.add(batch, @lexicon, @glance)
     pairing.add(batch, @lexicon)
@@ -85,5 +88,6 @@ fn Desk.scan(self, text: Str) -> Found {
   }
 
   proof plain_sentences_are_sound(text, @lexicon)
+  proof quotations.reading_is_sound(text, @lexicon, text.size)
   Found { sentences: splitter.finish(@lexicon), quoted: pairing.finish() }
 }

@@ -188,7 +188,7 @@ pub fn starts_line(text: Str, offset: Size) -> Bool {
 
 // Returns the start of the first paragraph after this offset, or else the end of the text.
 pub fn next_paragraph(text: Str, from: Size) -> Size {
-  proved require text.is_boundary(from)
+  require text.is_boundary(from)
   claim text.is_boundary(result) and (from < result or result == text.size)
   claim never panics
   claim terminates

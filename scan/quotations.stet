@@ -1,11 +1,30 @@
 // Pairs quotation marks. Where copy can be read two ways, it takes the reading with the longer
 // quotation, because a story that's trimmed early does less harm than one that's cut mid-quote.
 
+part plain_quotations, proofs/quotations
+
 import ../sentence { Span }
 import ./chars
 import ./lexicon { Lexicon }
-import ./marks { Batch }
-import ./quote_marks { Kind, Role }
+import ./marks { Batch, Sort }
+import ./quote_marks { Kind, Mark, Role, follows_mark, is_mark, mark_before }
+
+pub spec fn are_quotations(text: Str, spans: [Span]) -> Bool {
+  are_apart(spans) and every span in spans { is_quotation(text, span) }
+}
+
+spec fn are_apart(spans: [Span]) -> Bool {
+  every later in 0..spans.size {
+    every earlier in 0..later { spans[earlier].end < spans[later].start }
+  }
+}
+
+// Whether it starts before the story's last spaces, and ends with a mark or is never closed.
+pub spec fn is_quotation(text: Str, span: Span) -> Bool {
+  text.is_boundary(span.start)
+    and span.start < min(span.end, chars.skip_spaces_back(text, text.size))
+    and (follows_mark(text, span.end) or span.end == text.size + 1)
+}
 
 // The outermost quotation that's open. Marks of other kinds are ignored until it closes.
 data Open { kind: Kind, start: Size, depth: Size }
@@ -16,7 +35,7 @@ data Doubt { at: Size, next_paragraph: Size }
 
 // A story's quotations so far.
 pub type Pairing {
-  text: Str,
+  pub readonly text: Str,
   found: List<Span> = [],
   open: Open? = none,
   // For each Kind.
@@ -26,14 +45,36 @@ pub type Pairing {
   next_paragraph: Size = 0,
 }
 
+// Whether it holds what a plain scan of text[..to] would.
+pub spec fn Pairing.has_read(self, to: Int, lexicon: Lexicon) -> Bool {
+  @reading() == read_to(@text, lexicon, to)
+    and @paragraph <= to <= @text.size
+    and @has_a_paragraph()
+}
+
 pub inline fn Pairing.new(text: Str) -> Pairing { Pairing { text } }
 
 pub fn Pairing.add(edit self, batch: Batch, lexicon: Lexicon) {
+  proved require batch.covers(@text) and @has_read(batch.start, lexicon)
+  claim @text == old @text and @has_read(batch.end(@text), lexicon)
+  claim never panics
+  claim terminates
+
   ends = batch.quotes.all()
   @found.reserve(ends.size / 2)
   var index: Size = 0
   while index < ends.size {
+    invariant index <= ends.size
+      and @text == old @text
+      and @has_read(reached(batch, index), lexicon)
+
+    proof skips_to_next(batch, @text, lexicon, index)
+    proof skips_to_next(batch, @text, lexicon, index + 1)
     after = batch.base + ends[index]
+    proof if index + 1 < ends.size {
+      plain_pair_is_right(@text, lexicon, after, batch.base + ends[index + 1])
+    }
+
     if index + 1 < ends.size and @add_plain_pair(after, batch.base + ends[index + 1]) {
       index += 2
     } else {
@@ -41,6 +82,8 @@ pub fn Pairing.add(edit self, batch: Batch, lexicon: Lexicon) {
       index += 1
     }
   }
+
+  proof skips_to_next(batch, @text, lexicon, ends.size)
 }
 
 // Takes two marks at once if they plainly open and close a double quotation, as most do.
@@ -53,14 +96,23 @@ inline fn Pairing.add_plain_pair(edit self, first_end: Size, second_end: Size) -
 
 // Applies the full rules to a place where a mark may end.
 fn Pairing.step(edit self, after: Size, lexicon: Lexicon) {
+  proved require after <= @text.size and @has_read(after - 1, lexicon)
+  claim @text == old @text and @has_read(after, lexicon)
+  claim never panics
+  claim terminates
+
+  proof reading_is_sound(@text, lexicon, after - 1)
+  proof unfold mark_before(@text, after, lexicon)
   if not @text.is_boundary(after) { return }
   mark = chars.before(@text, after)
-  if mark is not '"' | '“' | '”' | '\'' | '‘' | '’' | '«' | '»' { return }
+  if not is_mark(mark) { return }
   kind = quote_marks.kind_of(mark)
   if @open is some(open) and open.kind != kind { return }
 
+  proof chars.ends_at(@text, after)
   span = Span { start: after - mark.utf8_size(), end: after }
   role = quote_marks.role_of(@text, span.start, lexicon)
+  proof unfold @reading().after_mark(@text, Mark { kind, role, start: span.start, end: after })
   match @open {
     none => @step_outside(kind, role, span)
     some(open) => @step_inside(open, role, span)
@@ -70,6 +122,11 @@ fn Pairing.step(edit self, after: Size, lexicon: Lexicon) {
 // Returns the outermost quotations with their marks, in order and apart. One that's never closed
 // ends a byte past the text, so that the story's own end is inside it.
 pub fn Pairing.finish(take self) -> List<Span> {
+  proved require @reading().is_sound(@text, @text.size)
+  claim result == (old self).reading().finished((old self).text)
+  claim never panics
+  claim terminates
+
   if @open is some(open) { @add_quotation(open.start, @text.size + 1) }
   take @found
 }
@@ -124,6 +181,8 @@ inline fn Pairing.close(edit self, kind: Kind, start: Size, role: Role, mark: Sp
 
 // An earlier doubt in the same paragraph is kept, since it reaches further back.
 fn Pairing.start_doubting(edit self, kind: Kind, at: Size) {
+  proved require @has_a_paragraph() and @paragraph <= at < @text.size
+
   if @doubts[Int(kind)] is some(doubt) and at < doubt.next_paragraph { return }
   @move_to_paragraph_of(at)
   @doubts[Int(kind)] = Doubt { at, next_paragraph: @next_paragraph }
@@ -131,7 +190,16 @@ fn Pairing.start_doubting(edit self, kind: Kind, at: Size) {
 
 // It only moves forward, so all calls together read the text once.
 fn Pairing.move_to_paragraph_of(edit self, at: Size) {
+  proved require @has_a_paragraph() and @paragraph <= at < @text.size
+  claim @has_a_paragraph() and (@paragraph, @next_paragraph) == paragraph_of(@text, at)
+  claim never panics
+  claim terminates
+
   while @next_paragraph <= at {
+    decreases @text.size - @next_paragraph
+    invariant @has_a_paragraph() and @paragraph <= at
+
+    proof finds_next_paragraph(@text, @next_paragraph)
     @paragraph = @next_paragraph
     @next_paragraph = chars.next_paragraph(@text, @paragraph)
   }
@@ -139,8 +207,13 @@ fn Pairing.move_to_paragraph_of(edit self, at: Size) {
 
 // Adds a quotation, and merges into it those that it overlaps or touches.
 inline fn Pairing.add_quotation(edit self, start: Size, end: Int) {
+  claim @found == with_quotation(old @found, Span { start, end })
+
   var span = Span { start, end }
   while @found.last() is some(last) and last.end >= span.start {
+    invariant @found.size <= old @found.size
+    invariant with_quotation(@found, span) == with_quotation(old @found, Span { start, end })
+
     span.start = min(span.start, last.start)
     _ = @found.pop()
   }

@@ -17,6 +17,25 @@ pub type Role =
   | may_close
   | apostrophe
 
+pub inline fn is_mark(char: Char) -> Bool { char is '"' | '“' | '”' | '\'' | '‘' | '’' | '«' | '»' }
+
+pub spec fn follows_mark(text: Str, after: Int) -> Bool {
+  text.is_boundary(after) and is_mark(chars.holding(text, after - 1))
+}
+
+pub spec data Mark { kind: Kind, role: Role, start: Size, end: Size }
+
+// The quotation mark that ends at this offset, if one does.
+pub spec fn mark_before(text: Str, after: Int, lexicon: Lexicon) -> Mark? {
+  opaque
+
+  if not follows_mark(text, after) { return none }
+  proof chars.ends_at(text, after)
+  char = chars.holding(text, after - 1)
+  start = after - char.utf8_size()
+  Mark { kind: kind_of(char), role: role_of(text, start, lexicon), start, end: after }
+}
+
 pub inline fn kind_of(mark: Char) -> Kind {
   match mark {
     '"' | '“' | '”' => :double
@@ -26,6 +45,11 @@ pub inline fn kind_of(mark: Char) -> Kind {
 }
 
 pub inline fn role_of(text: Str, at: Size, lexicon: Lexicon) -> Role {
+  proved require text.is_boundary(at) and at < text.size
+  claim never panics
+  claim terminates
+
+  proof chars.starts_at(text, at)
   mark = chars.at(text, at)
   previous = chars.before(text, at)
   next = chars.at(text, at + mark.utf8_size())
@@ -66,6 +90,9 @@ fn single_role(previous: Char, mark: Char, next: Char) -> Role {
 
 // The role of a single mark that has a letter or a digit after it.
 fn role_before_word(text: Str, at: Size, lexicon: Lexicon) -> Role {
+  spec after = at + chars.holding(text, at).utf8_size()
+  proved require text.is_boundary(at) and text.is_boundary(after) and after < text.size
+
   mark = chars.at(text, at)
   previous = chars.before(text, at)
   if mark == '’' or chars.is_in_word(previous) { return :apostrophe }
@@ -110,4 +137,49 @@ inline fn double_mark(bytes: u32) -> (Size, u8) {
   is_curly = (bytes & 0xfeff_ff00) == 0x9c80_e200
   size = Int((bytes >> 24) == '"') + 3 * Int(is_curly)
   (size, u8.wrap(if is_curly { bytes } else { bytes >> 16 }))
+}
+
+pub proof fn plain_pair_has_roles(
+  text: Str,
+  lexicon: Lexicon,
+  first_end: Size,
+  second_end: Size,
+  start: Size,
+) {
+  require plain_pair_start(text, first_end, second_end) == start
+  claim chars.holding(text, start - 1).is_space()
+  claim mark_before(text, first_end, lexicon)
+    == Mark { kind: :double, role: :opens, start, end: first_end }
+  claim mark_before(text, second_end, lexicon) is some(mark)
+    and mark.kind is :double
+    and mark.role is :closes
+    and mark.end == second_end
+
+  finds_double_mark(text, first_end)
+  finds_double_mark(text, second_end)
+  unfold mark_before(text, first_end, lexicon)
+  unfold mark_before(text, second_end, lexicon)
+}
+
+proof fn finds_double_mark(text: Str, end: Size) {
+  require 4 <= end <= text.size
+
+  spec found = double_mark(text.bytes.load_le32(end - 4))
+  spec mark = chars.holding(text, end - 1)
+
+  require found.0 > 0
+
+  claim mark is '"' | '“' | '”'
+    and found.0 == mark.utf8_size()
+    and chars.is_one(text, end - found.0, end)
+  claim found.1 == text[end - found.0 - 1]
+
+  bytes = text.bytes.load_le32(end - 4)
+  prove every k in 0..4 { u8.wrap(bytes >> (8 * k)) == text[end - 4 + k] }
+  prove (found.0 == 1 and text[end - 1] == '"')
+    or (found.0 == 3
+      and text[end - 3] == 0xe2
+      and text[end - 2] == 0x80
+      and text[end - 1] is 0x9c | 0x9d)
+  chars.starts_at(text, end - found.0)
 }

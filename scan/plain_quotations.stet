@@ -1,0 +1,104 @@
+// The quotations that a plain scan finds, by looking for a mark at every offset. Only claims use
+// this. Don't merge it with Pairing, or one slip would change both.
+
+part of quotations
+
+pub spec fn plain_quotations(text: Str, lexicon: Lexicon) -> [Span] {
+  opaque
+
+  read_to(text, lexicon, text.size).finished(text)
+}
+
+pub spec type Reading {
+  found: List<Span> = [],
+  open: Unclosed? = none,
+  doubts: [Doubt?; 3] = [none; 3],
+}
+
+spec data Unclosed { kind: Kind, start: Size, depth: Int = 1 }
+
+pub spec fn read_to(text: Str, lexicon: Lexicon, to: Int) -> Reading {
+  if to <= 0 { return Reading {} }
+  earlier = read_to(text, lexicon, to - 1)
+  if mark_before(text, to, lexicon) is some(mark) {
+    earlier.after_mark(text, mark)
+  } else {
+    earlier
+  }
+}
+
+spec fn Reading.after_mark(self, text: Str, mark: Mark) -> Reading {
+  opaque
+
+  Mark { kind, role, start, .. } = mark
+  can_close = role is :closes | :toggles | :may_close
+  if @open is some(open) {
+    if open.kind != kind or role is :may_open | :apostrophe { return self }
+    if can_close and open.depth <= 1 { return @closed(text, open.start, mark) }
+    if can_close {
+      return Reading { ..self, open: Unclosed { ..open, depth: open.depth - 1 } }
+    }
+
+    reopens = text.is_boundary(start) and chars.starts_line(text, start)
+    return Reading {
+      ..self,
+      open: Unclosed { ..open, depth: if reopens { 1 } else { open.depth + 1 } },
+    }
+  }
+
+  if @doubts[Int(kind)] is some(doubt) {
+    if can_close and start < doubt.next_paragraph { return @closed(text, doubt.at, mark) }
+    if role is :opens | :toggles | :may_open and start == doubt.next_paragraph {
+      return Reading { ..self, open: Unclosed { kind, start: doubt.at } }
+    }
+  }
+
+  match role {
+    :opens | :toggles => Reading { ..self, open: Unclosed { kind, start } }
+    :may_open => @doubting(text, mark)
+    :closes => @closed(text, paragraph_of(text, start).0, mark)
+    :may_close | :apostrophe => self
+  }
+}
+
+spec fn Reading.closed(self, text: Str, start: Size, mark: Mark) -> Reading {
+  var next = Reading {
+    found: with_quotation(@found, Span { start, end: mark.end }),
+    doubts: @doubts,
+  }
+
+  if mark.role is :may_close { return next.doubting(text, mark) }
+  next.doubts[Int(mark.kind)] = none
+  next
+}
+
+spec fn Reading.doubting(self, text: Str, mark: Mark) -> Reading {
+  if @doubts[Int(mark.kind)] is some(doubt) and mark.start < doubt.next_paragraph { return self }
+  var next = self
+  next.doubts[Int(mark.kind)] = Doubt {
+    at: mark.start,
+    next_paragraph: paragraph_of(text, mark.start).1,
+  }
+
+  next
+}
+
+pub spec fn Reading.finished(self, text: Str) -> [Span] {
+  open = @open else return @found
+  with_quotation(@found, Span { start: open.start, end: text.size + 1 })
+}
+
+spec fn with_quotation(found: [Span], span: Span) -> [Span] {
+  last = found.last() else return [span]
+  if last.end < span.start { return found + [span] }
+  with_quotation(found[..found.size - 1], Span { ..span, start: min(span.start, last.start) })
+}
+
+// Where this offset's paragraph starts, and where the next one does.
+spec fn paragraph_of(text: Str, at: Int) -> (Size, Size) {
+  claim text.is_boundary(result.0) and text.is_boundary(result.1) and result.0 <= max(at, 0)
+
+  if at < 0 { return (0, 0) }
+  (start, next) = paragraph_of(text, at - 1)
+  if at < next { (start, next) } else { (next, chars.next_paragraph(text, next)) }
+}

@@ -1,0 +1,172 @@
+// Why Pairing finds a plain scan's quotations, and what's true of those.
+
+part of quotations
+
+pub spec fn Pairing.reading(self) -> Reading {
+  Reading {
+    found: @found,
+    open: if @open is some(open) {
+      Unclosed { kind: open.kind, start: open.start, depth: open.depth }
+    } else {
+      none
+    },
+    doubts: @doubts,
+  }
+}
+
+spec fn Pairing.has_a_paragraph(self) -> Bool { is_paragraph(@text, @paragraph, @next_paragraph) }
+
+spec fn is_paragraph(text: Str, start: Size, next: Size) -> Bool {
+  paragraph_of(text, next - 1) == (start, next)
+    and every at in start..next { paragraph_of(text, at) == (start, next) }
+}
+
+proof fn finds_next_paragraph(text: Str, start: Size) {
+  require start < text.size, paragraph_of(text, start - 1).1 == start
+
+  spec next = chars.next_paragraph(text, start)
+  claim every at in start..next { paragraph_of(text, at) == (start, next) }
+}
+
+// How far a batch has been read, after this many of its marks.
+spec fn reached(batch: Batch, done: Int) -> Int {
+  require done <= batch.quotes.all().size
+
+  if done <= 0 { batch.start } else { batch.base + batch.quotes.all()[done - 1] }
+}
+
+proof fn skips_to_next(batch: Batch, text: Str, lexicon: Lexicon, done: Int) {
+  spec ends = batch.quotes.all()
+
+  require batch.covers(text), 0 <= done <= ends.size
+
+  spec to = if done < ends.size { batch.base + ends[done] - 1 } else { batch.end(text) }
+  claim reached(batch, done) <= to
+    and read_to(text, lexicon, to) == read_to(text, lexicon, reached(batch, done))
+
+  passes_over(text, lexicon, reached(batch, done), to)
+}
+
+proof fn passes_over(text: Str, lexicon: Lexicon, from: Int, to: Int) {
+  require 0 <= from <= to, every after in from + 1..to + 1 { not Sort.quote.matters(text, after) }
+  claim read_to(text, lexicon, to) == read_to(text, lexicon, from)
+
+  if from < to {
+    passes_over(text, lexicon, from, to - 1)
+    if mark_before(text, to, lexicon) is some(mark) {
+      every_mark_matters(text, lexicon, to)
+      unfold read_to(text, lexicon, from).after_mark(text, mark)
+    }
+  }
+}
+
+proof fn every_mark_matters(text: Str, lexicon: Lexicon, after: Int) {
+  claim if mark_before(text, after, lexicon) is some(mark) {
+    mark.role is :apostrophe or Sort.quote.matters(text, after)
+  }
+
+  unfold mark_before(text, after, lexicon)
+  unfold Sort.quote.matters(text, after)
+  if follows_mark(text, after) { chars.ends_at(text, after) }
+}
+
+proof fn describes_mark(text: Str, lexicon: Lexicon, after: Int) {
+  claim (mark_before(text, after, lexicon) is not none) == follows_mark(text, after)
+  claim if mark_before(text, after, lexicon) is some(mark) {
+    mark.end == after and starts_mark(text, mark.start, after)
+  }
+
+  unfold mark_before(text, after, lexicon)
+  if follows_mark(text, after) { chars.ends_at(text, after) }
+}
+
+// Whether a mark starts here, in text[..to].
+spec fn starts_mark(text: Str, at: Int, to: Int) -> Bool {
+  at < to and text.is_boundary(at) and is_mark(chars.holding(text, at))
+}
+
+proof fn plain_pair_is_right(text: Str, lexicon: Lexicon, first_end: Size, second_end: Size) {
+  require read_to(text, lexicon, second_end - 1) == read_to(text, lexicon, first_end), 0 < first_end
+
+  spec before = read_to(text, lexicon, first_end - 1)
+  claim before.found.size < first_end
+  claim if before.open is none
+      and before.doubts[Int(Kind.double)] is none
+      and quote_marks.plain_pair_start(text, first_end, second_end) is some(start) {
+    read_to(text, lexicon, second_end)
+      == Reading { ..before, found: before.found + [Span { start, end: second_end }] }
+  }
+
+  reading_is_sound(text, lexicon, first_end - 1)
+  if quote_marks.plain_pair_start(text, first_end, second_end) is some(start) {
+    quote_marks.plain_pair_has_roles(text, lexicon, first_end, second_end, start)
+    if mark_before(text, first_end, lexicon) is some(mark) { unfold before.after_mark(text, mark) }
+    if mark_before(text, second_end, lexicon) is some(mark) {
+      unfold read_to(text, lexicon, first_end).after_mark(text, mark)
+    }
+  }
+}
+
+pub spec fn Reading.is_sound(self, text: Str, to: Int) -> Bool {
+  are_apart(@found)
+    and @found.size + Int(@open is not none) <= to
+    and (every span in @found { is_quotation(text, span) and span.end <= min(to, text.size) })
+    and (if @open is some(open) { starts_mark(text, open.start, to) and open.depth <= to })
+    and every doubted in @doubts {
+      if doubted is some(doubt) { starts_mark(text, doubt.at, to) }
+    }
+}
+
+pub proof fn reading_is_sound(text: Str, lexicon: Lexicon, to: Int) {
+  require 0 <= to
+  claim read_to(text, lexicon, to).is_sound(text, to)
+
+  if to > 0 {
+    reading_is_sound(text, lexicon, to - 1)
+    describes_mark(text, lexicon, to)
+    if mark_before(text, to, lexicon) is some(mark) {
+      stays_sound(read_to(text, lexicon, to - 1), text, mark)
+    }
+  }
+}
+
+proof fn stays_sound(reading: Reading, text: Str, mark: Mark) {
+  require reading.is_sound(text, mark.end - 1),
+    follows_mark(text, mark.end),
+    starts_mark(text, mark.start, mark.end)
+  claim reading.after_mark(text, mark).is_sound(text, mark.end)
+
+  unfold reading.after_mark(text, mark)
+  prove every start in 0..mark.end {
+    if text.is_boundary(start) { reading.closed(text, start, mark).is_sound(text, mark.end) }
+  } by {
+    merging_is_sound(text, reading.found, Span { start, end: mark.end })
+  }
+}
+
+proof fn merging_is_sound(text: Str, found: [Span], span: Span) {
+  require are_apart(found), is_quotation(text, span)
+  require every other in found { is_quotation(text, other) and other.end <= span.end }
+
+  spec merged = with_quotation(found, span)
+  claim are_apart(merged) and merged.size <= found.size + 1
+  claim every other in merged { is_quotation(text, other) and other.end <= span.end }
+
+  if found.last() is some(last) and last.end >= span.start {
+    merging_is_sound(text, found[..found.size - 1], Span {
+      ..span,
+      start: min(span.start, last.start),
+    })
+  }
+}
+
+pub proof fn plain_quotations_are_sound(text: Str, lexicon: Lexicon) {
+  claim are_quotations(text, plain_quotations(text, lexicon))
+
+  reading = read_to(text, lexicon, text.size)
+  reading_is_sound(text, lexicon, text.size)
+  unfold plain_quotations(text, lexicon)
+  if reading.open is some(open) {
+    merging_is_sound(text, reading.found, Span { start: open.start, end: text.size + 1 })
+  }
+}
