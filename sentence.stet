@@ -26,6 +26,10 @@ pub spec fn Span.is_split_after(self, sentence: Sentence) -> Bool {
   @start < sentence.end and sentence.next_start < @end
 }
 
+pub spec fn Sentence.splits_any(self, spans: [Span]) -> Bool {
+  any span in spans { span.is_split_after(self) }
+}
+
 pub spec fn are_in_order(sentences: [Sentence]) -> Bool {
   every later in 0..sentences.size {
     every earlier in 0..later {

@@ -2,7 +2,10 @@
 
 pub module
 
+part proofs/reading
+
 import ./scan/attribution
+import ./scan/chars
 import ./scan/endings
 import ./scan/glance { Glance }
 import ./scan/lexicon { Lexicon }
@@ -36,7 +39,24 @@ BadSpan is Shown {
 pub type Desk { lexicon: Lexicon, glance: Glance, verbs: Verbs }
   claim @glance.suits(@lexicon)
 
+pub spec fn Desk.has_title(self, word: Str) -> Bool { @lexicon.knows(:title, word) }
+
+// Whether text[..end] neither stops plainly inside a quotation, nor has a title as its last word.
+pub spec fn Desk.is_safe_cut(self, text: Str, end: Size) -> Bool {
+  opaque
+
+  not quotations.is_plainly_quoted(text, end, @lexicon) and every title: Text {
+    not (@has_title(title) and endings.has_last_word(text, end, title))
+  }
+}
+
 pub fn Desk.new(house_style: Style = Style {}) -> Desk fails BadEntry {
+  claim if succeeds {
+    every word: Text {
+      result.has_title(word) == lexicon.is_among(house_style.titles, word)
+    }
+  }
+
   words = Lexicon.new(house_style)
   Desk { glance: Glance.new(words), verbs: Verbs.new(words), lexicon: words }
 }
@@ -48,7 +68,15 @@ pub fn Desk.read(self, text: Str, inseparable: [Span] = []) -> Story fails BadSp
   claim fails == inseparable.any(span => not (0 <= span.start <= span.end <= text.size))
   claim if succeeds { result.text == text }
   claim if succeeds { result.never_splits(inseparable) }
-  claim if succeeds { result.never_splits(@scan(text).quoted) }
+  claim if succeeds {
+    result.never_splits(quotations.plain_quotations(text, @lexicon))
+  }
+
+  claim if succeeds {
+    every sentence in result.sentences {
+      sentence.tie is not none or @is_safe_cut(text, sentence.end)
+    }
+  }
 
   for span in inseparable {
     if not (0 <= span.start <= span.end <= text.size) {
@@ -61,6 +89,7 @@ pub fn Desk.read(self, text: Str, inseparable: [Span] = []) -> Story fails BadSp
   sentence.tie_spans(edit sentences, quoted, :quotation)
   attribution.tie(edit sentences, text, quoted, @lexicon, @verbs)
   sentence.tie_spans(edit sentences, inseparable.sorted_by(span => span.start), :editor)
+  proof cuts_are_safe(self, text, sentences)
   story.new(text, sentences)
 }
 

@@ -2,7 +2,7 @@
 
 import ../sentence { Sentence, Tie }
 import ./chars
-import ./lexicon { Lexicon }
+import ./lexicon { Lexicon, is_spelled }
 
 // A possible ending. In `Inc.") The`, the word ends and the mark is at the period, `end` is after
 // the bracket, and `next_start` is at the T.
@@ -82,6 +82,21 @@ pub spec fn ends_in_title(text: Str, end: Size, lexicon: Lexicon) -> Bool {
   opaque
 
   text.is_boundary(end) and lexicon.lists(:title, text, chars.last_word_end(text, end))
+}
+
+pub spec fn has_last_word(text: Str, end: Size, word: Str) -> Bool {
+  text.is_boundary(end) and is_spelled(word, text, chars.last_word_end(text, end))
+}
+
+pub proof fn finds_every_title(text: Str, lexicon: Lexicon, end: Size) {
+  claim ends_in_title(text, end, lexicon) == any title: Text {
+    lexicon.knows(:title, title) and has_last_word(text, end, title)
+  }
+
+  unfold ends_in_title(text, end, lexicon)
+  if text.is_boundary(end) {
+    unfold lexicon.lists(:title, text, chars.last_word_end(text, end))
+  }
 }
 
 // The first rule that applies decides.

@@ -1,9 +1,9 @@
 // Pairs quotation marks. Where copy can be read two ways, it takes the reading with the longer
 // quotation, because a story that's trimmed early does less harm than one that's cut mid-quote.
 
-part plain_quotations, proofs/quotations
+part plain_quotations, proofs/open_quotations, proofs/quotations
 
-import ../sentence { Span }
+import ../sentence { Sentence, Span }
 import ./chars
 import ./lexicon { Lexicon }
 import ./marks { Batch, Sort }
@@ -24,6 +24,43 @@ pub spec fn is_quotation(text: Str, span: Span) -> Bool {
   text.is_boundary(span.start)
     and span.start < min(span.end, chars.skip_spaces_back(text, text.size))
     and (follows_mark(text, span.end) or span.end == text.size + 1)
+}
+
+// Whether any reader would say that this offset is inside a quotation: the last mark before it,
+// apart from apostrophes inside words, plainly opens one. This owes nothing to the pairing rules.
+pub spec fn is_plainly_quoted(text: Str, cut: Int, lexicon: Lexicon) -> Bool {
+  opaque
+
+  any after in 1..cut + 1 {
+    plainly_opens(text, after, lexicon)
+      and every later in after + 1..cut + 1 { not could_close(text, later) }
+  }
+}
+
+// Whether the mark that ends here has a space or a bracket before it, and faces a word. A single
+// one mustn't be an elision's, as in '08 or 'em.
+spec fn plainly_opens(text: Str, after: Int, lexicon: Lexicon) -> Bool {
+  opaque
+
+  if not text.is_boundary(after) { return false }
+  (previous, mark, next) = around(text, after)
+  if not (previous.is_space() or previous is '(' | '[') or next.is_space() { return false }
+  is_elided = next is '0'..='9' or lexicon.lists(:elision, text, chars.word_end(text, after))
+  mark is '"' | '“' | '«' or (mark is '\'' | '‘' and not is_elided)
+}
+
+spec fn could_close(text: Str, after: Int) -> Bool {
+  opaque
+
+  (previous, mark, next) = around(text, after)
+  follows_mark(text, after)
+    and not (mark is '\'' | '’' and chars.is_in_word(previous) and chars.is_in_word(next))
+}
+
+// The character that ends at this offset, between its neighbors.
+spec fn around(text: Str, after: Int) -> (Char, Char, Char) {
+  char = chars.holding(text, after - 1)
+  (chars.holding(text, after - char.utf8_size() - 1), char, chars.holding(text, after))
 }
 
 // The outermost quotation that's open. Marks of other kinds are ignored until it closes.

@@ -101,3 +101,14 @@ pub proof fn same_chars(text: Str, start: Int, piece: Str) {
     prove holding(text, start + first) == holding(piece, first)
   }
 }
+
+const spaces_are_no_words: Bool = every point in 0..0x3001 {
+  not (Char.of(u32(point)) is some(char) and char.is_space() and is_in_word(char))
+}
+
+pub proof fn no_space_is_in_a_word(char: Char) {
+  claim not (char.is_space() and is_in_word(char))
+
+  prove spaces_are_no_words
+  prove Char.of(u32(Int(char))) == char
+}

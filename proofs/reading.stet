@@ -1,0 +1,29 @@
+// How Desk.read's claims follow from those of its passes.
+
+part of wirecut
+
+proof fn cuts_are_safe(desk: Desk, text: Str, sentences: [Sentence]) {
+  spec plain = endings.plain_sentences(text, desk.lexicon)
+  spec quoted = quotations.plain_quotations(text, desk.lexicon)
+
+  require sentence.only_gained_ties(plain, sentences)
+  require every cut in sentences { cut.tie is not none or not cut.splits_any(quoted) }
+
+  claim every index, cut in sentences {
+    cut.tie is not none or desk.is_safe_cut(text, cut.end)
+  } by {
+    cut_is_safe(desk, text, plain[index])
+  }
+
+  plain_sentences_are_sound(text, desk.lexicon)
+}
+
+proof fn cut_is_safe(desk: Desk, text: Str, cut: Sentence) {
+  require cut.is_inside(text), chars.are_spaces(text, cut.end, cut.next_start)
+  require not endings.ends_in_title(text, cut.end, desk.lexicon)
+  require not cut.splits_any(quotations.plain_quotations(text, desk.lexicon))
+  claim desk.is_safe_cut(text, cut.end)
+
+  quotations.holds_plain_quotation(text, desk.lexicon, cut)
+  endings.finds_every_title(text, desk.lexicon, cut.end)
+}

@@ -1,0 +1,115 @@
+// Why a quotation that's plainly open at a cut is among those that are found.
+
+part of quotations
+
+pub proof fn holds_plain_quotation(text: Str, lexicon: Lexicon, cut: Sentence) {
+  require cut.is_inside(text), chars.are_spaces(text, cut.end, cut.next_start)
+  claim if is_plainly_quoted(text, cut.end, lexicon) {
+    cut.splits_any(plain_quotations(text, lexicon))
+  }
+
+  unfold is_plainly_quoted(text, cut.end, lexicon)
+  if is_plainly_quoted(text, cut.end, lexicon) {
+    prove every later in cut.end + 1..cut.next_start + 1 { not could_close(text, later) } by {
+      unfold could_close(text, later)
+    }
+
+    prove every after in 1..cut.end + 1 {
+      if plainly_opens(text, after, lexicon)
+          and (every later in after + 1..cut.end + 1 { not could_close(text, later) }) {
+        read_to(text, lexicon, cut.next_start).opened_before(after)
+      }
+    } by {
+      stays_open(text, lexicon, after, cut.next_start)
+    }
+
+    stays_quoted(text, lexicon, cut, text.size)
+    reading = read_to(text, lexicon, text.size)
+    unfold plain_quotations(text, lexicon)
+    if reading.open is some(open) {
+      merging_loses_nothing(reading.found, Span { start: open.start, end: text.size + 1 }, cut)
+    }
+  }
+}
+
+spec fn Reading.opened_before(self, offset: Int) -> Bool {
+  @open is some(open) and open.start < offset
+}
+
+proof fn stays_open(text: Str, lexicon: Lexicon, after: Int, to: Int) {
+  require 0 < after <= to, plainly_opens(text, after, lexicon)
+  require every later in after + 1..to + 1 { not could_close(text, later) }
+  claim read_to(text, lexicon, to).opened_before(after)
+
+  if after < to {
+    stays_open(text, lexicon, after, to - 1)
+  } else {
+    reading_is_sound(text, lexicon, to - 1)
+  }
+
+  plain_marks_have_roles(text, lexicon, to)
+  if mark_before(text, to, lexicon) is some(mark) {
+    unfold read_to(text, lexicon, to - 1).after_mark(text, mark)
+  }
+}
+
+proof fn plain_marks_have_roles(text: Str, lexicon: Lexicon, after: Int) {
+  spec found = mark_before(text, after, lexicon)
+  claim if plainly_opens(text, after, lexicon) {
+    found is some(mark) and mark.role is :opens and mark.start < after
+  }
+
+  claim if found is some(mark) { mark.role is :apostrophe or could_close(text, after) }
+
+  unfold plainly_opens(text, after, lexicon)
+  unfold could_close(text, after)
+  unfold mark_before(text, after, lexicon)
+  chars.no_space_is_in_a_word(around(text, after).0)
+  if follows_mark(text, after) { chars.ends_at(text, after) }
+}
+
+proof fn stays_quoted(text: Str, lexicon: Lexicon, cut: Sentence, to: Int) {
+  require cut.next_start <= to, read_to(text, lexicon, cut.next_start).opened_before(cut.end)
+
+  spec reading = read_to(text, lexicon, to)
+  claim reading.opened_before(cut.end) or cut.splits_any(reading.found)
+
+  if cut.next_start < to {
+    stays_quoted(text, lexicon, cut, to - 1)
+    describes_mark(text, lexicon, to)
+    if mark_before(text, to, lexicon) is some(mark) {
+      mark_loses_nothing(read_to(text, lexicon, to - 1), text, mark, cut)
+    }
+  }
+}
+
+proof fn mark_loses_nothing(reading: Reading, text: Str, mark: Mark, cut: Sentence) {
+  require cut.next_start < mark.end, reading.opened_before(cut.end) or cut.splits_any(reading.found)
+
+  spec next = reading.after_mark(text, mark)
+  claim next.opened_before(cut.end) or cut.splits_any(next.found)
+
+  unfold reading.after_mark(text, mark)
+  prove every start: Size {
+    if start < cut.end or cut.splits_any(reading.found) {
+      cut.splits_any(reading.closed(text, start, mark).found)
+    }
+  } by {
+    merging_loses_nothing(reading.found, Span { start, end: mark.end }, cut)
+  }
+}
+
+proof fn merging_loses_nothing(found: [Span], span: Span, cut: Sentence) {
+  require cut.next_start < span.end
+  claim if span.start < cut.end or cut.splits_any(found) {
+    cut.splits_any(with_quotation(found, span))
+  }
+
+  if found.last() is some(last) and last.end >= span.start {
+    merging_loses_nothing(
+      found[..found.size - 1],
+      Span { ..span, start: min(span.start, last.start) },
+      cut,
+    )
+  }
+}
