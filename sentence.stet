@@ -57,6 +57,7 @@ pub spec fn Sentence.is_inside(self, text: Str) -> Bool {
     and text.is_boundary(@start)
     and text.is_boundary(@end)
     and text.is_boundary(@next_start)
+    and (@next_start == text.size or chars.ends_in_stop(text, @end))
 }
 
 // Whether they also run to the end of the text.
@@ -73,14 +74,25 @@ pub spec fn only_gained_ties(before: [Sentence], after: [Sentence]) -> Bool {
     after[index].start == sentence.start
       and after[index].end == sentence.end
       and after[index].next_start == sentence.next_start
-      and (sentence.tie is none or after[index].tie is not none)
+      and (sentence.tie is none or after[index].tie == sentence.tie)
   }
+}
+
+pub spec fn with_ties(sentences: [Sentence], spans: [Span], tie: Tie) -> [Sentence] {
+  sentences.map(sentence => if sentence.tie is none and sentence.splits_any(spans) {
+    Sentence { ..sentence, tie }
+  } else {
+    sentence
+  })
 }
 
 // Ties each untied sentence that would split a span. The spans may overlap.
 pub fn tie_spans(edit sentences: List<Sentence>, spans: [Span], tie: Tie) {
-  require every later in 1..spans.size { spans[later - 1].start <= spans[later].start }
+  proved require every later in 1..spans.size { spans[later - 1].start <= spans[later].start }
   proved require are_in_order(sentences)
+  claim never panics
+  claim terminates
+  claim sentences == with_ties(old sentences, spans, tie)
   claim only_gained_ties(old sentences, sentences)
   claim every sentence in sentences {
     every span in spans {
@@ -91,23 +103,35 @@ pub fn tie_spans(edit sentences: List<Sentence>, spans: [Span], tie: Tie) {
   // The spans are in order, so a sentence that one has passed needs no second look.
   var index: Size = 0
   for done, span in spans {
-    invariant are_settled(sentences, index, spans)
+    invariant are_settled(old sentences, sentences, index, spans, tie)
     invariant is_past(sentences, index, spans[..done])
 
-    while index < sentences.size and sentences[index].end <= span.start { index += 1 }
+    while index < sentences.size and sentences[index].end <= span.start {
+      invariant are_settled(old sentences, sentences, index, spans, tie)
+
+      index += 1
+    }
+
     while index < sentences.size and sentences[index].next_start < span.end {
+      invariant are_settled(old sentences, sentences, index, spans, tie)
+      invariant index == sentences.size or span.start < sentences[index].end
+
       if sentences[index].tie is none { sentences[index].tie = tie }
       index += 1
     }
   }
 }
 
-// Whether the first few sentences are tied wherever they split a span.
-spec fn are_settled(sentences: [Sentence], count: Int, spans: [Span]) -> Bool {
-  every index in 0..count {
-    every span in spans {
-      if span.is_split_after(sentences[index]) { sentences[index].tie is not none }
-    }
+// Whether the first few sentences have their ties, and the rest are as they were.
+spec fn are_settled(
+  before: [Sentence],
+  after: [Sentence],
+  count: Int,
+  spans: [Span],
+  tie: Tie,
+) -> Bool {
+  count <= after.size and after.size == before.size and every index, sentence in after {
+    sentence == if index < count { with_ties(before, spans, tie)[index] } else { before[index] }
   }
 }
 

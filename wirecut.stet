@@ -68,8 +68,30 @@ pub fn Desk.read(self, text: Str, inseparable: [Span] = []) -> Story fails BadSp
   claim fails == inseparable.any(span => not (0 <= span.start <= span.end <= text.size))
   claim if succeeds { result.text == text }
   claim if succeeds { result.never_splits(inseparable) }
+
+  // Its sentences and quotations are those of a plain scan.
+  spec plain = endings.plain_sentences(text, @lexicon)
+  spec quotes = quotations.plain_quotations(text, @lexicon)
+  spec joined = sentence.with_ties(plain, quotes, :quotation)
+  claim if succeeds { sentence.only_gained_ties(joined, result.sentences) }
+  claim if succeeds { result.never_splits(quotes) }
   claim if succeeds {
-    result.never_splits(quotations.plain_quotations(text, @lexicon))
+    attribution.strands_no_quotation(text, quotes, joined, result.sentences)
+  }
+
+  // No cut is refused without its reason.
+  claim if succeeds {
+    every index, cut in result.sentences {
+      match cut.tie {
+        none => true
+        some(:title) => any title: Text {
+          @has_title(title) and endings.has_last_word(text, cut.end, title)
+        }
+        some(:quotation) => cut.splits_any(quotes)
+        some(:attribution) => attribution.borders_lone_quotation(text, quotes, joined, index)
+        some(:editor) => cut.splits_any(inseparable)
+      }
+    }
   }
 
   claim if succeeds {
@@ -86,9 +108,15 @@ pub fn Desk.read(self, text: Str, inseparable: [Span] = []) -> Story fails BadSp
 
   Found { sentences: untied, quoted } = @scan(text)
   var sentences = untied
+  proof plain_sentences_are_sound(text, @lexicon)
+  proof quotations.plain_quotations_are_sound(text, @lexicon)
   sentence.tie_spans(edit sentences, quoted, :quotation)
   attribution.tie(edit sentences, text, quoted, @lexicon, @verbs)
+  spec attributed = sentences
   sentence.tie_spans(edit sentences, inseparable.sorted_by(span => span.start), :editor)
+  proof attribution.more_ties_strand_nothing(
+    text, quoted, quoted.size, joined, attributed, sentences,
+  )
   proof cuts_are_safe(self, text, sentences)
   story.new(text, sentences)
 }

@@ -15,6 +15,16 @@ proof fn cuts_are_safe(desk: Desk, text: Str, sentences: [Sentence]) {
     cut_is_safe(desk, text, plain[index])
   }
 
+  claim every index, cut in sentences {
+    if plain[index].tie == :title {
+      any title: Text {
+        desk.has_title(title) and endings.has_last_word(text, cut.end, title)
+      }
+    }
+  } by {
+    endings.finds_every_title(text, desk.lexicon, cut.end)
+  }
+
   plain_sentences_are_sound(text, desk.lexicon)
 }
 

@@ -27,6 +27,16 @@ pub spec fn has_no_word(text: Str, from: Int, to: Int) -> Bool {
   every index in from..to { not is_in_word(holding(text, index)) }
 }
 
+// Whether text[..end] ends in a stop, with perhaps some closing marks.
+pub spec fn ends_in_stop(text: Str, end: Int) -> Bool {
+  opaque
+
+  any stop in 0..end {
+    is_stop(holding(text, stop))
+      and every index in stop + 1..end { is_closer(holding(text, index)) }
+  }
+}
+
 pub inline fn at(text: Str, offset: Size) -> Char {
   proved require text.is_boundary(offset)
   claim result == holding(text, offset)
@@ -110,6 +120,15 @@ pub inline fn skip_back(text: Str, from: Size, floor: Size, matches: fn(Char) ->
   }
 
   offset
+}
+
+// Whether a character of text[from..to] matches.
+pub inline fn has_any(text: Str, from: Size, to: Size, matches: fn(Char) -> Bool) -> Bool {
+  proved require text.is_boundary(to) and (from > to or text.is_boundary(from))
+  claim result == any index in from..to { matches(holding(text, index)) }
+
+  proof same_chars(text, 0, text[..to])
+  from < to and skip(text[..to], from, char => not matches(char)) < to
 }
 
 pub inline fn skip_spaces(text: Str, from: Size) -> Size {

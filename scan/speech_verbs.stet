@@ -43,6 +43,9 @@ const stride = window_size - 1
 
 // Whether a verb's last byte is in text[start..end].
 pub simd fn Verbs.are_in(self, text: Str, start: Size, end: Size, lexicon: Lexicon) -> Bool {
+  proved require end <= text.size
+  claim terminates
+
   for from in start..end by stride {
     // Near the end of the text, every byte is tried.
     all = if from + window_size <= text.size {
@@ -53,6 +56,8 @@ pub simd fn Verbs.are_in(self, text: Str, start: Size, end: Size, lexicon: Lexic
 
     var lanes = all & ((u64(1) << min(end - from, stride)) - 1)
     while lanes != 0 {
+      invariant every k in 0..window_size { from + k < end or not has_bit(lanes, k) }
+
       after = from + masks.first_set_bit(lanes) + 1
       if after < 4 or @may_end(text.bytes.load_le32(after - 4)) {
         if ends_at(text, after, lexicon) { return true }

@@ -74,6 +74,7 @@ proof fn describes_ending(text: Str, lexicon: Lexicon, after: Int) {
 
   spec ending = candidate_at(text, after)
   claim ending.end < ending.next_start < text.size
+  claim chars.ends_in_stop(text, ending.end)
   claim every index in after..ending.end { chars.is_closer(chars.holding(text, index)) }
   claim chars.are_spaces(text, ending.end, ending.next_start)
   claim not chars.holding(text, ending.next_start).is_space()
