@@ -17,7 +17,8 @@ pub simd fn up_to_each(text: [u8], sentences: [Sentence]) -> List<Size> {
 
   var counts = List<Size>(), blocks = Blocks {}, base: Size = 0, before: Size = 0
   counts.reserve_exact(sentences.size)
-  while counts.size < sentences.size {
+  loop {
+    decreases text.size - base
     invariant before == text[..base].char_count()
 
     stretch = text[base..min(base + stretch_size, text.size)]
@@ -31,6 +32,7 @@ pub simd fn up_to_each(text: [u8], sentences: [Sentence]) -> List<Size> {
       counts.push(before + blocks.count_to(stretch, end))
     }
 
+    if stretch.size < stretch_size { break }
     proof counts_add_up(text, base, base + stretch.size)
     before += blocks.count_to(stretch, stretch.size)
     base += stretch.size

@@ -2,6 +2,8 @@
 
 pub module
 
+must not panic
+
 part proofs/reading
 
 import ./scan/attribution
@@ -65,6 +67,7 @@ pub fn Desk.new(house_style: Style = Style {}) -> Desk fails BadEntry {
 // result for every outlet. The sentences that a span of `inseparable` touches are sent together or
 // not at all. Spans may overlap, and be in any order.
 pub fn Desk.read(self, text: Str, inseparable: [Span] = []) -> Story fails BadSpan {
+  claim terminates
   claim fails == inseparable.any(span => not (0 <= span.start <= span.end <= text.size))
   claim if succeeds { result.text == text }
   claim if succeeds { result.never_splits(inseparable) }
@@ -131,9 +134,7 @@ fn Desk.scan(self, text: Str) -> Found {
 
   var batch = Batch.new(text), splitter = Splitter.new(text), pairing = Pairing.new(text)
   loop {
-    spec left = text.size - batch.start
-
-    decreases left
+    decreases (Int(not batch.is_last), text.size - batch.marked_to)
     invariant batch.covers(text)
     invariant splitter.text == text and splitter.has_read(batch.start, @lexicon)
     invariant pairing.text == text and pairing.has_read(batch.start, @lexicon)

@@ -67,7 +67,7 @@ fn Table.add(edit self, closer: Str, space: Str, opener: Str) {
 
   shape = Shape { closers_end: u8(closer.size), spaces_end: u8(closer.size + space.size) }
   clues = if is_break { breaks_paragraph } else if whole.size > 2 { wide } else { 0 }
-  if not is_right(key, shape, clues) { panic("the full rules read each listed gap this way too") }
+  if not is_right(key, shape, clues) { return }
   (@keys[slot], @shapes[slot], @clues[slot]) = (key, shape, clues)
 }
 
@@ -93,6 +93,8 @@ fn describes(gap: Str, shape: Shape, clues: u8) -> Bool {
 
 // A key is a gap's bytes, padded to eight with 0xff, which text never has.
 fn key_of(gap: [u8]) -> u64 {
+  require gap.size <= 8
+
   var bytes = [u8(0xff); 8]
   bytes[..gap.size].copy_from(gap)
   bytes.load_le64(0)

@@ -1,8 +1,6 @@
 // The first pass over a story. It finds the few places that need judging, 64 bytes at a time, so
 // that the later passes never look at most of the text.
 
-must not panic
-
 part proofs/marks
 
 import masks
@@ -37,7 +35,7 @@ pub type Batch {
   // Each quotation mark, apart from plain apostrophes.
   pub readonly quotes: Places = Places {},
   pub readonly is_last: Bool = false,
-  marked_to: Size = 0,
+  pub readonly marked_to: Size = 0,
 }
 
 pub type Sort = stop | quote
@@ -118,6 +116,7 @@ pub simd fn Batch.advance(edit self, text: [u8]) {
   require text.size >= block_size
   proved require @end(text) < text.size
   claim @start == (old self).end(text) and @covers(text)
+  claim @is_last or old @marked_to < @marked_to < text.size
   claim if text.size == block_size { @is_last }
   claim terminates
 

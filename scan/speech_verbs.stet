@@ -28,6 +28,8 @@ pub fn Verbs.new(lexicon: Lexicon) -> Verbs {
 
 // A shorter verb is added with everything that could come before it.
 fn Verbs.add(edit self, ending: [u8]) {
+  require ending.size <= 4
+
   missing = 4 - ending.size
   for earlier in 0..1 << (5 * missing) {
     var bytes = [u8(0); 4]
