@@ -39,7 +39,7 @@ BadSpan is Shown {
 
 // A Style that's ready to use. Make one, and read every story with it.
 pub type Desk { lexicon: Lexicon, glance: Glance, verbs: Verbs }
-  claim @glance.suits(@lexicon)
+  claim @glance.suits(@lexicon) and @verbs.suit(@lexicon)
 
 pub spec fn Desk.has_title(self, word: Str) -> Bool { @lexicon.knows(:title, word) }
 

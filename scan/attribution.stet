@@ -21,6 +21,7 @@ type Scan {
   verbs: read Verbs,
 }
   claim every sentence in @sentences { sentence.is_inside(@text) }
+  claim @verbs.suit(@lexicon)
   claim every quote in @quotations { is_quotation(@text, quote) }
 
 data Sides { before: Bool, after: Bool }
@@ -136,7 +137,7 @@ pub fn tie(
   verbs: Verbs,
 ) {
   proved require sentence.divide(text, sentences) and are_quotations(text, quotations)
-  proved require has_quotation_ties(sentences, quotations)
+  proved require has_quotation_ties(sentences, quotations) and verbs.suit(lexicon)
   claim sentence.only_gained_ties(old sentences, sentences)
   claim has_reasons(text, quotations, old sentences, sentences)
   claim strands_no_quotation(text, quotations, old sentences, sentences)

@@ -182,7 +182,9 @@ fn Draft.add(edit self, kind: Kind, spelling: Str, anchors: [Size]) {
       and (anchor < spelling.size) == (kind is :exception)
   }
 
-  proved require kind is :exception or not (spelling.is_empty() or spelling.bytes.has(' '))
+  proved require kind is :exception
+    or (chars.is_in_word(chars.holding(spelling, spelling.size - 1))
+      and not spelling.bytes.has(' '))
   claim every word: Text {
     @has_title(word)
       == ((old self).has_title(word) or (kind is :title and word == spelling and anchors.size > 0))
@@ -250,7 +252,7 @@ pub data Listing { kind: Kind, needs_capital: Bool, before: Str, after: Str }
 pub spec fn Listing.is_valid(self) -> Bool {
   if @kind is :exception { return not @after.is_empty() and @after[0] != ' ' }
   @after.is_empty()
-    and not @before.is_empty()
+    and chars.is_in_word(chars.holding(@before, @before.size - 1))
     and not @before.bytes.has(' ')
     and @needs_capital == chars.is_capital(chars.holding(@before, 0))
 }
