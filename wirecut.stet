@@ -47,9 +47,20 @@ pub spec fn Desk.has_title(self, word: Str) -> Bool { @lexicon.knows(:title, wor
 pub spec fn Desk.is_safe_cut(self, text: Str, end: Size) -> Bool {
   opaque
 
-  not quotations.is_plainly_quoted(text, end, @lexicon) and every title: Text {
-    not (@has_title(title) and endings.has_last_word(text, end, title))
+  not quotations.is_plainly_quoted(text, end, @lexicon) and not @ends_in_title(text, end)
+}
+
+pub spec fn Desk.ends_in_title(self, text: Str, end: Size) -> Bool {
+  any title: Text {
+    @has_title(title) and endings.has_last_word(text, end, title)
   }
+}
+
+// What a scan finds that tries the full rules at every offset, with no masks or shortcuts.
+spec fn Desk.plain_layout(self, text: Str) -> attribution.Layout {
+  quoted = quotations.plain_quotations(text, @lexicon)
+  sentences = sentence.with_ties(endings.plain_sentences(text, @lexicon), quoted, :quotation)
+  attribution.Layout { text, sentences, quotations: quoted, lexicon: @lexicon }
 }
 
 pub fn Desk.new(house_style: Style = Style {}) -> Desk fails BadEntry {
@@ -73,13 +84,14 @@ pub fn Desk.read(self, text: Str, inseparable: [Span] = []) -> Story fails BadSp
   claim if succeeds { result.never_splits(inseparable) }
 
   // Its sentences and quotations are those of a plain scan.
-  spec plain = endings.plain_sentences(text, @lexicon)
-  spec quotes = quotations.plain_quotations(text, @lexicon)
-  spec joined = sentence.with_ties(plain, quotes, :quotation)
-  claim if succeeds { sentence.only_gained_ties(joined, result.sentences) }
-  claim if succeeds { result.never_splits(quotes) }
+  spec plain = @plain_layout(text)
+  claim if succeeds { sentence.only_gained_ties(plain.sentences, result.sentences) }
+  claim if succeeds { result.never_splits(plain.quotations) }
+
+  // No cut does harm.
+  claim if succeeds { plain.strands_no_quotation(result.sentences) }
   claim if succeeds {
-    attribution.strands_no_quotation(text, quotes, joined, result.sentences)
+    every cut in result.sentences { cut.tie is not none or @is_safe_cut(text, cut.end) }
   }
 
   // No cut is refused without its reason.
@@ -87,19 +99,11 @@ pub fn Desk.read(self, text: Str, inseparable: [Span] = []) -> Story fails BadSp
     every index, cut in result.sentences {
       match cut.tie {
         none => true
-        some(:title) => any title: Text {
-          @has_title(title) and endings.has_last_word(text, cut.end, title)
-        }
-        some(:quotation) => cut.splits_any(quotes)
-        some(:attribution) => attribution.borders_lone_quotation(text, quotes, joined, index)
+        some(:title) => @ends_in_title(text, cut.end)
+        some(:quotation) => cut.splits_any(plain.quotations)
+        some(:attribution) => plain.borders_lone_quotation(index)
         some(:editor) => cut.splits_any(inseparable)
       }
-    }
-  }
-
-  claim if succeeds {
-    every sentence in result.sentences {
-      sentence.tie is not none or @is_safe_cut(text, sentence.end)
     }
   }
 
@@ -117,9 +121,7 @@ pub fn Desk.read(self, text: Str, inseparable: [Span] = []) -> Story fails BadSp
   attribution.tie(edit sentences, text, quoted, @lexicon, @verbs)
   spec attributed = sentences
   sentence.tie_spans(edit sentences, inseparable.sorted_by(span => span.start), :editor)
-  proof attribution.more_ties_strand_nothing(
-    text, quoted, quoted.size, joined, attributed, sentences,
-  )
+  proof attribution.more_ties_strand_nothing(plain, quoted.size, attributed, sentences)
   proof cuts_are_safe(self, text, sentences)
   story.new(text, sentences)
 }

@@ -1,7 +1,7 @@
 // Ties a quotation that stands alone to the sentence that says who spoke, as in
 // `"We will rebuild." The mayor said so twice.`
 
-part proofs/attribution
+part attribution_claims, proofs/attribution
 
 import ../sentence { Sentence, Span }
 import ./chars
@@ -20,113 +20,11 @@ type Scan {
   lexicon: read Lexicon,
   verbs: read Verbs,
 }
-  claim every sentence in @sentences { sentence.is_inside(@text) }
+  claim sentence.are_laid_out(@text, @sentences)
   claim @verbs.suit(@lexicon)
   claim every quote in @quotations { is_quotation(@text, quote) }
 
 data Sides { before: Bool, after: Bool }
-
-// Whether sentences[first..=last] are a passage, by their :quotation ties.
-spec fn is_passage(sentences: [Sentence], first: Int, last: Int) -> Bool {
-  0 <= first <= last < sentences.size
-    and (first == 0 or sentences[first - 1].tie != :quotation)
-    and (last == sentences.size - 1 or sentences[last].tie != :quotation)
-    and every index in first..last { sentences[index].tie == :quotation }
-}
-
-// Whether they're a passage that has this quotation, and no word after it.
-spec fn ends_passage(text: Str, quote: Span, sentences: [Sentence], first: Int, last: Int) -> Bool {
-  is_passage(sentences, first, last)
-    and (first == 0 or sentences[first - 1].end <= quote.start)
-    and quote.start < sentences[last].end
-    and chars.has_no_word(text, quote.end, sentences[last].end)
-}
-
-// Whether a quotation that no words introduce or follow is on one side of the cut after this
-// sentence. Only such a cut may be refused for an attribution's sake.
-pub spec fn borders_lone_quotation(
-  text: Str,
-  quotations: [Span],
-  sentences: [Sentence],
-  index: Int,
-) -> Bool {
-  opaque
-
-  index < sentences.size - 1 and any quote in quotations {
-    any first: Size, last: Size {
-      (index == first - 1 or index == last)
-        and ends_passage(text, quote, sentences, first, last)
-        and (chars.has_no_word(text, sentences[first].start, quote.start)
-          or is_set_off(text, quote.start))
-    }
-  }
-}
-
-// Whether a dash, a period or a line break comes between this offset and the word before it.
-spec fn is_set_off(text: Str, offset: Int) -> Bool {
-  any index in 0..offset {
-    chars.holding(text, index) is '-' | '–' | '—' | '.' | '\n'
-      and chars.has_no_word(text, index + 1, offset)
-  }
-}
-
-// Whether, in `tied`, each passage whose only words are its last quotation's has kept a neighbor.
-pub spec fn strands_no_quotation(
-  text: Str,
-  quotations: [Span],
-  sentences: [Sentence],
-  tied: [Sentence],
-) -> Bool {
-  every index in 0..quotations.size { is_attributed(text, quotations, index, sentences, tied) }
-}
-
-spec fn is_attributed(
-  text: Str,
-  quotations: [Span],
-  index: Int,
-  sentences: [Sentence],
-  tied: [Sentence],
-) -> Bool {
-  opaque
-
-  require 0 <= index < quotations.size
-
-  every first: Size, last: Size {
-    is_alone = ends_passage(text, quotations[index], sentences, first, last)
-      and chars.has_no_word(text, sentences[first].start, quotations[index].start)
-      and (index == quotations.size - 1 or sentences[last].end <= quotations[index + 1].start)
-    not is_alone or keeps_neighbor(text, sentences, tied, first - 1, last)
-  }
-}
-
-// Whether it's tied at one of its two ends, and not to a further neighbor than it might be.
-spec fn keeps_neighbor(
-  text: Str,
-  sentences: [Sentence],
-  tied: [Sentence],
-  before: Int,
-  after: Int,
-) -> Bool {
-  nearest = max(nearness(text, sentences, before), nearness(text, sentences, after))
-  nearest == 0
-    or (nearness(text, sentences, before) == nearest
-      and tied.get(before) is some(cut)
-      and cut.tie is not none)
-    or (nearness(text, sentences, after) == nearest
-      and tied.get(after) is some(cut)
-      and cut.tie is not none)
-}
-
-// 2 if this sentence and the next share a paragraph, 1 if they don't, and 0 if there's no such
-// pair.
-spec fn nearness(text: Str, sentences: [Sentence], index: Int) -> Int {
-  if not (0 <= index < sentences.size - 1 and sentences[index].is_inside(text)) { return 0 }
-  if chars.breaks_paragraph(text[sentences[index].end..sentences[index].next_start]) {
-    1
-  } else {
-    2
-  }
-}
 
 // The sentences need their :quotation ties already.
 pub fn tie(
@@ -136,31 +34,26 @@ pub fn tie(
   lexicon: Lexicon,
   verbs: Verbs,
 ) {
-  proved require sentence.divide(text, sentences) and are_quotations(text, quotations)
-  proved require has_quotation_ties(sentences, quotations) and verbs.suit(lexicon)
+  spec layout = Layout { text, sentences: old sentences, quotations, lexicon }
+  proved require layout.is_sound() and verbs.suit(lexicon)
   claim sentence.only_gained_ties(old sentences, sentences)
-  claim has_reasons(text, quotations, old sentences, sentences)
-  claim strands_no_quotation(text, quotations, old sentences, sentences)
+  claim layout.justifies(sentences) and layout.strands_no_quotation(sentences)
   claim terminates
 
   var last: Size = 0
   for index, quote in quotations {
-    invariant has_reasons(text, quotations, old sentences, sentences)
-    invariant every done in 0..index {
-      is_attributed(text, quotations, done, old sentences, sentences)
-    }
+    invariant layout.justifies(sentences) and layout.are_attributed(index, sentences)
+    invariant index == quotations.size or layout.is_not_past(last, quotations[index].start)
 
-    invariant index == quotations.size or is_not_past(old sentences, last, quotations[index].start)
-
-    proof keeps_layout(text, quotations, old sentences, sentences)
+    proof keeps_layout(layout, sentences)
     if is_mid_sentence(text, quote) {
-      proof needs_no_neighbor(text, quotations, index, old sentences, sentences)
+      proof needs_no_neighbor(layout, index, sentences)
       continue
     }
 
     proof starts_in_a_sentence(text, quote, old sentences)
     while sentences[last].end <= quote.start {
-      invariant is_not_past(old sentences, last, quote.start)
+      invariant layout.is_not_past(last, quote.start)
 
       last += 1
     }
@@ -168,22 +61,14 @@ pub fn tie(
     scan = Scan { text, sentences, quotations, lexicon, verbs }
     last = scan.passage_end(last)
     if index + 1 < quotations.size and quotations[index + 1].start < sentences[last].end {
-      proof settles(
-        text,
-        quotations,
-        index,
-        old sentences,
-        sentences,
-        passage_start(old sentences, last),
-        last,
-      )
+      proof settles(layout, index, sentences, passage_start(old sentences, last), last)
       continue
     }
 
     passage = scan.passage_to(last, index + 1)
-    prove is_passage(old sentences, passage.first, last)
+    prove layout.is_passage(passage.first, last)
     if not scan.stands_alone(passage) {
-      proof settles(text, quotations, index, old sentences, sentences, passage.first, last)
+      proof settles(layout, index, sentences, passage.first, last)
       continue
     }
 
@@ -191,7 +76,7 @@ pub fn tie(
     spec earlier = sentences
     if sides.before { sentences[passage.first - 1].tie = :attribution }
     if sides.after { sentences[passage.last].tie = :attribution }
-    proof ties_are_right(text, quotations, index, old sentences, earlier, sentences, passage, sides)
+    proof ties_are_right(layout, index, earlier, sentences, passage, sides)
   }
 }
 
@@ -235,7 +120,7 @@ inline fn Scan.passage_to(self, last: Size, quotes_end: Size) -> Passage {
 // Returns the passage that starts with this sentence.
 inline fn Scan.passage_from(self, first: Size, first_quote: Size) -> Passage {
   proved require first < @sentences.size and first_quote <= @quotations.size
-  claim @has(result)
+  claim @has(result) and result.first == first
 
   last = @passage_end(first)
   var quotes_end = first_quote
@@ -281,10 +166,12 @@ inline fn Scan.stands_alone(self, passage: Passage) -> Bool {
 // doesn't settle it, both are kept.
 inline fn Scan.attributing_sides(self, quote: Passage) -> Sides {
   proved require @has(quote)
-  claim result.are_nearest(
-    nearness(@text, @sentences, quote.first - 1),
-    nearness(@text, @sentences, quote.last),
-  )
+  claim Layout {
+    text: @text,
+    sentences: @sentences,
+    quotations: @quotations,
+    lexicon: @lexicon,
+  }.are_right_sides(result, quote.first, quote.last)
 
   exists = Sides { before: quote.first > 0, after: quote.last < @sentences.size - 1 }
   if not (exists.before and exists.after) { return exists }
@@ -318,9 +205,13 @@ fn Scan.is_question_or_cry(self, passage: Passage) -> Bool {
 // Only words outside quotations count.
 fn Scan.has_speech_verb(self, passage: Passage) -> Bool {
   proved require @has(passage)
+  claim result
+    or not has_unquoted_verb(@text, @start(passage), @end(passage), @quotations, @lexicon)
 
   var from = @start(passage)
   for quote in @quotations[passage.first_quote..passage.quotes_end] {
+    invariant not has_unquoted_verb(@text, @start(passage), from, @quotations, @lexicon)
+
     if @verbs.are_in(@text, from, quote.start, @lexicon) { return true }
     from = quote.end
   }

@@ -7,44 +7,38 @@ spec fn Scan.has(self, passage: Passage) -> Bool {
     and passage.first_quote <= passage.quotes_end <= @quotations.size
 }
 
-// Whether the :quotation ties are the only ones, apart from the last sentence's.
-pub spec fn has_quotation_ties(sentences: [Sentence], quotations: [Span]) -> Bool {
-  every index in 0..sentences.size - 1 {
-    if sentences[index].splits_any(quotations) {
-      sentences[index].tie == :quotation
-    } else {
-      sentences[index].tie is none
+// Whether it fits its text, and has only :quotation ties, apart from the last sentence's.
+pub spec fn Layout.is_sound(self) -> Bool {
+  sentence.divide(@text, @sentences)
+    and are_quotations(@text, @quotations)
+    and every index in 0..@sentences.size - 1 {
+      cut = @sentences[index]
+      if cut.splits_any(@quotations) { cut.tie == :quotation } else { cut.tie is none }
     }
-  }
 }
 
 // Whether `tied` differs only by :attribution ties that have a reason.
-pub spec fn has_reasons(
-  text: Str,
-  quotations: [Span],
-  sentences: [Sentence],
-  tied: [Sentence],
-) -> Bool {
-  tied.size == sentences.size and every index, cut in tied {
-    cut == sentences[index]
-      or (sentences[index].tie is none
-        and cut == Sentence { ..sentences[index], tie: :attribution }
-        and borders_lone_quotation(text, quotations, sentences, index))
+pub spec fn Layout.justifies(self, tied: [Sentence]) -> Bool {
+  tied.size == @sentences.size and every index, cut in tied {
+    cut == @sentences[index]
+      or (@sentences[index].tie is none
+        and cut == Sentence { ..@sentences[index], tie: :attribution }
+        and @borders_lone_quotation(index))
   }
 }
 
-proof fn keeps_layout(text: Str, quotations: [Span], sentences: [Sentence], tied: [Sentence]) {
-  require sentence.divide(text, sentences), has_reasons(text, quotations, sentences, tied)
-  claim every cut in tied { cut.is_inside(text) }
-  claim every index, cut in sentences {
+proof fn keeps_layout(layout: Layout, tied: [Sentence]) {
+  require layout.is_sound(), layout.justifies(tied)
+  claim sentence.are_laid_out(layout.text, tied)
+  claim every index, cut in layout.sentences {
     tied[index].end == cut.end and (tied[index].tie == :quotation) == (cut.tie == :quotation)
   }
 }
 
 // Whether the passage that has this sentence starts no later than the offset.
-spec fn is_not_past(sentences: [Sentence], member: Int, offset: Int) -> Bool {
-  (member == 0 or member < sentences.size) and every index in 0..member {
-    sentences[index].tie == :quotation or sentences[index].end <= offset
+spec fn Layout.is_not_past(self, member: Int, offset: Int) -> Bool {
+  (member == 0 or member < @sentences.size) and every index in 0..member {
+    @sentences[index].tie == :quotation or @sentences[index].end <= offset
   }
 }
 
@@ -80,26 +74,19 @@ proof fn break_sets_off(text: Str, offset: Size) {
   }
 }
 
-proof fn needs_no_neighbor(
-  text: Str,
-  quotations: [Span],
-  index: Int,
-  sentences: [Sentence],
-  tied: [Sentence],
-) {
-  require sentence.divide(text, sentences), has_quotation_ties(sentences, quotations)
-  require 0 <= index < quotations.size
+proof fn needs_no_neighbor(layout: Layout, index: Int, tied: [Sentence]) {
+  require layout.is_sound(), 0 <= index < layout.quotations.size
 
-  spec quote = quotations[index]
+  spec quote = layout.quotations[index]
 
-  require is_quotation(text, quote), is_mid_sentence(text, quote)
+  require is_mid_sentence(layout.text, quote)
 
-  claim is_attributed(text, quotations, index, sentences, tied)
+  claim layout.is_attributed(index, tied)
 
-  unfold is_attributed(text, quotations, index, sentences, tied)
-  prove chars.is_in_word(chars.holding(text, quote.end + 1))
-  prove every cut in sentences { quote.end + 1 < cut.end or cut.next_start < quote.end } by {
-    goes_on(text, quote, cut)
+  unfold layout.is_attributed(index, tied)
+  prove chars.is_in_word(chars.holding(layout.text, quote.end + 1))
+  prove every cut in layout.sentences { quote.end + 1 < cut.end or cut.next_start < quote.end } by {
+    goes_on(layout.text, quote, cut)
   }
 }
 
@@ -115,48 +102,34 @@ proof fn goes_on(text: Str, quote: Span, cut: Sentence) {
 }
 
 // A quotation starts in only one passage, so it's enough to look at that.
-proof fn settles(
-  text: Str,
-  quotations: [Span],
-  index: Int,
-  sentences: [Sentence],
-  tied: [Sentence],
-  first: Int,
-  last: Int,
-) {
-  require sentence.divide(text, sentences),
-    0 <= index < quotations.size,
-    is_passage(sentences, first, last)
+proof fn settles(layout: Layout, index: Int, tied: [Sentence], first: Int, last: Int) {
+  require layout.is_sound(), 0 <= index < layout.quotations.size, layout.is_passage(first, last)
 
-  spec quote = quotations[index]
+  spec quote = layout.quotations[index]
 
-  require is_not_past(sentences, last, quote.start), quote.start < sentences[last].end
-  require keeps_neighbor(text, sentences, tied, first - 1, last)
-    or not chars.has_no_word(text, sentences[first].start, quote.start)
-    or not chars.has_no_word(text, quote.end, sentences[last].end)
-    or (index + 1 < quotations.size and quotations[index + 1].start < sentences[last].end)
+  require layout.is_not_past(last, quote.start), quote.start < layout.sentences[last].end
+  require not layout.is_alone(index, first, last)
+    or layout.are_enough(tied_sides(tied, first, last), first, last)
 
-  claim is_attributed(text, quotations, index, sentences, tied)
+  claim layout.is_attributed(index, tied)
 
   prove every from: Size, to: Size {
-    if ends_passage(text, quote, sentences, from, to) { from == first and to == last }
+    if layout.ends_passage(quote, from, to) { from == first and to == last }
   }
 
-  unfold is_attributed(text, quotations, index, sentences, tied)
+  unfold layout.is_attributed(index, tied)
 }
 
-// Whether they have only neighbors that exist, and one of the nearest.
-spec fn Sides.are_nearest(self, before: Int, after: Int) -> Bool {
-  (before > 0 or not @before)
-    and (after > 0 or not @after)
-    and ((@before and before >= after) or (@after and after >= before) or max(before, after) == 0)
+// Whether they're enough, and have only neighbors that exist.
+spec fn Layout.are_right_sides(self, sides: Sides, first: Int, last: Int) -> Bool {
+  @are_enough(sides, first, last)
+    and (@nearness(first - 1) > 0 or not sides.before)
+    and (@nearness(last) > 0 or not sides.after)
 }
 
 proof fn ties_are_right(
-  text: Str,
-  quotations: [Span],
+  layout: Layout,
   index: Int,
-  sentences: [Sentence],
   earlier: [Sentence],
   tied: [Sentence],
   passage: Passage,
@@ -165,52 +138,40 @@ proof fn ties_are_right(
   spec first = passage.first
   spec last = passage.last
 
-  require sentence.divide(text, sentences),
-    has_quotation_ties(sentences, quotations),
-    0 <= index < quotations.size
-
-  spec quote = quotations[index]
-
-  require ends_passage(text, quote, sentences, first, last)
-  require chars.has_no_word(text, sentences[first].start, quote.start)
-    or is_set_off(text, quote.start)
-  require has_reasons(text, quotations, sentences, earlier)
-  require every done in 0..index { is_attributed(text, quotations, done, sentences, earlier) }
-  require sides.are_nearest(nearness(text, earlier, first - 1), nearness(text, earlier, last))
+  require layout.is_sound(), 0 <= index < layout.quotations.size
+  require layout.may_be_alone(layout.quotations[index], first, last)
+  require layout.justifies(earlier), layout.are_attributed(index, earlier)
+  require Layout { ..layout, sentences: earlier }.are_right_sides(sides, first, last)
   require tied.size == earlier.size and every at, cut in tied {
     is_chosen = (sides.before and at == first - 1) or (sides.after and at == last)
     cut == if is_chosen { Sentence { ..earlier[at], tie: :attribution } } else { earlier[at] }
   }
 
-  claim has_reasons(text, quotations, sentences, tied)
-  claim every done in 0..index + 1 { is_attributed(text, quotations, done, sentences, tied) }
+  claim layout.justifies(tied) and layout.are_attributed(index + 1, tied)
 
-  prove if sides.before {
-    borders_lone_quotation(text, quotations, sentences, first - 1)
-  } by {
-    unfold borders_lone_quotation(text, quotations, sentences, first - 1)
+  prove if sides.before { layout.borders_lone_quotation(first - 1) } by {
+    unfold layout.borders_lone_quotation(first - 1)
   }
 
-  prove if sides.after { borders_lone_quotation(text, quotations, sentences, last) } by {
-    unfold borders_lone_quotation(text, quotations, sentences, last)
+  prove if sides.after { layout.borders_lone_quotation(last) } by {
+    unfold layout.borders_lone_quotation(last)
   }
 
-  more_ties_strand_nothing(text, quotations, index, sentences, earlier, tied)
-  settles(text, quotations, index, sentences, tied, first, last)
+  prove layout.are_right_sides(sides, first, last)
+  more_ties_strand_nothing(layout, index, earlier, tied)
+  settles(layout, index, tied, first, last)
 }
 
 pub proof fn more_ties_strand_nothing(
-  text: Str,
-  quotations: [Span],
+  layout: Layout,
   count: Int,
-  sentences: [Sentence],
   earlier: [Sentence],
   tied: [Sentence],
 ) {
-  require count <= quotations.size, sentence.only_gained_ties(earlier, tied)
-  require every index in 0..count { is_attributed(text, quotations, index, sentences, earlier) }
-  claim every index in 0..count { is_attributed(text, quotations, index, sentences, tied) } by {
-    unfold is_attributed(text, quotations, index, sentences, earlier)
-    unfold is_attributed(text, quotations, index, sentences, tied)
+  require count <= layout.quotations.size, layout.are_attributed(count, earlier)
+  require sentence.only_gained_ties(earlier, tied)
+  claim every index in 0..count { layout.is_attributed(index, tied) } by {
+    unfold layout.is_attributed(index, earlier)
+    unfold layout.is_attributed(index, tied)
   }
 }

@@ -1,0 +1,131 @@
+// The terms of the claims about attributions. They say which cuts have to be refused and which may
+// be, and only tests cover the few cases in between.
+
+part of attribution
+
+// A story whose sentences have their :quotation ties.
+pub spec data Layout {
+  text: Text,
+  sentences: List<Sentence>,
+  quotations: List<Span>,
+  lexicon: Lexicon,
+} where text.size <= Size.max_items() and is_utf8(text)
+
+// Whether, in `tied`, each quotation that has all of its passage's words keeps its attribution.
+pub spec fn Layout.strands_no_quotation(self, tied: [Sentence]) -> Bool {
+  @are_attributed(@quotations.size, tied)
+}
+
+pub spec fn Layout.are_attributed(self, count: Int, tied: [Sentence]) -> Bool {
+  require count <= @quotations.size
+
+  every index in 0..count { @is_attributed(index, tied) }
+}
+
+spec fn Layout.is_attributed(self, index: Int, tied: [Sentence]) -> Bool {
+  opaque
+
+  require 0 <= index < @quotations.size
+
+  every first: Size, last: Size {
+    if @is_alone(index, first, last) { @are_enough(tied_sides(tied, first, last), first, last) }
+  }
+}
+
+spec fn tied_sides(tied: [Sentence], first: Int, last: Int) -> Sides {
+  Sides { before: is_tied(tied, first - 1), after: is_tied(tied, last) }
+}
+
+spec fn is_tied(sentences: [Sentence], index: Int) -> Bool {
+  sentences.get(index) is some(cut) and cut.tie is not none
+}
+
+// Whether they include one of a passage's nearest neighbors, and each of those that has a speech
+// verb.
+spec fn Layout.are_enough(self, sides: Sides, first: Int, last: Int) -> Bool {
+  (before, after) = (@nearness(first - 1), @nearness(last))
+  if before != after {
+    return if before > after { sides.before } else { sides.after }
+  }
+
+  if before == 0 { return true }
+  (sides.before or sides.after)
+    and (sides.before or not @speaks(first - 1))
+    and (sides.after or not @speaks(last + 1))
+}
+
+// 2 if this sentence and the next share a paragraph, 1 if they don't, and 0 if one doesn't exist.
+spec fn Layout.nearness(self, index: Int) -> Int {
+  if not (0 <= index < @sentences.size - 1 and @sentences[index].is_inside(@text)) { return 0 }
+  cut = @sentences[index]
+  if chars.breaks_paragraph(@text[cut.end..cut.next_start]) { 1 } else { 2 }
+}
+
+spec fn Layout.speaks(self, index: Int) -> Bool {
+  @sentences.get(index) is some(neighbor)
+    and has_unquoted_verb(@text, neighbor.start, neighbor.end, @quotations, @lexicon)
+}
+
+spec fn has_unquoted_verb(
+  text: Str,
+  start: Int,
+  end: Int,
+  quotations: [Span],
+  lexicon: Lexicon,
+) -> Bool {
+  any after in start + 1..end + 1 {
+    lexicon.lists(:speech_verb, text, after)
+      and every quote in quotations { not (quote.start < after <= quote.end) }
+  }
+}
+
+// Whether a quotation that may stand alone is on one side of the cut after this sentence. Only such
+// a cut may be refused for an attribution's sake.
+pub spec fn Layout.borders_lone_quotation(self, index: Int) -> Bool {
+  opaque
+
+  index < @sentences.size - 1 and any quote in @quotations {
+    any first: Size, last: Size {
+      (index == first - 1 or index == last) and @may_be_alone(quote, first, last)
+    }
+  }
+}
+
+// Whether this quotation is the passage's last, and has all of its words.
+spec fn Layout.is_alone(self, index: Int, first: Int, last: Int) -> Bool {
+  require 0 <= index < @quotations.size
+
+  @ends_passage(@quotations[index], first, last)
+    and chars.has_no_word(@text, @sentences[first].start, @quotations[index].start)
+    and (index == @quotations.size - 1 or @sentences[last].end <= @quotations[index + 1].start)
+}
+
+// Whether none of the passage's words follow the quotation, or run straight into it.
+spec fn Layout.may_be_alone(self, quote: Span, first: Int, last: Int) -> Bool {
+  @ends_passage(quote, first, last)
+    and (chars.has_no_word(@text, @sentences[first].start, quote.start)
+      or is_set_off(@text, quote.start))
+}
+
+// Whether a dash, a period or a line break comes between this offset and the word before it.
+spec fn is_set_off(text: Str, offset: Int) -> Bool {
+  any index in 0..offset {
+    chars.holding(text, index) is '-' | '–' | '—' | '.' | '\n'
+      and chars.has_no_word(text, index + 1, offset)
+  }
+}
+
+// Whether sentences[first..=last] are a passage that has this quotation, and no word after it.
+spec fn Layout.ends_passage(self, quote: Span, first: Int, last: Int) -> Bool {
+  @is_passage(first, last)
+    and (first == 0 or @sentences[first - 1].end <= quote.start)
+    and quote.start < @sentences[last].end
+    and chars.has_no_word(@text, quote.end, @sentences[last].end)
+}
+
+spec fn Layout.is_passage(self, first: Int, last: Int) -> Bool {
+  0 <= first <= last < @sentences.size
+    and (first == 0 or @sentences[first - 1].tie != :quotation)
+    and (last == @sentences.size - 1 or @sentences[last].tie != :quotation)
+    and every index in first..last { @sentences[index].tie == :quotation }
+}
