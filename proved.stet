@@ -1,0 +1,23 @@
+// SPEC.md's promises, for the whole way from a desk's style to what an outlet gets.
+
+import ./scan/endings { has_last_word }
+import ./wirecut { Desk, Limit, Span, Style }
+
+pub fn send(style: Style, text: Str, inseparable: [Span], limit: Limit) -> Text? {
+  claim if succeeds and result is some(opening) {
+    text.starts_with(opening) and limit.allows(opening)
+  }
+
+  claim if succeeds and result is some(opening) {
+    every title in style.titles {
+      not has_last_word(text, opening.size, title.trim().trim_suffix("."))
+    }
+  }
+
+  desk = Desk.new(style)
+  prove every title in style.titles { desk.has_title(title.trim().trim_suffix(".")) }
+  story = desk.read(text, inseparable)
+  opening = try story.trim(limit)
+  prove desk.is_safe_cut(text, opening.size)
+  Text(opening)
+}
