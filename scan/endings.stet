@@ -162,7 +162,8 @@ pub inline fn is_initial(text: Str, period: Size) -> Bool {
   proved require text.is_boundary(period)
 
   letter = chars.before(text, period)
-  if not (chars.is_lowercase(letter) or chars.is_capital(letter)) { return false }
+  has_case = chars.is_lowercase(letter) or chars.is_capital(letter)
+  if not (has_case and chars.is_in_word(letter)) { return false }
   proof chars.ends_at(text, period)
   previous = chars.before(text, period - letter.utf8_size())
   if chars.is_in_word(previous) or previous == '&' { return false }

@@ -39,6 +39,10 @@ test "an abbreviation or an initial only ends one before an opener or a new para
   ])
 }
 
+test "a symbol that has a case isn't an initial" {
+  expect_endings(["It was built for Henry Ⅷ.| Lee bought it."])
+}
+
 test "a decimal, an address or a list's number doesn't end one" {
   expect_endings([
     "It rose 3.5% to $1.25.| 12 fell .5 point, says Example.Com.| Lee is 42.| Ng isn't.",

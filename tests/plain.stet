@@ -25,6 +25,8 @@ fn tokens(text: Str) -> List<Token> {
 }
 
 pub fn trim(text: Str, sentences: [Sentence], limit: Limit) -> Str? {
+  require sentences.all(sentence => text.is_boundary(sentence.end))
+
   for sentence in reverse sentences {
     opening = text[..sentence.end]
     fits = match limit {
