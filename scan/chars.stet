@@ -44,9 +44,9 @@ pub inline fn at(text: Str, offset: Size) -> Char {
 
   if offset >= text.size { return ' ' }
   if text[offset] < 0x80 { return Char(text[offset]) }
-  proof is_whole(text, offset)
-  (char, _) = text.bytes.decode_char(offset) else never
-  char
+  proof starts_at(text, offset)
+  var tail = text[offset..]
+  tail.next_char() else never
 }
 
 pub inline fn before(text: Str, offset: Size) -> Char {
