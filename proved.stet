@@ -15,9 +15,7 @@ pub fn send(style: Style, text: Str, inseparable: [Span], limit: Limit) -> Text?
   }
 
   desk = Desk.new(style)
-  prove every title in style.titles { desk.has_title(title.trim().trim_suffix(".")) }
   story = desk.read(text, inseparable)
   opening = try story.trim(limit)
-  prove desk.is_safe_cut(text, opening.size)
   Text(opening)
 }

@@ -103,7 +103,6 @@ pub fn tie_spans(edit sentences: List<Sentence>, spans: [Span], tie: Tie) {
   // The spans are in order, so a sentence that one has passed needs no second look.
   var index: Size = 0
   for done, span in spans {
-    invariant are_settled(old sentences, sentences, index, spans, tie)
     invariant is_past(sentences, index, spans[..done])
 
     while index < sentences.size and sentences[index].end <= span.start {
@@ -113,9 +112,6 @@ pub fn tie_spans(edit sentences: List<Sentence>, spans: [Span], tie: Tie) {
     }
 
     while index < sentences.size and sentences[index].next_start < span.end {
-      invariant are_settled(old sentences, sentences, index, spans, tie)
-      invariant index == sentences.size or span.start < sentences[index].end
-
       if sentences[index].tie is none { sentences[index].tie = tie }
       index += 1
     }

@@ -137,9 +137,11 @@ fn Desk.scan(self, text: Str) -> Found {
   var batch = Batch.new(text), splitter = Splitter.new(text), pairing = Pairing.new(text)
   loop {
     decreases (Int(not batch.is_last), text.size - batch.marked_to)
+
+    // Both passes have read just as far as this batch's start.
     invariant batch.covers(text)
-    invariant splitter.text == text and splitter.has_read(batch.start, @lexicon)
-    invariant pairing.text == text and pairing.has_read(batch.start, @lexicon)
+      and splitter.has_read(batch.start, @lexicon)
+      and pairing.has_read(batch.start, @lexicon)
 
     splitter.add(batch, @lexicon, @glance)
     pairing.add(batch, @lexicon)

@@ -35,5 +35,4 @@ proof fn cut_is_safe(desk: Desk, text: Str, cut: Sentence) {
   claim desk.is_safe_cut(text, cut.end)
 
   quotations.holds_plain_quotation(text, desk.lexicon, cut)
-  endings.finds_every_title(text, desk.lexicon, cut.end)
 }

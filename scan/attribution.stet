@@ -51,7 +51,6 @@ pub fn tie(
       continue
     }
 
-    proof starts_in_a_sentence(text, quote, old sentences)
     while sentences[last].end <= quote.start {
       invariant layout.is_not_past(last, quote.start)
 

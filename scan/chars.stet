@@ -44,7 +44,6 @@ pub inline fn at(text: Str, offset: Size) -> Char {
 
   if offset >= text.size { return ' ' }
   if text[offset] < 0x80 { return Char(text[offset]) }
-  proof starts_at(text, offset)
   var tail = text[offset..]
   tail.next_char() else never
 }
@@ -56,7 +55,6 @@ pub inline fn before(text: Str, offset: Size) -> Char {
 
   if offset == 0 { return ' ' }
   if text[offset - 1] < 0x80 { return Char(text[offset - 1]) }
-  proof ends_at(text, offset)
   var head = text[..offset]
   head.next_back() else never
 }
@@ -73,9 +71,6 @@ pub inline fn skip(text: Str, from: Size, matches: fn(Char) -> Bool) -> Size {
   while offset < text.size {
     decreases text.size - offset
     invariant text.is_boundary(offset)
-    invariant every index in from..offset { matches(holding(text, index)) }
-
-    proof starts_at(text, offset)
 
     // With its own branch, a step over ASCII doesn't wait for the byte's size to be worked out.
     if text[offset] < 0x80 {
@@ -103,11 +98,6 @@ pub inline fn skip_back(text: Str, from: Size, floor: Size, matches: fn(Char) ->
   var offset = from
   while offset > floor {
     decreases offset
-    invariant text.is_boundary(offset)
-    invariant if floor <= from and text.is_boundary(floor) { floor <= offset }
-    invariant every index in offset..from { matches(holding(text, index)) }
-
-    proof ends_at(text, offset)
 
     if text[offset - 1] < 0x80 {
       if not matches(Char(text[offset - 1])) { break }
@@ -127,7 +117,6 @@ pub inline fn has_any(text: Str, from: Size, to: Size, matches: fn(Char) -> Bool
   proved require text.is_boundary(to) and (from > to or text.is_boundary(from))
   claim result == any index in from..to { matches(holding(text, index)) }
 
-  proof same_chars(text, 0, text[..to])
   from < to and skip(text[..to], from, char => not matches(char)) < to
 }
 

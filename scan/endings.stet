@@ -92,11 +92,6 @@ pub proof fn finds_every_title(text: Str, lexicon: Lexicon, end: Size) {
   claim ends_in_title(text, end, lexicon) == any title: Text {
     lexicon.knows(:title, title) and has_last_word(text, end, title)
   }
-
-  unfold ends_in_title(text, end, lexicon)
-  if text.is_boundary(end) {
-    unfold lexicon.lists(:title, text, chars.last_word_end(text, end))
-  }
 }
 
 // The first rule that applies decides.
@@ -136,7 +131,6 @@ fn is_attribution(text: Str, from: Size, lexicon: Lexicon) -> Bool {
   var at = from
   while chars.is_capital(chars.at(text, at)) {
     decreases text.size - at
-    invariant text.is_boundary(at)
 
     end = chars.skip(text, at, char => chars.is_in_word(char) or char is '.' | '-' | '\'' | '’')
     is_name =
@@ -164,7 +158,6 @@ pub inline fn is_initial(text: Str, period: Size) -> Bool {
   letter = chars.before(text, period)
   has_case = chars.is_lowercase(letter) or chars.is_capital(letter)
   if not (has_case and chars.is_in_word(letter)) { return false }
-  proof chars.ends_at(text, period)
   previous = chars.before(text, period - letter.utf8_size())
   if chars.is_in_word(previous) or previous == '&' { return false }
   chars.is_capital(letter) or previous == '.'

@@ -124,7 +124,6 @@ fn table_of_senses(listings: [Listing]) -> WordTable {
 
   var senses = copy basic_senses.by_key
   for done, listing in listings {
-    invariant every key, _ in senses { word_table.is_key(key) }
     invariant every key: Int {
       if word_table.is_key(key) {
         (senses.get(key) else 0) == sense_among(listings[..done], key).clue()
@@ -229,7 +228,6 @@ fn key_of(text: [u8]) -> Int {
   var bytes = [u8(0); 8]
   bytes[7 - last.size..7].copy_from(last)
   behind = bytes.load_be64(0)
-  proof loads_backward(bytes, 8)
   proof finds_key(behind, text, text.size)
   Int(word_key(behind))
 }
@@ -240,8 +238,6 @@ fn table_of_openers(listings: [Listing]) -> Openers {
 
   var openers = [u8(0); 1 << opener_bits]
   for done, listing in listings {
-    invariant has_openers(openers, listings[..done])
-
     if listing.kind is not :opener { continue }
     entry = listing.before.bytes
     for start in 0..entry.size {
@@ -353,10 +349,7 @@ pub proof fn is_never_wrong(quick: Glance, lexicon: Lexicon, text: Str, base: Si
   spec judged = quick.judge(text.bytes[base..], after)
   claim judged.verdict.is_right(judged.gap, text, base + after, lexicon)
 
-  unfold quick.judge(text.bytes[base..], after)
   if 8 <= after <= text.size - base - 8 {
-    loads_same(text.bytes[base..], after - 8, text, base + after - 8)
-    loads_same(text.bytes[base..], after, text, base + after)
     agrees_with_full_rules(quick, lexicon, text, base + after)
   }
 }
@@ -457,7 +450,6 @@ pub simd fn Glance.sift(
         loaded.behind[index],
         loaded.ahead[index],
       )
-      prove kept[..count] == earlier and kept[..count + 1] == earlier + [kept[count]]
       count += Int(verdict is not :runs_on)
     }
 

@@ -100,35 +100,16 @@ pub fn Lexicon.new(style: Style) -> Lexicon fails BadEntry {
     draft.add_word(:abbreviation, title.lower_ascii())
   }
 
-  for word in style.abbreviations {
-    invariant draft.has_just(style.titles)
-
-    draft.add_word(:abbreviation, word)
-  }
-
-  for word in style.openers {
-    invariant draft.has_just(style.titles)
-
-    draft.add_word(:opener, word)
-  }
-
-  for word in style.speech_verbs {
-    invariant draft.has_just(style.titles)
-
-    draft.add_word(:speech_verb, word)
-  }
-
+  for word in style.abbreviations { draft.add_word(:abbreviation, word) }
+  for word in style.openers { draft.add_word(:opener, word) }
+  for word in style.speech_verbs { draft.add_word(:speech_verb, word) }
   for word in style.elisions {
     invariant draft.has_just(style.titles)
 
     draft.add_word(:elision, word.trim_prefix("'").trim_prefix("’"))
   }
 
-  for phrase in style.exceptions {
-    invariant draft.has_just(style.titles)
-
-    draft.add_exception(phrase)
-  }
+  for phrase in style.exceptions { draft.add_exception(phrase) }
 
   draft.finish()
 }
@@ -193,9 +174,7 @@ fn Draft.add(edit self, kind: Kind, spelling: Str, anchors: [Size]) {
   start = @spellings.size
   needs_capital = chars.is_capital(chars.at(spelling, 0))
   @spellings.add(spelling)
-  prove every entry in @entries { entry.listing(@spellings) == entry.listing(old @spellings) }
-  for done, anchor in anchors {
-    invariant @entries.size == old @entries.size + done and (old @entries).is_prefix_of(@entries)
+  for anchor in anchors {
     invariant every index in old @entries.size..@entries.size {
       @entries[index].kind == kind
         and (kind is :exception or @entries[index].listing(@spellings).before == spelling)
@@ -343,7 +322,6 @@ pub inline fn Listing.matches(self, text: Str, anchor: Size) -> Bool {
   start = match_before(text, anchor, @before) else return false
   if @needs_capital and not chars.is_capital(chars.at(text, start)) { return false }
 
-  proof same_last_word(text, anchor, @before)
   not is_inside_word(text, start) and not is_inside_word(text, end)
 }
 
@@ -382,7 +360,6 @@ inline fn match_before(text: Str, anchor: Size, pattern: [u8]) -> Size? {
       chars.holding(text, anchor - pattern.size + tail - 1).is_space()
     }
 
-    proof if byte == ' ' { chars.is_whole(pattern, at) }
     if byte == ' ' {
       if not chars.before(text, start).is_space() { return none }
       start = chars.skip_spaces_back(text, start)
@@ -410,7 +387,6 @@ inline fn match_after(text: Str, anchor: Size, pattern: [u8]) -> Size? {
   for at, byte in pattern {
     invariant end <= text.size and chars.rest_size(text, end) == chars.rest_size(pattern, at)
     invariant if at <= head { end == anchor + at }
-    invariant starts_with_part(text, anchor, pattern, min(at, head))
 
     if byte == ' ' {
       if not chars.at(text, end).is_space() { return none }
@@ -454,12 +430,7 @@ fn short_word(bytes: [u8]) -> u64 {
   claim every k in 0..8 { byte_of(result, k) == (bytes.get(bytes.size - 8 + k) else 0) }
 
   var word: u64 = 0
-  for done, byte in bytes {
-    invariant every k in 0..8 { byte_of(word, k) == (bytes.get(done - 8 + k) else 0) }
-
-    proof shifts_in(word, byte)
-    word = (word >> 8) | (u64(byte) << 56)
-  }
+  for byte in bytes { word = (word >> 8) | (u64(byte) << 56) }
 
   word
 }

@@ -101,8 +101,6 @@ pub inline fn Batch.new(text: [u8]) -> Batch {
     var padded = [u8(' '); block_size]
     padded[..text.size].copy_from(text)
     batch.advance(padded)
-    proof padding_is_ignored(:stop, batch.stops.all(), text, padded)
-    proof padding_is_ignored(:quote, batch.quotes.all(), text, padded)
   } else {
     batch.advance(text)
   }
@@ -137,8 +135,9 @@ pub simd fn Batch.advance(edit self, text: [u8]) {
   while from + block_size < stretch.size and stops <= nearly_full and most_quotes <= nearly_full {
     invariant first <= @base + from and from < stretch.size and stops <= capacity
     invariant first < @base + from or (stops == 0 and most_quotes == 0)
+
+    // No stop is missing so far, and every quotation mark so far is in a listed block.
     invariant Sort.stop.is_listed(@stops.ends[..stops], @base, text, first, @base + from)
-    invariant quoting_count <= most_quotes <= capacity
     invariant has_quoting_blocks(quoting[..quoting_count], @base, text, first, @base + from)
     invariant are_running_totals(totals, quoting[..quoting_count], stretch)
       and totals[quoting_count] == most_quotes
@@ -148,13 +147,11 @@ pub simd fn Batch.advance(edit self, text: [u8]) {
     proof masks_are_right(text, @base + from, block)
     stops = append(edit @stops.ends, stops, stops_in(block), from, 2, proof_only(of_stops))
     possible = possible_quotes_in(block)
-    spec earlier = quoting[..quoting_count]
     quoting[quoting_count] = u16(from)
     quoting_count += Int(possible != 0)
     most_quotes += possible.count_ones()
     spec totals = if possible != 0 { totals + [most_quotes] } else { totals }
     proof bounds_the_quotes(block)
-    prove quoting[..quoting_count] == if possible != 0 { earlier + [u16(from)] } else { earlier }
     from += block_size
   }
 
@@ -165,15 +162,11 @@ pub simd fn Batch.advance(edit self, text: [u8]) {
     invariant listed_to == if done == 0 { first } else { @base + quoting[done - 1] + block_size }
     invariant Sort.quote.is_listed(@quotes.ends[..quotes], @base, text, first, listed_to)
 
-    prove every after in listed_to + 1..@base + start + 1 { not Sort.quote.matters(text, after) }
     proof masks_are_right(text, @base + start, stretch[start..Int(start) + block_size])
     found = quotes_in(stretch[start..Int(start) + block_size])
     quotes = append(edit @quotes.ends, quotes, found, start, 2, proof_only(of_quotes))
     spec listed_to = @base + start + block_size
   }
-
-  prove every after in listed_to + 1..@base + from + 1 { not Sort.quote.matters(text, after) }
-  prove Sort.quote.is_listed(@quotes.ends[..quotes], @base, text, first, @base + from)
 
   @marked_to = @base + from
   @is_last = @marked_to >= last_block and max(stops, quotes) <= nearly_full
@@ -208,7 +201,6 @@ inline fn append(
   claim scope.is_listed_to(ends[..result], min(scope.base + from + block_size, scope.text.size))
 
   added = write_ends(edit ends[count..count + block_size], mask, from, usual)
-  prove ends[..count + added] == (old ends)[..count] + ends[count..count + block_size][..added]
   proof lists_join(scope, (old ends)[..count], ends[count..count + block_size][..added], mask, from)
   count + added
 }

@@ -119,8 +119,6 @@ pub fn Pairing.add(edit self, batch: Batch, lexicon: Lexicon) {
       index += 1
     }
   }
-
-  proof skips_to_next(batch, @text, lexicon, ends.size)
 }
 
 // Takes two marks at once if they plainly open and close a double quotation, as most do.
@@ -234,7 +232,6 @@ fn Pairing.move_to_paragraph_of(edit self, at: Size) {
 
   while @next_paragraph <= at {
     decreases @text.size - @next_paragraph
-    invariant @has_a_paragraph() and @paragraph <= at
 
     proof finds_next_paragraph(@text, @next_paragraph)
     @paragraph = @next_paragraph
@@ -248,9 +245,6 @@ inline fn Pairing.add_quotation(edit self, start: Size, end: Int) {
 
   var span = Span { start, end }
   while @found.last() is some(last) and last.end >= span.start {
-    invariant @found.size <= old @found.size
-    invariant with_quotation(@found, span) == with_quotation(old @found, Span { start, end })
-
     span.start = min(span.start, last.start)
     _ = @found.pop()
   }

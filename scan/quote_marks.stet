@@ -49,7 +49,6 @@ pub inline fn role_of(text: Str, at: Size, lexicon: Lexicon) -> Role {
   claim never panics
   claim terminates
 
-  proof chars.starts_at(text, at)
   mark = chars.at(text, at)
   previous = chars.before(text, at)
   next = chars.at(text, at + mark.utf8_size())
@@ -157,8 +156,6 @@ pub proof fn plain_pair_has_roles(
 
   finds_double_mark(text, first_end)
   finds_double_mark(text, second_end)
-  unfold mark_before(text, first_end, lexicon)
-  unfold mark_before(text, second_end, lexicon)
 }
 
 proof fn finds_double_mark(text: Str, end: Size) {
@@ -174,12 +171,9 @@ proof fn finds_double_mark(text: Str, end: Size) {
     and chars.is_one(text, end - found.0, end)
   claim found.1 == text[end - found.0 - 1]
 
-  bytes = text.bytes.load_le32(end - 4)
-  prove every k in 0..4 { u8.wrap(bytes >> (8 * k)) == text[end - 4 + k] }
   prove (found.0 == 1 and text[end - 1] == '"')
     or (found.0 == 3
       and text[end - 3] == 0xe2
       and text[end - 2] == 0x80
       and text[end - 1] is 0x9c | 0x9d)
-  chars.starts_at(text, end - found.0)
 }

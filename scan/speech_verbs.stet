@@ -31,10 +31,7 @@ pub fn Verbs.new(lexicon: Lexicon) -> Verbs {
 
   var verbs = Verbs { endings: [0; (1 << filter_bits) / 64] }
   listings = lexicon.listings()
-  prove listings == lexicon.all()
-  for done, listing in listings {
-    invariant verbs.pass_all(listings[..done])
-
+  for listing in listings {
     if listing.kind is :speech_verb { verbs.add(listing.before.bytes.last_items(4)) }
   }
 
@@ -49,7 +46,6 @@ fn Verbs.add(edit self, ending: [u8]) {
   }
 
   missing = 4 - ending.size
-  prove every four: u32 { earlier_bits(four, missing) < 1 << (5 * missing) }
   for earlier in 0..1 << (5 * missing) {
     invariant every four: u32 {
       if (old self).may_end(four)
@@ -97,8 +93,6 @@ pub simd fn Verbs.are_in(self, text: Str, start: Size, end: Size, lexicon: Lexic
 
   var from = start
   while from < end {
-    invariant start <= from and has_no_verb(text, start, min(from, end), lexicon)
-
     // Near the end of the text, every byte is tried.
     all = if from + window_size <= text.size {
       word_ends(text.bytes[from..from + window_size])

@@ -99,6 +99,8 @@ fn Splitter.judge(edit self, after: Size, lexicon: Lexicon) {
   word_end = chars.skip_back(@text, mark, @previous_mark, char => not chars.is_in_word(char))
   if word_end > @previous_mark { @word_end = word_end }
   @previous_mark = mark
+
+  // The shortcut finds the word that a search all the way back would.
   prove @word_end == chars.last_word_end(@text, mark)
 
   if endings.is_ending(@text, Candidate { word_end: @word_end, mark, end, next_start }, lexicon) {

@@ -90,8 +90,6 @@ fn place(group: [Int], edit slots: [Int; 1 << slot_bits]) -> u64 {
   }
 
   for attempt in 0..200 {
-    invariant slots == old slots
-
     multiplier = hash(u64(2 * attempt + 3))
     var placed: Size = 0
     for done, entry in group {

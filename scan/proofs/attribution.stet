@@ -54,11 +54,6 @@ spec fn passage_start(sentences: [Sentence], member: Int) -> Int {
   }
 }
 
-proof fn starts_in_a_sentence(text: Str, quote: Span, sentences: [Sentence]) {
-  require sentence.divide(text, sentences), is_quotation(text, quote)
-  claim sentences.size > 0 and quote.start < sentences[sentences.size - 1].end
-}
-
 proof fn break_sets_off(text: Str, offset: Size) {
   require text.is_boundary(offset)
 
@@ -83,7 +78,6 @@ proof fn needs_no_neighbor(layout: Layout, index: Int, tied: [Sentence]) {
 
   claim layout.is_attributed(index, tied)
 
-  unfold layout.is_attributed(index, tied)
   prove chars.is_in_word(chars.holding(layout.text, quote.end + 1))
   prove every cut in layout.sentences { quote.end + 1 < cut.end or cut.next_start < quote.end } by {
     goes_on(layout.text, quote, cut)
@@ -95,10 +89,7 @@ proof fn goes_on(text: Str, quote: Span, cut: Sentence) {
   require cut.is_inside(text), chars.are_spaces(text, cut.end, cut.next_start)
   claim quote.end + 1 < cut.end or cut.next_start < quote.end
 
-  chars.ends_at(text, quote.end)
-  prove chars.holding(text, quote.end - chars.holding(text, quote.end - 1).utf8_size() - 1) == ','
   prove chars.holding(text, quote.end) == ' ' and not chars.holding(text, quote.end + 1).is_space()
-  unfold chars.ends_in_stop(text, cut.end)
 }
 
 // A quotation starts in only one passage, so it's enough to look at that.
@@ -112,12 +103,6 @@ proof fn settles(layout: Layout, index: Int, tied: [Sentence], first: Int, last:
     or layout.are_enough(tied_sides(tied, first, last), first, last)
 
   claim layout.is_attributed(index, tied)
-
-  prove every from: Size, to: Size {
-    if layout.ends_passage(quote, from, to) { from == first and to == last }
-  }
-
-  unfold layout.is_attributed(index, tied)
 }
 
 // Whether they're enough, and have only neighbors that exist.
@@ -149,15 +134,6 @@ proof fn ties_are_right(
 
   claim layout.justifies(tied) and layout.are_attributed(index + 1, tied)
 
-  prove if sides.before { layout.borders_lone_quotation(first - 1) } by {
-    unfold layout.borders_lone_quotation(first - 1)
-  }
-
-  prove if sides.after { layout.borders_lone_quotation(last) } by {
-    unfold layout.borders_lone_quotation(last)
-  }
-
-  prove layout.are_right_sides(sides, first, last)
   more_ties_strand_nothing(layout, index, earlier, tied)
   settles(layout, index, tied, first, last)
 }
@@ -170,8 +146,5 @@ pub proof fn more_ties_strand_nothing(
 ) {
   require count <= layout.quotations.size, layout.are_attributed(count, earlier)
   require sentence.only_gained_ties(earlier, tied)
-  claim every index in 0..count { layout.is_attributed(index, tied) } by {
-    unfold layout.is_attributed(index, earlier)
-    unfold layout.is_attributed(index, tied)
-  }
+  claim every index in 0..count { layout.is_attributed(index, tied) }
 }

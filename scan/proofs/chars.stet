@@ -18,9 +18,6 @@ pub spec fn is_one(text: Str, start: Int, end: Int) -> Bool {
 pub proof fn is_whole(text: [u8], start: Int) {
   require is_utf8(text), text.is_boundary(start), start < text.size
   claim utf8_whole(text, start) and text.is_boundary(start + utf8_width(text[start]))
-
-  utf8_part(text, start, text.size)
-  utf8_rest(text[start..])
 }
 
 pub proof fn starts_at(text: Str, start: Int) {
@@ -28,10 +25,6 @@ pub proof fn starts_at(text: Str, start: Int) {
   claim is_one(text, start, start + holding(text, start).utf8_size())
 
   is_whole(text, start)
-  unfold holding(text, start)
-  unfold holding(text, start + 1)
-  unfold holding(text, start + 2)
-  unfold holding(text, start + 3)
 }
 
 pub proof fn ends_at(text: Str, end: Int) {
@@ -63,12 +56,7 @@ pub proof fn stay_in_step(a: [u8], at_a: Int, b: [u8], at_b: Int) {
   require rest_size(a, at_a) == rest_size(b, at_b), a[at_a].lower_ascii() == b[at_b].lower_ascii()
   claim rest_size(a, at_a + 1) == rest_size(b, at_b + 1)
 
-  if a.is_boundary(at_a) {
-    is_whole(a, at_a)
-    is_whole(b, at_b)
-    unfold rest_size(a, at_a + 1) 4
-    unfold rest_size(b, at_b + 1) 4
-  }
+  if a.is_boundary(at_a) { is_whole(b, at_b) }
 }
 
 // The prover can't search Unicode's tables, so the build does.
@@ -94,11 +82,6 @@ pub proof fn same_chars(text: Str, start: Int, piece: Str) {
     every index in 0..piece.size { piece[index] == text[start + index] }
   claim every index in start..start + piece.size {
     holding(text, index) == holding(piece, index - start)
-  } by {
-    first = start_of(piece, index - start)
-    starts_at(piece, first)
-    starts_at(text, start + first)
-    prove holding(text, start + first) == holding(piece, first)
   }
 }
 
@@ -110,5 +93,4 @@ pub proof fn no_space_is_in_a_word(char: Char) {
   claim not (char.is_space() and is_in_word(char))
 
   prove spaces_are_no_words
-  prove Char.of(u32(Int(char))) == char
 }

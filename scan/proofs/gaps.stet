@@ -48,12 +48,10 @@ proof fn key_is_right(text: Str, start: Size, size: Int, key: u64, shape: Shape,
   claim is_gap(text, start, size, shape, clues)
 
   bytes = key.le_bytes()
-  prove every k in 0..8 { bytes[k] == byte_of(key, k) }
   prove every k in 0..size { text[start + k] != 0xff } by {
     if text.is_boundary(start + k) { chars.is_whole(text, start + k) }
   }
 
-  prove byte_of(key, 0) != byte_of(unused, 0)
   prove bytes.find_or_end(0xff) == size
   if bytes[..size].utf8() is some(gap) { reads_alike(text, start, gap, shape, clues) }
 }
@@ -69,8 +67,6 @@ proof fn reads_alike(text: Str, start: Size, gap: Str, shape: Shape, clues: u8) 
   prove chars.holding(text, start + shape.closers_end).is_space()
   prove end == start + shape.closers_end
   prove not chars.holding(text, start + shape.spaces_end).is_space()
-  prove next_start == start + shape.spaces_end
   prove text[end..next_start] == gap[shape.closers_end..shape.spaces_end]
   prove gap.size == 8 or chars.is_in_word(chars.holding(text, start + gap.size))
-  prove gap.size == 8 or chars.skip_marks(text, next_start) == start + gap.size
 }

@@ -5,10 +5,6 @@ part of glance
 proof fn loads_backward(text: [u8], after: Int) {
   require 8 <= after <= text.size
   claim every k in 0..8 { byte_of(text.load_be64(after - 8), k) == text[after - 1 - k] }
-
-  word = text.load_le64(after - 8)
-  loaded_word_has_bytes(text, after - 8)
-  prove every k in 0..8 { byte_of(word.swap_bytes(), k) == byte_of(word, 7 - k) } by bits
 }
 
 // Whether the word before the stop has this many bytes, where 7 stands for more too.
@@ -79,7 +75,6 @@ proof fn short_key_spells(key: u64, text: [u8], end: Int, entry: [u8]) {
   claim words.ends_like(text, end, entry)
 
   size = words.last_size(text, end)
-  prove words.last_size(entry, entry.size) == entry.size
   prove every k in 1..8 { (byte_of(key, k) != 0) == (k <= size) } by {
     case_is_one_bit(byte_before(text, end, k), 'a')
   }
@@ -88,7 +83,6 @@ proof fn short_key_spells(key: u64, text: [u8], end: Int, entry: [u8]) {
     case_is_one_bit(byte_before(entry, entry.size, k), 'a')
   }
 
-  prove byte_of(key, entry.size) != 0 and byte_of(key, entry.size + 1) == 0
   prove size == entry.size
   prove every index in end - size..end {
     text[index].lower_ascii() == entry[index - end + size].lower_ascii()

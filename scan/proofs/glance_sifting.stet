@@ -55,8 +55,6 @@ proof fn sifts_one_more(
   )
 
   prove judged.verdict is :unsure or judged == quick.judge(text, judged.after) by {
-    unfold quick.judge(text, judged.after)
-    unfold is_loaded(text, judged.after, behind, ahead)
     doubts_other_stops(quick, 0, ahead)
   }
 }

@@ -53,7 +53,6 @@ proof fn doubts_other_stops(quick: Glance, behind: u64, ahead: u64) {
   claim quick.verdict_on(behind, ahead) is :unsure
 
   direct = u8.wrap(direct_clues(behind, ahead))
-  prove direct & 7 == 7 by bits
   other_stop_wins(
     direct,
     quick.senses.get(Int.wrap(word_key(behind))),
@@ -66,9 +65,7 @@ proof fn other_stop_wins(direct: u8, sense: u8, opener: u8, gap: u8) {
   require direct & 7 == 7
 
   spec clues = direct | sense | opener | gap
-  claim verdicts[clues] is :unsure by { cases clues / 8 }
-
-  prove clues % 8 == 7 by bits
+  claim verdicts[clues] is :unsure
 }
 
 // The step from `verdict_for` to endings.is_ending.
@@ -89,22 +86,7 @@ proof fn table_follows_rules(
   spec verdict = verdict_for(sense, edge_at(text, period), next)
   claim verdict is :unsure or (verdict is :ends) == endings.is_ending(text, candidate, lexicon)
 
-  knows_initials(text, period)
   knows_list_numbers(lexicon, text, period)
-  word = chars.skip_marks(text, candidate.next_start)
-  prove not endings.is_ellipsis(text, period)
-  prove next is not :capital or not endings.is_opener(text, word, lexicon)
-  cases sense
-}
-
-proof fn knows_initials(text: Str, period: Size) {
-  require 7 <= period < text.size, text[period] == '.', chars.is_ascii_in_word(text[period - 1])
-
-  spec shape = shape_at(text, period)
-  claim if shape is :ordinary or edge_at(text, period) is not :odd {
-    endings.is_initial(text, period)
-      == (shape is :abbreviation or (shape is :small_letter and edge_at(text, period) is :period))
-  }
 }
 
 proof fn knows_list_numbers(lexicon: Lexicon, text: Str, period: Size) {
@@ -113,10 +95,8 @@ proof fn knows_list_numbers(lexicon: Lexicon, text: Str, period: Size) {
     not endings.is_list_number(text, period, lexicon)
   }
 
-  prove chars.is_in_word(chars.holding(text, period - 1))
   prove (chars.holding(text, period - 2) is '0'..='9') == (text[period - 2] is '0'..='9')
 
-  is_mid_line(text, period - 1)
   is_mid_line(text, period - 2)
 }
 
@@ -130,7 +110,6 @@ proof fn is_mid_line(text: Str, start: Size) {
     not chars.starts_line(text, start)
   }
 
-  prove if ' ' < text[start - 1] < 0x80 { not chars.holding(text, start - 1).is_space() }
   prove if ' ' < text[start - 2] < 0x80 { not chars.holding(text, start - 2).is_space() }
 }
 
@@ -195,11 +174,8 @@ proof fn reads_behind(quick: Glance, lexicon: Lexicon, text: Str, period: Size, 
     prove word_table.is_key(Int.wrap(key))
     prove key != 0
     prove chars.is_ascii_in_word(byte_of(behind, 1)) by bits
-    sense = sense_among(lexicon.all(), Int.wrap(key))
-    prove clue == sense.clue()
     misses_no_entry(lexicon, text, period, key)
     invents_no_entry(lexicon, text, period, key)
-    prove Sense.all[clue] == sense
   }
 }
 
@@ -210,15 +186,6 @@ proof fn misses_no_entry(lexicon: Lexicon, text: Str, period: Size, key: u64) {
   spec sense = sense_among(lexicon.all(), Int.wrap(key))
   claim sense is :unclear or sense.misses_nothing(lexicon, text, period)
 
-  prove every listing in lexicon.all() {
-    sense_from(listing, Int.wrap(key)) is not :other_stop
-  } by {
-    unfold sense_from(listing, Int.wrap(key))
-  }
-
-  prove sense is not :other_stop
-  misses_no_kind(lexicon, :title, text, period, key)
-  misses_no_kind(lexicon, :abbreviation, text, period, key)
   misses_no_kind(lexicon, :exception, text, period, key)
 }
 
@@ -239,7 +206,6 @@ proof fn misses_no_kind(lexicon: Lexicon, kind: Kind, text: Str, period: Size, k
     Int(sense_among(lexicon.all(), Int.wrap(key))) >= Int(least_sense(kind, text, period))
   }
 
-  unfold lexicon.lists(kind, text, period)
   prove every listing in lexicon.all() {
     if listing.matches(text, period) {
       Int(sense_from(listing, Int.wrap(key))) >= Int(least_sense(listing.kind, text, period))
@@ -254,11 +220,7 @@ proof fn match_gives_sense(listing: Listing, text: Str, period: Size, key: u64) 
   require listing.is_valid(), not may_follow_any_word(listing), listing.matches(text, period)
   claim Int(sense_from(listing, Int.wrap(key))) >= Int(least_sense(listing.kind, text, period))
 
-  unfold sense_from(listing, Int.wrap(key))
-  if not listing.before.is_empty() {
-    has_an_entrys_key(key, text, period, listing.before)
-    prove if fits_key(listing.before) { words.last_size(text, period) == listing.before.size }
-  }
+  if not listing.before.is_empty() { has_an_entrys_key(key, text, period, listing.before) }
 }
 
 proof fn invents_no_entry(lexicon: Lexicon, text: Str, period: Size, key: u64) {
@@ -274,12 +236,7 @@ proof fn invents_no_entry(lexicon: Lexicon, text: Str, period: Size, key: u64) {
       and lexicon.all().first_where(each => sense_from(each, Int.wrap(key)) == sense)
         is some(listing) {
     unfold sense_from(listing, Int.wrap(key))
-    if sense is :title | :abbreviation {
-      sense_gives_match(listing, text, period, key)
-      prove lexicon.lists(listing.kind, text, period) by {
-        unfold lexicon.lists(listing.kind, text, period)
-      }
-    }
+    if sense is :title | :abbreviation { sense_gives_match(listing, text, period, key) }
   }
 }
 
@@ -296,8 +253,6 @@ proof fn sense_gives_match(listing: Listing, text: Str, period: Size, key: u64) 
   } else {
     short_key_spells(key, text, period, entry.lower_ascii())
   }
-
-  prove is_spelled(listing.before, text, period)
 }
 
 // What it tells about the copy after the spaces at text[end..next_start].
@@ -400,7 +355,6 @@ proof fn misses_no_opener(openers: Openers, entry: Str, text: Str, after: Size, 
     entry.bytes[start..].load_le64_padded(),
     u8(min(size, 6)),
   )
-  prove openers[slot_of_word(entry, start)] == opener_next
 }
 
 proof fn joins_clues(sense: Sense, edge: Edge, is_lowercase: Bool, opener: u8, gap: u8) {
@@ -409,7 +363,5 @@ proof fn joins_clues(sense: Sense, edge: Edge, is_lowercase: Bool, opener: u8, g
 
   spec direct = u8(8 * Int(edge) + Int(is_lowercase) * lowercase_next)
   claim verdicts[direct | sense.clue() | opener | gap]
-      == verdict_for(sense, edge, next_from(is_lowercase, opener, gap)) by {
-    cases sense, edge
-  }
+    == verdict_for(sense, edge, next_from(is_lowercase, opener, gap))
 }

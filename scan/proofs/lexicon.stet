@@ -66,25 +66,6 @@ spec fn starts_with_part(text: [u8], start: Int, pattern: [u8], size: Int) -> Bo
   }
 }
 
-proof fn same_last_word(text: Str, end: Size, pattern: [u8]) {
-  require end <= text.size, ends_with_part(text, end, pattern, tail_start(pattern))
-
-  spec start = end - pattern.size + tail_start(pattern)
-
-  require tail_start(pattern) == 0 or chars.holding(text, start - 1).is_space()
-
-  claim if not pattern.is_empty() and not splits_word(text, start) {
-    words.ends_like(text, end, pattern)
-  }
-
-  if not pattern.is_empty() and not splits_word(text, start) {
-    prove words.last_size(text, end) <= end - start
-    prove words.last_size(pattern, pattern.size) <= end - start
-    prove words.last_size(text, end) <= words.last_size(pattern, pattern.size)
-    prove words.last_size(text, end) >= words.last_size(pattern, pattern.size)
-  }
-}
-
 proof fn match_has_key(listing: Listing, text: Str, anchor: Size) {
   require text.is_boundary(anchor), listing.matches(text, anchor)
   claim listing.key() == if listing.before.is_empty() { 0 } else { word_key(text, anchor) }
@@ -136,10 +117,4 @@ proof fn counts_clear_bytes(word: u64, size: u8) {
   }
 
   claim word.leading_zeros() / 8 == size by bits
-}
-
-proof fn shifts_in(word: u64, byte: u8) {
-  claim every k in 0..8 {
-    byte_of((word >> 8) | (u64(byte) << 56), k) == if k < 7 { byte_of(word, k + 1) } else { byte }
-  } by bits
 }

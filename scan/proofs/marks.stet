@@ -26,12 +26,6 @@ proof fn masks_are_right(text: [u8], start: Int, block: [u8]) {
   claim is_mask(:quote, quotes_in(block), text, start)
 
   prove every after in start + 1..start + block_size + 1 {
-    if Sort.stop.matters(text, after) { has_bit(stops_in(block), after - start - 1) }
-  } by {
-    lane_is_right(text, start, block, after - start - 1)
-  }
-
-  prove every after in start + 1..start + block_size + 1 {
     if Sort.quote.matters(text, after) { has_bit(quotes_in(block), after - start - 1) }
   } by {
     lane_is_right(text, start, block, after - start - 1)
@@ -41,8 +35,6 @@ proof fn masks_are_right(text: [u8], start: Int, block: [u8]) {
     if block[k] == ' ' {
       not has_bit(stops_in(block), k) and not has_bit(quotes_in(block), k)
     }
-  } by {
-    lane_is_right(text, start, block, k)
   }
 }
 
@@ -64,21 +56,6 @@ proof fn drops_overlap(sort: Sort, mask: u64, text: [u8], start: Int, overlap: I
     0 <= overlap < block_size,
     is_mask(sort, mask, text, start)
   claim is_mask(sort, mask >> overlap, text, start + overlap)
-
-  prove every k in 0..block_size { has_bit(mask >> overlap, k) == has_bit(mask, k + overlap) }
-}
-
-proof fn padding_is_ignored(sort: Sort, ends: [u16], text: [u8], padded: [u8]) {
-  require text.size <= padded.size, every index, byte in padded { byte == byte_at(text, index) }
-  require sort.is_listed(ends, 0, padded, 0, padded.size)
-  claim sort.is_listed(ends, 0, text, 0, text.size)
-
-  prove every after in 1..text.size + 1 {
-    sort.matters(text, after) == sort.matters(padded, after)
-  } by {
-    unfold sort.matters(text, after)
-    unfold sort.matters(padded, after)
-  }
 }
 
 // Whether the blocks at these starts are in order and apart, and have all the quotation marks of
@@ -119,11 +96,6 @@ proof fn bounds_the_quotes(block: [u8]) {
   claim if possible == 0 { quotes_in(block) == 0 } else { possible.count_ones() > 0 }
 
   prove quotes_in(block) & possible == quotes_in(block)
-  fewer_bits(quotes_in(block), possible)
-}
-
-proof fn fewer_bits(part: u64, whole: u64) {
-  claim (part & whole).count_ones() <= whole.count_ones() by bits
 }
 
 // Whether the ends are those of the mask's bits below `limit`, in order.

@@ -8,12 +8,7 @@ pub proof fn holds_plain_quotation(text: Str, lexicon: Lexicon, cut: Sentence) {
     cut.splits_any(plain_quotations(text, lexicon))
   }
 
-  unfold is_plainly_quoted(text, cut.end, lexicon)
   if is_plainly_quoted(text, cut.end, lexicon) {
-    prove every later in cut.end + 1..cut.next_start + 1 { not could_close(text, later) } by {
-      unfold could_close(text, later)
-    }
-
     prove every after in 1..cut.end + 1 {
       if plainly_opens(text, after, lexicon)
           and (every later in after + 1..cut.end + 1 { not could_close(text, later) }) {
@@ -25,7 +20,6 @@ pub proof fn holds_plain_quotation(text: Str, lexicon: Lexicon, cut: Sentence) {
 
     stays_quoted(text, lexicon, cut, text.size)
     reading = read_to(text, lexicon, text.size)
-    unfold plain_quotations(text, lexicon)
     if reading.open is some(open) {
       merging_loses_nothing(reading.found, Span { start: open.start, end: text.size + 1 }, cut)
     }
@@ -48,9 +42,6 @@ proof fn stays_open(text: Str, lexicon: Lexicon, after: Int, to: Int) {
   }
 
   plain_marks_have_roles(text, lexicon, to)
-  if mark_before(text, to, lexicon) is some(mark) {
-    unfold read_to(text, lexicon, to - 1).after_mark(text, mark)
-  }
 }
 
 proof fn plain_marks_have_roles(text: Str, lexicon: Lexicon, after: Int) {
@@ -61,9 +52,6 @@ proof fn plain_marks_have_roles(text: Str, lexicon: Lexicon, after: Int) {
 
   claim if found is some(mark) { mark.role is :apostrophe or could_close(text, after) }
 
-  unfold plainly_opens(text, after, lexicon)
-  unfold could_close(text, after)
-  unfold mark_before(text, after, lexicon)
   chars.no_space_is_in_a_word(around(text, after).0)
   if follows_mark(text, after) { chars.ends_at(text, after) }
 }
@@ -76,7 +64,6 @@ proof fn stays_quoted(text: Str, lexicon: Lexicon, cut: Sentence, to: Int) {
 
   if cut.next_start < to {
     stays_quoted(text, lexicon, cut, to - 1)
-    describes_mark(text, lexicon, to)
     if mark_before(text, to, lexicon) is some(mark) {
       mark_loses_nothing(read_to(text, lexicon, to - 1), text, mark, cut)
     }
@@ -89,7 +76,6 @@ proof fn mark_loses_nothing(reading: Reading, text: Str, mark: Mark, cut: Senten
   spec next = reading.after_mark(text, mark)
   claim next.opened_before(cut.end) or cut.splits_any(next.found)
 
-  unfold reading.after_mark(text, mark)
   prove every start: Size {
     if start < cut.end or cut.splits_any(reading.found) {
       cut.splits_any(reading.closed(text, start, mark).found)

@@ -53,10 +53,7 @@ proof fn passes_over(text: Str, lexicon: Lexicon, from: Int, to: Int) {
 
   if from < to {
     passes_over(text, lexicon, from, to - 1)
-    if mark_before(text, to, lexicon) is some(mark) {
-      every_mark_matters(text, lexicon, to)
-      unfold read_to(text, lexicon, from).after_mark(text, mark)
-    }
+    if mark_before(text, to, lexicon) is some(mark) { every_mark_matters(text, lexicon, to) }
   }
 }
 
@@ -65,8 +62,6 @@ proof fn every_mark_matters(text: Str, lexicon: Lexicon, after: Int) {
     mark.role is :apostrophe or Sort.quote.matters(text, after)
   }
 
-  unfold mark_before(text, after, lexicon)
-  unfold Sort.quote.matters(text, after)
   if follows_mark(text, after) { chars.ends_at(text, after) }
 }
 
@@ -76,7 +71,6 @@ proof fn describes_mark(text: Str, lexicon: Lexicon, after: Int) {
     mark.end == after and starts_mark(text, mark.start, after)
   }
 
-  unfold mark_before(text, after, lexicon)
   if follows_mark(text, after) { chars.ends_at(text, after) }
 }
 
@@ -136,7 +130,6 @@ proof fn stays_sound(reading: Reading, text: Str, mark: Mark) {
     starts_mark(text, mark.start, mark.end)
   claim reading.after_mark(text, mark).is_sound(text, mark.end)
 
-  unfold reading.after_mark(text, mark)
   prove every start in 0..mark.end {
     if text.is_boundary(start) { reading.closed(text, start, mark).is_sound(text, mark.end) }
   } by {
@@ -165,7 +158,6 @@ pub proof fn plain_quotations_are_sound(text: Str, lexicon: Lexicon) {
 
   reading = read_to(text, lexicon, text.size)
   reading_is_sound(text, lexicon, text.size)
-  unfold plain_quotations(text, lexicon)
   if reading.open is some(open) {
     merging_is_sound(text, reading.found, Span { start: open.start, end: text.size + 1 })
   }

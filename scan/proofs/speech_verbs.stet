@@ -43,17 +43,8 @@ proof fn has_same_bit(four: u32, bytes: [u8; 4], ending: [u8], earlier: Int) {
 
   claim bit_of(four) == bit_of(bytes.load_le32(0))
 
-  unpacks(four, u8(missing))
   word = bytes.load_le32(0)
-  prove every k in 0..4 { byte_of(word, k) == bytes[k] }
-  prove every k in 0..4 { low_bits(word, k) == low_bits(four, k) } by { cases k }
   same_low_bits(four, word)
-}
-
-proof fn unpacks(four: u32, count: u8) {
-  claim every k in 0..4 {
-    k >= count or (earlier_bits(four, count) >> (5 * k)) & 31 == low_bits(four, k)
-  } by bits
 }
 
 proof fn same_low_bits(a: u32, b: u32) {
@@ -69,8 +60,6 @@ proof fn filter_misses_no_verb(verbs: Verbs, text: Str, after: Int, lexicon: Lex
       and (after < 4 or verbs.may_end(text.bytes.load_le32(after - 4)))
   }
 
-  unfold lexicon.lists(:speech_verb, text, after)
-  unfold verbs.suit(lexicon)
   if text.is_boundary(after)
       and lexicon.all()
           .first_where(each => each.kind is :speech_verb and is_spelled(each.before, text, after))
@@ -98,12 +87,6 @@ proof fn spelling_is_seen(verb: Str, text: Str, after: Int) {
   }
 
   prove text[after - 1].lower_ascii() == verb[verb.size - 1].lower_ascii()
-  prove every byte: u8 { byte.lower_ascii() & 31 == byte & 31 }
-  if after >= 4 {
-    prove every k in 0..4 {
-      byte_of(text.bytes.load_le32(after - 4), k) == text[after - 4 + k]
-    }
-  }
 }
 
 proof fn window_misses_no_verb(verbs: Verbs, text: Str, from: Size, lanes: u64, lexicon: Lexicon) {

@@ -17,10 +17,8 @@ proof fn every_ending_matters(text: Str, lexicon: Lexicon, after: Int) {
   require ends_after(text, after, lexicon)
   claim Sort.stop.matters(text, after)
 
-  unfold Sort.stop.matters(text, after)
   chars.ends_at(text, after)
   describes_ending(text, lexicon, after)
-  prove chars.is_closer(chars.holding(text, after)) or chars.holding(text, after).is_space()
 }
 
 proof fn passes_over(text: Str, lexicon: Lexicon, from: Int, to: Int) {
@@ -80,13 +78,8 @@ proof fn describes_ending(text: Str, lexicon: Lexicon, after: Int) {
   claim not chars.holding(text, ending.next_start).is_space()
   claim not ends_in_title(text, ending.end, lexicon)
 
-  unfold candidate_at(text, after)
-  unfold ending.passes(text, lexicon)
-  unfold ends_in_title(text, ending.end, lexicon)
   chars.ends_at(text, after)
   chars.no_mark_is_in_a_word()
-  prove chars.has_no_word(text, ending.mark, ending.end)
-  prove chars.last_word_end(text, ending.end) == ending.word_end
 }
 
 proof fn endings_are_in_order(text: Str, lexicon: Lexicon, to: Int) {
@@ -109,10 +102,7 @@ proof fn endings_are_in_order(text: Str, lexicon: Lexicon, to: Int) {
 
   if to > 0 {
     endings_are_in_order(text, lexicon, to - 1)
-    if ends_after(text, to, lexicon) {
-      describes_ending(text, lexicon, to)
-      prove start_after(text, ended_by(text, lexicon, to - 1)) < to
-    }
+    if ends_after(text, to, lexicon) { describes_ending(text, lexicon, to) }
   }
 }
 
@@ -128,6 +118,5 @@ pub proof fn plain_sentences_are_sound(text: Str, lexicon: Lexicon) {
     }
   }
 
-  unfold endings.plain_sentences(text, lexicon)
   endings_are_in_order(text, lexicon, text.size)
 }
