@@ -21,10 +21,13 @@
 - After an abbreviation, an initial or a form like "p.m.", it ends only before a listed opener or a new paragraph. "St." is an abbreviation, and so is a title in lowercase, such as "rep."
 - A title blocks an ending whatever marks follow it, even at the end of a paragraph or of the story.
 - An ellipsis ends a sentence only before a closing mark or a new paragraph, and a desk's exception only before a new paragraph.
+- An exception may start with its stop, as "! Go" does, and then matches whatever comes before it.
+- An initial is a letter. A symbol that has a case, as in "Henry Ⅷ.", isn't one.
 - One or two digits and a period at the start of a line are a list's number, and not an ending, unless they finish a wrapped abbreviation such as "Jan. 5".
 - `"Why?" Lee asked.` is one sentence, if a name and a listed speech verb follow the quotation.
 - Brackets don't tie sentences together.
 - Quotation marks are `"…"`, `'…'`, their curly forms and `«…»`. A quotation may reopen in each paragraph and close only in the last.
+- Inside a quotation, marks of the other kinds are ignored, so an inner one that's left open ends with it.
 - A quotation that's never closed holds back the rest of the story, or until one of its kind opens a line and closes. A closing mark with no opening one ties its paragraph up to there.
 - A mark that may be an apostrophe or a unit (`players'`, `12"`) closes a quotation, unless another closes it later in the paragraph or the next paragraph reopens it.
 - A quotation that stands alone is tied to a neighbor: one in its own paragraph first, then one with a speech verb, and otherwise both. A quoted question or cry is always tied to what follows it in its paragraph.

@@ -49,7 +49,7 @@ style.stet describes the lists: titles, abbreviations, exceptions, sentence open
 demo/main.stet sends one update to five outlets. Build it with `stet build demo/main.stet -o tmp/demo`.
 
 ## Speed
-One pass builds SIMD masks of stops and quotation marks, 64 bytes at a time, and drops decimals and apostrophes there. Vector code then marks the capitals, letters and digits around eight stops at once, and three lookups settle most of them (scan/glance.stet). The rest go to the full rules (scan/endings.stet), so a change to one of those rules has to be made in both.
+One pass builds SIMD masks of stops and quotation marks, 64 bytes at a time, and drops decimals and apostrophes there. Vector code then marks the capitals, letters and digits around eight stops at once, and three lookups settle most of them (scan/glance.stet). The rest go to the full rules (scan/endings.stet), so a change to one of those rules has to be made in both. `stet prove` fails until they agree.
 
 These are the best times on one core of a shared Intel Xeon with AVX-512. With only AVX2, the day's wire takes about an eighth longer.
 
@@ -63,12 +63,21 @@ These are the best times on one core of a shared Intel Xeon with AVX-512. With o
 A desk with 200 exceptions holds about 55 KB. Past a few hundred titles, abbreviations and exceptions of its own, more and more stops go to the full rules, which are slower but give the same answers. They all do if an exception starts with a period that could end a sentence, as ". Go" does.
 
 ## What's proved
+These hold for any story and any desk. The claims are in wirecut.stet, story.stet and proved.stet.
 - A trimmed story is an exact prefix of the original, and is within its limit, in bytes or in characters.
-- It ends with one of the untied sentences that were found, and no longer such opening fits. It's none only if none of them fits. Trimming never panics.
+- It ends with an untied sentence, and no longer such opening fits. It's none only if none of them fits.
+- Its last word is never one of the style's titles, whatever marks follow that word. style.stet says how case counts.
 - It never stops between two sentences that an editor's span joins. A span is refused exactly when it's backward or outside the text.
-- It never stops between two sentences that a quotation joins, or at the end of a story that leaves one open. Finding the sentences and the quotations is only tested.
+- The sentences and the quotations are exactly those that come from trying the full rules at every byte. So the masks lose no mark, even at the edge of a block or a batch, and a sure glance always gives the full rules' answer. The proof uses the code's own rules for endings and for a mark's role, so it doesn't show that those are good ones.
+- It never stops between two sentences that one of those quotations joins, or at the end of a story that leaves one open.
+- Apart from those rules, it never stops where the last quotation mark plainly opens one: an opening or straight mark that has a space or a bracket before it and no space after it, and that isn't an elision's, as in '08 or 'em. Apostrophes inside words don't count as marks.
+- If a quotation has all the words of its sentences, and is the last one in them, it's tied to a neighboring sentence, if there is one. That's one in its own paragraph if there's such a one. If two are equally near, it's tied to each that has a speech verb outside quotations.
+- No sentence is tied without its reason: it ends in a title, the cut would split a quotation or an editor's span, or it's beside a quotation that no words follow or run straight into.
+- Nothing in the package panics, unless memory runs out, and reading always finishes. Some 50 guards are still compiled in, and each is proved never to fail.
 
 ## What's only tested
-- Where sentences end, that none ends after a listed title, which sentence is an attribution, and that nothing is tied without a reason. There are hand-written cases, and generated stories whose right cuts are known.
-- That the masks, boundaries and ties match a plain scan (tests/plain.stet), on generated copy and word lists.
-- That reading doesn't panic, and takes linear time on 8 MB of awkward copy (test/large.stet). Its indexes, and the order of the sentences that it finds, are checked as it runs.
+- That the full rules suit real copy: where sentences end, which marks open and close a quotation, and what counts as a word or a paragraph. There are hand-written cases, and generated stories whose right cuts are known.
+- That the boundaries and ties match a plain scan that shares no code with the package (tests/plain.stet). It's compared on generated copy, on word lists clipped from that copy, and on each mark beside every two of some 40 characters.
+- The rest of the attribution rules, such as for a quotation after a dateline, keeping both neighbors when neither has a verb, and not keeping the second when only one does.
+- Which entries `Desk.new` refuses, and that the lists other than titles are taken in as they were given.
+- That reading takes linear time, on 8 MB of awkward copy (test/large.stet).
