@@ -75,6 +75,8 @@ These hold for any story and any desk. The claims are in wirecut.stet, story.ste
 - No sentence is tied without its reason: it ends in a title, the cut would split a quotation or an editor's span, or it's beside a quotation that no words follow or run straight into.
 - Nothing in the package panics, unless memory runs out, and reading always finishes. Some 50 guards are still compiled in, and each is proved never to fail.
 
+A program that imports the package proves some of this again, which adds about 20 s to its first `stet prove`. After you change a proof, run slow/importer.sh to see that such a program still passes.
+
 ## What's only tested
 - That the full rules suit real copy: where sentences end, which marks open and close a quotation, and what counts as a word or a paragraph. There are hand-written cases, and generated stories whose right cuts are known.
 - That the boundaries and ties match a plain scan that shares no code with the package (tests/plain.stet). It's compared on generated copy, on word lists clipped from that copy, and on each mark beside every two of some 40 characters.

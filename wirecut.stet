@@ -47,10 +47,14 @@ pub spec fn Desk.has_title(self, word: Str) -> Bool { @lexicon.knows(:title, wor
 pub spec fn Desk.is_safe_cut(self, text: Str, end: Size) -> Bool {
   opaque
 
+  require text.size <= Size.max_items()
+
   not quotations.is_plainly_quoted(text, end, @lexicon) and not @ends_in_title(text, end)
 }
 
 pub spec fn Desk.ends_in_title(self, text: Str, end: Size) -> Bool {
+  require text.size <= Size.max_items()
+
   any title: Text {
     @has_title(title) and endings.has_last_word(text, end, title)
   }
@@ -58,6 +62,8 @@ pub spec fn Desk.ends_in_title(self, text: Str, end: Size) -> Bool {
 
 // What a scan finds that tries the full rules at every offset, with no masks or shortcuts.
 spec fn Desk.plain_layout(self, text: Str) -> attribution.Layout {
+  require text.size <= Size.max_items()
+
   quoted = quotations.plain_quotations(text, @lexicon)
   sentences = sentence.with_ties(endings.plain_sentences(text, @lexicon), quoted, :quotation)
   attribution.Layout { text, sentences, quotations: quoted, lexicon: @lexicon }

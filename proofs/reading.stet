@@ -3,6 +3,8 @@
 part of wirecut
 
 proof fn cuts_are_safe(desk: Desk, text: Str, sentences: [Sentence]) {
+  require text.size <= Size.max_items()
+
   spec plain = endings.plain_sentences(text, desk.lexicon)
   spec quoted = quotations.plain_quotations(text, desk.lexicon)
 
@@ -29,6 +31,7 @@ proof fn cuts_are_safe(desk: Desk, text: Str, sentences: [Sentence]) {
 }
 
 proof fn cut_is_safe(desk: Desk, text: Str, cut: Sentence) {
+  require text.size <= Size.max_items()
   require cut.is_inside(text), chars.are_spaces(text, cut.end, cut.next_start)
   require not endings.ends_in_title(text, cut.end, desk.lexicon)
   require not cut.splits_any(quotations.plain_quotations(text, desk.lexicon))

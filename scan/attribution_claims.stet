@@ -73,6 +73,8 @@ spec fn has_unquoted_verb(
   quotations: [Span],
   lexicon: Lexicon,
 ) -> Bool {
+  require text.size <= Size.max_items()
+
   any after in start + 1..end + 1 {
     lexicon.lists(:speech_verb, text, after)
       and every quote in quotations { not (quote.start < after <= quote.end) }

@@ -15,6 +15,7 @@ pub spec fn follows_stop(text: Str, after: Int) -> Bool {
 pub spec fn candidate_at(text: Str, after: Int) -> Candidate {
   opaque
 
+  require text.size <= Size.max_items()
   require follows_stop(text, after)
   claim result.is_inside(text) and result.mark < after <= result.end
 
@@ -40,12 +41,15 @@ pub spec fn Candidate.is_inside(self, text: Str) -> Bool {
 
 // Whether, by the full rules, a stop just before this offset ends a sentence that isn't the last.
 pub spec fn ends_after(text: Str, after: Int, lexicon: Lexicon) -> Bool {
+  require text.size <= Size.max_items()
+
   follows_stop(text, after) and candidate_at(text, after).passes(text, lexicon)
 }
 
 pub spec fn Candidate.passes(self, text: Str, lexicon: Lexicon) -> Bool {
   opaque
 
+  require text.size <= Size.max_items()
   require @is_inside(text)
 
   @end < @next_start < text.size and is_ending(text, self, lexicon)
@@ -55,6 +59,8 @@ pub spec fn Candidate.passes(self, text: Str, lexicon: Lexicon) -> Bool {
 // the last true ending counts as one too.
 pub spec fn plain_sentences(text: Str, lexicon: Lexicon) -> [Sentence] {
   opaque
+
+  require text.size <= Size.max_items()
 
   ended = ended_by(text, lexicon, text.size)
   start = start_after(text, ended)
@@ -66,6 +72,8 @@ pub spec fn plain_sentences(text: Str, lexicon: Lexicon) -> [Sentence] {
 
 // Those whose stops are in text[..to].
 pub spec fn ended_by(text: Str, lexicon: Lexicon, to: Int) -> [Sentence] {
+  require text.size <= Size.max_items()
+
   if to <= 0 { return [] }
   earlier = ended_by(text, lexicon, to - 1)
   if not ends_after(text, to, lexicon) { return earlier }
@@ -74,6 +82,8 @@ pub spec fn ended_by(text: Str, lexicon: Lexicon, to: Int) -> [Sentence] {
 }
 
 pub spec fn start_after(text: Str, sentences: [Sentence]) -> Size {
+  require text.size <= Size.max_items()
+
   if sentences.last() is some(last) { last.next_start } else { chars.skip_spaces(text, 0) }
 }
 
@@ -81,14 +91,19 @@ pub spec fn start_after(text: Str, sentences: [Sentence]) -> Size {
 pub spec fn ends_in_title(text: Str, end: Size, lexicon: Lexicon) -> Bool {
   opaque
 
+  require text.size <= Size.max_items()
+
   text.is_boundary(end) and lexicon.lists(:title, text, chars.last_word_end(text, end))
 }
 
 pub spec fn has_last_word(text: Str, end: Size, word: Str) -> Bool {
+  require text.size <= Size.max_items()
+
   text.is_boundary(end) and is_spelled(word, text, chars.last_word_end(text, end))
 }
 
 pub proof fn finds_every_title(text: Str, lexicon: Lexicon, end: Size) {
+  require text.size <= Size.max_items()
   claim ends_in_title(text, end, lexicon) == any title: Text {
     lexicon.knows(:title, title) and has_last_word(text, end, title)
   }

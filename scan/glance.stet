@@ -20,6 +20,8 @@ pub data Judged { after: u16 = 0, gap: Shape = Shape {}, verdict: Verdict = :run
 
 // Whether it's either unsure, or says what the full rules do of the stop that ends at `after`.
 pub spec fn Verdict.is_right(self, gap: Shape, text: Str, after: Int, lexicon: Lexicon) -> Bool {
+  require text.size <= Size.max_items()
+
   match self {
     :unsure => true
     :runs_on => not endings.ends_after(text, after, lexicon)
@@ -344,6 +346,7 @@ pub spec fn Glance.judge(self, text: [u8], after: u16) -> Judged {
 
 // A sure glance gives the full rules' answer, for any story and any desk.
 pub proof fn is_never_wrong(quick: Glance, lexicon: Lexicon, text: Str, base: Size, after: u16) {
+  require text.size <= Size.max_items()
   require quick.suits(lexicon), base <= text.size
 
   spec judged = quick.judge(text.bytes[base..], after)

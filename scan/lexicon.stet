@@ -62,6 +62,8 @@ pub spec fn is_among(entries: [Text], word: Str) -> Bool {
 pub spec fn Lexicon.lists(self, kind: Kind, text: Str, anchor: Int) -> Bool {
   opaque
 
+  require text.size <= Size.max_items()
+
   text.is_boundary(anchor)
     and any listing in @all() { listing.kind == kind and listing.matches(text, anchor) }
 }

@@ -6,6 +6,8 @@ part of quotations
 pub spec fn plain_quotations(text: Str, lexicon: Lexicon) -> [Span] {
   opaque
 
+  require text.size <= Size.max_items()
+
   read_to(text, lexicon, text.size).finished(text)
 }
 
@@ -18,6 +20,8 @@ pub spec type Reading {
 spec data Unclosed { kind: Kind, start: Size, depth: Int = 1 }
 
 pub spec fn read_to(text: Str, lexicon: Lexicon, to: Int) -> Reading {
+  require text.size <= Size.max_items()
+
   if to <= 0 { return Reading {} }
   earlier = read_to(text, lexicon, to - 1)
   if mark_before(text, to, lexicon) is some(mark) {
@@ -29,6 +33,8 @@ pub spec fn read_to(text: Str, lexicon: Lexicon, to: Int) -> Reading {
 
 spec fn Reading.after_mark(self, text: Str, mark: Mark) -> Reading {
   opaque
+
+  require text.size <= Size.max_items()
 
   Mark { kind, role, start, .. } = mark
   can_close = role is :closes | :toggles | :may_close
@@ -62,6 +68,8 @@ spec fn Reading.after_mark(self, text: Str, mark: Mark) -> Reading {
 }
 
 spec fn Reading.closed(self, text: Str, start: Size, mark: Mark) -> Reading {
+  require text.size <= Size.max_items()
+
   var next = Reading {
     found: with_quotation(@found, Span { start, end: mark.end }),
     doubts: @doubts,
@@ -73,6 +81,8 @@ spec fn Reading.closed(self, text: Str, start: Size, mark: Mark) -> Reading {
 }
 
 spec fn Reading.doubting(self, text: Str, mark: Mark) -> Reading {
+  require text.size <= Size.max_items()
+
   if @doubts[Int(mark.kind)] is some(doubt) and mark.start < doubt.next_paragraph { return self }
   var next = self
   next.doubts[Int(mark.kind)] = Doubt {
@@ -96,6 +106,7 @@ spec fn with_quotation(found: [Span], span: Span) -> [Span] {
 
 // Where this offset's paragraph starts, and where the next one does.
 spec fn paragraph_of(text: Str, at: Int) -> (Size, Size) {
+  require text.size <= Size.max_items()
   claim text.is_boundary(result.0) and text.is_boundary(result.1) and result.0 <= max(at, 0)
 
   if at < 0 { return (0, 0) }

@@ -10,6 +10,8 @@ import ./marks { Batch, Sort }
 import ./quote_marks { Kind, Mark, Role, follows_mark, is_mark, mark_before }
 
 pub spec fn are_quotations(text: Str, spans: [Span]) -> Bool {
+  require text.size <= Size.max_items()
+
   are_apart(spans) and every span in spans { is_quotation(text, span) }
 }
 
@@ -21,6 +23,8 @@ spec fn are_apart(spans: [Span]) -> Bool {
 
 // Whether it starts before the story's last spaces, and ends with a mark or is never closed.
 pub spec fn is_quotation(text: Str, span: Span) -> Bool {
+  require text.size <= Size.max_items()
+
   text.is_boundary(span.start)
     and span.start < min(span.end, chars.skip_spaces_back(text, text.size))
     and (follows_mark(text, span.end) or span.end == text.size + 1)
@@ -30,6 +34,8 @@ pub spec fn is_quotation(text: Str, span: Span) -> Bool {
 // apart from apostrophes inside words, plainly opens one. This owes nothing to the pairing rules.
 pub spec fn is_plainly_quoted(text: Str, cut: Int, lexicon: Lexicon) -> Bool {
   opaque
+
+  require text.size <= Size.max_items()
 
   any after in 1..cut + 1 {
     plainly_opens(text, after, lexicon)
@@ -41,6 +47,8 @@ pub spec fn is_plainly_quoted(text: Str, cut: Int, lexicon: Lexicon) -> Bool {
 // one mustn't be an elision's, as in '08 or 'em.
 spec fn plainly_opens(text: Str, after: Int, lexicon: Lexicon) -> Bool {
   opaque
+
+  require text.size <= Size.max_items()
 
   if not text.is_boundary(after) { return false }
   (previous, mark, next) = around(text, after)

@@ -29,6 +29,8 @@ pub spec data Mark { kind: Kind, role: Role, start: Size, end: Size }
 pub spec fn mark_before(text: Str, after: Int, lexicon: Lexicon) -> Mark? {
   opaque
 
+  require text.size <= Size.max_items()
+
   if not follows_mark(text, after) { return none }
   proof chars.ends_at(text, after)
   char = chars.holding(text, after - 1)
@@ -145,6 +147,7 @@ pub proof fn plain_pair_has_roles(
   second_end: Size,
   start: Size,
 ) {
+  require text.size <= Size.max_items()
   require plain_pair_start(text, first_end, second_end) == start
   claim chars.holding(text, start - 1).is_space()
   claim mark_before(text, first_end, lexicon)

@@ -82,6 +82,8 @@ const window_size = 64
 const stride = window_size - 1
 
 pub spec fn has_no_verb(text: Str, start: Int, end: Int, lexicon: Lexicon) -> Bool {
+  require text.size <= Size.max_items()
+
   every after in start + 1..end + 1 { not lexicon.lists(:speech_verb, text, after) }
 }
 

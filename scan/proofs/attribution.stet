@@ -55,6 +55,7 @@ spec fn passage_start(sentences: [Sentence], member: Int) -> Int {
 }
 
 proof fn break_sets_off(text: Str, offset: Size) {
+  require text.size <= Size.max_items()
   require text.is_boundary(offset)
 
   spec start = chars.skip_spaces_back(text, offset)
@@ -85,6 +86,7 @@ proof fn needs_no_neighbor(layout: Layout, index: Int, tied: [Sentence]) {
 }
 
 proof fn goes_on(text: Str, quote: Span, cut: Sentence) {
+  require text.size <= Size.max_items()
   require is_quotation(text, quote), is_mid_sentence(text, quote)
   require cut.is_inside(text), chars.are_spaces(text, cut.end, cut.next_start)
   claim quote.end + 1 < cut.end or cut.next_start < quote.end

@@ -4,6 +4,7 @@ part of gaps
 
 // Whether these are the shape and the clues of the gap at text[start..start + size].
 pub spec fn is_gap(text: Str, start: Size, size: Int, shape: Shape, clues: u8) -> Bool {
+  require text.size <= Size.max_items()
   require text.is_boundary(start)
 
   end = chars.skip_closers(text, start)
@@ -29,6 +30,7 @@ pub spec fn is_gap_size(text: [u8], start: Int, size: Int) -> Bool {
 }
 
 pub proof fn found_gap_is_right(text: Str, start: Size, size: Int, slot: Slot) {
+  require text.size <= Size.max_items()
   require text.is_boundary(start), is_gap_size(text, start, size)
   require every k in 0..8 {
     byte_of(known.keys[slot], k) == if k < size { text[start + k] } else { 0xff }
@@ -40,6 +42,7 @@ pub proof fn found_gap_is_right(text: Str, start: Size, size: Int, slot: Slot) {
 }
 
 proof fn key_is_right(text: Str, start: Size, size: Int, key: u64, shape: Shape, clues: u8) {
+  require text.size <= Size.max_items()
   require text.is_boundary(start), is_gap_size(text, start, size), is_right(key, shape, clues)
   require every k in 0..8 {
     byte_of(key, k) == if k < size { text[start + k] } else { 0xff }
@@ -57,6 +60,7 @@ proof fn key_is_right(text: Str, start: Size, size: Int, key: u64, shape: Shape,
 }
 
 proof fn reads_alike(text: Str, start: Size, gap: Str, shape: Shape, clues: u8) {
+  require text.size <= Size.max_items()
   require text.is_boundary(start), is_gap_size(text, start, gap.size), describes(gap, shape, clues)
   require every index in 0..gap.size { gap[index] == text[start + index] }
   claim is_gap(text, start, gap.size, shape, clues)

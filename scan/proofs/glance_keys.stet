@@ -50,6 +50,7 @@ proof fn finds_key(behind: u64, text: [u8], end: Int) {
 }
 
 proof fn has_an_entrys_key(key: u64, text: [u8], end: Int, entry: [u8]) {
+  require entry.size <= Size.max_items()
   require 0 <= end <= text.size, is_key_of(key, text, end), words.ends_like(text, end, entry)
 
   spec first = byte_before(text, end, words.last_size(text, end))
@@ -69,6 +70,7 @@ proof fn has_an_entrys_key(key: u64, text: [u8], end: Int, entry: [u8]) {
 }
 
 proof fn short_key_spells(key: u64, text: [u8], end: Int, entry: [u8]) {
+  require entry.size <= Size.max_items()
   require 0 <= end <= text.size, is_key_of(key, text, end)
   require fits_key(entry), not entry.is_empty(), key == key_of(entry)
   claim words.last_size(text, end) == entry.size and text[end - entry.size] == entry[0]

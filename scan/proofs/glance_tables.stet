@@ -6,6 +6,8 @@ part of glance
 spec fn sense_from(listing: Listing, key: Int) -> Sense {
   opaque
 
+  require Int.min_value() <= key <= Int.max_value()
+
   is_its_key = key == key_of(listing.before.bytes.upper_ascii())
     or (takes_any_case(listing) and key == key_of(listing.before.bytes.lower_ascii()))
   if is_its_key { sense_of(listing) } else { :ordinary }
@@ -13,6 +15,7 @@ spec fn sense_from(listing: Listing, key: Int) -> Sense {
 
 // The sense that counts, of all that a key is given.
 spec fn sense_among(listings: [Listing], key: Int) -> Sense {
+  require Int.min_value() <= key <= Int.max_value()
   claim Int(result) >= Int(basic_sense(key))
   claim every listing in listings { Int(result) >= Int(sense_from(listing, key)) }
   claim result == basic_sense(key) or any listing in listings { result == sense_from(listing, key) }
@@ -41,6 +44,7 @@ spec fn has_openers(openers: Openers, listings: [Listing]) -> Bool {
 
 // Whether it has each word that starts in entry[..size].
 spec fn has_words(openers: Openers, entry: [u8], size: Int) -> Bool {
+  require entry.size <= Size.max_items()
   require size <= entry.size
 
   every start in 0..size {

@@ -14,6 +14,7 @@ spec fn Glance.verdict_on(self, behind: u64, ahead: u64) -> Verdict {
 }
 
 proof fn agrees_with_full_rules(quick: Glance, lexicon: Lexicon, text: Str, after: Size) {
+  require text.size <= Size.max_items()
   require quick.suits(lexicon), 8 <= after <= text.size - 8
 
   spec behind = text.bytes.load_be64(after - 8)
@@ -76,6 +77,8 @@ proof fn table_follows_rules(
   sense: Sense,
   next: Next,
 ) {
+  require text.size <= Size.max_items()
+
   spec period = candidate.mark
 
   require candidate.is_inside(text), candidate.word_end == period, period >= 7, text[period] == '.'
@@ -90,6 +93,7 @@ proof fn table_follows_rules(
 }
 
 proof fn knows_list_numbers(lexicon: Lexicon, text: Str, period: Size) {
+  require text.size <= Size.max_items()
   require 7 <= period < text.size, text[period] == '.', chars.is_ascii_in_word(text[period - 1])
   claim if shape_at(text, period) is not :number or edge_at(text, period) is :mid_line | :period {
     not endings.is_list_number(text, period, lexicon)
@@ -101,6 +105,7 @@ proof fn knows_list_numbers(lexicon: Lexicon, text: Str, period: Size) {
 }
 
 proof fn is_mid_line(text: Str, start: Size) {
+  require text.size <= Size.max_items()
   require 2 <= start < text.size
 
   spec previous = text[start - 1]
@@ -132,6 +137,7 @@ spec fn edge_at(text: [u8], period: Int) -> Edge {
 
 // What a sense tells about the word before a period, unless it's `unclear`.
 spec fn Sense.holds_at(self, lexicon: Lexicon, text: Str, period: Int) -> Bool {
+  require text.size <= Size.max_items()
   require 0 < period < text.size
 
   shape = shape_at(text, period)
@@ -142,6 +148,8 @@ spec fn Sense.holds_at(self, lexicon: Lexicon, text: Str, period: Int) -> Bool {
 }
 
 spec fn Sense.misses_nothing(self, lexicon: Lexicon, text: Str, period: Int) -> Bool {
+  require text.size <= Size.max_items()
+
   is_exception = lexicon.lists(:exception, text, period)
     and not chars.is_ascii_in_word(text.get(period + 1) else ' ')
   (self is :title or not lexicon.lists(:title, text, period))
@@ -150,12 +158,15 @@ spec fn Sense.misses_nothing(self, lexicon: Lexicon, text: Str, period: Int) -> 
 }
 
 spec fn Sense.is_listed(self, lexicon: Lexicon, text: Str, period: Int) -> Bool {
+  require text.size <= Size.max_items()
+
   self is :doubtful
     or (self is :title and lexicon.lists(:title, text, period))
     or (self is :abbreviation and lexicon.lists(:abbreviation, text, period))
 }
 
 proof fn reads_behind(quick: Glance, lexicon: Lexicon, text: Str, period: Size, behind: u64) {
+  require text.size <= Size.max_items()
   require quick.suits(lexicon), 7 <= period < text.size, text[period] == '.'
   require every k in 1..8 { byte_of(behind, k) == byte_before(text, period, k) }
 
@@ -180,6 +191,7 @@ proof fn reads_behind(quick: Glance, lexicon: Lexicon, text: Str, period: Size, 
 }
 
 proof fn misses_no_entry(lexicon: Lexicon, text: Str, period: Size, key: u64) {
+  require text.size <= Size.max_items()
   require period < text.size, text[period] == '.', is_key_of(key, text, period)
   require every listing in lexicon.all() { not may_follow_any_word(listing) }
 
@@ -200,6 +212,7 @@ spec fn least_sense(kind: Kind, text: Str, period: Int) -> Sense {
 }
 
 proof fn misses_no_kind(lexicon: Lexicon, kind: Kind, text: Str, period: Size, key: u64) {
+  require text.size <= Size.max_items()
   require period < text.size, text[period] == '.', is_key_of(key, text, period)
   require every listing in lexicon.all() { not may_follow_any_word(listing) }
   claim if lexicon.lists(kind, text, period) {
@@ -216,6 +229,7 @@ proof fn misses_no_kind(lexicon: Lexicon, kind: Kind, text: Str, period: Size, k
 }
 
 proof fn match_gives_sense(listing: Listing, text: Str, period: Size, key: u64) {
+  require text.size <= Size.max_items()
   require period < text.size, text[period] == '.', is_key_of(key, text, period)
   require listing.is_valid(), not may_follow_any_word(listing), listing.matches(text, period)
   claim Int(sense_from(listing, Int.wrap(key))) >= Int(least_sense(listing.kind, text, period))
@@ -224,6 +238,7 @@ proof fn match_gives_sense(listing: Listing, text: Str, period: Size, key: u64) 
 }
 
 proof fn invents_no_entry(lexicon: Lexicon, text: Str, period: Size, key: u64) {
+  require text.size <= Size.max_items()
   require period < text.size, text[period] == '.', is_key_of(key, text, period)
 
   spec sense = sense_among(lexicon.all(), Int.wrap(key))
@@ -241,6 +256,7 @@ proof fn invents_no_entry(lexicon: Lexicon, text: Str, period: Size, key: u64) {
 }
 
 proof fn sense_gives_match(listing: Listing, text: Str, period: Size, key: u64) {
+  require text.size <= Size.max_items()
   require period < text.size, text[period] == '.', is_key_of(key, text, period)
   require listing.is_valid(), edge_at(text, period) is not :odd
   require sense_from(listing, Int.wrap(key)) is :title | :abbreviation
@@ -257,6 +273,7 @@ proof fn sense_gives_match(listing: Listing, text: Str, period: Size, key: u64) 
 
 // What it tells about the copy after the spaces at text[end..next_start].
 spec fn Next.holds_at(self, lexicon: Lexicon, text: Str, end: Size, next_start: Size) -> Bool {
+  require text.size <= Size.max_items()
   require text.is_boundary(end), text.is_boundary(next_start), end <= next_start
 
   word = chars.skip_marks(text, next_start)
@@ -295,6 +312,7 @@ spec fn is_lowercase_next(text: [u8], after: Int) -> Bool {
 }
 
 proof fn reads_ahead(quick: Glance, lexicon: Lexicon, text: Str, after: Size, behind: u64) {
+  require text.size <= Size.max_items()
   require quick.suits(lexicon),
     text.is_boundary(after),
     after <= text.size - 8,
@@ -337,6 +355,7 @@ proof fn reads_ahead(quick: Glance, lexicon: Lexicon, text: Str, after: Size, be
 }
 
 proof fn misses_no_opener(openers: Openers, entry: Str, text: Str, after: Size, gap: Int) {
+  require text.size <= Size.max_items()
   require gaps.is_gap_size(text, after, gap), gap is 1 | 2, has_words(openers, entry, entry.size)
   require not entry.is_empty(), is_spelled(entry, text, chars.word_end(text, after + gap))
   claim openers[opener_slot(text.bytes.load_le64(after))] == opener_next

@@ -67,6 +67,7 @@ spec fn starts_with_part(text: [u8], start: Int, pattern: [u8], size: Int) -> Bo
 }
 
 proof fn match_has_key(listing: Listing, text: Str, anchor: Size) {
+  require text.size <= Size.max_items()
   require text.is_boundary(anchor), listing.matches(text, anchor)
   claim listing.key() == if listing.before.is_empty() { 0 } else { word_key(text, anchor) }
 

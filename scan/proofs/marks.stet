@@ -21,6 +21,7 @@ spec fn is_mask(sort: Sort, mask: u64, text: [u8], start: Int) -> Bool {
 }
 
 proof fn masks_are_right(text: [u8], start: Int, block: [u8]) {
+  require text.size <= Size.max_items()
   require 0 <= start <= text.size - block_size, block == text[start..start + block_size]
   claim is_mask(:stop, stops_in(block), text, start)
   claim is_mask(:quote, quotes_in(block), text, start)

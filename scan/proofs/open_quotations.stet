@@ -3,6 +3,7 @@
 part of quotations
 
 pub proof fn holds_plain_quotation(text: Str, lexicon: Lexicon, cut: Sentence) {
+  require text.size <= Size.max_items()
   require cut.is_inside(text), chars.are_spaces(text, cut.end, cut.next_start)
   claim if is_plainly_quoted(text, cut.end, lexicon) {
     cut.splits_any(plain_quotations(text, lexicon))
@@ -31,6 +32,7 @@ spec fn Reading.opened_before(self, offset: Int) -> Bool {
 }
 
 proof fn stays_open(text: Str, lexicon: Lexicon, after: Int, to: Int) {
+  require text.size <= Size.max_items()
   require 0 < after <= to, plainly_opens(text, after, lexicon)
   require every later in after + 1..to + 1 { not could_close(text, later) }
   claim read_to(text, lexicon, to).opened_before(after)
@@ -45,6 +47,8 @@ proof fn stays_open(text: Str, lexicon: Lexicon, after: Int, to: Int) {
 }
 
 proof fn plain_marks_have_roles(text: Str, lexicon: Lexicon, after: Int) {
+  require text.size <= Size.max_items()
+
   spec found = mark_before(text, after, lexicon)
   claim if plainly_opens(text, after, lexicon) {
     found is some(mark) and mark.role is :opens and mark.start < after
@@ -57,6 +61,7 @@ proof fn plain_marks_have_roles(text: Str, lexicon: Lexicon, after: Int) {
 }
 
 proof fn stays_quoted(text: Str, lexicon: Lexicon, cut: Sentence, to: Int) {
+  require text.size <= Size.max_items()
   require cut.next_start <= to, read_to(text, lexicon, cut.next_start).opened_before(cut.end)
 
   spec reading = read_to(text, lexicon, to)
@@ -71,6 +76,7 @@ proof fn stays_quoted(text: Str, lexicon: Lexicon, cut: Sentence, to: Int) {
 }
 
 proof fn mark_loses_nothing(reading: Reading, text: Str, mark: Mark, cut: Sentence) {
+  require text.size <= Size.max_items()
   require cut.next_start < mark.end, reading.opened_before(cut.end) or cut.splits_any(reading.found)
 
   spec next = reading.after_mark(text, mark)

@@ -17,11 +17,14 @@ pub spec fn Pairing.reading(self) -> Reading {
 spec fn Pairing.has_a_paragraph(self) -> Bool { is_paragraph(@text, @paragraph, @next_paragraph) }
 
 spec fn is_paragraph(text: Str, start: Size, next: Size) -> Bool {
+  require text.size <= Size.max_items()
+
   paragraph_of(text, next - 1) == (start, next)
     and every at in start..next { paragraph_of(text, at) == (start, next) }
 }
 
 proof fn finds_next_paragraph(text: Str, start: Size) {
+  require text.size <= Size.max_items()
   require start < text.size, paragraph_of(text, start - 1).1 == start
 
   spec next = chars.next_paragraph(text, start)
@@ -36,6 +39,8 @@ spec fn reached(batch: Batch, done: Int) -> Int {
 }
 
 proof fn skips_to_next(batch: Batch, text: Str, lexicon: Lexicon, done: Int) {
+  require text.size <= Size.max_items()
+
   spec ends = batch.quotes.all()
 
   require batch.covers(text), 0 <= done <= ends.size
@@ -48,6 +53,7 @@ proof fn skips_to_next(batch: Batch, text: Str, lexicon: Lexicon, done: Int) {
 }
 
 proof fn passes_over(text: Str, lexicon: Lexicon, from: Int, to: Int) {
+  require text.size <= Size.max_items()
   require 0 <= from <= to, every after in from + 1..to + 1 { not Sort.quote.matters(text, after) }
   claim read_to(text, lexicon, to) == read_to(text, lexicon, from)
 
@@ -58,6 +64,7 @@ proof fn passes_over(text: Str, lexicon: Lexicon, from: Int, to: Int) {
 }
 
 proof fn every_mark_matters(text: Str, lexicon: Lexicon, after: Int) {
+  require text.size <= Size.max_items()
   claim if mark_before(text, after, lexicon) is some(mark) {
     mark.role is :apostrophe or Sort.quote.matters(text, after)
   }
@@ -66,6 +73,7 @@ proof fn every_mark_matters(text: Str, lexicon: Lexicon, after: Int) {
 }
 
 proof fn describes_mark(text: Str, lexicon: Lexicon, after: Int) {
+  require text.size <= Size.max_items()
   claim (mark_before(text, after, lexicon) is not none) == follows_mark(text, after)
   claim if mark_before(text, after, lexicon) is some(mark) {
     mark.end == after and starts_mark(text, mark.start, after)
@@ -80,6 +88,7 @@ spec fn starts_mark(text: Str, at: Int, to: Int) -> Bool {
 }
 
 proof fn plain_pair_is_right(text: Str, lexicon: Lexicon, first_end: Size, second_end: Size) {
+  require text.size <= Size.max_items()
   require read_to(text, lexicon, second_end - 1) == read_to(text, lexicon, first_end), 0 < first_end
 
   spec before = read_to(text, lexicon, first_end - 1)
@@ -102,6 +111,8 @@ proof fn plain_pair_is_right(text: Str, lexicon: Lexicon, first_end: Size, secon
 }
 
 pub spec fn Reading.is_sound(self, text: Str, to: Int) -> Bool {
+  require text.size <= Size.max_items()
+
   are_apart(@found)
     and @found.size + Int(@open is not none) <= to
     and (every span in @found { is_quotation(text, span) and span.end <= min(to, text.size) })
@@ -112,6 +123,7 @@ pub spec fn Reading.is_sound(self, text: Str, to: Int) -> Bool {
 }
 
 pub proof fn reading_is_sound(text: Str, lexicon: Lexicon, to: Int) {
+  require text.size <= Size.max_items()
   require 0 <= to
   claim read_to(text, lexicon, to).is_sound(text, to)
 
@@ -125,6 +137,7 @@ pub proof fn reading_is_sound(text: Str, lexicon: Lexicon, to: Int) {
 }
 
 proof fn stays_sound(reading: Reading, text: Str, mark: Mark) {
+  require text.size <= Size.max_items()
   require reading.is_sound(text, mark.end - 1),
     follows_mark(text, mark.end),
     starts_mark(text, mark.start, mark.end)
@@ -138,6 +151,7 @@ proof fn stays_sound(reading: Reading, text: Str, mark: Mark) {
 }
 
 proof fn merging_is_sound(text: Str, found: [Span], span: Span) {
+  require text.size <= Size.max_items()
   require are_apart(found), is_quotation(text, span)
   require every other in found { is_quotation(text, other) and other.end <= span.end }
 
@@ -154,6 +168,7 @@ proof fn merging_is_sound(text: Str, found: [Span], span: Span) {
 }
 
 pub proof fn plain_quotations_are_sound(text: Str, lexicon: Lexicon) {
+  require text.size <= Size.max_items()
   claim are_quotations(text, plain_quotations(text, lexicon))
 
   reading = read_to(text, lexicon, text.size)

@@ -53,6 +53,7 @@ proof fn same_low_bits(a: u32, b: u32) {
 }
 
 proof fn filter_misses_no_verb(verbs: Verbs, text: Str, after: Int, lexicon: Lexicon) {
+  require text.size <= Size.max_items()
   require verbs.suit(lexicon)
   claim if lexicon.lists(:speech_verb, text, after) {
     text.is_boundary(after)
@@ -90,6 +91,7 @@ proof fn spelling_is_seen(verb: Str, text: Str, after: Int) {
 }
 
 proof fn window_misses_no_verb(verbs: Verbs, text: Str, from: Size, lanes: u64, lexicon: Lexicon) {
+  require text.size <= Size.max_items()
   require verbs.suit(lexicon)
   require lanes == ~u64(0)
     or (from + window_size <= text.size

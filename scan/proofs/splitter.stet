@@ -3,6 +3,7 @@
 part of splitter
 
 proof fn has_every_ending(batch: Batch, text: Str, lexicon: Lexicon) {
+  require text.size <= Size.max_items()
   require batch.covers(text)
   claim every after in batch.start + 1..batch.end(text) + 1 {
     if ends_after(text, after, lexicon) {
@@ -14,6 +15,7 @@ proof fn has_every_ending(batch: Batch, text: Str, lexicon: Lexicon) {
 }
 
 proof fn every_ending_matters(text: Str, lexicon: Lexicon, after: Int) {
+  require text.size <= Size.max_items()
   require ends_after(text, after, lexicon)
   claim Sort.stop.matters(text, after)
 
@@ -22,6 +24,7 @@ proof fn every_ending_matters(text: Str, lexicon: Lexicon, after: Int) {
 }
 
 proof fn passes_over(text: Str, lexicon: Lexicon, from: Int, to: Int) {
+  require text.size <= Size.max_items()
   require 0 <= from, every after in from + 1..to + 1 { not ends_after(text, after, lexicon) }
   claim if from <= to { ended_by(text, lexicon, to) == ended_by(text, lexicon, from) }
 
@@ -42,6 +45,8 @@ proof fn sifting_is_right(
   batch: Batch,
   kept: [Judged],
 ) {
+  require text.size <= Size.max_items()
+
   spec stops = batch.stops.all()
 
   require quick.suits(lexicon), batch.covers(text)
@@ -68,6 +73,7 @@ proof fn sifting_is_right(
 }
 
 proof fn describes_ending(text: Str, lexicon: Lexicon, after: Int) {
+  require text.size <= Size.max_items()
   require ends_after(text, after, lexicon)
 
   spec ending = candidate_at(text, after)
@@ -83,6 +89,7 @@ proof fn describes_ending(text: Str, lexicon: Lexicon, after: Int) {
 }
 
 proof fn endings_are_in_order(text: Str, lexicon: Lexicon, to: Int) {
+  require text.size <= Size.max_items()
   require 0 <= to
 
   spec ended = ended_by(text, lexicon, to)
@@ -108,6 +115,8 @@ proof fn endings_are_in_order(text: Str, lexicon: Lexicon, to: Int) {
 
 // A plain scan's sentences are in order. Only the last can end in a title, and then it's tied.
 pub proof fn plain_sentences_are_sound(text: Str, lexicon: Lexicon) {
+  require text.size <= Size.max_items()
+
   spec sentences = endings.plain_sentences(text, lexicon)
   claim sentence.divide(text, sentences)
   claim every index, sentence in sentences {
