@@ -89,8 +89,10 @@ fn place(group: [Int], edit slots: [Int; 1 << slot_bits]) -> u64 {
     slots[index] == slot or (slot == 0 and group.has(slots[index]))
   }
 
-  for attempt in 0..200 {
-    multiplier = hash(u64(2 * attempt + 3))
+  // Small multiples of one number wouldn't do, since they all send a few keys to the first slot.
+  var multiplier = hash(1)
+  for _ in 0..200 {
+    multiplier = hash(multiplier)
     var placed: Size = 0
     for done, entry in group {
       invariant placed == done and is_tried(group, 0, placed, multiplier, old slots, slots)

@@ -14,6 +14,11 @@ test "each key has a slot to itself" (numbers: List<u32>, other: u32) {
   expect table.get((Int(other) << 16) | 0x100) is 0 | 255
 }
 
+test "so has a key whose hash is nearly 0" {
+  key = 3_606_454_487 << 16
+  expect table_of([key]).get(key) == value_of(key)
+}
+
 test "a table that's too full may not know a key, but is never wrong about it" {
   shift = each(8, 24, 40)
   count = each(700, 1500, 5000)
