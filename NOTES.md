@@ -23,7 +23,7 @@
 - An ellipsis ends a sentence only before a closing mark or a new paragraph, and a desk's exception only before a new paragraph.
 - An exception may start with its stop, as "! Go" does, and then matches whatever comes before it.
 - An initial is a letter. A symbol that has a case, as in "Henry Ⅷ.", isn't one.
-- One or two digits and a period at the start of a line are a list's number, and not an ending, unless they finish a wrapped abbreviation such as "Jan. 5".
+- One or two digits and a period at the start of a line are a list's number, and not an ending, unless they finish a wrapped abbreviation such as "Jan. 5". They don't if the line above is a list's item, or after four such lines in a row.
 - `"Why?" Lee asked.` is one sentence, if a name and a listed speech verb follow the quotation.
 - Brackets don't tie sentences together.
 - Quotation marks are `"…"`, `'…'`, their curly forms and `«…»`. A quotation may reopen in each paragraph and close only in the last.

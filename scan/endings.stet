@@ -194,14 +194,34 @@ pub inline fn is_list_number(text: Str, period: Size, lexicon: Lexicon) -> Bool 
   start < period and chars.starts_line(text, start) and not is_wrapped_number(text, start, lexicon)
 }
 
+// If more lines than this in a row seem to start with a wrapped number, they're a list. The limit
+// also keeps a long list from being read again for each item.
+const most_wrapped_numbers = 4
+
 // Whether a number that starts a line belongs to an abbreviation on the line above, as in "Jan. 5".
 // It doesn't if that line is itself numbered, like "1. Acme Inc."
 fn is_wrapped_number(text: Str, start: Size, lexicon: Lexicon) -> Bool {
   proved require text.is_boundary(start)
 
-  above = text[..chars.skip_spaces_back(text, start)]
-  above.ends_with(".")
-    and lexicon.has(:abbreviation, text, above.size - 1)
-    and not chars.breaks_paragraph(text[above.size..start])
-    and not chars.at(text, chars.skip_spaces(text, above.bytes.find_last('\n') else 0)).is_digit()
+  var number = start
+  for _ in 0..most_wrapped_numbers {
+    above = text[..chars.skip_spaces_back(text, number)]
+    follows_abbreviation = above.ends_with(".")
+      and lexicon.has(:abbreviation, text, above.size - 1)
+      and not chars.breaks_paragraph(text[above.size..number])
+    if not follows_abbreviation { return false }
+
+    number = chars.skip_spaces(text, above.bytes.find_last('\n') else 0)
+    if not looks_numbered(text, number) { return true }
+  }
+
+  false
+}
+
+// Whether a line starts with digits and a period that isn't a decimal point.
+fn looks_numbered(text: Str, start: Size) -> Bool {
+  proved require text.is_boundary(start)
+
+  end = chars.skip(text, start, char => char is '0'..='9')
+  start < end and text.get(end) == '.' and text.get(end + 1) is not some('0'..='9')
 }

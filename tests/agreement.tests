@@ -126,6 +126,12 @@ test "so has copy for a desk whose elision has a curly apostrophe, or a mark bef
   expect_agreement(Desk.new(style), style, "It hit ('Iolani Palace). All left.")
 }
 
+test "so has a run of numbered lines that end in abbreviations" {
+  top = each("", "On Jan.\n", "Top:\n", "On Jan.\n\n", "3.5 on Jan.\n", "100. On Jan.\n")
+  text = top + "5. Lee left on Jan.\n".repeat(each(0..7)) + "6. Ng left."
+  expect_agreement(Desk.new(house_style), house_style, text)
+}
+
 test "so has copy for a desk with more entries than a glance has room for" {
   style = Style { titles: List.filled_by(1500, index => "T{index}") }
   text = List.filled_by(150, index => "Ask T{index * 19}. Lee").join(" ")

@@ -51,6 +51,15 @@ test "a decimal, an address or a list's number doesn't end one" {
   ])
 }
 
+test "a wrapped date ends one, even if the line above starts with a number" {
+  expect_endings([
+    "It fell on Jan.\n5.| It rose on Jan.\n5.| It shut on Feb.\n6.| Lee left.",
+    "It fell at\n4 p.m. on Jan.\n5.| Lee left.",
+    "It lost\n3.5 million on Jan.\n5.| Lee left.",
+    "Top firms:\n1. A Inc.\n2. B Inc.\n2. C Inc.\n4. D Inc.\n5. E Inc.\n6. F Inc.\n7. Zeta",
+  ])
+}
+
 test "an ellipsis only ends one before a closing mark or a new paragraph" {
   expect_endings([
     "We saw ... Lee… Ng . . . Diaz... Cho.",
