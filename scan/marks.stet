@@ -111,7 +111,7 @@ pub inline fn Batch.new(text: [u8]) -> Batch {
 // Marks the next stretch. A small edit can cost this its version for AVX-512, and a story 4% of its
 // speed, so see that `stet build -v` still lists one.
 pub simd fn Batch.advance(edit self, text: [u8]) {
-  require text.size >= block_size
+  require text.size >= block_size, @marked_to < text.size
   proved require @end(text) < text.size
   claim @start == (old self).end(text) and @covers(text)
   claim @is_last or old @marked_to < @marked_to < text.size
