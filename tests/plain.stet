@@ -112,24 +112,26 @@ fn ends_in_list_number(before: Str, style: Style) -> Bool {
   (rest, number) = unicode.split_suffix_where(before, c => c.is_digit())
   (above, gap) = unicode.split_suffix_where(rest, c => c.is_space())
   if number.size is not 1 | 2 { return false }
-  (above.is_empty() or gap.has('\n')) and not wraps_abbreviation(rest, style, 4)
+  (above.is_empty() or gap.has('\n')) and not wraps_abbreviation(rest, style)
 }
 
 // Whether the text stops at a wrap after an abbreviation, on a line that isn't a list's item.
-fn wraps_abbreviation(text: Str, style: Style, most_lines: Size) -> Bool {
-  decreases most_lines
+fn wraps_abbreviation(text: Str, style: Style) -> Bool {
+  var earlier = text
+  for _ in 0..4 {
+    (above, gap) = unicode.split_suffix_where(earlier, c => c.is_space())
+    word = above.strip_suffix(".") else return false
+    if is_paragraph_break(gap) or not ends_in_abbreviation(word, style) { return false }
 
-  (above, gap) = unicode.split_suffix_where(text, c => c.is_space())
-  word = above.strip_suffix(".") else return false
-  if most_lines == 0 or is_paragraph_break(gap) or not ends_in_abbreviation(word, style) {
-    return false
+    line = unicode.trim(above.lines().last() else "")
+    (number, rest) = unicode.split_prefix_where(line, c => c.is_digit())
+    is_numbered =
+      not number.is_empty() and rest.starts_with(".") and not first_char(rest[1..]).is_digit()
+    if not is_numbered { return true }
+    earlier = above[..above.size - line.size]
   }
 
-  line = unicode.trim(above.lines().last() else "")
-  (number, rest) = unicode.split_prefix_where(line, c => c.is_digit())
-  is_numbered =
-    not number.is_empty() and rest.starts_with(".") and not first_char(rest[1..]).is_digit()
-  not is_numbered or wraps_abbreviation(above[..above.size - line.size], style, most_lines - 1)
+  false
 }
 
 fn ends_in_title(before: Str, style: Style) -> Bool {
