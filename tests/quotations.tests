@@ -32,6 +32,13 @@ test "a nested quotation doesn't close the one around it" {
   ])
 }
 
+test "an apostrophe doesn't close a double quotation, even if a single one seems to be open" {
+  expect_cuts([
+    "It fell.| Lee said the 'Canes won: \"The guys' play was great. We ran.\n\n\"We hid.\"",
+    "‘He said “we were runnin’.” Then he left.\n\n‘I cried,’ Lee said.| All left.|",
+  ])
+}
+
 test "a quotation that's never closed holds back the rest of the story" {
   expect_cuts([
     `It fell.| Lee said: "We ran. We hid.`,
