@@ -30,8 +30,8 @@ pub spec fn is_quotation(text: Str, span: Span) -> Bool {
     and (follows_mark(text, span.end) or span.end == text.size + 1)
 }
 
-// Whether any reader would say that this offset is inside a quotation: the last mark before it,
-// apart from apostrophes inside words, plainly opens one. This owes nothing to the pairing rules.
+// Whether any reader would say that this offset is inside a quotation: a mark before it plainly
+// opens one, and no later mark could close that. This owes nothing to the pairing rules.
 pub spec fn is_plainly_quoted(text: Str, cut: Int, lexicon: Lexicon) -> Bool {
   opaque
 
@@ -39,7 +39,7 @@ pub spec fn is_plainly_quoted(text: Str, cut: Int, lexicon: Lexicon) -> Bool {
 
   any after in 1..cut + 1 {
     plainly_opens(text, after, lexicon)
-      and every later in after + 1..cut + 1 { not could_close(text, later) }
+      and every later in after + 1..cut + 1 { not could_close(text, after, later) }
   }
 }
 
@@ -57,11 +57,15 @@ spec fn plainly_opens(text: Str, after: Int, lexicon: Lexicon) -> Bool {
   mark is '"' | '“' | '«' or (mark is '\'' | '‘' and not is_elided)
 }
 
-spec fn could_close(text: Str, after: Int) -> Bool {
+// A double or angled quotation needs a mark of its own kind. A single one doesn't, since it may end
+// with one that's around it.
+spec fn could_close(text: Str, opened: Int, after: Int) -> Bool {
   opaque
 
+  kind = quote_marks.kind_of(chars.holding(text, opened - 1))
   (previous, mark, next) = around(text, after)
   follows_mark(text, after)
+    and (kind is :single or kind == quote_marks.kind_of(mark))
     and not (mark is '\'' | '’' and chars.is_in_word(previous) and chars.is_in_word(next))
 }
 

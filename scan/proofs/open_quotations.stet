@@ -12,7 +12,7 @@ pub proof fn holds_plain_quotation(text: Str, lexicon: Lexicon, cut: Sentence) {
   if is_plainly_quoted(text, cut.end, lexicon) {
     prove every after in 1..cut.end + 1 {
       if plainly_opens(text, after, lexicon)
-          and (every later in after + 1..cut.end + 1 { not could_close(text, later) }) {
+          and (every later in after + 1..cut.end + 1 { not could_close(text, after, later) }) {
         read_to(text, lexicon, cut.next_start).opened_before(after)
       }
     } by {
@@ -34,7 +34,7 @@ spec fn Reading.opened_before(self, offset: Int) -> Bool {
 proof fn stays_open(text: Str, lexicon: Lexicon, after: Int, to: Int) {
   require text.size <= Size.max_items()
   require 0 < after <= to, plainly_opens(text, after, lexicon)
-  require every later in after + 1..to + 1 { not could_close(text, later) }
+  require every later in after + 1..to + 1 { not could_close(text, after, later) }
   claim read_to(text, lexicon, to).opened_before(after)
 
   if after < to {
@@ -43,10 +43,10 @@ proof fn stays_open(text: Str, lexicon: Lexicon, after: Int, to: Int) {
     reading_is_sound(text, lexicon, to - 1)
   }
 
-  plain_marks_have_roles(text, lexicon, to)
+  plain_marks_have_roles(text, lexicon, after, to)
 }
 
-proof fn plain_marks_have_roles(text: Str, lexicon: Lexicon, after: Int) {
+proof fn plain_marks_have_roles(text: Str, lexicon: Lexicon, opened: Int, after: Int) {
   require text.size <= Size.max_items()
 
   spec found = mark_before(text, after, lexicon)
@@ -54,7 +54,10 @@ proof fn plain_marks_have_roles(text: Str, lexicon: Lexicon, after: Int) {
     found is some(mark) and mark.role is :opens and mark.start < after
   }
 
-  claim if found is some(mark) { mark.role is :apostrophe or could_close(text, after) }
+  spec kind = quote_marks.kind_of(chars.holding(text, opened - 1))
+  claim if found is some(mark) and (kind is :single or kind == mark.kind) {
+    mark.role is :apostrophe or could_close(text, opened, after)
+  }
 
   chars.no_space_is_in_a_word(around(text, after).0)
   if follows_mark(text, after) { chars.ends_at(text, after) }
