@@ -27,7 +27,7 @@
 - `"Why?" Lee asked.` is one sentence, if a name and a listed speech verb follow the quotation.
 - Brackets don't tie sentences together.
 - Quotation marks are `"…"`, `'…'`, their curly forms and `«…»`. A quotation may reopen in each paragraph and close only in the last.
-- Inside a quotation, marks of the other kinds are ignored, so an inner one that's left open ends with it.
+- Inside a double or angled quotation, single marks are ignored, so an inner single one that's left open ends with it. A double or angled one is only closed by its own kind.
 - A quotation that's never closed holds back the rest of the story, or until one of its kind opens a line and closes. A closing mark with no opening one ties its paragraph up to there.
 - A mark that may be an apostrophe or a unit (`players'`, `12"`) closes a quotation, unless another closes it later in the paragraph or the next paragraph reopens it.
 - A quotation that stands alone is tied to a neighbor: one in its own paragraph first, then one with a speech verb, and otherwise both. A quoted question or cry is always tied to what follows it in its paragraph.

@@ -13,11 +13,11 @@ pub spec fn plain_quotations(text: Str, lexicon: Lexicon) -> [Span] {
 
 pub spec type Reading {
   found: List<Span> = [],
-  open: Unclosed? = none,
+  opens: [Unclosed?; 3] = [none; 3],
   doubts: [Doubt?; 3] = [none; 3],
 }
 
-spec data Unclosed { kind: Kind, start: Size, depth: Int = 1 }
+spec data Unclosed { start: Size, depth: Int = 1 }
 
 pub spec fn read_to(text: Str, lexicon: Lexicon, to: Int) -> Reading {
   require text.size <= Size.max_items()
@@ -38,41 +38,49 @@ spec fn Reading.after_mark(self, text: Str, mark: Mark) -> Reading {
 
   Mark { kind, role, start, .. } = mark
   can_close = role is :closes | :toggles | :may_close
-  if @open is some(open) {
-    if open.kind != kind or role is :may_open | :apostrophe { return self }
+  if kind is :single and @hides_single_marks() { return self }
+  if @opens[Int(kind)] is some(open) {
+    if role is :may_open | :apostrophe { return self }
     if can_close and open.depth <= 1 { return @closed(text, open.start, mark) }
     if can_close {
-      return Reading { ..self, open: Unclosed { ..open, depth: open.depth - 1 } }
+      return @with_open(kind, Unclosed { ..open, depth: open.depth - 1 })
     }
 
-    reopens = text.is_boundary(start) and chars.starts_line(text, start)
-    return Reading {
-      ..self,
-      open: Unclosed { ..open, depth: if reopens { 1 } else { open.depth + 1 } },
-    }
+    reopens = text.is_boundary(start) and quote_marks.reopens(text, start)
+    return @with_open(kind, Unclosed { ..open, depth: if reopens { 1 } else { open.depth + 1 } })
   }
 
   if @doubts[Int(kind)] is some(doubt) {
     if can_close and start < doubt.next_paragraph { return @closed(text, doubt.at, mark) }
     if role is :opens | :toggles | :may_open and start == doubt.next_paragraph {
-      return Reading { ..self, open: Unclosed { kind, start: doubt.at } }
+      return @with_open(kind, Unclosed { start: doubt.at })
     }
   }
 
   match role {
-    :opens | :toggles => Reading { ..self, open: Unclosed { kind, start } }
+    :opens | :toggles => @with_open(kind, Unclosed { start })
     :may_open => @doubting(text, mark)
     :closes => @closed(text, paragraph_of(text, start).0, mark)
     :may_close | :apostrophe => self
   }
 }
 
+spec fn Reading.hides_single_marks(self) -> Bool {
+  @opens[Int(Kind.double)] is not none or @opens[Int(Kind.angled)] is not none
+}
+
+spec fn Reading.with_open(self, kind: Kind, open: Unclosed?) -> Reading {
+  var next = self
+  next.opens[Int(kind)] = open
+  next
+}
+
 spec fn Reading.closed(self, text: Str, start: Size, mark: Mark) -> Reading {
   require text.size <= Size.max_items()
 
   var next = Reading {
+    ..@with_open(mark.kind, none),
     found: with_quotation(@found, Span { start, end: mark.end }),
-    doubts: @doubts,
   }
 
   if mark.role is :may_close { return next.doubting(text, mark) }
@@ -94,8 +102,18 @@ spec fn Reading.doubting(self, text: Str, mark: Mark) -> Reading {
 }
 
 pub spec fn Reading.finished(self, text: Str) -> [Span] {
-  open = @open else return @found
-  with_quotation(@found, Span { start: open.start, end: text.size + 1 })
+  start = @first_open(text)
+  if start < text.size {
+    with_quotation(@found, Span { start, end: text.size + 1 })
+  } else {
+    @found
+  }
+}
+
+// Where the first quotation that's still open starts, or else the end of the text.
+spec fn Reading.first_open(self, text: Str) -> Int {
+  [double, single, angled] = @opens
+  min(double?.start else text.size, min(single?.start else text.size, angled?.start else text.size))
 }
 
 spec fn with_quotation(found: [Span], span: Span) -> [Span] {

@@ -75,8 +75,8 @@ spec fn around(text: Str, after: Int) -> (Char, Char, Char) {
   (chars.holding(text, after - char.utf8_size() - 1), char, chars.holding(text, after))
 }
 
-// The outermost quotation that's open. Marks of other kinds are ignored until it closes.
-data Open { kind: Kind, start: Size, depth: Size }
+// The outermost quotation of one kind that's open.
+data Open { start: Size, depth: Size }
 
 // A mark that was taken to leave no quotation open, perhaps wrongly. The doubt lasts until a sure
 // closing mark, or the start of the next paragraph.
@@ -86,8 +86,8 @@ data Doubt { at: Size, next_paragraph: Size }
 pub type Pairing {
   pub readonly text: Str,
   found: List<Span> = [],
-  open: Open? = none,
-  // For each Kind.
+  // These two have an item for each Kind.
+  opens: [Open?; 3] = [none; 3],
   doubts: [Doubt?; 3] = [none; 3],
   // The paragraph that was last asked for. Well-formed copy seldom needs one.
   paragraph: Size = 0,
@@ -133,9 +133,11 @@ pub fn Pairing.add(edit self, batch: Batch, lexicon: Lexicon) {
   }
 }
 
+inline fn Pairing.is_open(self, kind: Kind) -> Bool { @opens[Int(kind)] is not none }
+
 // Takes two marks at once if they plainly open and close a double quotation, as most do.
 inline fn Pairing.add_plain_pair(edit self, first_end: Size, second_end: Size) -> Bool {
-  if @open is not none or @doubts[Int(Kind.double)] is not none { return false }
+  if @is_open(:double) or @doubts[Int(Kind.double)] is not none { return false }
   start = quote_marks.plain_pair_start(@text, first_end, second_end) else return false
   @found.push(Span { start, end: second_end })
   true
@@ -154,15 +156,17 @@ fn Pairing.step(edit self, after: Size, lexicon: Lexicon) {
   mark = chars.before(@text, after)
   if not is_mark(mark) { return }
   kind = quote_marks.kind_of(mark)
-  if @open is some(open) and open.kind != kind { return }
+
+  // A single mark may really be an apostrophe, so it never hides the other kinds, and they hide it.
+  if kind is :single and (@is_open(:double) or @is_open(:angled)) { return }
 
   proof chars.ends_at(@text, after)
   span = Span { start: after - mark.utf8_size(), end: after }
   role = quote_marks.role_of(@text, span.start, lexicon)
   proof unfold @reading().after_mark(@text, Mark { kind, role, start: span.start, end: after })
-  match @open {
+  match @opens[Int(kind)] {
     none => @step_outside(kind, role, span)
-    some(open) => @step_inside(open, role, span)
+    some(open) => @step_inside(kind, open, role, span)
   }
 }
 
@@ -174,21 +178,25 @@ pub fn Pairing.finish(take self) -> List<Span> {
   claim never panics
   claim terminates
 
-  if @open is some(open) { @add_quotation(open.start, @text.size + 1) }
+  var start = @text.size
+  for unclosed in @opens {
+    if unclosed is some(open) { start = min(start, open.start) }
+  }
+
+  if start < @text.size { @add_quotation(start, @text.size + 1) }
   take @found
 }
 
-inline fn Pairing.step_inside(edit self, open: Open, role: Role, mark: Span) {
+inline fn Pairing.step_inside(edit self, kind: Kind, open: Open, role: Role, mark: Span) {
   match role {
-    // A quotation of several paragraphs opens again in each, and closes only in the last.
     :opens => {
-      depth = if chars.starts_line(@text, mark.start) { 1 } else { open.depth + 1 }
-      @open = Open { ..open, depth }
+      depth = if quote_marks.reopens(@text, mark.start) { 1 } else { open.depth + 1 }
+      @opens[Int(kind)] = Open { ..open, depth }
     }
     :closes | :toggles | :may_close if open.depth > 1 => {
-      @open = Open { ..open, depth: open.depth - 1 }
+      @opens[Int(kind)] = Open { ..open, depth: open.depth - 1 }
     }
-    :closes | :toggles | :may_close => @close(open.kind, open.start, role, mark)
+    :closes | :toggles | :may_close => @close(kind, open.start, role, mark)
     :may_open | :apostrophe => {}
   }
 }
@@ -202,13 +210,13 @@ inline fn Pairing.step_outside(edit self, kind: Kind, role: Role, mark: Span) {
     }
 
     if mark.start == doubt.next_paragraph and role is :opens | :toggles | :may_open {
-      @open = Open { kind, start: doubt.at, depth: 1 }
+      @opens[Int(kind)] = Open { start: doubt.at, depth: 1 }
       return
     }
   }
 
   match role {
-    :opens | :toggles => @open = Open { kind, start: mark.start, depth: 1 }
+    :opens | :toggles => @opens[Int(kind)] = Open { start: mark.start, depth: 1 }
     :may_open => @start_doubting(kind, mark.start)
 
     // Its opening mark was lost or misread, and could have been anywhere in the paragraph.
@@ -222,7 +230,7 @@ inline fn Pairing.step_outside(edit self, kind: Kind, role: Role, mark: Span) {
 
 inline fn Pairing.close(edit self, kind: Kind, start: Size, role: Role, mark: Span) {
   @add_quotation(start, mark.end)
-  @open = none
+  @opens[Int(kind)] = none
   if role is :may_close { @start_doubting(kind, mark.start) } else { @doubts[Int(kind)] = none }
 }
 

@@ -113,6 +113,16 @@ fn role_before_word(text: Str, at: Size, lexicon: Lexicon) -> Role {
 
 inline fn is_before_opening(char: Char) -> Bool { char.is_space() or char is '(' | '[' }
 
+// Whether an opening mark carries on the quotation that it's in, and doesn't start an inner one. A
+// quotation of several paragraphs opens again in each, after any that's around it.
+pub fn reopens(text: Str, at: Size) -> Bool {
+  proved require text.is_boundary(at)
+
+  kind = kind_of(chars.at(text, at))
+  outer = chars.skip_back(text, at, 0, char => is_mark(char) and kind_of(char) != kind)
+  chars.starts_line(text, outer)
+}
+
 const plain_spaces = ascii_set(" \n\r\t")
 const before_closing = ascii_set_where(c => c is 'a'..='z' | 'A'..='Z' | ',' | '.' | '?' | '!')
 

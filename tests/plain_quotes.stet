@@ -7,11 +7,14 @@ import ./plain { ends_in_any, first_char, is_any, is_paragraph_break, is_word_ch
 type Role = opens | closes | toggles | may_open | may_close | apostrophe
 
 const kinds = ["\"“”", "'‘’", "«»"]
+const single = 1
+
+fn kind_of(char: Char) -> Size? { kinds.find_where(marks => is_any(char, marks)) }
 
 // Returns whether each byte is in a quotation, with one more item for the end of the text.
 pub fn quoted_bytes(text: Str, style: Style) -> List<Bool> {
   var quoted = List.filled(text.size + 1, false)
-  var open_kind = 0, open_at = 0, depth = 0, paragraph = 0
+  var starts = [0; 3], depths = [0; 3], paragraph = 0
 
   // For each kind, the first doubtful mark in this paragraph, and in the one before.
   var doubts: [Int?; 3] = [none; 3], earlier_doubts: [Int?; 3] = [none; 3]
@@ -22,14 +25,17 @@ pub fn quoted_bytes(text: Str, style: Style) -> List<Bool> {
       (paragraph, earlier_doubts, doubts) = (at, doubts, [none; 3])
     }
 
-    kind = kinds.find_where(marks => is_any(char, marks)) else continue
+    kind = kind_of(char) else continue
     end = at + char.utf8_size()
     role = role_of(text[..at], char, text[end..], style)
     is_closing = role is :closes | :toggles | :may_close
+    if kind == single and depths.sum() > depths[single] { continue }
+
+    edit open_at = starts[kind]
+    edit depth = depths[kind]
     if depth > 0 {
-      if kind != open_kind { continue }
       if role is :opens {
-        depth = if gap.has('\n') { 1 } else { depth + 1 }
+        depth = if reopens(text[..at], kind) { 1 } else { depth + 1 }
       }
 
       if is_closing { depth -= 1 }
@@ -43,9 +49,9 @@ pub fn quoted_bytes(text: Str, style: Style) -> List<Bool> {
     } else if at == paragraph
         and role is :opens | :toggles | :may_open
         and earlier_doubts[kind] is some(doubt) {
-      (open_kind, open_at, depth) = (kind, doubt, 1)
+      (open_at, depth) = (doubt, 1)
     } else if role is :opens | :toggles {
-      (open_kind, open_at, depth) = (kind, at, 1)
+      (open_at, depth) = (at, 1)
     } else if role is :may_open {
       doubts[kind] = doubts[kind] else at
     } else if role is :closes {
@@ -53,8 +59,17 @@ pub fn quoted_bytes(text: Str, style: Style) -> List<Bool> {
     }
   }
 
-  if depth > 0 { quoted[open_at..].fill(true) }
+  for kind, depth in depths {
+    if depth > 0 { quoted[starts[kind]..].fill(true) }
+  }
+
   quoted
+}
+
+fn reopens(before: Str, kind: Size) -> Bool {
+  (rest, _) = unicode.split_suffix_where(before, c => kind_of(c) is some(other) and other != kind)
+  (above, gap) = unicode.split_suffix_where(rest, c => c.is_space())
+  above.is_empty() or gap.has('\n')
 }
 
 fn role_of(before: Str, mark: Char, after: Str, style: Style) -> Role {

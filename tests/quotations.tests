@@ -39,6 +39,15 @@ test "an apostrophe doesn't close a double quotation, even if a single one seems
   ])
 }
 
+test "an inner quotation may reopen in each paragraph too" {
+  expect_cuts([
+    "‘He said: “We ran.\n\n‘“We hid.” Then he left,’ Lee said.| All left.|",
+    "'He said: \"We ran.\n\n'\"We hid.\" Then he left,' Lee said.| All left.|",
+    "«He said: “We ran.\n\n«“We hid.” Then he left,» Lee said.| All left.|",
+    "“He said: ‘We ran.\n\n“‘We hid.’ Then he left,” Lee said.| All left.|",
+  ])
+}
+
 test "a quotation that's never closed holds back the rest of the story" {
   expect_cuts([
     `It fell.| Lee said: "We ran. We hid.`,

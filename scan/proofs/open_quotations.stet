@@ -21,21 +21,27 @@ pub proof fn holds_plain_quotation(text: Str, lexicon: Lexicon, cut: Sentence) {
 
     stays_quoted(text, lexicon, cut, text.size)
     reading = read_to(text, lexicon, text.size)
-    if reading.open is some(open) {
-      merging_loses_nothing(reading.found, Span { start: open.start, end: text.size + 1 }, cut)
-    }
+    unclosed = Span { start: reading.first_open(text), end: text.size + 1 }
+    merging_loses_nothing(reading.found, unclosed, cut)
   }
 }
 
 spec fn Reading.opened_before(self, offset: Int) -> Bool {
-  @open is some(open) and open.start < offset
+  @has_open(:double, offset) or @has_open(:single, offset) or @has_open(:angled, offset)
+}
+
+spec fn Reading.has_open(self, kind: Kind, offset: Int) -> Bool {
+  @opens[Int(kind)] is some(open) and open.start < offset
 }
 
 proof fn stays_open(text: Str, lexicon: Lexicon, after: Int, to: Int) {
   require text.size <= Size.max_items()
   require 0 < after <= to, plainly_opens(text, after, lexicon)
   require every later in after + 1..to + 1 { not could_close(text, after, later) }
+
+  spec kind = quote_marks.kind_of(chars.holding(text, after - 1))
   claim read_to(text, lexicon, to).opened_before(after)
+  claim kind is :single or read_to(text, lexicon, to).has_open(kind, after)
 
   if after < to {
     stays_open(text, lexicon, after, to - 1)

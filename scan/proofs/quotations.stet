@@ -5,13 +5,14 @@ part of quotations
 pub spec fn Pairing.reading(self) -> Reading {
   Reading {
     found: @found,
-    open: if @open is some(open) {
-      Unclosed { kind: open.kind, start: open.start, depth: open.depth }
-    } else {
-      none
-    },
+    opens: [@unclosed(:double), @unclosed(:single), @unclosed(:angled)],
     doubts: @doubts,
   }
+}
+
+spec fn Pairing.unclosed(self, kind: Kind) -> Unclosed? {
+  open = try @opens[Int(kind)]
+  Unclosed { start: open.start, depth: open.depth }
 }
 
 spec fn Pairing.has_a_paragraph(self) -> Bool { is_paragraph(@text, @paragraph, @next_paragraph) }
@@ -93,7 +94,7 @@ proof fn plain_pair_is_right(text: Str, lexicon: Lexicon, first_end: Size, secon
 
   spec before = read_to(text, lexicon, first_end - 1)
   claim before.found.size < first_end
-  claim if before.open is none
+  claim if before.opens[Int(Kind.double)] is none
       and before.doubts[Int(Kind.double)] is none
       and quote_marks.plain_pair_start(text, first_end, second_end) is some(start) {
     read_to(text, lexicon, second_end)
@@ -114,9 +115,11 @@ pub spec fn Reading.is_sound(self, text: Str, to: Int) -> Bool {
   require text.size <= Size.max_items()
 
   are_apart(@found)
-    and @found.size + Int(@open is not none) <= to
+    and @found.size + Int(@first_open(text) < text.size) <= to
     and (every span in @found { is_quotation(text, span) and span.end <= min(to, text.size) })
-    and (if @open is some(open) { starts_mark(text, open.start, to) and open.depth <= to })
+    and (every unclosed in @opens {
+      if unclosed is some(open) { starts_mark(text, open.start, to) and open.depth <= to }
+    })
     and every doubted in @doubts {
       if doubted is some(doubt) { starts_mark(text, doubt.at, to) }
     }
@@ -173,7 +176,8 @@ pub proof fn plain_quotations_are_sound(text: Str, lexicon: Lexicon) {
 
   reading = read_to(text, lexicon, text.size)
   reading_is_sound(text, lexicon, text.size)
-  if reading.open is some(open) {
-    merging_is_sound(text, reading.found, Span { start: open.start, end: text.size + 1 })
+  start = reading.first_open(text)
+  if start < text.size {
+    merging_is_sound(text, reading.found, Span { start, end: text.size + 1 })
   }
 }
