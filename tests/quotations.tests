@@ -82,6 +82,13 @@ test "nor do they close one that goes on" {
   ])
 }
 
+test "a single mark opens a quotation before a number that's too long to be an elided year" {
+  expect_cuts([
+    "‘100s of homes burned. We ran.\n\n‘We hid,’ Lee said.| All left.|",
+    "It fell.| Lee said: '300 people died. We ran.",
+  ])
+}
+
 test "a mark that may be an apostrophe closes a quotation that doesn't go on" {
   expect_cuts([
     "He called them ‘lies’ today.| All left.|\n\nThe players’ bus stayed.|",
