@@ -53,7 +53,9 @@ spec fn plainly_opens(text: Str, after: Int, lexicon: Lexicon) -> Bool {
   if not text.is_boundary(after) { return false }
   (previous, mark, next) = around(text, after)
   if not (previous.is_space() or previous is '(' | '[') or next.is_space() { return false }
-  is_elided = next is '0'..='9' or lexicon.lists(:elision, text, chars.word_end(text, after))
+  is_long_number = every index in after..after + 3 { chars.holding(text, index) is '0'..='9' }
+  is_elided = (next is '0'..='9' and not is_long_number)
+    or lexicon.lists(:elision, text, chars.word_end(text, after))
   mark is '"' | '“' | '«' or (mark is '\'' | '‘' and not is_elided)
 }
 
