@@ -105,10 +105,10 @@ fn role_before_word(text: Str, at: Size, lexicon: Lexicon) -> Role {
   word = at + mark.utf8_size()
   end = chars.word_end(text, word)
 
-  // As in '90s.
-  if text[word].is_digit() and text[word..end].ends_with("0s") { return :apostrophe }
-  is_elided = text[word].is_digit() or lexicon.has(:elision, text, end)
-  if is_elided { :may_open } else { :opens }
+  // As in '08 and '90s.
+  may_be_year = chars.skip(text, word, char => char is '0'..='9') - word is 1 | 2
+  if may_be_year and text[word..end].ends_with("0s") { return :apostrophe }
+  if may_be_year or lexicon.has(:elision, text, end) { :may_open } else { :opens }
 }
 
 inline fn is_before_opening(char: Char) -> Bool { char.is_space() or char is '(' | '[' }

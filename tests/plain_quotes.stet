@@ -91,9 +91,10 @@ fn role_of(before: Str, mark: Char, after: Str, style: Style) -> Role {
     if mark == '’' or is_word_char(previous) { return :apostrophe }
     if mark == '\'' and is_any(previous, ".!?)]") { return :apostrophe }
     if mark == '\'' and previous == ',' { return :toggles }
-    if is_any(next, "0123456789") and word.ends_with("0s") { return :apostrophe }
+    (digits, _) = unicode.split_prefix_where(word, c => is_any(c, "0123456789"))
+    if digits.size is 1 | 2 and word.ends_with("0s") { return :apostrophe }
     elisions = style.elisions.map(entry => Text(entry.trim_prefix("'").trim_prefix("’")))
-    return if is_any(next, "0123456789") or ends_in_any("{before}{mark}{word}", elisions) {
+    return if digits.size is 1 | 2 or ends_in_any("{before}{mark}{word}", elisions) {
       :may_open
     } else {
       :opens
