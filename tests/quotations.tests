@@ -82,6 +82,17 @@ test "nor do they close one that goes on" {
   ])
 }
 
+test "nor do they, or a wrapped inner quotation, close one in its first paragraph" {
+  expect_cuts([
+    each(
+      "'We were runnin', and he fell. We hid.\n\n'It stopped,' Lee said.|",
+      "‘Warner Bros.’ film flopped. We hid.\n\n‘It stopped,’ Lee said.|",
+      "\"The 5½\" pipe burst. We hid.\n\n\"It stopped,\" Lee said.|",
+      "“He told me\n“no” twice. We hid.\n\n“It stopped,” Lee said.|",
+    ),
+  ])
+}
+
 test "a single mark opens a quotation before a number that's too long to be an elided year" {
   expect_cuts([
     "‘100s of homes burned. We ran.\n\n‘We hid,’ Lee said.| All left.|",
