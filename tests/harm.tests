@@ -63,3 +63,42 @@ test "every limit gets the most whole parts that fit" (seed: u64) {
     expect story.trim(:characters(limit)) == by_characters.map(cut => text[..cut])
   }
 }
+
+// Words with marks that a quotation may have inside it.
+const insides = [
+  "didn't",
+  "the players' bus",
+  "the players', too,",
+  "the Red Sox' win",
+  "the U.S.' role",
+  "Warner Bros.' film",
+  "Jr.'s car",
+  "runnin' home",
+  "runnin', too,",
+  "NOTHIN'! It",
+  "rock 'n' roll",
+  "'em",
+  "the '90s",
+  "6'2\" men",
+  "a 12\" pipe",
+  "a 5½\" pipe",
+  "a 2⅛' board",
+  "<no> twice",
+  "it, <Go away.> It",
+]
+
+test "a long quotation isn't cut, whatever is inside it and wherever it's wrapped" {
+  desk = Desk.new()
+  (open, close) = each(marks)
+  apostrophe = each("'", "’")
+  for inside in insides {
+    quoted = "<We saw {inside.replace("'", apostrophe)} there. We ran.\n\n<We hid,> Lee said."
+    line = quoted.replace("<", open).replace(">", close)
+    for at, byte in line.bytes {
+      if byte != ' ' { continue }
+      text = "{line[..at]}\n{line[at + 1..]}"
+      story = desk.read(text)
+      expect story.trim_each([:bytes(text.size - 1), :bytes(text.size)]) == [none, text]
+    }
+  }
+}
