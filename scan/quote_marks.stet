@@ -58,14 +58,28 @@ pub inline fn role_of(text: Str, at: Size, lexicon: Lexicon) -> Role {
     :double => double_role(previous, mark, next)
     :angled => if mark == '«' { :opens } else { :closes }
     :single if chars.is_in_word(next) => role_before_word(text, at, lexicon)
-    :single if text[..at].ends_with("S.") and mark != '‘' => :may_close  // As in "the U.S.' role".
+    :single if mark != '‘' and takes_apostrophe(text, at, lexicon) => :may_close
     :single => single_role(previous, mark, next)
   }
 }
 
+// Whether the word before this offset is like those of "runnin'", "the U.S.' role" and "Bros.'
+// film".
+fn takes_apostrophe(text: Str, at: Size, lexicon: Lexicon) -> Bool {
+  proved require text.is_boundary(at)
+
+  before = text[..at]
+  before.ends_with("in")
+    or before.ends_with("IN")
+    or before.ends_with("S.")
+    or (before.ends_with("s.") and lexicon.has(:abbreviation, text, at - 1))
+}
+
+inline fn ends_number(char: Char) -> Bool { char is '0'..='9' | '¼'..='¾' | '⅐'..='⅞' }
+
 // Spacing counts for more than shape, since word processors often curl a mark the wrong way.
 inline fn double_role(previous: Char, mark: Char, next: Char) -> Role {
-  if previous is '0'..='9' and mark != '“' { return :may_close }
+  if ends_number(previous) and mark != '“' { return :may_close }
   if is_before_opening(previous) != next.is_space() {
     return if next.is_space() { :closes } else { :opens }
   }
@@ -85,7 +99,7 @@ fn single_role(previous: Char, mark: Char, next: Char) -> Role {
   }
 
   if mark == '‘' and not next.is_space() { return :opens }
-  if previous is 's' | 'S' | '0'..='9' { return :may_close }
+  if previous is 's' | 'S' or ends_number(previous) { return :may_close }
   if chars.is_in_word(previous) and next.is_space() { :may_close } else { :closes }
 }
 
@@ -120,7 +134,12 @@ pub fn reopens(text: Str, at: Size) -> Bool {
 
   kind = kind_of(chars.at(text, at))
   outer = chars.skip_back(text, at, 0, char => is_mark(char) and kind_of(char) != kind)
-  chars.starts_line(text, outer)
+  above = chars.skip_spaces_back(text, outer)
+  if chars.breaks_paragraph(text[above..outer]) { return true }
+
+  // Some copy has a paragraph on each line, but a line break in mid-sentence is only a wrap.
+  stop_end = chars.skip_back(text, above, 0, char => chars.is_closer(char))
+  text[above..outer].has('\n') and chars.is_stop(chars.before(text, stop_end))
 }
 
 const plain_spaces = ascii_set(" \n\r\t")

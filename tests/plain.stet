@@ -146,7 +146,7 @@ pub fn ends_in_initial(before: Str) -> Bool {
     and (unicode.is_upper(letter) or (unicode.is_lower(letter) and rest.ends_with(".")))
 }
 
-fn ends_in_abbreviation(before: Str, style: Style) -> Bool {
+pub fn ends_in_abbreviation(before: Str, style: Style) -> Bool {
   ends_in_any(before, style.abbreviations)
     or style.titles.any(title => ends_in(before, title.lower_ascii().trim_suffix(".")))
 }

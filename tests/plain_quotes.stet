@@ -8,6 +8,7 @@ type Role = opens | closes | toggles | may_open | may_close | apostrophe
 
 const kinds = ["\"“”", "'‘’", "«»"]
 const single = 1
+const numerals = "0123456789¼½¾⅐⅑⅒⅓⅔⅕⅖⅗⅘⅙⅚⅛⅜⅝⅞"
 
 fn kind_of(char: Char) -> Size? { kinds.find_where(marks => is_any(char, marks)) }
 
@@ -69,7 +70,8 @@ pub fn quoted_bytes(text: Str, style: Style) -> List<Bool> {
 fn reopens(before: Str, kind: Size) -> Bool {
   (rest, _) = unicode.split_suffix_where(before, c => kind_of(c) is some(other) and other != kind)
   (above, gap) = unicode.split_suffix_where(rest, c => c.is_space())
-  above.is_empty() or gap.has('\n')
+  (body, _) = unicode.split_suffix_where(above, c => is_any(c, `"'”’»)]`))
+  is_paragraph_break(gap) or (gap.has('\n') and is_any(last_char(body), ".!?…"))
 }
 
 fn role_of(before: Str, mark: Char, after: Str, style: Style) -> Role {
@@ -79,7 +81,7 @@ fn role_of(before: Str, mark: Char, after: Str, style: Style) -> Role {
   next = first_char(after)
   is_free_before = previous.is_space() or is_any(previous, "([")
   if is_any(mark, kinds[0]) {
-    if is_any(previous, "0123456789") and mark != '“' { return :may_close }
+    if is_any(previous, numerals) and mark != '“' { return :may_close }
     if is_free_before and not next.is_space() { return :opens }
     if next.is_space() and not is_free_before { return :closes }
     if mark == '“' { return :opens }
@@ -106,9 +108,11 @@ fn role_of(before: Str, mark: Char, after: Str, style: Style) -> Role {
     return if next.is_space() { :toggles } else { :opens }
   }
 
+  is_clipped = before.last_bytes(2) is "in" | "IN" | "S."
+    or (before.ends_with("s.") and plain.ends_in_abbreviation(before.trim_suffix("."), style))
   is_doubtful = is_free_before
-    or (before.ends_with("S.") and mark != '‘')
-    or is_any(previous, "sS0123456789")
+    or (is_clipped and mark != '‘')
+    or is_any(previous, "sS{numerals}")
     or (is_word_char(previous) and next.is_space())
 
   if is_doubtful { :may_close } else { :closes }
