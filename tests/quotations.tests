@@ -126,6 +126,16 @@ test "a quotation that stands alone is tied to the attribution in its paragraph"
   ])
 }
 
+test "quotations in a row don't attribute each other" {
+  expect_cuts([
+    "\"Shame!\" \"Resign!\"\n\nThe crowd shouted all night.| All left.|",
+    "It fell.|\n\n\"We ran.\" \"We hid.\"\n\nLee said so.| All left.|",
+    "Lee said so. \"We ran.\" \"We hid.\"|\n\nAll left.|",
+    `"Shame," "Resign," "Go home." The crowd shouted all night.| All left.|`,
+    `It fell.| She starred in "Cats," "Evita."| All left.|`,
+  ])
+}
+
 test "a speech verb outside quotations picks one of two neighbors" {
   expect_cuts([
     `"We ran," Lee said. "We hid."| All left.|`,
