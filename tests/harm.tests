@@ -102,3 +102,27 @@ test "a long quotation isn't cut, whatever is inside it and wherever it's wrappe
     }
   }
 }
+
+// What may come before a quotation without saying who spoke.
+const tops = ["", "It fell.\n\n", "OSLO (AP) — ", "Bridge falls\n\n"]
+
+fn pick(edit rng: random.Rng, choices: [Str]) -> Text { choices[rng.below(choices.size)] }
+
+test "any run of quotations goes out with the one sentence that says who spoke" (seed: u64) {
+  desk = Desk.new()
+  var rng = random.new(seed)
+  for (open, close) in marks {
+    var run = "<Resign"
+    for _ in 0..rng.below(4) {
+      run.add(pick(edit rng, [".> <", "!> <", ",> <", ".>\n\n<", ".\n\n<", ". "]) + "Go home")
+    }
+
+    run = "{run}.>".replace("<", open).replace(">", close)
+    gap = pick(edit rng, [" ", "\n", "\n\n"])
+    whole = pick(edit rng, ["{run}{gap}Crowds shouted it.", "Crowds shouted it.{gap}{run}"])
+    top = pick(edit rng, tops)
+    text = "{top}{whole}\n\nAll left. It rained."
+    sent = desk.read(text).trim(:bytes(top.size + whole.size - 1)) else ""
+    expect top.starts_with(sent)
+  }
+}
