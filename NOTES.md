@@ -32,4 +32,5 @@
 - A mark that may be an apostrophe or a unit (`players'`, `runnin'`, `Bros.'`, `12"`, `5½"`) closes a quotation, unless another closes it later in the paragraph or the next paragraph reopens it.
 - A single mark before one or two digits is taken for an elision, as in '08. Before more, it opens a quotation.
 - A quotation that stands alone is tied to a neighbor: one in its own paragraph first, then one with a speech verb, and otherwise both. A quoted question or cry is always tied to what follows it in its paragraph.
+- Quotations in a row stand alone as one does, and a paragraph that has nothing else is tied to a neighboring one.
 - An opening keeps the story's leading spaces and has no trailing ones. A blank story, or a limit of zero or less, gets none.

@@ -119,7 +119,7 @@ inline fn Scan.passage_to(self, last: Size, quotes_end: Size) -> Passage {
 // Returns the passage that starts with this sentence.
 inline fn Scan.passage_from(self, first: Size, first_quote: Size) -> Passage {
   proved require first < @sentences.size and first_quote <= @quotations.size
-  claim @has(result) and result.first == first
+  claim @has(result) and result.first == first and result.first_quote == first_quote
 
   last = @passage_end(first)
   var quotes_end = first_quote
@@ -139,42 +139,95 @@ inline fn Scan.stands_alone(self, passage: Passage) -> Bool {
   spec span = @quotations[passage.quotes_end - 1]
   spec is_first = chars.has_no_word(@text, @start(passage), span.start)
   spec is_last = chars.has_no_word(@text, span.end, @end(passage))
+  spec follows_another = follows_quotation(@text, @quotations, span.start)
   claim if result {
-    is_last and (is_first or is_set_off(@text, span.start))
+    is_last and (is_first or follows_another or is_set_off(@text, span.start))
   } else {
     not (is_first and is_last)
   }
 
-  quote = @quotations[passage.quotes_end - 1]
-  if chars.has_any(@text, quote.end, @end(passage), char => chars.is_in_word(char)) { return false }
-  if quote.start <= @start(passage) { return true }
+  var word_end = @quotations[passage.quotes_end - 1].end
+  if chars.has_any(@text, word_end, @end(passage), char => chars.is_in_word(char)) { return false }
 
-  lead_start =
-    chars.skip_back(@text, quote.start, @start(passage), char => not chars.is_in_word(char))
-  if lead_start == @start(passage) { return true }
+  // Quoted words introduce nothing, so in `"Shame," "Resign."` it looks before both.
+  for done, quote in reverse @quotations[..passage.quotes_end] {
+    invariant if done == passage.quotes_end {
+      word_end == span.end
+    } else {
+      not is_first
+        and word_end <= span.start
+        and (follows_another or chars.has_no_word(@text, word_end, span.start))
+    }
 
-  // The words before it may be a dateline, a headline, or a sentence that ends like "the U.S."
-  proof break_sets_off(@text, quote.start)
-  is_apart = chars.has_any(@text, lead_start, quote.start, char => char is '-' | '–' | '—' | '.')
-    or chars.breaks_paragraph(@text[chars.skip_spaces_back(@text, quote.start)..quote.start])
+    if quote.end < word_end { break }
+    if quote.start >= word_end { continue }
+    word_end =
+      chars.skip_back(@text, quote.start, @start(passage), char => not chars.is_in_word(char))
+    if word_end <= @start(passage) { return true }
 
-  is_apart and not @has_speech_verb(passage)
+    // The words before it may be a dateline, a headline, or a sentence that ends like "the U.S."
+    proof break_sets_off(@text, quote.start)
+    is_apart = chars.has_any(@text, word_end, quote.start, char => char is '-' | '–' | '—' | '.')
+      or chars.breaks_paragraph(@text[chars.skip_spaces_back(@text, quote.start)..quote.start])
+    if is_apart { return not @has_speech_verb(passage) }
+  }
+
+  false
+}
+
+// A paragraph that has only quotations also needs a neighbor of its own.
+inline fn Scan.attributing_sides(self, quote: Passage) -> Sides {
+  proved require @has(quote)
+  claim @layout().are_right_sides(result, quote.first, quote.last)
+
+  sides = @likely_sides(quote)
+  paragraph = @quoted_paragraph(quote) else return sides
+  outer = @likely_sides(paragraph)
+  Sides {
+    before: sides.before or (outer.before and paragraph.first == quote.first),
+    after: sides.after or (outer.after and paragraph.last == quote.last),
+  }
+}
+
+// If this passage is at one end of a paragraph of several, and they all stand alone, returns them
+// as one.
+fn Scan.quoted_paragraph(self, quote: Passage) -> Passage? {
+  proved require @has(quote)
+  claim if result is some(paragraph) { @has(paragraph) }
+  claim terminates
+
+  if @near_sides(quote).before == @near_sides(quote).after { return none }
+  var run = quote
+  while @near_sides(run).before {
+    decreases run.first
+    invariant @has(run)
+
+    previous = @passage_to(run.first - 1, run.first_quote)
+    if previous.first_quote == previous.quotes_end or not @stands_alone(previous) { return none }
+    (run.first, run.first_quote) = (previous.first, previous.first_quote)
+  }
+
+  while @near_sides(run).after {
+    decreases @sentences.size - run.last
+    invariant @has(run)
+
+    next = @passage_from(run.last + 1, run.quotes_end)
+    if next.first_quote == next.quotes_end or not @stands_alone(next) { return none }
+    (run.last, run.quotes_end) = (next.last, next.quotes_end)
+  }
+
+  run
 }
 
 // Prefers a neighbor in the quotation's own paragraph, and then one with a speech verb. If that
 // doesn't settle it, both are kept.
-inline fn Scan.attributing_sides(self, quote: Passage) -> Sides {
+inline fn Scan.likely_sides(self, quote: Passage) -> Sides {
   proved require @has(quote)
-  claim Layout {
-    text: @text,
-    sentences: @sentences,
-    quotations: @quotations,
-    lexicon: @lexicon,
-  }.are_right_sides(result, quote.first, quote.last)
+  claim @layout().are_right_sides(result, quote.first, quote.last)
 
   exists = Sides { before: quote.first > 0, after: quote.last < @sentences.size - 1 }
   if not (exists.before and exists.after) { return exists }
-  near = Sides { before: @runs_on(quote.first - 1), after: @runs_on(quote.last) }
+  near = @near_sides(quote)
   if near.before != near.after { return near }
 
   previous = @passage_to(quote.first - 1, quote.first_quote)
@@ -186,6 +239,16 @@ inline fn Scan.attributing_sides(self, quote: Passage) -> Sides {
   Sides {
     before: speaks.before,
     after: speaks.after or (near.after and @is_question_or_cry(quote)),
+  }
+}
+
+// The sides on which it has a neighbor in its own paragraph.
+inline fn Scan.near_sides(self, passage: Passage) -> Sides {
+  proved require @has(passage)
+
+  Sides {
+    before: passage.first > 0 and @runs_on(passage.first - 1),
+    after: passage.last < @sentences.size - 1 and @runs_on(passage.last),
   }
 }
 

@@ -102,11 +102,19 @@ spec fn Layout.is_alone(self, index: Int, first: Int, last: Int) -> Bool {
     and (index == @quotations.size - 1 or @sentences[last].end <= @quotations[index + 1].start)
 }
 
-// Whether none of the passage's words follow the quotation, or run straight into it.
+// Whether none of the passage's words follow the quotation, and no unquoted one runs straight
+// into it.
 spec fn Layout.may_be_alone(self, quote: Span, first: Int, last: Int) -> Bool {
   @ends_passage(quote, first, last)
     and (chars.has_no_word(@text, @sentences[first].start, quote.start)
+      or follows_quotation(@text, @quotations, quote.start)
       or is_set_off(@text, quote.start))
+}
+
+spec fn follows_quotation(text: Str, quotations: [Span], offset: Int) -> Bool {
+  any quote in quotations {
+    quote.start < offset and chars.has_no_word(text, quote.end, offset)
+  }
 }
 
 // Whether a dash, a period or a line break comes between this offset and the word before it.

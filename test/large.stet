@@ -25,6 +25,8 @@ const shapes = [
   ("", "Цлл’s ", 0),
   ("", "\"Go.\" Lee ran. ", 2),
   ("", "\"Go\" ", 0),
+  ("A ", "«» ", 0),
+  ("", "«Go.» «Go.»\n\n", 2),
 ]
 
 fn main() -> u8 {

@@ -39,43 +39,63 @@ pub fn tied(text: Str, sentences: [Sentence], quoted: [Bool], style: Style) -> L
     passages.push(Passage { start: start else sentence.start, end: sentence.end, last: index })
   }
 
-  var found = List<Size>()
+  // Each passage that stands alone needs a neighbor, and so does a paragraph that has no others.
+  alone = passages.map(passage => stands_alone(text, passage, quoted, style))
+  var runs = List<(Size, Size)>(), paragraph = 0
   for index, passage in passages {
-    if not stands_alone(text, passage, quoted, style) { continue }
+    if alone[index] { runs.push((index, index)) }
+    if passages.get(index + 1) is some(next)
+        and not is_paragraph_break(text[passage.end..next.start]) {
+      continue
+    }
+
+    if not alone[paragraph..index + 1].has(false) { runs.push((paragraph, index)) }
+    paragraph = index + 1
+  }
+
+  var found = List<Size>()
+  for (first, last) in runs {
+    (start, end) = (passages[first].start, passages[last].end)
 
     // A neighbor scores 2 for being in the same paragraph, and 1 for having a speech verb.
     var before = -1, after = -1
-    if passages.get(index - 1) is some(previous) {
+    if passages.get(first - 1) is some(previous) {
       before = Int(speaks(text, previous, quoted, style))
-      if not is_paragraph_break(text[previous.end..passage.start]) { before += 2 }
+      if not is_paragraph_break(text[previous.end..start]) { before += 2 }
     }
 
-    if passages.get(index + 1) is some(next) {
+    if passages.get(last + 1) is some(next) {
       after = Int(speaks(text, next, quoted, style))
-      if not is_paragraph_break(text[passage.end..next.start]) { after += 2 }
+      if not is_paragraph_break(text[end..next.start]) { after += 2 }
     }
 
-    (body, _) = unicode.split_suffix_where(text[..passage.end], c => is_any(c, `"'”’»)]`))
+    (body, _) = unicode.split_suffix_where(text[..end], c => is_any(c, `"'”’»)]`))
     runs_on = after >= 2 and is_any(last_char(body), "?!")
-    if before >= max(after, 0) { found.push(passages[index - 1].last) }
-    if after >= max(before, 0) or runs_on { found.push(passage.last) }
+    if before >= max(after, 0) { found.push(passages[first - 1].last) }
+    if after >= max(before, 0) or runs_on { found.push(passages[last].last) }
   }
 
   found
 }
 
 fn stands_alone(text: Str, passage: Passage, quoted: [Bool], style: Style) -> Bool {
-  var end = passage.end
-  while end > passage.start and not quoted[end - 1] { end -= 1 }
-  var start = end
-  while start > passage.start and quoted[start - 1] { start -= 1 }
-  if start == end or has_words(text[end..passage.end]) { return false }
-  if not has_words(text[passage.start..start]) { return true }
+  var start = passage.end
+  for _ in passage.start..passage.end {
+    later = start
+    while start > passage.start and not quoted[start - 1] { start -= 1 }
+    end = start
+    while start > passage.start and quoted[start - 1] { start -= 1 }
+    if start == end or has_words(text[end..later]) { break }
+    if not has_words(text[passage.start..start]) { return true }
 
-  (_, lead) = unicode.split_suffix_where(text[..start], c => not is_word_char(c))
-  (_, gap) = unicode.split_suffix_where(lead, c => c.is_space())
-  (is_paragraph_break(gap) or lead.char_list().any(c => is_any(c, "-–—.")))
-    and not speaks(text, passage, quoted, style)
+    (_, lead) = unicode.split_suffix_where(text[..start], c => not is_word_char(c))
+    (_, gap) = unicode.split_suffix_where(lead, c => c.is_space())
+    if is_paragraph_break(gap) or lead.char_list().any(c => is_any(c, "-–—.")) {
+      return not speaks(text, passage, quoted, style)
+    }
+  }
+
+  false
 }
 
 fn has_words(text: Str) -> Bool { text.char_list().any(c => is_word_char(c)) }

@@ -7,6 +7,10 @@ spec fn Scan.has(self, passage: Passage) -> Bool {
     and passage.first_quote <= passage.quotes_end <= @quotations.size
 }
 
+spec fn Scan.layout(self) -> Layout {
+  Layout { text: @text, sentences: @sentences, quotations: @quotations, lexicon: @lexicon }
+}
+
 // Whether it fits its text, and has only :quotation ties, apart from the last sentence's.
 pub spec fn Layout.is_sound(self) -> Bool {
   sentence.divide(@text, @sentences)
