@@ -161,6 +161,15 @@ test "a dateline, a headline or an abbreviated ending isn't an attribution" {
   ])
 }
 
+test "nor is a headline that has a speech verb" {
+  expect_cuts([
+    "Bridge is unsafe, police say\n\n\"We will rebuild.\" The mayor said so.| All left.|",
+    "Bridge is unsafe, police say\n\nOSLO (AP) — \"We will rebuild.\" That was Ng's vow.| All left.|",
+    "Bridge is unsafe, police say\n\nIt fell. \"We will rebuild.\" That was Ng's vow.| All left.|",
+    "Bridge falls\n\nLee said one word — \"no.\"| All left.|",
+  ])
+}
+
 test "a quotation that's introduced or attributed in its own sentence needs no neighbor" {
   expect_cuts([
     `It fell.| She starred in "Cats."| "We ran," Lee said.| He said one word — "no."| All left.|`,
