@@ -104,7 +104,15 @@ test "a long quotation isn't cut, whatever is inside it and wherever it's wrappe
 }
 
 // What may come before a quotation without saying who spoke.
-const tops = ["", "It fell.\n\n", "OSLO (AP) — ", "Bridge falls\n\n"]
+const headlines = [
+  "",
+  "Bridge falls\n\n",
+  "Police say bridge fell\n\n",
+  "Bridge 'unsafe', police say\n\nBy Ann Lee\n\n",
+  "Police say bridge is \"unsafe\"\r\n\t",
+]
+
+const leads = ["", "It fell. ", "It fell.\n\n", "OSLO (AP) — "]
 
 fn pick(edit rng: random.Rng, choices: [Str]) -> Text { choices[rng.below(choices.size)] }
 
@@ -120,7 +128,7 @@ test "any run of quotations goes out with the one sentence that says who spoke" 
     run = "{run}.>".replace("<", open).replace(">", close)
     gap = pick(edit rng, [" ", "\n", "\n\n"])
     whole = pick(edit rng, ["{run}{gap}Crowds shouted it.", "Crowds shouted it.{gap}{run}"])
-    top = pick(edit rng, tops)
+    top = pick(edit rng, headlines) + pick(edit rng, leads)
     text = "{top}{whole}\n\nAll left. It rained."
     sent = desk.read(text).trim(:bytes(top.size + whole.size - 1)) else ""
     expect top.starts_with(sent)
