@@ -33,4 +33,5 @@
 - A single mark before one or two digits is taken for an elision, as in '08. Before more, it opens a quotation.
 - A quotation that stands alone is tied to a neighbor: one in its own paragraph first, then one with a speech verb, and otherwise both. A quoted question or cry is always tied to what follows it in its paragraph.
 - Quotations in a row stand alone as one does, and a paragraph that has nothing else is tied to a neighboring one.
+- A speech verb in a headline doesn't attribute a quotation. One that leads into it with a colon or a comma does.
 - An opening keeps the story's leading spaces and has no trailing ones. A blank story, or a limit of zero or less, gets none.

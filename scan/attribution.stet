@@ -167,9 +167,17 @@ inline fn Scan.stands_alone(self, passage: Passage) -> Bool {
 
     // The words before it may be a dateline, a headline, or a sentence that ends like "the U.S."
     proof break_sets_off(@text, quote.start)
-    is_apart = chars.has_any(@text, word_end, quote.start, char => char is '-' | '–' | '—' | '.')
-      or chars.breaks_paragraph(@text[chars.skip_spaces_back(@text, quote.start)..quote.start])
-    if is_apart { return not @has_speech_verb(passage) }
+    starts_paragraph =
+      chars.breaks_paragraph(@text[chars.skip_spaces_back(@text, quote.start)..quote.start])
+    if starts_paragraph
+        and not chars.has_any(@text, word_end, quote.start, char => char is ':' | ',') {
+      return true
+    }
+
+    if starts_paragraph
+        or chars.has_any(@text, word_end, quote.start, char => char is '-' | '–' | '—' | '.') {
+      return not @has_speech_verb(passage, @below_headline(passage, word_end))
+    }
   }
 
   false
@@ -232,13 +240,20 @@ inline fn Scan.likely_sides(self, quote: Passage) -> Sides {
 
   previous = @passage_to(quote.first - 1, quote.first_quote)
   next = @passage_from(quote.last + 1, quote.quotes_end)
-  speaks = Sides { before: @has_speech_verb(previous), after: @has_speech_verb(next) }
+  speaks = Sides {
+    before: @has_speech_verb(previous, @start(previous)),
+    after: @has_speech_verb(next, @start(next)),
+  }
+
   if speaks.before == speaks.after { return Sides { before: true, after: true } }
 
-  // In `"Why?" Lee mused.`, the sentence goes on whether or not its verb is listed.
+  // In `"Why?" Lee mused.`, the sentence goes on whether or not its verb is listed. And a
+  // headline's verb is no reason to let go of what follows.
   Sides {
     before: speaks.before,
-    after: speaks.after or (near.after and @is_question_or_cry(quote)),
+    after: speaks.after
+      or (near.after and @is_question_or_cry(quote))
+      or not @has_speech_verb(previous, @below_headline(previous, @end(previous))),
   }
 }
 
@@ -264,18 +279,35 @@ fn Scan.is_question_or_cry(self, passage: Passage) -> Bool {
   chars.before(@text, end) is '?' | '!'
 }
 
-// Only words outside quotations count.
-fn Scan.has_speech_verb(self, passage: Passage) -> Bool {
-  proved require @has(passage)
-  claim result
-    or not has_unquoted_verb(@text, @start(passage), @end(passage), @quotations, @lexicon)
+// Returns the start of the passage's last paragraph before this offset.
+fn Scan.below_headline(self, passage: Passage, to: Size) -> Size {
+  proved require @has(passage) and @text.is_boundary(to)
+  claim terminates
 
-  var from = @start(passage)
+  var start = @start(passage)
+  while start < to {
+    decreases to - start
+    invariant @text.is_boundary(start)
+
+    next = chars.next_paragraph(@text[..to], start)
+    if next >= to { break }
+    start = next
+  }
+
+  start
+}
+
+// Only words from `start` on, and outside quotations, count.
+fn Scan.has_speech_verb(self, passage: Passage, start: Size) -> Bool {
+  proved require @has(passage)
+  claim result or not has_unquoted_verb(@text, start, @end(passage), @quotations, @lexicon)
+
+  var from = start
   for quote in @quotations[passage.first_quote..passage.quotes_end] {
-    invariant not has_unquoted_verb(@text, @start(passage), from, @quotations, @lexicon)
+    invariant not has_unquoted_verb(@text, start, from, @quotations, @lexicon)
 
     if @verbs.are_in(@text, from, quote.start, @lexicon) { return true }
-    from = quote.end
+    from = max(from, quote.end)
   }
 
   @verbs.are_in(@text, from, @end(passage), @lexicon)

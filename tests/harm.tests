@@ -129,6 +129,9 @@ test "any run of quotations goes out with the one sentence that says who spoke" 
     gap = pick(edit rng, [" ", "\n", "\n\n"])
     whole = pick(edit rng, ["{run}{gap}Crowds shouted it.", "Crowds shouted it.{gap}{run}"])
     top = pick(edit rng, headlines) + pick(edit rng, leads)
+
+    // A paragraph of `It fell. "Resign."` can't be told from `Gen. Poe was blunt. "Leave now."`
+    if top.ends_with("It fell. ") and whole.contains("{close}\n\n") { continue }
     text = "{top}{whole}\n\nAll left. It rained."
     sent = desk.read(text).trim(:bytes(top.size + whole.size - 1)) else ""
     expect top.starts_with(sent)

@@ -58,9 +58,10 @@ pub fn tied(text: Str, sentences: [Sentence], quoted: [Bool], style: Style) -> L
     (start, end) = (passages[first].start, passages[last].end)
 
     // A neighbor scores 2 for being in the same paragraph, and 1 for having a speech verb.
-    var before = -1, after = -1
+    var before = -1, after = -1, from_headline = 0
     if passages.get(first - 1) is some(previous) {
       before = Int(speaks(text, previous, quoted, style))
+      from_headline = before - Int(speaks(text, last_paragraph(text, previous), quoted, style))
       if not is_paragraph_break(text[previous.end..start]) { before += 2 }
     }
 
@@ -72,7 +73,7 @@ pub fn tied(text: Str, sentences: [Sentence], quoted: [Bool], style: Style) -> L
     (body, _) = unicode.split_suffix_where(text[..end], c => is_any(c, `"'”’»)]`))
     runs_on = after >= 2 and is_any(last_char(body), "?!")
     if before >= max(after, 0) { found.push(passages[first - 1].last) }
-    if after >= max(before, 0) or runs_on { found.push(passages[last].last) }
+    if after >= max(before - from_headline, 0) or runs_on { found.push(passages[last].last) }
   }
 
   found
@@ -90,12 +91,25 @@ fn stands_alone(text: Str, passage: Passage, quoted: [Bool], style: Style) -> Bo
 
     (_, lead) = unicode.split_suffix_where(text[..start], c => not is_word_char(c))
     (_, gap) = unicode.split_suffix_where(lead, c => c.is_space())
+    if is_paragraph_break(gap) and not (lead.has(':') or lead.has(',')) { return true }
     if is_paragraph_break(gap) or lead.char_list().any(c => is_any(c, "-–—.")) {
-      return not speaks(text, passage, quoted, style)
+      words = Passage { ..passage, end: start - lead.size }
+      return not speaks(text, last_paragraph(text, words), quoted, style)
     }
   }
 
   false
+}
+
+fn last_paragraph(text: Str, passage: Passage) -> Passage {
+  var start = passage.start
+  for (offset, char) in unicode.char_indices(text[passage.start..passage.end]) {
+    at = passage.start + offset
+    (_, gap) = unicode.split_suffix_where(text[..at], c => c.is_space())
+    if not char.is_space() and is_paragraph_break(gap) { start = at }
+  }
+
+  Passage { ..passage, start }
 }
 
 fn has_words(text: Str) -> Bool { text.char_list().any(c => is_word_char(c)) }
