@@ -39,6 +39,14 @@ test "an abbreviation or an initial only ends one before an opener or a new para
   ])
 }
 
+test "an acronym, or a word of an alert in capitals, isn't an opener" {
+  expect_endings([
+    "U.S. AND CHINA AGREE TRUCE.| IRAN GIVES U.S. A 90-DAY DEADLINE",
+    "The U.S. IT sector grew.| Some U.S. AT&T users left.| Two U.K. A&E units shut.",
+    "He left the U.S.| A 40-year-old came at 4 p.m.| I'm in the U.K.| A Boeing fell.",
+  ])
+}
+
 test "a symbol that has a case isn't an initial" {
   expect_endings(["It was built for Henry Ⅷ.| Lee bought it."])
 }
