@@ -2,7 +2,7 @@
 // rules that the package and the plain scan share.
 
 import random
-import wirecut { Desk }
+import wirecut { Desk, Style }
 
 // No part may be cut inside. < and > stand for the story's quotation marks, and a part is put on a
 // line of its own if it has a standalone quotation.
@@ -135,5 +135,18 @@ test "any run of quotations goes out with the one sentence that says who spoke" 
     text = "{top}{whole}\n\nAll left. It rained."
     sent = desk.read(text).trim(:bytes(top.size + whole.size - 1)) else ""
     expect top.starts_with(sent)
+  }
+}
+
+test "no opener starts a sentence in mid-alert, though each does in ordinary copy" {
+  style = Style {}
+  desk = Desk.new(style)
+  for short in style.abbreviations + ["U.S.", "p.m.", "J."] {
+    for opener in style.openers {
+      first = "They all saw {short}"
+      text = "{first} {opener} others came too."
+      expect desk.read(text).trim(:bytes(text.size - 1)) == first
+      expect desk.read(text.upper_ascii()).trim(:bytes(text.size - 1)) is none
+    }
   }
 }
