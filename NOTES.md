@@ -18,7 +18,7 @@
 ## Other rules
 - A paragraph starts after a blank line, or at an indented line. A bare line break is taken as wrapping.
 - A sentence ends at `.`, `!`, `?` or `…`, with any closing quotation marks and brackets, before a space and a word that doesn't start in lowercase, or before a new paragraph. So a headline or a dateline is part of the first sentence.
-- After an abbreviation, an initial or a form like "p.m.", it ends only before a listed opener or a new paragraph. "St." is an abbreviation, and so is a title in lowercase, such as "rep."
+- After an abbreviation, an initial or a form like "p.m.", it ends only before a listed opener or a new paragraph. An opener doesn't count in capitals ("the U.S. IT sector"), nor does "A" or "I" before a word in capitals. "St." is an abbreviation, and so is a title in lowercase, such as "rep."
 - A title blocks an ending whatever marks follow it, even at the end of a paragraph or of the story.
 - An ellipsis ends a sentence only before a closing mark or a new paragraph, and a desk's exception only before a new paragraph.
 - An exception may start with its stop, as "! Go" does, and then matches whatever comes before it.

@@ -178,12 +178,28 @@ pub inline fn is_initial(text: Str, period: Size) -> Bool {
   chars.is_capital(letter) or previous == '.'
 }
 
-// The A of "J. A. Smith" and the I of "I-95" aren't openers.
+// The A of "J. A. Smith" or "A&E" and the I of "I-95" or "I/O" aren't openers.
 pub fn is_opener(text: Str, word_start: Size, lexicon: Lexicon) -> Bool {
   proved require text.is_boundary(word_start)
 
   end = chars.word_end(text, word_start)
-  lexicon.has(:opener, text, end) and chars.at(text, end) is not '.' | '-'
+  lexicon.has(:opener, text, end)
+    and chars.at(text, end) is not '.' | '-' | '&' | '/'
+    and not is_in_capitals(text, word_start, end)
+}
+
+// Whether a word is like the IT of "the U.S. IT sector", whose first capital shows nothing. A word
+// of one letter goes by the next word's letters.
+fn is_in_capitals(text: Str, start: Size, end: Size) -> Bool {
+  proved require text.is_boundary(start) and text.is_boundary(end)
+
+  var first = start
+  if end - start == chars.at(text, start).utf8_size() {
+    first = chars.skip(text, end, char => char.is_digit() or not chars.is_in_word(char))
+  }
+
+  capitals_end = chars.skip(text, first, char => chars.is_capital(char))
+  capitals_end - first > chars.at(text, first).utf8_size()
 }
 
 // Whether a period follows one or two digits that start a line, as in "2. Boil water."

@@ -6,7 +6,7 @@ import ./plain
 
 // Each character that a rule names, and one of each other class. Ⅷ and ⓐ have a case, though they
 // aren't letters.
-const neighbors = " \n\u{a0}.,;:!?…()[]-–—&\"'“”‘’«»aAsS7½éÉ東٣Ⅷⓐ"
+const neighbors = " \n\u{a0}.,;:!?…()[]-–—&/\"'“”‘’«»aAsS7½éÉ東٣Ⅷⓐ"
 
 const style = Style {}
 

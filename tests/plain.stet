@@ -100,12 +100,19 @@ fn ends_sentence(text: Str, token: Token, next: Token, style: Style) -> Bool {
   }
 
   if ends_in_initial(before) or ends_in_abbreviation(before, style) {
-    (_, rest) = unicode.split_prefix_where(upcoming, c => is_word_char(c))
+    (word, rest) = unicode.split_prefix_where(upcoming, c => is_word_char(c))
     return ends_in_any(text[..next.end - rest.size], style.openers)
-      and not is_any(first_char(rest), ".-")
+      and not is_any(first_char(rest), ".-&/")
+      and not is_in_capitals(word, text[next.end - rest.size..])
   }
 
   not ends_in_list_number(before, style)
+}
+
+fn is_in_capitals(word: Str, after: Str) -> Bool {
+  (_, following) = unicode.split_prefix_where(after, c => c.is_digit() or not is_word_char(c))
+  letters = if word.char_count() == 1 { following } else { word }
+  unicode.split_prefix_where(letters, c => unicode.is_upper(c)).0.char_count() >= 2
 }
 
 fn ends_in_list_number(before: Str, style: Style) -> Bool {
