@@ -69,7 +69,9 @@ test "apostrophes and units don't open a quotation" {
     `He is 6'2" tall.| A 12"-wide pipe burst.| It is 5' deep.|`,
   ])
 
-  expect_cuts(["It hit 'Iolani Palace.| All left.|"], Style { elisions: ["'Iolani"] })
+  expect_cuts(["It hit 'Iolani Palace.| All left.|"], Style {
+    elisions: [each("'Iolani", "‘Iolani")],
+  })
 }
 
 test "nor do they close one that goes on" {
