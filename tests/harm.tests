@@ -150,3 +150,27 @@ test "no opener starts a sentence in mid-alert, though each does in ordinary cop
     }
   }
 }
+
+test "an entry of each list takes effect, however it's spaced and whichever apostrophe it has" {
+  space = each("", " ", "\t")
+  (listed, written) = (each("", "'", "‘", "’"), each("'", "‘", "’"))
+  desk = Desk.new(Style {
+    titles: ["{space}Cllr.{space}"],
+    abbreviations: ["{space}Hwy{space}"],
+    exceptions: ["{space}Yahoo!{space}"],
+    openers: ["{space}Nobody{space}"],
+    elisions: ["{space}{listed}Canes{space}"],
+    speech_verbs: ["{space}mused{space}"],
+  })
+
+  parts = [
+    "Cllr. Ng left Hwy. 5 for the Coast Hwy.",
+    "Nobody at Yahoo! Sports saw the {written}Canes.",
+    "Ng mused on it. \"We lost.\"",
+    "All left.",
+  ]
+
+  story = desk.read(parts.join(" "))
+  expect story.sentences.filter(cut => cut.tie is none).map(cut => cut.end)
+    == List.filled_by(parts.size, last => parts[..last + 1].join(" ").size)
+}
