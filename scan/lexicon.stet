@@ -108,7 +108,7 @@ pub fn Lexicon.new(style: Style) -> Lexicon fails BadEntry {
   for word in style.elisions {
     invariant draft.has_just(style.titles)
 
-    draft.add_word(:elision, word.trim_prefix("'").trim_prefix("’"))
+    draft.add_word(:elision, word.trim().trim_prefix("'").trim_prefix("‘").trim_prefix("’"))
   }
 
   for phrase in style.exceptions { draft.add_exception(phrase) }

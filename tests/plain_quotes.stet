@@ -95,7 +95,9 @@ fn role_of(before: Str, mark: Char, after: Str, style: Style) -> Role {
     if mark == '\'' and previous == ',' { return :toggles }
     (digits, _) = unicode.split_prefix_where(word, c => is_any(c, "0123456789"))
     if digits.size is 1 | 2 and word.ends_with("0s") { return :apostrophe }
-    elisions = style.elisions.map(entry => Text(entry.trim_prefix("'").trim_prefix("’")))
+    elisions = style.elisions.map(
+      entry => Text(entry.trim().trim_prefix("'").trim_prefix("‘").trim_prefix("’"))
+    )
     return if digits.size is 1 | 2 or ends_in_any("{before}{mark}{word}", elisions) {
       :may_open
     } else {
