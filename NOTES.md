@@ -4,7 +4,16 @@
 - **What does a limit count?** SPEC.md doesn't say, so each limit names its unit: UTF-8 bytes or characters (code points).
 - **How does an editor mark sentences as inseparable?** By byte spans that are passed beside the story. Markup in the text would show up in an exact prefix.
 - **May a story that fits be sent whole if it has no final period?** Yes, since copy often ends in a credit line. But if it stops inside a quotation or after a title, it's trimmed back even though it fits.
-- **Is `"We ran," Lee said. "We hid."` one quotation?** It's taken as one, so it isn't cut after `said.`
+- **Is `"We ran," Lee said. "We hid."` one quotation?** It's taken as one, so it isn't cut after `said.` It is if the second part runs into more words, as in `"We left the U.S." Police disagreed.`
+- **Does any feed separate paragraphs by one bare line break, or by CR or U+2029?** Those aren't taken as paragraph breaks, since wire copy is wrapped. In such a feed, `‘The players’ bus crashed.` is cut from the line that carries it on, and a quotation right under a headline loses its attribution. A setting for each desk would mend both.
+- **Does copy use other quotation marks?** Backticks, `„…“`, `»…«`, `‹…›` and `「…」` aren't known, so a story can be cut inside them.
+- **How far should a mark like that of `players’` be doubted?** It's cut after `‘The players’ bus crashed.` if the story breaks off in that paragraph, or goes on with no reopening mark, or has an inner quotation of the same kind first. Doubting it further would hold back a story after each `‘lies’`.
+- **Should one stray mark hold back the rest of a story?** It does, so `The 'Canes won.` gets none until `'Canes` is listed, and so does `“We ran ”, Lee said.` Giving up at the paragraph's end would send more, and sometimes half a quotation.
+- **Should a lone quotation always keep both neighbors?** It may keep just the wrong one, as in `Police said it fell. "We will rebuild." That was Ng's vow.`, and a dateline with a colon passes for its speaker. Keeping both is safer, and leaves fewer cuts.
+- **Should a title match more spellings, or fewer?** "Dña." misses "DÑA.", and "Ass't." misses "Ass’t.", so a story can end after those. But "Ms." matches "MS.", so `She has MS.` gets none, as does `It was Hun Sen.`
+- **Is copy in Unicode's composed form (NFC), with no soft hyphens?** It's assumed to be. A separate accent or a soft hyphen splits a word, which can hide a title or an initial.
+- **Should the standard lists be more careful?** They allow a cut after "Asst." and "Prop.", and inside "U.S. Under Secretary", "Palin v. The Times" and a headline's "U.S. And China". A desk can change them, and each opener that it drops loses some true endings.
+- **Should an opener or an elision with a mark inside it, such as "Don't", be refused?** It's accepted and never matches. Refusing it would stop a desk that has one from starting.
 
 ## Rules that must always hold
 1. What an outlet gets is the start of my story, byte for byte.

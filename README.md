@@ -44,7 +44,7 @@ fn main() {
   Console.print(story.trim(:characters(50)) else "(nothing fits)")  // Cllr. Ng quit Yahoo! Finance.
 }
 ```
-style.stet describes the lists: titles, abbreviations, exceptions, sentence openers, elisions and speech verbs. It judges by punctuation and those lists, and not by meaning, so it can pick the wrong neighbor as a quotation's attribution. Mark a span where that matters. NOTES.md says how unclear copy is read.
+style.stet describes the lists: titles, abbreviations, exceptions, sentence openers, elisions and speech verbs. It judges by punctuation and those lists, and not by meaning, so it can pick the wrong neighbor as a quotation's attribution. Mark a span where that matters. NOTES.md says how unclear copy is read, and which copy is known to be misread.
 
 demo/main.stet sends one update to five outlets. Build it with `stet build demo/main.stet -o tmp/demo`.
 
@@ -68,11 +68,11 @@ These hold for any story and any desk. The claims are in wirecut.stet, story.ste
 - It ends with an untied sentence, and no longer such opening fits. It's none only if none of them fits.
 - Its last word is never one of the style's titles, whatever marks follow that word. style.stet says how case counts.
 - It never stops between two sentences that an editor's span joins. A span is refused exactly when it's backward or outside the text.
-- The sentences and the quotations are exactly those that come from trying the full rules at every byte. So the masks lose no mark, even at the edge of a block or a batch, and a sure glance always gives the full rules' answer. The proof uses the code's own rules for endings and for a mark's role, so it doesn't show that those are good ones.
+- The sentences and the quotations are exactly those that come from trying the full rules at every byte. So the masks lose no mark, even at the edge of a block or a batch, and a sure glance always gives the full rules' answer. The proof uses the code's own rules for endings and for a mark's role, so it doesn't show that those are good ones, or that they find any ending.
 - It never stops between two sentences that one of those quotations joins, or at the end of a story that leaves one open.
-- Apart from those rules, it never stops where the last quotation mark plainly opens one: an opening or straight mark that has a space or a bracket before it and no space after it, and that isn't an elision's, as in '08 or 'em. Apostrophes inside words don't count as marks.
-- If a quotation has all the words of its sentences, and is the last one in them, it's tied to a neighboring sentence, if there is one. That's one in its own paragraph if there's such a one. If two are equally near, it's tied to each that has a speech verb outside quotations.
-- No sentence is tied without its reason: it ends in a title, the cut would split a quotation or an editor's span, or it's beside a quotation that no words follow or run straight into.
+- Apart from those rules, it never stops after a mark that plainly opens a quotation, unless a later mark could close it. For a double or angled one, that's any mark of its own kind, and for a single one, any mark at all but an apostrophe inside a word. Whether that mark really closes it is only tested. A mark plainly opens one if it's an opening or straight mark with a space or a bracket before it and no space after it. A single one mustn't come before a listed elision, or just one or two digits.
+- If a quotation has all the words of its sentences, and is the last one in them, it's tied to a neighboring sentence, if there is one. That's one in its own paragraph if there's such a one. If two are equally near, it's tied to each that has a speech verb outside quotations. That doesn't show that the neighbor says who spoke.
+- No sentence is tied without its reason: it ends in a title, the cut would split a quotation or an editor's span, or it's beside a quotation that no words follow, and no unquoted word runs straight into.
 - Nothing in the package panics, unless memory runs out, and reading always finishes. Some 50 guards are still compiled in, and each is proved never to fail.
 
 A program that imports the package proves some of this again, which adds about 20 s to its first `stet prove`. After you change a proof, run slow/importer.sh to see that such a program still passes.
@@ -80,6 +80,6 @@ A program that imports the package proves some of this again, which adds about 2
 ## What's only tested
 - That the full rules suit real copy: where sentences end, which marks open and close a quotation, and what counts as a word or a paragraph. There are hand-written cases, and generated stories whose right cuts are known.
 - That the boundaries and ties match a plain scan that shares no code with the package (tests/plain.stet). It's compared on generated copy, on word lists clipped from that copy, and on each mark beside every two of some 40 characters.
-- The rest of the attribution rules, such as for a quotation after a dateline, keeping both neighbors when neither has a verb, and not keeping the second when only one does.
+- The rest of the attribution rules, such as for a quotation after a dateline or a headline, several quotations in a row, keeping both neighbors when neither has a verb, and not keeping the second when only one does.
 - Which entries `Desk.new` refuses, and that the lists other than titles are taken in as they were given.
 - That reading takes linear time, on 8 MB of awkward copy (test/large.stet).

@@ -1,7 +1,9 @@
 // A desk's word lists. The defaults suit English wire copy.
 //
 // An entry matches whole words. If it starts with a capital, so must the copy, and apart from that
-// the case of A to Z is ignored: "Mass." matches "MASS." but not "mass.".
+// the case of A to Z is ignored: "Mass." matches "MASS." but not "mass.". Anything else has to be
+// the same, so list both "Dña." and "DÑA.". An opener or an elision only matches if it has no mark
+// inside it.
 
 pub data Style {
   // No sentence ends after one of these. The final period is optional here and in `abbreviations`.
