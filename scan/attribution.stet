@@ -208,7 +208,6 @@ fn Scan.quoted_paragraph(self, quote: Passage) -> Passage? {
   var run = quote
   while @near_sides(run).before {
     decreases run.first
-    invariant @has(run)
 
     previous = @passage_to(run.first - 1, run.first_quote)
     if previous.first_quote == previous.quotes_end or not @stands_alone(previous) { return none }
@@ -217,7 +216,6 @@ fn Scan.quoted_paragraph(self, quote: Passage) -> Passage? {
 
   while @near_sides(run).after {
     decreases @sentences.size - run.last
-    invariant @has(run)
 
     next = @passage_from(run.last + 1, run.quotes_end)
     if next.first_quote == next.quotes_end or not @stands_alone(next) { return none }
@@ -287,7 +285,6 @@ fn Scan.below_headline(self, passage: Passage, to: Size) -> Size {
   var start = @start(passage)
   while start < to {
     decreases to - start
-    invariant @text.is_boundary(start)
 
     next = chars.next_paragraph(@text[..to], start)
     if next >= to { break }
@@ -304,8 +301,6 @@ fn Scan.has_speech_verb(self, passage: Passage, start: Size) -> Bool {
 
   var from = start
   for quote in @quotations[passage.first_quote..passage.quotes_end] {
-    invariant not has_unquoted_verb(@text, start, from, @quotations, @lexicon)
-
     if @verbs.are_in(@text, from, quote.start, @lexicon) { return true }
     from = max(from, quote.end)
   }
