@@ -1,31 +1,20 @@
 # Notes
 
 ## Open questions
-- **What does a limit count?** SPEC.md doesn't say, so each limit names its unit: UTF-8 bytes or characters (code points).
-- **How does an editor mark sentences as inseparable?** By byte spans that are passed beside the story. Markup in the text would show up in an exact prefix.
-- **May a story that fits be sent whole if it has no final period?** Yes, since copy often ends in a credit line. But if it stops inside a quotation or after a title, it's trimmed back even though it fits.
-- **Is `"We ran," Lee said. "We hid."` one quotation?** It's taken as one, so it isn't cut after `said.` It is if the second part runs into more words, as in `"We left the U.S." Police disagreed.`
-- **Does any feed separate paragraphs by one bare line break, or by CR or U+2029?** Those aren't taken as paragraph breaks, since wire copy is wrapped. In such a feed, `‘The players’ bus crashed.` is cut from the line that carries it on, and a quotation right under a headline loses its attribution. A setting for each desk would mend both.
-- **Does copy use other quotation marks?** Backticks, `„…“`, `»…«`, `‹…›` and `「…」` aren't known, so a story can be cut inside them.
-- **How far should a mark like that of `players’` be doubted?** It's cut after `‘The players’ bus crashed.` if the story breaks off in that paragraph, or goes on with no reopening mark, or has an inner quotation of the same kind first. Doubting it further would hold back a story after each `‘lies’`.
-- **Should one stray mark hold back the rest of a story?** It does, so `The 'Canes won.` gets none until `'Canes` is listed, and so does `“We ran ”, Lee said.` Giving up at the paragraph's end would send more, and sometimes half a quotation.
-- **Should a lone quotation always keep both neighbors?** It may keep just the wrong one, as in `Police said it fell. "We will rebuild." That was Ng's vow.`, and a dateline with a colon passes for its speaker. Keeping both is safer, and leaves fewer cuts.
-- **Should a title match more spellings, or fewer?** "Dña." misses "DÑA.", and "Ass't." misses "Ass’t.", so a story can end after those. But "Ms." matches "MS.", so `She has MS.` gets none, as does `It was Hun Sen.`
-- **Is copy in Unicode's composed form (NFC), with no soft hyphens?** It's assumed to be. A separate accent or a soft hyphen splits a word, which can hide a title or an initial.
-- **Should the standard lists be more careful?** They allow a cut after "Asst." and "Prop.", and inside "U.S. Under Secretary", "Palin v. The Times" and a headline's "U.S. And China". A desk can change them, and each opener that it drops loses some true endings.
-- **Should an opener or an elision with a mark inside it, such as "Don't", be refused?** It's accepted and never matches. Refusing it would stop a desk that has one from starting.
+None. README.md lists the limits that the owner has accepted.
 
 ## Rules that must always hold
 1. What an outlet gets is the start of my story, byte for byte.
 2. It's never over the outlet's limit.
 3. It's the longest acceptable opening, and I'm told that none fits only when none does.
-4. It never stops inside a quotation, or parts a quotation from its attribution.
-5. It never stops after a listed title, such as Dr.
+4. It never stops inside a quotation, even one marked with two backticks and two apostrophes, or parts a quotation from its attribution.
+5. It never stops after a listed title, such as Dr., in capitals or not, and whichever apostrophe it has.
 6. Sentences that I marked as inseparable go out together or not at all.
 7. The fast scan finds the same boundaries as a plain one.
+8. If my desk has a paragraph on each line, a story has the same cuts as it would with blank lines between its lines.
 
 ## Other rules
-- A paragraph starts after a blank line, or at an indented line. A bare line break is taken as wrapping.
+- A paragraph starts after a blank line, or at an indented line. A bare line break is taken as wrapping, unless the style has `paragraph_per_line`.
 - A sentence ends at `.`, `!`, `?` or `…`, with any closing quotation marks and brackets, before a space and a word that doesn't start in lowercase, or before a new paragraph. So a headline or a dateline is part of the first sentence.
 - After an abbreviation, an initial or a form like "p.m.", it ends only before a listed opener or a new paragraph. An opener doesn't count in capitals ("the U.S. IT sector"), nor does "A" or "I" before a word in capitals. "St." is an abbreviation, and so is a title in lowercase, such as "rep."
 - A title blocks an ending whatever marks follow it, even at the end of a paragraph or of the story.
@@ -34,6 +23,7 @@
 - An initial is a letter. A symbol that has a case, as in "Henry Ⅷ.", isn't one.
 - One or two digits and a period at the start of a line are a list's number, and not an ending, unless they finish a wrapped abbreviation such as "Jan. 5". They don't if the line above is a list's item, or after four such lines in a row.
 - `"Why?" Lee asked.` is one sentence, if a name and a listed speech verb follow the quotation.
+- `"We ran," Lee said. "We hid."` is one quotation, so it isn't cut after `said.` It is if the second part runs into more words, as in `"We left the U.S." Police disagreed.`
 - Brackets don't tie sentences together.
 - Quotation marks are `"…"`, `'…'`, their curly forms and `«…»`. A quotation may reopen in each paragraph and close only in the last.
 - Inside a double or angled quotation, single marks are ignored, so an inner single one that's left open ends with it. A double or angled one is only closed by its own kind.
@@ -43,4 +33,5 @@
 - A quotation that stands alone is tied to a neighbor: one in its own paragraph first, then one with a speech verb, and otherwise both. A quoted question or cry is always tied to what follows it in its paragraph.
 - Quotations in a row stand alone as one does, and a paragraph that has nothing else is tied to a neighboring one.
 - A speech verb in a headline doesn't attribute a quotation. One that leads into it with a colon or a comma does.
+- A story with no final period can be sent whole, since copy often ends in a credit line. If it stops inside a quotation or after a title, it's trimmed back even though it fits.
 - An opening keeps the story's leading spaces and has no trailing ones. A blank story, or a limit of zero or less, gets none.

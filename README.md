@@ -44,9 +44,19 @@ fn main() {
   Console.print(story.trim(:characters(50)) else "(nothing fits)")  // Cllr. Ng quit Yahoo! Finance.
 }
 ```
-style.stet describes the lists: titles, abbreviations, exceptions, sentence openers, elisions and speech verbs. It judges by punctuation and those lists, and not by meaning, so it can pick the wrong neighbor as a quotation's attribution. Mark a span where that matters. NOTES.md says how unclear copy is read, and which copy is known to be misread.
+style.stet describes the lists: titles, abbreviations, exceptions, sentence openers, elisions and speech verbs. NOTES.md says how unclear copy is read.
 
 demo/main.stet sends one update to five outlets. Build it with `stet build demo/main.stet -o tmp/demo`.
+
+## Limits
+It judges by punctuation and the desk's lists, and not by meaning.
+
+- **Other quotation marks, such as „…“ and `&quot;`, aren't known,** so a story can be cut inside them. Convert them to “…” before you read the story, or mark the quotation as a span.
+- **Copy must be in composed form (NFC), with no soft hyphens,** since a separate accent or a soft hyphen can hide a title. A lone CR or U+2029 starts no paragraph. So first compose the copy, drop its soft hyphens, and turn those breaks into blank lines.
+- **A mark like that of `players’` is only doubted so far.** It closes `‘The players’ bus crashed.` unless a later mark in the paragraph closes that, or the next paragraph reopens it. An inner quotation of the same kind ends the doubt. Use double marks, or mark the quotation as a span.
+- **One stray opening mark holds back the rest of a story,** as in `The 'Canes won.` Mend the copy, or list the word as an elision.
+- **A lone quotation may keep the wrong neighbor,** as in `Police said it fell. "We will rebuild." That was Ng's vow.` Mark a span over the quotation and its speaker.
+- **A story never ends on a word that looks like a title,** such as "MS." or "Hun Sen." Reword the sentence, or move that entry from the titles to the abbreviations.
 
 ## Speed
 One pass builds SIMD masks of stops and quotation marks, 64 bytes at a time, and drops decimals and apostrophes there. Vector code then marks the capitals, letters and digits around eight stops at once, and three lookups settle most of them (scan/glance.stet). The rest go to the full rules (scan/endings.stet), so a change to one of those rules has to be made in both. `stet prove` fails until they agree.
