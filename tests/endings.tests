@@ -39,6 +39,13 @@ test "an abbreviation or an initial only ends one before an opener or a new para
   ])
 }
 
+test "the standard lists keep an office or a ballot measure whole" {
+  expect_endings([
+    "Asst. Chief Roe met the U.S. Under Secretary.| Prop. 8 failed.",
+    "It was only a prop.| Lee left.",
+  ])
+}
+
 test "an acronym, or a word of an alert in capitals, isn't an opener" {
   expect_endings([
     "U.S. AND CHINA AGREE TRUCE.| IRAN GIVES U.S. A 90-DAY DEADLINE",
