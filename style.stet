@@ -22,9 +22,9 @@ pub data Style {
 }
 
 pub const standard_titles = word_list("""
-  Adm. Amb. Atty. Brig. Capt. Cmdr. Col. Cpl. Det. Dr. Drs. Fr. Gen. Gov. Govs. Hon. Insp. Lt. Maj.
-  Messrs. Mlle. Mme. Mr. Mrs. Ms. Msgr. Mx. Pfc. Pres. Prof. Pvt. Rep. Reps. Rev. Rt. Sen. Sens.
-  Sgt. Spc. Supt. e.g. i.e. vs.
+  Adm. Amb. Asst. Atty. Brig. Capt. Cmdr. Col. Cpl. Det. Dr. Drs. Fr. Gen. Gov. Govs. Hon. Insp. Lt.
+  Maj. Messrs. Mlle. Mme. Mr. Mrs. Ms. Msgr. Mx. Pfc. Pres. Prof. Pvt. Rep. Reps. Rev. Rt. Sen.
+  Sens. Sgt. Spc. Supt. e.g. i.e. vs.
   """)
 
 // "St." is here and not a title, because a story may well end on Main St.
@@ -32,14 +32,14 @@ pub const standard_abbreviations = word_list("""
   Jan. Feb. Mar. Apr. Aug. Sep. Sept. Oct. Nov. Dec.
   Ala. Ariz. Ark. Calif. Colo. Conn. Del. Fla. Ga. Ill. Ind. Kan. Ky. La. Mass. Md. Mich. Minn.
   Miss. Mo. Mont. Neb. Nev. Okla. Ore. Pa. Tenn. Va. Vt. Wash. Wis. Wyo.
-  Assn. Ave. Blvd. Bros. Co. Corp. Cos. Dept. Inc. Jr. Ltd. Mt. No. Nos. Rd. Sr. St. Ste. Univ.
-  approx. etc. ft. lb. lbs. oz. pp. v. vol.
+  Assn. Ave. Blvd. Bros. Co. Corp. Cos. Dept. Inc. Jr. Ltd. Mt. No. Nos. Prop. Rd. Sr. St. Ste.
+  Univ. approx. etc. ft. lb. lbs. oz. pp. v. vol.
   """)
 
 pub const standard_openers = word_list("""
   A According After Although An And As At Because Before But Despite During For He Her His How
   However I If In It Its Many Meanwhile Most My Neither Now On Our She Since So Some That The Their
-  Then There These They This Those Under We What When Where While Who Why With Yet You
+  Then There These They This Those We What When Where While Who Why With Yet You
   """)
 
 pub const standard_elisions =
