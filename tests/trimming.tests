@@ -1,4 +1,4 @@
-import wirecut { BadEntry, BadSpan, Desk, Span }
+import wirecut { BadEntry, BadSpan, Desk, Span, Style }
 
 test "each limit gets the longest opening that fits, or none" {
   story = Desk.new().read("It fell. Dr. Lee came. All left.\n")
@@ -79,6 +79,14 @@ test "spans may be out of order, or inside each other" {
 
 test "a span that isn't part of the story is refused" {
   expect cuts([each((-1, 5), (6, 5), (0, 60))]) fails BadSpan { story_size: 59, .. }
+}
+
+test "an opener or an elision with a mark inside it is refused" {
+  expect Desk.new(Style { openers: ["Today", "Don't"] }) fails BadEntry { entry: "Don't", .. }
+  expect Desk.new(Style { elisions: ["'tain't"] }) fails BadEntry { entry: "'tain't", .. }
+
+  story = Desk.new(Style { openers: ["Today"] }).read("He left the U.S. Today he's back.")
+  expect story.trim(:bytes(20)) == "He left the U.S."
 }
 
 test "a refusal says what was wrong" {
