@@ -174,3 +174,32 @@ test "an entry of each list takes effect, however it's spaced and whichever apos
   expect story.sentences.filter(cut => cut.tie is none).map(cut => cut.end)
     == List.filled_by(parts.size, last => parts[..last + 1].join(" ").size)
 }
+
+const entry_marks = ["", "'", "‘", "’", "-", ".", ",", "&", "(", ")", "¿"]
+
+fn is_accepted(style: Style) -> Bool {
+  _ = Desk.new(style) catch _ { return false }
+  true
+}
+
+test "an opener or an elision is either refused or takes effect, whatever marks it has" {
+  entry = each("", "Do", "É") + each(entry_marks) + each(entry_marks) + "Go"
+  with_opener = Style { openers: [entry] }
+  if is_accepted(with_opener) {
+    expect Desk.new(with_opener).read("He left the U.S. {entry} on.").sentences.size == 2
+  }
+
+  // An elision's apostrophe may be further in, as in rock-'n.
+  with_elision = Style { elisions: [entry] }
+  if is_accepted(with_elision) {
+    (listing, lacking) = (Desk.new(with_elision), Desk.new())
+    expect ["'{entry}", entry, "'Go"].any(written => {
+      text = "We saw {written} there. All left."
+      listing.read(text).sentences != lacking.read(text).sentences
+    })
+  }
+}
+
+test "an entry whose marks don't keep it from matching is accepted" {
+  expect is_accepted(Style { openers: ["'Tis", "¿Qué", "Él"], elisions: ["('Iolani", "rock-'n"] })
+}
