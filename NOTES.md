@@ -19,6 +19,7 @@ None. README.md lists the limits that the owner has accepted.
 - After an abbreviation, an initial or a form like "p.m.", it ends only before a listed opener or a new paragraph. An opener doesn't count in capitals ("the U.S. IT sector"), nor does "A" or "I" before a word in capitals. "St." is an abbreviation, and so is a title in lowercase, such as "rep."
 - A title blocks an ending whatever marks follow it, even at the end of a paragraph or of the story.
 - An ellipsis ends a sentence only before a closing mark or a new paragraph, and a desk's exception only before a new paragraph.
+- An opener may have marks before its word, as 'Tis does, and an elision may have its apostrophe further in, as rock-'n does. One with any other mark could never match, and is refused.
 - An exception may start with its stop, as "! Go" does, and then matches whatever comes before it.
 - An initial is a letter. A symbol that has a case, as in "Henry Ⅷ.", isn't one.
 - One or two digits and a period at the start of a line are a list's number, and not an ending, unless they finish a wrapped abbreviation such as "Jan. 5". They don't if the line above is a list's item, or after four such lines in a row.

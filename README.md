@@ -23,7 +23,7 @@ Dr. Lee shut the bridge. "It's unsafe. Stay off," she said.
 
 | Call | What it does |
 |-|-|
-| `Desk.new(style)` | Prepares a desk's word lists, or the standard ones if you leave `style` out. Fails with `BadEntry` if an entry is malformed. |
+| `Desk.new(style)` | Prepares a desk's word lists, or the standard ones if you leave `style` out. Fails with `BadEntry` if an entry could never match, as the opener "Don't" couldn't. |
 | `desk.read(text, inseparable)` | Scans a story once. `inseparable` is an optional list of byte `Span`s, and the sentences that one touches go out together or not at all. Fails with `BadSpan` if one isn't inside the text. |
 | `story.trim(limit)` | Returns the longest acceptable opening, or none. A limit is `:bytes(n)` of UTF-8 or `:characters(n)`, which counts code points. |
 | `story.trim_each(limits)` | Does the same for each limit. |

@@ -2,8 +2,8 @@
 //
 // An entry matches whole words. If it starts with a capital, so must the copy, and apart from that
 // the case of A to Z is ignored: "Mass." matches "MASS." but not "mass.". Anything else has to be
-// the same, so list both "Dña." and "DÑA.". An opener or an elision only matches if it has no mark
-// inside it.
+// the same, so list both "Dña." and "DÑA.". An opener or an elision with a mark inside it, such as
+// "Don't", could never match, and is refused.
 
 pub data Style {
   // No sentence ends after one of these. The final period is optional here and in `abbreviations`.

@@ -234,7 +234,7 @@ fn key_of(text: [u8]) -> Int {
   Int(word_key(behind))
 }
 
-// The next word of the copy may be any word of an opener like "O'er".
+// An opener's word may come after some marks, as in 'Tis.
 fn table_of_openers(listings: [Listing]) -> Openers {
   claim has_openers(result, listings)
 

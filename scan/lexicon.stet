@@ -103,17 +103,40 @@ pub fn Lexicon.new(style: Style) -> Lexicon fails BadEntry {
   }
 
   for word in style.abbreviations { draft.add_word(:abbreviation, word) }
-  for word in style.openers { draft.add_word(:opener, word) }
+  for word in style.openers {
+    draft.add_word(:opener, word)
+    if not could_be_opener(bare(word)) { fail BadEntry { entry: word, reason: has_inner_mark } }
+  }
+
   for word in style.speech_verbs { draft.add_word(:speech_verb, word) }
   for word in style.elisions {
     invariant draft.has_just(style.titles)
 
-    draft.add_word(:elision, word.trim().trim_prefix("'").trim_prefix("‘").trim_prefix("’"))
+    elided = word.trim().trim_prefix("'").trim_prefix("‘").trim_prefix("’")
+    draft.add_word(:elision, elided)
+    if not could_be_elision(bare(elided)) { fail BadEntry { entry: word, reason: has_inner_mark } }
   }
 
   for phrase in style.exceptions { draft.add_exception(phrase) }
 
   draft.finish()
+}
+
+const has_inner_mark = "has a mark inside it, so it could never match"
+
+// Only a sentence's first word is looked up, so an opener's marks have to come first, as in 'Tis.
+fn could_be_opener(entry: Str) -> Bool {
+  chars.word_end(entry, chars.skip_marks(entry, 0)) == entry.size
+}
+
+// Only the word after a single mark that would open a quotation is looked up. So an elision's last
+// mark has to be such a one, as in rock-'n.
+fn could_be_elision(entry: Str) -> Bool {
+  var lead = entry[..chars.skip_back(entry, entry.size, 0, char => chars.is_in_word(char))]
+  mark = lead.next_back() else return true
+  previous = lead.next_back() else ' '
+  not chars.is_in_word(previous)
+    and (mark == '‘' or (mark == '\'' and previous is not '.' | '!' | '?' | ')' | ']' | ','))
 }
 
 // An entry without its optional period.

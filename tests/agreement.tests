@@ -83,10 +83,11 @@ const odd_words = """
 test "so has copy for a desk with odd entries in its lists" (seed: u64) {
   var rng = random.new(seed), style = Style {}
   listed = odd_words.words().list()
+  openers = listed.filter(word => word is not "O'er" | "re-said" | "A&B")
   for _ in 0..3 {
     style.titles.push(pick(edit rng, listed))
     style.abbreviations.push(pick(edit rng, listed))
-    style.openers.push(pick(edit rng, listed))
+    style.openers.push(pick(edit rng, openers))
     style.speech_verbs.push(pick(edit rng, listed))
     style.exceptions.push("{pick(edit rng, listed)}. {pick(edit rng, listed)}")
   }
@@ -100,6 +101,15 @@ fn clipping(edit rng: random.Rng, text: Str) -> Text {
   text.last_bytes(rng.below(text.size + 1)).first_bytes(1 + rng.below(12)).trim()
 }
 
+fn is_refused(style: Style) -> Bool {
+  _ = Desk.new(style) catch _ { return true }
+  false
+}
+
+fn has_marks(entry: Str) -> Bool {
+  entry.trim_suffix(".").char_list().any(char => not plain.is_word_char(char))
+}
+
 test "so has copy for a desk whose entries are clipped from that copy" (seed: u64) {
   var rng = random.new(seed), style = Style {}
   text = jumble(edit rng) + jumble(edit rng, odd_words)
@@ -110,6 +120,8 @@ test "so has copy for a desk whose entries are clipped from that copy" (seed: u6
       and not entry.char_list().any(char => char.is_space())
     if not is_word { continue }
     match rng.below(5) {
+      2 if is_refused(Style { openers: [entry] }) => expect has_marks(entry)
+      3 if is_refused(Style { elisions: [entry] }) => expect has_marks(entry)
       0 => style.titles.push(entry)
       1 => style.abbreviations.push(entry)
       2 => style.openers.push(entry)

@@ -183,17 +183,18 @@ fn is_accepted(style: Style) -> Bool {
 }
 
 test "an opener or an elision is either refused or takes effect, whatever marks it has" {
-  entry = each("", "Do", "É") + each(entry_marks) + each(entry_marks) + "Go"
+  entry = each("", "Do", "Dé") + each(entry_marks) + each(entry_marks) + "Go"
   with_opener = Style { openers: [entry] }
   if is_accepted(with_opener) {
     expect Desk.new(with_opener).read("He left the U.S. {entry} on.").sentences.size == 2
   }
 
-  // An elision's apostrophe may be further in, as in rock-'n.
+  // An elision's apostrophe may be further in, as in rock-'n, and a mark before that may itself
+  // open a quotation that has to be closed.
   with_elision = Style { elisions: [entry] }
   if is_accepted(with_elision) {
     (listing, lacking) = (Desk.new(with_elision), Desk.new())
-    expect ["'{entry}", entry, "'Go"].any(written => {
+    expect ["'{entry}", entry, "'Go", "‘Go", "{entry},’"].any(written => {
       text = "We saw {written} there. All left."
       listing.read(text).sentences != lacking.read(text).sentences
     })
