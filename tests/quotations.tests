@@ -56,6 +56,22 @@ test "a quotation that's never closed holds back the rest of the story" {
   ])
 }
 
+test "it doesn't hold back the sentences before its own" {
+  expect_cuts([
+    "The bridge fell.|\n\n\"We ran,\nLee said.\n\nTwo died.",
+    "It fell.| “We ran ”, Lee said. All left.",
+    `"We ran," Lee said.| "We hid.`,
+  ])
+}
+
+test "a closed quotation that needs it as a neighbor stays tied to it" {
+  expect_cuts([
+    "It fell.|\n\n\"Shame!\" \"Resign, the crowd cried.",
+    "It fell.|\n\n\"Shame!\" \"Go!\" \"Resign, the crowd cried.",
+    `"Shame!" "Resign, the crowd cried.`,
+  ])
+}
+
 test "a closing mark with no opening one ties its paragraph so far" {
   expect_cuts(["It fell.|\n\nWe ran. We hid,\" Lee said.| All left.|"])
 }
