@@ -102,10 +102,11 @@ spec fn Layout.is_alone(self, index: Int, first: Int, last: Int) -> Bool {
     and (index == @quotations.size - 1 or @sentences[last].end <= @quotations[index + 1].start)
 }
 
-// Whether none of the passage's words follow the quotation, and no unquoted one runs straight
-// into it.
+// Whether the quotation is closed, none of the passage's words follow it, and no unquoted one runs
+// straight into it.
 spec fn Layout.may_be_alone(self, quote: Span, first: Int, last: Int) -> Bool {
-  @ends_passage(quote, first, last)
+  quote.end <= @text.size
+    and @ends_passage(quote, first, last)
     and (chars.has_no_word(@text, @sentences[first].start, quote.start)
       or follows_quotation(@text, @quotations, quote.start)
       or is_set_off(@text, quote.start))

@@ -64,6 +64,17 @@ test "every limit gets the most whole parts that fit" (seed: u64) {
   }
 }
 
+test "a quotation that's never closed costs none of the cuts before it" (seed: u64) {
+  var rng = random.new(seed)
+  Written { text, cuts } = write(edit rng)
+  rest = pick(edit rng, ["<We ran.", "OSLO — <We ran, Lee said.", "<We ran.\n\n<We hid. All left."])
+  for (open, _) in marks {
+    whole = text + rest.replace("<", open)
+    story = Desk.new().read(whole)
+    expect story.sentences.filter(cut => cut.tie is none).map(cut => cut.end) == cuts
+  }
+}
+
 // Words with marks that a quotation may have inside it.
 const insides = [
   "didn't",
