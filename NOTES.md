@@ -28,7 +28,8 @@ None. README.md lists the limits that the owner has accepted.
 - Brackets don't tie sentences together.
 - Quotation marks are `"…"`, `'…'`, their curly forms and `«…»`. A quotation may reopen in each paragraph and close only in the last.
 - Inside a double or angled quotation, single marks are ignored, so an inner single one that's left open ends with it. A double or angled one is only closed by its own kind.
-- A quotation that's never closed holds back the rest of the story, or until one of its kind opens a paragraph, or a line after a stop, and closes. A closing mark with no opening one ties its paragraph up to there.
+- A quotation that's never closed holds back the sentence in which it opens and the rest of the story, or until one of its kind opens a paragraph, or a line after a stop, and closes. It claims no earlier sentence as its attribution, but a closed one that needs it as a neighbor stays tied to it.
+- A closing mark with no opening one ties its paragraph up to there.
 - A mark that may be an apostrophe or a unit (`players'`, `runnin'`, `Bros.'`, `12"`, `5½"`) closes a quotation, unless another closes it later in the paragraph or the next paragraph reopens it.
 - A single mark before one or two digits is taken for an elision, as in '08. Before more, it opens a quotation.
 - A quotation that stands alone is tied to a neighbor: one in its own paragraph first, then one with a speech verb, and otherwise both. A quoted question or cry is always tied to what follows it in its paragraph.

@@ -133,12 +133,13 @@ inline fn Scan.passage_from(self, first: Size, first_quote: Size) -> Passage {
 inline fn Scan.start(self, passage: Passage) -> Size { @sentences[passage.first].start }
 inline fn Scan.end(self, passage: Passage) -> Size { @sentences[passage.last].end }
 
-// Whether none of the passage's own words follow its last quotation, or introduce it.
+// Whether none of the passage's own words follow its last quotation, or introduce it. One that's
+// never closed can't go out, so it needs no attribution.
 inline fn Scan.stands_alone(self, passage: Passage) -> Bool {
   proved require @has(passage) and passage.quotes_end > 0
   spec span = @quotations[passage.quotes_end - 1]
   spec is_first = chars.has_no_word(@text, @start(passage), span.start)
-  spec is_last = chars.has_no_word(@text, span.end, @end(passage))
+  spec is_last = span.end <= @text.size and chars.has_no_word(@text, span.end, @end(passage))
   spec follows_another = follows_quotation(@text, @quotations, span.start)
   claim if result {
     is_last and (is_first or follows_another or is_set_off(@text, span.start))
@@ -147,6 +148,7 @@ inline fn Scan.stands_alone(self, passage: Passage) -> Bool {
   }
 
   var word_end = @quotations[passage.quotes_end - 1].end
+  if word_end > @text.size { return false }
   if chars.has_any(@text, word_end, @end(passage), char => chars.is_in_word(char)) { return false }
 
   // Quoted words introduce nothing, so in `"Shame," "Resign."` it looks before both.

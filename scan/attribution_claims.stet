@@ -11,7 +11,7 @@ pub spec data Layout {
   lexicon: Lexicon,
 } where text.size <= Size.max_items() and is_utf8(text)
 
-// Whether, in `tied`, each quotation that has all of its passage's words keeps its attribution.
+// Whether, in `tied`, each closed quotation that has all its passage's words keeps its attribution.
 pub spec fn Layout.strands_no_quotation(self, tied: [Sentence]) -> Bool {
   @are_attributed(@quotations.size, tied)
 }
@@ -93,7 +93,7 @@ pub spec fn Layout.borders_lone_quotation(self, index: Int) -> Bool {
   }
 }
 
-// Whether this quotation is the passage's last, and has all of its words.
+// Whether this quotation is closed, is the passage's last, and has all of its words.
 spec fn Layout.is_alone(self, index: Int, first: Int, last: Int) -> Bool {
   require 0 <= index < @quotations.size
 
@@ -105,8 +105,7 @@ spec fn Layout.is_alone(self, index: Int, first: Int, last: Int) -> Bool {
 // Whether the quotation is closed, none of the passage's words follow it, and no unquoted one runs
 // straight into it.
 spec fn Layout.may_be_alone(self, quote: Span, first: Int, last: Int) -> Bool {
-  quote.end <= @text.size
-    and @ends_passage(quote, first, last)
+  @ends_passage(quote, first, last)
     and (chars.has_no_word(@text, @sentences[first].start, quote.start)
       or follows_quotation(@text, @quotations, quote.start)
       or is_set_off(@text, quote.start))
@@ -126,11 +125,13 @@ spec fn is_set_off(text: Str, offset: Int) -> Bool {
   }
 }
 
-// Whether sentences[first..=last] are a passage that has this quotation, and no word after it.
+// Whether sentences[first..=last] are a passage in which this quotation closes, with no word after
+// it.
 spec fn Layout.ends_passage(self, quote: Span, first: Int, last: Int) -> Bool {
   @is_passage(first, last)
     and (first == 0 or @sentences[first - 1].end <= quote.start)
     and quote.start < @sentences[last].end
+    and quote.end <= @text.size
     and chars.has_no_word(@text, quote.end, @sentences[last].end)
 }
 

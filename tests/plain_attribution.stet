@@ -80,6 +80,8 @@ pub fn tied(text: Str, sentences: [Sentence], quoted: [Bool], style: Style) -> L
 }
 
 fn stands_alone(text: Str, passage: Passage, quoted: [Bool], style: Style) -> Bool {
+  // Only the last passage can end inside a quotation, and then it never goes out.
+  if quoted[passage.end] { return false }
   var start = passage.end
   for _ in passage.start..passage.end {
     later = start
