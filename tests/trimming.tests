@@ -51,6 +51,14 @@ test "a story that breaks off after a title is trimmed back" {
   expect story.sentences[1].tie == :title
 }
 
+test "a title holds in capitals, and with the other apostrophe" {
+  desk = Desk.new(Style { titles: ["Dña.", "Ass't."] })
+  (lead, rest) = each(("IT FELL.", " DÑA. ANA RUIZ LEFT."), ("It fell.", " Ass’t. Chief Roe left."))
+  text = lead + rest
+  expect desk.read(text).trim_each([:characters(20), :characters(40)]) == [lead, text]
+  expect desk.read("IT FELL. HE MET DÑA.").trim(:characters(40)) == "IT FELL."
+}
+
 const charges = "Lee was held. He was charged. He denies it. A trial is due."
 
 // Returns where `charges` may be cut.
