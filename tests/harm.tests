@@ -2,6 +2,7 @@
 // rules that the package and the plain scan share.
 
 import random
+import unicode
 import wirecut { Desk, Style }
 
 // No part may be cut inside. < and > stand for the story's quotation marks, and a part is put on a
@@ -184,6 +185,40 @@ test "an entry of each list takes effect, however it's spaced and whichever apos
   story = desk.read(parts.join(" "))
   expect story.sentences.filter(cut => cut.tie is none).map(cut => cut.end)
     == List.filled_by(parts.size, last => parts[..last + 1].join(" ").size)
+}
+
+// Some of these have a capital of another size, or of two letters, or share theirs.
+const title_letters = [
+  "a", "s", "t", "ñ", "é", "ü", "ÿ", "ß", "ı", "ǆ", "ⱥ", "σ", "ς", "ж", "ª", "東",
+]
+
+fn with_any_apostrophes(edit rng: random.Rng, word: Str) -> Text {
+  var text = ""
+  for char in word.chars {
+    text.push_char(if char == '\'' and rng.below(2) == 0 { '’' } else { char })
+  }
+
+  text
+}
+
+test "no story ends on a title, in capitals or not, whichever apostrophes it has" (seed: u64) {
+  var rng = random.new(seed), title = pick(edit rng, ["D", "É", "Ж", "v", "é"])
+  for _ in 0..1 + rng.below(8) {
+    title.add(pick(edit rng, ["", "", "'"]) + pick(edit rng, title_letters))
+  }
+
+  desk = Desk.new(Style { titles: [with_any_apostrophes(edit rng, "{title}.")] })
+  for cased in [title, unicode.upper(title)] {
+    written = with_any_apostrophes(edit rng, cased)
+    for rest in ["", ".", ". Ana Ruiz left.", ".\n\nThe end came."] {
+      text = "It fell. We met {written}{rest}"
+      limit = text.size - Int(rest.size > 1)
+      expect desk.read(text).trim(:bytes(limit)) == "It fell."
+    }
+
+    // A longer word isn't the title.
+    expect desk.read("We met X{written}. We met {written}x. All left.").sentences.size == 3
+  }
 }
 
 const entry_marks = ["", "'", "‘", "’", "-", ".", ",", "&", "(", ")", "¿"]
