@@ -18,6 +18,7 @@ None. README.md lists the limits that the owner has accepted.
 - A sentence ends at `.`, `!`, `?` or `…`, with any closing quotation marks and brackets, before a space and a word that doesn't start in lowercase, or before a new paragraph. So a headline or a dateline is part of the first sentence.
 - After an abbreviation, an initial or a form like "p.m.", it ends only before a listed opener or a new paragraph. An opener doesn't count in capitals ("the U.S. IT sector"), nor does "A" or "I" before a word in capitals. "St." is an abbreviation, and so is a title in lowercase, such as "rep."
 - A title blocks an ending whatever marks follow it, even at the end of a paragraph or of the story.
+- A title's capitals keep their accents, and are Unicode's usual ones. So "Dña." doesn't match "DNA.", nor i the Turkish İ, unless that spelling is listed too.
 - An ellipsis ends a sentence only before a closing mark or a new paragraph, and a desk's exception only before a new paragraph.
 - An opener may have marks before its word, as 'Tis does, and an elision may have its apostrophe further in, as rock-'n does. One with any other mark could never match, and is refused.
 - An exception may start with its stop, as "! Go" does, and then matches whatever comes before it.

@@ -76,7 +76,7 @@ A desk with 200 exceptions holds about 55 KB. Past a few hundred titles, abbrevi
 These hold for any story and any desk. The claims are in wirecut.stet, story.stet and proved.stet.
 - A trimmed story is an exact prefix of the original, and is within its limit, in bytes or in characters.
 - It ends with an untied sentence, and no longer such opening fits. It's none only if none of them fits.
-- Its last word is never one of the style's titles, whatever marks follow that word. style.stet says how case counts.
+- Its last word is never one of the style's titles, whatever marks follow that word. That holds in capitals, accented ones included, and with either apostrophe. style.stet says how case counts. A capital that's spelled with other letters, as ß is with SS, is only tested.
 - It never stops between two sentences that an editor's span joins. A span is refused exactly when it's backward or outside the text.
 - The sentences and the quotations are exactly those that come from trying the full rules at every byte. So the masks lose no mark, even at the edge of a block or a batch, and a sure glance always gives the full rules' answer. The proof uses the code's own rules for endings and for a mark's role, so it doesn't show that those are good ones, or that they find any ending.
 - It never stops between two sentences that one of those quotations joins, or at the end of a story that leaves one open.

@@ -1,9 +1,10 @@
 // A desk's word lists. The defaults suit English wire copy.
 //
 // An entry matches whole words. If it starts with a capital, so must the copy, and apart from that
-// the case of A to Z is ignored: "Mass." matches "MASS." but not "mass.". Anything else has to be
-// the same, so list both "Dña." and "DÑA.". An opener or an elision with a mark inside it, such as
-// "Don't", could never match, and is refused.
+// the case of A to Z is ignored: "Mass." matches "MASS." but not "mass.". In a title, so is the
+// case of accented and other letters, and ' and ’ match each other. Anything else has to be the
+// same. An opener or an elision with a mark inside it, such as "Don't", could never match, and is
+// refused.
 
 pub data Style {
   // No sentence ends after one of these. The final period is optional here and in `abbreviations`.

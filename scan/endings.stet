@@ -2,7 +2,7 @@
 
 import ../sentence { Sentence, Tie }
 import ./chars
-import ./lexicon { Lexicon, is_spelled }
+import ./lexicon { Lexicon, spells_title }
 
 // A possible ending. In `Inc.") The`, the word ends and the mark is at the period, `end` is after
 // the bracket, and `next_start` is at the T.
@@ -99,7 +99,7 @@ pub spec fn ends_in_title(text: Str, end: Size, lexicon: Lexicon) -> Bool {
 pub spec fn has_last_word(text: Str, end: Size, word: Str) -> Bool {
   require text.size <= Size.max_items()
 
-  text.is_boundary(end) and is_spelled(word, text, chars.last_word_end(text, end))
+  text.is_boundary(end) and spells_title(word, text, chars.last_word_end(text, end))
 }
 
 pub proof fn finds_every_title(text: Str, lexicon: Lexicon, end: Size) {

@@ -10,6 +10,7 @@ import ./endings
 import ./gaps { Shape }
 import ./lexicon { Kind, Lexicon, Listing, is_spelled }
 import ./marks
+import ./titles
 import ./word_table { WordTable }
 import ./words { flags, hash, ones }
 

@@ -5,6 +5,7 @@ part proofs/lexicon
 import unicode
 import ../style { Style }
 import ./chars
+import ./titles
 import ./words { flags, hash, ones }
 
 pub type Kind = title | abbreviation | exception | opener | elision | speech_verb
@@ -20,7 +21,14 @@ pub BadEntry is Shown {
 
 // An entry is looked up at its anchor, which is the end of its last word, or in an exception, one
 // of its stops. `start`, `anchor` and `end` are offsets in the lexicon's spellings.
-data Entry { kind: Kind, needs_capital: Bool, start: Size, anchor: Size, end: Size }
+data Entry {
+  kind: Kind,
+  needs_capital: Bool,
+  from_title: Bool,
+  start: Size,
+  anchor: Size,
+  end: Size,
+}
 
 const filter_bits = 12
 
@@ -54,8 +62,12 @@ pub spec fn Lexicon.knows(self, kind: Kind, word: Str) -> Bool {
   any listing in @all() { listing.kind == kind and listing.before == word }
 }
 
+// Whether the word is one of these titles, or its spelling in capitals.
 pub spec fn is_among(entries: [Text], word: Str) -> Bool {
-  any entry in entries { bare(entry) == word }
+  any entry in entries {
+    bare(entry) == word
+      or (titles.respelled(bare(entry)) is some(capitals) and bare(capitals) == word)
+  }
 }
 
 // What `has` answers, with no hashing.
@@ -76,8 +88,17 @@ pub spec fn is_spelled(word: Str, text: Str, end: Int) -> Bool {
     and (every index in start..end {
       text[index].lower_ascii() == word[index - start].lower_ascii()
     })
-    and (chars.is_capital(chars.holding(text, start))
-      or not chars.is_capital(chars.holding(word, 0)))
+    and is_whole(word, text, start, end)
+}
+
+// The same for a title, which has more spellings.
+pub spec fn spells_title(title: Str, text: Str, end: Int) -> Bool {
+  titles.start_of(title, title.size, text, end) is some(start) and is_whole(title, text, start, end)
+}
+
+// Whether text[start..end] isn't part of a longer word, and starts with a capital if the word does.
+spec fn is_whole(word: Str, text: Str, start: Int, end: Int) -> Bool {
+  (chars.is_capital(chars.holding(text, start)) or not chars.is_capital(chars.holding(word, 0)))
     and not splits_word(text, start)
     and not splits_word(text, end)
 }
@@ -96,10 +117,13 @@ pub fn Lexicon.new(style: Style) -> Lexicon fails BadEntry {
   for done, title in style.titles {
     invariant draft.has_just(style.titles[..done])
 
-    draft.add_word(:title, title)
+    draft.add_word(:title, title, from_title: true)
+    if titles.respelled(bare(title)) is some(capitals) {
+      draft.add_word(:title, capitals, from_title: true)
+    }
 
     // "dr." may be a hurried title, but "rep." may end a sentence.
-    draft.add_word(:abbreviation, title.lower_ascii())
+    draft.add_word(:abbreviation, title.lower_ascii(), from_title: true)
   }
 
   for word in style.abbreviations { draft.add_word(:abbreviation, word) }
@@ -142,8 +166,8 @@ fn could_be_elision(entry: Str) -> Bool {
 // An entry without its optional period.
 pub fn bare(entry: Str) -> Str { entry.trim().trim_suffix(".") }
 
-fn Draft.add_word(edit self, kind: Kind, entry: Str) fails BadEntry {
-  proved require kind is not :exception
+fn Draft.add_word(edit self, kind: Kind, entry: Str, from_title: Bool = false) fails BadEntry {
+  proved require kind is not :exception and kind.allows(from_title)
   claim if succeeds {
     every word: Text {
       @has_title(word) == ((old self).has_title(word) or (kind is :title and word == bare(entry)))
@@ -162,7 +186,7 @@ fn Draft.add_word(edit self, kind: Kind, entry: Str) fails BadEntry {
     fail BadEntry { entry, reason: "has a space, so list each of its words" }
   }
 
-  @add(kind, word, [word.size])
+  @add(kind, word, [word.size], from_title)
 }
 
 fn Draft.add_exception(edit self, entry: Str) fails BadEntry {
@@ -178,10 +202,11 @@ fn Draft.add_exception(edit self, entry: Str) fails BadEntry {
     fail BadEntry { entry, reason: "has no mark that could end a sentence" }
   }
 
-  @add(:exception, phrase, stops)
+  @add(:exception, phrase, stops, from_title: false)
 }
 
-fn Draft.add(edit self, kind: Kind, spelling: Str, anchors: [Size]) {
+fn Draft.add(edit self, kind: Kind, spelling: Str, anchors: [Size], from_title: Bool) {
+  proved require kind.allows(from_title)
   proved require every anchor in anchors {
     spelling.is_boundary(anchor)
       and spelling.get(anchor) != ' '
@@ -208,6 +233,7 @@ fn Draft.add(edit self, kind: Kind, spelling: Str, anchors: [Size]) {
     @entries.push(Entry {
       kind,
       needs_capital,
+      from_title,
       start,
       anchor: start + anchor,
       end: @spellings.size,
@@ -250,10 +276,16 @@ fn Draft.finish(take self) -> Lexicon {
 
 inline fn filter_slot(key: u64) -> Int { Int(hash(key) >> (64 - filter_bits)) }
 
-// An entry as it's spelled on each side of its anchor.
-pub data Listing { kind: Kind, needs_capital: Bool, before: Str, after: Str }
+// An entry as it's spelled on each side of its anchor. A title has `from_title`, and so does the
+// abbreviation that it makes in lowercase.
+pub data Listing { kind: Kind, needs_capital: Bool, from_title: Bool, before: Str, after: Str }
+
+spec fn Kind.allows(self, from_title: Bool) -> Bool {
+  self is :abbreviation or from_title == (self is :title)
+}
 
 pub spec fn Listing.is_valid(self) -> Bool {
+  if not @kind.allows(@from_title) { return false }
   if @kind is :exception { return not @after.is_empty() and @after[0] != ' ' }
   @after.is_empty()
     and chars.is_in_word(chars.holding(@before, @before.size - 1))
@@ -275,6 +307,7 @@ inline fn Entry.listing(self, spellings: Str) -> Listing {
   Listing {
     kind: @kind,
     needs_capital: @needs_capital,
+    from_title: @from_title,
     before: spellings[@start..@anchor],
     after: spellings[@anchor..@end],
   }
@@ -330,7 +363,15 @@ fn Lexicon.entries_have(self, key: u64, kind: Kind, text: Str, anchor: Size) -> 
 
 pub inline fn Listing.matches(self, text: Str, anchor: Size) -> Bool {
   proved require text.is_boundary(anchor)
-  claim if @is_valid() and @kind is not :exception { result == is_spelled(@before, text, anchor) }
+  claim if @is_valid() and @kind is not :exception {
+    result
+      == if @from_title {
+        spells_title(@before, text, anchor)
+      } else {
+        is_spelled(@before, text, anchor)
+      }
+  }
+
   claim if result and not @before.is_empty() { words.ends_like(text, anchor, @before) }
   claim if result and not @after.is_empty() and @after[0] != ' ' {
     text.get(anchor)?.lower_ascii() == @after[0].lower_ascii()
@@ -344,7 +385,17 @@ pub inline fn Listing.matches(self, text: Str, anchor: Size) -> Bool {
   claim terminates
 
   end = match_after(text, anchor, @after) else return false
-  start = match_before(text, anchor, @before) else return false
+  found = if @from_title {
+    titles.match_before(text, anchor, @before)
+  } else {
+    match_before(text, anchor, @before)
+  }
+
+  start = found else return false
+  proof if @from_title and not @before.is_empty() and not splits_word(text, start) {
+    titles.match_ends_alike(@before, @before.size, text, anchor, start)
+  }
+
   if @needs_capital and not chars.is_capital(chars.at(text, start)) { return false }
 
   not is_inside_word(text, start) and not is_inside_word(text, end)

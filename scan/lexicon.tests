@@ -22,6 +22,14 @@ test "a desk's entries may be long, or not ASCII" {
   for sample in ["the Xrchimandrite|.", "Doña|.", "Dr|."] { expect not has(style, :title, sample) }
 }
 
+test "only a title has more spellings" {
+  style = Style { titles: ["DÑA.", "Évq.", "Ass't.", "Aǰ."], abbreviations: ["Cía.", "Ass'n."] }
+  for sample in ["Dña|.", "ÉVQ|.", "ASS’T|.", "Aǰ|."] { expect has(style, :title, sample) }
+  for sample in ["dña|.", "DNA|.", "évq|.", "Ass‘t|."] { expect not has(style, :title, sample) }
+  expect has(style, :abbreviation, "an ass’t|.")
+  expect not has(style, :abbreviation, each("CÍA|.", "Ass’n|."))
+}
+
 test "an exception matches at each of its stops, however it's wrapped" {
   style = Style { exceptions: ["Oh  My! Go. Now"] }
   expect has(style, :exception, "Oh My|! Go. Now")

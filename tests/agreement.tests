@@ -78,12 +78,13 @@ test "so has the day's wire" (seed: u64) {
 // These are too long for a key, or aren't all ASCII letters, or share a key with another word.
 const odd_words = """
   Abcdefg Abcdefgh Archimandrite mandrite Dña Él Después Tis 'Tis O'er añadió re-said v V s 07 A&B Lee
+  DÑA dña él O’er O’ER o’er Groß GROSS
   """
 
 test "so has copy for a desk with odd entries in its lists" (seed: u64) {
   var rng = random.new(seed), style = Style {}
   listed = odd_words.words().list()
-  openers = listed.filter(word => word is not "O'er" | "re-said" | "A&B")
+  openers = listed.filter(word => not has_marks(word.trim_prefix("'")))
   for _ in 0..3 {
     style.titles.push(pick(edit rng, listed))
     style.abbreviations.push(pick(edit rng, listed))

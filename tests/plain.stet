@@ -142,7 +142,30 @@ fn wraps_abbreviation(text: Str, style: Style) -> Bool {
 }
 
 fn ends_in_title(before: Str, style: Style) -> Bool {
-  ends_in_any(unicode.split_suffix_where(before, c => not is_word_char(c)).0, style.titles)
+  is_at_title(unicode.split_suffix_where(before, c => not is_word_char(c)).0, style)
+}
+
+pub fn is_at_title(before: Str, style: Style) -> Bool {
+  style.titles.any(entry => {
+    title = entry.trim_suffix(".")
+    ends_in_any_spelling(before, title) or ends_in_any_spelling(before, unicode.upper(title))
+  })
+}
+
+// Like `ends_in`, but it ignores the case of every letter, and the shape of an apostrophe.
+fn ends_in_any_spelling(text: Str, title: Str) -> Bool {
+  var rest = text
+  for _ in title.chars { _ = rest.next_back() }
+  tail = text[rest.size..]
+  if unicode.is_upper(first_char(title)) and not unicode.is_upper(first_char(tail)) { return false }
+  ends_in(text, tail) and plain_spelling(tail) == plain_spelling(title)
+}
+
+// The Kelvin sign and the long s aren't taken for ASCII letters.
+fn plain_spelling(word: Str) -> List<Char> {
+  word.replace("’", "'")
+    .char_list()
+    .map(c => if c is '\u{212a}' | 'ſ' { c } else { unicode.fold_char(c) })
 }
 
 pub fn ends_in_initial(before: Str) -> Bool {
@@ -155,7 +178,7 @@ pub fn ends_in_initial(before: Str) -> Bool {
 
 pub fn ends_in_abbreviation(before: Str, style: Style) -> Bool {
   ends_in_any(before, style.abbreviations)
-    or style.titles.any(title => ends_in(before, title.lower_ascii().trim_suffix(".")))
+    or style.titles.any(title => ends_in_any_spelling(before, title.lower_ascii().trim_suffix(".")))
 }
 
 fn is_in_exception(text: Str, mark: Size, phrase: Str) -> Bool {

@@ -16,7 +16,7 @@ pub fn names_speaker(text: Str, style: Style) -> Bool {
 
     if not token.char_list().all(c => is_word_char(c) or is_any(c, ".-'’")) { return false }
     if token.strip_suffix(".") is some(body) {
-      if not (ends_in_initial(body) or ends_in_any(body, style.titles)) { return false }
+      if not (ends_in_initial(body) or plain.is_at_title(body, style)) { return false }
     }
   }
 

@@ -235,6 +235,9 @@ proof fn match_gives_sense(listing: Listing, text: Str, period: Size, key: u64) 
   claim Int(sense_from(listing, Int.wrap(key))) >= Int(least_sense(listing.kind, text, period))
 
   if not listing.before.is_empty() { has_an_entrys_key(key, text, period, listing.before) }
+  if fits_key(listing.before) {
+    titles.ascii_matches(listing.before, listing.before.size, text, period)
+  }
 }
 
 proof fn invents_no_entry(lexicon: Lexicon, text: Str, period: Size, key: u64) {
@@ -269,6 +272,8 @@ proof fn sense_gives_match(listing: Listing, text: Str, period: Size, key: u64) 
   } else {
     short_key_spells(key, text, period, entry.lower_ascii())
   }
+
+  titles.ascii_matches(listing.before, entry.size, text, period)
 }
 
 // What it tells about the copy after the spaces at text[end..next_start].
