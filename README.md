@@ -46,6 +46,8 @@ fn main() {
 ```
 style.stet describes the lists: titles, abbreviations, exceptions, sentence openers, elisions and speech verbs. NOTES.md says how unclear copy is read.
 
+If a feed has a paragraph on each line, use `Style { paragraph_per_line: true }`. A story then has the sentences and ties that it would if each line break (LF or CRLF) were a blank line. Offsets and limits still count the story as given. It's off by default, since wire copy is often wrapped.
+
 demo/main.stet sends one update to five outlets. Build it with `stet build demo/main.stet -o tmp/demo`.
 
 ## Limits
@@ -91,5 +93,6 @@ A program that imports the package proves some of this again, which adds about 2
 - That the full rules suit real copy: where sentences end, which marks open and close a quotation, and what counts as a word or a paragraph. There are hand-written cases, and generated stories whose right cuts are known.
 - That the boundaries and ties match a plain scan that shares no code with the package (tests/plain.stet). It's compared on generated copy, on word lists clipped from that copy, and on each mark beside every two of some 40 characters.
 - The rest of the attribution rules, such as for a quotation after a dateline or a headline, several quotations in a row, keeping both neighbors when neither has a verb, and not keeping the second when only one does.
+- That a story with a paragraph on each line reads as it would with blank lines.
 - Which entries `Desk.new` refuses, and that the lists other than titles are taken in as they were given.
 - That reading takes linear time, on 8 MB of awkward copy (test/large.stet).

@@ -1,4 +1,4 @@
-// A desk's word lists. The defaults suit English wire copy.
+// A desk's word lists, and how its copy is laid out. The defaults suit English wire copy.
 //
 // An entry matches whole words. If it starts with a capital, so must the copy, and apart from that
 // the case of A to Z is ignored: "Mass." matches "MASS." but not "mass.". In a title, so is the
@@ -20,6 +20,9 @@ pub data Style {
   elisions: List<Text> = standard_elisions,
   // Words that show which sentence attributes a quotation.
   speech_verbs: List<Text> = standard_speech_verbs,
+  // Whether every line break (LF or CRLF) starts a paragraph, as a blank line does. Leave it off
+  // for copy that's wrapped.
+  paragraph_per_line: Bool = false,
 }
 
 pub const standard_titles = word_list("""

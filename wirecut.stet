@@ -140,7 +140,8 @@ fn Desk.scan(self, text: Str) -> Found {
   claim result.quoted == quotations.plain_quotations(text, @lexicon)
   claim terminates
 
-  var batch = Batch.new(text), splitter = Splitter.new(text), pairing = Pairing.new(text)
+  var batch = Batch.new(text), splitter = Splitter.new(text)
+  var pairing = Pairing.new(text, @lexicon.lines)
   loop {
     decreases (Int(not batch.is_last), text.size - batch.marked_to)
 

@@ -4,7 +4,7 @@
 part attribution_claims, proofs/attribution
 
 import ../sentence { Sentence, Span }
-import ./chars
+import ./chars { Lines }
 import ./lexicon { Lexicon }
 import ./quotations { are_quotations, is_quotation }
 import ./speech_verbs { Verbs }
@@ -168,9 +168,11 @@ inline fn Scan.stands_alone(self, passage: Passage) -> Bool {
     if word_end <= @start(passage) { return true }
 
     // The words before it may be a dateline, a headline, or a sentence that ends like "the U.S."
-    proof break_sets_off(@text, quote.start)
-    starts_paragraph =
-      chars.breaks_paragraph(@text[chars.skip_spaces_back(@text, quote.start)..quote.start])
+    proof break_sets_off(@text, quote.start, @lexicon.lines)
+    starts_paragraph = chars.breaks_paragraph(
+      @text[chars.skip_spaces_back(@text, quote.start)..quote.start],
+      @lexicon.lines,
+    )
     if starts_paragraph
         and not chars.has_any(@text, word_end, quote.start, char => char is ':' | ',') {
       return true
@@ -269,7 +271,10 @@ inline fn Scan.near_sides(self, passage: Passage) -> Sides {
 
 // Whether the sentence after this one is in the same paragraph.
 inline fn Scan.runs_on(self, index: Size) -> Bool {
-  not chars.breaks_paragraph(@text[@sentences[index].end..@sentences[index].next_start])
+  not chars.breaks_paragraph(
+    @text[@sentences[index].end..@sentences[index].next_start],
+    @lexicon.lines,
+  )
 }
 
 fn Scan.is_question_or_cry(self, passage: Passage) -> Bool {
@@ -288,7 +293,7 @@ fn Scan.below_headline(self, passage: Passage, to: Size) -> Size {
   while start < to {
     decreases to - start
 
-    next = chars.next_paragraph(@text[..to], start)
+    next = chars.next_paragraph(@text[..to], start, @lexicon.lines)
     if next >= to { break }
     start = next
   }

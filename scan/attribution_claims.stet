@@ -58,7 +58,7 @@ spec fn Layout.are_enough(self, sides: Sides, first: Int, last: Int) -> Bool {
 spec fn Layout.nearness(self, index: Int) -> Int {
   if not (0 <= index < @sentences.size - 1 and @sentences[index].is_inside(@text)) { return 0 }
   cut = @sentences[index]
-  if chars.breaks_paragraph(@text[cut.end..cut.next_start]) { 1 } else { 2 }
+  if chars.breaks_paragraph(@text[cut.end..cut.next_start], @lexicon.lines) { 1 } else { 2 }
 }
 
 spec fn Layout.speaks(self, index: Int) -> Bool {

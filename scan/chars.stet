@@ -180,9 +180,12 @@ pub inline fn is_capital(char: Char) -> Bool {
 pub inline fn is_stop(char: Char) -> Bool { char is '.' | '!' | '?' | '…' }
 pub inline fn is_closer(char: Char) -> Bool { char is '"' | '\'' | '”' | '’' | '»' | ')' | ']' }
 
-// Whether a run of spaces separates paragraphs, by a blank line or an indented one. A bare line
-// break doesn't, since wire copy is often wrapped.
-pub inline fn breaks_paragraph(spaces: Str) -> Bool {
+// What a desk's lines are. Wire copy is often wrapped, and then a bare line break means nothing.
+pub type Lines = wrapped | paragraphs
+
+// Whether a run of spaces separates paragraphs. A blank line or an indented one always does.
+pub inline fn breaks_paragraph(spaces: Str, lines: Lines) -> Bool {
+  if lines is :paragraphs { return spaces.bytes.has('\n') }
   spaces.size >= 2 and (spaces[0] == '\n' or spaces.bytes[..spaces.size - 1].has('\n'))
 }
 
@@ -195,7 +198,7 @@ pub fn starts_line(text: Str, offset: Size) -> Bool {
 }
 
 // Returns the start of the first paragraph after this offset, or else the end of the text.
-pub fn next_paragraph(text: Str, from: Size) -> Size {
+pub fn next_paragraph(text: Str, from: Size, lines: Lines) -> Size {
   require text.is_boundary(from)
   claim text.is_boundary(result) and (from < result or result == text.size)
   claim never panics
@@ -205,7 +208,7 @@ pub fn next_paragraph(text: Str, from: Size) -> Size {
   while text.bytes[offset..].find('\n') is some(distance) {
     line_feed = offset + distance
     offset = skip_spaces(text, line_feed)
-    if breaks_paragraph(text[line_feed..offset]) { return offset }
+    if breaks_paragraph(text[line_feed..offset], lines) { return offset }
   }
 
   text.size

@@ -118,7 +118,7 @@ pub fn is_ending(text: Str, candidate: Candidate, lexicon: Lexicon) -> Bool {
 
   Candidate { word_end, mark, end, next_start } = candidate
   if lexicon.has(:title, text, word_end) { return false }
-  if chars.breaks_paragraph(text[end..next_start]) { return true }
+  if chars.breaks_paragraph(text[end..next_start], lexicon.lines) { return true }
 
   next_word = chars.skip_marks(text, next_start)
   first = chars.at(text, next_word)
@@ -224,7 +224,7 @@ fn is_wrapped_number(text: Str, start: Size, lexicon: Lexicon) -> Bool {
     above = text[..chars.skip_spaces_back(text, number)]
     follows_abbreviation = above.ends_with(".")
       and lexicon.has(:abbreviation, text, above.size - 1)
-      and not chars.breaks_paragraph(text[above.size..number])
+      and not chars.breaks_paragraph(text[above.size..number], lexicon.lines)
     if not follows_abbreviation { return false }
 
     number = chars.skip_spaces(text, above.bytes.find_last('\n') else 0)

@@ -2,7 +2,7 @@
 
 part proofs/gaps
 
-import ./chars
+import ./chars { Lines }
 
 // A gap is closing marks, spaces and opening marks. These say where the first two end.
 pub data Shape { closers_end: u8 = 0, spaces_end: u8 = 0 }
@@ -29,9 +29,12 @@ pub type Slot = u16 where it < slot_count
 pub type Table {
   pub readonly keys: [u64; slot_count],
   pub readonly shapes: [Shape; slot_count],
-  pub readonly clues: [u8; slot_count],
+  pub readonly clues: [Clues; slot_count],
 }
   claim every slot in 0..slot_count { is_right(@keys[slot], @shapes[slot], @clues[slot]) }
+
+// It has an item for each case of Lines.
+pub type Clues = [u8; 2]
 
 pub const known = fill_table()
 
@@ -42,7 +45,7 @@ fn fill_table() -> Table {
   var table = Table {
     keys: [unused; slot_count],
     shapes: [Shape {}; slot_count],
-    clues: [0; slot_count],
+    clues: [[0; 2]; slot_count],
   }
 
   for closer in closers {
@@ -56,7 +59,7 @@ fn fill_table() -> Table {
 
 fn Table.add(edit self, closer: Str, space: Str, opener: Str) {
   whole = closer + space + opener
-  is_break = chars.breaks_paragraph(space)
+  is_break = chars.breaks_paragraph(space, :wrapped)
 
   // A key of eight bytes doesn't show that a word comes next. That can't matter once a paragraph
   // has started.
@@ -66,28 +69,34 @@ fn Table.add(edit self, closer: Str, space: Str, opener: Str) {
   if @keys[slot] != unused { return }
 
   shape = Shape { closers_end: u8(closer.size), spaces_end: u8(closer.size + space.size) }
-  clues = if is_break { breaks_paragraph } else if whole.size > 2 { wide } else { 0 }
+  var clues: Clues = [if whole.size > 2 { wide } else { 0 }; 2]
+  for lines in Lines.all {
+    if chars.breaks_paragraph(space, lines) { clues[Int(lines)] = breaks_paragraph }
+  }
+
   if not is_right(key, shape, clues) { return }
   (@keys[slot], @shapes[slot], @clues[slot]) = (key, shape, clues)
 }
 
 // Whether a slot says what the full rules would find. Only the build runs this.
-fn is_right(key: u64, shape: Shape, clues: u8) -> Bool {
+fn is_right(key: u64, shape: Shape, clues: Clues) -> Bool {
   bytes = key.le_bytes()
   key == unused
-    or (bytes[..bytes.find_or_end(0xff)].utf8() is some(gap) and describes(gap, shape, clues))
+    or (bytes[..bytes.find_or_end(0xff)].utf8() is some(gap)
+      and describes(gap, shape, clues, :wrapped)
+      and describes(gap, shape, clues, :paragraphs))
 }
 
-fn describes(gap: Str, shape: Shape, clues: u8) -> Bool {
+fn describes(gap: Str, shape: Shape, clues: Clues, lines: Lines) -> Bool {
   Shape { closers_end, spaces_end } = shape
   closers_end < spaces_end < 8
     and closers_end == chars.skip_closers(gap, 0)
     and spaces_end == chars.skip_spaces(gap, closers_end)
     and gap.size == chars.skip_marks(gap, spaces_end)
-    and if chars.breaks_paragraph(gap[closers_end..spaces_end]) {
-      clues == breaks_paragraph
+    and if chars.breaks_paragraph(gap[closers_end..spaces_end], lines) {
+      clues[Int(lines)] == breaks_paragraph
     } else {
-      gap.size < 8 and clues == if gap.size > 2 { wide } else { 0 }
+      gap.size < 8 and clues[Int(lines)] == if gap.size > 2 { wide } else { 0 }
     }
 }
 

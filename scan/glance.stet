@@ -5,7 +5,7 @@
 
 part proofs/glance_keys, proofs/glance_sifting, proofs/glance_tables, proofs/glance_verdicts
 
-import ./chars
+import ./chars { Lines }
 import ./endings
 import ./gaps { Shape }
 import ./lexicon { Kind, Lexicon, Listing, is_spelled }
@@ -101,13 +101,15 @@ type OpenerSlot = u16 where it < 1 << opener_bits
 // It has `opener_next` at the hash of each opener's first bytes.
 type Openers = [u8; 1 << opener_bits]
 
-pub type Glance { senses: WordTable, openers: Openers }
+pub type Glance { senses: WordTable, openers: Openers, lines: Lines }
 
 // Whether its tables were made from this lexicon.
 pub spec fn Glance.suits(self, lexicon: Lexicon) -> Bool {
   opaque
 
-  has_senses(@senses, lexicon.all()) and has_openers(@openers, lexicon.all())
+  has_senses(@senses, lexicon.all())
+    and has_openers(@openers, lexicon.all())
+    and @lines == lexicon.lines
 }
 
 pub fn Glance.new(lexicon: Lexicon) -> Glance {
@@ -115,7 +117,11 @@ pub fn Glance.new(lexicon: Lexicon) -> Glance {
 
   listings = lexicon.listings()
   prove listings == lexicon.all()
-  Glance { senses: table_of_senses(listings), openers: table_of_openers(listings) }
+  Glance {
+    senses: table_of_senses(listings),
+    openers: table_of_openers(listings),
+    lines: lexicon.lines,
+  }
 }
 
 fn table_of_senses(listings: [Listing]) -> WordTable {
@@ -329,7 +335,7 @@ inline fn Glance.look_up(
   gap_slot: gaps.Slot,
 ) -> Verdict {
   sense = @senses.get(Int.wrap(word))
-  likely = verdicts[clues | sense | @openers[next_word] | gaps.known.clues[gap_slot]]
+  likely = verdicts[clues | sense | @openers[next_word] | gaps.known.clues[gap_slot][Int(@lines)]]
   if gaps.known.keys[gap_slot] == gap { likely } else { :unsure }
 }
 

@@ -4,7 +4,7 @@ part proofs/lexicon
 
 import unicode
 import ../style { Style }
-import ./chars
+import ./chars { Lines }
 import ./titles
 import ./words { flags, hash, ones }
 
@@ -39,6 +39,8 @@ pub type Lexicon {
   ranges: Map<u64, (Size, Size)>,
   entries: List<Entry>,
   spellings: Text,
+  // The style's one setting goes with its lists, since the same rules need both.
+  pub readonly lines: Lines,
 }
   claim every entry in @entries { entry.is_valid(@spellings) }
   claim every _, range in @ranges { range.0 <= range.1 <= @entries.size }
@@ -143,7 +145,7 @@ pub fn Lexicon.new(style: Style) -> Lexicon fails BadEntry {
 
   for phrase in style.exceptions { draft.add_exception(phrase) }
 
-  draft.finish()
+  draft.finish(if style.paragraph_per_line { :paragraphs } else { :wrapped })
 }
 
 const has_inner_mark = "has a mark inside it, so it could never match"
@@ -241,7 +243,7 @@ fn Draft.add(edit self, kind: Kind, spelling: Str, anchors: [Size], from_title: 
   }
 }
 
-fn Draft.finish(take self) -> Lexicon {
+fn Draft.finish(take self, lines: Lines) -> Lexicon {
   claim every word: Text { result.knows(:title, word) == (old self).has_title(word) }
 
   Draft { entries: listed, spellings: joined } = take self
@@ -265,7 +267,7 @@ fn Draft.finish(take self) -> Lexicon {
 
   prove every entry in listed { entries.has(entry) }
   prove every entry in entries { listed.has(entry) }
-  lexicon = Lexicon { kinds, ranges, entries, spellings: joined }
+  lexicon = Lexicon { kinds, ranges, entries, spellings: joined, lines }
   proof unfold lexicon.all()
   prove every index, entry in lexicon.entries {
     lexicon.all()[index] == entry.listing(lexicon.spellings)

@@ -25,13 +25,13 @@ pub spec fn read_to(text: Str, lexicon: Lexicon, to: Int) -> Reading {
   if to <= 0 { return Reading {} }
   earlier = read_to(text, lexicon, to - 1)
   if mark_before(text, to, lexicon) is some(mark) {
-    earlier.after_mark(text, mark)
+    earlier.after_mark(text, mark, lexicon.lines)
   } else {
     earlier
   }
 }
 
-spec fn Reading.after_mark(self, text: Str, mark: Mark) -> Reading {
+spec fn Reading.after_mark(self, text: Str, mark: Mark, lines: Lines) -> Reading {
   opaque
 
   require text.size <= Size.max_items()
@@ -41,17 +41,17 @@ spec fn Reading.after_mark(self, text: Str, mark: Mark) -> Reading {
   if kind is :single and @hides_single_marks() { return self }
   if @opens[Int(kind)] is some(open) {
     if role is :may_open | :apostrophe { return self }
-    if can_close and open.depth <= 1 { return @closed(text, open.start, mark) }
+    if can_close and open.depth <= 1 { return @closed(text, open.start, mark, lines) }
     if can_close {
       return @with_open(kind, Unclosed { ..open, depth: open.depth - 1 })
     }
 
-    reopens = text.is_boundary(start) and quote_marks.reopens(text, start)
+    reopens = text.is_boundary(start) and quote_marks.reopens(text, start, lines)
     return @with_open(kind, Unclosed { ..open, depth: if reopens { 1 } else { open.depth + 1 } })
   }
 
   if @doubts[Int(kind)] is some(doubt) {
-    if can_close and start < doubt.next_paragraph { return @closed(text, doubt.at, mark) }
+    if can_close and start < doubt.next_paragraph { return @closed(text, doubt.at, mark, lines) }
     if role is :opens | :toggles | :may_open and start == doubt.next_paragraph {
       return @with_open(kind, Unclosed { start: doubt.at })
     }
@@ -59,8 +59,8 @@ spec fn Reading.after_mark(self, text: Str, mark: Mark) -> Reading {
 
   match role {
     :opens | :toggles => @with_open(kind, Unclosed { start })
-    :may_open => @doubting(text, mark)
-    :closes => @closed(text, paragraph_of(text, start).0, mark)
+    :may_open => @doubting(text, mark, lines)
+    :closes => @closed(text, paragraph_of(text, start, lines).0, mark, lines)
     :may_close | :apostrophe => self
   }
 }
@@ -75,7 +75,7 @@ spec fn Reading.with_open(self, kind: Kind, open: Unclosed?) -> Reading {
   next
 }
 
-spec fn Reading.closed(self, text: Str, start: Size, mark: Mark) -> Reading {
+spec fn Reading.closed(self, text: Str, start: Size, mark: Mark, lines: Lines) -> Reading {
   require text.size <= Size.max_items()
 
   var next = Reading {
@@ -83,19 +83,19 @@ spec fn Reading.closed(self, text: Str, start: Size, mark: Mark) -> Reading {
     found: with_quotation(@found, Span { start, end: mark.end }),
   }
 
-  if mark.role is :may_close { return next.doubting(text, mark) }
+  if mark.role is :may_close { return next.doubting(text, mark, lines) }
   next.doubts[Int(mark.kind)] = none
   next
 }
 
-spec fn Reading.doubting(self, text: Str, mark: Mark) -> Reading {
+spec fn Reading.doubting(self, text: Str, mark: Mark, lines: Lines) -> Reading {
   require text.size <= Size.max_items()
 
   if @doubts[Int(mark.kind)] is some(doubt) and mark.start < doubt.next_paragraph { return self }
   var next = self
   next.doubts[Int(mark.kind)] = Doubt {
     at: mark.start,
-    next_paragraph: paragraph_of(text, mark.start).1,
+    next_paragraph: paragraph_of(text, mark.start, lines).1,
   }
 
   next
@@ -123,11 +123,11 @@ spec fn with_quotation(found: [Span], span: Span) -> [Span] {
 }
 
 // Where this offset's paragraph starts, and where the next one does.
-spec fn paragraph_of(text: Str, at: Int) -> (Size, Size) {
+spec fn paragraph_of(text: Str, at: Int, lines: Lines) -> (Size, Size) {
   require text.size <= Size.max_items()
   claim text.is_boundary(result.0) and text.is_boundary(result.1) and result.0 <= max(at, 0)
 
   if at < 0 { return (0, 0) }
-  (start, next) = paragraph_of(text, at - 1)
-  if at < next { (start, next) } else { (next, chars.next_paragraph(text, next)) }
+  (start, next) = paragraph_of(text, at - 1, lines)
+  if at < next { (start, next) } else { (next, chars.next_paragraph(text, next, lines)) }
 }

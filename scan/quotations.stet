@@ -4,7 +4,7 @@
 part plain_quotations, proofs/open_quotations, proofs/quotations
 
 import ../sentence { Sentence, Span }
-import ./chars
+import ./chars { Lines }
 import ./lexicon { Lexicon }
 import ./marks { Batch, Sort }
 import ./quote_marks { Kind, Mark, Role, follows_mark, is_mark, mark_before }
@@ -87,6 +87,7 @@ data Doubt { at: Size, next_paragraph: Size }
 // A story's quotations so far.
 pub type Pairing {
   pub readonly text: Str,
+  lines: Lines,
   found: List<Span> = [],
   // These two have an item for each Kind.
   opens: [Open?; 3] = [none; 3],
@@ -99,11 +100,12 @@ pub type Pairing {
 // Whether it holds what a plain scan of text[..to] would.
 pub spec fn Pairing.has_read(self, to: Int, lexicon: Lexicon) -> Bool {
   @reading() == read_to(@text, lexicon, to)
+    and @lines == lexicon.lines
     and @paragraph <= to <= @text.size
     and @has_a_paragraph()
 }
 
-pub inline fn Pairing.new(text: Str) -> Pairing { Pairing { text } }
+pub inline fn Pairing.new(text: Str, lines: Lines) -> Pairing { Pairing { text, lines } }
 
 pub fn Pairing.add(edit self, batch: Batch, lexicon: Lexicon) {
   proved require batch.covers(@text) and @has_read(batch.start, lexicon)
@@ -165,7 +167,8 @@ fn Pairing.step(edit self, after: Size, lexicon: Lexicon) {
   proof chars.ends_at(@text, after)
   span = Span { start: after - mark.utf8_size(), end: after }
   role = quote_marks.role_of(@text, span.start, lexicon)
-  proof unfold @reading().after_mark(@text, Mark { kind, role, start: span.start, end: after })
+  proof unfold @reading()
+    .after_mark(@text, Mark { kind, role, start: span.start, end: after }, @lines)
   match @opens[Int(kind)] {
     none => @step_outside(kind, role, span)
     some(open) => @step_inside(kind, open, role, span)
@@ -192,7 +195,7 @@ pub fn Pairing.finish(take self) -> List<Span> {
 inline fn Pairing.step_inside(edit self, kind: Kind, open: Open, role: Role, mark: Span) {
   match role {
     :opens => {
-      depth = if quote_marks.reopens(@text, mark.start) { 1 } else { open.depth + 1 }
+      depth = if quote_marks.reopens(@text, mark.start, @lines) { 1 } else { open.depth + 1 }
       @opens[Int(kind)] = Open { ..open, depth }
     }
     :closes | :toggles | :may_close if open.depth > 1 => {
@@ -248,16 +251,16 @@ fn Pairing.start_doubting(edit self, kind: Kind, at: Size) {
 // It only moves forward, so all calls together read the text once.
 fn Pairing.move_to_paragraph_of(edit self, at: Size) {
   proved require @has_a_paragraph() and @paragraph <= at < @text.size
-  claim @has_a_paragraph() and (@paragraph, @next_paragraph) == paragraph_of(@text, at)
+  claim @has_a_paragraph() and (@paragraph, @next_paragraph) == paragraph_of(@text, at, @lines)
   claim never panics
   claim terminates
 
   while @next_paragraph <= at {
     decreases @text.size - @next_paragraph
 
-    proof finds_next_paragraph(@text, @next_paragraph)
+    proof finds_next_paragraph(@text, @next_paragraph, @lines)
     @paragraph = @next_paragraph
-    @next_paragraph = chars.next_paragraph(@text, @paragraph)
+    @next_paragraph = chars.next_paragraph(@text, @paragraph, @lines)
   }
 }
 

@@ -1,6 +1,6 @@
 // Judges one quotation mark by its shape and its neighbors.
 
-import ./chars
+import ./chars { Lines }
 import ./lexicon { Lexicon }
 
 // Straight and curly marks are one kind, since pasted copy mixes them.
@@ -129,13 +129,13 @@ inline fn is_before_opening(char: Char) -> Bool { char.is_space() or char is '('
 
 // Whether an opening mark carries on the quotation that it's in, and doesn't start an inner one. A
 // quotation of several paragraphs opens again in each, after any that's around it.
-pub fn reopens(text: Str, at: Size) -> Bool {
+pub fn reopens(text: Str, at: Size, lines: Lines) -> Bool {
   proved require text.is_boundary(at)
 
   kind = kind_of(chars.at(text, at))
   outer = chars.skip_back(text, at, 0, char => is_mark(char) and kind_of(char) != kind)
   above = chars.skip_spaces_back(text, outer)
-  if chars.breaks_paragraph(text[above..outer]) { return true }
+  if chars.breaks_paragraph(text[above..outer], lines) { return true }
 
   // Some copy has a paragraph on each line, but a line break in mid-sentence is only a wrap.
   stop_end = chars.skip_back(text, above, 0, char => chars.is_closer(char))

@@ -29,9 +29,24 @@ const shapes = [
   ("", "«Go.» «Go.»\n\n", 2),
 ]
 
+// The same, for a desk that has a paragraph on each line.
+const line_shapes = [
+  ("Dr", ".\n", 0),
+  ("A.", "\r\n", 0),
+  ("", "Players’ bus\n‘Go.\n", 1),
+  ("", "Lee said\n\"Go.\"\n", 1),
+  ("", "1. Inc.\n", 1),
+]
+
 fn main() -> u8 {
-  desk = Desk.new(Style { exceptions: ["Oh! My"] })
-  for (start, part, sentences_each) in shapes {
+  is_right = reads_all(Style { exceptions: ["Oh! My"] }, shapes)
+    and reads_all(Style { paragraph_per_line: true }, line_shapes)
+  if is_right { 0 } else { 1 }
+}
+
+fn reads_all(style: Style, stories: [(Str, Str, Int)]) -> Bool {
+  desk = Desk.new(style)
+  for (start, part, sentences_each) in stories {
     repeats = story_size / part.size
     text = start + part.repeat(repeats)
     overlapping =
@@ -45,9 +60,9 @@ fn main() -> u8 {
 
     if story.sentences.size != max(repeats * sentences_each, 1) or took > 20s {
       Log.line("wrong or slow on repeats of {part}")
-      return 1
+      return false
     }
   }
 
-  0
+  true
 }

@@ -1,7 +1,7 @@
 // Compares the package with the plain scan, on jumbles of everything that a rule mentions.
 
 import random
-import wirecut { Desk, Limit, Span, Style }
+import wirecut { Desk, Limit, Sentence, Span, Style }
 import ../bench/wire
 import ./plain
 
@@ -65,6 +65,29 @@ test "jumbled copy has the plain scan's boundaries" (seed: u64) {
     expect_agreement(desk, house_style, text, inseparable)
   }
 }
+
+test "so has copy with a paragraph on each line, which reads as it would with blank lines" (
+  seed: u64,
+) {
+  style = Style { ..house_style, paragraph_per_line: true }
+  (desk, usual_desk) = (Desk.new(style), Desk.new(house_style))
+  var rng = random.new(seed)
+  for _ in 0..10 {
+    text = jumble(edit rng) + jumble(edit rng).replace(" ", pick(edit rng, ["\n", "\r\n"]))
+    expect_agreement(desk, style, text)
+
+    moved = desk.read(text).sentences.map(sentence => Sentence {
+      start: spaced_out(text[..sentence.start]).size,
+      end: spaced_out(text[..sentence.end]).size,
+      next_start: spaced_out(text[..sentence.next_start]).size,
+      tie: sentence.tie,
+    })
+
+    expect (text, moved) == (text, usual_desk.read(spaced_out(text)).sentences)
+  }
+}
+
+fn spaced_out(text: Str) -> Text { text.replace("\n", "\n\n") }
 
 test "so has any text" (text: Text) { expect_agreement(Desk.new(house_style), house_style, text) }
 

@@ -85,7 +85,7 @@ fn ends_sentence(text: Str, token: Token, next: Token, style: Style) -> Bool {
   mark = token.start + body.size - stop.utf8_size()
   before = text[..mark]
   if ends_in_title(before, style) { return false }
-  if is_paragraph_break(text[token.end..next.start]) { return true }
+  if is_paragraph_break(text[token.end..next.start], style) { return true }
 
   (_, upcoming) = unicode.split_prefix_where(text[next.start..next.end], c => not is_word_char(c))
   if upcoming.is_empty() or unicode.is_lower(first_char(upcoming)) { return false }
@@ -128,7 +128,7 @@ fn wraps_abbreviation(text: Str, style: Style) -> Bool {
   for _ in 0..4 {
     (above, gap) = unicode.split_suffix_where(earlier, c => c.is_space())
     word = above.strip_suffix(".") else return false
-    if is_paragraph_break(gap) or not ends_in_abbreviation(word, style) { return false }
+    if is_paragraph_break(gap, style) or not ends_in_abbreviation(word, style) { return false }
 
     line = unicode.trim(above.lines().last() else "")
     (number, rest) = unicode.split_prefix_where(line, c => c.is_digit())
@@ -205,8 +205,9 @@ fn ends_in(text: Str, entry: Str) -> Bool {
   not (is_word_char(first_char(tail)) and is_word_char(last_char(text[..text.size - tail.size])))
 }
 
-pub fn is_paragraph_break(gap: Str) -> Bool {
-  gap.count("\n") >= 2 or (gap.has('\n') and not gap.ends_with("\n"))
+pub fn is_paragraph_break(gap: Str, style: Style) -> Bool {
+  gap.count("\n") >= (if style.paragraph_per_line { 1 } else { 2 })
+    or (gap.has('\n') and not gap.ends_with("\n"))
 }
 
 pub fn is_word_char(char: Char) -> Bool { unicode.is_letter(char) or unicode.is_digit(char) }

@@ -45,7 +45,7 @@ pub fn tied(text: Str, sentences: [Sentence], quoted: [Bool], style: Style) -> L
   for index, passage in passages {
     if alone[index] { runs.push((index, index)) }
     if passages.get(index + 1) is some(next)
-        and not is_paragraph_break(text[passage.end..next.start]) {
+        and not is_paragraph_break(text[passage.end..next.start], style) {
       continue
     }
 
@@ -61,13 +61,14 @@ pub fn tied(text: Str, sentences: [Sentence], quoted: [Bool], style: Style) -> L
     var before = -1, after = -1, from_headline = 0
     if passages.get(first - 1) is some(previous) {
       before = Int(speaks(text, previous, quoted, style))
-      from_headline = before - Int(speaks(text, last_paragraph(text, previous), quoted, style))
-      if not is_paragraph_break(text[previous.end..start]) { before += 2 }
+      from_headline =
+        before - Int(speaks(text, last_paragraph(text, previous, style), quoted, style))
+      if not is_paragraph_break(text[previous.end..start], style) { before += 2 }
     }
 
     if passages.get(last + 1) is some(next) {
       after = Int(speaks(text, next, quoted, style))
-      if not is_paragraph_break(text[end..next.start]) { after += 2 }
+      if not is_paragraph_break(text[end..next.start], style) { after += 2 }
     }
 
     (body, _) = unicode.split_suffix_where(text[..end], c => is_any(c, `"'”’»)]`))
@@ -93,22 +94,22 @@ fn stands_alone(text: Str, passage: Passage, quoted: [Bool], style: Style) -> Bo
 
     (_, lead) = unicode.split_suffix_where(text[..start], c => not is_word_char(c))
     (_, gap) = unicode.split_suffix_where(lead, c => c.is_space())
-    if is_paragraph_break(gap) and not (lead.has(':') or lead.has(',')) { return true }
-    if is_paragraph_break(gap) or lead.char_list().any(c => is_any(c, "-–—.")) {
+    if is_paragraph_break(gap, style) and not (lead.has(':') or lead.has(',')) { return true }
+    if is_paragraph_break(gap, style) or lead.char_list().any(c => is_any(c, "-–—.")) {
       words = Passage { ..passage, end: start - lead.size }
-      return not speaks(text, last_paragraph(text, words), quoted, style)
+      return not speaks(text, last_paragraph(text, words, style), quoted, style)
     }
   }
 
   false
 }
 
-fn last_paragraph(text: Str, passage: Passage) -> Passage {
+fn last_paragraph(text: Str, passage: Passage, style: Style) -> Passage {
   var start = passage.start
   for (offset, char) in unicode.char_indices(text[passage.start..passage.end]) {
     at = passage.start + offset
     (_, gap) = unicode.split_suffix_where(text[..at], c => c.is_space())
-    if not char.is_space() and is_paragraph_break(gap) { start = at }
+    if not char.is_space() and is_paragraph_break(gap, style) { start = at }
   }
 
   Passage { ..passage, start }

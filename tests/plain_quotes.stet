@@ -22,7 +22,7 @@ pub fn quoted_bytes(text: Str, style: Style) -> List<Bool> {
   for (at, char) in unicode.char_indices(text) {
     if char.is_space() { continue }
     (_, gap) = unicode.split_suffix_where(text[..at], c => c.is_space())
-    if is_paragraph_break(gap) {
+    if is_paragraph_break(gap, style) {
       (paragraph, earlier_doubts, doubts) = (at, doubts, [none; 3])
     }
 
@@ -36,7 +36,7 @@ pub fn quoted_bytes(text: Str, style: Style) -> List<Bool> {
     edit depth = depths[kind]
     if depth > 0 {
       if role is :opens {
-        depth = if reopens(text[..at], kind) { 1 } else { depth + 1 }
+        depth = if reopens(text[..at], kind, style) { 1 } else { depth + 1 }
       }
 
       if is_closing { depth -= 1 }
@@ -67,11 +67,11 @@ pub fn quoted_bytes(text: Str, style: Style) -> List<Bool> {
   quoted
 }
 
-fn reopens(before: Str, kind: Size) -> Bool {
+fn reopens(before: Str, kind: Size, style: Style) -> Bool {
   (rest, _) = unicode.split_suffix_where(before, c => kind_of(c) is some(other) and other != kind)
   (above, gap) = unicode.split_suffix_where(rest, c => c.is_space())
   (body, _) = unicode.split_suffix_where(above, c => is_any(c, `"'”’»)]`))
-  is_paragraph_break(gap) or (gap.has('\n') and is_any(last_char(body), ".!?…"))
+  is_paragraph_break(gap, style) or (gap.has('\n') and is_any(last_char(body), ".!?…"))
 }
 
 fn role_of(before: Str, mark: Char, after: Str, style: Style) -> Role {

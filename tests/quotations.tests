@@ -205,3 +205,19 @@ test "a speech verb is found wherever it falls in a long sentence, however short
     )
   }
 }
+
+test "a desk may have a paragraph on each line" {
+  line_break = each("\n", "\r\n")
+  samples = [
+    "It fell.|\n‘The players’ bus crashed. We ran.\n‘We hid,’ Lee said.|\nAll left.|",
+    "Bridge falls\n\"We will rebuild.\"\nThat was Lee's vow.| Two died.|",
+    "He left the U.S.|\nPolice followed.|",
+    "He left the U.S.\rPolice followed the U.S.\u{2029}Army home.|",
+  ]
+
+  for sample in samples {
+    expect_cuts([sample.replace("\n", line_break)], Style { paragraph_per_line: true })
+  }
+
+  expect_cuts(["He left the U.S.{line_break}Police followed.|"])
+}

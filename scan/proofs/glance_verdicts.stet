@@ -20,6 +20,7 @@ proof fn agrees_with_full_rules(quick: Glance, lexicon: Lexicon, text: Str, afte
   spec behind = text.bytes.load_be64(after - 8)
   spec ahead = text.bytes.load_le64(after)
   spec slot = gaps.slot_of(gap_key(ahead))
+  spec gap_clue = gaps.known.clues[slot][Int(lexicon.lines)]
   claim quick.verdict_on(behind, ahead).is_right(gaps.known.shapes[slot], text, after, lexicon)
 
   loads_backward(text, after)
@@ -34,8 +35,9 @@ proof fn agrees_with_full_rules(quick: Glance, lexicon: Lexicon, text: Str, afte
     sense = Sense.all[quick.senses.get(Int.wrap(word_key(behind)))]
     opener = quick.openers[opener_slot(ahead)]
     is_lowercase = is_lowercase_next(text, after)
-    next = next_from(is_lowercase, opener, gaps.known.clues[slot])
-    joins_clues(sense, edge_at(text, period), is_lowercase, opener, gaps.known.clues[slot])
+    next = next_from(is_lowercase, opener, gap_clue)
+    joins_clues(sense, edge_at(text, period), is_lowercase, opener, gap_clue)
+    unfold quick.suits(lexicon)
     prove quick.verdict_on(behind, ahead) == verdict_for(sense, edge_at(text, period), next)
 
     candidate = endings.candidate_at(text, after)
@@ -58,7 +60,7 @@ proof fn doubts_other_stops(quick: Glance, behind: u64, ahead: u64) {
     direct,
     quick.senses.get(Int.wrap(word_key(behind))),
     quick.openers[opener_slot(ahead)],
-    gaps.known.clues[gaps.slot_of(gap_key(ahead))],
+    gaps.known.clues[gaps.slot_of(gap_key(ahead))][Int(quick.lines)],
   )
 }
 
@@ -283,7 +285,7 @@ spec fn Next.holds_at(self, lexicon: Lexicon, text: Str, end: Size, next_start: 
 
   word = chars.skip_marks(text, next_start)
   first = chars.holding(text, word)
-  if chars.breaks_paragraph(text[end..next_start]) { return self is :paragraph }
+  if chars.breaks_paragraph(text[end..next_start], lexicon.lines) { return self is :paragraph }
   self is not :paragraph
     and not first.is_space()
     and chars.is_lowercase(first) == (self is :lowercase)
@@ -325,6 +327,7 @@ proof fn reads_ahead(quick: Glance, lexicon: Lexicon, text: Str, after: Size, be
 
   spec ahead = text.bytes.load_le64(after)
   spec slot = gaps.slot_of(gap_key(ahead))
+  spec gap_clue = gaps.known.clues[slot][Int(lexicon.lines)]
   spec opener = quick.openers[opener_slot(ahead)]
   spec is_lowercase = is_lowercase_next(text, after)
   spec end = chars.skip_closers(text, after)
@@ -338,17 +341,18 @@ proof fn reads_ahead(quick: Glance, lexicon: Lexicon, text: Str, after: Size, be
     after,
     gap_size(text, after),
     gaps.known.shapes[slot],
-    gaps.known.clues[slot],
+    gap_clue,
+    lexicon.lines,
   )
-  claim next_from(is_lowercase, opener, gaps.known.clues[slot])
+  claim next_from(is_lowercase, opener, gap_clue)
     .holds_at(lexicon, text, end, chars.skip_spaces(text, end))
 
   size = gap_size(text, after)
   loaded_word_has_bytes(text, after)
   finds_gap(behind, ahead, u8(size))
-  gaps.found_gap_is_right(text, after, size, slot)
+  gaps.found_gap_is_right(text, after, size, slot, lexicon.lines)
   unfold quick.suits(lexicon)
-  if gaps.known.clues[slot] == 0 {
+  if gap_clue == 0 {
     word_end = chars.word_end(text, after + size)
     unfold lexicon.lists(:opener, text, word_end)
     prove every listing in lexicon.all() {

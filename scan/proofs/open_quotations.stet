@@ -79,21 +79,21 @@ proof fn stays_quoted(text: Str, lexicon: Lexicon, cut: Sentence, to: Int) {
   if cut.next_start < to {
     stays_quoted(text, lexicon, cut, to - 1)
     if mark_before(text, to, lexicon) is some(mark) {
-      mark_loses_nothing(read_to(text, lexicon, to - 1), text, mark, cut)
+      mark_loses_nothing(read_to(text, lexicon, to - 1), text, mark, cut, lexicon.lines)
     }
   }
 }
 
-proof fn mark_loses_nothing(reading: Reading, text: Str, mark: Mark, cut: Sentence) {
+proof fn mark_loses_nothing(reading: Reading, text: Str, mark: Mark, cut: Sentence, lines: Lines) {
   require text.size <= Size.max_items()
   require cut.next_start < mark.end, reading.opened_before(cut.end) or cut.splits_any(reading.found)
 
-  spec next = reading.after_mark(text, mark)
+  spec next = reading.after_mark(text, mark, lines)
   claim next.opened_before(cut.end) or cut.splits_any(next.found)
 
   prove every start: Size {
     if start < cut.end or cut.splits_any(reading.found) {
-      cut.splits_any(reading.closed(text, start, mark).found)
+      cut.splits_any(reading.closed(text, start, mark, lines).found)
     }
   } by {
     merging_loses_nothing(reading.found, Span { start, end: mark.end }, cut)

@@ -15,21 +15,23 @@ spec fn Pairing.unclosed(self, kind: Kind) -> Unclosed? {
   Unclosed { start: open.start, depth: open.depth }
 }
 
-spec fn Pairing.has_a_paragraph(self) -> Bool { is_paragraph(@text, @paragraph, @next_paragraph) }
-
-spec fn is_paragraph(text: Str, start: Size, next: Size) -> Bool {
-  require text.size <= Size.max_items()
-
-  paragraph_of(text, next - 1) == (start, next)
-    and every at in start..next { paragraph_of(text, at) == (start, next) }
+spec fn Pairing.has_a_paragraph(self) -> Bool {
+  is_paragraph(@text, @paragraph, @next_paragraph, @lines)
 }
 
-proof fn finds_next_paragraph(text: Str, start: Size) {
+spec fn is_paragraph(text: Str, start: Size, next: Size, lines: Lines) -> Bool {
   require text.size <= Size.max_items()
-  require start < text.size, paragraph_of(text, start - 1).1 == start
 
-  spec next = chars.next_paragraph(text, start)
-  claim every at in start..next { paragraph_of(text, at) == (start, next) }
+  paragraph_of(text, next - 1, lines) == (start, next)
+    and every at in start..next { paragraph_of(text, at, lines) == (start, next) }
+}
+
+proof fn finds_next_paragraph(text: Str, start: Size, lines: Lines) {
+  require text.size <= Size.max_items()
+  require start < text.size, paragraph_of(text, start - 1, lines).1 == start
+
+  spec next = chars.next_paragraph(text, start, lines)
+  claim every at in start..next { paragraph_of(text, at, lines) == (start, next) }
 }
 
 // How far a batch has been read, after this many of its marks.
@@ -104,9 +106,12 @@ proof fn plain_pair_is_right(text: Str, lexicon: Lexicon, first_end: Size, secon
   reading_is_sound(text, lexicon, first_end - 1)
   if quote_marks.plain_pair_start(text, first_end, second_end) is some(start) {
     quote_marks.plain_pair_has_roles(text, lexicon, first_end, second_end, start)
-    if mark_before(text, first_end, lexicon) is some(mark) { unfold before.after_mark(text, mark) }
+    if mark_before(text, first_end, lexicon) is some(mark) {
+      unfold before.after_mark(text, mark, lexicon.lines)
+    }
+
     if mark_before(text, second_end, lexicon) is some(mark) {
-      unfold read_to(text, lexicon, first_end).after_mark(text, mark)
+      unfold read_to(text, lexicon, first_end).after_mark(text, mark, lexicon.lines)
     }
   }
 }
@@ -134,20 +139,22 @@ pub proof fn reading_is_sound(text: Str, lexicon: Lexicon, to: Int) {
     reading_is_sound(text, lexicon, to - 1)
     describes_mark(text, lexicon, to)
     if mark_before(text, to, lexicon) is some(mark) {
-      stays_sound(read_to(text, lexicon, to - 1), text, mark)
+      stays_sound(read_to(text, lexicon, to - 1), text, mark, lexicon.lines)
     }
   }
 }
 
-proof fn stays_sound(reading: Reading, text: Str, mark: Mark) {
+proof fn stays_sound(reading: Reading, text: Str, mark: Mark, lines: Lines) {
   require text.size <= Size.max_items()
   require reading.is_sound(text, mark.end - 1),
     follows_mark(text, mark.end),
     starts_mark(text, mark.start, mark.end)
-  claim reading.after_mark(text, mark).is_sound(text, mark.end)
+  claim reading.after_mark(text, mark, lines).is_sound(text, mark.end)
 
   prove every start in 0..mark.end {
-    if text.is_boundary(start) { reading.closed(text, start, mark).is_sound(text, mark.end) }
+    if text.is_boundary(start) {
+      reading.closed(text, start, mark, lines).is_sound(text, mark.end)
+    }
   } by {
     merging_is_sound(text, reading.found, Span { start, end: mark.end })
   }
