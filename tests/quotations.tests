@@ -23,6 +23,23 @@ test "sentences that share a quotation are tied, whatever its marks" {
   ])
 }
 
+test "two backticks open a quotation, and two apostrophes close it" {
+  expect_cuts([
+    "It fell.|\n\n``We ran. We hid.\n\n``We left,'' Lee said.| Roads are shut.|",
+    "It fell.| ``The players' bus crashed. We ran,'' Lee said.| All left.|",
+    "It fell.| Lee said: ``We ran. He cried, `Stop.'''| All left.|",
+    "It fell.| Lee said: ``We ran. We hid.",
+  ])
+}
+
+test "a lone backtick opens nothing, and two apostrophes close no other double quotation" {
+  expect_cuts([
+    "It fell.| Lee typed `ls.| It ran.|",
+    "It fell.| \"The boys'' bus crashed. We ran.\n\n\"We hid,\" Lee said.|",
+    "It fell.| ''We ran. We hid,'' Lee said.| All left.|",
+  ])
+}
+
 test "a nested quotation doesn't close the one around it" {
   expect_cuts([
     `"He said 'no.' Then he left," Lee said.| All left.|`,
