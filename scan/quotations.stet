@@ -51,7 +51,12 @@ spec fn plainly_opens(text: Str, after: Int, lexicon: Lexicon) -> Bool {
   require text.size <= Size.max_items()
 
   if not text.is_boundary(after) { return false }
-  (previous, mark, next) = around(text, after)
+  (previous, mark, next) = if follows_two(text, after, '`') {
+    (chars.holding(text, after - 3), '“', chars.holding(text, after))
+  } else {
+    around(text, after)
+  }
+
   if not (previous.is_space() or previous is '(' | '[') or next.is_space() { return false }
   is_long_number = every index in after..after + 3 { chars.holding(text, index) is '0'..='9' }
   is_elided = (next is '0'..='9' and not is_long_number)
@@ -60,15 +65,31 @@ spec fn plainly_opens(text: Str, after: Int, lexicon: Lexicon) -> Bool {
 }
 
 // A double or angled quotation needs a mark of its own kind. A single one doesn't, since it may end
-// with one that's around it.
+// with one that's around it. Backticks need a space after them, and two apostrophes only count as a
+// double mark somewhere after two backticks.
 spec fn could_close(text: Str, opened: Int, after: Int) -> Bool {
   opaque
 
-  kind = quote_marks.kind_of(chars.holding(text, opened - 1))
+  kind = kind_before(text, opened)
   (previous, mark, next) = around(text, after)
+  if follows_two(text, after, '`') { return kind is not :angled and next.is_space() }
+  if kind is :double and follows_two(text, after, '\'') { return has_backticks(text, after) }
   follows_mark(text, after)
     and (kind is :single or kind == quote_marks.kind_of(mark))
     and not (mark is '\'' | '’' and chars.is_in_word(previous) and chars.is_in_word(next))
+}
+
+spec fn kind_before(text: Str, after: Int) -> Kind {
+  if follows_two(text, after, '`') { return :double }
+  quote_marks.kind_of(chars.holding(text, after - 1))
+}
+
+spec fn follows_two(text: Str, after: Int, byte: u8) -> Bool {
+  2 <= after <= text.size and text[after - 2] == byte and text[after - 1] == byte
+}
+
+spec fn has_backticks(text: Str, to: Int) -> Bool {
+  any after in 0..to + 1 { follows_two(text, after, '`') }
 }
 
 // The character that ends at this offset, between its neighbors.

@@ -39,7 +39,7 @@ proof fn stays_open(text: Str, lexicon: Lexicon, after: Int, to: Int) {
   require 0 < after <= to, plainly_opens(text, after, lexicon)
   require every later in after + 1..to + 1 { not could_close(text, after, later) }
 
-  spec kind = quote_marks.kind_of(chars.holding(text, after - 1))
+  spec kind = kind_before(text, after)
   claim read_to(text, lexicon, to).opened_before(after)
   claim kind is :single or read_to(text, lexicon, to).has_open(kind, after)
 
@@ -60,7 +60,7 @@ proof fn plain_marks_have_roles(text: Str, lexicon: Lexicon, opened: Int, after:
     found is some(mark) and mark.role is :opens and mark.start < after
   }
 
-  spec kind = quote_marks.kind_of(chars.holding(text, opened - 1))
+  spec kind = kind_before(text, opened)
   claim if found is some(mark) and (kind is :single or kind == mark.kind) {
     mark.role is :apostrophe or could_close(text, opened, after)
   }
