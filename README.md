@@ -55,7 +55,7 @@ It judges by punctuation and the desk's lists, and not by meaning.
 
 - **Other quotation marks, such as „…“ and `&quot;`, aren't known,** so a story can be cut inside them. Convert them to “…” before you read the story, or mark the quotation as a span.
 - **Copy must be in composed form (NFC), with no soft hyphens,** since a separate accent or a soft hyphen can hide a title. A lone CR or U+2029 starts no paragraph. So first compose the copy, drop its soft hyphens, and turn those breaks into blank lines.
-- **A mark like that of `players’` is only doubted so far.** It closes `‘The players’ bus crashed.` unless a later mark in the paragraph closes that, or the next paragraph reopens it. An inner quotation of the same kind ends the doubt. Use double marks, or mark the quotation as a span.
+- **A mark like that of `players’` or `12"` is only doubted so far.** It closes `‘The players’ bus crashed.` unless a later mark in the paragraph closes that, or the next paragraph reopens it. An inner quotation of the same kind ends the doubt. Use double marks, or mark the quotation as a span.
 - **One stray opening mark holds back the rest of a story,** as in `The 'Canes won.` Mend the copy, or list the word as an elision.
 - **A lone quotation may keep the wrong neighbor,** as in `Police said it fell. "We will rebuild." That was Ng's vow.` Mark a span over the quotation and its speaker.
 - **A story never ends on a word that looks like a title,** such as "MS." or "Hun Sen." Reword the sentence, or move that entry from the titles to the abbreviations.
@@ -82,10 +82,10 @@ These hold for any story and any desk. The claims are in wirecut.stet, story.ste
 - It never stops between two sentences that an editor's span joins. A span is refused exactly when it's backward or outside the text.
 - The sentences and the quotations are exactly those that come from trying the full rules at every byte. So the masks lose no mark, even at the edge of a block or a batch, and a sure glance always gives the full rules' answer. The proof uses the code's own rules for endings and for a mark's role, so it doesn't show that those are good ones, or that they find any ending.
 - It never stops between two sentences that one of those quotations joins, or at the end of a story that leaves one open.
-- Apart from those rules, it never stops after a mark that plainly opens a quotation, unless a later mark could close it. For a double or angled one, that's any mark of its own kind, and for a single one, any mark at all but an apostrophe inside a word. Whether that mark really closes it is only tested. A mark plainly opens one if it's an opening or straight mark with a space or a bracket before it and no space after it. A single one mustn't come before a listed elision, or just one or two digits.
+- Apart from those rules, it never stops after a mark that plainly opens a quotation, unless a later mark could close it. For a double or angled one, that's any mark of its own kind, and for a single one, any mark at all but an apostrophe inside a word. Two backticks count as a double mark, and so do two apostrophes anywhere after those. Whether that mark really closes it is only tested. A mark plainly opens one if it's an opening or straight mark with a space or a bracket before it and no space after it. A single one mustn't come before a listed elision, or just one or two digits.
 - If a closed quotation has all the words of its sentences, and is the last one in them, it's tied to a neighboring sentence, if there is one. That's one in its own paragraph if there's such a one. If two are equally near, it's tied to each that has a speech verb outside quotations. That doesn't show that the neighbor says who spoke.
 - No sentence is tied without its reason: it ends in a title, the cut would split a quotation or an editor's span, or it's beside a closed quotation that no words follow, and no unquoted word runs straight into.
-- Nothing in the package panics, unless memory runs out, and reading always finishes. Some 50 guards are still compiled in, and each is proved never to fail.
+- Nothing in the package panics, unless memory runs out, and reading always finishes. Some 55 guards are still compiled in, and each is proved never to fail.
 
 A program that imports the package proves some of this again, which adds about 20 s to its first `stet prove`. After you change a proof, run slow/importer.sh to see that such a program still passes.
 

@@ -32,7 +32,7 @@ pub type Batch {
   pub readonly start: ProofOnly<Size> = proof_only(0),
   // Each . ! ? or … that might end a sentence.
   pub readonly stops: Places = Places {},
-  // Each quotation mark, apart from plain apostrophes.
+  // Each quotation mark or backtick, apart from plain apostrophes.
   pub readonly quotes: Places = Places {},
   pub readonly is_last: Bool = false,
   pub readonly marked_to: Size = 0,
@@ -54,7 +54,7 @@ pub spec fn Sort.matters(self, text: [u8], after: Int) -> Bool {
   if byte >= 0x80 and byte_at(text, after - 2) is not 0x80 | 0xc2 { return false }
   previous = byte_at(text, if byte >= 0x80 { after - 4 } else { after - 2 })
   is_mid_word = chars.is_ascii_in_word(previous) and chars.is_ascii_in_word(next)
-  byte is '"' | 0x9c | 0x9d | 0xab | 0xbb or (byte is '\'' | 0x98 | 0x99 and not is_mid_word)
+  byte is '"' | '`' | 0x9c | 0x9d | 0xab | 0xbb or (byte is '\'' | 0x98 | 0x99 and not is_mid_word)
 }
 
 spec fn byte_at(text: [u8], offset: Int) -> u8 { text.get(offset) else ' ' }
@@ -243,7 +243,7 @@ inline fn write_ends(edit ends: [u16], mask: u64, from: Size, usual: Size) -> Si
 // 9D and A6. « is C2 AB, and » is C2 BB. A mark is kept if it would take a byte outside the block
 // to rule it out.
 const stop_bytes = byte_set(['.', '!', '?', 0xa6])
-const quote_bytes = byte_set(['"', '\'', 0x98, 0x99, 0x9c, 0x9d, 0xab])
+const quote_bytes = byte_set(['"', '\'', '`', 0x98, 0x99, 0x9c, 0x9d, 0xab])
 const single_quote_bytes = byte_set(['\'', 0x98, 0x99])
 const leading_bytes = byte_set([0x80, 0xc2])
 

@@ -29,7 +29,7 @@ fn plain_find(text: [u8]) -> Marks {
       or (byte >= 0x80 and is_in_word(byte_or_space(block, lane - 3)))
     match byte {
       '\'' | 0x98 | 0x99 if not (is_in_word(next) and is_after_word) => marks.quotes.push(at + 1)
-      '"' | 0x9c | 0x9d | 0xab | 0xbb => marks.quotes.push(at + 1)
+      '"' | '`' | 0x9c | 0x9d | 0xab | 0xbb => marks.quotes.push(at + 1)
       else => {}
     }
   }
@@ -89,7 +89,7 @@ test "every byte is classed as a plain scan classes it" {
 }
 
 const pieces: List<Text> = [
-  ".", "!", "?", "…", " ", "a", "Z", "7", "\"", "'", "’", "“", "»", "é", "—",
+  ".", "!", "?", "…", " ", "a", "Z", "7", "\"", "'", "’", "“", "»", "é", "—", "`",
 ]
 
 test "the masks agree with a plain scan" (picks: List<u8>, repeats: u8) {

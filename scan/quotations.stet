@@ -7,7 +7,7 @@ import ../sentence { Sentence, Span }
 import ./chars { Lines }
 import ./lexicon { Lexicon }
 import ./marks { Batch, Sort }
-import ./quote_marks { Kind, Mark, Role, follows_mark, is_mark, mark_before }
+import ./quote_marks { Kind, Mark, Role, follows_mark, follows_two, is_mark, mark_before }
 
 pub spec fn are_quotations(text: Str, spans: [Span]) -> Bool {
   require text.size <= Size.max_items()
@@ -27,7 +27,11 @@ pub spec fn is_quotation(text: Str, span: Span) -> Bool {
 
   text.is_boundary(span.start)
     and span.start < min(span.end, chars.skip_spaces_back(text, text.size))
-    and (follows_mark(text, span.end) or span.end == text.size + 1)
+    and (may_end_quotation(text, span.end) or span.end == text.size + 1)
+}
+
+spec fn may_end_quotation(text: Str, after: Int) -> Bool {
+  follows_mark(text, after) or follows_two(text, after, '`')
 }
 
 // Whether any reader would say that this offset is inside a quotation: a mark before it plainly
@@ -84,10 +88,6 @@ spec fn kind_before(text: Str, after: Int) -> Kind {
   quote_marks.kind_of(chars.holding(text, after - 1))
 }
 
-spec fn follows_two(text: Str, after: Int, byte: u8) -> Bool {
-  2 <= after <= text.size and text[after - 2] == byte and text[after - 1] == byte
-}
-
 spec fn has_backticks(text: Str, to: Int) -> Bool {
   any after in 0..to + 1 { follows_two(text, after, '`') }
 }
@@ -98,12 +98,23 @@ spec fn around(text: Str, after: Int) -> (Char, Char, Char) {
   (chars.holding(text, after - char.utf8_size() - 1), char, chars.holding(text, after))
 }
 
-// The outermost quotation of one kind that's open.
-data Open { start: Size, depth: Size }
+// The outermost quotation of one kind that's open. If a doubled mark opened it or one inside it,
+// `doubled_depth` is the depth of the outermost such one.
+data Open { start: Size, depth: Size, doubled_depth: Size? }
+
+inline fn Open.new(start: Size, is_doubled: Bool) -> Open {
+  Open { start, depth: 1, doubled_depth: if is_doubled { 1 } else { none } }
+}
+
+inline fn Open.at_depth(self, depth: Size, opens_doubled: Bool) -> Open {
+  if @doubled_depth is some(outer) and outer <= depth { return Open { ..self, depth } }
+  Open { ..self, depth, doubled_depth: if opens_doubled { depth } else { none } }
+}
 
 // A mark that was taken to leave no quotation open, perhaps wrongly. The doubt lasts until a sure
-// closing mark, or the start of the next paragraph.
-data Doubt { at: Size, next_paragraph: Size }
+// closing mark, or the start of the next paragraph. `is_doubled` says that a doubled mark opened
+// the quotation.
+data Doubt { at: Size, next_paragraph: Size, is_doubled: Bool }
 
 // A story's quotations so far.
 pub type Pairing {
@@ -113,6 +124,8 @@ pub type Pairing {
   // These two have an item for each Kind.
   opens: [Open?; 3] = [none; 3],
   doubts: [Doubt?; 3] = [none; 3],
+  // Where the last doubled mark ended.
+  doubled_end: Size = 0,
   // The paragraph that was last asked for. Well-formed copy seldom needs one.
   paragraph: Size = 0,
   next_paragraph: Size = 0,
@@ -122,7 +135,8 @@ pub type Pairing {
 pub spec fn Pairing.has_read(self, to: Int, lexicon: Lexicon) -> Bool {
   @reading() == read_to(@text, lexicon, to)
     and @lines == lexicon.lines
-    and @paragraph <= to <= @text.size
+    and 0 <= to <= @text.size
+    and @paragraph < max(to, 1)
     and @has_a_paragraph()
 }
 
@@ -177,23 +191,49 @@ fn Pairing.step(edit self, after: Size, lexicon: Lexicon) {
 
   proof reading_is_sound(@text, lexicon, after - 1)
   proof unfold mark_before(@text, after, lexicon)
-  if not @text.is_boundary(after) { return }
-  mark = chars.before(@text, after)
-  if not is_mark(mark) { return }
-  kind = quote_marks.kind_of(mark)
+  mark = @next_mark(after, lexicon) else return
+  proof unfold @reading().after_mark(@text, mark, @lines)
+  match @opens[Int(mark.kind)] {
+    none => @step_outside(mark)
+    some(open) => @step_inside(open, mark)
+  }
+}
+
+// Returns the mark that ends at this offset, if there's one that counts.
+inline fn Pairing.next_mark(edit self, after: Size, lexicon: Lexicon) -> Mark? {
+  if not @text.is_boundary(after) { return none }
+  char = chars.before(@text, after)
+  if char == '`' { return @doubled_mark(after) }
+  if not is_mark(char) { return none }
+  if char == '\'' and @awaits_apostrophes(after - 1) {
+    // Of three, the first closes an inner quotation, as in ``He cried, `Stop.''' But if a single
+    // one is open around this, the third closes that.
+    runs_on = @text.get(after) == '\''
+    if runs_on and @text.get(after + 1) != '\'' and not @is_open(:single) { return none }
+    if @doubled_mark(after) is some(mark) { return mark }
+    if runs_on { return none }
+  }
 
   // A single mark may really be an apostrophe, so it never hides the other kinds, and they hide it.
-  if kind is :single and (@is_open(:double) or @is_open(:angled)) { return }
+  kind = quote_marks.kind_of(char)
+  if kind is :single and (@is_open(:double) or @is_open(:angled)) { return none }
 
   proof chars.ends_at(@text, after)
-  span = Span { start: after - mark.utf8_size(), end: after }
-  role = quote_marks.role_of(@text, span.start, lexicon)
-  proof unfold @reading()
-    .after_mark(@text, Mark { kind, role, start: span.start, end: after }, @lines)
-  match @opens[Int(kind)] {
-    none => @step_outside(kind, role, span)
-    some(open) => @step_inside(kind, open, role, span)
-  }
+  start = after - char.utf8_size()
+  Mark { kind, role: quote_marks.role_of(@text, start, lexicon), start, end: after }
+}
+
+// Takes the two bytes before this offset as one mark, if they're alike and neither is taken.
+inline fn Pairing.doubled_mark(edit self, after: Size) -> Mark? {
+  if @text.get(after - 2) != @text[after - 1] or @doubled_end == after - 1 { return none }
+  @doubled_end = after
+  quote_marks.doubled_mark(@text, after)
+}
+
+// Whether a quotation that backticks opened is still open at this offset, or may be.
+inline fn Pairing.awaits_apostrophes(self, at: Size) -> Bool {
+  if @opens[Int(Kind.double)] is some(open) { return open.doubled_depth is not none }
+  @doubts[Int(Kind.double)] is some(doubt) and doubt.is_doubled and at < doubt.next_paragraph
 }
 
 // Returns the outermost quotations with their marks, in order and apart. One that's never closed
@@ -213,60 +253,70 @@ pub fn Pairing.finish(take self) -> List<Span> {
   take @found
 }
 
-inline fn Pairing.step_inside(edit self, kind: Kind, open: Open, role: Role, mark: Span) {
+inline fn Pairing.step_inside(edit self, open: Open, mark: Mark) {
+  Mark { kind, role, start, is_doubled, .. } = mark
   match role {
     :opens => {
-      depth = if quote_marks.reopens(@text, mark.start, @lines) { 1 } else { open.depth + 1 }
-      @opens[Int(kind)] = Open { ..open, depth }
+      depth = if quote_marks.reopens(@text, start, kind, @lines) { 1 } else { open.depth + 1 }
+      @opens[Int(kind)] = open.at_depth(depth, is_doubled)
     }
     :closes | :toggles | :may_close if open.depth > 1 => {
-      @opens[Int(kind)] = Open { ..open, depth: open.depth - 1 }
+      @opens[Int(kind)] = open.at_depth(open.depth - 1, opens_doubled: false)
     }
-    :closes | :toggles | :may_close => @close(kind, open.start, role, mark)
+    :closes | :toggles | :may_close => @close(open.start, mark, open.doubled_depth is not none)
     :may_open | :apostrophe => {}
   }
 }
 
-inline fn Pairing.step_outside(edit self, kind: Kind, role: Role, mark: Span) {
+inline fn Pairing.step_outside(edit self, mark: Mark) {
+  Mark { kind, role, start, is_doubled, .. } = mark
   if @doubts[Int(kind)] is some(doubt) {
     // The doubted quotation went on after all, if it closes here or reopens the next paragraph.
-    if mark.start < doubt.next_paragraph and role is :closes | :toggles | :may_close {
-      @close(kind, doubt.at, role, mark)
+    if start < doubt.next_paragraph and role is :closes | :toggles | :may_close {
+      @close(doubt.at, mark, doubt.is_doubled)
       return
     }
 
-    if mark.start == doubt.next_paragraph and role is :opens | :toggles | :may_open {
-      @opens[Int(kind)] = Open { start: doubt.at, depth: 1 }
+    if start == doubt.next_paragraph and role is :opens | :toggles | :may_open {
+      @opens[Int(kind)] = Open.new(doubt.at, is_doubled or doubt.is_doubled)
       return
     }
   }
 
   match role {
-    :opens | :toggles => @opens[Int(kind)] = Open { start: mark.start, depth: 1 }
-    :may_open => @start_doubting(kind, mark.start)
+    :opens | :toggles => @opens[Int(kind)] = Open.new(start, is_doubled)
+    :may_open => @start_doubting(kind, start, is_doubled: false)
 
     // Its opening mark was lost or misread, and could have been anywhere in the paragraph.
     :closes => {
-      @move_to_paragraph_of(mark.start)
-      @close(kind, @paragraph, role, mark)
+      @move_to_paragraph_of(start)
+      @close(@paragraph, mark, was_doubled: false)
     }
     :may_close | :apostrophe => {}
   }
 }
 
-inline fn Pairing.close(edit self, kind: Kind, start: Size, role: Role, mark: Span) {
+inline fn Pairing.close(edit self, start: Size, mark: Mark, was_doubled: Bool) {
   @add_quotation(start, mark.end)
-  @opens[Int(kind)] = none
-  if role is :may_close { @start_doubting(kind, mark.start) } else { @doubts[Int(kind)] = none }
+  @opens[Int(mark.kind)] = none
+  if mark.role is :may_close {
+    @start_doubting(mark.kind, mark.start, was_doubled)
+  } else {
+    @doubts[Int(mark.kind)] = none
+  }
 }
 
 // An earlier doubt in the same paragraph is kept, since it reaches further back.
-fn Pairing.start_doubting(edit self, kind: Kind, at: Size) {
+fn Pairing.start_doubting(edit self, kind: Kind, at: Size, is_doubled: Bool) {
   proved require @has_a_paragraph() and @paragraph <= at < @text.size
 
-  if @doubts[Int(kind)] is some(doubt) and at < doubt.next_paragraph { return }
+  if edit @doubts[Int(kind)] is some(doubt) and at < doubt.next_paragraph {
+    if is_doubled { doubt.is_doubled = true }
+    return
+  }
+
   @move_to_paragraph_of(at)
-  @doubts[Int(kind)] = Doubt { at, next_paragraph: @next_paragraph }
+  @doubts[Int(kind)] = Doubt { at, next_paragraph: @next_paragraph, is_doubled }
 }
 
 // It only moves forward, so all calls together read the text once.

@@ -23,9 +23,23 @@ pub spec fn follows_mark(text: Str, after: Int) -> Bool {
   text.is_boundary(after) and is_mark(chars.holding(text, after - 1))
 }
 
-pub spec data Mark { kind: Kind, role: Role, start: Size, end: Size }
+// A doubled mark is two backticks or two apostrophes, which old wire copy has for “ and ”.
+pub data Mark { kind: Kind, role: Role, start: Size, end: Size, is_doubled: Bool = false }
 
-// The quotation mark that ends at this offset, if one does.
+pub spec fn follows_two(text: Str, after: Int, byte: u8) -> Bool {
+  2 <= after <= text.size and text[after - 2] == byte and text[after - 1] == byte
+}
+
+pub fn doubled_mark(text: Str, after: Size) -> Mark {
+  proved require follows_two(text, after, '`') or follows_two(text, after, '\'')
+
+  start = after - 2
+  shape = if text[start] == '`' { '“' } else { '”' }
+  role = double_role(chars.before(text, start), shape, chars.at(text, after))
+  Mark { kind: :double, role, start, end: after, is_doubled: true }
+}
+
+// The mark of one character that ends at this offset, if one does.
 pub spec fn mark_before(text: Str, after: Int, lexicon: Lexicon) -> Mark? {
   opaque
 
@@ -55,6 +69,8 @@ pub inline fn role_of(text: Str, at: Size, lexicon: Lexicon) -> Role {
   previous = chars.before(text, at)
   next = chars.at(text, at + mark.utf8_size())
   match kind_of(mark) {
+    // As in ``"No," he said. Otherwise it would close the quotation that the backticks just opened.
+    :double if mark == '"' and text[..at].ends_with("``") and chars.is_in_word(next) => :opens
     :double => double_role(previous, mark, next)
     :angled => if mark == '«' { :opens } else { :closes }
     :single if chars.is_in_word(next) => role_before_word(text, at, lexicon)
@@ -129,17 +145,26 @@ inline fn is_before_opening(char: Char) -> Bool { char.is_space() or char is '('
 
 // Whether an opening mark carries on the quotation that it's in, and doesn't start an inner one. A
 // quotation of several paragraphs opens again in each, after any that's around it.
-pub fn reopens(text: Str, at: Size, lines: Lines) -> Bool {
+pub fn reopens(text: Str, at: Size, kind: Kind, lines: Lines) -> Bool {
   proved require text.is_boundary(at)
 
-  kind = kind_of(chars.at(text, at))
-  outer = chars.skip_back(text, at, 0, char => is_mark(char) and kind_of(char) != kind)
+  var outer = skip_other_kinds(text, at, kind)
+  if kind is not :double and text[..outer].ends_with("``") {
+    outer = skip_other_kinds(text, outer - 2, kind)
+  }
+
   above = chars.skip_spaces_back(text, outer)
   if chars.breaks_paragraph(text[above..outer], lines) { return true }
 
   // Some copy has a paragraph on each line, but a line break in mid-sentence is only a wrap.
   stop_end = chars.skip_back(text, above, 0, char => chars.is_closer(char))
   text[above..outer].has('\n') and chars.is_stop(chars.before(text, stop_end))
+}
+
+fn skip_other_kinds(text: Str, at: Size, kind: Kind) -> Size {
+  proved require text.is_boundary(at)
+
+  chars.skip_back(text, at, 0, char => is_mark(char) and kind_of(char) != kind)
 }
 
 const plain_spaces = ascii_set(" \n\r\t")

@@ -27,6 +27,12 @@ const shapes = [
   ("", "\"Go\" ", 0),
   ("A ", "«» ", 0),
   ("", "«Go.» «Go.»\n\n", 2),
+  ("A ", "`", 0),
+  ("``A", "'", 0),
+  ("``12'' A", "'", 0),
+  ("A ", "``«", 0),
+  ("", "``Go. Run,'' Lee said. ", 2),
+  ("", "``A 12'' pipe. ", 1),
 ]
 
 // The same, for a desk that has a paragraph on each line.

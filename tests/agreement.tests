@@ -12,9 +12,16 @@ const words = """
   42 2027 90s 3.5 AT&T Yahoo Tour em Lee? U.S. $ -
   """
 
-const openings = ["", "", "", "", "", "", "", "\"", "\"", "“", "'", "‘", "’", "«", "(", "—", "\"'"]
+const openings = [
+  "", "", "", "", "", "", "", "\"", "\"", "“", "'", "‘", "’", "«", "(", "—", "\"'", "``",
+]
+
 const stops = ["", "", "", "", ".", ".", ".", ".", ",", ":", "?", "!", "…", "...", " .", "?!"]
-const closings = ["", "", "", "", "", "", "", "\"", "\"", "”", "'", "’", "»", ")", "'\"", " \""]
+
+const closings = [
+  "", "", "", "", "", "", "", "\"", "\"", "”", "'", "’", "»", ")", "'\"", " \"", "''",
+]
+
 const gaps = [" ", " ", " ", " ", " ", " ", " ", "", "  ", "\n", "\r\n", "\n\n", "\n\t", "\u{a0}"]
 
 fn pick(edit rng: random.Rng, choices: [Str]) -> Text { choices[rng.below(choices.size)] }
@@ -88,6 +95,20 @@ test "so has copy with a paragraph on each line, which reads as it would with bl
 }
 
 fn spaced_out(text: Str) -> Text { text.replace("\n", "\n\n") }
+
+const old_wire_pieces = [
+  "``", "``", "''", "''", "`", "'", "\"", "“", "”", "‘", "«", "»", " ", " ", "\n\n", "Go", "Go. ",
+  "12", ".", ",",
+]
+
+test "so has copy that's thick with backticks and apostrophes" (seed: u64) {
+  desk = Desk.new(house_style)
+  var rng = random.new(seed)
+  for _ in 0..30 {
+    text = List.filled_by(rng.below(50), _ => pick(edit rng, old_wire_pieces)).join("")
+    expect_agreement(desk, house_style, text)
+  }
+}
 
 test "so has any text" (text: Text) { expect_agreement(Desk.new(house_style), house_style, text) }
 
@@ -172,4 +193,54 @@ test "so has copy for a desk with more entries than a glance has room for" {
   style = Style { titles: List.filled_by(1500, index => "T{index}") }
   text = List.filled_by(150, index => "Ask T{index * 19}. Lee").join(" ")
   expect_agreement(Desk.new(style), style, text)
+}
+
+// < and > stand for double marks. The last item of each list can close a quotation early, and so
+// leave its real closing mark stray.
+const inner_marks = [("`", "'"), ("‘", "’"), ("«", "»"), ("<", ">")]
+const phrases = ["We ran", "It was 3-2", "The boys' bus", "Stop!", "A 12> pipe"]
+
+// A quotation with others inside it, which may touch its marks.
+fn nested(edit rng: random.Rng, open: Str, close: Str, depth: Size, is_tidy: Bool) -> Text {
+  var text = Text(open)
+  for index in 0..1 + rng.below(3) {
+    if index > 0 {
+      text.add(pick(edit rng, [" ", ". ", "\n", ".\n\n{open}", ".\n{open}"]))
+    }
+
+    (inner_open, inner_close) = inner_marks[rng.below(inner_marks.size - Int(is_tidy))]
+    text.add(
+      if depth > 0 and rng.below(3) == 0 {
+        nested(edit rng, inner_open, inner_close, depth - 1, is_tidy)
+      } else {
+        pick(edit rng, phrases[..phrases.size - Int(is_tidy)])
+      }
+    )
+  }
+
+  text + close
+}
+
+test "a quotation in backticks has the ties that it would in curly marks" (seed: u64) {
+  desk = Desk.new(house_style)
+  var rng = random.new(seed)
+  for round in 0..40 {
+    is_tidy = round % 2 == 0
+    text = pick(edit rng, ["", "It fell. ", "It fell.\n\n", "OSLO (AP) — "])
+      + nested(edit rng, "<", ">", 1, is_tidy)
+      + pick(edit rng, [" Lee said.", "", "\n\nLee said so."])
+      + " All left."
+    in_backticks = text.replace("<", "``").replace(">", "''")
+    in_curly = text.replace("<", "“").replace(">", "”")
+
+    // Two stray apostrophes are single marks, and so needn't read as a stray ” does.
+    expected = if is_tidy {
+      desk.read(in_curly).sentences
+    } else {
+      plain.read(in_backticks, house_style)
+    }
+
+    expect (text, desk.read(in_backticks).sentences.map(sentence => sentence.tie))
+      == (text, expected.map(sentence => sentence.tie))
+  }
 }

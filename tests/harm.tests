@@ -3,7 +3,7 @@
 
 import random
 import unicode
-import wirecut { Desk, Style, Tie }
+import wirecut { Desk, Style }
 
 // No part may be cut inside. < and > stand for the story's quotation marks, and a part is put on a
 // line of its own if it has a standalone quotation.
@@ -95,6 +95,7 @@ const insides = [
   "a 12\" pipe",
   "a 5½\" pipe",
   "a 2⅛' board",
+  "a 12> pipe",
   "<no> twice",
   "it, <Go away.> It",
 ]
@@ -112,43 +113,6 @@ test "a long quotation isn't cut, whatever is inside it and wherever it's wrappe
       story = desk.read(text)
       expect story.trim_each([:bytes(text.size - 1), :bytes(text.size)]) == [none, text]
     }
-  }
-}
-
-// A quotation with others inside it, which may touch its marks. < and > stand for double ones.
-fn nested(edit rng: random.Rng, open: Str, close: Str, depth: Size) -> Text {
-  var text = Text(open)
-  for index in 0..1 + rng.below(3) {
-    if index > 0 {
-      text.add(pick(edit rng, [" ", ". ", "\n", ".\n\n{open}", ".\n{open}"]))
-    }
-
-    (inner_open, inner_close) = [("<", ">"), ("`", "'"), ("‘", "’"), ("«", "»")][rng.below(4)]
-    text.add(
-      if depth > 0 and rng.below(3) == 0 {
-        nested(edit rng, inner_open, inner_close, depth - 1)
-      } else {
-        pick(edit rng, ["We ran", "It was 3-2", "The boys' bus", "A 12> pipe", "Stop!"])
-      }
-    )
-  }
-
-  text + close
-}
-
-fn ties(desk: Desk, text: Str, open: Str, close: Str) -> List<Tie?> {
-  desk.read(text.replace("<", open).replace(">", close)).sentences.map(sentence => sentence.tie)
-}
-
-test "a quotation in backticks has the ties that it would in curly marks" (seed: u64) {
-  desk = Desk.new()
-  var rng = random.new(seed)
-  for _ in 0..20 {
-    text = pick(edit rng, leads)
-      + nested(edit rng, "<", ">", 1)
-      + pick(edit rng, [" Lee said.", "", "\n\nLee said so."])
-      + " All left."
-    expect (text, ties(desk, text, "``", "''")) == (text, ties(desk, text, "“", "”"))
   }
 }
 

@@ -7,6 +7,7 @@ import ./plain { ends_in_any, first_char, is_any, is_paragraph_break, is_word_ch
 type Role = opens | closes | toggles | may_open | may_close | apostrophe
 
 const kinds = ["\"“”", "'‘’", "«»"]
+const double = 0
 const single = 1
 const numerals = "0123456789¼½¾⅐⅑⅒⅓⅔⅕⅖⅗⅘⅙⅚⅛⅜⅝⅞"
 
@@ -19,15 +20,29 @@ pub fn quoted_bytes(text: Str, style: Style) -> List<Bool> {
 
   // For each kind, the first doubtful mark in this paragraph, and in the one before.
   var doubts: [Int?; 3] = [none; 3], earlier_doubts: [Int?; 3] = [none; 3]
-  for (at, char) in unicode.char_indices(text) {
-    if char.is_space() { continue }
+
+  // The depths at which backticks opened the quotations that are open, and whether they opened a
+  // doubted one in this paragraph, or in the one before.
+  var ticked = List<Int>(), doubts_ticked = false, doubted_ticked = false, read_to = 0
+  for (at, written) in unicode.char_indices(text) {
+    if written.is_space() or at < read_to { continue }
     (_, gap) = unicode.split_suffix_where(text[..at], c => c.is_space())
     if is_paragraph_break(gap, style) {
       (paragraph, earlier_doubts, doubts) = (at, doubts, [none; 3])
+      (doubted_ticked, doubts_ticked) = (doubts_ticked, false)
     }
 
+    rest = text[at..]
+    is_in_backticks = if depths[double] > 0 { not ticked.is_empty() } else { doubts_ticked }
+    closes_inner = depths[single] == 0 and rest.starts_with("'''") and not rest.starts_with("''''")
+    if is_in_backticks and closes_inner { continue }
+    var char = written
+    if rest.starts_with("``") { char = '“' }
+    if is_in_backticks and rest.starts_with("''") { char = '”' }
+
     kind = kind_of(char) else continue
-    end = at + char.utf8_size()
+    end = at + if char == written { char.utf8_size() } else { 2 }
+    read_to = end
     role = role_of(text[..at], char, text[end..], style)
     is_closing = role is :closes | :toggles | :may_close
     if kind == single and depths.sum() > depths[single] { continue }
@@ -51,12 +66,20 @@ pub fn quoted_bytes(text: Str, style: Style) -> List<Bool> {
         and role is :opens | :toggles | :may_open
         and earlier_doubts[kind] is some(doubt) {
       (open_at, depth) = (doubt, 1)
+      if kind == double and doubted_ticked { ticked.push(1) }
     } else if role is :opens | :toggles {
       (open_at, depth) = (at, 1)
     } else if role is :may_open {
       doubts[kind] = doubts[kind] else at
     } else if role is :closes {
       quoted[paragraph..end].fill(true)
+    }
+
+    if kind == double {
+      if char != written and role is :opens { ticked.push(depth) }
+      if depth == 0 and not ticked.is_empty() { doubts_ticked = true }
+      if doubts[double] is none { doubts_ticked = false }
+      ticked.retain(level => level <= depth)
     }
   }
 
@@ -68,10 +91,15 @@ pub fn quoted_bytes(text: Str, style: Style) -> List<Bool> {
 }
 
 fn reopens(before: Str, kind: Size, style: Style) -> Bool {
-  (rest, _) = unicode.split_suffix_where(before, c => kind_of(c) is some(other) and other != kind)
+  var rest = without_other_kinds(before, kind)
+  if kind != double { rest = without_other_kinds(rest.trim_suffix("``"), kind) }
   (above, gap) = unicode.split_suffix_where(rest, c => c.is_space())
   (body, _) = unicode.split_suffix_where(above, c => is_any(c, `"'”’»)]`))
   is_paragraph_break(gap, style) or (gap.has('\n') and is_any(last_char(body), ".!?…"))
+}
+
+fn without_other_kinds(before: Str, kind: Size) -> Str {
+  unicode.split_suffix_where(before, c => kind_of(c) is some(other) and other != kind).0
 }
 
 fn role_of(before: Str, mark: Char, after: Str, style: Style) -> Role {
@@ -83,6 +111,7 @@ fn role_of(before: Str, mark: Char, after: Str, style: Style) -> Role {
   if is_any(mark, kinds[0]) {
     if is_any(previous, numerals) and mark != '“' { return :may_close }
     if is_free_before and not next.is_space() { return :opens }
+    if before.ends_with("``") and mark == '"' and is_word_char(next) { return :opens }
     if next.is_space() and not is_free_before { return :closes }
     if mark == '“' { return :opens }
     return if mark == '”' or is_any(next, ".,;:!?)]") { :closes } else { :toggles }

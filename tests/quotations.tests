@@ -32,6 +32,19 @@ test "two backticks open a quotation, and two apostrophes close it" {
   ])
 }
 
+test "backticks pair up around inches and inner quotations, and inside other marks" {
+  expect_cuts([
+    "It fell.| ``The 12'' pipe burst. We ran,'' Lee said.| He is 6'2\" tall.|",
+    "It fell.| Lee said: ````No,'' he cried. I said ``Go.''''| All left.|",
+    "It fell.| Lee said: ```No,' he cried. We ran.''| All left.|",
+    "It fell.| Lee said: 'We ran. He cried, ``Stop.'''| All left.|",
+    "It fell.| “He said ``no'' to the boys'' coach. We ran.\n\n“We hid,” Lee said.|",
+    "It fell.|\n\n``A 12'' pipe burst. I cried ``Stop!'''' Lee said.| All left.|",
+    "It fell.| ``\"No,\" he cried. We ran.\n\n``We hid,'' Lee said.| All left.|",
+    "It fell.| ``We ran. We hid,\" Lee said.| All left.|",
+  ])
+}
+
 test "a lone backtick opens nothing, and two apostrophes close no other double quotation" {
   expect_cuts([
     "It fell.| Lee typed `ls.| It ran.|",

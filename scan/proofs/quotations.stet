@@ -7,12 +7,13 @@ pub spec fn Pairing.reading(self) -> Reading {
     found: @found,
     opens: [@unclosed(:double), @unclosed(:single), @unclosed(:angled)],
     doubts: @doubts,
+    doubled_end: @doubled_end,
   }
 }
 
 spec fn Pairing.unclosed(self, kind: Kind) -> Unclosed? {
   open = try @opens[Int(kind)]
-  Unclosed { start: open.start, depth: open.depth }
+  Unclosed { start: open.start, depth: open.depth, doubled_depth: open.doubled_depth }
 }
 
 spec fn Pairing.has_a_paragraph(self) -> Bool {
@@ -62,6 +63,7 @@ proof fn passes_over(text: Str, lexicon: Lexicon, from: Int, to: Int) {
 
   if from < to {
     passes_over(text, lexicon, from, to - 1)
+    unfold Sort.quote.matters(text, to)
     if mark_before(text, to, lexicon) is some(mark) { every_mark_matters(text, lexicon, to) }
   }
 }
@@ -87,7 +89,9 @@ proof fn describes_mark(text: Str, lexicon: Lexicon, after: Int) {
 
 // Whether a mark starts here, in text[..to].
 spec fn starts_mark(text: Str, at: Int, to: Int) -> Bool {
-  at < to and text.is_boundary(at) and is_mark(chars.holding(text, at))
+  at < to
+    and text.is_boundary(at)
+    and (is_mark(chars.holding(text, at)) or chars.holding(text, at) == '`')
 }
 
 proof fn plain_pair_is_right(text: Str, lexicon: Lexicon, first_end: Size, second_end: Size) {
@@ -137,9 +141,15 @@ pub proof fn reading_is_sound(text: Str, lexicon: Lexicon, to: Int) {
 
   if to > 0 {
     reading_is_sound(text, lexicon, to - 1)
+    earlier = read_to(text, lexicon, to - 1)
+    if earlier.ends_doubled(text, to) {
+      doubled = quote_marks.doubled_mark(text, to)
+      stays_sound(Reading { ..earlier, doubled_end: to }, text, doubled, lexicon.lines)
+    }
+
     describes_mark(text, lexicon, to)
     if mark_before(text, to, lexicon) is some(mark) {
-      stays_sound(read_to(text, lexicon, to - 1), text, mark, lexicon.lines)
+      stays_sound(earlier, text, mark, lexicon.lines)
     }
   }
 }
@@ -147,13 +157,15 @@ pub proof fn reading_is_sound(text: Str, lexicon: Lexicon, to: Int) {
 proof fn stays_sound(reading: Reading, text: Str, mark: Mark, lines: Lines) {
   require text.size <= Size.max_items()
   require reading.is_sound(text, mark.end - 1),
-    follows_mark(text, mark.end),
+    may_end_quotation(text, mark.end),
     starts_mark(text, mark.start, mark.end)
   claim reading.after_mark(text, mark, lines).is_sound(text, mark.end)
 
   prove every start in 0..mark.end {
-    if text.is_boundary(start) {
-      reading.closed(text, start, mark, lines).is_sound(text, mark.end)
+    every is_doubled: Bool {
+      if text.is_boundary(start) {
+        reading.closed(text, start, mark, is_doubled, lines).is_sound(text, mark.end)
+      }
     }
   } by {
     merging_is_sound(text, reading.found, Span { start, end: mark.end })
