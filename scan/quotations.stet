@@ -190,9 +190,7 @@ fn Pairing.step(edit self, after: Size, lexicon: Lexicon) {
   claim terminates
 
   proof reading_is_sound(@text, lexicon, after - 1)
-  proof unfold mark_before(@text, after, lexicon)
   mark = @next_mark(after, lexicon) else return
-  proof unfold @reading().after_mark(@text, mark, @lines)
   match @opens[Int(mark.kind)] {
     none => @step_outside(mark)
     some(open) => @step_inside(open, mark)
@@ -201,6 +199,12 @@ fn Pairing.step(edit self, after: Size, lexicon: Lexicon) {
 
 // Returns the mark that ends at this offset, if there's one that counts.
 inline fn Pairing.next_mark(edit self, after: Size, lexicon: Lexicon) -> Mark? {
+  proved require after <= @text.size and @has_read(after - 1, lexicon)
+  claim read_to(@text, lexicon, after)
+    == if result is some(mark) { @reading().after_mark(@text, mark, @lines) } else { @reading() }
+  claim if result is some(mark) { mark.end == after and @may_take(mark) }
+
+  proof unfold mark_before(@text, after, lexicon)
   if not @text.is_boundary(after) { return none }
   char = chars.before(@text, after)
   if char == '`' { return @doubled_mark(after) }
@@ -254,6 +258,11 @@ pub fn Pairing.finish(take self) -> List<Span> {
 }
 
 inline fn Pairing.step_inside(edit self, open: Open, mark: Mark) {
+  proved require @may_take(mark) and @opens[Int(mark.kind)] == open and open.depth < mark.end
+  claim @reading() == (old self).reading().after_mark(@text, mark, @lines)
+  claim @has_a_paragraph() and @paragraph <= mark.start
+
+  proof unfold @reading().after_mark(@text, mark, @lines)
   Mark { kind, role, start, is_doubled, .. } = mark
   match role {
     :opens => {
@@ -269,6 +278,11 @@ inline fn Pairing.step_inside(edit self, open: Open, mark: Mark) {
 }
 
 inline fn Pairing.step_outside(edit self, mark: Mark) {
+  proved require @may_take(mark) and not @is_open(mark.kind)
+  claim @reading() == (old self).reading().after_mark(@text, mark, @lines)
+  claim @has_a_paragraph() and @paragraph <= mark.start
+
+  proof unfold @reading().after_mark(@text, mark, @lines)
   Mark { kind, role, start, is_doubled, .. } = mark
   if @doubts[Int(kind)] is some(doubt) {
     // The doubted quotation went on after all, if it closes here or reopens the next paragraph.

@@ -26,13 +26,10 @@ pub fn match_before(text: Str, anchor: Size, title: Str) -> Size? {
   var size = title.size, start = anchor
   while size > 0 {
     decreases size
-    invariant title.is_boundary(size) and text.is_boundary(start)
     invariant start_of(title, size, text, start) == start_of(title, title.size, text, anchor)
 
     (listed, written) = (chars.before(title, size), chars.before(text, start))
     if start == 0 or not are_alike(listed, written) { return none }
-    proof chars.ends_at(title, size)
-    proof chars.ends_at(text, start)
     size -= listed.utf8_size()
     start -= written.utf8_size()
   }

@@ -81,8 +81,6 @@ proof fn mark_holds(reading: Reading, text: Str, mark: Mark, kind: Kind, after: 
   spec leaves_it = reading.holds(kind, after)
     and (mark.role is :opens | :apostrophe or (kind is not :single and mark.kind != kind))
   claim if opens_it or leaves_it { reading.after_mark(text, mark, lines).holds(kind, after) }
-
-  unfold reading.after_mark(text, mark, lines)
 }
 
 spec fn Reading.has_nothing_doubled(self) -> Bool {

@@ -20,6 +20,14 @@ spec fn Pairing.has_a_paragraph(self) -> Bool {
   is_paragraph(@text, @paragraph, @next_paragraph, @lines)
 }
 
+// Whether the mark is in its text, isn't hidden, and isn't in a paragraph that it has left.
+spec fn Pairing.may_take(self, mark: Mark) -> Bool {
+  @has_a_paragraph()
+    and @paragraph <= mark.start < mark.end <= @text.size
+    and @text.is_boundary(mark.start)
+    and not (mark.kind is :single and @reading().hides_single_marks())
+}
+
 spec fn is_paragraph(text: Str, start: Size, next: Size, lines: Lines) -> Bool {
   require text.size <= Size.max_items()
 
