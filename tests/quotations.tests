@@ -209,6 +209,10 @@ test "a dateline, a headline or an abbreviated ending isn't an attribution" {
   ])
 }
 
+test "nor is a headline above a quotation that has no words" {
+  expect_cuts(["Bridge falls\n\n“$$$” “We will rebuild.” That was the mayor's vow.| All left.|"])
+}
+
 test "nor is a headline that has a speech verb" {
   expect_cuts([
     "Bridge is unsafe, police say\n\n\"We will rebuild.\" The mayor said so.| All left.|",
