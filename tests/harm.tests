@@ -133,7 +133,7 @@ test "any run of quotations goes out with the one sentence that says who spoke" 
   desk = Desk.new()
   var rng = random.new(seed)
   for (open, close) in marks {
-    var run = "<Resign"
+    var run = pick(edit rng, ["", "", "", "«$» ", "«—» ", "«—» «$» "]) + "<Resign"
     for _ in 0..rng.below(4) {
       run.add(pick(edit rng, [".> <", "!> <", ",> <", ".>\n\n<", ".\n\n<", ". "]) + "Go home")
     }
