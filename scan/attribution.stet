@@ -22,7 +22,7 @@ type Scan {
 }
   claim sentence.are_laid_out(@text, @sentences)
   claim @verbs.suit(@lexicon)
-  claim every quote in @quotations { is_quotation(@text, quote) }
+  claim are_quotations(@text, @quotations)
 
 data Sides { before: Bool, after: Bool }
 
@@ -168,11 +168,8 @@ inline fn Scan.stands_alone(self, passage: Passage) -> Bool {
     if word_end <= @start(passage) { return true }
 
     // The words before it may be a dateline, a headline, or a sentence that ends like "the U.S."
-    proof break_sets_off(@text, quote.start, @lexicon.lines)
-    starts_paragraph = chars.breaks_paragraph(
-      @text[chars.skip_spaces_back(@text, quote.start)..quote.start],
-      @lexicon.lines,
-    )
+    starts_paragraph = chars.has_any(@text, word_end, quote.start, char => char == '\n')
+      and chars.next_paragraph(@text[..quote.end], word_end, @lexicon.lines) <= quote.start
     if starts_paragraph
         and not chars.has_any(@text, word_end, quote.start, char => char is ':' | ',') {
       return true

@@ -26,6 +26,7 @@ const shapes = [
   ("", "\"Go.\" Lee ran. ", 2),
   ("", "\"Go\" ", 0),
   ("A ", "«» ", 0),
+  ("A ", "«Go»\n", 0),
   ("", "«Go.» «Go.»\n\n", 2),
   ("A ", "`", 0),
   ("``A", "'", 0),

@@ -93,9 +93,10 @@ fn stands_alone(text: Str, passage: Passage, quoted: [Bool], style: Style) -> Bo
     if not has_words(text[passage.start..start]) { return true }
 
     (_, lead) = unicode.split_suffix_where(text[..start], c => not is_word_char(c))
-    (_, gap) = unicode.split_suffix_where(lead, c => c.is_space())
-    if is_paragraph_break(gap, style) and not (lead.has(':') or lead.has(',')) { return true }
-    if is_paragraph_break(gap, style) or lead.char_list().any(c => is_any(c, "-–—.")) {
+    gaps = unicode.split_where(lead, c => not c.is_space())
+    starts_paragraph = gaps.any(gap => is_paragraph_break(gap, style))
+    if starts_paragraph and not (lead.has(':') or lead.has(',')) { return true }
+    if starts_paragraph or lead.char_list().any(c => is_any(c, "-–—.")) {
       words = Passage { ..passage, end: start - lead.size }
       return not speaks(text, last_paragraph(text, words, style), quoted, style)
     }

@@ -218,6 +218,7 @@ test "nor is a headline that has a speech verb" {
     "Bridge is unsafe, police say\n\n\"We will rebuild.\" The mayor said so.| All left.|",
     "Bridge is unsafe, police say\n\nOSLO (AP) — \"We will rebuild.\" That was Ng's vow.| All left.|",
     "Bridge is unsafe, police say\n\nIt fell. \"We will rebuild.\" That was Ng's vow.| All left.|",
+    "Bridge is unsafe, police say\n\n— \"We will rebuild.\" That was Ng's vow.| All left.|",
     "Bridge falls\n\nLee said one word — \"no.\"| All left.|",
   ])
 }

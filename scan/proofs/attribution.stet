@@ -58,22 +58,6 @@ spec fn passage_start(sentences: [Sentence], member: Int) -> Int {
   }
 }
 
-proof fn break_sets_off(text: Str, offset: Size, lines: Lines) {
-  require text.size <= Size.max_items()
-  require text.is_boundary(offset)
-
-  spec start = chars.skip_spaces_back(text, offset)
-  claim if chars.breaks_paragraph(text[start..offset], lines) { is_set_off(text, offset) }
-
-  prove every index in start..offset { not chars.is_in_word(chars.holding(text, index)) } by {
-    chars.no_space_is_in_a_word(chars.holding(text, index))
-  }
-
-  if text.bytes[start..offset].find('\n') is some(index) {
-    prove chars.holding(text, start + index) == '\n'
-  }
-}
-
 proof fn needs_no_neighbor(layout: Layout, index: Int, tied: [Sentence]) {
   require layout.is_sound(), 0 <= index < layout.quotations.size
 
