@@ -78,7 +78,7 @@ A desk with 200 exceptions holds about 55 KB. Past a few hundred titles, abbrevi
 These hold for any story and any desk. The claims are in wirecut.stet, story.stet and proved.stet.
 - A trimmed story is an exact prefix of the original, and is within its limit, in bytes or in characters.
 - It ends with an untied sentence, and no longer such opening fits. It's none only if none of them fits.
-- Its last word is never one of the style's titles, whatever marks follow that word. That holds in capitals, accented ones included, and with either apostrophe. style.stet says how case counts. A capital that's spelled with other letters, as ß is with SS, is only tested.
+- Its last word is never one of the style's titles, whatever marks follow that word. That covers every spelling that matches the title a character at a time, by the code's own rule for case and apostrophes (see style.stet).
 - It never stops between two sentences that an editor's span joins. A span is refused exactly when it's backward or outside the text.
 - The sentences and the quotations are exactly those that come from trying the full rules at every byte. So the masks lose no mark, even at the edge of a block or a batch, and a sure glance always gives the full rules' answer. The proof uses the code's own rules for endings and for a mark's role, so it doesn't show that those are good ones, or that they find any ending.
 - It never stops between two sentences that one of those quotations joins, or at the end of a story that leaves one open.
@@ -90,9 +90,10 @@ These hold for any story and any desk. The claims are in wirecut.stet, story.ste
 A program that imports the package proves some of this again, which adds about 20 s to its first `stet prove`. After you change a proof, run slow/importer.sh to see that such a program still passes.
 
 ## What's only tested
-- That the full rules suit real copy: where sentences end, which marks open and close a quotation, and what counts as a word or a paragraph. There are hand-written cases, and generated stories whose right cuts are known.
+- That the full rules suit real copy: where sentences end, which marks open and close a quotation, backticks and doubled apostrophes among them, and what counts as a word or a paragraph. There are hand-written cases, and generated stories whose right cuts are known.
 - That the boundaries and ties match a plain scan that shares no code with the package (tests/plain.stet). It's compared on generated copy, on word lists clipped from that copy, and on each mark beside every two of some 40 characters.
 - The rest of the attribution rules, such as for a quotation after a dateline or a headline, several quotations in a row, keeping both neighbors when neither has a verb, and not keeping the second when only one does.
+- That the rule for a title's spellings takes in accented capitals, both apostrophes, and the SS of ß.
 - That a story with a paragraph on each line reads as it would with blank lines.
 - Which entries `Desk.new` refuses, and that the lists other than titles are taken in as they were given.
 - That reading takes linear time, on 8 MB of awkward copy (test/large.stet).
