@@ -4,14 +4,15 @@
 None. README.md lists the limits that the owner has accepted.
 
 ## Rules that must always hold
-1. What an outlet gets is the start of my story, byte for byte.
-2. It's never over the outlet's limit.
-3. It's the longest acceptable opening, and I'm told that none fits only when none does.
-4. It never stops inside a quotation, even one marked with two backticks and two apostrophes, or parts a quotation from its attribution.
+1. What an outlet gets is the start of my story, byte for byte. A message adds the continuation mark exactly when the story was cut, then the credit, and nothing else.
+2. It's never over any of the outlet's limits, counting that mark and credit.
+3. It has the longest acceptable opening that allows that, and I get none, or a reason, only when there's no such opening.
+4. The opening never stops inside a quotation, even one marked with two backticks and two apostrophes, or parts a quotation from its attribution.
 5. It never stops after a listed title, such as Dr., in capitals or not, and whichever apostrophe it has.
 6. Sentences that I marked as inseparable go out together or not at all.
 7. The fast scan finds the same boundaries as a plain one.
 8. If my desk has a paragraph on each line, a story has the same cuts as it would with blank lines between its lines.
+9. Nothing goes out, by sending or by trimming, without all of the essential part.
 
 ## Other rules
 - A paragraph starts after a blank line, or at an indented line. A bare line break is taken as wrapping, unless the style has `paragraph_per_line`.
@@ -39,3 +40,6 @@ None. README.md lists the limits that the owner has accepted.
 - A speech verb in a headline doesn't attribute a quotation. One that leads into it with a colon or a comma does.
 - A story with no final period can be sent whole, since copy often ends in a credit line. If it stops inside a quotation or after a title, it's trimmed back even though it fits.
 - An opening keeps the story's leading spaces and has no trailing ones. A blank story, or a limit of zero or less, gets none.
+- An essential offset may fall inside a character, which is then essential. If a span and the offset are both bad, the error is the span's.
+- A mark or a credit with no space before it runs into the word that it follows, so `said.…` is one word.
+- "Too long" gives what the shortest acceptable opening needs, even if the whole story would need less because it has no mark. Printed, it quotes all of that opening.
