@@ -55,7 +55,7 @@ It judges by punctuation and the desk's lists, and not by meaning.
 
 - **Other quotation marks, such as „…“ and `&quot;`, aren't known,** so a story can be cut inside them. Convert them to “…” before you read the story, or mark the quotation as a span.
 - **Copy must be in composed form (NFC), with no soft hyphens,** since a separate accent or a soft hyphen can hide a title. A lone CR or U+2029 starts no paragraph. So first compose the copy, drop its soft hyphens, and turn those breaks into blank lines.
-- **A mark like that of `players’` or `12"` is only doubted so far.** It closes `‘The players’ bus crashed.` unless a later mark in the paragraph closes that, or the next paragraph reopens it. An inner quotation of the same kind ends the doubt. Use double marks, or mark the quotation as a span.
+- **A mark like that of `players’` or `12"` is only doubted so far.** It closes `‘The players’ bus crashed.` unless a later mark in the paragraph closes that, or the next paragraph reopens it. An inner quotation of the same kind ends the doubt. In the same way, an inch mark can close a backtick quotation early, and a story can then be cut inside the rest of it. Use double marks in place of single ones, spell out the inches, or mark the quotation as a span.
 - **One stray opening mark holds back the rest of a story,** as in `The 'Canes won.` Mend the copy, or list the word as an elision.
 - **A lone quotation may keep the wrong neighbor,** as in `Police said it fell. "We will rebuild." That was Ng's vow.` Mark a span over the quotation and its speaker.
 - **A story never ends on a word that looks like a title,** such as "MS." or "Hun Sen." Reword the sentence, or move that entry from the titles to the abbreviations.
