@@ -25,9 +25,11 @@ Dr. Lee shut the bridge. "It's unsafe. Stay off," she said.
 |-|-|
 | `Desk.new(style)` | Prepares a desk's word lists, or the standard ones if you leave `style` out. Fails with `BadEntry` if an entry could never match, as the opener "Don't" couldn't. |
 | `desk.read(text, inseparable)` | Scans a story once. `inseparable` is an optional list of byte `Span`s, and the sentences that one touches go out together or not at all. Fails with `BadSpan` if one isn't inside the text. |
-| `story.trim(limit)` | Returns the longest acceptable opening, or none. A limit is `:bytes(n)` of UTF-8 or `:characters(n)`, which counts code points. |
+| `story.trim(limit)` | Returns the longest acceptable opening, or none. |
 | `story.trim_each(limits)` | Does the same for each limit. |
 | `story.sentences` | Each sentence's `start` and `end` in bytes. Its `tie` says why the story can't be cut after it: `:quotation`, `:attribution`, `:editor` or `:title`. |
+
+A limit is `:bytes(n)` of UTF-8, `:characters(n)`, which counts code points, `:utf16_units(n)` or `:words(n)`. A word is a longest run of characters that aren't Unicode white space, so a lone dash is one, and a no-break space parts two.
 
 A story and its openings borrow the text, so none of it is copied.
 

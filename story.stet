@@ -1,10 +1,8 @@
 // Trims a story whose sentences and ties are known.
 
 import ./char_counts
+import ./limit { Limit }
 import ./sentence { Sentence, Span }
-
-// An outlet's limit. Bytes are UTF-8's, and characters are Unicode code points.
-pub type Limit = bytes(Int) | characters(Int)
 
 // A story that a Desk has read. It borrows the text, and so do the openings that it returns.
 pub type Story {
@@ -26,13 +24,6 @@ pub type Story {
         and @char_counts[earlier] <= @char_counts[later]
     }
   }
-
-pub spec fn Limit.allows(self, opening: Str) -> Bool {
-  match self {
-    :bytes(most) => opening.size <= most
-    :characters(most) => opening.char_count() <= most
-  }
-}
 
 pub spec fn Story.never_splits(self, spans: [Span]) -> Bool {
   every sentence in @sentences {
@@ -75,6 +66,7 @@ pub fn Story.trim(self, limit: Limit) -> Str? {
   fitting = match limit {
     :bytes(most) => @sentences.partition_point(sentence => sentence.end <= most)
     :characters(most) => @char_counts.partition_point(count => count <= most)
+    :utf16_units(_) | :words(_) => @measure_fitting(limit)
   }
 
   last = try @sentences[..fitting].last_where(sentence => sentence.tie is none)
@@ -87,4 +79,18 @@ pub fn Story.trim_each(self, limits: [Limit]) -> List<Str?> {
   claim every index, limit in limits { result[index] == @trim(limit) }
 
   limits.map(limit => @trim(limit))
+}
+
+// Returns how many sentences fit, by measuring each in turn. These sizes aren't kept as the
+// characters' are, since that would slow the reading of every story.
+fn Story.measure_fitting(self, limit: Limit) -> Size {
+  var size: Size = 0, measured_to: Size = 0
+  for index, sentence in @sentences {
+    // A space follows each sentence, so no word is counted twice.
+    size += limit.measure(@text[measured_to..sentence.end])
+    if size > limit.most() { return index }
+    measured_to = sentence.end
+  }
+
+  @sentences.size
 }

@@ -6,6 +6,7 @@ must not panic
 
 part proofs/reading
 
+import ./limit
 import ./scan/attribution
 import ./scan/chars
 import ./scan/endings
@@ -25,7 +26,7 @@ pub type Sentence = sentence.Sentence
 pub type Tie = sentence.Tie
 pub type Span = sentence.Span
 pub type Story = story.Story
-pub type Limit = story.Limit
+pub type Limit = limit.Limit
 
 // An editor's span that's backward or not inside the story, as one made for an earlier update may
 // be.

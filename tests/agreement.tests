@@ -1,7 +1,7 @@
 // Compares the package with the plain scan, on jumbles of everything that a rule mentions.
 
 import random
-import wirecut { Desk, Limit, Sentence, Span, Style }
+import wirecut { Desk, Sentence, Span, Style }
 import ../bench/wire
 import ./plain
 
@@ -46,14 +46,7 @@ fn expect_agreement(desk: Desk, style: Style, text: Str, inseparable: [Span] = [
   expect (text, story.sentences) == (text, sentences)
 
   for sentence in sentences {
-    count = text[..sentence.end].char_count()
-    limits: List<Limit> = [
-      :bytes(sentence.end - 1),
-      :bytes(sentence.end),
-      :characters(count - 1),
-      :characters(count),
-    ]
-
+    limits = plain.limits_around(text[..sentence.end])
     expect story.trim_each(limits) == limits.map(limit => plain.trim(text, sentences, limit))
   }
 }

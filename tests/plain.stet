@@ -24,17 +24,34 @@ fn tokens(text: Str) -> List<Token> {
   found
 }
 
+// Returns a limit in each unit that the text just meets, and one that it just breaks.
+pub fn limits_around(text: Str) -> List<Limit> {
+  var limits = List<Limit>()
+  for short in 0..=1 {
+    limits.push(:bytes(text.size - short))
+    limits.push(:characters(text.char_count() - short))
+    limits.push(:utf16_units(text.to_utf16().size - short))
+    limits.push(:words(unicode.words(text).size - short))
+  }
+
+  limits
+}
+
+fn fits(text: Str, limit: Limit) -> Bool {
+  match limit {
+    :bytes(most) => text.size <= most
+    :characters(most) => text.char_count() <= most
+    :utf16_units(most) => text.to_utf16().size <= most
+    :words(most) => unicode.words(text).size <= most
+  }
+}
+
 pub fn trim(text: Str, sentences: [Sentence], limit: Limit) -> Str? {
   require sentences.all(sentence => text.is_boundary(sentence.end))
 
   for sentence in reverse sentences {
     opening = text[..sentence.end]
-    fits = match limit {
-      :bytes(most) => opening.size <= most
-      :characters(most) => opening.char_count() <= most
-    }
-
-    if fits and sentence.tie is none { return opening }
+    if fits(opening, limit) and sentence.tie is none { return opening }
   }
 
   none

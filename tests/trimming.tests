@@ -14,6 +14,24 @@ test "a limit counts bytes or characters" {
   expect story.trim(:characters(18)) == story.text
 }
 
+test "a limit counts UTF-16 units or words" {
+  story = Desk.new().read("It fell. Fans 🎉 ran.")
+  expect story.trim(each(:characters(20), :utf16_units(21), :words(5))) == story.text
+  expect story.trim(each(:utf16_units(20), :words(4))) == "It fell."
+  expect story.trim(each(:utf16_units(7), :words(1), :words(Int.min_value()))) is none
+}
+
+test "a lone dash is a word, and only white space parts two" {
+  (text, count) = each(
+    ("OSLO — It fell.", 4),
+    ("It cost 5\u{a0}million.", 4),
+    ("\u{3000} It\u{2028}fell\u{85}\r\ndown.", 3),
+    ("A well-known zero\u{200b}width gap.", 4),
+  )
+
+  expect Desk.new().read(text).trim_each([:words(count - 1), :words(count)]) == [none, text]
+}
+
 test "characters are counted right wherever a sentence ends, in a story of any length" {
   desk = Desk.new()
   least = each(0, 8130, 16_330)

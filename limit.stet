@@ -1,0 +1,64 @@
+// Limits, and the size of a text in each of their units.
+
+import ./scan/chars
+
+// The most that an outlet takes. Bytes are UTF-8's, and characters are Unicode code points. A word
+// is a longest run of characters that aren't Unicode white space.
+pub type Limit = bytes(Int) | characters(Int) | utf16_units(Int) | words(Int)
+
+pub fn Limit.most(self) -> Int {
+  match self {
+    :bytes(most) | :characters(most) | :utf16_units(most) | :words(most) => most
+  }
+}
+
+pub spec fn Limit.allows(self, text: Str) -> Bool { @size_of(text) <= @most() }
+
+pub spec fn Limit.size_of(self, text: Str) -> Int {
+  match self {
+    :bytes(_) => text.size
+    :characters(_) => text.char_count()
+    :utf16_units(_) => utf16_of_utf8(text).size
+    :words(_) => words_before(text, text.size)
+  }
+}
+
+// How many words start before this offset.
+spec fn words_before(text: Str, offset: Int) -> Int {
+  if offset <= 0 {
+    0
+  } else {
+    words_before(text, offset - 1) + Int(starts_word(text, offset - 1))
+  }
+}
+
+spec fn starts_word(text: Str, offset: Int) -> Bool {
+  chars.holding(text, offset - 1).is_space() and not chars.holding(text, offset).is_space()
+}
+
+// Returns the text's size in this limit's unit.
+pub fn Limit.measure(self, text: Str) -> Size {
+  claim result == @size_of(text) and result <= text.size
+
+  match self {
+    :bytes(_) => text.size
+    :characters(_) => text.char_count()
+    :utf16_units(_) => text.utf16_size()
+    :words(_) => count_words(text)
+  }
+}
+
+fn count_words(text: Str) -> Size {
+  claim result == words_before(text, text.size) and result <= text.size
+
+  var count: Size = 0, start = chars.skip_spaces(text, 0)
+  while start < text.size {
+    decreases text.size - start
+
+    end = chars.skip(text, start, char => not char.is_space())
+    start = chars.skip_spaces(text, end)
+    count += 1
+  }
+
+  count
+}
