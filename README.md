@@ -24,8 +24,8 @@ Dr. Lee shut the bridge. "It's unsafe. Stay off," she said.
 | Call | What it does |
 |-|-|
 | `Desk.new(style)` | Prepares a desk's word lists, or the standard ones if you leave `style` out. Fails with `BadEntry` if an entry could never match, as the opener "Don't" couldn't. |
-| `desk.read(text, inseparable)` | Scans a story once. `inseparable` is an optional list of byte `Span`s, and the sentences that one touches go out together or not at all. Fails with `BadSpan` if one isn't inside the text. |
-| `story.trim(limit)` | Returns the longest acceptable opening, or none. |
+| `desk.read(text, inseparable, essential_end)` | Scans a story once. `inseparable` is an optional list of byte `Span`s, and the sentences that one touches go out together or not at all. Fails with `BadSpan` if one isn't inside the text. `essential_end` is a byte offset, 0 by default, and nothing goes out without every character that starts before it, other than white space. Fails with `BadEssentialEnd` if it's below 0 or above the text's size. |
+| `story.trim(limit)` | Returns the longest acceptable opening, or none. An opening is acceptable if its last sentence has no tie, and it has the essential part. |
 | `story.trim_each(limits)` | Does the same for each limit. |
 | `story.sentences` | Each sentence's `start` and `end` in bytes. Its `tie` says why the story can't be cut after it: `:quotation`, `:attribution`, `:editor` or `:title`. |
 

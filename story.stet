@@ -2,12 +2,15 @@
 
 import ./char_counts
 import ./limit { Limit }
+import ./scan/chars
 import ./sentence { Sentence, Span }
 
 // A story that a Desk has read. It borrows the text, and so do the openings that it returns.
 pub type Story {
   pub readonly text: Str,
   pub readonly sentences: List<Sentence>,
+  // An opening needs every character that starts before this offset, other than white space.
+  pub readonly essential_end: Size,
   // How many characters the text has up to the end of each sentence.
   char_counts: List<Size>,
 }
@@ -25,6 +28,15 @@ pub type Story {
     }
   }
 
+pub spec fn Story.has_essential_part(self, opening_size: Int) -> Bool {
+  chars.are_spaces(@text, opening_size, @essential_end)
+}
+
+// Whether the opening that ends with this sentence is acceptable.
+pub spec fn Story.may_end_with(self, last: Sentence) -> Bool {
+  last.tie is none and @has_essential_part(last.end)
+}
+
 pub spec fn Story.never_splits(self, spans: [Span]) -> Bool {
   every sentence in @sentences {
     every span in spans {
@@ -33,9 +45,10 @@ pub spec fn Story.never_splits(self, spans: [Span]) -> Bool {
   }
 }
 
-pub fn new(text: Str, take sentences: List<Sentence>) -> Story {
-  proved require sentence.divide(text, sentences)
+pub fn new(text: Str, take sentences: List<Sentence>, essential_end: Size) -> Story {
+  proved require sentence.divide(text, sentences) and essential_end <= text.size
   claim result.text == text and result.sentences == old sentences
+  claim result.essential_end == essential_end
 
   prove every later in 0..sentences.size {
     every earlier in 0..later {
@@ -45,20 +58,20 @@ pub fn new(text: Str, take sentences: List<Sentence>) -> Story {
     char_counts.counts_add_up(text, sentences[earlier].end, sentences[later].end)
   }
 
-  Story { text, char_counts: char_counts.up_to_each(text, sentences), sentences }
+  Story { text, char_counts: char_counts.up_to_each(text, sentences), sentences, essential_end }
 }
 
-// Returns the longest opening that's within the limit and ends with an untied sentence, or none if
-// no such opening fits.
+// Returns the longest acceptable opening that's within the limit, or none if none of them fits. An
+// opening is acceptable if it ends with an untied sentence, and has the essential part.
 pub fn Story.trim(self, limit: Limit) -> Str? {
   claim never panics
   claim if result is some(opening) { @text.starts_with(opening) and limit.allows(opening) }
   claim if result is some(opening) {
-    any sentence in @sentences { sentence.end == opening.size and sentence.tie is none }
+    any sentence in @sentences { sentence.end == opening.size and @may_end_with(sentence) }
   }
 
   claim every sentence in @sentences {
-    if sentence.tie is none and limit.allows(@text[..sentence.end]) {
+    if @may_end_with(sentence) and limit.allows(@text[..sentence.end]) {
       result is some(opening) and opening.size >= sentence.end
     }
   }
@@ -70,6 +83,7 @@ pub fn Story.trim(self, limit: Limit) -> Str? {
   }
 
   last = try @sentences[..fitting].last_where(sentence => sentence.tie is none)
+  if last.next_start < @essential_end { return none }
   @text[..last.end]
 }
 

@@ -38,6 +38,15 @@ BadSpan is Shown {
   }
 }
 
+// An offset for the end of the essential part that's below 0 or above the story's size.
+pub data BadEssentialEnd { offset: Int, story_size: Size }
+
+BadEssentialEnd is Shown {
+  fn text(self) -> Text {
+    "the essential part can't end at offset {@offset} in a story of {@story_size} bytes"
+  }
+}
+
 // A Style that's ready to use. Make one, and read every story with it.
 pub type Desk { lexicon: Lexicon, glance: Glance, verbs: Verbs }
   claim @glance.suits(@lexicon) and @verbs.suit(@lexicon)
@@ -83,11 +92,17 @@ pub fn Desk.new(house_style: Style = Style {}) -> Desk fails BadEntry {
 
 // Finds a story's sentences, in time that's linear in its size. Read each update once, and trim the
 // result for every outlet. The sentences that a span of `inseparable` touches are sent together or
-// not at all. Spans may overlap, and be in any order.
-pub fn Desk.read(self, text: Str, inseparable: [Span] = []) -> Story fails BadSpan {
+// not at all. Spans may overlap, and be in any order. Nothing is sent without every character that
+// starts before the byte offset `essential_end`, other than white space.
+pub fn Desk.read(self, text: Str, inseparable: [Span] = [], essential_end: Int = 0) -> Story
+    fails BadSpan | BadEssentialEnd {
   claim terminates
-  claim fails == inseparable.any(span => not (0 <= span.start <= span.end <= text.size))
-  claim if succeeds { result.text == text }
+  claim (fails BadSpan) == inseparable.any(span => not (0 <= span.start <= span.end <= text.size))
+  claim fails == (fails BadSpan or not (0 <= essential_end <= text.size))
+  claim if succeeds {
+    result.text == text and result.essential_end == essential_end
+  }
+
   claim if succeeds { result.never_splits(inseparable) }
 
   // Its sentences and quotations are those of a plain scan.
@@ -120,6 +135,10 @@ pub fn Desk.read(self, text: Str, inseparable: [Span] = []) -> Story fails BadSp
     }
   }
 
+  if not (0 <= essential_end <= text.size) {
+    fail BadEssentialEnd { offset: essential_end, story_size: text.size }
+  }
+
   Found { sentences: untied, quoted } = @scan(text)
   var sentences = untied
   proof plain_sentences_are_sound(text, @lexicon)
@@ -130,7 +149,7 @@ pub fn Desk.read(self, text: Str, inseparable: [Span] = []) -> Story fails BadSp
   sentence.tie_spans(edit sentences, inseparable.sorted_by(span => span.start), :editor)
   proof attribution.more_ties_strand_nothing(plain, quoted.size, attributed, sentences)
   proof cuts_are_safe(self, text, sentences)
-  story.new(text, sentences)
+  story.new(text, sentences, essential_end)
 }
 
 data Found { sentences: List<Sentence>, quoted: List<Span> }

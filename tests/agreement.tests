@@ -40,14 +40,21 @@ fn jumble(edit rng: random.Rng, word_list: Str = words) -> Text {
   text
 }
 
-fn expect_agreement(desk: Desk, style: Style, text: Str, inseparable: [Span] = []) {
-  story = desk.read(text, inseparable)
+fn expect_agreement(
+  desk: Desk,
+  style: Style,
+  text: Str,
+  inseparable: [Span] = [],
+  essential_end: Int = 0,
+) {
+  story = desk.read(text, inseparable, essential_end)
   sentences = plain.read(text, style, inseparable)
   expect (text, story.sentences) == (text, sentences)
 
   for sentence in sentences {
     limits = plain.limits_around(text[..sentence.end])
-    expect story.trim_each(limits) == limits.map(limit => plain.trim(text, sentences, limit))
+    expect story.trim_each(limits)
+      == limits.map(limit => plain.trim(text, sentences, limit, essential_end))
   }
 }
 
@@ -63,6 +70,7 @@ test "jumbled copy has the plain scan's boundaries" (seed: u64) {
     }
 
     expect_agreement(desk, house_style, text, inseparable)
+    expect_agreement(desk, house_style, text, inseparable, rng.below(text.size + 1))
   }
 }
 

@@ -46,15 +46,26 @@ fn fits(text: Str, limit: Limit) -> Bool {
   }
 }
 
-pub fn trim(text: Str, sentences: [Sentence], limit: Limit) -> Str? {
+pub fn trim(text: Str, sentences: [Sentence], limit: Limit, essential_end: Int = 0) -> Str? {
   require sentences.all(sentence => text.is_boundary(sentence.end))
 
   for sentence in reverse sentences {
     opening = text[..sentence.end]
-    if fits(opening, limit) and sentence.tie is none { return opening }
+    if is_acceptable(text, sentence, essential_end) and fits(opening, limit) { return opening }
   }
 
   none
+}
+
+fn is_acceptable(text: Str, last: Sentence, essential_end: Int) -> Bool {
+  var at = last.end
+  for char in text[last.end..].chars {
+    if at >= essential_end { break }
+    if not char.is_space() { return false }
+    at += char.utf8_size()
+  }
+
+  last.tie is none
 }
 
 pub fn read(text: Str, style: Style, inseparable: [Span] = []) -> List<Sentence> {

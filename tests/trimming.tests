@@ -1,4 +1,4 @@
-import wirecut { BadEntry, BadSpan, Desk, Span, Style }
+import wirecut { BadEntry, BadEssentialEnd, BadSpan, Desk, Span, Style }
 
 test "each limit gets the longest opening that fits, or none" {
   story = Desk.new().read("It fell. Dr. Lee came. All left.\n")
@@ -107,6 +107,31 @@ test "a span that isn't part of the story is refused" {
   expect cuts([each((-1, 5), (6, 5), (0, 60))]) fails BadSpan { story_size: 59, .. }
 }
 
+const denial = "Lee was held. He denies it. Roads are shut."
+
+test "an opening has all of the essential part, but for the spaces at its end" {
+  (essential_end, shortest) =
+    each((0, 13), (13, 13), (14, 13), (15, 27), (28, 27), (29, 43), (43, 43))
+  desk = Desk.new()
+  story = desk.read(denial, essential_end: essential_end)
+  expect story.trim_each([:characters(shortest - 1), :characters(shortest), :words(9)])
+    == [none, denial[..shortest], denial]
+  expect story.sentences == desk.read(denial).sentences
+}
+
+test "an essential part may end inside a character, or in the story's last spaces" {
+  (desk, text) = (Desk.new(), "It fell.\u{3000}Él ran.\n")
+  expect desk.read(text, essential_end: each(9, 11)).trim(:words(2)) == "It fell."
+  expect desk.read(text, essential_end: 12).trim(:words(2)) is none
+  expect desk.read(text, essential_end: text.size).trim(:words(4)) == text.trim()
+}
+
+test "an essential part that ends outside the story is refused" {
+  offset = each(44, -1, Int.min_value(), Int.max_value())
+  expect Desk.new().read(denial, essential_end: offset) fails BadEssentialEnd(error)
+    and error == BadEssentialEnd { offset, story_size: 43 }
+}
+
 test "an opener or an elision with a mark inside it is refused" {
   expect Desk.new(Style { openers: ["Today", "Don't"] }) fails BadEntry { entry: "Don't", .. }
   expect Desk.new(Style { elisions: ["'tain't"] }) fails BadEntry { entry: "'tain't", .. }
@@ -118,6 +143,8 @@ test "an opener or an elision with a mark inside it is refused" {
 test "a refusal says what was wrong" {
   bad_span = BadSpan { span: Span { start: 3, end: 9 }, story_size: 5 }
   expect "{bad_span}" == "the span 3..9 isn't part of a story of 5 bytes"
+  bad_end = BadEssentialEnd { offset: 44, story_size: 43 }
+  expect "{bad_end}" == "the essential part can't end at offset 44 in a story of 43 bytes"
   bad_entry = BadEntry { entry: "Lt. Gov.", reason: "has a space" }
   expect "{bad_entry}" == `the style's entry "Lt. Gov." has a space`
 }
