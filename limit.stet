@@ -48,6 +48,12 @@ pub fn Limit.measure(self, text: Str) -> Size {
   }
 }
 
+// Returns how much the suffix adds to the size of a text that ends in a word.
+pub fn Limit.measure_suffix(self, suffix: Str) -> Size {
+  continues_word = self is :words(_) and not chars.at(suffix, 0).is_space()
+  @measure(suffix) - Int(continues_word)
+}
+
 fn count_words(text: Str) -> Size {
   claim result == words_before(text, text.size) and result <= text.size
 

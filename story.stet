@@ -1,7 +1,10 @@
 // Trims a story whose sentences and ties are known.
 
+part sending
+
 import ./char_counts
 import ./limit { Limit }
+import ./outlet { Answer, Cause, Message, Outlet, TooLong, broken_limits, lists_broken }
 import ./scan/chars
 import ./sentence { Sentence, Span }
 
@@ -76,15 +79,7 @@ pub fn Story.trim(self, limit: Limit) -> Str? {
     }
   }
 
-  fitting = match limit {
-    :bytes(most) => @sentences.partition_point(sentence => sentence.end <= most)
-    :characters(most) => @char_counts.partition_point(count => count <= most)
-    :utf16_units(_) | :words(_) => @measure_fitting(limit)
-  }
-
-  last = try @sentences[..fitting].last_where(sentence => sentence.tie is none)
-  if last.next_start < @essential_end { return none }
-  @text[..last.end]
+  @longest_opening(@count_fitting(limit, 0))
 }
 
 // Returns what `trim` does for each limit, in the same order.
@@ -95,14 +90,36 @@ pub fn Story.trim_each(self, limits: [Limit]) -> List<Str?> {
   limits.map(limit => @trim(limit))
 }
 
-// Returns how many sentences fit, by measuring each in turn. These sizes aren't kept as the
-// characters' are, since that would slow the reading of every story.
-fn Story.measure_fitting(self, limit: Limit) -> Size {
+// Returns the longest acceptable opening that has at most this many sentences.
+inline fn Story.longest_opening(self, count: Size) -> Str? {
+  proved require count <= @sentences.size
+
+  // If this one lacks some of the essential part, so does any that's shorter.
+  last = try @sentences[..count].last_where(sentence => sentence.tie is none)
+  if @is_acceptable(last) { @text[..last.end] } else { none }
+}
+
+inline fn Story.is_acceptable(self, last: Sentence) -> Bool {
+  last.tie is none and @essential_end <= last.next_start
+}
+
+// Returns how many sentences fit the limit, when this much of it is reserved for a suffix.
+inline fn Story.count_fitting(self, limit: Limit, reserved: Size) -> Size {
+  match limit {
+    :bytes(most) => @sentences.partition_point(sentence => sentence.end + reserved <= most)
+    :characters(most) => @char_counts.partition_point(count => count + reserved <= most)
+    :utf16_units(_) | :words(_) => @measure_fitting(limit, reserved)
+  }
+}
+
+// Does the same by measuring each sentence in turn. These sizes aren't kept as the characters' are,
+// since that would slow the reading of every story.
+fn Story.measure_fitting(self, limit: Limit, reserved: Size) -> Size {
   var size: Size = 0, measured_to: Size = 0
   for index, sentence in @sentences {
     // A space follows each sentence, so no word is counted twice.
     size += limit.measure(@text[measured_to..sentence.end])
-    if size > limit.most() { return index }
+    if size + reserved > limit.most() { return index }
     measured_to = sentence.end
   }
 

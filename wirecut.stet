@@ -7,6 +7,7 @@ must not panic
 part proofs/reading
 
 import ./limit
+import ./outlet
 import ./scan/attribution
 import ./scan/chars
 import ./scan/endings
@@ -27,6 +28,13 @@ pub type Tie = sentence.Tie
 pub type Span = sentence.Span
 pub type Story = story.Story
 pub type Limit = limit.Limit
+pub type Outlet = outlet.Outlet
+pub type Answer = outlet.Answer
+pub type Message = outlet.Message
+pub type Reason = outlet.Reason
+pub type TooLong = outlet.TooLong
+pub type BrokenLimit = outlet.BrokenLimit
+pub type Cause = outlet.Cause
 
 // An editor's span that's backward or not inside the story, as one made for an earlier update may
 // be.
