@@ -12,6 +12,16 @@ pub fn Limit.most(self) -> Int {
   }
 }
 
+// Writes a size in this limit's unit, as in "20 words".
+pub fn Limit.with_unit(self, size: Size) -> Text {
+  size.with_noun(match self {
+    :bytes(_) => "byte"
+    :characters(_) => "character"
+    :utf16_units(_) => "UTF-16 unit"
+    :words(_) => "word"
+  })
+}
+
 pub spec fn Limit.allows(self, text: Str) -> Bool { @size_of(text) <= @most() }
 
 pub spec fn Limit.size_of(self, text: Str) -> Int {

@@ -56,3 +56,34 @@ pub fn broken_limits(limits: [Limit], message: Str) -> List<BrokenLimit> {
 
   broken
 }
+
+Reason is Shown {
+  fn text(self) -> Text {
+    match self {
+      :blank => "The story is blank."
+      :held_back(tie) => "The story is held back, since even the whole of it would {harm_of(tie)}."
+      :too_long(report) => report.explanation()
+    }
+  }
+}
+
+fn TooLong.explanation(self) -> Text {
+  needs = @broken.map(
+    entry => "{entry.limit.with_unit(entry.needed)} (limit {entry.limit.most().with_commas()})"
+  )
+  why = match @cause {
+    :one_sentence => "is one sentence"
+    :tie(tie) => "without its last sentence it would {harm_of(tie)}"
+    :essential_part => "without its last sentence it would lose some of the essential part"
+  }
+
+  "The shortest acceptable opening, “{@opening}”, needs {needs.join(" and ")} as a message, and {why}."
+}
+
+// What an opening would do if it ended with a sentence that has this tie.
+table harm_of(tie: Tie) -> Str {
+  :title       => "stop after a title"
+  :quotation   => "stop inside a quotation"
+  :attribution => "part a quotation from its attribution"
+  :editor      => "split a span that an editor marked as inseparable"
+}

@@ -105,3 +105,46 @@ test "a limit may be any number, and a list of outlets may be empty" {
     == too_long("It fell.", [(:bytes(least), 11), (:words(least), 3)], :one_sentence)
   expect story.send_each([]).is_empty()
 }
+
+fn printed(answer: Answer) -> Text {
+  if answer is :unsent(reason) { "{reason}" } else { "sent" }
+}
+
+test "an editor is told why a story can't go at any length" {
+  (text, expected) = each(
+    (" \n", "The story is blank."),
+    ("He met Dr.", "The story is held back, since even the whole of it would stop after a title."),
+    (
+      "“We ran.",
+      "The story is held back, since even the whole of it would stop inside a quotation.",
+    ),
+  )
+
+  expect printed(Desk.new().read(text).send(Outlet {})) == expected
+}
+
+test "an editor is told what an opening needs in each unit" {
+  story = Desk.new().read("Fans 🎉 ran.")
+  start = "The shortest acceptable opening, “Fans 🎉 ran.”, needs"
+  end = "as a message, and is one sentence."
+  expect printed(story.send(outlet([:words(1), :bytes(100), :characters(7)])))
+    == "{start} 3 words (limit 1) and 11 characters (limit 7) {end}"
+  expect printed(story.send(outlet([:utf16_units(11), :bytes(13)])))
+    == "{start} 12 UTF-16 units (limit 11) and 14 bytes (limit 13) {end}"
+}
+
+test "an editor is told why an opening isn't shorter" {
+  desk = Desk.new()
+  (story, harm) = each(
+    (desk.read(collapse, essential_end: 10), "stop inside a quotation"),
+    (desk.read(`Lee spoke. "We will rebuild."`), "part a quotation from its attribution"),
+    (
+      desk.read(denial, [Span { start: 0, end: 27 }]),
+      "split a span that an editor marked as inseparable",
+    ),
+    (desk.read(denial, essential_end: 15), "lose some of the essential part"),
+  )
+
+  expect printed(story.send(outlet([:words(3)])))
+    .ends_with(" words (limit 3) as a message, and without its last sentence it would {harm}.")
+}
