@@ -1,9 +1,10 @@
 // Compares the package with the plain scan, on jumbles of everything that a rule mentions.
 
 import random
-import wirecut { Desk, Sentence, Span, Style }
+import wirecut { Desk, Outlet, Sentence, Span, Style }
 import ../bench/wire
 import ./plain
+import ./plain_sending
 
 const house_style = Style { exceptions: ["Yahoo!", "Lee? The U.S. Tour", "… A"] }
 
@@ -40,6 +41,16 @@ fn jumble(edit rng: random.Rng, word_list: Str = words) -> Text {
   text
 }
 
+fn spans_in(edit rng: random.Rng, text: Str) -> List<Span> {
+  var spans = List<Span>()
+  for _ in 0..rng.below(4) {
+    start = rng.below(text.size + 1)
+    spans.push(Span { start, end: min(start + rng.below(60), text.size) })
+  }
+
+  spans
+}
+
 fn expect_agreement(
   desk: Desk,
   style: Style,
@@ -63,12 +74,7 @@ test "jumbled copy has the plain scan's boundaries" (seed: u64) {
   var rng = random.new(seed)
   for _ in 0..10 {
     text = jumble(edit rng)
-    var inseparable = List<Span>()
-    for _ in 0..rng.below(4) {
-      start = rng.below(text.size + 1)
-      inseparable.push(Span { start, end: min(start + rng.below(60), text.size) })
-    }
-
+    inseparable = spans_in(edit rng, text)
     expect_agreement(desk, house_style, text, inseparable)
     expect_agreement(desk, house_style, text, inseparable, rng.below(text.size + 1))
   }
@@ -243,5 +249,64 @@ test "a quotation in backticks has the ties that it would in curly marks" (seed:
 
     expect (text, desk.read(in_backticks).sentences.map(sentence => sentence.tie))
       == (text, expected.map(sentence => sentence.tie))
+  }
+}
+
+// A jumble is mostly tied together, and these make stories with many cuts.
+const update_pieces = [
+  "It fell. ",
+  "No!\u{a0}",
+  "Fans 🎉 ran.\n\n",
+  "Él — 東京. ",
+  "\"We ran. We hid,\" Lee said. ",
+  "“Go.” ",
+  "He met Dr.",
+  "All left.",
+  "\u{3000}",
+]
+
+const suffix_pieces = [
+  " ",
+  " ",
+  "\u{a0}",
+  "\n",
+  "…",
+  "(MORE)",
+  "Read more online.",
+  "🎉",
+  "\"",
+  "Dr.",
+]
+
+// Its limits are at the edge of what some of the story's messages need.
+fn outlet_for(edit rng: random.Rng, text: Str, sentences: [Sentence]) -> Outlet {
+  var outlet = Outlet {}
+  for _ in 0..rng.below(4) { outlet.continuation_mark.add(pick(edit rng, suffix_pieces)) }
+  for _ in 0..rng.below(4) { outlet.credit.add(pick(edit rng, suffix_pieces)) }
+  for _ in 0..rng.below(4) {
+    end = rng.choice(sentences)?.end else 0
+    limits = plain.limits_around(plain_sending.message(text, end, outlet).text)
+    outlet.limits.push(limits[rng.below(limits.size)])
+  }
+
+  outlet
+}
+
+test "each outlet gets the answer that comes from trying every message" (seed: u64) {
+  desk = Desk.new(house_style)
+  var rng = random.new(seed)
+  for round in 0..10 {
+    text = if round == 0 {
+      jumble(edit rng)
+    } else {
+      List.filled_by(rng.below(8), _ => pick(edit rng, update_pieces)).join("")
+    }
+
+    essential_end = if round % 2 == 0 { rng.below(text.size + 1) } else { 0 }
+    story = desk.read(text, spans_in(edit rng, text), essential_end)
+    outlets = List.filled_by(8, _ => outlet_for(edit rng, text, story.sentences))
+    expected =
+      outlets.map(outlet => plain_sending.send(text, story.sentences, essential_end, outlet))
+    expect (text, story.send_each(outlets)) == (text, expected)
   }
 }

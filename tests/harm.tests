@@ -3,7 +3,7 @@
 
 import random
 import unicode
-import wirecut { Desk, Style }
+import wirecut { Desk, Outlet, Style }
 
 // No part may be cut inside. < and > stand for the story's quotation marks, and a part is put on a
 // line of its own if it has a standalone quotation.
@@ -62,6 +62,26 @@ test "every limit gets the most whole parts that fit" (seed: u64) {
     by_characters = cuts.last_where(cut => text[..cut].char_count() <= limit)
     expect story.trim(:bytes(limit)) == by_bytes.map(cut => text[..cut])
     expect story.trim(:characters(limit)) == by_characters.map(cut => text[..cut])
+  }
+}
+
+test "a charge never goes out without its denial, or as if it were the whole story" (seed: u64) {
+  var rng = random.new(seed)
+  top = "Lee was charged.\n\n{write(edit rng).text}He denies it."
+  text = top + pick(edit rng, ["", "\n", " A trial is due.", " A trial is due. Ask Dr."])
+  story = Desk.new().read(text, essential_end: top.size - rng.below("He denies it.".size))
+  for most in 0..text.size + 20 {
+    match story.send(Outlet {
+      limits: [:bytes(most)],
+      continuation_mark: " (MORE)",
+      credit: " (AP)",
+    }) {
+      :sent(message) => {
+        expect message.text.starts_with(top) and message.text.size <= most
+        expect message.text == "{text.trim()} (AP)" or message.text.ends_with(". (MORE) (AP)")
+      }
+      :unsent(_) => expect most < min("{top} (MORE) (AP)".size, "{text.trim()} (AP)".size)
+    }
   }
 }
 

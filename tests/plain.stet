@@ -37,12 +37,19 @@ pub fn limits_around(text: Str) -> List<Limit> {
   limits
 }
 
-fn fits(text: Str, limit: Limit) -> Bool {
+pub fn fits(text: Str, limit: Limit) -> Bool {
   match limit {
-    :bytes(most) => text.size <= most
-    :characters(most) => text.char_count() <= most
-    :utf16_units(most) => text.to_utf16().size <= most
-    :words(most) => unicode.words(text).size <= most
+    :bytes(most) | :characters(most) | :utf16_units(most) | :words(most) =>
+      size_in(limit, text) <= most
+  }
+}
+
+pub fn size_in(unit: Limit, text: Str) -> Size {
+  match unit {
+    :bytes(_) => text.size
+    :characters(_) => text.char_count()
+    :utf16_units(_) => text.to_utf16().size
+    :words(_) => unicode.words(text).size
   }
 }
 
@@ -57,7 +64,7 @@ pub fn trim(text: Str, sentences: [Sentence], limit: Limit, essential_end: Int =
   none
 }
 
-fn is_acceptable(text: Str, last: Sentence, essential_end: Int) -> Bool {
+pub fn is_acceptable(text: Str, last: Sentence, essential_end: Int) -> Bool {
   var at = last.end
   for char in text[last.end..].chars {
     if at >= essential_end { break }
