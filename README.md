@@ -1,5 +1,5 @@
 # wirecut
-Finds the true sentence endings in English news copy, and trims a story to each outlet's limit without stranding a quotation or its attribution.
+Finds the true sentence endings in English news copy, and trims a story to each outlet's limit without stranding a quotation or its attribution. It can also make each outlet's finished message, or say why nothing can go.
 
 Add it to a Stet program with `stet add PATH/TO/wirecut news/wirecut`.
 
@@ -27,11 +27,50 @@ Dr. Lee shut the bridge. "It's unsafe. Stay off," she said.
 | `desk.read(text, inseparable, essential_end)` | Scans a story once. `inseparable` is an optional list of byte `Span`s, and the sentences that one touches go out together or not at all. Fails with `BadSpan` if one isn't inside the text. `essential_end` is a byte offset, 0 by default, and nothing goes out without every character that starts before it, other than white space. Fails with `BadEssentialEnd` if it's below 0 or above the text's size. |
 | `story.trim(limit)` | Returns the longest acceptable opening, or none. An opening is acceptable if its last sentence has no tie, and it has the essential part. |
 | `story.trim_each(limits)` | Does the same for each limit. |
+| `story.send(outlet)` | Returns `:sent(message)` or `:unsent(reason)`. See Outlets, below. |
+| `story.send_each(outlets)` | Does the same for each outlet, in order. |
 | `story.sentences` | Each sentence's `start` and `end` in bytes. Its `tie` says why the story can't be cut after it: `:quotation`, `:attribution`, `:editor` or `:title`. |
 
 A limit is `:bytes(n)` of UTF-8, `:characters(n)`, which counts code points, `:utf16_units(n)` or `:words(n)`. A word is a longest run of characters that aren't Unicode white space, so a lone dash is one, and a no-break space parts two.
 
-A story and its openings borrow the text, so none of it is copied.
+A story and its openings borrow the text, so none of it is copied until it goes into a message.
+
+## Outlets
+An outlet has any number of limits, a continuation mark and a credit. Both texts are empty by default.
+
+```stet
+import news/wirecut { Desk, Outlet }
+
+fn main() {
+  // Nothing may go out without the denial, which ends at byte 27.
+  story = Desk.new().read("Lee was held. He denies it. Roads are shut.", essential_end: 27)
+
+  web = Outlet { continuation_mark: " (MORE)", credit: " (AP)" }
+  pager = Outlet { ..web, limits: [:utf16_units(45), :words(10)] }
+  ticker = Outlet { ..web, limits: [:characters(30)] }
+  for answer in story.send_each([web, pager, ticker]) {
+    match answer {
+      :sent(message) => Console.print(message.text)
+      :unsent(reason) => Console.print("{reason}")
+    }
+  }
+}
+```
+```text
+Lee was held. He denies it. Roads are shut. (AP)
+Lee was held. He denies it. (MORE) (AP)
+The shortest acceptable opening, “Lee was held. He denies it.”, needs 39 characters (limit 30) as a message, and without its last sentence it would lose some of the essential part.
+```
+
+A message's `text` is its `opening`, then the mark if it `is_cut`, then the credit. Nothing is put between them, so give each text its own space. They aren't read as copy, and never go out alone. A story is cut if anything but white space is left out, whatever the cause. Each limit counts the whole message, and the outlet gets the longest acceptable opening whose message meets them all.
+
+When nothing can go, the reason is the first of these that applies. Each prints as a sentence for an editor.
+
+| Reason | What it means |
+|-|-|
+| `:blank` | The story has only white space. |
+| `:held_back(tie)` | No opening is acceptable at any length. `tie` is the last sentence's. |
+| `:too_long(report)` | `report.opening` is the shortest acceptable one. `report.broken` has each `limit` that its message breaks, in the outlet's order, with the size that's `needed`. `report.cause` says why it isn't shorter: `:one_sentence`, the `:tie(tie)` of the sentence before its last, or else `:essential_part`. |
 
 ## A desk's own rules
 ```stet
@@ -50,7 +89,7 @@ style.stet describes the lists: titles, abbreviations, exceptions, sentence open
 
 If a feed has a paragraph on each line, use `Style { paragraph_per_line: true }`. A story then has the sentences and ties that it would if each line break (LF or CRLF) were a blank line. Offsets and limits still count the story as given. It's off by default, since wire copy is often wrapped.
 
-demo/main.stet sends one update to five outlets. Build it with `stet build demo/main.stet -o tmp/demo`.
+demo/main.stet sends one update to six outlets. Build it with `stet build demo/main.stet -o tmp/demo`.
 
 ## Limits
 It judges by punctuation and the desk's lists, and not by meaning.
