@@ -1,7 +1,7 @@
-// Reads stories of 8 MB. Each repeats one shape that would take hours if a
-// pass went back over the text for every mark.
+// Reads and sends stories of 8 MB. Each repeats one shape that would take hours if a pass went back
+// over the text for every mark, or measured a whole message for every sentence.
 
-import wirecut { Desk, Span, Style }
+import wirecut { Desk, Limit, Outlet, Span, Style }
 
 const story_size = 8_000_000
 
@@ -48,6 +48,7 @@ const line_shapes = [
 fn main() -> u8 {
   is_right = reads_all(Style { exceptions: ["Oh! My"] }, shapes)
     and reads_all(Style { paragraph_per_line: true }, line_shapes)
+    and sends_all()
   if is_right { 0 } else { 1 }
 }
 
@@ -72,4 +73,37 @@ fn reads_all(style: Style, stories: [(Str, Str, Int)]) -> Bool {
   }
 
   true
+}
+
+// The mark and the credit are each a quarter of the story, and each outlet has room for them and
+// half of it.
+fn sends_all() -> Bool {
+  part = " Go 🎉 on."
+  quarter = part.repeat(story_size / part.size / 4)
+  text = quarter.repeat(4)
+  story = Desk.new().read(text)
+  parts = text.size / part.size
+  limits: List<Limit> = [
+    :bytes(12 * parts),
+    :characters(9 * parts),
+    :utf16_units(10 * parts),
+    :words(3 * parts),
+  ]
+  outlets =
+    limits.map(limit => Outlet { limits: [limit], continuation_mark: quarter, credit: quarter })
+
+  began = Clock.monotonic()
+  answers = story.send_each(outlets)
+  refusal =
+    Desk.new().read(text, essential_end: text.size / 2 + 2).send(Outlet { ..outlets[0], limits })
+  took = Clock.monotonic() - began
+  Console.print("{answers.size + 1} outlets answered in {took}")
+
+  half = text[..text.size / 2]
+  is_right = answers.all(answer => answer is :sent(message) and message.opening == half)
+    and refusal is :unsent(:too_long(report))
+    and report.broken.map(broken => broken.needed - broken.limit.most()) == [12, 9, 10, 3]
+    and took <= 20s
+  if not is_right { Log.line("wrong or slow in sending") }
+  is_right
 }
