@@ -1,5 +1,8 @@
 // Limits, and the size of a text in each of their units.
 
+part proofs/sizes
+
+import ./char_counts
 import ./scan/chars
 
 // The most that an outlet takes. Bytes are UTF-8's, and characters are Unicode code points. A word
@@ -22,9 +25,17 @@ pub fn Limit.with_unit(self, size: Size) -> Text {
   })
 }
 
-pub spec fn Limit.allows(self, text: Str) -> Bool { @size_of(text) <= @most() }
+pub spec fn Limit.allows(self, text: Str) -> Bool {
+  match self {
+    :bytes(most) | :characters(most) | :utf16_units(most) | :words(most) => @size_of(text) <= most
+  }
+}
 
 pub spec fn Limit.size_of(self, text: Str) -> Int {
+  opaque
+
+  claim 0 <= result <= text.size
+
   match self {
     :bytes(_) => text.size
     :characters(_) => text.char_count()
@@ -33,8 +44,16 @@ pub spec fn Limit.size_of(self, text: Str) -> Int {
   }
 }
 
+// How much the suffix adds to the size of a text that ends in a word.
+pub spec fn Limit.size_of_suffix(self, suffix: Str) -> Int {
+  @size_of(suffix) - Int(self is :words(_) and starts_word(suffix, 0))
+}
+
 // How many words start before this offset.
 spec fn words_before(text: Str, offset: Int) -> Int {
+  claim 0 <= result <= max(offset, 0)
+  claim if offset > 0 and starts_word(text, 0) { result > 0 }
+
   if offset <= 0 {
     0
   } else {
@@ -48,7 +67,7 @@ spec fn starts_word(text: Str, offset: Int) -> Bool {
 
 // Returns the text's size in this limit's unit.
 pub fn Limit.measure(self, text: Str) -> Size {
-  claim result == @size_of(text) and result <= text.size
+  claim result == @size_of(text)
 
   match self {
     :bytes(_) => text.size
@@ -60,19 +79,26 @@ pub fn Limit.measure(self, text: Str) -> Size {
 
 // Returns how much the suffix adds to the size of a text that ends in a word.
 pub fn Limit.measure_suffix(self, suffix: Str) -> Size {
+  claim result == @size_of_suffix(suffix)
+
   continues_word = self is :words(_) and not chars.at(suffix, 0).is_space()
   @measure(suffix) - Int(continues_word)
 }
 
 fn count_words(text: Str) -> Size {
-  claim result == words_before(text, text.size) and result <= text.size
+  claim result == words_before(text, text.size)
 
   var count: Size = 0, start = chars.skip_spaces(text, 0)
+  proof no_word_starts(text, 0, start)
   while start < text.size {
     decreases text.size - start
+    invariant count == words_before(text, start)
+      and (start == text.size or starts_word(text, start))
 
+    spec word_start = start
     end = chars.skip(text, start, char => not char.is_space())
     start = chars.skip_spaces(text, end)
+    proof no_word_starts(text, word_start + 1, start)
     count += 1
   }
 

@@ -75,6 +75,7 @@ pub fn Story.send(self, outlet: Outlet) -> Answer {
     any index in 0..@sentences.size { @is_shortest(index) and @describes(report, outlet, index) }
   }
 
+  proof only_last_is_whole(self)
   last = @sentences.last() else return :unsent(:blank)
   shortest = @sentences.find_where(sentence => @is_acceptable(sentence)) else {
     // The whole story has the essential part, so only a tie can hold it back.
@@ -109,7 +110,19 @@ fn Story.count_fitting_all(self, limits: [Limit], suffix: Str) -> Size {
   }
 
   var fitting = @sentences.size
-  for limit in limits {
+  for done, limit in limits {
+    invariant every index, sentence in @sentences {
+      (index < fitting)
+        == every met in limits[..done] { met.allows(@text[..sentence.end] + suffix) }
+    }
+
+    prove every index, sentence in @sentences {
+      limit.size_of(@text[..sentence.end] + suffix)
+        == limit.size_of(@text[..sentence.end]) + limit.size_of_suffix(suffix)
+    } by {
+      suffix_adds_up(self, limit, index, suffix)
+    }
+
     fitting = min(fitting, @count_fitting(limit, limit.measure_suffix(suffix)))
   }
 
@@ -121,6 +134,7 @@ fn Story.too_long(self, outlet: Outlet, index: Size) -> TooLong {
   proved require index < @sentences.size
   claim @describes(result, outlet, index)
 
+  proof only_last_is_whole(self)
   opening = @text[..@sentences[index].end]
   is_cut = index < @sentences.size - 1
   suffix = if is_cut { outlet.continuation_mark + outlet.credit } else { outlet.credit }

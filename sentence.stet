@@ -57,7 +57,11 @@ pub spec fn Sentence.is_inside(self, text: Str) -> Bool {
     and text.is_boundary(@start)
     and text.is_boundary(@end)
     and text.is_boundary(@next_start)
-    and (@next_start == text.size or chars.ends_in_stop(text, @end))
+    and not chars.holding(text, @end - 1).is_space()
+    and (@next_start == text.size
+      or (chars.ends_in_stop(text, @end)
+        and @end < @next_start
+        and not chars.holding(text, @next_start).is_space()))
 }
 
 // Whether they also run to the end of the text.

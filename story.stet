@@ -1,9 +1,10 @@
 // Trims a story whose sentences and ties are known.
 
-part sending
+part sending, proofs/openings
 
+import hint
 import ./char_counts
-import ./limit { Limit }
+import ./limit { Limit, sizes_add_up }
 import ./outlet { Answer, Cause, Message, Outlet, TooLong, broken_limits, lists_broken }
 import ./scan/chars
 import ./sentence { Sentence, Span }
@@ -17,6 +18,7 @@ pub type Story {
   // How many characters the text has up to the end of each sentence.
   char_counts: List<Size>,
 }
+  claim sentence.divide(@text, @sentences) and @essential_end <= @text.size
   claim @char_counts.size == @sentences.size
   claim every index, sentence in @sentences {
     sentence.end <= @text.size
@@ -100,11 +102,23 @@ inline fn Story.longest_opening(self, count: Size) -> Str? {
 }
 
 inline fn Story.is_acceptable(self, last: Sentence) -> Bool {
+  claim if @sentences.has(last) { result == @may_end_with(last) }
+
   last.tie is none and @essential_end <= last.next_start
+}
+
+// Whether the openings that fit are just those with at most this many sentences.
+spec fn Story.fits_up_to(self, count: Int, limit: Limit, reserved: Int) -> Bool {
+  every index, sentence in @sentences {
+    (index < count) == (limit.size_of(@text[..sentence.end]) + reserved <= limit.most())
+  }
 }
 
 // Returns how many sentences fit the limit, when this much of it is reserved for a suffix.
 inline fn Story.count_fitting(self, limit: Limit, reserved: Size) -> Size {
+  claim result <= @sentences.size
+  claim @fits_up_to(result, limit, reserved)
+
   match limit {
     :bytes(most) => @sentences.partition_point(sentence => sentence.end + reserved <= most)
     :characters(most) => @char_counts.partition_point(count => count + reserved <= most)
@@ -115,8 +129,26 @@ inline fn Story.count_fitting(self, limit: Limit, reserved: Size) -> Size {
 // Does the same by measuring each sentence in turn. These sizes aren't kept as the characters' are,
 // since that would slow the reading of every story.
 fn Story.measure_fitting(self, limit: Limit, reserved: Size) -> Size {
+  claim result <= @sentences.size
+  claim @fits_up_to(result, limit, reserved)
+
+  // Inlined, this slows trimming in the other units.
+  hint.no_inline()
   var size: Size = 0, measured_to: Size = 0
   for index, sentence in @sentences {
+    invariant measured_to == if index == 0 { 0 } else { @sentences[index - 1].end }
+    invariant size == limit.size_of(@text[..measured_to])
+    invariant every earlier in 0..index {
+      limit.size_of(@text[..@sentences[earlier].end]) + reserved <= limit.most()
+    }
+
+    proof if index > 0 { openings_grow(self, limit, index - 1, index) }
+    prove every later in index + 1..@sentences.size {
+      limit.size_of(@text[..sentence.end]) <= limit.size_of(@text[..@sentences[later].end])
+    } by {
+      openings_grow(self, limit, index, later)
+    }
+
     // A space follows each sentence, so no word is counted twice.
     size += limit.measure(@text[measured_to..sentence.end])
     if size + reserved > limit.most() { return index }
