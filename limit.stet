@@ -89,7 +89,6 @@ fn count_words(text: Str) -> Size {
   claim result == words_before(text, text.size)
 
   var count: Size = 0, start = chars.skip_spaces(text, 0)
-  proof no_word_starts(text, 0, start)
   while start < text.size {
     decreases text.size - start
     invariant count == words_before(text, start)

@@ -110,12 +110,7 @@ fn Story.count_fitting_all(self, limits: [Limit], suffix: Str) -> Size {
   }
 
   var fitting = @sentences.size
-  for done, limit in limits {
-    invariant every index, sentence in @sentences {
-      (index < fitting)
-        == every met in limits[..done] { met.allows(@text[..sentence.end] + suffix) }
-    }
-
+  for limit in limits {
     prove every index, sentence in @sentences {
       limit.size_of(@text[..sentence.end] + suffix)
         == limit.size_of(@text[..sentence.end]) + limit.size_of_suffix(suffix)
@@ -134,7 +129,6 @@ fn Story.too_long(self, outlet: Outlet, index: Size) -> TooLong {
   proved require index < @sentences.size
   claim @describes(result, outlet, index)
 
-  proof only_last_is_whole(self)
   opening = @text[..@sentences[index].end]
   is_cut = index < @sentences.size - 1
   suffix = if is_cut { outlet.continuation_mark + outlet.credit } else { outlet.credit }

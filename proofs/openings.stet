@@ -13,8 +13,6 @@ proof fn openings_grow(story: Story, limit: Limit, earlier: Int, later: Int) {
 
   suffix_adds_up(story, limit, earlier, story.text[from..to])
   chars.same_chars(story.text, from, story.text[from..to])
-  prove chars.holding(story.text, from).is_space()
-  prove story.text[..from] + story.text[from..to] == story.text[..to]
 }
 
 proof fn suffix_adds_up(story: Story, limit: Limit, index: Int, suffix: Str) {

@@ -6,7 +6,6 @@ pub proof fn sizes_add_up(limit: Limit, text: Str, suffix: Str) {
   require not chars.holding(text, text.size - 1).is_space()
   claim limit.size_of(text + suffix) == limit.size_of(text) + limit.size_of_suffix(suffix)
 
-  utf8_join(text, suffix)
   char_counts.counts_add_up(text + suffix, text.size, text.size + suffix.size)
   utf16_join(text, suffix)
   words_of_piece(text + suffix, 0, text, text.size)
