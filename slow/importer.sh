@@ -15,7 +15,7 @@ rm -f src/main.tests
 cat > src/main.stet <<'END'
 must only panic explicitly
 
-import news/wirecut { Desk }
+import news/wirecut { Desk, Outlet }
 
 fn sent_size(desk: Desk, text: Str) -> Int {
   claim if succeeds { result <= min(text.size, 50) }
@@ -24,6 +24,17 @@ fn sent_size(desk: Desk, text: Str) -> Int {
   story.trim(:bytes(50))?.size else 0
 }
 
-fn main() { Console.print("{sent_size(Desk.new(), "Dr. Lee left.")}") }
+fn message_size(desk: Desk, text: Str) -> Int {
+  claim if succeeds { result <= 50 }
+
+  story = desk.read(text)
+  outlet = Outlet { limits: [:bytes(50), :words(9)], continuation_mark: " (MORE)", credit: " (AP)" }
+  if story.send(outlet) is :sent(message) { message.text.size } else { 0 }
+}
+
+fn main() {
+  desk = Desk.new()
+  Console.print("{sent_size(desk, "Dr. Lee left.")} {message_size(desk, "Dr. Lee left.")}")
+}
 END
 stet prove --thorough
