@@ -113,20 +113,25 @@ These are the best times on one core of a shared Intel Xeon with AVX-512. With o
 | bench/odd.stet | An update of 13 bytes | 0.13 µs |
 | bench/odd.stet | 3 KB of Russian, where every stop needs the full rules | 5.6 µs |
 
+A limit in bytes or characters takes a binary search. One in UTF-16 units or words is counted when it's used, in time that's linear in the story, so reading doesn't pay for it. Sending also measures the outlet's two texts for each limit.
+
 A desk with 200 exceptions holds about 55 KB. Past a few hundred titles, abbreviations and exceptions of its own, more and more stops go to the full rules, which are slower but give the same answers. They all do if an exception starts with a period that could end a sentence, as ". Go" does.
 
 ## What's proved
-These hold for any story and any desk. The claims are in wirecut.stet, story.stet and proved.stet.
-- A trimmed story is an exact prefix of the original, and is within its limit, in bytes or in characters.
-- It ends with an untied sentence, and no longer such opening fits. It's none only if none of them fits.
+These hold for any story and any desk. The claims are in wirecut.stet, story.stet, sending.stet and proved.stet.
+- A trimmed story is an exact prefix of the original, and is within its limit, in any of the four units.
+- It ends with an untied sentence and has all of the essential part, and no longer such opening fits. It's none only if none of them fits.
 - Its last word is never one of the style's titles, whatever marks follow that word. That covers every spelling that matches the title a character at a time, by the code's own rule for case and apostrophes (see style.stet).
-- It never stops between two sentences that an editor's span joins. A span is refused exactly when it's backward or outside the text.
+- It never stops between two sentences that an editor's span joins. A span is refused exactly when it's backward or outside the text. Otherwise a story is refused exactly when its essential offset is outside it.
 - The sentences and the quotations are exactly those that come from trying the full rules at every byte. So the masks lose no mark, even at the edge of a block or a batch, and a sure glance always gives the full rules' answer. The proof uses the code's own rules for endings and for a mark's role, so it doesn't show that those are good ones, or that they find any ending.
 - It never stops between two sentences that one of those quotations joins, or at the end of a story that leaves one open.
 - Apart from those rules, it never stops after a mark that plainly opens a quotation, unless a later mark could close it. For a double or angled one, that's any mark of its own kind, and for a single one, any mark at all but an apostrophe inside a word. Two backticks count as a double mark, and so do two apostrophes anywhere after those. Whether that mark really closes it is only tested. A mark plainly opens one if it's an opening or straight mark with a space or a bracket before it and no space after it. A single one mustn't come before a listed elision, or just one or two digits.
 - If a closed quotation has all the words of its sentences, and is the last one in them, it's tied to a neighboring sentence, if there is one. That's one in its own paragraph if there's such a one. If two are equally near, it's tied to each that has a speech verb outside quotations. That doesn't show that the neighbor says who spoke.
 - No sentence is tied without its reason: it ends in a title, the cut would split a quotation or an editor's span, or it's beside a closed quotation that no words follow, and no unquoted word runs straight into.
-- Nothing in the package panics, unless memory runs out, and reading always finishes. Some 55 guards are still compiled in, and each is proved never to fail.
+- A message starts with an exact prefix of the story that ends with an untied sentence and has all of the essential part, so the rules above for where a trimmed story stops hold for it too. The mark follows exactly when more than white space was left out, and then the credit.
+- The whole message is within every one of its outlet's limits, and no longer acceptable opening's message is. You get a reason only if there's no such message.
+- The reason is the first that applies, and its tie, opening, broken limits, sizes and cause are as Outlets says above.
+- Nothing in the package panics, unless memory runs out, and reading and sending always finish. Some 60 guards are still compiled in, and each is proved never to fail.
 
 A program that imports the package proves some of this again, which adds about 20 s to its first `stet prove`. After you change a proof, run slow/importer.sh to see that such a program still passes.
 
@@ -137,4 +142,5 @@ A program that imports the package proves some of this again, which adds about 2
 - That the rule for a title's spellings takes in accented capitals, both apostrophes, and the SS of ß.
 - That a story with a paragraph on each line reads as it would with blank lines.
 - Which entries `Desk.new` refuses, and that the lists other than titles are taken in as they were given.
-- That reading takes linear time, on 8 MB of awkward copy (test/large.stet).
+- The sentence that a reason prints as.
+- That reading takes linear time, on 8 MB of awkward copy, and that sending does, on 8 MB with a mark and a credit of 2 MB each (test/large.stet).
