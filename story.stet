@@ -2,7 +2,6 @@
 
 part sending, proofs/openings
 
-import hint
 import ./char_counts
 import ./limit { Limit, sizes_add_up }
 import ./outlet { Answer, Cause, Message, Outlet, TooLong, broken_limits, lists_broken }
@@ -132,8 +131,6 @@ fn Story.measure_fitting(self, limit: Limit, reserved: Size) -> Size {
   claim result <= @sentences.size
   claim @fits_up_to(result, limit, reserved)
 
-  // Inlined, this slows trimming in the other units.
-  hint.no_inline()
   var size: Size = 0, measured_to: Size = 0
   for index, sentence in @sentences {
     invariant measured_to == if index == 0 { 0 } else { @sentences[index - 1].end }
