@@ -110,7 +110,7 @@ These are the best times on one core of a shared Intel Xeon with AVX-512. With o
 |-|-|-|
 | bench/day.stet | A day's 20,000 made-up updates, fifty times, for twelve outlets | 1.6 s, or 1.6 µs an update |
 | bench/main.stet | A 3 KB story that's dense with abbreviations | 2 µs, over 50 times as fast as the plain scan |
-| bench/odd.stet | An update of 13 bytes | 0.13 µs |
+| bench/odd.stet | An update of 13 bytes | 0.14 µs |
 | bench/odd.stet | 3 KB of Russian, where every stop needs the full rules | 5.6 µs |
 
 A limit in bytes or characters takes a binary search. One in UTF-16 units or words is counted when it's used, in time that's linear in the story, so reading doesn't pay for it. Sending also measures the outlet's two texts for each limit.
