@@ -1,7 +1,9 @@
 # Notes
 
 ## Open questions
-None. README.md lists the limits that the owner has accepted.
+- **Should an editor's ending be able to overrule a title, as in `He has MS. Doctors agree.`?** The ticket says that a story can be cut at any ending that's given, but rules 4 to 6 and 9 outrank it. So such an ending is accepted and shows in the sentences, but it's tied, and no story is cut there. The same goes for one inside a quotation, or between a lone quotation and its attribution.
+
+README.md lists the limits that the owner has accepted.
 
 ## Rules that must always hold
 1. What an outlet gets is the start of my story, byte for byte. A message adds the continuation mark exactly when the story was cut, then the credit, and nothing else.
@@ -13,12 +15,15 @@ None. README.md lists the limits that the owner has accepted.
 7. The fast scan finds the same boundaries as a plain one.
 8. If my desk has a paragraph on each line, a story has the same cuts as it would with blank lines between its lines.
 9. Nothing goes out, by sending or by trimming, without all of the essential part.
+10. Giving an ending never removes or moves one that was found, and adds none that I didn't give. Rules 1 to 9 hold whichever endings I give.
+11. The order of my endings, and any repeats, make no difference to a story that's accepted.
+12. A story with no endings given pays nothing for them, in its answers or its speed.
 
 ## Other rules
 - A paragraph starts after a blank line, or at an indented line. A bare line break is taken as wrapping, unless the style has `paragraph_per_line`.
 - A sentence ends at `.`, `!`, `?` or `…`, with any closing quotation marks and brackets, before a space and a word that doesn't start in lowercase, or before a new paragraph. So a headline or a dateline is part of the first sentence.
 - After an abbreviation, an initial or a form like "p.m.", it ends only before a listed opener or a new paragraph. An opener doesn't count in capitals ("the U.S. IT sector"), nor does "A" or "I" before a word in capitals. "St." is an abbreviation, and so is a title in lowercase, such as "rep."
-- A title blocks an ending whatever marks follow it, even at the end of a paragraph or of the story.
+- A title blocks an ending whatever marks follow it, even at the end of a paragraph or of the story. If an editor gives one there, the sentence ends, with the tie `:title`.
 - A title's capitals keep their accents, and are Unicode's usual ones. So "Dña." doesn't match "DNA.", nor i the Turkish İ, unless that spelling is listed too.
 - An ellipsis ends a sentence only before a closing mark or a new paragraph, and a desk's exception only before a new paragraph.
 - An opener may have marks before its word, as 'Tis does, and an elision may have its apostrophe further in, as rock-'n does. One with any other mark could never match, and is refused.
@@ -41,5 +46,7 @@ None. README.md lists the limits that the owner has accepted.
 - A story with no final period can be sent whole, since copy often ends in a credit line. If it stops inside a quotation or after a title, it's trimmed back even though it fits.
 - An opening keeps the story's leading spaces and has no trailing ones. A blank story, or a limit of zero or less, gets none.
 - An essential offset may fall inside a character, which is then essential. If a span and the offset are both bad, the error is the span's.
+- An editor's ending overrules the rules above for where a sentence ends, and ties are then worked out as if it had been found. So it can change which neighbor a quotation keeps, and tie or free a cut nearby.
+- The closing marks that an editor's ending may follow are those of any ending: `"`, `'`, `”`, `’`, `»`, `)` and `]`.
 - A mark or a credit with no space before it runs into the word that it follows, so `said.…` is one word.
 - "Too long" gives what the shortest acceptable opening needs, even if the whole story would need less because it has no mark. Printed, it quotes all of that opening.
