@@ -8,7 +8,7 @@ pub data Sentence { start: Size, end: Size, next_start: Size, tie: Tie? = none }
 
 // Why a story can't be cut after a sentence. If there are several reasons, it's the first of them.
 pub type Tie =
-  // The story itself breaks off after a title.
+  // Its last word is a title, since the story breaks off there or an editor gave that ending.
   | title
   // It ends inside a quotation.
   | quotation

@@ -10,7 +10,8 @@ import ./limit
 import ./outlet
 import ./scan/attribution
 import ./scan/chars
-import ./scan/endings
+import ./scan/endings as ending_rules
+import ./scan/given_endings
 import ./scan/glance { Glance }
 import ./scan/lexicon { Lexicon }
 import ./scan/marks { Batch }
@@ -23,6 +24,7 @@ import ./style
 
 pub type Style = style.Style
 pub type BadEntry = lexicon.BadEntry
+pub type BadEnding = given_endings.BadEnding
 pub type Sentence = sentence.Sentence
 pub type Tie = sentence.Tie
 pub type Span = sentence.Span
@@ -74,7 +76,7 @@ pub spec fn Desk.ends_in_title(self, text: Str, end: Size) -> Bool {
   require text.size <= Size.max_items()
 
   any title: Text {
-    @has_title(title) and endings.has_last_word(text, end, title)
+    @has_title(title) and ending_rules.has_last_word(text, end, title)
   }
 }
 
@@ -83,7 +85,7 @@ spec fn Desk.plain_layout(self, text: Str) -> attribution.Layout {
   require text.size <= Size.max_items()
 
   quoted = quotations.plain_quotations(text, @lexicon)
-  sentences = sentence.with_ties(endings.plain_sentences(text, @lexicon), quoted, :quotation)
+  sentences = sentence.with_ties(ending_rules.plain_sentences(text, @lexicon), quoted, :quotation)
   attribution.Layout { text, sentences, quotations: quoted, lexicon: @lexicon }
 }
 
@@ -102,8 +104,17 @@ pub fn Desk.new(house_style: Style = Style {}) -> Desk fails BadEntry {
 // result for every outlet. The sentences that a span of `inseparable` touches are sent together or
 // not at all. Spans may overlap, and be in any order. Nothing is sent without every character that
 // starts before the byte offset `essential_end`, other than white space.
-pub fn Desk.read(self, text: Str, inseparable: [Span] = [], essential_end: Int = 0) -> Story
-    fails BadSpan | BadEssentialEnd {
+//
+// A sentence also ends at each byte offset in `endings`, which may be in any order and may repeat.
+// Each has to be just past a stop and its closing marks, with white space next, or else be the end
+// of the last sentence. It's tied as one that was found would be, and also if it follows a title.
+pub fn Desk.read(
+  self,
+  text: Str,
+  inseparable: [Span] = [],
+  essential_end: Int = 0,
+  endings: [Int] = [],
+) -> Story fails BadSpan | BadEssentialEnd | BadEnding {
   claim terminates
   claim (fails BadSpan) == inseparable.any(span => not (0 <= span.start <= span.end <= text.size))
   claim fails == (fails BadSpan or not (0 <= essential_end <= text.size))
@@ -149,12 +160,20 @@ pub fn Desk.read(self, text: Str, inseparable: [Span] = [], essential_end: Int =
 
   Found { sentences: untied, quoted } = @scan(text)
   var sentences = untied
+  if not endings.is_empty() {
+    sentences = given_endings.split(text, sentences, given_endings.checked(text, endings))
+  }
+
   proof plain_sentences_are_sound(text, @lexicon)
   proof quotations.plain_quotations_are_sound(text, @lexicon)
   sentence.tie_spans(edit sentences, quoted, :quotation)
   attribution.tie(edit sentences, text, quoted, @lexicon, @verbs)
   spec attributed = sentences
   sentence.tie_spans(edit sentences, inseparable.sorted_by(span => span.start), :editor)
+
+  // The scan finds no ending after a title, but an editor may give one. This comes last, so that it
+  // doesn't hide from the attribution rules that a quotation goes on.
+  if not endings.is_empty() { given_endings.tie_titles(edit sentences, text, @lexicon) }
   proof attribution.more_ties_strand_nothing(plain, quoted.size, attributed, sentences)
   proof cuts_are_safe(self, text, sentences)
   story.new(text, sentences, essential_end)
@@ -164,7 +183,7 @@ data Found { sentences: List<Sentence>, quoted: List<Span> }
 
 fn Desk.scan(self, text: Str) -> Found {
   claim sentence.divide(text, result.sentences)
-  claim result.sentences == endings.plain_sentences(text, @lexicon)
+  claim result.sentences == ending_rules.plain_sentences(text, @lexicon)
   claim result.quoted == quotations.plain_quotations(text, @lexicon)
   claim terminates
 
