@@ -1,7 +1,7 @@
 // Compares the package with the plain scan, on jumbles of everything that a rule mentions.
 
 import random
-import wirecut { Desk, Outlet, Sentence, Span, Style }
+import wirecut { BadEnding, Desk, Outlet, Sentence, Span, Style }
 import ../bench/wire
 import ./plain
 import ./plain_sending
@@ -51,15 +51,22 @@ fn spans_in(edit rng: random.Rng, text: Str) -> List<Span> {
   spans
 }
 
+// They're in no order, and some repeat.
+fn endings_in(edit rng: random.Rng, text: Str) -> List<Int> {
+  possible = plain.possible_endings(text)
+  List.filled_by(rng.below(2 * possible.size + 1), _ => possible[rng.below(possible.size)])
+}
+
 fn expect_agreement(
   desk: Desk,
   style: Style,
   text: Str,
   inseparable: [Span] = [],
   essential_end: Int = 0,
+  endings: [Int] = [],
 ) {
-  story = desk.read(text, inseparable, essential_end)
-  sentences = plain.read(text, style, inseparable)
+  story = desk.read(text, inseparable, essential_end, endings)
+  sentences = plain.read(text, style, inseparable, endings)
   expect (text, story.sentences) == (text, sentences)
 
   for sentence in sentences {
@@ -77,6 +84,17 @@ test "jumbled copy has the plain scan's boundaries" (seed: u64) {
     inseparable = spans_in(edit rng, text)
     expect_agreement(desk, house_style, text, inseparable)
     expect_agreement(desk, house_style, text, inseparable, rng.below(text.size + 1))
+  }
+}
+
+test "so has copy with an editor's endings" (seed: u64, paragraph_per_line: Bool) {
+  style = Style { ..house_style, paragraph_per_line }
+  desk = Desk.new(style)
+  var rng = random.new(seed)
+  for _ in 0..5 {
+    text = jumble(edit rng)
+    (inseparable, endings) = (spans_in(edit rng, text), endings_in(edit rng, text))
+    expect_agreement(desk, style, text, inseparable, rng.below(text.size + 1), endings)
   }
 }
 
@@ -252,6 +270,21 @@ test "a quotation in backticks has the ties that it would in curly marks" (seed:
   }
 }
 
+test "an ending is refused exactly when the plain scan has no place for it" (seed: u64) {
+  desk = Desk.new(house_style)
+  var rng = random.new(seed)
+  text = jumble(edit rng).first_bytes(rng.below(150))
+  possible = plain.possible_endings(text)
+  for offset in -1..=text.size + 1 {
+    if possible.has(offset) {
+      expect desk.read(text, endings: [offset]).sentences.any(sentence => sentence.end == offset)
+    } else {
+      endings = endings_in(edit rng, text) + [offset, -2, offset]
+      expect desk.read(text, endings: endings) fails BadEnding(error) and error.offset == offset
+    }
+  }
+}
+
 // A jumble is mostly tied together, and these make stories with many cuts.
 const update_pieces = [
   "It fell. ",
@@ -303,7 +336,8 @@ test "each outlet gets the answer that comes from trying every message" (seed: u
     }
 
     essential_end = if round % 2 == 0 { rng.below(text.size + 1) } else { 0 }
-    story = desk.read(text, spans_in(edit rng, text), essential_end)
+    endings = if round % 3 == 2 { endings_in(edit rng, text) } else { [] }
+    story = desk.read(text, spans_in(edit rng, text), essential_end, endings)
     outlets = List.filled_by(8, _ => outlet_for(edit rng, text, story.sentences))
     expected =
       outlets.map(outlet => plain_sending.send(text, story.sentences, essential_end, outlet))

@@ -4,6 +4,7 @@
 import random
 import unicode
 import wirecut { Desk, Outlet, Style }
+import ./plain
 
 // No part may be cut inside. < and > stand for the story's quotation marks, and a part is put on a
 // line of its own if it has a standalone quotation.
@@ -63,6 +64,29 @@ test "every limit gets the most whole parts that fit" (seed: u64) {
     expect story.trim(:bytes(limit)) == by_bytes.map(cut => text[..cut])
     expect story.trim(:characters(limit)) == by_characters.map(cut => text[..cut])
   }
+}
+
+// The parts' only stops that are outside quotations, and follow no title, but end no part.
+const abbreviated = ["B.", "p.m.", "U.S.", "St.", "Jan."]
+
+test "an ending at every stop strands no quotation or title, in whatever order" (seed: u64) {
+  var rng = random.new(seed)
+  Written { text, cuts } = write(edit rng)
+  var endings = plain.possible_endings(text)
+  expected =
+    endings.filter(end => cuts.has(end) or abbreviated.any(word => text[..end].ends_with(word)))
+  story = Desk.new().read(text, endings: endings)
+  expect story.sentences.map(cut => cut.end) == endings
+  for cut in story.sentences {
+    // Parted from `Sen. Ng asked.`, this quotation stands alone, and may keep both its neighbors.
+    rest = text[cut.next_start..].first_bytes(30).replace("\n", " ")
+    if cut.tie == :attribution and rest.contains("We ran. We didn't") { continue }
+    expect (text[..cut.end], cut.tie is none) == (text[..cut.end], expected.has(cut.end))
+  }
+
+  endings = endings + endings[..rng.below(endings.size)]
+  rng.shuffle(edit endings)
+  expect Desk.new().read(text, endings: endings).sentences == story.sentences
 }
 
 test "a charge never goes out without its denial, or as if it were the whole story" (seed: u64) {

@@ -75,31 +75,53 @@ pub fn is_acceptable(text: Str, last: Sentence, essential_end: Int) -> Bool {
   last.tie is none
 }
 
-pub fn read(text: Str, style: Style, inseparable: [Span] = []) -> List<Sentence> {
-  var all = split(text, style)
-  if edit all.last() is some(last) and ends_in_title(text, style) { last.tie = :title }
+// Returns every offset that an editor may give as an ending.
+pub fn possible_endings(text: Str) -> List<Int> {
+  all = tokens(text)
+  all
+    .filter(token => token == all.last() or is_any(last_char(parts_of(text, token).0), ".!?…"))
+    .map(token => token.end)
+}
+
+// Returns a token's body, and the closing marks after that.
+fn parts_of(text: Str, token: Token) -> (Str, Str) {
+  unicode.split_suffix_where(text[token.start..token.end], c => is_any(c, `"'”’»)]`))
+}
+
+pub fn read(
+  text: Str,
+  style: Style,
+  inseparable: [Span] = [],
+  endings: [Int] = [],
+) -> List<Sentence> {
+  var all = split(text, style, endings)
   quoted = plain_quotes.quoted_bytes(text, style)
-  for edit sentence in all {
-    if sentence.tie is none and quoted[sentence.end] { sentence.tie = :quotation }
-  }
-
-  for index in plain_attribution.tied(text, all, quoted, style) { all[index].tie = :attribution }
-  for edit sentence in all {
-    is_marked =
-      inseparable.any(span => span.start < sentence.end and span.end > sentence.next_start)
-
-    if sentence.tie is none and is_marked { sentence.tie = :editor }
+  attributed = plain_attribution.tied(text, all, quoted, style)
+  for index in 0..all.size {
+    Sentence { end, next_start, .. } = all[index]
+    all[index].tie = if ends_in_title(text[..end], style) {
+      :title
+    } else if quoted[end] {
+      :quotation
+    } else if attributed.has(index) {
+      :attribution
+    } else if inseparable.any(span => span.start < end and span.end > next_start) {
+      :editor
+    } else {
+      none
+    }
   }
 
   all
 }
 
-fn split(text: Str, style: Style) -> List<Sentence> {
+fn split(text: Str, style: Style, endings: [Int]) -> List<Sentence> {
   var found = List<Sentence>(), first = 0
   all = tokens(text)
   for index, token in all {
     next = all.get(index + 1)
-    if next is some(following) and not ends_sentence(text, token, following, style) { continue }
+    runs_on = next is some(following) and not ends_sentence(text, token, following, style)
+    if runs_on and not endings.has(token.end) { continue }
     found.push(Sentence {
       start: all[first].start,
       end: token.end,
@@ -113,8 +135,7 @@ fn split(text: Str, style: Style) -> List<Sentence> {
 }
 
 fn ends_sentence(text: Str, token: Token, next: Token, style: Style) -> Bool {
-  (body, closers) =
-    unicode.split_suffix_where(text[token.start..token.end], c => is_any(c, `"'”’»)]`))
+  (body, closers) = parts_of(text, token)
   stop = last_char(body)
   if not is_any(stop, ".!?…") { return false }
   mark = token.start + body.size - stop.utf8_size()
