@@ -46,7 +46,7 @@ README.md lists the limits that the owner has accepted.
 - A story with no final period can be sent whole, since copy often ends in a credit line. If it stops inside a quotation or after a title, it's trimmed back even though it fits.
 - An opening keeps the story's leading spaces and has no trailing ones. A blank story, or a limit of zero or less, gets none.
 - An essential offset may fall inside a character, which is then essential. If a span and the offset are both bad, the error is the span's.
-- An editor's ending overrules the rules above for where a sentence ends, and ties are then worked out as if it had been found. So it can change which neighbor a quotation keeps, and tie or free a cut nearby.
+- An editor's ending overrules the rules above for where a sentence ends, and ties are then worked out as if it had been found. So it can change which neighbor a quotation keeps, and tie or free a cut nearby. But a neighbor that follows the quotation isn't let go for lack of a speech verb if the editor ended it after a title, as in `Dr. Lee said so.`
 - The closing marks that an editor's ending may follow are those of any ending: `"`, `'`, `”`, `’`, `»`, `)` and `]`.
 - A mark or a credit with no space before it runs into the word that it follows, so `said.…` is one word.
 - "Too long" gives what the shortest acceptable opening needs, even if the whole story would need less because it has no mark. Printed, it quotes all of that opening.

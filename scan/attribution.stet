@@ -252,8 +252,19 @@ inline fn Scan.likely_sides(self, quote: Passage) -> Sides {
     before: speaks.before,
     after: speaks.after
       or (near.after and @is_question_or_cry(quote))
-      or not @has_speech_verb(previous, @below_headline(previous, @end(previous))),
+      or not @has_speech_verb(previous, @below_headline(previous, @end(previous)))
+      or @is_split_at_title(next),
   }
+}
+
+// Whether an editor ended it after a title, as in `Dr. Lee said so.` Its verb may be yet to come.
+fn Scan.is_split_at_title(self, passage: Passage) -> Bool {
+  proved require @has(passage)
+
+  if passage.last == @sentences.size - 1 { return false }
+  word_end =
+    chars.skip_back(@text, @end(passage), @start(passage), char => not chars.is_in_word(char))
+  word_end > @start(passage) and @lexicon.has(:title, @text, word_end)
 }
 
 // The sides on which it has a neighbor in its own paragraph.

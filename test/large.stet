@@ -45,9 +45,23 @@ const line_shapes = [
   ("", "1. Inc.\n", 1),
 ]
 
+// Each is a start, a part that's repeated with an ending given before its last byte, and how many
+// sentences each repeat then adds.
+const ended_shapes = [
+  ("", "It was 5 p.m. ", 1),
+  ("", "Go. it fell. ", 1),
+  ("A", ". ", 1),
+  ("Dr", ". ", 1),
+  ("", "“Ask Dr.” ", 1),
+  ("Dr", "«.» ", 1),
+  ("", "Ng said no. \"Go.\" Dr. ", 3),
+  ("“", "and on. ", 1),
+]
+
 fn main() -> u8 {
   is_right = reads_all(Style { exceptions: ["Oh! My"] }, shapes)
     and reads_all(Style { paragraph_per_line: true }, line_shapes)
+    and ends_all()
     and sends_all()
   if is_right { 0 } else { 1 }
 }
@@ -73,6 +87,34 @@ fn reads_all(style: Style, stories: [(Str, Str, Int)]) -> Bool {
   }
 
   true
+}
+
+// The endings are given backward.
+fn ends_all() -> Bool {
+  for (start, part, sentences_each) in ended_shapes {
+    repeats = story_size / part.size
+    text = start + part.repeat(repeats)
+    endings = List.filled_by(repeats, index => text.size - 1 - index * part.size)
+    if not splits_into(text, endings, repeats * sentences_each) { return false }
+  }
+
+  // One ending is given a million times, between long rows of closing marks and spaces.
+  first = "A." + ")".repeat(story_size / 2)
+  splits_into("{first}{" ".repeat(story_size / 2)}b", List.filled(1_000_000, first.size), 2)
+}
+
+fn splits_into(text: Str, endings: [Int], count: Int) -> Bool {
+  began = Clock.monotonic()
+  story = Desk.new().read(text, endings: endings)
+  took = Clock.monotonic() - began
+  Console.print("{story.sentences.size} sentences from {endings.size} endings, in {took}")
+
+  is_right = story.sentences.size == count and took <= 20s
+  if not is_right {
+    Log.line("wrong or slow with endings in {text.first_bytes(30)}")
+  }
+
+  is_right
 }
 
 // The mark and the credit are each a quarter of the story, and each outlet has room for them and

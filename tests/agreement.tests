@@ -270,6 +270,32 @@ test "a quotation in backticks has the ties that it would in curly marks" (seed:
   }
 }
 
+const speakers_pieces = [
+  "Ng said no.",
+  "Lee left.",
+  "Dr.",
+  "at 5 p.m.",
+  "he said.",
+  "…",
+  "\"Go.\"",
+  "\"Why?\"",
+  "“Ask Dr.”",
+  "“Run at 5 p.m. Hide.”",
+]
+
+test "so has copy in which those endings come between quotations and speakers" (seed: u64) {
+  desk = Desk.new(house_style)
+  var rng = random.new(seed)
+  for _ in 0..20 {
+    text = List
+      .filled_by(rng.below(9), _ => {
+        pick(edit rng, speakers_pieces) + pick(edit rng, [" ", " ", "\n\n"])
+      })
+      .join("")
+    expect_agreement(desk, house_style, text, endings: endings_in(edit rng, text))
+  }
+}
+
 test "an ending is refused exactly when the plain scan has no place for it" (seed: u64) {
   desk = Desk.new(house_style)
   var rng = random.new(seed)

@@ -120,6 +120,16 @@ test "a quotation that an ending leaves alone is tied to its attribution" {
   expect ties(`Lee told the Dr.| "We will rebuild."`) == [:title, none]
 }
 
+test "an ending after a speaker's title doesn't part a quotation from that speaker" {
+  expect ties(`Ng said no. "We will rebuild." Dr.| Lee said so.`)
+    == [:attribution, :attribution, :title, none]
+  expect ties(`Ng said no. "We will rebuild." Then Lt.| Gov.| Lee said so.`)
+    == [:attribution, :attribution, :title, :title, none]
+
+  // A story that breaks off there has no speaker to keep.
+  expect ties(`Ng said no. "We will rebuild." Dr.|`) == [:attribution, none, :title]
+}
+
 test "spans and the essential part hold at an ending that's given" {
   desk = Desk.new()
   expect desk.read(fire, [Span { start: 20, end: 28 }], 0, [24]).sentences[0].tie == :editor

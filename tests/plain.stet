@@ -197,7 +197,7 @@ fn wraps_abbreviation(text: Str, style: Style) -> Bool {
   false
 }
 
-fn ends_in_title(before: Str, style: Style) -> Bool {
+pub fn ends_in_title(before: Str, style: Style) -> Bool {
   is_at_title(unicode.split_suffix_where(before, c => not is_word_char(c)).0, style)
 }
 

@@ -73,8 +73,14 @@ pub fn tied(text: Str, sentences: [Sentence], quoted: [Bool], style: Style) -> L
 
     (body, _) = unicode.split_suffix_where(text[..end], c => is_any(c, `"'”’»)]`))
     runs_on = after >= 2 and is_any(last_char(body), "?!")
+    may_name_speaker = passages.get(last + 1) is some(next)
+      and last + 2 < passages.size
+      and before / 2 == after / 2
+      and plain.ends_in_title(text[next.start..next.end], style)
     if before >= max(after, 0) { found.push(passages[first - 1].last) }
-    if after >= max(before - from_headline, 0) or runs_on { found.push(passages[last].last) }
+    if after >= max(before - from_headline, 0) or runs_on or may_name_speaker {
+      found.push(passages[last].last)
+    }
   }
 
   found
