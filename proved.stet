@@ -1,7 +1,7 @@
 // SPEC.md's promises, for the whole way from a desk's style to what an outlet gets.
 
 import ./scan/chars
-import ./scan/endings { has_last_word }
+import ./scan/endings as ending_rules { has_last_word }
 import ./wirecut { Desk, Limit, Outlet, Span, Style }
 
 pub fn trim(
@@ -9,6 +9,7 @@ pub fn trim(
   text: Str,
   inseparable: [Span],
   essential_end: Int,
+  endings: [Int],
   limit: Limit,
 ) -> Text? {
   claim if succeeds and result is some(opening) {
@@ -26,7 +27,7 @@ pub fn trim(
   }
 
   desk = Desk.new(style)
-  story = desk.read(text, inseparable, essential_end)
+  story = desk.read(text, inseparable, essential_end, endings)
   opening = try story.trim(limit)
   Text(opening)
 }
@@ -37,6 +38,7 @@ pub fn send(
   text: Str,
   inseparable: [Span],
   essential_end: Int,
+  endings: [Int],
   outlet: Outlet,
 ) -> (Text, Text)? {
   claim if succeeds and result is some((opening, message)) {
@@ -60,7 +62,7 @@ pub fn send(
   }
 
   desk = Desk.new(style)
-  story = desk.read(text, inseparable, essential_end)
+  story = desk.read(text, inseparable, essential_end, endings)
   :sent(message) = story.send(outlet) else return none
   (Text(message.opening), message.text)
 }

@@ -80,13 +80,23 @@ pub spec fn Desk.ends_in_title(self, text: Str, end: Size) -> Bool {
   }
 }
 
-// What a scan finds that tries the full rules at every offset, with no masks or shortcuts.
-spec fn Desk.plain_layout(self, text: Str) -> attribution.Layout {
+// A story as the attribution rules get it: these sentences, before any tie that comes later, and
+// the quotations that a scan finds by trying the full rules at every offset.
+spec fn Desk.plain_layout(self, text: Str, sentences: [Sentence]) -> attribution.Layout {
   require text.size <= Size.max_items()
 
   quoted = quotations.plain_quotations(text, @lexicon)
-  sentences = sentence.with_ties(ending_rules.plain_sentences(text, @lexicon), quoted, :quotation)
-  attribution.Layout { text, sentences, quotations: quoted, lexicon: @lexicon }
+  tied = sentence.with_ties(sentences.map(cut => as_scanned(text, cut)), quoted, :quotation)
+  attribution.Layout { text, sentences: tied, quotations: quoted, lexicon: @lexicon }
+}
+
+// A scan only ties a story's last sentence, and only for a title.
+spec fn as_scanned(text: Str, cut: Sentence) -> Sentence {
+  if cut.next_start == text.size and cut.tie == :title {
+    cut
+  } else {
+    Sentence { ..cut, tie: none }
+  }
 }
 
 pub fn Desk.new(house_style: Style = Style {}) -> Desk fails BadEntry {
@@ -117,20 +127,45 @@ pub fn Desk.read(
 ) -> Story fails BadSpan | BadEssentialEnd | BadEnding {
   claim terminates
   claim (fails BadSpan) == inseparable.any(span => not (0 <= span.start <= span.end <= text.size))
-  claim fails == (fails BadSpan or not (0 <= essential_end <= text.size))
+  claim (fails BadEssentialEnd) == (not (fails BadSpan) and not (0 <= essential_end <= text.size))
+  claim fails
+    == (fails BadSpan
+      or fails BadEssentialEnd
+      or any offset in endings { not given_endings.is_possible(text, offset) })
+  claim if fails BadEnding(error) { given_endings.is_first_bad(text, endings, error.offset) }
   claim if succeeds {
     result.text == text and result.essential_end == essential_end
   }
 
   claim if succeeds { result.never_splits(inseparable) }
 
-  // Its sentences and quotations are those of a plain scan.
-  spec plain = @plain_layout(text)
-  claim if succeeds { sentence.only_gained_ties(plain.sentences, result.sentences) }
-  claim if succeeds { result.never_splits(plain.quotations) }
+  // Its sentences and quotations are those of a plain scan, with no shortcuts, apart from the
+  // editor's endings. Any that the scan finds may be given too.
+  spec scanned = ending_rules.plain_sentences(text, @lexicon)
+  spec plain_quoted = quotations.plain_quotations(text, @lexicon)
+  claim if succeeds { given_endings.adds_just(scanned, endings, result.sentences) }
+  claim if succeeds and endings.is_empty() { sentence.only_gained_ties(scanned, result.sentences) }
+  claim if fails BadEnding(error) { not given_endings.has_end(scanned, error.offset) }
+  claim if succeeds { result.never_splits(plain_quoted) }
+
+  // A title is the first reason for a tie, and a quotation the second.
+  claim if succeeds {
+    every cut in result.sentences {
+      if @ends_in_title(text, cut.end) {
+        cut.tie == :title
+      } else if cut.splits_any(plain_quoted) {
+        cut.tie == :quotation
+      } else {
+        true
+      }
+    }
+  }
 
   // No cut does harm.
-  claim if succeeds { plain.strands_no_quotation(result.sentences) }
+  claim if succeeds {
+    @plain_layout(text, result.sentences).strands_no_quotation(result.sentences)
+  }
+
   claim if succeeds {
     every cut in result.sentences { cut.tie is not none or @is_safe_cut(text, cut.end) }
   }
@@ -141,8 +176,8 @@ pub fn Desk.read(
       match cut.tie {
         none => true
         some(:title) => @ends_in_title(text, cut.end)
-        some(:quotation) => cut.splits_any(plain.quotations)
-        some(:attribution) => plain.borders_lone_quotation(index)
+        some(:quotation) => cut.splits_any(plain_quoted)
+        some(:attribution) => @plain_layout(text, result.sentences).borders_lone_quotation(index)
         some(:editor) => cut.splits_any(inseparable)
       }
     }
@@ -160,13 +195,16 @@ pub fn Desk.read(
 
   Found { sentences: untied, quoted } = @scan(text)
   var sentences = untied
+  proof plain_sentences_are_sound(text, @lexicon)
+  proof quotations.plain_quotations_are_sound(text, @lexicon)
   if not endings.is_empty() {
     sentences = given_endings.split(text, sentences, given_endings.checked(text, endings))
   }
 
-  proof plain_sentences_are_sound(text, @lexicon)
-  proof quotations.plain_quotations_are_sound(text, @lexicon)
+  spec split = sentences
+  prove given_endings.adds_just(scanned, endings, split)
   sentence.tie_spans(edit sentences, quoted, :quotation)
+  spec plain = attribution.Layout { text, sentences, quotations: quoted, lexicon: @lexicon }
   attribution.tie(edit sentences, text, quoted, @lexicon, @verbs)
   spec attributed = sentences
   sentence.tie_spans(edit sentences, inseparable.sorted_by(span => span.start), :editor)
@@ -174,6 +212,18 @@ pub fn Desk.read(
   // The scan finds no ending after a title, but an editor may give one. This comes last, so that it
   // doesn't hide from the attribution rules that a quotation goes on.
   if not endings.is_empty() { given_endings.tie_titles(edit sentences, text, @lexicon) }
+  prove every index, cut in sentences {
+    cut.tie != :attribution or plain.borders_lone_quotation(index)
+  }
+
+  prove every cut in sentences { cut.tie != :quotation or cut.splits_any(quoted) }
+  prove every cut in sentences { cut.tie != :editor or cut.splits_any(inseparable) }
+  prove every cut in sentences {
+    (cut.tie == :title) == ending_rules.ends_in_title(text, cut.end, @lexicon)
+  }
+
+  prove sentences.map(cut => as_scanned(text, cut)) == split
+  prove identical(@plain_layout(text, sentences), plain)
   proof attribution.more_ties_strand_nothing(plain, quoted.size, attributed, sentences)
   proof cuts_are_safe(self, text, sentences)
   story.new(text, sentences, essential_end)

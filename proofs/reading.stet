@@ -5,29 +5,23 @@ part of wirecut
 proof fn cuts_are_safe(desk: Desk, text: Str, sentences: [Sentence]) {
   require text.size <= Size.max_items()
 
-  spec plain = ending_rules.plain_sentences(text, desk.lexicon)
   spec quoted = quotations.plain_quotations(text, desk.lexicon)
 
-  require sentence.only_gained_ties(plain, sentences)
-  require every cut in sentences { cut.tie is not none or not cut.splits_any(quoted) }
-
-  claim every index, cut in sentences {
-    cut.tie is not none or desk.is_safe_cut(text, cut.end)
-  } by {
-    cut_is_safe(desk, text, plain[index])
+  require sentence.are_laid_out(text, sentences)
+  require every cut in sentences {
+    cut.tie is not none
+      or not (cut.splits_any(quoted) or ending_rules.ends_in_title(text, cut.end, desk.lexicon))
   }
 
-  claim every index, cut in sentences {
-    if plain[index].tie == :title {
-      any title: Text {
-        desk.has_title(title) and ending_rules.has_last_word(text, cut.end, title)
-      }
-    }
+  claim every cut in sentences { cut.tie is not none or desk.is_safe_cut(text, cut.end) } by {
+    if cut.tie is none { cut_is_safe(desk, text, cut) }
+  }
+
+  claim every cut in sentences {
+    desk.ends_in_title(text, cut.end) == ending_rules.ends_in_title(text, cut.end, desk.lexicon)
   } by {
     ending_rules.finds_every_title(text, desk.lexicon, cut.end)
   }
-
-  plain_sentences_are_sound(text, desk.lexicon)
 }
 
 proof fn cut_is_safe(desk: Desk, text: Str, cut: Sentence) {

@@ -135,6 +135,7 @@ pub proof fn more_ties_strand_nothing(
   tied: [Sentence],
 ) {
   require count <= layout.quotations.size, layout.are_attributed(count, earlier)
-  require sentence.only_gained_ties(earlier, tied)
+  require tied.size == earlier.size
+  require every index, cut in earlier { cut.tie is none or tied[index].tie is not none }
   claim every index in 0..count { layout.is_attributed(index, tied) }
 }

@@ -95,6 +95,7 @@ proof fn endings_are_in_order(text: Str, lexicon: Lexicon, to: Int) {
   spec ended = ended_by(text, lexicon, to)
   spec start = start_after(text, ended)
   claim sentence.are_laid_out(text, ended)
+  claim ended.is_empty() or ended[0].start == chars.skip_spaces(text, 0)
   claim every sentence in ended {
     sentence.tie is none and not ends_in_title(text, sentence.end, lexicon)
   }
@@ -119,6 +120,7 @@ pub proof fn plain_sentences_are_sound(text: Str, lexicon: Lexicon) {
 
   spec sentences = endings.plain_sentences(text, lexicon)
   claim sentence.divide(text, sentences)
+  claim sentences.is_empty() or chars.are_spaces(text, 0, sentences[0].start)
   claim every index, sentence in sentences {
     if ends_in_title(text, sentence.end, lexicon) {
       sentence.tie == :title and index == sentences.size - 1
