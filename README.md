@@ -24,7 +24,7 @@ Dr. Lee shut the bridge. "It's unsafe. Stay off," she said.
 | Call | What it does |
 |-|-|
 | `Desk.new(style)` | Prepares a desk's word lists, or the standard ones if you leave `style` out. Fails with `BadEntry` if an entry could never match, as the opener "Don't" couldn't. |
-| `desk.read(text, inseparable, essential_end)` | Scans a story once. `inseparable` is an optional list of byte `Span`s, and the sentences that one touches go out together or not at all. Fails with `BadSpan` if one isn't inside the text. `essential_end` is a byte offset, 0 by default, and nothing goes out without every character that starts before it, other than white space. Fails with `BadEssentialEnd` if it's below 0 or above the text's size. |
+| `desk.read(text, inseparable, essential_end, endings)` | Scans a story once. `inseparable` is an optional list of byte `Span`s, and the sentences that one touches go out together or not at all. Fails with `BadSpan` if one isn't inside the text. `essential_end` is a byte offset, 0 by default, and nothing goes out without every character that starts before it, other than white space. Fails with `BadEssentialEnd` if it's below 0 or above the text's size. `endings` is an optional list of byte offsets where a sentence also ends. See Missed endings, below. |
 | `story.trim(limit)` | Returns the longest acceptable opening, or none. An opening is acceptable if its last sentence has no tie, and it has the essential part. |
 | `story.trim_each(limits)` | Does the same for each limit. |
 | `story.send(outlet)` | Returns `:sent(message)` or `:unsent(reason)`. See Outlets, below. |
@@ -72,6 +72,31 @@ When nothing can go, the reason is the first of these that applies. Each prints 
 | `:held_back(tie)` | No opening is acceptable at any length. `tie` is the last sentence's. |
 | `:too_long(report)` | `report.opening` is the shortest acceptable one. `report.broken` has each `limit` that its message breaks, in the outlet's order, with the size that's `needed`. `report.cause` says why it isn't shorter: `:one_sentence`, the `:tie(tie)` of the sentence before its last, or else `:essential_part`. |
 
+## Missed endings
+If two sentences are read as one, an editor can say where the first ends.
+
+```stet
+import news/wirecut { Desk }
+
+fn main() {
+  desk = Desk.new()
+  text = "The fire began at 5 p.m. Police shut the road. Two died."
+  for story in [desk.read(text), desk.read(text, endings: [24])] {
+    Console.print(story.trim(:characters(45)) else "(nothing fits)")
+  }
+}
+```
+```text
+(nothing fits)
+The fire began at 5 p.m.
+```
+
+An ending is the byte offset just past a `.`, `!`, `?` or `…` and any closing quotation marks and brackets, where white space comes next. The next sentence starts after that space, even in lowercase. Endings may be in any order and may repeat, and giving the end of a sentence that's found anyway changes nothing. They belong to the one story, and the desk doesn't learn from them.
+
+Any other offset fails with `BadEnding`, which has the first bad `offset` in the list. `BadSpan` and `BadEssentialEnd` come before that.
+
+**A given ending can be tied, like any other.** One that's inside a quotation or a span, or between a lone quotation and its attribution, shows in `story.sentences`, but the story isn't cut there. Nor is it after a title, such as Dr., where the tie is `:title`.
+
 ## A desk's own rules
 ```stet
 import news/wirecut { Desk, Span, Style }
@@ -99,7 +124,8 @@ It judges by punctuation and the desk's lists, and not by meaning.
 - **A mark like that of `players’` or `12"` is only doubted so far.** It closes `‘The players’ bus crashed.` unless a later mark in the paragraph closes that, or the next paragraph reopens it. An inner quotation of the same kind ends the doubt. In the same way, an inch mark can close a backtick quotation early, and a story can then be cut inside the rest of it. Use double marks in place of single ones, spell out the inches, or mark the quotation as a span.
 - **One stray opening mark holds back the rest of a story,** as in `The 'Canes won.` Mend the copy, or list the word as an elision.
 - **A lone quotation may keep the wrong neighbor,** as in `Police said it fell. "We will rebuild." That was Ng's vow.` Mark a span over the quotation and its speaker.
-- **A story never ends on a word that looks like a title,** such as "MS." or "Hun Sen." Reword the sentence, or move that entry from the titles to the abbreviations.
+- **An editor's ending is taken on trust.** If one is given in mid-sentence, as after the Inc. of `"We ran," Acme Inc. Chairman Lee said.`, the story can be cut there, short of the speaker's name.
+- **A story never ends on a word that looks like a title,** such as "MS." or "Hun Sen.", even if an editor gives that ending. Reword the sentence, or move that entry from the titles to the abbreviations.
 
 ## Speed
 One pass builds SIMD masks of stops and quotation marks, 64 bytes at a time, and drops decimals and apostrophes there. Vector code then marks the capitals, letters and digits around eight stops at once, and three lookups settle most of them (scan/glance.stet). The rest go to the full rules (scan/endings.stet), so a change to one of those rules has to be made in both. `stet prove` fails until they agree.
@@ -113,17 +139,19 @@ These are the best times on one core of a shared Intel Xeon with AVX-512. With o
 | bench/odd.stet | An update of 13 bytes | 0.14 µs |
 | bench/odd.stet | 3 KB of Russian, where every stop needs the full rules | 5.6 µs |
 
-A limit in bytes or characters takes a binary search. One in UTF-16 units or words is counted when it's used, in time that's linear in the story, so reading doesn't pay for it. Sending also measures the outlet's two texts for each limit.
+A limit in bytes or characters takes a binary search. One in UTF-16 units or words is counted when it's used, in time that's linear in the story, so reading doesn't pay for it. Sending also measures the outlet's two texts for each limit. An editor's endings are sorted, and then take two more passes over the sentences, which a story without any skips.
 
 A desk with 200 exceptions holds about 55 KB. Past a few hundred titles, abbreviations and exceptions of its own, more and more stops go to the full rules, which are slower but give the same answers. They all do if an exception starts with a period that could end a sentence, as ". Go" does.
 
 ## What's proved
-These hold for any story and any desk. The claims are in wirecut.stet, story.stet, sending.stet and proved.stet.
+These hold for any story, any desk and any endings that an editor gives. The claims are in wirecut.stet, story.stet, sending.stet and proved.stet.
 - A trimmed story is an exact prefix of the original, and is within its limit, in any of the four units.
 - It ends with an untied sentence and has all of the essential part, and no longer such opening fits. It's none only if none of them fits.
 - Its last word is never one of the style's titles, whatever marks follow that word. That covers every spelling that matches the title a character at a time, by the code's own rule for case and apostrophes (see style.stet).
-- It never stops between two sentences that an editor's span joins. A span is refused exactly when it's backward or outside the text. Otherwise a story is refused exactly when its essential offset is outside it.
-- The sentences and the quotations are exactly those that come from trying the full rules at every byte. So the masks lose no mark, even at the edge of a block or a batch, and a sure glance always gives the full rules' answer. The proof uses the code's own rules for endings and for a mark's role, so it doesn't show that those are good ones, or that they find any ending.
+- It never stops between two sentences that an editor's span joins. A span is refused exactly when it's backward or outside the text. Otherwise the essential offset is refused exactly when it's outside the text.
+- Failing those, a story is refused exactly when a given ending is neither past a stop and its closing marks with white space next, nor the end of the story's last sentence. The error gives the first such one, and never the end of a sentence that's found.
+- Sentences end at each ending that's found, at each that's given, and nowhere else. So the order of the endings, and any repeats, make no difference to where they end.
+- The endings that are found, and the quotations, are exactly those that come from trying the full rules at every byte. So the masks lose no mark, even at the edge of a block or a batch, and a sure glance always gives the full rules' answer. The proof uses the code's own rules for endings and for a mark's role, so it doesn't show that those are good ones, or that they find any ending.
 - It never stops between two sentences that one of those quotations joins, or at the end of a story that leaves one open.
 - Apart from those rules, it never stops after a mark that plainly opens a quotation, unless a later mark could close it. For a double or angled one, that's any mark of its own kind, and for a single one, any mark at all but an apostrophe inside a word. Two backticks count as a double mark, and so do two apostrophes anywhere after those. Whether that mark really closes it is only tested. A mark plainly opens one if it's an opening or straight mark with a space or a bracket before it and no space after it. A single one mustn't come before a listed elision, or just one or two digits.
 - If a closed quotation has all the words of its sentences, and is the last one in them, it's tied to a neighboring sentence, if there is one. That's one in its own paragraph if there's such a one. If two are equally near, it's tied to each that has a speech verb outside quotations. That doesn't show that the neighbor says who spoke.
@@ -138,9 +166,10 @@ A program that imports the package proves some of this again, which adds about 2
 ## What's only tested
 - That the full rules suit real copy: where sentences end, which marks open and close a quotation, backticks and doubled apostrophes among them, and what counts as a word or a paragraph. There are hand-written cases, and generated stories whose right cuts are known.
 - That the boundaries and ties match a plain scan that shares no code with the package (tests/plain.stet). It's compared on generated copy, on word lists clipped from that copy, and on each mark beside every two of some 40 characters.
-- The rest of the attribution rules, such as for a quotation after a dateline or a headline, several quotations in a row, keeping both neighbors when neither has a verb, and not keeping the second when only one does.
+- The rest of the attribution rules, such as for a quotation after a dateline or a headline, several quotations in a row, keeping both neighbors when neither has a verb, not keeping the second when only one does, and keeping a speaker whose title an editor ended.
 - That the rule for a title's spellings takes in accented capitals, both apostrophes, and the SS of ß.
+- That the ties, too, are the same whatever the order and repeats of an editor's endings, and that giving one that's found anyway changes no tie.
 - That a story with a paragraph on each line reads as it would with blank lines.
 - Which entries `Desk.new` refuses, and that the lists other than titles are taken in as they were given.
 - The sentence that a reason prints as.
-- That reading takes linear time, on 8 MB of awkward copy, and that sending does, on 8 MB with a mark and a credit of 2 MB each (test/large.stet).
+- That reading takes linear time, on 8 MB of awkward copy, with no endings given and with up to 4 million, and that sending does, on 8 MB with a mark and a credit of 2 MB each (test/large.stet).

@@ -293,6 +293,9 @@ test "so has copy in which those endings come between quotations and speakers" (
       })
       .join("")
     expect_agreement(desk, house_style, text, endings: endings_in(edit rng, text))
+
+    found = desk.read(text).sentences
+    expect desk.read(text, endings: found.map(sentence => Int(sentence.end))).sentences == found
   }
 }
 
