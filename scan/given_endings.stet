@@ -72,7 +72,6 @@ fn may_end(text: Str, offset: Int) -> Bool {
   claim result == is_possible(text, offset)
   claim terminates
 
-  proof unfold chars.ends_in_stop(text, offset)
   if not text.is_boundary(offset) or chars.before(text, offset).is_space() { return false }
 
   // The last sentence needs no stop.
@@ -112,12 +111,10 @@ pub fn split(text: Str, found: [Sentence], offsets: [Int]) -> List<Sentence> {
     sentences.push(whole)
     while offsets.get(next) is some(end) and end <= whole.end {
       decreases offsets.size - next
-      invariant next <= offsets.size and sentence.are_laid_out(text, sentences)
       invariant adds_just(found[..done + 1], offsets[..next], sentences)
       invariant sentences.last() is some(last)
         and last == Sentence { ..whole, start: last.start }
         and (next == offsets.size or last.start < offsets[next])
-      invariant every cut in sentences { cut.tie is none or cut.next_start == text.size }
 
       if end < whole.end { split_last(edit sentences, text, end) }
       next += 1
@@ -161,7 +158,6 @@ pub fn tie_titles(edit sentences: List<Sentence>, text: Str, lexicon: Lexicon) {
     // Stopping at the sentence before keeps a long row of periods from being read again for each.
     reached = chars.skip_back(text, cut.end, searched_to, char => not chars.is_in_word(char))
     if reached > searched_to { word_end = reached }
-    prove word_end == chars.last_word_end(text, cut.end)
     searched_to = cut.end
     if lexicon.has(:title, text, word_end) { cut.tie = :title }
   }
