@@ -161,7 +161,7 @@ These hold for any story, any desk and any endings that an editor gives. The cla
 - The reason is the first that applies, and its tie, opening, broken limits, sizes and cause are as Outlets says above.
 - Nothing in the package panics, unless memory runs out, and reading and sending always finish. Some 60 guards are still compiled in, and each is proved never to fail.
 
-A program that imports the package proves some of this again, which adds about 20 s to its first `stet prove`. After you change a proof, run slow/importer.sh to see that such a program still passes.
+A program that imports the package proves some of this again, which can add a minute and a half to its first `stet prove`. After you change a proof, run slow/importer.sh to see that such a program still passes.
 
 ## What's only tested
 - That the full rules suit real copy: where sentences end, which marks open and close a quotation, backticks and doubled apostrophes among them, and what counts as a word or a paragraph. There are hand-written cases, and generated stories whose right cuts are known.

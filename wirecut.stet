@@ -118,7 +118,9 @@ pub fn Desk.new(house_style: Style = Style {}) -> Desk fails BadEntry {
 // A sentence also ends at each byte offset in `endings`, which may be in any order and may repeat.
 // Each has to be just past a stop and its closing marks, with white space next, or else be the end
 // of the last sentence. It's tied as one that was found would be, and also if it follows a title.
-pub fn Desk.read(
+//
+// It's inline so that a caller who gives no endings doesn't pay for them.
+pub inline fn Desk.read(
   self,
   text: Str,
   inseparable: [Span] = [],
