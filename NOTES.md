@@ -2,8 +2,9 @@
 
 ## Open questions
 - **Should an editor's ending be able to overrule a title, as in `He has MS. Doctors agree.`?** The ticket says that a story can be cut at any ending that's given, but rules 4 to 6 and 9 outrank it. So such an ending is accepted and shows in the sentences, but it's tied, and no story is cut there. The same goes for one inside a quotation, or between a lone quotation and its attribution.
+- **Is it right to trust an ending that may be in mid-sentence?** One after the Inc. of `"We ran," Acme Inc. Chairman Lee said.` can't be told from a true one, so the story can be cut there, short of the speaker's name.
 
-README.md lists the limits that the owner has accepted.
+README.md lists that limit, and those that the owner has accepted.
 
 ## Rules that must always hold
 1. What an outlet gets is the start of my story, byte for byte. A message adds the continuation mark exactly when the story was cut, then the credit, and nothing else.
