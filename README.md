@@ -145,21 +145,34 @@ A desk with 200 exceptions holds about 55 KB. Past a few hundred titles, abbrevi
 
 ## What's proved
 These hold for any story, any desk and any endings that an editor gives. The claims are in wirecut.stet, story.stet, sending.stet and proved.stet.
+
+**The proofs use the code's own rules for reading copy:** where a sentence ends, which marks open and close a quotation, what counts as a word or a paragraph, and which spellings match a listed word. They don't show that those rules are good ones, or that they find any ending. So "never inside a quotation" and "never without its attribution" are proved only as far as is said below. REVIEWS.md has copy on which each fails.
+
+**What goes out**
 - A trimmed story is an exact prefix of the original, and is within its limit, in any of the four units.
-- It ends with an untied sentence and has all of the essential part, and no longer such opening fits. It's none only if none of them fits.
-- Its last word is never one of the style's titles, whatever marks follow that word. That covers every spelling that matches the title a character at a time, by the code's own rule for case and apostrophes (see style.stet).
-- It never stops between two sentences that an editor's span joins. A span is refused exactly when it's backward or outside the text. Otherwise the essential offset is refused exactly when it's outside the text.
-- Failing those, a story is refused exactly when a given ending is neither past a stop and its closing marks with white space next, nor the end of the story's last sentence. The error gives the first such one, and never the end of a sentence that's found.
-- Sentences end at each ending that's found, at each that's given, and nowhere else. So the order of the endings, and any repeats, make no difference to where they end.
-- The endings that are found, and the quotations, are exactly those that come from trying the full rules at every byte. So the masks lose no mark, even at the edge of a block or a batch, and a sure glance always gives the full rules' answer. The proof uses the code's own rules for endings and for a mark's role, so it doesn't show that those are good ones, or that they find any ending.
-- It never stops between two sentences that one of those quotations joins, or at the end of a story that leaves one open.
-- Apart from those rules, it never stops after a mark that plainly opens a quotation, unless a later mark could close it. For a double or angled one, that's any mark of its own kind, and for a single one, any mark at all but an apostrophe inside a word. Two backticks count as a double mark, and so do two apostrophes anywhere after those. Whether that mark really closes it is only tested. A mark plainly opens one if it's an opening or straight mark with a space or a bracket before it and no space after it. A single one mustn't come before a listed elision, or just one or two digits.
-- If a closed quotation has all the words of its sentences, and is the last one in them, it's tied to a neighboring sentence, if there is one. That's one in its own paragraph if there's such a one. If two are equally near, it's tied to each that has a speech verb outside quotations. That doesn't show that the neighbor says who spoke.
-- No sentence is tied without its reason: it ends in a title, the cut would split a quotation or an editor's span, or it's beside a closed quotation that no words follow, and no unquoted word runs straight into.
-- A message starts with an exact prefix of the story that ends with an untied sentence and has all of the essential part, so the rules above for where a trimmed story stops hold for it too. The mark follows exactly when more than white space was left out, and then the credit.
+- It's acceptable: it ends with an untied sentence and has all of the essential part. No longer acceptable opening fits, and you get none only if none fits.
+- A message is an acceptable opening, byte for byte, then the mark exactly when more than white space was left out, and then the credit.
 - The whole message is within every one of its outlet's limits, and no longer acceptable opening's message is. You get a reason only if there's no such message.
 - The reason is the first that applies, and its tie, opening, broken limits, sizes and cause are as Outlets says above.
-- Nothing in the package panics, unless memory runs out, and reading and sending always finish. Some 60 guards are still compiled in, and each is proved never to fail.
+
+**Where an opening stops,** whether it's trimmed or sent
+- Its last word is never one of the style's titles, whatever marks follow that word. A title that's listed with a capital has to start with one, so this doesn't cover "dr." (see style.stet).
+- It never stops between two sentences that an editor's span joins.
+- It never stops between two sentences of a quotation that the rules find, or at the end of a story that leaves such a one open.
+- Whatever the rules find, a plain opening mark never goes out without a later mark that could close it. That the later mark really closes it isn't proved: it may open an inner quotation, or the next paragraph.
+  - A plain opening mark is `"`, `“`, `'`, `‘`, `«` or two backticks. It starts the story or follows a space, `(` or `[`, and has no space after it. A single one doesn't count before a listed elision, or before just one or two digits.
+  - A double or angled one could be closed by any mark of its own kind, straight or curly. Two backticks count as a double mark, and so do two apostrophes anywhere after those. A single one could be closed by any quotation mark but an apostrophe inside a word.
+- A lone quotation is tied to a neighboring sentence, if there is one. It's lone if it's closed, has all the words of its sentences, and is the last quotation in them. A neighbor in its own paragraph comes first. If two are equally near, it's tied to each that has a speech verb outside quotations.
+  - That doesn't show that the neighbor says who spoke. Nor is it proved that any other quotation keeps its speaker, such as one that follows a dateline or other words of its sentence.
+- No sentence is tied without its reason: it ends in a title, the cut would split a quotation or an editor's span, or the cut is beside a quotation that may need a neighbor. That's a closed one with no words after it in its sentence, and no unquoted word running straight into it.
+
+**Reading a story**
+- The fast scan finds exactly the endings and quotations that come from trying the full rules at every byte.
+- Sentences end at each ending that's found, at each that's given, and nowhere else. So the order of the endings, and any repeats, make no difference to where they end.
+- A span is refused exactly when it's backward or outside the text. If the spans are good, the essential offset is refused exactly when it's outside the text.
+- If those are all good, a story is refused exactly when a given ending is bad, and the error gives the first bad one. An ending is good if it's just past a stop and its closing marks with white space next, or is the end of the last sentence. One that's found anyway is always good.
+
+Nothing in the package panics, unless memory runs out, and reading and sending always finish.
 
 A program that imports the package proves some of this again, which can add a minute and a half to its first `stet prove`. After you change a proof, run slow/importer.sh to see that such a program still passes.
 
