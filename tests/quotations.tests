@@ -1,4 +1,4 @@
-import wirecut { Desk, Style }
+import wirecut { BrokenLimit, Desk, Outlet, Style, TooLong }
 
 // Each sample has a | wherever it may be cut, and nowhere else.
 fn expect_cuts(samples: [Str], style: Style = Style {}) {
@@ -227,6 +227,36 @@ test "a quotation that's introduced or attributed in its own sentence needs no n
   expect_cuts([
     `It fell.| She starred in "Cats."| "We ran," Lee said.| He said one word — "no."| All left.|`,
     "It fell.| Lee said:\n\n\"We ran.\"| All left.|",
+  ])
+}
+
+test "a sentence that ends on quoted words keeps the next one, if only that has a speech verb" {
+  expect_cuts([
+    `Lee is "a thief!" Mayor Bill de Blasio said.| Lee denies it.|`,
+    `LEE IS "A THIEF!" NG SAID.| LEE DENIES IT.|`,
+    `OSLO: "We will rebuild." The mayor said so.| All left.|`,
+    "Police called it ‘tragic’ today.\n\n‘Lee is a thief.’ Ng said so.| All left.|",
+  ])
+}
+
+test "so a charge doesn't go out with no source" {
+  opening = `Lee is "a thief!" Mayor Bill de Blasio said.`
+  text = "{opening} Lee denies it."
+  story = Desk.new().read(text)
+  expect story.trim(:characters(30)) is none
+
+  broken = [BrokenLimit { limit: :characters(43), needed: 44 }]
+  expect story.send(Outlet { limits: [:characters(43)] })
+    == :unsent(:too_long(TooLong { opening, broken, cause: :tie(:attribution) }))
+}
+
+test "it doesn't if it has a verb of its own, or the next has none or is in another paragraph" {
+  expect_cuts([
+    `Ng called Lee "a thief."| Police said no.|`,
+    `Ng said, "We ran. We hid."| Police said no.|`,
+    `It was "a mess."| Two died.|`,
+    "It was \"a mess.\"|\n\nPolice said two died.|",
+    `"Jaws" won.| Lee said so.|`,
   ])
 }
 
