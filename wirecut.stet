@@ -168,6 +168,8 @@ pub inline fn Desk.read(
     @plain_layout(text, result.sentences).strands_no_quotation(result.sentences)
   }
 
+  claim if succeeds { @plain_layout(text, result.sentences).keeps_speakers(result.sentences) }
+
   claim if succeeds {
     every cut in result.sentences { cut.tie is not none or @is_safe_cut(text, cut.end) }
   }

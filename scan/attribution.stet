@@ -38,6 +38,7 @@ pub fn tie(
   proved require layout.is_sound() and verbs.suit(lexicon)
   claim sentence.only_gained_ties(old sentences, sentences)
   claim layout.justifies(sentences) and layout.strands_no_quotation(sentences)
+  claim layout.keeps_speakers(sentences)
   claim terminates
 
   var last: Size = 0
@@ -293,20 +294,10 @@ fn Scan.is_question_or_cry(self, passage: Passage) -> Bool {
 }
 
 // Returns the start of the passage's last paragraph before this offset.
-fn Scan.below_headline(self, passage: Passage, to: Size) -> Size {
+inline fn Scan.below_headline(self, passage: Passage, to: Size) -> Size {
   proved require @has(passage) and @text.is_boundary(to)
-  claim terminates
 
-  var start = @start(passage)
-  while start < to {
-    decreases to - start
-
-    next = chars.next_paragraph(@text[..to], start, @lexicon.lines)
-    if next >= to { break }
-    start = next
-  }
-
-  start
+  chars.last_paragraph(@text, @start(passage), to, @lexicon.lines)
 }
 
 // Only words from `start` on, and outside quotations, count.

@@ -76,8 +76,48 @@ spec fn has_unquoted_verb(
   require text.size <= Size.max_items()
 
   any after in start + 1..end + 1 {
-    lexicon.lists(:speech_verb, text, after)
-      and every quote in quotations { not (quote.start < after <= quote.end) }
+    lexicon.lists(:speech_verb, text, after) and not is_quoted(quotations, after)
+  }
+}
+
+spec fn is_quoted(quotations: [Span], word_end: Int) -> Bool {
+  any quote in quotations { quote.start < word_end <= quote.end }
+}
+
+// Whether, in `tied`, no cut parts quoted words from a speaker who follows them.
+pub spec fn Layout.keeps_speakers(self, tied: [Sentence]) -> Bool {
+  every index in 0..@sentences.size {
+    if @lacks_speaker(index) and @speaks_next(index) { is_tied(tied, index) }
+  }
+}
+
+// Whether a passage ends with this sentence, in mid-paragraph, and its part in that paragraph ends
+// on a quoted word and has no speech verb outside quotations.
+spec fn Layout.lacks_speaker(self, last: Int) -> Bool {
+  opaque
+
+  if not sentence.are_laid_out(@text, @sentences) or @nearness(last) != 2 { return false }
+  end = @sentences[last].end
+  any first in 0..last + 1 {
+    start = chars.last_paragraph(@text, @sentences[first].start, end, @lexicon.lines)
+    word_end = chars.last_word_end(@text, end)
+    @is_passage(first, last)
+      and start < word_end
+      and is_quoted(@quotations, word_end)
+      and not has_unquoted_verb(@text, start, end, @quotations, @lexicon)
+  }
+}
+
+// Whether the passage after this sentence has a speech verb outside quotations, in its first
+// paragraph.
+spec fn Layout.speaks_next(self, index: Int) -> Bool {
+  opaque
+
+  if not sentence.are_laid_out(@text, @sentences) or @nearness(index) == 0 { return false }
+  start = @sentences[index + 1].start
+  any last in index + 1..@sentences.size {
+    end = chars.next_paragraph(@text[..@sentences[last].end], start, @lexicon.lines)
+    @is_passage(index + 1, last) and has_unquoted_verb(@text, start, end, @quotations, @lexicon)
   }
 }
 

@@ -213,3 +213,21 @@ pub fn next_paragraph(text: Str, from: Size, lines: Lines) -> Size {
 
   text.size
 }
+
+// Returns the start of the last paragraph in text[from..to].
+pub fn last_paragraph(text: Str, from: Size, to: Size, lines: Lines) -> Size {
+  proved require text.is_boundary(from) and text.is_boundary(to)
+  claim from <= result and text.is_boundary(result)
+  claim terminates
+
+  var start = from
+  while start < to {
+    decreases to - start
+
+    next = next_paragraph(text[..to], start, lines)
+    if next >= to { break }
+    start = next
+  }
+
+  start
+}

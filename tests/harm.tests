@@ -195,6 +195,49 @@ test "any run of quotations goes out with the one sentence that says who spoke" 
   }
 }
 
+// None of these has a speech verb outside quotations in its last paragraph.
+const charges = [
+  "Lee is <a thief@>",
+  "Lee is <a thief>@",
+  "BREAKING: <Lee stole it. He said so@>",
+  "OSLO (AP) _ <Lee is a thief@>",
+  "Lee quit… <He is a thief@>",
+  "Lee is (<a thief@>)",
+  "Lee is <a liar> and <a thief@> «$»",
+  "Police said: <It is gone.\n\n<Lee has it,> and so <he is a thief@>",
+  "Lee made <Apollo 13> here, fans said.\n\n<Lee is a thief@>",
+]
+
+const sources = [
+  "Mayor Bill de Blasio said.",
+  "Ng's lawyer also said so.",
+  "Ann Ng, 54, asked.",
+  "NG SAID.",
+  "Then Lt. Gov. Ng said so.",
+  "<We know. We saw it,> Ng said.",
+]
+
+test "a charge that ends on quoted words never goes out without the source after it" (seed: u64) {
+  desk = Desk.new()
+  var rng = random.new(seed)
+  for (open, close) in marks {
+    top = pick(edit rng, headlines) + pick(edit rng, leads + ["Police said it fell. "])
+    charge = pick(edit rng, charges).replace("@", pick(edit rng, [".", "!", "?", " ..."]))
+    whole = (top + charge + pick(edit rng, [" ", "\n", "\u{a0}"]) + pick(edit rng, sources))
+      .replace("<", open)
+      .replace(">", close)
+    text = "{whole} Lee denies it."
+
+    // An editor's ending after a title never frees a cut.
+    after_titles =
+      plain.possible_endings(text).filter(end => plain.ends_in_title(text[..end], Style {}))
+    story = desk.read(text, endings: if rng.below(2) == 0 { after_titles } else { [] })
+    expect (text, story.trim(:bytes(whole.size))) == (text, whole)
+    sent = story.trim(:bytes(whole.size - 1)) else ""
+    expect (text, sent.contains("thief") or sent.contains("stole")) == (text, false)
+  }
+}
+
 test "no opener starts a sentence in mid-alert, though each does in ordinary copy" {
   style = Style {}
   desk = Desk.new(style)
