@@ -19,6 +19,7 @@ README.md lists that limit, and those that the owner has accepted.
 10. Giving an ending never removes or moves one that was found, and adds none that I didn't give. Rules 1 to 9 hold whichever endings I give.
 11. The order of my endings, and any repeats, make no difference to a story that's accepted.
 12. A story with no endings given pays nothing for them, in its answers or its speed.
+13. A sentence that ends on quoted words, with no speech verb of its own, never goes out without the next one in its paragraph, if that has one.
 
 ## Other rules
 - A paragraph starts after a blank line, or at an indented line. A bare line break is taken as wrapping, unless the style has `paragraph_per_line`.
@@ -42,12 +43,13 @@ README.md lists that limit, and those that the owner has accepted.
 - A mark that may be an apostrophe or a unit (`players'`, `runnin'`, `Bros.'`, `12"`, `5½"`) closes a quotation, unless another closes it later in the paragraph or the next paragraph reopens it.
 - A single mark before one or two digits is taken for an elision, as in '08. Before more, it opens a quotation.
 - A quotation that stands alone is tied to a neighbor: one in its own paragraph first, then one with a speech verb, and otherwise both. A quoted question or cry is always tied to what follows it in its paragraph.
+- On top of that, a sentence whose last words are quoted, and that has no speech verb outside quotations, is tied to the next one in its paragraph if that has such a verb. Sentences that share a quotation count as one, and only words in that paragraph count. This costs some sound cuts, as in `She starred in "Cats." Lee said no.`
 - Quotations in a row stand alone as one does, and a paragraph that has nothing else is tied to a neighboring one.
 - A speech verb in a headline doesn't attribute a quotation. One that leads into it with a colon or a comma does.
 - A story with no final period can be sent whole, since copy often ends in a credit line. If it stops inside a quotation or after a title, it's trimmed back even though it fits.
 - An opening keeps the story's leading spaces and has no trailing ones. A blank story, or a limit of zero or less, gets none.
 - An essential offset may fall inside a character, which is then essential. If a span and the offset are both bad, the error is the span's.
-- An editor's ending overrules the rules above for where a sentence ends, and ties are then worked out as if it had been found. So it can change which neighbor a quotation keeps, and tie or free a cut nearby. But a neighbor that follows the quotation isn't let go for lack of a speech verb if the editor ended it after a title, as in `Dr. Lee said so.`
+- An editor's ending overrules the rules above for where a sentence ends, and ties are then worked out as if it had been found. So it can change which neighbor a quotation keeps, and tie or free a cut nearby. But a neighbor that follows the quotation isn't let go for lack of a speech verb if the editor ended it after a title, as in `Dr. Lee said so.` For a sentence that only ends on quoted words, the verb is looked for past such an ending.
 - The closing marks that an editor's ending may follow are those of any ending: `"`, `'`, `”`, `’`, `»`, `)` and `]`.
 - A mark or a credit with no space before it runs into the word that it follows, so `said.…` is one word.
 - "Too long" gives what the shortest acceptable opening needs, even if the whole story would need less because it has no mark. Printed, it quotes all of that opening.

@@ -168,7 +168,9 @@ pub inline fn Desk.read(
     @plain_layout(text, result.sentences).strands_no_quotation(result.sentences)
   }
 
-  claim if succeeds { @plain_layout(text, result.sentences).keeps_speakers(result.sentences) }
+  claim if succeeds {
+    @plain_layout(text, result.sentences).keeps_speakers(result.sentences)
+  }
 
   claim if succeeds {
     every cut in result.sentences { cut.tie is not none or @is_safe_cut(text, cut.end) }
@@ -181,7 +183,7 @@ pub inline fn Desk.read(
         none => true
         some(:title) => @ends_in_title(text, cut.end)
         some(:quotation) => cut.splits_any(plain_quoted)
-        some(:attribution) => @plain_layout(text, result.sentences).borders_lone_quotation(index)
+        some(:attribution) => @plain_layout(text, result.sentences).may_part_speaker(index)
         some(:editor) => cut.splits_any(inseparable)
       }
     }
@@ -216,9 +218,7 @@ pub inline fn Desk.read(
   // The scan finds no ending after a title, but an editor may give one. This comes last, so that it
   // doesn't hide from the attribution rules that a quotation goes on.
   if not endings.is_empty() { given_endings.tie_titles(edit sentences, text, @lexicon) }
-  prove every index, cut in sentences {
-    cut.tie != :attribution or plain.borders_lone_quotation(index)
-  }
+  prove every index, cut in sentences { cut.tie != :attribution or plain.may_part_speaker(index) }
 
   prove every cut in sentences { cut.tie != :quotation or cut.splits_any(quoted) }
   prove every cut in sentences { cut.tie != :editor or cut.splits_any(inseparable) }

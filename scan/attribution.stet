@@ -1,10 +1,12 @@
 // Ties a quotation that stands alone to the sentence that says who spoke, as in
-// `"We will rebuild." The mayor said so twice.`
+// `"We will rebuild." The mayor said so twice.` It does the same for quoted words that end a
+// sentence, as in `Lee is "a thief!" Ng's lawyer said.`
 
 part attribution_claims, proofs/attribution
 
 import ../sentence { Sentence, Span }
 import ./chars { Lines }
+import ./endings { ends_in_title }
 import ./lexicon { Lexicon }
 import ./quotations { are_quotations, is_quotation }
 import ./speech_verbs { Verbs }
@@ -44,6 +46,7 @@ pub fn tie(
   var last: Size = 0
   for index, quote in quotations {
     invariant layout.justifies(sentences) and layout.are_attributed(index, sentences)
+    invariant layout.keeps_speakers_before(index, sentences)
     invariant index == quotations.size or layout.is_not_past(last, quotations[index].start)
 
     proof keeps_layout(layout, sentences)
@@ -67,12 +70,7 @@ pub fn tie(
 
     passage = scan.passage_to(last, index + 1)
     prove layout.is_passage(passage.first, last)
-    if not scan.stands_alone(passage) {
-      proof settles(layout, index, sentences, passage.first, last)
-      continue
-    }
-
-    sides = scan.attributing_sides(passage)
+    sides = scan.needed_sides(passage)
     spec earlier = sentences
     if sides.before { sentences[passage.first - 1].tie = :attribution }
     if sides.after { sentences[passage.last].tie = :attribution }
@@ -134,6 +132,55 @@ inline fn Scan.passage_from(self, first: Size, first_quote: Size) -> Passage {
 inline fn Scan.start(self, passage: Passage) -> Size { @sentences[passage.first].start }
 inline fn Scan.end(self, passage: Passage) -> Size { @sentences[passage.last].end }
 
+// The sides on which it has to keep its neighbor.
+inline fn Scan.needed_sides(self, passage: Passage) -> Sides {
+  proved require @has(passage) and passage.quotes_end > 0
+
+  var sides = Sides { before: false, after: false }
+  if @stands_alone(passage) { sides = @attributing_sides(passage) }
+  Sides { ..sides, after: sides.after or (@lacks_speaker(passage) and @speaks_next(passage)) }
+}
+
+// Whether it stops in mid-paragraph on a quoted word, with no speech verb in that paragraph.
+inline fn Scan.lacks_speaker(self, passage: Passage) -> Bool {
+  proved require @has(passage)
+
+  if not @near_sides(passage).after { return false }
+  end = @end(passage)
+  start = @below_headline(passage, end)
+  word_end = chars.skip_back(@text, end, start, char => not chars.is_in_word(char))
+  word_end > start
+    and @quotations[passage.first_quote..passage.quotes_end].any(
+      quote => quote.start < word_end <= quote.end
+    )
+    and not @has_speech_verb(passage, start, end)
+}
+
+// Whether the next passage has a speech verb in this one's paragraph. If an editor split that after
+// a title, the rest of it counts too.
+fn Scan.speaks_next(self, passage: Passage) -> Bool {
+  proved require @has(passage)
+  claim terminates
+
+  is_tied_anyway = @is_split_at_title(passage)
+  var next = passage, is_after_title = false
+  while @near_sides(next).after {
+    decreases @sentences.size - next.last
+
+    next = @passage_from(next.last + 1, next.quotes_end)
+    end = chars.next_paragraph(@text[..@end(next)], @start(next), @lexicon.lines)
+    if @has_speech_verb(next, @start(next), end) { return true }
+    if chars.has_any(@text, @start(next), end, char => chars.is_in_word(char)) {
+      is_after_title = @is_split_at_title(next)
+    }
+
+    // One that ends in a title is tied anyway, so a long row of those isn't read again for each.
+    if end < @end(next) or not is_after_title or is_tied_anyway { break }
+  }
+
+  false
+}
+
 // Whether none of the passage's own words follow its last quotation, or introduce it. One that's
 // never closed can't go out, so it needs no attribution.
 inline fn Scan.stands_alone(self, passage: Passage) -> Bool {
@@ -178,7 +225,7 @@ inline fn Scan.stands_alone(self, passage: Passage) -> Bool {
 
     if starts_paragraph
         or chars.has_any(@text, word_end, quote.start, char => char is '-' | '–' | '—' | '.') {
-      return not @has_speech_verb(passage, @below_headline(passage, word_end))
+      return not @has_speech_verb(passage, @below_headline(passage, word_end), @end(passage))
     }
   }
 
@@ -241,8 +288,8 @@ inline fn Scan.likely_sides(self, quote: Passage) -> Sides {
   previous = @passage_to(quote.first - 1, quote.first_quote)
   next = @passage_from(quote.last + 1, quote.quotes_end)
   speaks = Sides {
-    before: @has_speech_verb(previous, @start(previous)),
-    after: @has_speech_verb(next, @start(next)),
+    before: @has_speech_verb(previous, @start(previous), @end(previous)),
+    after: @has_speech_verb(next, @start(next), @end(next)),
   }
 
   if speaks.before == speaks.after { return Sides { before: true, after: true } }
@@ -253,7 +300,7 @@ inline fn Scan.likely_sides(self, quote: Passage) -> Sides {
     before: speaks.before,
     after: speaks.after
       or (near.after and @is_question_or_cry(quote))
-      or not @has_speech_verb(previous, @below_headline(previous, @end(previous)))
+      or not @has_speech_verb(previous, @below_headline(previous, @end(previous)), @end(previous))
       or @is_split_at_title(next),
   }
 }
@@ -300,16 +347,16 @@ inline fn Scan.below_headline(self, passage: Passage, to: Size) -> Size {
   chars.last_paragraph(@text, @start(passage), to, @lexicon.lines)
 }
 
-// Only words from `start` on, and outside quotations, count.
-fn Scan.has_speech_verb(self, passage: Passage, start: Size) -> Bool {
-  proved require @has(passage)
-  claim result or not has_unquoted_verb(@text, start, @end(passage), @quotations, @lexicon)
+// Only the passage's words that are in text[start..end], and outside quotations, count.
+fn Scan.has_speech_verb(self, passage: Passage, start: Size, end: Size) -> Bool {
+  proved require @has(passage) and end <= @text.size
+  claim result or not has_unquoted_verb(@text, start, end, @quotations, @lexicon)
 
   var from = start
   for quote in @quotations[passage.first_quote..passage.quotes_end] {
-    if @verbs.are_in(@text, from, quote.start, @lexicon) { return true }
+    if @verbs.are_in(@text, from, min(quote.start, end), @lexicon) { return true }
     from = max(from, quote.end)
   }
 
-  @verbs.are_in(@text, from, @end(passage), @lexicon)
+  @verbs.are_in(@text, from, end, @lexicon)
 }

@@ -121,9 +121,22 @@ spec fn Layout.speaks_next(self, index: Int) -> Bool {
   }
 }
 
-// Whether a quotation that may stand alone is on one side of the cut after this sentence. Only such
-// a cut may be refused for an attribution's sake.
-pub spec fn Layout.borders_lone_quotation(self, index: Int) -> Bool {
+// Whether the cut after this sentence may be refused for an attribution's sake.
+pub spec fn Layout.may_part_speaker(self, index: Int) -> Bool {
+  @borders_lone_quotation(index)
+    or (@lacks_speaker(index) and (@speaks_next(index) or @ends_next_at_title(index)))
+}
+
+spec fn Layout.ends_next_at_title(self, index: Int) -> Bool {
+  opaque
+
+  any last in 0..@sentences.size {
+    @is_passage(index + 1, last) and ends_in_title(@text, @sentences[last].end, @lexicon)
+  }
+}
+
+// Whether a quotation that may stand alone is on one side of that cut.
+spec fn Layout.borders_lone_quotation(self, index: Int) -> Bool {
   opaque
 
   index < @sentences.size - 1 and any quote in @quotations {

@@ -25,6 +25,7 @@ const shapes = [
   ("", "Цлл’s ", 0),
   ("", "\"Go.\" Lee ran. ", 2),
   ("", "\"Go\" ", 0),
+  ("", "It is \"bad.\" ", 1),
   ("A ", "«» ", 0),
   ("A ", "«Go»\n", 0),
   ("", "«Go.» «Go.»\n\n", 2),
@@ -53,6 +54,7 @@ const ended_shapes = [
   ("A", ". ", 1),
   ("Dr", ". ", 1),
   ("", "“Ask Dr.” ", 1),
+  ("", "Ask “Dr.” ", 1),
   ("Dr", "«.» ", 1),
   ("", "Ng said no. \"Go.\" Dr. ", 3),
   ("“", "and on. ", 1),

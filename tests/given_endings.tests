@@ -126,6 +126,10 @@ test "an ending after a speaker's title doesn't part a quotation from that speak
   expect ties(`Ng said no. "We will rebuild." Then Lt.| Gov.| Lee said so.`)
     == [:attribution, :attribution, :title, :title, none]
 
+  expect ties(`Lee is "a thief!" Lt.| Gov.| ...| Ng said.`)
+    == [:attribution, :title, :title, :title, none]
+  expect ties(`It was "a mess." Dr.| Ng left. Lee said so.`) == [none, :title, none, none]
+
   // A story that breaks off there has no speaker to keep.
   expect ties(`Ng said no. "We will rebuild." Dr.|`) == [:attribution, none, :title]
 }

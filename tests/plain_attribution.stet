@@ -83,7 +83,27 @@ pub fn tied(text: Str, sentences: [Sentence], quoted: [Bool], style: Style) -> L
     }
   }
 
+  for index, passage in passages {
+    own = last_paragraph(text, passage, style)
+    (words, _) = unicode.split_suffix_where(text[own.start..own.end], c => not is_word_char(c))
+    ends_quoted = not words.is_empty() and quoted[own.start + words.size - 1]
+    if ends_quoted
+        and not speaks(text, own, quoted, style)
+        and speaks(text, what_follows(text, passages[index..], style), quoted, style) {
+      found.push(passage.last)
+    }
+  }
+
   found
+}
+
+// The part of the second passage that's in the first one's last paragraph. It runs on past any
+// ending after a title.
+fn what_follows(text: Str, passages: [Passage], style: Style) -> Passage {
+  start = passages[0].end
+  next = passages[1..].first_where(each => not plain.ends_in_title(text[..each.end], style))
+  whole = Passage { ..passages[0], start, end: next?.end else text.size }
+  Passage { ..whole, end: paragraph_starts(text, whole, style).first() else whole.end }
 }
 
 fn stands_alone(text: Str, passage: Passage, quoted: [Bool], style: Style) -> Bool {
@@ -112,14 +132,18 @@ fn stands_alone(text: Str, passage: Passage, quoted: [Bool], style: Style) -> Bo
 }
 
 fn last_paragraph(text: Str, passage: Passage, style: Style) -> Passage {
-  var start = passage.start
+  Passage { ..passage, start: paragraph_starts(text, passage, style).last() else passage.start }
+}
+
+fn paragraph_starts(text: Str, passage: Passage, style: Style) -> List<Size> {
+  var starts = List<Size>()
   for (offset, char) in unicode.char_indices(text[passage.start..passage.end]) {
     at = passage.start + offset
     (_, gap) = unicode.split_suffix_where(text[..at], c => c.is_space())
-    if not char.is_space() and is_paragraph_break(gap, style) { start = at }
+    if not char.is_space() and is_paragraph_break(gap, style) { starts.push(at) }
   }
 
-  Passage { ..passage, start }
+  starts
 }
 
 fn has_words(text: Str) -> Bool { text.char_list().any(c => is_word_char(c)) }

@@ -225,7 +225,7 @@ test "nor is a headline that has a speech verb" {
 
 test "a quotation that's introduced or attributed in its own sentence needs no neighbor" {
   expect_cuts([
-    `It fell.| She starred in "Cats."| "We ran," Lee said.| He said one word — "no."| All left.|`,
+    `She starred in "Cats."| It fell.| "We ran," Lee said.| He said one word — "no."| All left.|`,
     "It fell.| Lee said:\n\n\"We ran.\"| All left.|",
   ])
 }
@@ -236,6 +236,7 @@ test "a sentence that ends on quoted words keeps the next one, if only that has 
     `LEE IS "A THIEF!" NG SAID.| LEE DENIES IT.|`,
     `OSLO: "We will rebuild." The mayor said so.| All left.|`,
     "Police called it ‘tragic’ today.\n\n‘Lee is a thief.’ Ng said so.| All left.|",
+    `It fell.| She starred in "Cats." "We ran. We hid," Lee said.| All left.|`,
   ])
 }
 
@@ -257,6 +258,8 @@ test "it doesn't if it has a verb of its own, or the next has none or is in anot
     `It was "a mess."| Two died.|`,
     "It was \"a mess.\"|\n\nPolice said two died.|",
     `"Jaws" won.| Lee said so.|`,
+    `It was "a mess."| The sign "Ng said no" fell.|`,
+    "It was \"a mess.\"| Then \"we ran.\n\n\"We hid,\" Lee said.|",
   ])
 }
 

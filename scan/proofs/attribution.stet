@@ -27,7 +27,17 @@ pub spec fn Layout.justifies(self, tied: [Sentence]) -> Bool {
     cut == @sentences[index]
       or (@sentences[index].tie is none
         and cut == Sentence { ..@sentences[index], tie: :attribution }
-        and @borders_lone_quotation(index))
+        and @may_part_speaker(index))
+  }
+}
+
+// Whether it keeps the speakers of the passages that end before this quotation starts.
+spec fn Layout.keeps_speakers_before(self, count: Int, tied: [Sentence]) -> Bool {
+  require 0 <= count <= @quotations.size
+
+  every index in 0..@sentences.size {
+    is_done = count == @quotations.size or @sentences[index].end <= @quotations[count].start
+    if is_done and @lacks_speaker(index) and @speaks_next(index) { is_tied(tied, index) }
   }
 }
 
