@@ -78,6 +78,26 @@ test "an inner quotation may reopen in each paragraph too" {
   ])
 }
 
+test "a straight double mark that starts a paragraph with words reopens its quotation" {
+  expect_cuts([
+    "\"We ran.\n\n\" 'Stop,' he told us. We stopped.\n\n\"Then we left,\" Lee said.|",
+    "\"We ran.\n\n\" ... We stopped. We hid.\n\n\"Then we left,\" Lee said.|",
+  ])
+
+  // This paragraph has no words.
+  expect_cuts(["Lee said: \"We ran.\n\n\"\n\nIt fell.| All left.|"])
+}
+
+test "one between a dash or another mark and a letter opens an inner quotation" {
+  expect_cuts([
+    "\"He told me, '\"Cats\" is over.' We ran.\n\n\"We hid,\" Lee said.|",
+    `It fell.| “"Hamlet" was great. We loved it,” Lee said.|`,
+    "\"He had one word{each("—", "–", "--")}\"no.\" We ran.\n\n\"We hid,\" Lee said.|",
+  ])
+
+  expect_cuts([`Lee said: "We ran—" and fell.| Ng said "he cried 'no'", and left.| All left.|`])
+}
+
 test "a quotation that's never closed holds back the rest of the story" {
   expect_cuts([
     `It fell.| Lee said: "We ran. We hid.`,
