@@ -224,7 +224,7 @@ inline fn Scan.stands_alone(self, passage: Passage) -> Bool {
     }
 
     if starts_paragraph
-        or chars.has_any(@text, word_end, quote.start, char => char is '-' | '–' | '—' | '.') {
+        or chars.has_any(@text, word_end, quote.start, char => chars.is_dash(char) or char == '.') {
       return not @has_speech_verb(passage, @below_headline(passage, word_end), @end(passage))
     }
   }

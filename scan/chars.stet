@@ -177,6 +177,7 @@ pub inline fn is_capital(char: Char) -> Bool {
   if Int(char) < 0x80 { char is 'A'..='Z' } else { unicode.is_upper(char) }
 }
 
+pub inline fn is_dash(char: Char) -> Bool { char is '-' | '–' | '—' }
 pub inline fn is_stop(char: Char) -> Bool { char is '.' | '!' | '?' | '…' }
 pub inline fn is_closer(char: Char) -> Bool { char is '"' | '\'' | '”' | '’' | '»' | ')' | ']' }
 
@@ -195,6 +196,18 @@ pub fn starts_line(text: Str, offset: Size) -> Bool {
 
   start = skip_spaces_back(text, offset)
   start == 0 or text[start..offset].has('\n')
+}
+
+// Whether a paragraph that has words starts at this offset.
+pub fn starts_worded_paragraph(text: Str, offset: Size, lines: Lines) -> Bool {
+  proved require text.is_boundary(offset)
+  claim if result { holding(text, offset - 1).is_space() }
+  claim never panics
+  claim terminates
+
+  above = skip_spaces_back(text, offset)
+  (above == 0 or breaks_paragraph(text[above..offset], lines))
+    and has_any(text, offset, next_paragraph(text, offset, lines), char => is_in_word(char))
 }
 
 // Returns the start of the first paragraph after this offset, or else the end of the text.

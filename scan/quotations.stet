@@ -3,6 +3,7 @@
 
 part plain_quotations, proofs/open_quotations, proofs/quotations
 
+import unicode
 import ../sentence { Sentence, Span }
 import ./chars { Lines }
 import ./lexicon { Lexicon }
@@ -43,18 +44,19 @@ pub spec fn is_plainly_quoted(text: Str, cut: Int, lexicon: Lexicon) -> Bool {
 
   any after in 1..cut + 1 {
     plainly_opens(text, after, lexicon)
-      and every later in after + 1..cut + 1 { not could_close(text, after, later) }
+      and every later in after + 1..cut + 1 { not could_close(text, after, later, lexicon.lines) }
   }
 }
 
 // Whether the mark that ends here has a space or a bracket before it, and faces a word. A single
-// one mustn't be an elision's, as in '08 or 'em.
+// one mustn't be an elision's, as in '08 or 'em. A straight double one may show it in other ways.
 spec fn plainly_opens(text: Str, after: Int, lexicon: Lexicon) -> Bool {
   opaque
 
   require text.size <= Size.max_items()
 
   if not text.is_boundary(after) { return false }
+  if can_only_open(text, after, lexicon.lines) { return true }
   (previous, mark, next) = if follows_two(text, after, '`') {
     (chars.holding(text, after - 3), '“', chars.holding(text, after))
   } else {
@@ -68,12 +70,27 @@ spec fn plainly_opens(text: Str, after: Int, lexicon: Lexicon) -> Bool {
   mark is '"' | '“' | '«' or (mark is '\'' | '‘' and not is_elided)
 }
 
+// Whether a straight double mark ends here, and either starts a paragraph that has words, or is
+// between a dash or another mark and a letter.
+spec fn can_only_open(text: Str, after: Int, lines: Lines) -> Bool {
+  require text.size <= Size.max_items()
+
+  (previous, mark, next) = around(text, after)
+  mark == '"'
+    and text.is_boundary(after - 1)
+    and (chars.starts_worded_paragraph(text, after - 1, lines)
+      or ((chars.is_dash(previous) or is_mark(previous)) and unicode.is_letter(next)))
+}
+
 // A double or angled quotation needs a mark of its own kind. A single one doesn't, since it may end
 // with one that's around it. Backticks need a space after them, and two apostrophes only count as a
 // double mark somewhere after two backticks.
-spec fn could_close(text: Str, opened: Int, after: Int) -> Bool {
+spec fn could_close(text: Str, opened: Int, after: Int, lines: Lines) -> Bool {
   opaque
 
+  require text.size <= Size.max_items()
+
+  if can_only_open(text, after, lines) { return false }
   kind = kind_before(text, opened)
   (previous, mark, next) = around(text, after)
   if follows_two(text, after, '`') { return kind is not :angled and next.is_space() }

@@ -160,6 +160,32 @@ test "a long quotation isn't cut, whatever is inside it and wherever it's wrappe
   }
 }
 
+// How a paragraph of a quotation may go on after its mark, and what may be in the middle of one.
+const paragraph_starts = ["", " ", " ... ", "... ", " 'Stop,' he cried. ", "<Jaws> was on. "]
+const inner_leads = ["I saw ", "I saw—", "I saw–", "I saw --", "I saw (", "I said, '", "I said, «"]
+
+test "nor is it cut for how its straight marks are spaced, or what they open after" (seed: u64) {
+  var rng = random.new(seed)
+  (gap, paragraph_per_line) = each(("\n\n", false), ("\r\n\t", false), ("\n", true))
+  var quoted = ""
+  for _ in 0..1 + rng.below(4) {
+    lead = pick(edit rng, inner_leads)
+    close = match plain.last_char(lead) {
+      '(' => ")"
+      '\'' => "'"
+      '«' => "»"
+      else => ""
+    }
+
+    quoted.add("<{pick(edit rng, paragraph_starts)}We ran. ")
+    quoted.add("{lead}<{pick(edit rng, ["Cats", "Élan", "東京"])}> too{close} today. We hid.{gap}")
+  }
+
+  text = "{quoted}<We left,> Lee said.".replace("<", "\"").replace(">", "\"")
+  story = Desk.new(Style { paragraph_per_line }).read(text)
+  expect (text, story.trim_each([:bytes(text.size - 1), :bytes(text.size)])) == (text, [none, text])
+}
+
 // What may come before a quotation without saying who spoke.
 const headlines = [
   "",

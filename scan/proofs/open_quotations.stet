@@ -12,7 +12,7 @@ pub proof fn holds_plain_quotation(text: Str, lexicon: Lexicon, cut: Sentence) {
   if is_plainly_quoted(text, cut.end, lexicon) {
     prove every after in 1..cut.end + 1 {
       if plainly_opens(text, after, lexicon)
-          and (every later in after + 1..cut.end + 1 { not could_close(text, after, later) }) {
+          and (every later in after + 1..cut.end + 1 { not could_close(text, after, later, lexicon.lines) }) {
         read_to(text, lexicon, cut.next_start).opened_before(after)
       }
     } by {
@@ -33,7 +33,7 @@ proof fn opens_by_itself(text: Str, lexicon: Lexicon, after: Int, cut: Sentence)
   require cut.is_inside(text), chars.are_spaces(text, cut.end, cut.next_start)
   require 0 < after <= cut.end, plainly_opens(text, after, lexicon)
   claim if follows_two(text, after + 1, '\'') {
-    after < cut.end and could_close(text, after, after + 1)
+    after < cut.end and could_close(text, after, after + 1, lexicon.lines)
   }
 }
 
@@ -48,7 +48,7 @@ spec fn Reading.has_open(self, kind: Kind, offset: Int) -> Bool {
 proof fn stays_open(text: Str, lexicon: Lexicon, after: Int, to: Int) {
   require text.size <= Size.max_items()
   require 0 < after <= to, plainly_opens(text, after, lexicon)
-  require every later in after + 1..to + 1 { not could_close(text, after, later) }
+  require every later in after + 1..to + 1 { not could_close(text, after, later, lexicon.lines) }
   require not follows_two(text, after + 1, '\'')
   claim read_to(text, lexicon, to).holds(kind_before(text, after), after)
 
@@ -114,15 +114,15 @@ proof fn plain_marks_have_roles(text: Str, lexicon: Lexicon, opened: Int, after:
 
   spec kind = kind_before(text, opened)
   claim if found is some(mark) and (kind is :single or kind == mark.kind) {
-    mark.role is :apostrophe or could_close(text, opened, after)
+    mark.role is :apostrophe or could_close(text, opened, after, lexicon.lines)
   }
 
   claim if follows_two(text, after, '`') and kind is not :angled {
-    quote_marks.doubled_mark(text, after).role is :opens or could_close(text, opened, after)
+    quote_marks.doubled_mark(text, after).role is :opens or could_close(text, opened, after, lexicon.lines)
   }
 
   claim if follows_two(text, after, '\'') and kind is not :angled and has_backticks(text, after) {
-    could_close(text, opened, after)
+    could_close(text, opened, after, lexicon.lines)
   }
 
   chars.no_space_is_in_a_word(around(text, after).0)
