@@ -20,6 +20,7 @@ README.md lists that limit, and those that the owner has accepted.
 11. The order of my endings, and any repeats, make no difference to a story that's accepted.
 12. A story with no endings given pays nothing for them, in its answers or its speed.
 13. A sentence that ends on quoted words, with no speech verb of its own, never goes out without the next one in its paragraph, if that has one.
+14. A straight double mark that starts a paragraph, with words after it, never closes a quotation.
 
 ## Other rules
 - A paragraph starts after a blank line, or at an indented line. A bare line break is taken as wrapping, unless the style has `paragraph_per_line`.
@@ -36,6 +37,7 @@ README.md lists that limit, and those that the owner has accepted.
 - `"We ran," Lee said. "We hid."` is one quotation, so it isn't cut after `said.` It is if the second part runs into more words, as in `"We left the U.S." Police disagreed.`
 - Brackets don't tie sentences together.
 - Quotation marks are `"…"`, `'…'`, their curly forms and `«…»`. A quotation may reopen in each paragraph and close only in the last.
+- A straight double mark opens, or reopens, if it starts a paragraph that has words after it. It also opens between a dash (`-`, `–` or `—`) or another quotation mark and a letter.
 - Two backticks count as “. Two apostrophes count as ” while a quotation that backticks opened is open, or its closing is in doubt, as after `12''`. Of three in a row, those are the last two, or the first two if a single quotation is open around it. A lone backtick isn't a mark, and elsewhere two apostrophes are two single marks.
 - Inside a double or angled quotation, single marks are ignored, so an inner single one that's left open ends with it. A double or angled one is only closed by its own kind.
 - A quotation that's never closed holds back the sentence in which it opens and the rest of the story, or until one of its kind opens a paragraph, or a line after a stop, and closes. It claims no earlier sentence as its attribution, but a closed one that needs it as a neighbor stays tied to it.

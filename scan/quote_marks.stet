@@ -1,5 +1,6 @@
 // Judges one quotation mark by its shape and its neighbors.
 
+import unicode
 import ./chars { Lines }
 import ./lexicon { Lexicon }
 
@@ -69,14 +70,27 @@ pub inline fn role_of(text: Str, at: Size, lexicon: Lexicon) -> Role {
   previous = chars.before(text, at)
   next = chars.at(text, at + mark.utf8_size())
   match kind_of(mark) {
-    // As in ``"No," he said. Otherwise it would close the quotation that the backticks just opened.
-    :double if mark == '"' and text[..at].ends_with("``") and chars.is_in_word(next) => :opens
+    :double if mark == '"' and opens_despite_spacing(text, at, lexicon.lines) => :opens
     :double => double_role(previous, mark, next)
     :angled => if mark == '«' { :opens } else { :closes }
     :single if chars.is_in_word(next) => role_before_word(text, at, lexicon)
     :single if mark != '‘' and takes_apostrophe(text, at, lexicon) => :may_close
     :single => single_role(previous, mark, next)
   }
+}
+
+// Whether a straight double mark is like the last one of ``"No, of '"Cats or of word—"no, or starts
+// a paragraph, as in " 'Stop. By its spacing alone, it would close the quotation that it's in.
+inline fn opens_despite_spacing(text: Str, at: Size, lines: Lines) -> Bool {
+  proved require text.is_boundary(at) and text.get(at) == '"'
+
+  (previous, next) = (chars.before(text, at), chars.at(text, at + 1))
+  if next.is_space() {
+    return previous.is_space() and chars.starts_worded_paragraph(text, at, lines)
+  }
+
+  if text[..at].ends_with("``") { return chars.is_in_word(next) }
+  (chars.is_dash(previous) or is_mark(previous)) and unicode.is_letter(next)
 }
 
 // Whether the word before this offset is like those of "runnin'", "the U.S.' role" and "Bros.'

@@ -27,6 +27,8 @@ const shapes = [
   ("", "\"Go\" ", 0),
   ("", "It is \"bad.\" ", 1),
   ("A ", "«» ", 0),
+  ("A ", "\n\n\" ", 0),
+  ("A\n\n", "\" ", 0),
   ("A ", "«Go»\n", 0),
   ("", "«Go.» «Go.»\n\n", 2),
   ("A ", "`", 0),

@@ -102,6 +102,16 @@ fn without_other_kinds(before: Str, kind: Size) -> Str {
   unicode.split_suffix_where(before, c => kind_of(c) is some(other) and other != kind).0
 }
 
+fn starts_paragraph_with_words(before: Str, after: Str, style: Style) -> Bool {
+  (above, gap) = unicode.split_suffix_where(before, c => c.is_space())
+  (lead, words) = unicode.split_prefix_where(after, c => not is_word_char(c))
+  (above.is_empty() or is_paragraph_break(gap, style))
+    and not words.is_empty()
+    and not unicode
+      .split_where(lead, c => not c.is_space())
+      .any(each => is_paragraph_break(each, style))
+}
+
 fn role_of(before: Str, mark: Char, after: Str, style: Style) -> Role {
   if mark == '«' { return :opens }
   if mark == '»' { return :closes }
@@ -112,6 +122,11 @@ fn role_of(before: Str, mark: Char, after: Str, style: Style) -> Role {
     if is_any(previous, numerals) and mark != '“' { return :may_close }
     if is_free_before and not next.is_space() { return :opens }
     if before.ends_with("``") and mark == '"' and is_word_char(next) { return :opens }
+    if mark == '"' and starts_paragraph_with_words(before, after, style) { return :opens }
+    if mark == '"' and is_any(previous, "-–—{kinds.join("")}") and unicode.is_letter(next) {
+      return :opens
+    }
+
     if next.is_space() and not is_free_before { return :closes }
     if mark == '“' { return :opens }
     return if mark == '”' or is_any(next, ".,;:!?)]") { :closes } else { :toggles }

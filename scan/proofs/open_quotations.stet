@@ -12,7 +12,9 @@ pub proof fn holds_plain_quotation(text: Str, lexicon: Lexicon, cut: Sentence) {
   if is_plainly_quoted(text, cut.end, lexicon) {
     prove every after in 1..cut.end + 1 {
       if plainly_opens(text, after, lexicon)
-          and (every later in after + 1..cut.end + 1 { not could_close(text, after, later, lexicon.lines) }) {
+          and (every later in after + 1..cut.end + 1 {
+            not could_close(text, after, later, lexicon.lines)
+          }) {
         read_to(text, lexicon, cut.next_start).opened_before(after)
       }
     } by {
@@ -118,7 +120,8 @@ proof fn plain_marks_have_roles(text: Str, lexicon: Lexicon, opened: Int, after:
   }
 
   claim if follows_two(text, after, '`') and kind is not :angled {
-    quote_marks.doubled_mark(text, after).role is :opens or could_close(text, opened, after, lexicon.lines)
+    quote_marks.doubled_mark(text, after).role is :opens
+      or could_close(text, opened, after, lexicon.lines)
   }
 
   claim if follows_two(text, after, '\'') and kind is not :angled and has_backticks(text, after) {
