@@ -46,6 +46,20 @@ test "the standard lists keep an office or a ballot measure whole" {
   ])
 }
 
+test "Sec. and Dist. are abbreviations, and not titles" {
+  expect_endings([
+    `"Lee is a thief," Treasury Sec. Ann Ng said.`,
+    `"Lee is a thief," Dist. Atty. Ann Ng said.`,
+    "Sec. Blinken spoke.",
+    "He sued the SEC. Lee lost.",
+    "He sued the SEC.| It lost.",
+  ])
+
+  desk = Desk.new()
+  expect desk.read(`"Lee is a thief," Treasury Sec. Ann Ng said.`).trim(:characters(35)) is none
+  expect desk.read("He sued the SEC.").trim(:characters(16)) == "He sued the SEC."
+}
+
 test "an acronym, or a word of an alert in capitals, isn't an opener" {
   expect_endings([
     "U.S. AND CHINA AGREE TRUCE.| IRAN GIVES U.S. A 90-DAY DEADLINE",
