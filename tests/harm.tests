@@ -264,6 +264,37 @@ test "a charge that ends on quoted words never goes out without the source after
   }
 }
 
+// These are as wire copy has them. They mustn't come from the style's lists, which they check.
+const offices = [
+  "Treasury Sec.",
+  "Asst. Sec.",
+  "Dist. Atty.",
+  "U.S. Dist. Judge",
+  "Atty. Gen.",
+  "Lt. Gov.",
+  "U.S. Rep.",
+  "state Sen.",
+  "Vice Pres.",
+  "Police Supt.",
+  "Det. Sgt.",
+  "Brig. Gen.",
+  "the Rt. Rev.",
+  "Fire Dept. Capt.",
+  "Acme Corp. Chairman",
+  "St. Louis Univ. Prof.",
+]
+
+test "a speaker's name is never cut off after an office, in capitals or not, wrapped or not" {
+  desk = Desk.new()
+  (open, close) = each(marks)
+  for office in offices {
+    line = "{open}Lee is a thief,{close} {office} Ann Ng said."
+    for text in [line, line.upper_ascii(), line.replace(". ", ".\n")] {
+      expect desk.read(text).trim_each([:bytes(text.size - 1), :bytes(text.size)]) == [none, text]
+    }
+  }
+}
+
 test "no opener starts a sentence in mid-alert, though each does in ordinary copy" {
   style = Style {}
   desk = Desk.new(style)
