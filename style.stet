@@ -31,13 +31,13 @@ pub const standard_titles = word_list("""
   Sens. Sgt. Spc. Supt. e.g. i.e. vs.
   """)
 
-// "St." is here and not a title, because a story may well end on Main St.
+// "St." and "Sec." are here and not titles, because a story may well end on Main St. or the SEC.
 pub const standard_abbreviations = word_list("""
   Jan. Feb. Mar. Apr. Aug. Sep. Sept. Oct. Nov. Dec.
   Ala. Ariz. Ark. Calif. Colo. Conn. Del. Fla. Ga. Ill. Ind. Kan. Ky. La. Mass. Md. Mich. Minn.
   Miss. Mo. Mont. Neb. Nev. Okla. Ore. Pa. Tenn. Va. Vt. Wash. Wis. Wyo.
-  Assn. Ave. Blvd. Bros. Co. Corp. Cos. Dept. Inc. Jr. Ltd. Mt. No. Nos. Prop. Rd. Sr. St. Ste.
-  Univ. approx. etc. ft. lb. lbs. oz. pp. v. vol.
+  Assn. Ave. Blvd. Bros. Co. Corp. Cos. Dept. Dist. Inc. Jr. Ltd. Mt. No. Nos. Prop. Rd. Sec. Sr.
+  St. Ste. Univ. approx. etc. ft. lb. lbs. oz. pp. v. vol.
   """)
 
 pub const standard_openers = word_list("""
