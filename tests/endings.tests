@@ -29,6 +29,14 @@ test "a listed title never ends one" {
   ])
 }
 
+test "one that a period or & joins to another word is only an abbreviation" {
+  expect_endings([
+    "Mars recalled M&Ms.| The bags split.",
+    "Apply at FEMA.gov. Roads are shut.",
+    "It fell.Dr. Lee came.",
+  ])
+}
+
 test "an abbreviation or an initial only ends one before an opener or a new paragraph" {
   expect_endings([
     "The U.S. Army left St. Louis on Jan. 5 at 4 p.m. Monday.| It's No. 1.",

@@ -107,6 +107,10 @@ test "an ending after a title is tied, whatever marks follow the title" {
     and report.cause == :tie(:title)
 }
 
+test "one after a web address isn't" {
+  expect ties("SEE WEATHER.GOV.| ROADS ARE SHUT.") == [none, none]
+}
+
 test "an ending inside a quotation is tied, and the quotation keeps its attribution" {
   expect ties(`"We ran at 5 p.m.| Police came," Lee said. All left.`) == [:quotation, none, none]
   expect ties(`Lee spoke. "Ask Dr.| Ng now."`) == [:attribution, :title, none]

@@ -69,6 +69,17 @@ test "a story that breaks off after a title is trimmed back" {
   expect story.sentences[1].tie == :title
 }
 
+test "the end of a web address or a brand isn't a title, so such an alert goes whole" {
+  (text, size) = each(("FLOOD WARNING: SEE WEATHER.GOV", 30), ("Mars recalled M&Ms.", 19))
+  expect Desk.new().read(text).trim_each([:characters(size - 1), :characters(size)]) == [none, text]
+}
+
+test "a title that's joined to a title or an initial, or by other marks, still is one" {
+  title =
+    each("the Lt.Gov.", "U.S.Sen.", "ex-Gov.", "Mr&Mrs.", "Mr.&Mrs.", "Lee...Dr.", "Lee.Lt.Gov.")
+  expect Desk.new().read("It fell. He met {title}").trim(:characters(1000)) == "It fell."
+}
+
 test "a title holds in capitals, and with the other apostrophe" {
   desk = Desk.new(Style { titles: ["Dña.", "Ass't."] })
   (lead, rest) = each(("IT FELL.", " DÑA. ANA RUIZ LEFT."), ("It fell.", " Ass’t. Chief Roe left."))
