@@ -72,11 +72,16 @@ pub spec fn Desk.is_safe_cut(self, text: Str, end: Size) -> Bool {
   not quotations.is_plainly_quoted(text, end, @lexicon) and not @ends_in_title(text, end)
 }
 
+// A word that's joined to the one before it is only a title if that one is too.
 pub spec fn Desk.ends_in_title(self, text: Str, end: Size) -> Bool {
   require text.size <= Size.max_items()
 
   any title: Text {
-    @has_title(title) and ending_rules.has_last_word(text, end, title)
+    @has_title(title)
+      and ending_rules.has_last_word(text, end, title)
+      and (ending_rules.last_joint(text, end, title) is not some(joint) or any first: Text {
+        @has_title(first) and lexicon.spells_title(first, text, joint)
+      })
   }
 }
 

@@ -181,6 +181,18 @@ pub inline fn is_dash(char: Char) -> Bool { char is '-' | '–' | '—' }
 pub inline fn is_stop(char: Char) -> Bool { char is '.' | '!' | '?' | '…' }
 pub inline fn is_closer(char: Char) -> Bool { char is '"' | '\'' | '”' | '’' | '»' | ')' | ']' }
 
+// Whether a period follows a lone letter, as in "John F.", "U.S." and "p.m.", but not "AT&T.".
+pub inline fn is_initial(text: Str, period: Size) -> Bool {
+  proved require text.is_boundary(period)
+
+  letter = before(text, period)
+  has_case = is_lowercase(letter) or is_capital(letter)
+  if not (has_case and is_in_word(letter)) { return false }
+  previous = before(text, period - letter.utf8_size())
+  if is_in_word(previous) or previous == '&' { return false }
+  is_capital(letter) or previous == '.'
+}
+
 // What a desk's lines are. Wire copy is often wrapped, and then a bare line break means nothing.
 pub type Lines = wrapped | paragraphs
 

@@ -3,6 +3,7 @@
 import ../sentence { Sentence, Tie }
 import ./chars
 import ./lexicon { Lexicon, spells_title }
+import ./titles
 
 // A possible ending. In `Inc.") The`, the word ends and the mark is at the period, `end` is after
 // the bracket, and `next_start` is at the T.
@@ -102,10 +103,23 @@ pub spec fn has_last_word(text: Str, end: Size, word: Str) -> Bool {
   text.is_boundary(end) and spells_title(word, text, chars.last_word_end(text, end))
 }
 
+// If that word is joined to the one before it, this is where that one ends.
+pub spec fn last_joint(text: Str, end: Size, word: Str) -> Int? {
+  require text.size <= Size.max_items()
+
+  if not text.is_boundary(end) { return none }
+  start = try titles.start_of(word, word.size, text, chars.last_word_end(text, end))
+  if text.is_boundary(start) and titles.is_joined(text, start) { start - 1 } else { none }
+}
+
 pub proof fn finds_every_title(text: Str, lexicon: Lexicon, end: Size) {
   require text.size <= Size.max_items()
   claim ends_in_title(text, end, lexicon) == any title: Text {
-    lexicon.knows(:title, title) and has_last_word(text, end, title)
+    lexicon.knows(:title, title)
+      and has_last_word(text, end, title)
+      and (last_joint(text, end, title) is not some(joint) or any first: Text {
+        lexicon.knows(:title, first) and spells_title(first, text, joint)
+      })
   }
 }
 
@@ -130,7 +144,7 @@ pub fn is_ending(text: Str, candidate: Candidate, lexicon: Lexicon) -> Bool {
   }
 
   if is_ellipsis(text, mark) { return chars.is_closer(chars.before(text, end)) }
-  if is_initial(text, mark) or lexicon.has(:abbreviation, text, mark) {
+  if chars.is_initial(text, mark) or lexicon.has(:abbreviation, text, mark) {
     return is_opener(text, next_word, lexicon)
   }
 
@@ -149,7 +163,7 @@ fn is_attribution(text: Str, from: Size, lexicon: Lexicon) -> Bool {
 
     end = chars.skip(text, at, char => chars.is_in_word(char) or char is '.' | '-' | '\'' | '’')
     is_name =
-      text[end - 1] != '.' or is_initial(text, end - 1) or lexicon.has(:title, text, end - 1)
+      text[end - 1] != '.' or chars.is_initial(text, end - 1) or lexicon.has(:title, text, end - 1)
     if not is_name or not chars.at(text, end).is_space() { return false }
     at = chars.skip_spaces(text, end)
   }
@@ -164,18 +178,6 @@ pub inline fn is_ellipsis(text: Str, mark: Size) -> Bool {
 
   previous = chars.before(text, mark)
   text[mark] != '.' or previous == '.' or previous.is_space()
-}
-
-// Whether a period follows a lone letter, as in "John F.", "U.S." and "p.m.", but not "AT&T.".
-pub inline fn is_initial(text: Str, period: Size) -> Bool {
-  proved require text.is_boundary(period)
-
-  letter = chars.before(text, period)
-  has_case = chars.is_lowercase(letter) or chars.is_capital(letter)
-  if not (has_case and chars.is_in_word(letter)) { return false }
-  previous = chars.before(text, period - letter.utf8_size())
-  if chars.is_in_word(previous) or previous == '&' { return false }
-  chars.is_capital(letter) or previous == '.'
 }
 
 // The A of "J. A. Smith" or "A&E" and the I of "I-95" or "I/O" aren't openers.

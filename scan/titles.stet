@@ -48,6 +48,16 @@ inline fn are_alike(listed: Char, written: Char) -> Bool {
   unicode.fold_char(listed) == unicode.fold_char(written)
 }
 
+// Whether a period or & alone joins a word to the one before it, as in WEATHER.GOV and M&Ms. An
+// initial's period doesn't count.
+pub inline fn is_joined(text: Str, start: Size) -> Bool {
+  proved require text.is_boundary(start)
+
+  text.get(start - 1) is some('.' | '&')
+    and chars.is_in_word(chars.before(text, start - 1))
+    and not (text[start - 1] == '.' and chars.is_initial(text, start - 1))
+}
+
 // The title in capitals, if that may have other letters, as ß has SS.
 pub fn respelled(title: Str) -> Text? {
   if title.is_ascii() { return none }

@@ -366,6 +366,35 @@ test "no story ends on a title, in capitals or not, whichever apostrophes it has
   }
 }
 
+test "a story that ends in an address or a brand goes whole, unless that's a real title" {
+  (style, padding) = (Style {}, each("", "All of the roads are shut. "))
+  desk = Desk.new(style)
+  (lead, is_real) = each(
+    ("WEATHER.", false),
+    ("Café.", false),
+    ("511.", false),
+    ("M&", false),
+    ("AT&T.", false),
+    ("Lt.", true),
+    ("MR&", true),
+    ("U.S.", true),
+    ("É.", true),
+    ("ex-", true),
+    ("Lee. ", true),
+    ("Lee..", true),
+    ("Lee &", true),
+  )
+
+  for title in style.titles {
+    for written in [title, title.upper_ascii()] {
+      first = "{padding}See {lead}{written}"
+      for text in [first, "{first} The bags split."] {
+        expect (text, desk.read(text).trim(:bytes(first.size)) == first) == (text, not is_real)
+      }
+    }
+  }
+}
+
 const entry_marks = ["", "'", "‘", "’", "-", ".", ",", "&", "(", ")", "¿"]
 
 fn is_accepted(style: Style) -> Bool {
