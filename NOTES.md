@@ -11,7 +11,7 @@ README.md lists that limit, and those that the owner has accepted.
 2. It's never over any of the outlet's limits, counting that mark and credit.
 3. It has the longest acceptable opening that allows that, and I get none, or a reason, only when there's no such opening.
 4. The opening never stops inside a quotation, even one marked with two backticks and two apostrophes, or parts a quotation from its attribution.
-5. It never stops after a listed title, such as Dr., in capitals or not, and whichever apostrophe it has.
+5. It never stops after a real title, such as Dr. or Lt.Gov., in capitals or not, and whichever apostrophe it has.
 6. Sentences that I marked as inseparable go out together or not at all.
 7. The fast scan finds the same boundaries as a plain one.
 8. If my desk has a paragraph on each line, a story has the same cuts as it would with blank lines between its lines.
@@ -27,6 +27,7 @@ README.md lists that limit, and those that the owner has accepted.
 - A sentence ends at `.`, `!`, `?` or `…`, with any closing quotation marks and brackets, before a space and a word that doesn't start in lowercase, or before a new paragraph. So a headline or a dateline is part of the first sentence.
 - After an abbreviation, an initial or a form like "p.m.", it ends only before a listed opener or a new paragraph. An opener doesn't count in capitals ("the U.S. IT sector"), nor does "A" or "I" before a word in capitals. "St.", "Sec." and "Dist." are abbreviations, and so is a title in lowercase, such as "rep."
 - A title blocks an ending whatever marks follow it, even at the end of a paragraph or of the story. If an editor gives one there, the sentence ends, with the tie `:title`.
+- A title is only an abbreviation where a period or `&` alone joins it to the word before it, as in `WEATHER.GOV` and `M&Ms`. It's still a title after an initial and its period, as in `U.S.Sen.`, or after a listed title, whatever that one is joined to.
 - A title's capitals keep their accents, and are Unicode's usual ones. So "Dña." doesn't match "DNA.", nor i the Turkish İ, unless that spelling is listed too.
 - An ellipsis ends a sentence only before a closing mark or a new paragraph, and a desk's exception only before a new paragraph.
 - An opener may have marks before its word, as 'Tis does, and an elision may have its apostrophe further in, as rock-'n does. One with any other mark could never match, and is refused.

@@ -1,8 +1,21 @@
 // SPEC.md's promises, for the whole way from a desk's style to what an outlet gets.
 
 import ./scan/chars
-import ./scan/endings as ending_rules { has_last_word }
+import ./scan/endings as ending_rules { has_last_word, last_joint }
+import ./scan/lexicon { spells_title }
 import ./wirecut { Desk, Limit, Outlet, Span, Style }
+
+// A word that's joined to the one before it is only a title if that one is too, as in Lt.Gov.
+spec fn ends_in_title(style: Style, text: Str, end: Size) -> Bool {
+  require text.size <= Size.max_items()
+
+  any entry in style.titles {
+    title = entry.trim().trim_suffix(".")
+    has_last_word(text, end, title)
+      and (last_joint(text, end, title) is not some(joint)
+        or any first in style.titles { spells_title(first.trim().trim_suffix("."), text, joint) })
+  }
+}
 
 pub fn trim(
   style: Style,
@@ -20,11 +33,7 @@ pub fn trim(
     chars.are_spaces(text, opening.size, essential_end)
   }
 
-  claim if succeeds and result is some(opening) {
-    every title in style.titles {
-      not has_last_word(text, opening.size, title.trim().trim_suffix("."))
-    }
-  }
+  claim if succeeds and result is some(opening) { not ends_in_title(style, text, opening.size) }
 
   desk = Desk.new(style)
   story = desk.read(text, inseparable, essential_end, endings)
@@ -56,9 +65,7 @@ pub fn send(
 
   // The mark and the credit never go out alone, or after a title.
   claim if succeeds and result is some((opening, _)) {
-    not chars.are_spaces(text, 0, opening.size) and every title in style.titles {
-      not has_last_word(text, opening.size, title.trim().trim_suffix("."))
-    }
+    not chars.are_spaces(text, 0, opening.size) and not ends_in_title(style, text, opening.size)
   }
 
   desk = Desk.new(style)

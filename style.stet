@@ -8,6 +8,8 @@
 
 pub data Style {
   // No sentence ends after one of these. The final period is optional here and in `abbreviations`.
+  // One is only an abbreviation where a period or & alone joins it to the word before it, as in
+  // WEATHER.GOV, unless that word is listed here too, or is an initial with its period.
   titles: List<Text> = standard_titles,
   // One of these only ends a sentence before an opener, or at the end of a paragraph.
   abbreviations: List<Text> = standard_abbreviations,

@@ -312,7 +312,7 @@ fn Scan.is_split_at_title(self, passage: Passage) -> Bool {
   if passage.last == @sentences.size - 1 { return false }
   word_end =
     chars.skip_back(@text, @end(passage), @start(passage), char => not chars.is_in_word(char))
-  word_end > @start(passage) and @lexicon.has(:title, @text, word_end)
+  word_end > @start(passage) and @lexicon.has_real_title(@text, word_end)
 }
 
 // The sides on which it has a neighbor in its own paragraph.

@@ -94,7 +94,7 @@ pub spec fn ends_in_title(text: Str, end: Size, lexicon: Lexicon) -> Bool {
 
   require text.size <= Size.max_items()
 
-  text.is_boundary(end) and lexicon.lists(:title, text, chars.last_word_end(text, end))
+  text.is_boundary(end) and lexicon.lists_real_title(text, chars.last_word_end(text, end))
 }
 
 pub spec fn has_last_word(text: Str, end: Size, word: Str) -> Bool {
@@ -126,12 +126,12 @@ pub proof fn finds_every_title(text: Str, lexicon: Lexicon, end: Size) {
 // The first rule that applies decides.
 pub fn is_ending(text: Str, candidate: Candidate, lexicon: Lexicon) -> Bool {
   proved require candidate.is_inside(text)
-  claim if result { not lexicon.lists(:title, text, candidate.word_end) }
+  claim if result { not lexicon.lists_real_title(text, candidate.word_end) }
   claim never panics
   claim terminates
 
   Candidate { word_end, mark, end, next_start } = candidate
-  if lexicon.has(:title, text, word_end) { return false }
+  if lexicon.has_real_title(text, word_end) { return false }
   if chars.breaks_paragraph(text[end..next_start], lexicon.lines) { return true }
 
   next_word = chars.skip_marks(text, next_start)
@@ -162,8 +162,9 @@ fn is_attribution(text: Str, from: Size, lexicon: Lexicon) -> Bool {
     decreases text.size - at
 
     end = chars.skip(text, at, char => chars.is_in_word(char) or char is '.' | '-' | '\'' | '’')
-    is_name =
-      text[end - 1] != '.' or chars.is_initial(text, end - 1) or lexicon.has(:title, text, end - 1)
+    is_name = text[end - 1] != '.'
+      or chars.is_initial(text, end - 1)
+      or lexicon.has_real_title(text, end - 1)
     if not is_name or not chars.at(text, end).is_space() { return false }
     at = chars.skip_spaces(text, end)
   }

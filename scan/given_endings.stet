@@ -159,7 +159,7 @@ pub fn tie_titles(edit sentences: List<Sentence>, text: Str, lexicon: Lexicon) {
     reached = chars.skip_back(text, cut.end, searched_to, char => not chars.is_in_word(char))
     if reached > searched_to { word_end = reached }
     searched_to = cut.end
-    if lexicon.has(:title, text, word_end) { cut.tie = :title }
+    if lexicon.has_real_title(text, word_end) { cut.tie = :title }
   }
 }
 

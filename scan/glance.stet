@@ -62,6 +62,7 @@ table verdict_for(sense: Sense, edge: Edge, next: Next) -> Verdict {
   :ordinary                      | _                            | :lowercase => :runs_on
   :ordinary                      | _                            | _          => :ends
   _                              | :odd                         | _          => :unsure
+  :title                         | :period                      | _          => :unsure
   :title                         | _                            | _          => :runs_on
   _                              | _                            | :paragraph => :ends
   _                              | _                            | :lowercase => :runs_on

@@ -82,6 +82,16 @@ pub spec fn Lexicon.lists(self, kind: Kind, text: Str, anchor: Int) -> Bool {
     and any listing in @all() { listing.kind == kind and listing.matches(text, anchor) }
 }
 
+// What `has_real_title` answers.
+pub spec fn Lexicon.lists_real_title(self, text: Str, anchor: Int) -> Bool {
+  opaque
+
+  require text.size <= Size.max_items()
+  claim if result { @lists(:title, text, anchor) }
+
+  text.is_boundary(anchor) and any listing in @all() { @is_real_title(listing, text, anchor) }
+}
+
 // Whether this word ends at this offset of the text, by the rule at the top of style.stet.
 pub spec fn is_spelled(word: Str, text: Str, end: Int) -> Bool {
   start = end - word.size
@@ -122,9 +132,10 @@ pub fn Lexicon.new(style: Style) -> Lexicon fails BadEntry {
     draft.add_word(:title, title, from_title: true)
     if titles.respelled(bare(title)) is some(capitals) {
       draft.add_word(:title, capitals, from_title: true)
+      draft.add_word(:abbreviation, capitals, from_title: true)
     }
 
-    // "dr." may be a hurried title, but "rep." may end a sentence.
+    // "dr." may be a hurried title, but "rep." may end a sentence, and so may "WEATHER.GOV."
     draft.add_word(:abbreviation, title.lower_ascii(), from_title: true)
   }
 
@@ -342,6 +353,38 @@ pub inline fn Lexicon.has(self, kind: Kind, text: Str, anchor: Size) -> Bool {
   // An exception that starts with its stop has the key 0, whatever word it follows.
   @has_under(key, kind, text, anchor)
     or (kind is :exception and key != 0 and @has_under(0, kind, text, anchor))
+}
+
+// Whether a title ends at this offset, and counts as one. The Gov of Lt.Gov. does, but that of
+// WEATHER.GOV is only an abbreviation.
+pub inline fn Lexicon.has_real_title(self, text: Str, anchor: Size) -> Bool {
+  proved require text.is_boundary(anchor)
+  claim result == @lists_real_title(text, anchor)
+  claim never panics
+  claim terminates
+
+  key = word_key(text, anchor)
+  (@kinds[filter_slot(key)] & Kind.title.bit()) != 0 and @entries_have_real_title(key, text, anchor)
+}
+
+fn Lexicon.entries_have_real_title(self, key: u64, text: Str, anchor: Size) -> Bool {
+  proved require text.is_boundary(anchor)
+  claim result
+    == (@ranges.get(key) is some((first, end)) and any index in first..end {
+      @is_real_title(@entries[index].listing(@spellings), text, anchor)
+    })
+
+  (first, end) = @ranges.get(key) else return false
+  @entries[first..end].any(entry => @is_real_title(entry.listing(@spellings), text, anchor))
+}
+
+inline fn Lexicon.is_real_title(self, listing: Listing, text: Str, anchor: Size) -> Bool {
+  proved require text.is_boundary(anchor)
+
+  listing.kind is :title
+    and listing.matches(text, anchor)
+    and titles.match_before(text, anchor, listing.before) is some(start)
+    and (not titles.is_joined(text, start) or @has(:title, text, start - 1))
 }
 
 inline fn Lexicon.has_under(self, key: u64, kind: Kind, text: Str, anchor: Size) -> Bool {

@@ -120,7 +120,7 @@ pub fn Splitter.finish(take self, lexicon: Lexicon) -> List<Sentence> {
     end = chars.skip_spaces_back(@text, @text.size)
     last_word_end = chars.last_word_end(@text, end)
     @end_sentence(end, @text.size)
-    if lexicon.has(:title, @text, last_word_end) { @found[@found.size - 1].tie = :title }
+    if lexicon.has_real_title(@text, last_word_end) { @found[@found.size - 1].tie = :title }
   }
 
   take @found

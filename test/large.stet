@@ -10,6 +10,7 @@ const shapes = [
   ("", "Dr. Lee said “no.” It rose 3.5% in the U.S. The end came. ", 3),
   ("Dr", ".\n\n", 0),
   ("A", ". ", 0),
+  ("A ", "Lt.Gov.", 0),
   ("A", "…", 0),
   ("A", ".\"", 0),
   ("A.", ")", 0),

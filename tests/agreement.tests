@@ -10,7 +10,7 @@ const house_style = Style { exceptions: ["Yahoo!", "Lee? The U.S. Tour", "… A"
 
 const words = """
   Lee The the A I IT He said asked ran players Dr DR dr Gov rep Inc mass Mass U.S p.m e.g J É é 東京 7
-  42 2027 90s 3.5 AT&T Yahoo Tour em Lee? U.S. $ -
+  42 2027 90s 3.5 AT&T Yahoo Tour em Lee? U.S. $ - M&Ms Lt.Gov NWS.GOV
   """
 
 const openings = [

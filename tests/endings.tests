@@ -35,6 +35,8 @@ test "one that a period or & joins to another word is only an abbreviation" {
     "Apply at FEMA.gov. Roads are shut.",
     "It fell.Dr. Lee came.",
   ])
+
+  expect_endings(["SEE WEATHER.GROSS. ROADS ARE SHUT."], Style { titles: ["Groß."] })
 }
 
 test "an abbreviation or an initial only ends one before an opener or a new paragraph" {

@@ -39,6 +39,8 @@ test "a stop is judged as the plain scan judges it, beside any two characters" {
     "They all go?@ Lee said so.",
     "They all go…@ Lee said so.",
     "Ask the Dr@ Lee said so.",
+    "Ask them @Dr. The end came.",
+    "Ask the Lt@Gov. The end came.",
     "At Acme Inc. A@ lot went.",
     "“Why go?” O@Lee said so.",
     "It fell. OSLO@“Go.” Ng left.",

@@ -202,19 +202,38 @@ pub fn ends_in_title(before: Str, style: Style) -> Bool {
 }
 
 pub fn is_at_title(before: Str, style: Style) -> Bool {
-  style.titles.any(entry => {
-    title = entry.trim_suffix(".")
-    ends_in_any_spelling(before, title) or ends_in_any_spelling(before, unicode.upper(title))
+  title_starts(before, style).any(start => {
+    lead = before[..start]
+    word = lead.strip_suffix(".") else lead.strip_suffix("&") else ""
+    not is_word_char(last_char(word))
+      or not title_starts(word, style).is_empty()
+      or (lead.ends_with(".") and ends_in_initial(word))
   })
 }
 
-// Like `ends_in`, but it ignores the case of every letter, and the shape of an apostrophe.
-fn ends_in_any_spelling(text: Str, title: Str) -> Bool {
+// Returns the start of each listed title that the text ends in.
+fn title_starts(text: Str, style: Style) -> List<Size> {
+  var starts = List<Size>()
+  for entry in style.titles {
+    title = entry.trim_suffix(".")
+    if start_of_any_spelling(text, title) is some(start) { starts.push(start) }
+    if start_of_any_spelling(text, unicode.upper(title)) is some(start) { starts.push(start) }
+  }
+
+  starts
+}
+
+// Matches as `ends_in` does, but ignores the case of every letter, and the shape of an apostrophe.
+fn start_of_any_spelling(text: Str, title: Str) -> Size? {
   var rest = text
   for _ in title.chars { _ = rest.next_back() }
   tail = text[rest.size..]
-  if unicode.is_upper(first_char(title)) and not unicode.is_upper(first_char(tail)) { return false }
-  ends_in(text, tail) and plain_spelling(tail) == plain_spelling(title)
+  if unicode.is_upper(first_char(title)) and not unicode.is_upper(first_char(tail)) { return none }
+  if ends_in(text, tail) and plain_spelling(tail) == plain_spelling(title) {
+    rest.size
+  } else {
+    none
+  }
 }
 
 // The Kelvin sign and the long s aren't taken for ASCII letters.
@@ -234,7 +253,10 @@ pub fn ends_in_initial(before: Str) -> Bool {
 
 pub fn ends_in_abbreviation(before: Str, style: Style) -> Bool {
   ends_in_any(before, style.abbreviations)
-    or style.titles.any(title => ends_in_any_spelling(before, title.lower_ascii().trim_suffix(".")))
+    or style.titles.any(title => {
+      start_of_any_spelling(before, title.lower_ascii().trim_suffix(".")) is not none
+    })
+    or not title_starts(before, style).is_empty()
 }
 
 fn is_in_exception(text: Str, mark: Size, phrase: Str) -> Bool {
