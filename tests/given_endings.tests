@@ -52,6 +52,18 @@ test "an ending comes after the closing marks" {
   expect bounds(text, [20]) fails BadEnding { offset: 20, .. }
 }
 
+test "those may have spaces between a single mark and a double one" {
+  text = `Lee said, "He told me, 'Go.' " eBay shut.`
+  expect bounds(text, [30]) == [(0, 30), (31, 41)]
+  expect Desk.new().read(text, endings: [30]).trim(:bytes(40)) == text[..30]
+
+  // One before that space is accepted too, but it's inside the quotation.
+  expect ties(`Lee said, "He told me, 'Go.'| "| eBay shut.`) == [:quotation, none, none]
+
+  lead = each("Go.' '", "Go.\" \"", "Go. \"", "Go.) \"", "Go' \"", "Go.'\n\n\"")
+  expect bounds("{lead} eBay shut.", [lead.size]) fails BadEnding { .. }
+}
+
 test "an ending overrules an exception, and the desk doesn't learn from it" {
   (desk, text) = (Desk.new(Style { exceptions: ["Yahoo!"] }), "She joined Yahoo! Shares rose.")
   expect desk.read(text, endings: [17]).trim(:characters(20)) == "She joined Yahoo!"

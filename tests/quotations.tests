@@ -62,6 +62,22 @@ test "a nested quotation doesn't close the one around it" {
   ])
 }
 
+test "an ending may have spaces between a single closing mark and a double one" {
+  expect_cuts([
+    `Lee said, "He told me, 'Go.' "| Police shut the road.|`,
+    "Lee said, “He told me, ‘Go.’\u{a0}”|\n\nPolice shut the road.|",
+    `Lee said, 'He told me, "Go." '| Police shut the road.|`,
+    `Ng said it fell. "He asked, 'Why?' " Lee mused.| All left.|`,
+  ])
+}
+
+test "a mark that has a word after it, or is in the next paragraph, isn't part of the ending" {
+  expect_cuts([
+    `Lee said 'Go.'| "We left," Ng said.|`,
+    "Lee said 'Go.'|\n\n\" We left,\" Ng said.|",
+  ])
+}
+
 test "an apostrophe doesn't close a double quotation, even if a single one seems to be open" {
   expect_cuts([
     "It fell.| Lee said the 'Canes won: \"The guys' play was great. We ran.\n\n\"We hid.\"",

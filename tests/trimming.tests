@@ -62,6 +62,15 @@ test "a story with no final stop can be sent whole" {
   expect story.trim(:bytes(100)) == story.text
 }
 
+test "a lead is sent if it has a space between its closing marks" {
+  lead = `Lee said, "He told me, 'Go.' "`
+  text = "{lead}\n\nPolice shut the road."
+  story = Desk.new().read(text)
+  expect story.sentences.map(sentence => (sentence.start, sentence.end)) == [(0, 30), (32, 53)]
+  expect story.trim(:characters(29)) is none
+  expect story.trim(:characters(each(30, 40, 52))) == lead
+}
+
 test "a story that breaks off after a title is trimmed back" {
   text = "It fell. They called {each("Dr.", "Dr", "DR. \n", "Dr.,", "(Dr.)", "Dr. ...")}"
   story = Desk.new().read(text)
