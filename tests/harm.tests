@@ -66,6 +66,33 @@ test "every limit gets the most whole parts that fit" (seed: u64) {
   }
 }
 
+// Each has an outer quotation's marks and an inner one's, of the other kind.
+const nested_marks = [
+  ("\"", "'", "'", "\""),
+  ("“", "‘", "’", "”"),
+  ("“", "'", "'", "”"),
+  ("'", "\"", "\"", "'"),
+  ("‘", "“", "”", "’"),
+  ("``", "`", "'", "''"),
+]
+
+test "no cut is lost for the spaces between closing marks, if it's found or given" (seed: u64) {
+  desk = Desk.new()
+  var rng = random.new(seed)
+  for (open, inner_open, inner_close, close) in nested_marks {
+    space = pick(edit rng, ["", " ", "  ", "\u{a0}", "\u{2009}", "\n", "\r\n"])
+    var quoted = "{inner_open}Go{pick(edit rng, [".", "!", "?", "…", " ..."])}{inner_close}"
+    if open == "“" and rng.below(2) == 0 { quoted = "‘I cried, “Go.”{space}’" }
+    lead = "It fell. Lee said, {open}He told me, {quoted}{space}{close}"
+    found = lead + pick(edit rng, [" Roads are shut.", "\n\nRoads are shut.", "\n\teBay shut."])
+    given = "{lead} eBay shut."
+    for story in [desk.read(found), desk.read(given, endings: [lead.size])] {
+      expect (story.text, story.sentences.filter(cut => cut.tie is none).map(cut => cut.end))
+        == (story.text, ["It fell.".size, lead.size, story.text.size])
+    }
+  }
+}
+
 // The parts' only stops that are outside quotations, and follow no title, but end no part.
 const abbreviated = ["B.", "p.m.", "U.S.", "St.", "Jan."]
 
