@@ -25,6 +25,7 @@ README.md lists that limit, and those that the owner has accepted.
 ## Other rules
 - A paragraph starts after a blank line, or at an indented line. A bare line break is taken as wrapping, unless the style has `paragraph_per_line`.
 - A sentence ends at `.`, `!`, `?` or `…`, with any closing quotation marks and brackets, before a space and a word that doesn't start in lowercase, or before a new paragraph. So a headline or a dateline is part of the first sentence.
+- Those marks may have white space that starts no paragraph between a single one and a double one, in either order, if white space or the story's end comes after them. Two apostrophes count as a double mark here. An editor may give an ending on either side of such a space.
 - After an abbreviation, an initial or a form like "p.m.", it ends only before a listed opener or a new paragraph. An opener doesn't count in capitals ("the U.S. IT sector"), nor does "A" or "I" before a word in capitals. "St.", "Sec." and "Dist." are abbreviations, and so is a title in lowercase, such as "rep."
 - A title blocks an ending whatever marks follow it, even at the end of a paragraph or of the story. If an editor gives one there, the sentence ends, with the tie `:title`.
 - A title is only an abbreviation where a period or `&` alone joins it to the word before it, as in `WEATHER.GOV` and `M&Ms`. It's still a title after an initial and its period, as in `U.S.Sen.`, or after a listed title, whatever that one is joined to.

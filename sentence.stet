@@ -1,6 +1,7 @@
 // Sentences, and the ties that keep a story from being cut between them.
 
-import ./scan/chars
+import ./scan/chars { Lines }
+import ./scan/closing_marks
 
 // Offsets are in bytes. text[start..end] is the sentence with its closing marks, and the spaces
 // after it run to `next_start`, where the next sentence starts or the story ends.
@@ -59,7 +60,7 @@ pub spec fn Sentence.is_inside(self, text: Str) -> Bool {
     and text.is_boundary(@next_start)
     and not chars.holding(text, @end - 1).is_space()
     and (@next_start == text.size
-      or (chars.ends_in_stop(text, @end)
+      or ((any lines: Lines { closing_marks.ends_in_stop(text, @end, lines) })
         and @end < @next_start
         and not chars.holding(text, @next_start).is_space()))
 }

@@ -138,8 +138,11 @@ pub inline fn Desk.read(
   claim fails
     == (fails BadSpan
       or fails BadEssentialEnd
-      or any offset in endings { not given_endings.is_possible(text, offset) })
-  claim if fails BadEnding(error) { given_endings.is_first_bad(text, endings, error.offset) }
+      or any offset in endings { not given_endings.is_possible(text, offset, @lexicon.lines) })
+  claim if fails BadEnding(error) {
+    given_endings.is_first_bad(text, endings, error.offset, @lexicon.lines)
+  }
+
   claim if succeeds {
     result.text == text and result.essential_end == essential_end
   }
@@ -209,7 +212,8 @@ pub inline fn Desk.read(
   proof plain_sentences_are_sound(text, @lexicon)
   proof quotations.plain_quotations_are_sound(text, @lexicon)
   if not endings.is_empty() {
-    sentences = given_endings.split(text, sentences, given_endings.checked(text, endings))
+    offsets = given_endings.checked(text, endings, @lexicon.lines)
+    sentences = given_endings.split(text, sentences, offsets, proof_only(@lexicon.lines))
   }
 
   spec split = sentences

@@ -336,7 +336,12 @@ inline fn Scan.runs_on(self, index: Size) -> Bool {
 fn Scan.is_question_or_cry(self, passage: Passage) -> Bool {
   proved require @has(passage)
 
-  end = chars.skip_back(@text, @end(passage), @start(passage), char => chars.is_closer(char))
+  end = chars.skip_back(
+    @text,
+    @end(passage),
+    @start(passage),
+    char => chars.is_closer(char) or char.is_space(),
+  )
   chars.before(@text, end) is '?' | '!'
 }
 

@@ -27,16 +27,6 @@ pub spec fn has_no_word(text: Str, from: Int, to: Int) -> Bool {
   every index in from..to { not is_in_word(holding(text, index)) }
 }
 
-// Whether text[..end] ends in a stop, with perhaps some closing marks.
-pub spec fn ends_in_stop(text: Str, end: Int) -> Bool {
-  opaque
-
-  any stop in 0..end {
-    is_stop(holding(text, stop))
-      and every index in stop + 1..end { is_closer(holding(text, index)) }
-  }
-}
-
 pub inline fn at(text: Str, offset: Size) -> Char {
   proved require text.is_boundary(offset)
   claim result == holding(text, offset)

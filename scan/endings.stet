@@ -1,7 +1,8 @@
 // Judges which stops end a sentence.
 
 import ../sentence { Sentence, Tie }
-import ./chars
+import ./chars { Lines }
+import ./closing_marks
 import ./lexicon { Lexicon, spells_title }
 import ./titles
 
@@ -13,7 +14,7 @@ pub spec fn follows_stop(text: Str, after: Int) -> Bool {
   text.is_boundary(after) and chars.is_stop(chars.holding(text, after - 1))
 }
 
-pub spec fn candidate_at(text: Str, after: Int) -> Candidate {
+pub spec fn candidate_at(text: Str, after: Int, lines: Lines) -> Candidate {
   opaque
 
   require text.size <= Size.max_items()
@@ -23,7 +24,7 @@ pub spec fn candidate_at(text: Str, after: Int) -> Candidate {
   proof chars.ends_at(text, after)
 
   mark = after - chars.holding(text, after - 1).utf8_size()
-  end = chars.skip_closers(text, after)
+  end = closing_marks.skip(text, after, lines)
   Candidate {
     word_end: chars.last_word_end(text, mark),
     mark,
@@ -44,7 +45,7 @@ pub spec fn Candidate.is_inside(self, text: Str) -> Bool {
 pub spec fn ends_after(text: Str, after: Int, lexicon: Lexicon) -> Bool {
   require text.size <= Size.max_items()
 
-  follows_stop(text, after) and candidate_at(text, after).passes(text, lexicon)
+  follows_stop(text, after) and candidate_at(text, after, lexicon.lines).passes(text, lexicon)
 }
 
 pub spec fn Candidate.passes(self, text: Str, lexicon: Lexicon) -> Bool {
@@ -78,7 +79,7 @@ pub spec fn ended_by(text: Str, lexicon: Lexicon, to: Int) -> [Sentence] {
   if to <= 0 { return [] }
   earlier = ended_by(text, lexicon, to - 1)
   if not ends_after(text, to, lexicon) { return earlier }
-  Candidate { end, next_start, .. } = candidate_at(text, to)
+  Candidate { end, next_start, .. } = candidate_at(text, to, lexicon.lines)
   earlier + [Sentence { start: start_after(text, earlier), end, next_start }]
 }
 

@@ -1,7 +1,8 @@
 // Checks the endings that an editor gives, and splits a story's sentences at them.
 
 import ../sentence { Sentence }
-import ./chars
+import ./chars { Lines }
+import ./closing_marks
 import ./endings { ends_in_title }
 import ./lexicon { Lexicon }
 
@@ -15,21 +16,29 @@ BadEnding is Shown {
 }
 
 // Whether it's just past a stop and its closing marks, with a space next, or is the story's end.
-pub spec fn is_possible(text: Str, offset: Int) -> Bool {
+pub spec fn is_possible(text: Str, offset: Int, lines: Lines) -> Bool {
+  require text.size <= Size.max_items()
+
   text.is_boundary(offset)
     and not chars.holding(text, offset - 1).is_space()
     and (chars.are_spaces(text, offset, text.size)
-      or (chars.ends_in_stop(text, offset) and chars.holding(text, offset).is_space()))
+      or (closing_marks.ends_in_stop(text, offset, lines)
+        and chars.holding(text, offset).is_space()))
 }
 
-pub spec fn is_first_bad(text: Str, offsets: [Int], bad: Int) -> Bool {
-  offsets.first_where(offset => not is_possible(text, offset)) == bad
+pub spec fn is_first_bad(text: Str, offsets: [Int], bad: Int, lines: Lines) -> Bool {
+  require text.size <= Size.max_items()
+
+  offsets.first_where(offset => not is_possible(text, offset, lines)) == bad
 }
 
-pub spec fn are_checked(text: Str, offsets: [Int]) -> Bool {
-  (every offset in offsets { is_possible(text, offset) }) and every later in 0..offsets.size {
-    every earlier in 0..later { offsets[earlier] < offsets[later] }
-  }
+pub spec fn are_checked(text: Str, offsets: [Int], lines: Lines) -> Bool {
+  require text.size <= Size.max_items()
+
+  (every offset in offsets { is_possible(text, offset, lines) })
+    and every later in 0..offsets.size {
+      every earlier in 0..later { offsets[earlier] < offsets[later] }
+    }
 }
 
 // Whether `after` starts where `before` does, and has its ends, those given, and no others.
@@ -45,22 +54,24 @@ pub spec fn has_end(sentences: [Sentence], offset: Int) -> Bool {
 }
 
 // Returns the endings in rising order, with no repeats. Fails at the list's first bad one.
-pub fn checked(text: Str, offsets: [Int]) -> List<Int> fails BadEnding {
-  claim fails == any offset in offsets { not is_possible(text, offset) }
-  claim if fails BadEnding(error) { is_first_bad(text, offsets, error.offset) }
+pub fn checked(text: Str, offsets: [Int], lines: Lines) -> List<Int> fails BadEnding {
+  claim fails == any offset in offsets { not is_possible(text, offset, lines) }
+  claim if fails BadEnding(error) { is_first_bad(text, offsets, error.offset, lines) }
   claim if succeeds {
-    are_checked(text, result) and every offset: Int { result.has(offset) == offsets.has(offset) }
+    are_checked(text, result, lines)
+      and every offset: Int { result.has(offset) == offsets.has(offset) }
   }
 
   claim terminates
 
   // A repeat isn't checked again, since it may follow a long row of closing marks.
-  var seen = Set<Int>()
+  var seen = Set<Int>(), stop_ends = Set<Int>()
   for done, offset in offsets {
-    invariant every earlier in offsets[..done] { is_possible(text, earlier) }
+    invariant every earlier in offsets[..done] { is_possible(text, earlier, lines) }
     invariant every other: Int { seen.has(other) == offsets[..done].has(other) }
+    invariant every end in stop_ends { closing_marks.ends_in_stop(text, end, lines) }
 
-    if seen.add(offset) and not may_end(text, offset) {
+    if seen.add(offset) and not may_end(text, offset, lines, edit stop_ends) {
       fail BadEnding { offset, story_size: text.size }
     }
   }
@@ -68,8 +79,13 @@ pub fn checked(text: Str, offsets: [Int]) -> List<Int> fails BadEnding {
   seen.keys().sorted()
 }
 
-fn may_end(text: Str, offset: Int) -> Bool {
-  claim result == is_possible(text, offset)
+fn may_end(text: Str, offset: Int, lines: Lines, edit stop_ends: Set<Int>) -> Bool {
+  proved require every end in stop_ends { closing_marks.ends_in_stop(text, end, lines) }
+  claim if result {
+    every end in stop_ends { closing_marks.ends_in_stop(text, end, lines) }
+  }
+
+  claim result == is_possible(text, offset, lines)
   claim terminates
 
   if not text.is_boundary(offset) or chars.before(text, offset).is_space() { return false }
@@ -77,13 +93,17 @@ fn may_end(text: Str, offset: Int) -> Bool {
   // The last sentence needs no stop.
   next_start = chars.skip_spaces(text, offset)
   if next_start == text.size { return true }
-  stop_end = chars.skip_back(text, offset, 0, char => chars.is_closer(char))
-  next_start > offset and chars.is_stop(chars.before(text, stop_end))
+  next_start > offset and closing_marks.follow_stop(text, offset, lines, edit stop_ends)
 }
 
 // Returns the sentences that were found, each split at the checked endings that are inside it.
-pub fn split(text: Str, found: [Sentence], offsets: [Int]) -> List<Sentence> {
-  proved require sentence.divide(text, found) and are_checked(text, offsets)
+pub fn split(
+  text: Str,
+  found: [Sentence],
+  offsets: [Int],
+  lines: ProofOnly<Lines>,
+) -> List<Sentence> {
+  proved require sentence.divide(text, found) and are_checked(text, offsets, lines)
   proved require found.first() is not some(first) or chars.are_spaces(text, 0, first.start)
   proved require every cut in found { cut.tie is none or cut.next_start == text.size }
   claim sentence.divide(text, result) and adds_just(found, offsets, result)
@@ -116,7 +136,7 @@ pub fn split(text: Str, found: [Sentence], offsets: [Int]) -> List<Sentence> {
         and last == Sentence { ..whole, start: last.start }
         and (next == offsets.size or last.start < offsets[next])
 
-      if end < whole.end { split_last(edit sentences, text, end) }
+      if end < whole.end { split_last(edit sentences, text, end, lines) }
       next += 1
     }
   }
@@ -124,8 +144,8 @@ pub fn split(text: Str, found: [Sentence], offsets: [Int]) -> List<Sentence> {
   sentences
 }
 
-fn split_last(edit sentences: List<Sentence>, text: Str, end: Size) {
-  proved require sentence.are_laid_out(text, sentences) and is_possible(text, end)
+fn split_last(edit sentences: List<Sentence>, text: Str, end: Size, lines: ProofOnly<Lines>) {
+  proved require sentence.are_laid_out(text, sentences) and is_possible(text, end, lines)
   proved require sentences.last() is some(last) and last.start < end < last.end
   spec index = (old sentences).size - 1
   spec last = (old sentences)[index]

@@ -27,8 +27,8 @@ pub spec fn Verdict.is_right(self, gap: Shape, text: Str, after: Int, lexicon: L
     :unsure => true
     :runs_on => not endings.ends_after(text, after, lexicon)
     :ends => endings.ends_after(text, after, lexicon)
-      and endings.candidate_at(text, after).end == after + gap.closers_end
-      and endings.candidate_at(text, after).next_start == after + gap.spaces_end
+      and endings.candidate_at(text, after, lexicon.lines).end == after + gap.closers_end
+      and endings.candidate_at(text, after, lexicon.lines).next_start == after + gap.spaces_end
   }
 }
 

@@ -4,6 +4,7 @@ part proofs/splitter
 
 import ../sentence { Sentence }
 import ./chars
+import ./closing_marks
 import ./endings { Candidate, candidate_at, ended_by, ends_after, ends_in_title, start_after }
 import ./glance { Glance, Judged }
 import ./lexicon { Lexicon }
@@ -83,13 +84,13 @@ fn Splitter.judge(edit self, after: Size, lexicon: Lexicon) {
   claim terminates
 
   proof if endings.follows_stop(@text, after) {
-    unfold candidate_at(@text, after)
-    unfold candidate_at(@text, after).passes(@text, lexicon)
+    unfold candidate_at(@text, after, lexicon.lines)
+    unfold candidate_at(@text, after, lexicon.lines).passes(@text, lexicon)
   }
 
   if after == @text.size or not @text.is_boundary(after) { return }
   stop = chars.before(@text, after)
-  end = chars.skip_closers(@text, after)
+  end = closing_marks.skip(@text, after, lexicon.lines)
   next_start = chars.skip_spaces(@text, end)
   if next_start == end or next_start == @text.size or not chars.is_stop(stop) { return }
 

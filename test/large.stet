@@ -15,6 +15,8 @@ const shapes = [
   ("A", ".\"", 0),
   ("A.", ")", 0),
   ("A.", " ", 0),
+  ("A.", "' \" ", 0),
+  ("", "“‘Go.’ ” ", 1),
   ("", "Stray.\" ", 1),
   ("", "Players' 'em. ", 1),
   ("", "“Deep. ", 1),
@@ -61,6 +63,7 @@ const ended_shapes = [
   ("Dr", "«.» ", 1),
   ("", "Ng said no. \"Go.\" Dr. ", 3),
   ("“", "and on. ", 1),
+  ("A.", "’” ", 1),
 ]
 
 fn main() -> u8 {

@@ -20,7 +20,8 @@ const openings = [
 const stops = ["", "", "", "", ".", ".", ".", ".", ",", ":", "?", "!", "…", "...", " .", "?!"]
 
 const closings = [
-  "", "", "", "", "", "", "", "\"", "\"", "”", "'", "’", "»", ")", "'\"", " \"", "''",
+  "", "", "", "", "", "", "", "\"", "\"", "”", "'", "’", "»", ")", "'\"", " \"", "''", "' \"",
+  "”\n’",
 ]
 
 const gaps = [" ", " ", " ", " ", " ", " ", " ", "", "  ", "\n", "\r\n", "\n\n", "\n\t", "\u{a0}"]
@@ -52,8 +53,8 @@ fn spans_in(edit rng: random.Rng, text: Str) -> List<Span> {
 }
 
 // They're in no order, and some repeat.
-fn endings_in(edit rng: random.Rng, text: Str) -> List<Int> {
-  possible = plain.possible_endings(text)
+fn endings_in(edit rng: random.Rng, text: Str, style: Style = house_style) -> List<Int> {
+  possible = plain.possible_endings(text, style)
   List.filled_by(rng.below(2 * possible.size + 1), _ => possible[rng.below(possible.size)])
 }
 
@@ -93,7 +94,7 @@ test "so has copy with an editor's endings" (seed: u64, paragraph_per_line: Bool
   var rng = random.new(seed)
   for _ in 0..5 {
     text = jumble(edit rng)
-    (inseparable, endings) = (spans_in(edit rng, text), endings_in(edit rng, text))
+    (inseparable, endings) = (spans_in(edit rng, text), endings_in(edit rng, text, style))
     expect_agreement(desk, style, text, inseparable, rng.below(text.size + 1), endings)
   }
 }

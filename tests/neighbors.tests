@@ -38,6 +38,8 @@ test "a stop is judged as the plain scan judges it, beside any two characters" {
     "They all go. @The end came.",
     "They all go?@ Lee said so.",
     "They all go…@ Lee said so.",
+    "They all go.’@ Lee said so.",
+    "They all go.\" @ Lee said so.",
     "Ask the Dr@ Lee said so.",
     "Ask them @Dr. The end came.",
     "Ask the Lt@Gov. The end came.",

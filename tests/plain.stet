@@ -76,16 +76,30 @@ pub fn is_acceptable(text: Str, last: Sentence, essential_end: Int) -> Bool {
 }
 
 // Returns every offset that an editor may give as an ending.
-pub fn possible_endings(text: Str) -> List<Int> {
+pub fn possible_endings(text: Str, style: Style = Style {}) -> List<Int> {
   all = tokens(text)
   all
-    .filter(token => token == all.last() or is_any(last_char(parts_of(text, token).0), ".!?…"))
+    .filter(
+      token => token == all.last()
+        or is_any(last_char(parts_of(text[..token.end], style).0), ".!?…")
+    )
     .map(token => token.end)
 }
 
-// Returns a token's body, and the closing marks after that.
-fn parts_of(text: Str, token: Token) -> (Str, Str) {
-  unicode.split_suffix_where(text[token.start..token.end], c => is_any(c, `"'”’»)]`))
+// Splits the text before its last closing marks, which may have spaces among them.
+pub fn parts_of(text: Str, style: Style) -> (Str, Str) {
+  var rest = text
+  loop {
+    (body, marks) = unicode.split_suffix_where(rest, c => is_any(c, `"'”’»)]`))
+    (above, gap) = unicode.split_suffix_where(body, c => c.is_space())
+    is_inner = [("'’", `"”`), (`"”`, "'’")].any(((left, right)) => {
+      (is_any(last_char(above), left) or (left.has('"') and above.ends_with("''")))
+        and (is_any(first_char(marks), right) or (right.has('"') and marks.starts_with("''")))
+    })
+
+    if not is_inner or is_paragraph_break(gap, style) { return (body, text[body.size..]) }
+    rest = above
+  }
 }
 
 pub fn read(
@@ -135,10 +149,10 @@ fn split(text: Str, style: Style, endings: [Int]) -> List<Sentence> {
 }
 
 fn ends_sentence(text: Str, token: Token, next: Token, style: Style) -> Bool {
-  (body, closers) = parts_of(text, token)
+  (body, closers) = parts_of(text[..token.end], style)
   stop = last_char(body)
   if not is_any(stop, ".!?…") { return false }
-  mark = token.start + body.size - stop.utf8_size()
+  mark = body.size - stop.utf8_size()
   before = text[..mark]
   if ends_in_title(before, style) { return false }
   if is_paragraph_break(text[token.end..next.start], style) { return true }

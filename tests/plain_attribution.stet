@@ -71,7 +71,7 @@ pub fn tied(text: Str, sentences: [Sentence], quoted: [Bool], style: Style) -> L
       if not is_paragraph_break(text[end..next.start], style) { after += 2 }
     }
 
-    (body, _) = unicode.split_suffix_where(text[..end], c => is_any(c, `"'”’»)]`))
+    (body, _) = plain.parts_of(text[..end], style)
     runs_on = after >= 2 and is_any(last_char(body), "?!")
     may_name_speaker = passages.get(last + 1) is some(next)
       and last + 2 < passages.size

@@ -40,8 +40,8 @@ proof fn agrees_with_full_rules(quick: Glance, lexicon: Lexicon, text: Str, afte
     unfold quick.suits(lexicon)
     prove quick.verdict_on(behind, ahead) == verdict_for(sense, edge_at(text, period), next)
 
-    candidate = endings.candidate_at(text, after)
-    unfold endings.candidate_at(text, after)
+    candidate = endings.candidate_at(text, after, lexicon.lines)
+    unfold endings.candidate_at(text, after, lexicon.lines)
     prove chars.is_in_word(chars.holding(text, period - 1)) or sense is :unclear
     if sense is not :unclear {
       prove chars.is_closer(chars.holding(text, after)) or chars.holding(text, after).is_space()

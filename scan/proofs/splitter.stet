@@ -76,10 +76,10 @@ proof fn describes_ending(text: Str, lexicon: Lexicon, after: Int) {
   require text.size <= Size.max_items()
   require ends_after(text, after, lexicon)
 
-  spec ending = candidate_at(text, after)
+  spec ending = candidate_at(text, after, lexicon.lines)
   claim ending.end < ending.next_start < text.size
-  claim chars.ends_in_stop(text, ending.end)
-  claim every index in after..ending.end { chars.is_closer(chars.holding(text, index)) }
+  claim closing_marks.ends_in_stop(text, ending.end, lexicon.lines)
+  claim closing_marks.are_closing(text, after, ending.end, lexicon.lines)
   claim chars.are_spaces(text, ending.end, ending.next_start)
   claim not chars.holding(text, ending.next_start).is_space()
   claim not ends_in_title(text, ending.end, lexicon)
