@@ -70,6 +70,11 @@ pub fn tie(
 
     passage = scan.passage_to(last, index + 1)
     prove layout.is_passage(passage.first, last)
+    if not scan.ends_with_quotation(passage) {
+      proof settles(layout, index, sentences, passage.first, last)
+      continue
+    }
+
     sides = scan.needed_sides(passage)
     spec earlier = sentences
     if sides.before { sentences[passage.first - 1].tie = :attribution }
@@ -131,6 +136,14 @@ inline fn Scan.passage_from(self, first: Size, first_quote: Size) -> Passage {
 
 inline fn Scan.start(self, passage: Passage) -> Size { @sentences[passage.first].start }
 inline fn Scan.end(self, passage: Passage) -> Size { @sentences[passage.last].end }
+
+// Whether the passage's last quotation is closed, and has no word after it.
+inline fn Scan.ends_with_quotation(self, passage: Passage) -> Bool {
+  proved require @has(passage) and passage.quotes_end > 0
+
+  end = @quotations[passage.quotes_end - 1].end
+  end <= @text.size and not chars.has_any(@text, end, @end(passage), char => chars.is_in_word(char))
+}
 
 // The sides on which it has to keep its neighbor.
 inline fn Scan.needed_sides(self, passage: Passage) -> Sides {
@@ -195,11 +208,10 @@ inline fn Scan.stands_alone(self, passage: Passage) -> Bool {
     not (is_first and is_last)
   }
 
-  var word_end = @quotations[passage.quotes_end - 1].end
-  if word_end > @text.size { return false }
-  if chars.has_any(@text, word_end, @end(passage), char => chars.is_in_word(char)) { return false }
+  if not @ends_with_quotation(passage) { return false }
 
   // Quoted words introduce nothing, so in `"Shame," "Resign."` it looks before both.
+  var word_end = @quotations[passage.quotes_end - 1].end
   for done, quote in reverse @quotations[..passage.quotes_end] {
     invariant if done == passage.quotes_end {
       word_end == span.end

@@ -60,18 +60,26 @@ pub inline fn skip(text: Str, from: Size, lines: Lines) -> Size {
   claim never panics
   claim terminates
 
-  var end = chars.skip_closers(text, from)
-  while end > from {
+  end = chars.skip_closers(text, from)
+  if end > from { skip_spaced(text, end, lines) } else { end }
+}
+
+fn skip_spaced(text: Str, from: Size, lines: Lines) -> Size {
+  proved require text.is_boundary(from)
+  claim from <= result and text.is_boundary(result) and are_closing(text, from, result, lines)
+  claim never panics
+  claim terminates
+
+  var end = from
+  loop {
     decreases text.size - end
 
     next = chars.skip_spaces(text, end)
-    if not may_be_inner(text, end, next, lines) { break }
+    if not may_be_inner(text, end, next, lines) { return end }
     further = chars.skip_closers(text, next)
-    if not chars.at(text, further).is_space() { break }
+    if not chars.at(text, further).is_space() { return end }
     end = further
   }
-
-  end
 }
 
 // Whether text[..end] ends in a stop and its closing marks. `known` has other such ends, and gains

@@ -380,10 +380,11 @@ fn Lexicon.entries_have_real_title(self, key: u64, text: Str, anchor: Size) -> B
 
 inline fn Lexicon.is_real_title(self, listing: Listing, text: Str, anchor: Size) -> Bool {
   proved require text.is_boundary(anchor)
+  claim if result and listing.is_valid() { listing.matches(text, anchor) }
 
   listing.kind is :title
-    and listing.matches(text, anchor)
     and titles.match_before(text, anchor, listing.before) is some(start)
+    and listing.fits_at(text, start, anchor)
     and (not titles.is_joined(text, start) or @has(:title, text, start - 1))
 }
 
@@ -441,8 +442,14 @@ pub inline fn Listing.matches(self, text: Str, anchor: Size) -> Bool {
     titles.match_ends_alike(@before, @before.size, text, anchor, start)
   }
 
-  if @needs_capital and not chars.is_capital(chars.at(text, start)) { return false }
+  @fits_at(text, start, end)
+}
 
+// Whether text[start..end] has any capital that it needs, and isn't part of a longer word.
+inline fn Listing.fits_at(self, text: Str, start: Size, end: Size) -> Bool {
+  proved require text.is_boundary(start) and text.is_boundary(end)
+
+  if @needs_capital and not chars.is_capital(chars.at(text, start)) { return false }
   not is_inside_word(text, start) and not is_inside_word(text, end)
 }
 

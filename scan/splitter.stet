@@ -77,7 +77,7 @@ inline fn Splitter.end_sentence(edit self, end: Size, next_start: Size) {
 }
 
 // Applies the full rules to a place where a stop may end.
-fn Splitter.judge(edit self, after: Size, lexicon: Lexicon) {
+inline fn Splitter.judge(edit self, after: Size, lexicon: Lexicon) {
   proved require after <= @text.size and @has_read(after - 1, lexicon)
   claim @text == old @text and @has_read(after, lexicon)
   claim never panics
