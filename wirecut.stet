@@ -238,6 +238,7 @@ pub inline fn Desk.read(
   prove sentences.map(cut => as_scanned(text, cut)) == split
   prove identical(@plain_layout(text, sentences), plain)
   proof attribution.more_ties_strand_nothing(plain, quoted.size, attributed, sentences)
+  proof attribution.every_speaker_is_kept(plain, sentences)
   proof cuts_are_safe(self, text, sentences)
   story.new(text, sentences, essential_end)
 }

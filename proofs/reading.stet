@@ -31,5 +31,6 @@ proof fn cut_is_safe(desk: Desk, text: Str, cut: Sentence) {
   require not cut.splits_any(quotations.plain_quotations(text, desk.lexicon))
   claim desk.is_safe_cut(text, cut.end)
 
+  ending_rules.finds_every_title(text, desk.lexicon, cut.end)
   quotations.holds_plain_quotation(text, desk.lexicon, cut)
 }

@@ -25,6 +25,9 @@ type Scan {
   claim sentence.are_laid_out(@text, @sentences)
   claim @verbs.suit(@lexicon)
   claim are_quotations(@text, @quotations)
+  claim every index in 0..@sentences.size - 1 {
+    @sentences[index].tie == :quotation or not @sentences[index].splits_any(@quotations)
+  }
 
 data Sides { before: Bool, after: Bool }
 
@@ -40,13 +43,11 @@ pub fn tie(
   proved require layout.is_sound() and verbs.suit(lexicon)
   claim sentence.only_gained_ties(old sentences, sentences)
   claim layout.justifies(sentences) and layout.strands_no_quotation(sentences)
-  claim layout.keeps_speakers(sentences)
   claim terminates
 
   var last: Size = 0
   for index, quote in quotations {
     invariant layout.justifies(sentences) and layout.are_attributed(index, sentences)
-    invariant layout.keeps_speakers_before(index, sentences)
     invariant index == quotations.size or layout.is_not_past(last, quotations[index].start)
 
     proof keeps_layout(layout, sentences)
@@ -112,6 +113,7 @@ inline fn Scan.passage_to(self, last: Size, quotes_end: Size) -> Passage {
   claim @has(result) and result.last == last and result.quotes_end == quotes_end
   claim result.first == 0 or @sentences[result.first - 1].tie != :quotation
   claim every index in result.first..last { @sentences[index].tie == :quotation }
+  claim every index in 0..result.first_quote { @quotations[index].end <= @start(result) }
 
   var first = last, first_quote = quotes_end
   while first > 0 and @sentences[first - 1].tie is some(:quotation) { first -= 1 }
@@ -124,6 +126,11 @@ inline fn Scan.passage_to(self, last: Size, quotes_end: Size) -> Passage {
 inline fn Scan.passage_from(self, first: Size, first_quote: Size) -> Passage {
   proved require first < @sentences.size and first_quote <= @quotations.size
   claim @has(result) and result.first == first and result.first_quote == first_quote
+  claim result.last == @passage_end(first)
+  claim every index in first_quote..result.quotes_end { @quotations[index].start < @end(result) }
+  claim every index in result.quotes_end..@quotations.size {
+    @end(result) <= @quotations[index].start
+  }
 
   last = @passage_end(first)
   var quotes_end = first_quote
@@ -147,7 +154,10 @@ inline fn Scan.ends_with_quotation(self, passage: Passage) -> Bool {
 
 // The sides on which it has to keep its neighbor.
 inline fn Scan.needed_sides(self, passage: Passage) -> Sides {
-  proved require @has(passage) and passage.quotes_end > 0
+  proved require @is_whole(passage) and passage.quotes_end > 0
+  spec index = passage.quotes_end - 1
+  proved require @layout().is_last_in(index, passage.first, passage.last)
+  claim @layout().are_needed_sides(result, index, passage.first, passage.last)
 
   var sides = Sides { before: false, after: false }
   if @stands_alone(passage) { sides = @attributing_sides(passage) }
@@ -156,12 +166,14 @@ inline fn Scan.needed_sides(self, passage: Passage) -> Sides {
 
 // Whether it stops in mid-paragraph on a quoted word, with no speech verb in that paragraph.
 inline fn Scan.lacks_speaker(self, passage: Passage) -> Bool {
-  proved require @has(passage)
+  proved require @is_whole(passage)
+  claim result == @layout().lacks_speaker(passage.first, passage.last)
 
   if not @near_sides(passage).after { return false }
   end = @end(passage)
   start = @below_headline(passage, end)
   word_end = chars.skip_back(@text, end, start, char => not chars.is_in_word(char))
+  prove word_end == max(start, chars.last_word_end(@text, end))
   word_end > start
     and @quotations[passage.first_quote..passage.quotes_end].any(
       quote => quote.start < word_end <= quote.end
@@ -172,15 +184,30 @@ inline fn Scan.lacks_speaker(self, passage: Passage) -> Bool {
 // Whether the next passage has a speech verb in this one's paragraph. If an editor split that after
 // a title, the rest of it counts too.
 fn Scan.speaks_next(self, passage: Passage) -> Bool {
-  proved require @has(passage)
+  proved require @is_whole(passage) and @layout().lacks_speaker(passage.first, passage.last)
+  claim result or not @layout().needs_next(passage.first, passage.last)
+  claim if result { @layout().may_need_next(passage.first, passage.last) }
   claim terminates
 
   is_tied_anyway = @is_split_at_title(passage)
   var next = passage, is_after_title = false
   while @near_sides(next).after {
     decreases @sentences.size - next.last
+    invariant @has(next)
+    invariant (next == passage and not is_after_title)
+      or (next.last > passage.last
+        and @layout().may_need_next(passage.first, passage.last)
+        and not @layout().needs_next(passage.first, passage.last))
 
+    spec is_first = next == passage
     next = @passage_from(next.last + 1, next.quotes_end)
+    prove if is_first { @is_whole(next) }
+    prove if is_first {
+      every last: Size {
+        @layout().is_passage(passage.last + 1, last) == (last == next.last)
+      }
+    }
+
     end = chars.next_paragraph(@text[..@end(next)], @start(next), @lexicon.lines)
     if @has_speech_verb(next, @start(next), end) { return true }
     if chars.has_any(@text, @start(next), end, char => chars.is_in_word(char)) {
@@ -320,6 +347,7 @@ inline fn Scan.likely_sides(self, quote: Passage) -> Sides {
 // Whether an editor ended it after a title, as in `Dr. Lee said so.` Its verb may be yet to come.
 fn Scan.is_split_at_title(self, passage: Passage) -> Bool {
   proved require @has(passage)
+  claim if result { ends_in_title(@text, @end(passage), @lexicon) }
 
   if passage.last == @sentences.size - 1 { return false }
   word_end =
@@ -368,9 +396,16 @@ inline fn Scan.below_headline(self, passage: Passage, to: Size) -> Size {
 fn Scan.has_speech_verb(self, passage: Passage, start: Size, end: Size) -> Bool {
   proved require @has(passage) and end <= @text.size
   claim result or not has_unquoted_verb(@text, start, end, @quotations, @lexicon)
+  spec is_inside = @is_whole(passage) and @start(passage) <= start and end <= @end(passage)
+  claim if result and is_inside { has_unquoted_verb(@text, start, end, @quotations, @lexicon) }
 
   var from = start
-  for quote in @quotations[passage.first_quote..passage.quotes_end] {
+  for done, quote in @quotations[passage.first_quote..passage.quotes_end] {
+    invariant start <= from
+    invariant if is_inside {
+      every index in 0..passage.first_quote + done { @quotations[index].end <= from }
+    }
+
     if @verbs.are_in(@text, from, min(quote.start, end), @lexicon) { return true }
     from = max(from, quote.end)
   }

@@ -11,7 +11,8 @@ pub spec data Layout {
   lexicon: Lexicon,
 } where text.size <= Size.max_items() and is_utf8(text)
 
-// Whether, in `tied`, each closed quotation that has all its passage's words keeps its attribution.
+// Whether, in `tied`, each closed quotation that has all its passage's words keeps its attribution,
+// and each that ends a passage keeps any speaker that it needs from the next.
 pub spec fn Layout.strands_no_quotation(self, tied: [Sentence]) -> Bool {
   @are_attributed(@quotations.size, tied)
 }
@@ -28,8 +29,16 @@ spec fn Layout.is_attributed(self, index: Int, tied: [Sentence]) -> Bool {
   require 0 <= index < @quotations.size
 
   every first: Size, last: Size {
-    if @is_alone(index, first, last) { @are_enough(tied_sides(tied, first, last), first, last) }
+    @attribute(tied_sides(tied, first, last), index, first, last)
   }
+}
+
+// Whether ties on these sides of a passage are enough for this quotation.
+spec fn Layout.attribute(self, sides: Sides, index: Int, first: Int, last: Int) -> Bool {
+  require 0 <= index < @quotations.size
+
+  (not @is_alone(index, first, last) or @are_enough(sides, first, last))
+    and (sides.after or not (@is_last_in(index, first, last) and @needs_next(first, last)))
 }
 
 spec fn tied_sides(tied: [Sentence], first: Int, last: Int) -> Sides {
@@ -86,53 +95,56 @@ spec fn is_quoted(quotations: [Span], word_end: Int) -> Bool {
 
 // Whether, in `tied`, no cut parts quoted words from a speaker who follows them.
 pub spec fn Layout.keeps_speakers(self, tied: [Sentence]) -> Bool {
-  every index in 0..@sentences.size {
-    if @lacks_speaker(index) and @speaks_next(index) { is_tied(tied, index) }
+  every first: Size, last: Size {
+    if @needs_next(first, last) { is_tied(tied, last) }
   }
 }
 
-// Whether a passage ends with this sentence, in mid-paragraph, and its part in that paragraph ends
-// on a quoted word and has no speech verb outside quotations.
-spec fn Layout.lacks_speaker(self, last: Int) -> Bool {
-  opaque
-
-  if not sentence.are_laid_out(@text, @sentences) or @nearness(last) != 2 { return false }
-  end = @sentences[last].end
-  any first in 0..last + 1 {
-    start = chars.last_paragraph(@text, @sentences[first].start, end, @lexicon.lines)
-    word_end = chars.last_word_end(@text, end)
-    @is_passage(first, last)
-      and start < word_end
-      and is_quoted(@quotations, word_end)
-      and not has_unquoted_verb(@text, start, end, @quotations, @lexicon)
+// Whether this passage lacks a speaker, and the next has a speech verb in the same paragraph.
+spec fn Layout.needs_next(self, first: Int, last: Int) -> Bool {
+  @lacks_speaker(first, last) and any next_last: Size {
+    @is_passage(last + 1, next_last)
+      and @starts_with_verb(@sentences[last + 1].start, @sentences[next_last].end)
   }
 }
 
-// Whether the passage after this sentence has a speech verb outside quotations, in its first
-// paragraph.
-spec fn Layout.speaks_next(self, index: Int) -> Bool {
-  opaque
+// The same, but the next may instead end in a title, with its verb yet to come.
+spec fn Layout.may_need_next(self, first: Int, last: Int) -> Bool {
+  @needs_next(first, last)
+    or (@lacks_speaker(first, last) and any next_last: Size {
+      @is_passage(last + 1, next_last) and ends_in_title(@text, @sentences[next_last].end, @lexicon)
+    })
+}
 
-  if not sentence.are_laid_out(@text, @sentences) or @nearness(index) == 0 { return false }
-  start = @sentences[index + 1].start
-  any last in index + 1..@sentences.size {
-    end = chars.next_paragraph(@text[..@sentences[last].end], start, @lexicon.lines)
-    @is_passage(index + 1, last) and has_unquoted_verb(@text, start, end, @quotations, @lexicon)
-  }
+spec fn Layout.lacks_speaker(self, first: Int, last: Int) -> Bool {
+  @is_passage(first, last)
+    and @nearness(last) == 2
+    and @ends_quoted_without_verb(@sentences[first].start, @sentences[last].end)
+}
+
+// Whether the last paragraph of text[start..end] ends on a quoted word, and has no speech verb
+// outside quotations.
+spec fn Layout.ends_quoted_without_verb(self, start: Size, end: Size) -> Bool {
+  if not (@text.is_boundary(start) and @text.is_boundary(end)) { return false }
+  paragraph = chars.last_paragraph(@text, start, end, @lexicon.lines)
+  word_end = chars.last_word_end(@text, end)
+  paragraph < word_end
+    and is_quoted(@quotations, word_end)
+    and not has_unquoted_verb(@text, paragraph, end, @quotations, @lexicon)
+}
+
+// Whether the first paragraph of text[start..end] has a speech verb outside quotations.
+spec fn Layout.starts_with_verb(self, start: Size, end: Size) -> Bool {
+  if not (start <= end and @text.is_boundary(start) and @text.is_boundary(end)) { return false }
+  paragraph_end = chars.next_paragraph(@text[..end], start, @lexicon.lines)
+  has_unquoted_verb(@text, start, paragraph_end, @quotations, @lexicon)
 }
 
 // Whether the cut after this sentence may be refused for an attribution's sake.
 pub spec fn Layout.may_part_speaker(self, index: Int) -> Bool {
-  @borders_lone_quotation(index)
-    or (@lacks_speaker(index) and (@speaks_next(index) or @ends_next_at_title(index)))
-}
-
-spec fn Layout.ends_next_at_title(self, index: Int) -> Bool {
   opaque
 
-  any last in 0..@sentences.size {
-    @is_passage(index + 1, last) and ends_in_title(@text, @sentences[last].end, @lexicon)
-  }
+  @borders_lone_quotation(index) or any first: Size { @may_need_next(first, index) }
 }
 
 // Whether a quotation that may stand alone is on one side of that cut.
@@ -150,8 +162,14 @@ spec fn Layout.borders_lone_quotation(self, index: Int) -> Bool {
 spec fn Layout.is_alone(self, index: Int, first: Int, last: Int) -> Bool {
   require 0 <= index < @quotations.size
 
-  @ends_passage(@quotations[index], first, last)
+  @is_last_in(index, first, last)
     and chars.has_no_word(@text, @sentences[first].start, @quotations[index].start)
+}
+
+spec fn Layout.is_last_in(self, index: Int, first: Int, last: Int) -> Bool {
+  require 0 <= index < @quotations.size
+
+  @ends_passage(@quotations[index], first, last)
     and (index == @quotations.size - 1 or @sentences[last].end <= @quotations[index + 1].start)
 }
 

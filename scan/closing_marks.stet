@@ -1,6 +1,8 @@
 // Reads the closing marks that follow an ending's stop. They may have spaces among them, as in
 // `'Go.' "`.
 
+part proofs/closing_marks
+
 import ./chars { Lines }
 
 // Whether text[..end] ends in a stop, with perhaps some closing marks.
@@ -57,6 +59,9 @@ inline fn is_double(char: Char) -> Bool { char is '"' | '”' }
 pub inline fn skip(text: Str, from: Size, lines: Lines) -> Size {
   proved require text.is_boundary(from)
   claim from <= result and text.is_boundary(result) and are_closing(text, from, result, lines)
+  claim result == from or chars.is_closer(chars.holding(text, result - 1))
+  claim result == chars.skip_closers(text, from)
+    or goes_on(text, chars.skip_closers(text, from), lines)
   claim never panics
   claim terminates
 
@@ -67,12 +72,16 @@ pub inline fn skip(text: Str, from: Size, lines: Lines) -> Size {
 fn skip_spaced(text: Str, from: Size, lines: Lines) -> Size {
   proved require text.is_boundary(from)
   claim from <= result and text.is_boundary(result) and are_closing(text, from, result, lines)
+  claim result == from or chars.is_closer(chars.holding(text, result - 1))
+  claim result == from or goes_on(text, from, lines)
   claim never panics
   claim terminates
 
   var end = from
   loop {
     decreases text.size - end
+    invariant end == from
+      or (chars.is_closer(chars.holding(text, end - 1)) and goes_on(text, from, lines))
 
     next = chars.skip_spaces(text, end)
     if not may_be_inner(text, end, next, lines) { return end }
@@ -97,8 +106,14 @@ pub fn follow_stop(text: Str, end: Size, lines: Lines, edit known: Set<Int>) -> 
   var at = end
   loop {
     decreases at
+    invariant text.is_boundary(at) and not chars.holding(text, at - 1).is_space()
+    invariant ends_in_stop(text, at, lines) == ends_in_stop(text, end, lines)
+    invariant every other in known {
+      ends_in_stop(text, other, lines) or (at <= other and not ends_in_stop(text, end, lines))
+    }
 
     start = chars.skip_back(text, at, 0, char => chars.is_closer(char))
+    proof steps_back(text, start, at, lines)
     at = chars.skip_spaces_back(text, start)
     if not may_be_inner(text, at, start, lines) { return chars.is_stop(chars.before(text, start)) }
     if not known.add(at) { return true }

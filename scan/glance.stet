@@ -6,6 +6,7 @@
 part proofs/glance_keys, proofs/glance_sifting, proofs/glance_tables, proofs/glance_verdicts
 
 import ./chars { Lines }
+import ./closing_marks
 import ./endings
 import ./gaps { Shape }
 import ./lexicon { Kind, Lexicon, Listing, is_spelled }

@@ -87,9 +87,17 @@ pub spec fn Lexicon.lists_real_title(self, text: Str, anchor: Int) -> Bool {
   opaque
 
   require text.size <= Size.max_items()
-  claim if result { @lists(:title, text, anchor) }
 
-  text.is_boundary(anchor) and any listing in @all() { @is_real_title(listing, text, anchor) }
+  text.is_boundary(anchor) and any listing in @all() {
+    listing.kind is :title and @spells_real_title(listing.before, text, anchor)
+  }
+}
+
+pub spec fn Lexicon.spells_real_title(self, title: Str, text: Str, end: Int) -> Bool {
+  require text.size <= Size.max_items()
+
+  spells_title(title, text, end)
+    and (titles.joint_before(title, text, end) is not some(joint) or @lists(:title, text, joint))
 }
 
 // Whether this word ends at this offset of the text, by the rule at the top of style.stet.
@@ -363,6 +371,19 @@ pub inline fn Lexicon.has_real_title(self, text: Str, anchor: Size) -> Bool {
   claim never panics
   claim terminates
 
+  proof {
+    unfold @lists_real_title(text, anchor)
+    unfold @all()
+  }
+
+  prove every listing in @all() {
+    if listing.kind is :title and spells_title(listing.before, text, anchor) {
+      listing.key() == word_key(text, anchor)
+    }
+  } by {
+    match_has_key(listing, text, anchor)
+  }
+
   key = word_key(text, anchor)
   (@kinds[filter_slot(key)] & Kind.title.bit()) != 0 and @entries_have_real_title(key, text, anchor)
 }
@@ -371,7 +392,8 @@ fn Lexicon.entries_have_real_title(self, key: u64, text: Str, anchor: Size) -> B
   proved require text.is_boundary(anchor)
   claim result
     == (@ranges.get(key) is some((first, end)) and any index in first..end {
-      @is_real_title(@entries[index].listing(@spellings), text, anchor)
+      listing = @entries[index].listing(@spellings)
+      listing.kind is :title and @spells_real_title(listing.before, text, anchor)
     })
 
   (first, end) = @ranges.get(key) else return false
@@ -380,7 +402,9 @@ fn Lexicon.entries_have_real_title(self, key: u64, text: Str, anchor: Size) -> B
 
 inline fn Lexicon.is_real_title(self, listing: Listing, text: Str, anchor: Size) -> Bool {
   proved require text.is_boundary(anchor)
-  claim if result and listing.is_valid() { listing.matches(text, anchor) }
+  claim if listing.is_valid() {
+    result == (listing.kind is :title and @spells_real_title(listing.before, text, anchor))
+  }
 
   listing.kind is :title
     and titles.match_before(text, anchor, listing.before) is some(start)

@@ -58,6 +58,14 @@ pub inline fn is_joined(text: Str, start: Size) -> Bool {
     and not (text[start - 1] == '.' and chars.is_initial(text, start - 1))
 }
 
+// If the title that ends at this offset is joined to a word, this is where that word ends.
+pub spec fn joint_before(title: Str, text: Str, end: Int) -> Int? {
+  require text.size <= Size.max_items()
+
+  start = try start_of(title, title.size, text, end)
+  if text.is_boundary(start) and is_joined(text, start) { start - 1 } else { none }
+}
+
 // The title in capitals, if that may have other letters, as ß has SS.
 pub fn respelled(title: Str) -> Text? {
   if title.is_ascii() { return none }

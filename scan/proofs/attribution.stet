@@ -7,6 +7,18 @@ spec fn Scan.has(self, passage: Passage) -> Bool {
     and passage.first_quote <= passage.quotes_end <= @quotations.size
 }
 
+// Whether it's a whole passage, with all of its quotations.
+spec fn Scan.is_whole(self, passage: Passage) -> Bool {
+  Passage { first, last, first_quote, quotes_end } = passage
+  @has(passage)
+    and @layout().is_passage(first, last)
+    and (every index in 0..first_quote { @quotations[index].end <= @sentences[first].start })
+    and (every index in 0..quotes_end { @quotations[index].start < @sentences[last].end })
+    and every index in quotes_end..@quotations.size {
+      @sentences[last].end <= @quotations[index].start
+    }
+}
+
 spec fn Scan.layout(self) -> Layout {
   Layout { text: @text, sentences: @sentences, quotations: @quotations, lexicon: @lexicon }
 }
@@ -28,16 +40,6 @@ pub spec fn Layout.justifies(self, tied: [Sentence]) -> Bool {
       or (@sentences[index].tie is none
         and cut == Sentence { ..@sentences[index], tie: :attribution }
         and @may_part_speaker(index))
-  }
-}
-
-// Whether it keeps the speakers of the passages that end before this quotation starts.
-spec fn Layout.keeps_speakers_before(self, count: Int, tied: [Sentence]) -> Bool {
-  require 0 <= count <= @quotations.size
-
-  every index in 0..@sentences.size {
-    is_done = count == @quotations.size or @sentences[index].end <= @quotations[count].start
-    if is_done and @lacks_speaker(index) and @speaks_next(index) { is_tied(tied, index) }
   }
 }
 
@@ -99,8 +101,7 @@ proof fn settles(layout: Layout, index: Int, tied: [Sentence], first: Int, last:
   spec quote = layout.quotations[index]
 
   require layout.is_not_past(last, quote.start), quote.start < layout.sentences[last].end
-  require not layout.is_alone(index, first, last)
-    or layout.are_enough(tied_sides(tied, first, last), first, last)
+  require layout.attribute(tied_sides(tied, first, last), index, first, last)
 
   claim layout.is_attributed(index, tied)
 }
@@ -110,6 +111,41 @@ spec fn Layout.are_right_sides(self, sides: Sides, first: Int, last: Int) -> Boo
   @are_enough(sides, first, last)
     and (@nearness(first - 1) > 0 or not sides.before)
     and (@nearness(last) > 0 or not sides.after)
+}
+
+// Whether they're enough for the passage's last quotation, and each has its reason.
+spec fn Layout.are_needed_sides(self, sides: Sides, index: Int, first: Int, last: Int) -> Bool {
+  require 0 <= index < @quotations.size
+
+  may_be_alone = @may_be_alone(@quotations[index], first, last)
+  @attribute(sides, index, first, last)
+    and (not sides.before or (@nearness(first - 1) > 0 and may_be_alone))
+    and (not sides.after or (@nearness(last) > 0 and (may_be_alone or @may_need_next(first, last))))
+}
+
+// Only a sentence's :quotation tie matters to the rules.
+proof fn ties_change_no_need(
+  layout: Layout,
+  tied: [Sentence],
+  sides: Sides,
+  index: Int,
+  first: Int,
+  last: Int,
+) {
+  spec later = Layout { ..layout, sentences: tied }
+
+  require layout.is_sound(), layout.justifies(tied), 0 <= index < layout.quotations.size
+  require later.are_needed_sides(sides, index, first, last)
+
+  claim layout.are_needed_sides(sides, index, first, last)
+
+  keeps_layout(layout, tied)
+  prove every from: Int, to: Int { later.is_passage(from, to) == layout.is_passage(from, to) }
+  prove later.nearness(last) == layout.nearness(last)
+  prove later.nearness(first - 1) == layout.nearness(first - 1)
+  prove later.lacks_speaker(first, last) == layout.lacks_speaker(first, last)
+  prove later.needs_next(first, last) == layout.needs_next(first, last)
+  prove later.may_need_next(first, last) == layout.may_need_next(first, last)
 }
 
 proof fn ties_are_right(
@@ -124,9 +160,9 @@ proof fn ties_are_right(
   spec last = passage.last
 
   require layout.is_sound(), 0 <= index < layout.quotations.size
-  require layout.may_be_alone(layout.quotations[index], first, last)
+  require layout.ends_passage(layout.quotations[index], first, last)
   require layout.justifies(earlier), layout.are_attributed(index, earlier)
-  require Layout { ..layout, sentences: earlier }.are_right_sides(sides, first, last)
+  require Layout { ..layout, sentences: earlier }.are_needed_sides(sides, index, first, last)
   require tied.size == earlier.size and every at, cut in tied {
     is_chosen = (sides.before and at == first - 1) or (sides.after and at == last)
     cut == if is_chosen { Sentence { ..earlier[at], tie: :attribution } } else { earlier[at] }
@@ -134,6 +170,9 @@ proof fn ties_are_right(
 
   claim layout.justifies(tied) and layout.are_attributed(index + 1, tied)
 
+  ties_change_no_need(layout, earlier, sides, index, first, last)
+  prove if sides.before { layout.may_part_speaker(first - 1) }
+  prove if sides.after { layout.may_part_speaker(last) }
   more_ties_strand_nothing(layout, index, earlier, tied)
   settles(layout, index, tied, first, last)
 }
@@ -148,4 +187,31 @@ pub proof fn more_ties_strand_nothing(
   require tied.size == earlier.size
   require every index, cut in earlier { cut.tie is none or tied[index].tie is not none }
   claim every index in 0..count { layout.is_attributed(index, tied) }
+}
+
+// A passage that ends on a quoted word has a last quotation, so it was looked at.
+pub proof fn every_speaker_is_kept(layout: Layout, tied: [Sentence]) {
+  require layout.is_sound(), layout.strands_no_quotation(tied)
+  claim every first: Size, last: Size {
+    if layout.needs_next(first, last) { is_tied(tied, last) }
+  } by {
+    speaker_is_kept(layout, tied, first, last)
+  }
+}
+
+proof fn speaker_is_kept(layout: Layout, tied: [Sentence], first: Size, last: Size) {
+  require layout.is_sound(), layout.strands_no_quotation(tied), layout.needs_next(first, last)
+  claim is_tied(tied, last)
+
+  end = layout.sentences[last].end
+  word_end = chars.last_word_end(layout.text, end)
+  prove layout.sentences[first].start < word_end <= end and is_quoted(layout.quotations, word_end)
+  if layout.quotations.find_last_where(quote => quote.start < end) is some(index) {
+    quote = layout.quotations[index]
+    prove word_end <= quote.end <= layout.sentences[last].next_start
+    prove first == 0 or layout.sentences[first - 1].end <= quote.start
+    prove layout.is_last_in(index, first, last)
+    unfold layout.is_attributed(index, tied)
+    prove layout.attribute(tied_sides(tied, first, last), index, first, last)
+  }
 }

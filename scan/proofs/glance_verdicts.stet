@@ -40,6 +40,7 @@ proof fn agrees_with_full_rules(quick: Glance, lexicon: Lexicon, text: Str, afte
     unfold quick.suits(lexicon)
     prove quick.verdict_on(behind, ahead) == verdict_for(sense, edge_at(text, period), next)
 
+    keeps_to_first_marks(text, after, lexicon.lines)
     candidate = endings.candidate_at(text, after, lexicon.lines)
     unfold endings.candidate_at(text, after, lexicon.lines)
     prove chars.is_in_word(chars.holding(text, period - 1)) or sense is :unclear
@@ -49,6 +50,22 @@ proof fn agrees_with_full_rules(quick: Glance, lexicon: Lexicon, text: Str, afte
       unfold candidate.passes(text, lexicon)
     }
   }
+}
+
+// Unless a paragraph starts, a known gap has a word after its opening marks, so they close nothing.
+proof fn keeps_to_first_marks(text: Str, after: Size, lines: Lines) {
+  require text.size <= Size.max_items()
+  require text.is_boundary(after)
+
+  spec end = chars.skip_closers(text, after)
+  spec next_start = chars.skip_spaces(text, end)
+
+  require chars.breaks_paragraph(text[end..next_start], lines)
+    or not chars.holding(text, chars.skip_marks(text, next_start)).is_space()
+
+  claim closing_marks.skip(text, after, lines) == end
+
+  chars.no_mark_is_in_a_word()
 }
 
 proof fn doubts_other_stops(quick: Glance, behind: u64, ahead: u64) {
@@ -163,7 +180,8 @@ spec fn Sense.is_listed(self, lexicon: Lexicon, text: Str, period: Int) -> Bool 
   require text.size <= Size.max_items()
 
   self is :doubtful
-    or (self is :title and lexicon.lists(:title, text, period))
+    or (self is :title
+      and (edge_at(text, period) is :period or lexicon.lists_real_title(text, period)))
     or (self is :abbreviation and lexicon.lists(:abbreviation, text, period))
 }
 
@@ -257,6 +275,9 @@ proof fn invents_no_entry(lexicon: Lexicon, text: Str, period: Size, key: u64) {
         is some(listing) {
     unfold sense_from(listing, Int.wrap(key))
     if sense is :title | :abbreviation { sense_gives_match(listing, text, period, key) }
+    if sense is :title and edge_at(text, period) is not :period {
+      prove lexicon.spells_real_title(listing.before, text, period)
+    }
   }
 }
 
@@ -266,6 +287,8 @@ proof fn sense_gives_match(listing: Listing, text: Str, period: Size, key: u64) 
   require listing.is_valid(), edge_at(text, period) is not :odd
   require sense_from(listing, Int.wrap(key)) is :title | :abbreviation
   claim listing.matches(text, period)
+  claim titles.start_of(listing.before, listing.before.size, text, period)
+    == period - words.last_size(text, period)
 
   unfold sense_from(listing, Int.wrap(key))
   entry = listing.before.bytes

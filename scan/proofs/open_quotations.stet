@@ -116,7 +116,7 @@ proof fn plain_marks_have_roles(text: Str, lexicon: Lexicon, opened: Int, after:
 
   spec kind = kind_before(text, opened)
   claim if found is some(mark) and (kind is :single or kind == mark.kind) {
-    mark.role is :apostrophe or could_close(text, opened, after, lexicon.lines)
+    mark.role is :opens | :apostrophe or could_close(text, opened, after, lexicon.lines)
   }
 
   claim if follows_two(text, after, '`') and kind is not :angled {

@@ -79,13 +79,22 @@ proof fn describes_ending(text: Str, lexicon: Lexicon, after: Int) {
   spec ending = candidate_at(text, after, lexicon.lines)
   claim ending.end < ending.next_start < text.size
   claim closing_marks.ends_in_stop(text, ending.end, lexicon.lines)
-  claim closing_marks.are_closing(text, after, ending.end, lexicon.lines)
+  claim every index in after..ending.end { not chars.is_stop(chars.holding(text, index)) }
+  claim not chars.holding(text, ending.end - 1).is_space()
   claim chars.are_spaces(text, ending.end, ending.next_start)
   claim not chars.holding(text, ending.next_start).is_space()
   claim not ends_in_title(text, ending.end, lexicon)
 
   chars.ends_at(text, after)
   chars.no_mark_is_in_a_word()
+  unfold candidate_at(text, after, lexicon.lines)
+  prove every index in ending.mark..ending.end {
+    not chars.is_in_word(chars.holding(text, index))
+  } by {
+    chars.no_space_is_in_a_word(chars.holding(text, index))
+  }
+
+  prove chars.last_word_end(text, ending.end) == ending.word_end
 }
 
 proof fn endings_are_in_order(text: Str, lexicon: Lexicon, to: Int) {
@@ -96,6 +105,10 @@ proof fn endings_are_in_order(text: Str, lexicon: Lexicon, to: Int) {
   spec start = start_after(text, ended)
   claim sentence.are_laid_out(text, ended)
   claim ended.is_empty() or ended[0].start == chars.skip_spaces(text, 0)
+  claim every sentence in ended {
+    closing_marks.ends_in_stop(text, sentence.end, lexicon.lines)
+  }
+
   claim every sentence in ended {
     sentence.tie is none and not ends_in_title(text, sentence.end, lexicon)
   }
@@ -120,6 +133,11 @@ pub proof fn plain_sentences_are_sound(text: Str, lexicon: Lexicon) {
 
   spec sentences = endings.plain_sentences(text, lexicon)
   claim sentence.divide(text, sentences)
+  claim every sentence in sentences {
+    sentence.next_start == text.size
+      or closing_marks.ends_in_stop(text, sentence.end, lexicon.lines)
+  }
+
   claim sentences.is_empty() or chars.are_spaces(text, 0, sentences[0].start)
   claim every index, sentence in sentences {
     if ends_in_title(text, sentence.end, lexicon) {
