@@ -173,7 +173,6 @@ inline fn Scan.lacks_speaker(self, passage: Passage) -> Bool {
   end = @end(passage)
   start = @below_headline(passage, end)
   word_end = chars.skip_back(@text, end, start, char => not chars.is_in_word(char))
-  prove word_end == max(start, chars.last_word_end(@text, end))
   word_end > start
     and @quotations[passage.first_quote..passage.quotes_end].any(
       quote => quote.start < word_end <= quote.end
@@ -193,21 +192,12 @@ fn Scan.speaks_next(self, passage: Passage) -> Bool {
   var next = passage, is_after_title = false
   while @near_sides(next).after {
     decreases @sentences.size - next.last
-    invariant @has(next)
     invariant (next == passage and not is_after_title)
       or (next.last > passage.last
         and @layout().may_need_next(passage.first, passage.last)
         and not @layout().needs_next(passage.first, passage.last))
 
-    spec is_first = next == passage
     next = @passage_from(next.last + 1, next.quotes_end)
-    prove if is_first { @is_whole(next) }
-    prove if is_first {
-      every last: Size {
-        @layout().is_passage(passage.last + 1, last) == (last == next.last)
-      }
-    }
-
     end = chars.next_paragraph(@text[..@end(next)], @start(next), @lexicon.lines)
     if @has_speech_verb(next, @start(next), end) { return true }
     if chars.has_any(@text, @start(next), end, char => chars.is_in_word(char)) {

@@ -106,7 +106,6 @@ pub fn follow_stop(text: Str, end: Size, lines: Lines, edit known: Set<Int>) -> 
   var at = end
   loop {
     decreases at
-    invariant text.is_boundary(at) and not chars.holding(text, at - 1).is_space()
     invariant ends_in_stop(text, at, lines) == ends_in_stop(text, end, lines)
     invariant every other in known {
       ends_in_stop(text, other, lines) or (at <= other and not ends_in_stop(text, end, lines))

@@ -3,7 +3,7 @@
 import ../sentence { Sentence, Tie }
 import ./chars { Lines }
 import ./closing_marks
-import ./lexicon { Lexicon, finds_title, spells_title }
+import ./lexicon { Lexicon, spells_title }
 import ./titles
 
 // A possible ending. In `Inc.") The`, the word ends and the mark is at the period, `end` is after
@@ -123,17 +123,12 @@ pub proof fn finds_every_title(text: Str, lexicon: Lexicon, end: Size) {
   }
 
   if text.is_boundary(end) {
-    anchor = chars.last_word_end(text, end)
-    unfold ends_in_title(text, end, lexicon)
-    unfold lexicon.lists_real_title(text, anchor)
     prove every title: Text {
       if last_joint(text, end, title) is some(joint) {
         lexicon.lists(:title, text, joint) == any first: Text {
           lexicon.knows(:title, first) and spells_title(first, text, joint)
         }
       }
-    } by {
-      if last_joint(text, end, title) is some(joint) { finds_title(lexicon, text, joint) }
     }
   }
 }

@@ -371,11 +371,7 @@ pub inline fn Lexicon.has_real_title(self, text: Str, anchor: Size) -> Bool {
   claim never panics
   claim terminates
 
-  proof {
-    unfold @lists_real_title(text, anchor)
-    unfold @all()
-  }
-
+  proof unfold @all()
   prove every listing in @all() {
     if listing.kind is :title and spells_title(listing.before, text, anchor) {
       listing.key() == word_key(text, anchor)

@@ -143,7 +143,6 @@ proof fn ties_change_no_need(
   prove every from: Int, to: Int { later.is_passage(from, to) == layout.is_passage(from, to) }
   prove later.nearness(last) == layout.nearness(last)
   prove later.nearness(first - 1) == layout.nearness(first - 1)
-  prove later.lacks_speaker(first, last) == layout.lacks_speaker(first, last)
   prove later.needs_next(first, last) == layout.needs_next(first, last)
   prove later.may_need_next(first, last) == layout.may_need_next(first, last)
 }
@@ -171,8 +170,6 @@ proof fn ties_are_right(
   claim layout.justifies(tied) and layout.are_attributed(index + 1, tied)
 
   ties_change_no_need(layout, earlier, sides, index, first, last)
-  prove if sides.before { layout.may_part_speaker(first - 1) }
-  prove if sides.after { layout.may_part_speaker(last) }
   more_ties_strand_nothing(layout, index, earlier, tied)
   settles(layout, index, tied, first, last)
 }
@@ -209,9 +206,9 @@ proof fn speaker_is_kept(layout: Layout, tied: [Sentence], first: Size, last: Si
   if layout.quotations.find_last_where(quote => quote.start < end) is some(index) {
     quote = layout.quotations[index]
     prove word_end <= quote.end <= layout.sentences[last].next_start
-    prove first == 0 or layout.sentences[first - 1].end <= quote.start
+
+    // The last quotation that starts in the passage is the one that ends it.
     prove layout.is_last_in(index, first, last)
     unfold layout.is_attributed(index, tied)
-    prove layout.attribute(tied_sides(tied, first, last), index, first, last)
   }
 }

@@ -27,9 +27,7 @@ proof fn steps_back(text: Str, start: Size, end: Size, lines: Lines) {
       chars.is_stop(chars.holding(text, start - 1))
     }
 
-  unfold ends_in_stop(text, end, lines)
   if may_be_inner(text, from, start, lines) {
-    unfold ends_in_stop(text, from, lines)
     prove every index in from..start { is_inner_space(text, index, lines) }
   } else {
     prove not is_inner_space(text, start - 1, lines)

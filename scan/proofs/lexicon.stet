@@ -119,11 +119,3 @@ proof fn counts_clear_bytes(word: u64, size: u8) {
 
   claim word.leading_zeros() / 8 == size by bits
 }
-
-pub proof fn finds_title(lexicon: Lexicon, text: Str, anchor: Int) {
-  require text.size <= Size.max_items()
-  require text.is_boundary(anchor)
-  claim lexicon.lists(:title, text, anchor) == any title: Text {
-    lexicon.knows(:title, title) and spells_title(title, text, anchor)
-  }
-}

@@ -87,14 +87,11 @@ proof fn describes_ending(text: Str, lexicon: Lexicon, after: Int) {
 
   chars.ends_at(text, after)
   chars.no_mark_is_in_a_word()
-  unfold candidate_at(text, after, lexicon.lines)
   prove every index in ending.mark..ending.end {
     not chars.is_in_word(chars.holding(text, index))
   } by {
     chars.no_space_is_in_a_word(chars.holding(text, index))
   }
-
-  prove chars.last_word_end(text, ending.end) == ending.word_end
 }
 
 proof fn endings_are_in_order(text: Str, lexicon: Lexicon, to: Int) {
