@@ -1,10 +1,9 @@
 # Notes
 
 ## Open questions
-- **Should an editor's ending be able to overrule a title, as in `He has MS. Doctors agree.`?** The ticket says that a story can be cut at any ending that's given, but rules 4 to 6 and 9 outrank it. So such an ending is accepted and shows in the sentences, but it's tied, and no story is cut there. The same goes for one inside a quotation, or between a lone quotation and its attribution.
-- **Is it right to trust an ending that may be in mid-sentence?** One after the Inc. of `"We ran," Acme Inc. Chairman Lee said.` can't be told from a true one, so the story can be cut there, short of the speaker's name.
+- **May an ending's spaced marks come in either order?** The rule says "between a single mark and a double one", and its cases have the single one first. British copy has `"Go." '`, and old wire copy has `Go.' ''`, so both are taken too.
 
-README.md lists that limit, and those that the owner has accepted.
+README.md lists the limits that the owner has accepted.
 
 ## Rules that must always hold
 1. What an outlet gets is the start of my story, byte for byte. A message adds the continuation mark exactly when the story was cut, then the credit, and nothing else.
@@ -54,6 +53,7 @@ README.md lists that limit, and those that the owner has accepted.
 - An opening keeps the story's leading spaces and has no trailing ones. A blank story, or a limit of zero or less, gets none.
 - An essential offset may fall inside a character, which is then essential. If a span and the offset are both bad, the error is the span's.
 - An editor's ending overrules the rules above for where a sentence ends, and ties are then worked out as if it had been found. So it can change which neighbor a quotation keeps, and tie or free a cut nearby. But a neighbor that follows the quotation isn't let go for lack of a speech verb if the editor ended it after a title, as in `Dr. Lee said so.` For a sentence that only ends on quoted words, the verb is looked for past such an ending.
+- An editor's ending never overrules a title, even in `He has MS. Doctors agree.` One in mid-sentence is taken on trust, though the story can then be cut short of a speaker's name.
 - The closing marks that an editor's ending may follow are those of any ending: `"`, `'`, `”`, `’`, `»`, `)` and `]`.
 - A mark or a credit with no space before it runs into the word that it follows, so `said.…` is one word.
 - "Too long" gives what the shortest acceptable opening needs, even if the whole story would need less because it has no mark. Printed, it quotes all of that opening.

@@ -91,11 +91,11 @@ fn main() {
 The fire began at 5 p.m.
 ```
 
-An ending is the byte offset just past a `.`, `!`, `?` or `…` and any closing quotation marks and brackets, where white space comes next. The next sentence starts after that space, even in lowercase. Endings may be in any order and may repeat, and giving the end of a sentence that's found anyway changes nothing. They belong to the one story, and the desk doesn't learn from them.
+An ending is the byte offset just past a `.`, `!`, `?` or `…` and any closing quotation marks and brackets, where white space comes next. Those marks may have white space that starts no paragraph between a single one and a double one, as in `'Go.' "`. The next sentence starts after that space, even in lowercase. Endings may be in any order and may repeat, and giving the end of a sentence that's found anyway changes nothing. They belong to the one story, and the desk doesn't learn from them.
 
 Any other offset fails with `BadEnding`, which has the first bad `offset` in the list. `BadSpan` and `BadEssentialEnd` come before that.
 
-**A given ending can be tied, like any other.** One that's inside a quotation or a span, or between a lone quotation and its attribution, shows in `story.sentences`, but the story isn't cut there. Nor is it after a title, such as Dr., where the tie is `:title`.
+**A given ending can be tied, like any other.** One that's inside a quotation or a span, or between a quotation and its attribution, shows in `story.sentences`, but the story isn't cut there. Nor is it after a title, such as Dr., where the tie is `:title`.
 
 ## A desk's own rules
 ```stet
@@ -124,8 +124,12 @@ It judges by punctuation and the desk's lists, and not by meaning.
 - **A mark like that of `players’` or `12"` is only doubted so far.** It closes `‘The players’ bus crashed.` unless a later mark in the paragraph closes that, or the next paragraph reopens it. An inner quotation of the same kind ends the doubt. In the same way, an inch mark can close a backtick quotation early, and a story can then be cut inside the rest of it. Use double marks in place of single ones, spell out the inches, or mark the quotation as a span.
 - **One stray opening mark holds back the rest of a story,** as in `The 'Canes won.` Mend the copy, or list the word as an elision.
 - **A lone quotation may keep the wrong neighbor,** as in `Police said it fell. "We will rebuild." That was Ng's vow.` Mark a span over the quotation and its speaker.
-- **An editor's ending is taken on trust.** If one is given in mid-sentence, as after the Inc. of `"We ran," Acme Inc. Chairman Lee said.`, the story can be cut there, short of the speaker's name.
-- **A story never ends on a word that looks like a title,** such as "MS." or "Hun Sen.", even if an editor gives that ending. Reword the sentence, or move that entry from the titles to the abbreviations.
+- **Quoted words don't keep a speaker in another paragraph, or one whose verb isn't listed.** A sentence that ends on quoted words, and has no speech verb of its own, keeps the next one in its paragraph if that has one. So `Lee is "a thief!" Ng's lawyer said.` stays together, but not with `fumed` for `said`, or with a blank line after the quotation. Add the verb to the desk's speech verbs, join the paragraphs, or mark a span over the quotation and its speaker.
+- **A false ending can cut off a speaker's name,** as one after an unlisted abbreviation does in `"Lee is a thief," Cllr. Ann Ng said.` List the word as a title or an abbreviation, spell it out, or mark the sentence as a span.
+- **An apostrophe before a hyphen or a comma can close a single quotation early,** as in `‘A jack-o’-lantern fell. It burned our homes’, Lee said.` A story can then be cut inside the rest of it. Use double marks, or mark the quotation as a span.
+- **An inner quotation that starts a wrapped line after a stop can close the outer one early,** since its mark is taken to reopen that. Move the line break, give the inner quotation the other kind of mark, or mark the outer one as a span.
+- **An editor's ending is taken on trust.** If one is given in mid-sentence, as after the Inc. of `"We ran," Acme Inc. Chairman Lee said.`, the story can be cut there, short of the speaker's name. So only give true endings.
+- **A story never ends on a word that looks like a title,** such as "MS." or "Hun Sen.", even if an editor gives that ending. Reword the sentence, or move that entry from the titles to the abbreviations. The end of `WEATHER.GOV` or `M&Ms` is only an abbreviation, but so is a title that lacks its space, as in `It fell.Dr.` Put that space back.
 
 ## Speed
 One pass builds SIMD masks of stops and quotation marks, 64 bytes at a time, and drops decimals and apostrophes there. Vector code then marks the capitals, letters and digits around eight stops at once, and three lookups settle most of them (scan/glance.stet). The rest go to the full rules (scan/endings.stet), so a change to one of those rules has to be made in both. `stet prove` fails until they agree.
@@ -146,7 +150,7 @@ A desk with 200 exceptions holds about 55 KB. Past a few hundred titles, abbrevi
 ## What's proved
 These hold for any story, any desk and any endings that an editor gives. The claims are in wirecut.stet, story.stet, sending.stet and proved.stet.
 
-**The proofs use the code's own rules for reading copy:** where a sentence ends, which marks open and close a quotation, what counts as a word or a paragraph, and which spellings match a listed word. They don't show that those rules are good ones, or that they find any ending. So "never inside a quotation" and "never without its attribution" are proved only as far as is said below. REVIEWS.md has copy on which each fails.
+**The proofs use the code's own rules for reading copy:** where a sentence ends, which marks open and close a quotation, what counts as a word or a paragraph, and which spellings match a listed word. They don't show that those rules are good ones, or that they find any ending. So "never inside a quotation" and "never without its attribution" are proved only as far as is said below. Limits, above, has copy on which each fails.
 
 **What goes out**
 - A trimmed story is an exact prefix of the original, and is within its limit, in any of the four units.
@@ -157,14 +161,16 @@ These hold for any story, any desk and any endings that an editor gives. The cla
 
 **Where an opening stops,** whether it's trimmed or sent
 - Its last word is never one of the style's titles, whatever marks follow that word. A title that's listed with a capital has to start with one, so this doesn't cover "dr." (see style.stet).
+  - Nor does it cover one that a period or `&` alone joins to the word before it, as in `WEATHER.GOV`, unless that word is a title too, or an initial with its period. Telling such a join, or an initial, is only tested.
 - It never stops between two sentences that an editor's span joins.
 - It never stops between two sentences of a quotation that the rules find, or at the end of a story that leaves such a one open.
 - Whatever the rules find, a plain opening mark never goes out without a later mark that could close it. That the later mark really closes it isn't proved: it may open an inner quotation, or the next paragraph.
-  - A plain opening mark is `"`, `“`, `'`, `‘`, `«` or two backticks. It starts the story or follows a space, `(` or `[`, and has no space after it. A single one doesn't count before a listed elision, or before just one or two digits.
+  - A plain opening mark is `"`, `“`, `'`, `‘`, `«` or two backticks. It starts the story or follows a space, `(` or `[`, and has no space after it. A single one doesn't count before a listed elision, or before just one or two digits. A straight double one also counts if it starts a paragraph that has words, or is between a dash or another quotation mark and a letter. Such a one is never a mark that could close.
   - A double or angled one could be closed by any mark of its own kind, straight or curly. Two backticks count as a double mark, and so do two apostrophes anywhere after those. A single one could be closed by any quotation mark but an apostrophe inside a word.
 - A lone quotation is tied to a neighboring sentence, if there is one. It's lone if it's closed, has all the words of its sentences, and is the last quotation in them. A neighbor in its own paragraph comes first. If two are equally near, it's tied to each that has a speech verb outside quotations.
-  - That doesn't show that the neighbor says who spoke. Nor is it proved that any other quotation keeps its speaker, such as one that follows a dateline or other words of its sentence.
-- No sentence is tied without its reason: it ends in a title, the cut would split a quotation or an editor's span, or the cut is beside a quotation that may need a neighbor. That's a closed one with no words after it in its sentence, and no unquoted word running straight into it.
+  - That doesn't show that the neighbor says who spoke.
+- A sentence whose last word is in a quotation that the rules find, and that has no speech verb outside quotations, never goes out without the next one in its paragraph, if that has such a verb. Sentences that share a quotation count as one, and only their words in that paragraph count. It isn't proved that any other quotation keeps its speaker.
+- No sentence is tied without its reason: it ends in a title, the cut would split a quotation or an editor's span, or the cut is beside a quotation that may need a neighbor. That's a closed one with no words after it in its sentence, and no unquoted word running straight into it. Or else it ends a sentence with no speech verb, as above, and the next one in its paragraph has one or ends in a title.
 
 **Reading a story**
 - The fast scan finds exactly the endings and quotations that come from trying the full rules at every byte.
@@ -177,7 +183,7 @@ Nothing in the package panics, unless memory runs out, and reading and sending a
 A program that imports the package proves some of this again, which can add a minute and a half to its first `stet prove`. After you change a proof, run slow/importer.sh to see that such a program still passes.
 
 ## What's only tested
-- That the full rules suit real copy: where sentences end, which marks open and close a quotation, backticks and doubled apostrophes among them, and what counts as a word or a paragraph. There are hand-written cases, and generated stories whose right cuts are known.
+- That the full rules suit real copy: where sentences end, which spaces their closing marks may have, which marks open and close a quotation, backticks and doubled apostrophes among them, and what counts as a word or a paragraph. There are hand-written cases, and generated stories whose right cuts are known.
 - That the boundaries and ties match a plain scan that shares no code with the package (tests/plain.stet). It's compared on generated copy, on word lists clipped from that copy, and on each mark beside every two of some 40 characters.
 - The rest of the attribution rules, such as for a quotation after a dateline or a headline, several quotations in a row, keeping both neighbors when neither has a verb, not keeping the second when only one does, and keeping a speaker whose title an editor ended.
 - That the rule for a title's spellings takes in accented capitals, both apostrophes, and the SS of ß.

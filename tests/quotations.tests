@@ -325,3 +325,13 @@ test "a desk may have a paragraph on each line" {
 
   expect_cuts(["He left the U.S.{line_break}Police followed.|"])
 }
+
+test "what README.md tells an editor to do about a limit keeps the story whole" {
+  expect_cuts([`Lee is "a thief!" Ng fumed.|`], Style { speech_verbs: ["fumed"] })
+  expect_cuts([`"Lee is a thief," Cllr. Ann Ng said.|`], Style { abbreviations: ["Cllr."] })
+  expect_cuts([
+    "“A jack-o’-lantern fell. It burned.\n\n“We ran,” Lee said.|",
+    "“He sang one song. “Yesterday”\nwas it. We cried.\n\n“We left,” Lee said.|",
+    "“He sang one song.\n‘Yesterday’ was it. We cried.\n\n“We left,” Lee said.|",
+  ])
+}
