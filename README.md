@@ -180,7 +180,7 @@ These hold for any story, any desk and any endings that an editor gives. The cla
 
 Nothing in the package panics, unless memory runs out, and reading and sending always finish.
 
-A program that imports the package proves some of this again, which can add a minute and a half to its first `stet prove`. After you change a proof, run slow/importer.sh to see that such a program still passes.
+A program that imports the package proves some of this again, which can add two and a half minutes to its first `stet prove`. After you change a proof, run slow/importer.sh to see that such a program still passes.
 
 ## What's only tested
 - That the full rules suit real copy: where sentences end, which spaces their closing marks may have, which marks open and close a quotation, backticks and doubled apostrophes among them, and what counts as a word or a paragraph. There are hand-written cases, and generated stories whose right cuts are known.
