@@ -1,4 +1,5 @@
-// Times TICKET.md's load: a day's wire, read fifty times over and trimmed for twelve outlets.
+// Times the load that the package is tuned for: a day's wire of 20,000 updates, read fifty times
+// over and trimmed for twelve outlets.
 
 import wirecut { Desk }
 import ./wire

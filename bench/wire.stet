@@ -1,5 +1,6 @@
-// Makes up a busy day's wire, as TICKET.md describes it. The words are English, but they make no
-// sense.
+// Makes up a busy day's wire. A quarter of its updates are short alerts, most of the rest have 1 to
+// 6 KB, and a few have 20 KB. About every third paragraph has a quotation, half of the updates have
+// curly marks, and every fifth has an editor's spans. The words are English, but make no sense.
 
 import random { Rng }
 import wirecut { Limit, Span, Style }
