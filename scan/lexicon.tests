@@ -1,40 +1,40 @@
-// In these samples, | is the anchor.
+// In these samples, # is the anchor.
 fn has(style: Style, kind: Kind, sample: Str) -> Bool {
-  Lexicon.new(style).has(kind, sample.replace("|", ""), sample.bytes.find_or_end('|'))
+  Lexicon.new(style).has(kind, sample.replace("#", ""), sample.bytes.find_or_end('#'))
 }
 
 test "an entry matches a whole word, and needs a capital if it has one" {
-  for sample in ["Dr|.", "Ask DR|.", "then-Gov|.", "“Dr|.", "Lt.Gov|.", "VS|.", "so, e.g|."] {
+  for sample in ["Dr#.", "Ask DR#.", "then-Gov#.", "“Dr#.", "Lt.Gov#.", "VS#.", "so, e.g#."] {
     expect has(Style {}, :title, sample)
   }
 
-  for sample in ["|.", "dr|.", "FDr|.", "éDr|.", "3Dr|.", "Dr|ive", "g|.", "Inc|."] {
+  for sample in ["#.", "dr#.", "FDr#.", "éDr#.", "3Dr#.", "Dr#ive", "g#.", "Inc#."] {
     expect not has(Style {}, :title, sample)
   }
 
-  expect has(Style {}, :abbreviation, "a sales rep|.")
-  expect not has(Style {}, :abbreviation, "critical mass|.")
+  expect has(Style {}, :abbreviation, "a sales rep#.")
+  expect not has(Style {}, :abbreviation, "critical mass#.")
 }
 
 test "a desk's entries may be long, or not ASCII" {
   style = Style { titles: ["Archimandrite.", "Dña", "Mª."] }
-  for sample in ["the Archimandrite|.", "Dña|.", "la Mª|."] { expect has(style, :title, sample) }
-  for sample in ["the Xrchimandrite|.", "Doña|.", "Dr|."] { expect not has(style, :title, sample) }
+  for sample in ["the Archimandrite#.", "Dña#.", "la Mª#."] { expect has(style, :title, sample) }
+  for sample in ["the Xrchimandrite#.", "Doña#.", "Dr#."] { expect not has(style, :title, sample) }
 }
 
 test "only a title has more spellings" {
   style = Style { titles: ["DÑA.", "Évq.", "Ass't.", "Aǰ."], abbreviations: ["Cía.", "Ass'n."] }
-  for sample in ["Dña|.", "ÉVQ|.", "ASS’T|.", "Aǰ|."] { expect has(style, :title, sample) }
-  for sample in ["dña|.", "DNA|.", "évq|.", "Ass‘t|."] { expect not has(style, :title, sample) }
-  expect has(style, :abbreviation, "an ass’t|.")
-  expect not has(style, :abbreviation, each("CÍA|.", "Ass’n|."))
+  for sample in ["Dña#.", "ÉVQ#.", "ASS’T#.", "Aǰ#."] { expect has(style, :title, sample) }
+  for sample in ["dña#.", "DNA#.", "évq#.", "Ass‘t#."] { expect not has(style, :title, sample) }
+  expect has(style, :abbreviation, "an ass’t#.")
+  expect not has(style, :abbreviation, each("CÍA#.", "Ass’n#."))
 }
 
 test "an exception matches at each of its stops, however it's wrapped" {
   style = Style { exceptions: ["Oh  My! Go. Now"] }
-  expect has(style, :exception, "Oh My|! Go. Now")
-  expect has(style, :exception, "at OH\r\nMY! GO|.\u{a0} NOW, he")
-  for sample in ["Oh My|! Go. Nowhere", "Oh My|! Go.", "OhMy|! Go. Now", "My|! Go. Now"] {
+  expect has(style, :exception, "Oh My#! Go. Now")
+  expect has(style, :exception, "at OH\r\nMY! GO#.\u{a0} NOW, he")
+  for sample in ["Oh My#! Go. Nowhere", "Oh My#! Go.", "OhMy#! Go. Now", "My#! Go. Now"] {
     expect not has(style, :exception, sample)
   }
 }

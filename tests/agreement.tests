@@ -3,6 +3,7 @@
 import random
 import wirecut { BadEnding, Desk, Outlet, Sentence, Span, Style }
 import ../bench/wire
+import ./helpers { is_accepted, pick }
 import ./plain
 import ./plain_sending
 
@@ -25,8 +26,6 @@ const closings = [
 ]
 
 const gaps = [" ", " ", " ", " ", " ", " ", " ", "", "  ", "\n", "\r\n", "\n\n", "\n\t", "\u{a0}"]
-
-fn pick(edit rng: random.Rng, choices: [Str]) -> Text { choices[rng.below(choices.size)] }
 
 fn jumble(edit rng: random.Rng, word_list: Str = words) -> Text {
   vocabulary = word_list.words().list()
@@ -172,11 +171,6 @@ fn clipping(edit rng: random.Rng, text: Str) -> Text {
   text.last_bytes(rng.below(text.size + 1)).first_bytes(1 + rng.below(12)).trim()
 }
 
-fn is_refused(style: Style) -> Bool {
-  _ = Desk.new(style) catch _ { return true }
-  false
-}
-
 fn has_marks(entry: Str) -> Bool {
   entry.trim_suffix(".").char_list().any(char => not plain.is_word_char(char))
 }
@@ -191,8 +185,8 @@ test "so has copy for a desk whose entries are clipped from that copy" (seed: u6
       and not entry.char_list().any(char => char.is_space())
     if not is_word { continue }
     match rng.below(5) {
-      2 if is_refused(Style { openers: [entry] }) => expect has_marks(entry)
-      3 if is_refused(Style { elisions: [entry] }) => expect has_marks(entry)
+      2 if not is_accepted(Style { openers: [entry] }) => expect has_marks(entry)
+      3 if not is_accepted(Style { elisions: [entry] }) => expect has_marks(entry)
       0 => style.titles.push(entry)
       1 => style.abbreviations.push(entry)
       2 => style.openers.push(entry)

@@ -1,7 +1,7 @@
 import wirecut {
-  BadEnding, BadEssentialEnd, BadSpan, BrokenLimit, Desk, Message, Outlet, Span, Style, Tie,
-  TooLong,
+  BadEnding, BadEssentialEnd, BadSpan, BrokenLimit, Desk, Message, Outlet, Span, Style, TooLong,
 }
+import ./helpers { ties }
 
 const fire = "The fire began at 5 p.m. Police shut the road. Two died."
 const to_time = "The fire began at 5 p.m."
@@ -58,7 +58,7 @@ test "those may have spaces between a single mark and a double one" {
   expect Desk.new().read(text, endings: [30]).trim(:bytes(40)) == text[..30]
 
   // One before that space is accepted too, but it's inside the quotation.
-  expect ties(`Lee said, "He told me, 'Go.'| "| eBay shut.`) == [:quotation, none, none]
+  expect ties(`Lee said, "He told me, 'Go.'^ "^ eBay shut.`) == [:quotation, none, none]
 
   lead = each("Go.' '", "Go.\" \"", "Go. \"", "Go.) \"", "Go' \"", "Go.'\n\n\"")
   expect bounds("{lead} eBay shut.", [lead.size]) fails BadEnding { .. }
@@ -101,17 +101,10 @@ test "a refusal says which ending was wrong" {
     == "no sentence can end at offset 8 in this story of 56 bytes"
 }
 
-// The sample has a | at each ending that's given.
-fn ties(sample: Str) -> List<Tie?> {
-  parts = sample.split('|').list()
-  endings = List.filled_by(parts.size - 1, last => parts[..last + 1].sum(part => part.size))
-  Desk.new().read(parts.join(""), endings: endings).sentences.map(sentence => sentence.tie)
-}
-
 test "an ending after a title is tied, whatever marks follow the title" {
-  expect ties("It fell. Ask {each("Dr.", "DR.", "(Dr.)", "Dr. ...", "Dr?")}| Lee knows.")
+  expect ties("It fell. Ask {each("Dr.", "DR.", "(Dr.)", "Dr. ...", "Dr?")}^ Lee knows.")
     == [none, :title, none]
-  expect ties("Ask Dr.| .| .| Lee at 5 p.m.| Ng knows.") == [:title, :title, :title, none, none]
+  expect ties("Ask Dr.^ .^ .^ Lee at 5 p.m.^ Ng knows.") == [:title, :title, :title, none, none]
 
   story = Desk.new().read("He met Dr. Lee left.", endings: [10])
   expect story.trim(:bytes(19)) is none
@@ -120,34 +113,34 @@ test "an ending after a title is tied, whatever marks follow the title" {
 }
 
 test "one after a web address isn't" {
-  expect ties("SEE WEATHER.GOV.| ROADS ARE SHUT.") == [none, none]
+  expect ties("SEE WEATHER.GOV.^ ROADS ARE SHUT.") == [none, none]
 }
 
 test "an ending inside a quotation is tied, and the quotation keeps its attribution" {
-  expect ties(`"We ran at 5 p.m.| Police came," Lee said. All left.`) == [:quotation, none, none]
-  expect ties(`Lee spoke. "Ask Dr.| Ng now."`) == [:attribution, :title, none]
-  expect ties(`It fell. "Ask Dr.| Ng now." Lee said so.`) == [none, :title, :attribution, none]
+  expect ties(`"We ran at 5 p.m.^ Police came," Lee said. All left.`) == [:quotation, none, none]
+  expect ties(`Lee spoke. "Ask Dr.^ Ng now."`) == [:attribution, :title, none]
+  expect ties(`It fell. "Ask Dr.^ Ng now." Lee said so.`) == [none, :title, :attribution, none]
 }
 
 test "a quotation that an ending leaves alone is tied to its attribution" {
-  expect ties(`"Why?"| {each("Lee", "she")} asked. All left.`) == [:attribution, none, none]
-  expect ties(`Lee spoke at 5 p.m.| "We will rebuild."` + "\n\nAll left.")
+  expect ties(`"Why?"^ {each("Lee", "she")} asked. All left.`) == [:attribution, none, none]
+  expect ties(`Lee spoke at 5 p.m.^ "We will rebuild."` + "\n\nAll left.")
     == [:attribution, none, none]
-  expect ties(`Lee told the Dr.| "We will rebuild."`) == [:title, none]
+  expect ties(`Lee told the Dr.^ "We will rebuild."`) == [:title, none]
 }
 
 test "an ending after a speaker's title doesn't part a quotation from that speaker" {
-  expect ties(`Ng said no. "We will rebuild." Dr.| Lee said so.`)
+  expect ties(`Ng said no. "We will rebuild." Dr.^ Lee said so.`)
     == [:attribution, :attribution, :title, none]
-  expect ties(`Ng said no. "We will rebuild." Then Lt.| Gov.| Lee said so.`)
+  expect ties(`Ng said no. "We will rebuild." Then Lt.^ Gov.^ Lee said so.`)
     == [:attribution, :attribution, :title, :title, none]
 
-  expect ties(`Lee is "a thief!" Lt.| Gov.| ...| Ng said.`)
+  expect ties(`Lee is "a thief!" Lt.^ Gov.^ ...^ Ng said.`)
     == [:attribution, :title, :title, :title, none]
-  expect ties(`It was "a mess." Dr.| Ng left. Lee said so.`) == [none, :title, none, none]
+  expect ties(`It was "a mess." Dr.^ Ng left. Lee said so.`) == [none, :title, none, none]
 
   // A story that breaks off there has no speaker to keep.
-  expect ties(`Ng said no. "We will rebuild." Dr.|`) == [:attribution, none, :title]
+  expect ties(`Ng said no. "We will rebuild." Dr.^`) == [:attribution, none, :title]
 }
 
 test "spans and the essential part hold at an ending that's given" {

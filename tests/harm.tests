@@ -4,6 +4,7 @@
 import random
 import unicode
 import wirecut { Desk, Outlet, Style }
+import ./helpers { is_accepted, pick }
 import ./plain
 
 // No part may be cut inside. < and > stand for the story's quotation marks, and a part is put on a
@@ -224,8 +225,6 @@ const headlines = [
 
 const leads = ["", "It fell. ", "It fell.\n\n", "OSLO (AP) — "]
 
-fn pick(edit rng: random.Rng, choices: [Str]) -> Text { choices[rng.below(choices.size)] }
-
 test "any run of quotations goes out with the one sentence that says who spoke" (seed: u64) {
   desk = Desk.new()
   var rng = random.new(seed)
@@ -423,11 +422,6 @@ test "a story that ends in an address or a brand goes whole, unless that's a rea
 }
 
 const entry_marks = ["", "'", "‘", "’", "-", ".", ",", "&", "(", ")", "¿"]
-
-fn is_accepted(style: Style) -> Bool {
-  _ = Desk.new(style) catch _ { return false }
-  true
-}
 
 test "an opener or an elision is either refused or takes effect, whatever marks it has" {
   entry = each("", "Do", "Dé") + each(entry_marks) + each(entry_marks) + "Go"

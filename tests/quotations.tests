@@ -1,18 +1,5 @@
 import wirecut { BrokenLimit, Desk, Outlet, Style, TooLong }
-
-// Each sample has a | wherever it may be cut, and nowhere else.
-fn expect_cuts(samples: [Str], style: Style = Style {}) {
-  desk = Desk.new(style)
-  for sample in samples {
-    var shown = sample.replace("|", "")
-    text = copy shown
-    for sentence in reverse desk.read(text).sentences {
-      if sentence.tie is none { shown.insert(sentence.end, "|") }
-    }
-
-    expect shown == sample
-  }
-}
+import ./helpers { expect_cuts }
 
 test "sentences that share a quotation are tied, whatever its marks" {
   (open, close) = each(("\"", "\""), ("“", "”"), ("'", "'"), ("‘", "’"), ("«", "»"), ("“", "\""))
