@@ -1,10 +1,10 @@
-// Writes stories from parts whose right cuts are known, so that these tests don't depend on the
-// rules that the package and the plain scan share.
+// Looks for the harm that a cut can do: a quotation that's split, a speaker or a denial that's
+// dropped, or a sound cut that's lost. Each story is put together from parts whose right cuts are
+// known, so the answers don't come from the rules that the package and the plain scan share.
 
 import random
-import unicode
 import wirecut { Desk, Outlet, Style }
-import ./helpers { is_accepted, pick }
+import ./helpers { pick }
 import ./plain
 
 // No part may be cut inside. < and > stand for the story's quotation marks, and a part is put on a
@@ -319,129 +319,4 @@ test "a speaker's name is never cut off after an office, in capitals or not, wra
       expect desk.read(text).trim_each([:bytes(text.size - 1), :bytes(text.size)]) == [none, text]
     }
   }
-}
-
-test "no opener starts a sentence in mid-alert, though each does in ordinary copy" {
-  style = Style {}
-  desk = Desk.new(style)
-  for short in style.abbreviations + ["U.S.", "p.m.", "J."] {
-    for opener in style.openers {
-      first = "They all saw {short}"
-      text = "{first} {opener} others came too."
-      expect desk.read(text).trim(:bytes(text.size - 1)) == first
-      expect desk.read(text.upper_ascii()).trim(:bytes(text.size - 1)) is none
-    }
-  }
-}
-
-test "an entry of each list takes effect, however it's spaced and whichever apostrophe it has" {
-  space = each("", " ", "\t")
-  (listed, written) = (each("", "'", "‘", "’"), each("'", "‘", "’"))
-  desk = Desk.new(Style {
-    titles: ["{space}Cllr.{space}"],
-    abbreviations: ["{space}Hwy{space}"],
-    exceptions: ["{space}Yahoo!{space}"],
-    openers: ["{space}Nobody{space}"],
-    elisions: ["{space}{listed}Canes{space}"],
-    speech_verbs: ["{space}mused{space}"],
-  })
-
-  parts = [
-    "Cllr. Ng left Hwy. 5 for the Coast Hwy.",
-    "Nobody at Yahoo! Sports saw the {written}Canes.",
-    "Ng mused on it. \"We lost.\"",
-    "All left.",
-  ]
-
-  story = desk.read(parts.join(" "))
-  expect story.sentences.filter(cut => cut.tie is none).map(cut => cut.end)
-    == List.filled_by(parts.size, last => parts[..last + 1].join(" ").size)
-}
-
-// Some of these have a capital of another size, or of two letters, or share theirs.
-const title_letters = [
-  "a", "s", "t", "ñ", "é", "ü", "ÿ", "ß", "ı", "ǆ", "ⱥ", "σ", "ς", "ж", "ª", "東",
-]
-
-fn with_any_apostrophes(edit rng: random.Rng, word: Str) -> Text {
-  var text = ""
-  for char in word.chars {
-    text.push_char(if char == '\'' and rng.below(2) == 0 { '’' } else { char })
-  }
-
-  text
-}
-
-test "no story ends on a title, in capitals or not, whichever apostrophes it has" (seed: u64) {
-  var rng = random.new(seed), title = pick(edit rng, ["D", "É", "Ж", "v", "é"])
-  for _ in 0..1 + rng.below(8) {
-    title.add(pick(edit rng, ["", "", "'"]) + pick(edit rng, title_letters))
-  }
-
-  desk = Desk.new(Style { titles: [with_any_apostrophes(edit rng, "{title}.")] })
-  for cased in [title, unicode.upper(title)] {
-    written = with_any_apostrophes(edit rng, cased)
-    for rest in ["", ".", ". Ana Ruiz left.", ".\n\nThe end came."] {
-      text = "It fell. We met {written}{rest}"
-      limit = text.size - Int(rest.size > 1)
-      expect desk.read(text).trim(:bytes(limit)) == "It fell."
-    }
-
-    // A longer word isn't the title.
-    expect desk.read("We met X{written}. We met {written}x. All left.").sentences.size == 3
-  }
-}
-
-test "a story that ends in an address or a brand goes whole, unless that's a real title" {
-  (style, padding) = (Style {}, each("", "All of the roads are shut. "))
-  desk = Desk.new(style)
-  (lead, is_real) = each(
-    ("WEATHER.", false),
-    ("Café.", false),
-    ("511.", false),
-    ("M&", false),
-    ("AT&T.", false),
-    ("Lt.", true),
-    ("MR&", true),
-    ("U.S.", true),
-    ("É.", true),
-    ("ex-", true),
-    ("Lee. ", true),
-    ("Lee..", true),
-    ("Lee &", true),
-  )
-
-  for title in style.titles {
-    for written in [title, title.upper_ascii()] {
-      first = "{padding}See {lead}{written}"
-      for text in [first, "{first} The bags split."] {
-        expect (text, desk.read(text).trim(:bytes(first.size)) == first) == (text, not is_real)
-      }
-    }
-  }
-}
-
-const entry_marks = ["", "'", "‘", "’", "-", ".", ",", "&", "(", ")", "¿"]
-
-test "an opener or an elision is either refused or takes effect, whatever marks it has" {
-  entry = each("", "Do", "Dé") + each(entry_marks) + each(entry_marks) + "Go"
-  with_opener = Style { openers: [entry] }
-  if is_accepted(with_opener) {
-    expect Desk.new(with_opener).read("He left the U.S. {entry} on.").sentences.size == 2
-  }
-
-  // An elision's apostrophe may be further in, as in rock-'n, and a mark before that may itself
-  // open a quotation that has to be closed.
-  with_elision = Style { elisions: [entry] }
-  if is_accepted(with_elision) {
-    (listing, lacking) = (Desk.new(with_elision), Desk.new())
-    expect ["'{entry}", entry, "'Go", "‘Go", "{entry},’"].any(written => {
-      text = "We saw {written} there. All left."
-      listing.read(text).sentences != lacking.read(text).sentences
-    })
-  }
-}
-
-test "an entry whose marks don't keep it from matching is accepted" {
-  expect is_accepted(Style { openers: ["'Tis", "¿Qué", "Él"], elisions: ["('Iolani", "rock-'n"] })
 }

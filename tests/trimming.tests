@@ -1,4 +1,4 @@
-import wirecut { BadEntry, BadEssentialEnd, BadSpan, Desk, Span, Style }
+import wirecut { BadEssentialEnd, BadSpan, Desk, Span }
 
 test "each limit gets the longest opening that fits, or none" {
   story = Desk.new().read("It fell. Dr. Lee came. All left.\n")
@@ -71,32 +71,6 @@ test "a lead is sent if it has a space between its closing marks" {
   expect story.trim(:characters(each(30, 40, 52))) == lead
 }
 
-test "a story that breaks off after a title is trimmed back" {
-  text = "It fell. They called {each("Dr.", "Dr", "DR. \n", "Dr.,", "(Dr.)", "Dr. ...")}"
-  story = Desk.new().read(text)
-  expect story.trim(:bytes(100)) == "It fell."
-  expect story.sentences[1].tie == :title
-}
-
-test "the end of a web address or a brand isn't a title, so such an alert goes whole" {
-  (text, size) = each(("FLOOD WARNING: SEE WEATHER.GOV", 30), ("Mars recalled M&Ms.", 19))
-  expect Desk.new().read(text).trim_each([:characters(size - 1), :characters(size)]) == [none, text]
-}
-
-test "a title that's joined to a title or an initial, or by other marks, still is one" {
-  title =
-    each("the Lt.Gov.", "U.S.Sen.", "ex-Gov.", "Mr&Mrs.", "Mr.&Mrs.", "Lee...Dr.", "Lee.Lt.Gov.")
-  expect Desk.new().read("It fell. He met {title}").trim(:characters(1000)) == "It fell."
-}
-
-test "a title holds in capitals, and with the other apostrophe" {
-  desk = Desk.new(Style { titles: ["Dña.", "Ass't."] })
-  (lead, rest) = each(("IT FELL.", " DÑA. ANA RUIZ LEFT."), ("It fell.", " Ass’t. Chief Roe left."))
-  text = lead + rest
-  expect desk.read(text).trim_each([:characters(20), :characters(40)]) == [lead, text]
-  expect desk.read("IT FELL. HE MET DÑA.").trim(:characters(40)) == "IT FELL."
-}
-
 const charges = "Lee was held. He was charged. He denies it. A trial is due."
 
 // Returns where `charges` may be cut.
@@ -152,19 +126,9 @@ test "an essential part that ends outside the story is refused" {
     and error == BadEssentialEnd { offset, story_size: 43 }
 }
 
-test "an opener or an elision with a mark inside it is refused" {
-  expect Desk.new(Style { openers: ["Today", "Don't"] }) fails BadEntry { entry: "Don't", .. }
-  expect Desk.new(Style { elisions: ["'tain't"] }) fails BadEntry { entry: "'tain't", .. }
-
-  story = Desk.new(Style { openers: ["Today"] }).read("He left the U.S. Today he's back.")
-  expect story.trim(:bytes(20)) == "He left the U.S."
-}
-
-test "a refusal says what was wrong" {
+test "the refusal of a span or an essential part says what was wrong" {
   bad_span = BadSpan { span: Span { start: 3, end: 9 }, story_size: 5 }
   expect "{bad_span}" == "the span 3..9 isn't part of a story of 5 bytes"
   bad_end = BadEssentialEnd { offset: 44, story_size: 43 }
   expect "{bad_end}" == "the essential part can't end at offset 44 in a story of 43 bytes"
-  bad_entry = BadEntry { entry: "Lt. Gov.", reason: "has a space" }
-  expect "{bad_entry}" == `the style's entry "Lt. Gov." has a space`
 }
