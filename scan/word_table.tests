@@ -14,7 +14,7 @@ test "each key has a slot to itself" (numbers: List<u32>, other: u32) {
   expect table.get((Int(other) << 16) | 0x100) is 0 | 255
 }
 
-test "so has a key whose hash is nearly 0" {
+test "a key whose hash is nearly 0 has a slot to itself" {
   key = 3_606_454_487 << 16
   expect table_of([key]).get(key) == value_of(key)
 }

@@ -87,7 +87,10 @@ test "jumbled copy has the plain scan's boundaries" (seed: u64) {
   }
 }
 
-test "so has copy with an editor's endings" (seed: u64, paragraph_per_line: Bool) {
+test "copy with an editor's endings has the plain scan's boundaries" (
+  seed: u64,
+  paragraph_per_line: Bool,
+) {
   style = Style { ..house_style, paragraph_per_line }
   desk = Desk.new(style)
   var rng = random.new(seed)
@@ -98,9 +101,7 @@ test "so has copy with an editor's endings" (seed: u64, paragraph_per_line: Bool
   }
 }
 
-test "so has copy with a paragraph on each line, which reads as it would with blank lines" (
-  seed: u64,
-) {
+test "a paragraph on each line reads as the plain scan has it, and as blank lines do" (seed: u64) {
   style = Style { ..house_style, paragraph_per_line: true }
   (desk, usual_desk) = (Desk.new(style), Desk.new(house_style))
   var rng = random.new(seed)
@@ -126,7 +127,9 @@ const old_wire_pieces = [
   "12", ".", ",",
 ]
 
-test "so has copy that's thick with backticks and apostrophes" (seed: u64) {
+test "copy that's thick with backticks and apostrophes has the plain scan's boundaries" (
+  seed: u64,
+) {
   desk = Desk.new(house_style)
   var rng = random.new(seed)
   for _ in 0..30 {
@@ -135,9 +138,11 @@ test "so has copy that's thick with backticks and apostrophes" (seed: u64) {
   }
 }
 
-test "so has any text" (text: Text) { expect_agreement(Desk.new(house_style), house_style, text) }
+test "any text has the plain scan's boundaries" (text: Text) {
+  expect_agreement(Desk.new(house_style), house_style, text)
+}
 
-test "so has the day's wire" (seed: u64) {
+test "the day's wire has the plain scan's boundaries" (seed: u64) {
   // The plain scan is too slow to try all 200 exceptions at every stop.
   style = Style { exceptions: wire.house_style().exceptions[..5] }
   update = wire.updates(1, seed)[0]
@@ -150,7 +155,7 @@ const odd_words = """
   DÑA dña él O’er O’ER o’er Groß GROSS
   """
 
-test "so has copy for a desk with odd entries in its lists" (seed: u64) {
+test "a desk with odd entries in its lists finds the plain scan's boundaries" (seed: u64) {
   var rng = random.new(seed), style = Style {}
   listed = odd_words.words().list()
   openers = listed.filter(word => not has_marks(word.trim_prefix("'")))
@@ -175,7 +180,9 @@ fn has_marks(entry: Str) -> Bool {
   entry.trim_suffix(".").char_list().any(char => not plain.is_word_char(char))
 }
 
-test "so has copy for a desk whose entries are clipped from that copy" (seed: u64) {
+test "a desk whose entries are clipped from the copy finds the plain scan's boundaries" (
+  seed: u64,
+) {
   var rng = random.new(seed), style = Style {}
   text = jumble(edit rng) + jumble(edit rng, odd_words)
   for _ in 0..40 {
@@ -198,18 +205,18 @@ test "so has copy for a desk whose entries are clipped from that copy" (seed: u6
   expect_agreement(Desk.new(style), style, text)
 }
 
-test "so has copy for a desk whose elision has a curly apostrophe, or a mark before it" {
+test "an elision with a curly apostrophe, or a mark before it, reads as the plain scan has it" {
   style = Style { elisions: [each("’Iolani", "('Iolani")] }
   expect_agreement(Desk.new(style), style, "It hit ('Iolani Palace). All left.")
 }
 
-test "so has a run of numbered lines that end in abbreviations" {
+test "a run of numbered lines that end in abbreviations has the plain scan's boundaries" {
   top = each("", "On Jan.\n", "Top:\n", "On Jan.\n\n", "3.5 on Jan.\n", "100. On Jan.\n")
   text = top + "5. Lee left on Jan.\n".repeat(each(0..7)) + "6. Ng left."
   expect_agreement(Desk.new(house_style), house_style, text)
 }
 
-test "so has copy for a desk with more entries than a glance has room for" {
+test "a desk with more entries than a glance has room for finds the plain scan's boundaries" {
   style = Style { titles: List.filled_by(1500, index => "T{index}") }
   text = List.filled_by(150, index => "Ask T{index * 19}. Lee").join(" ")
   expect_agreement(Desk.new(style), style, text)
@@ -278,7 +285,7 @@ const speakers_pieces = [
   "“Run at 5 p.m. Hide.”",
 ]
 
-test "so has copy in which those endings come between quotations and speakers" (seed: u64) {
+test "an editor's endings between quotations and speakers get the plain scan's ties" (seed: u64) {
   desk = Desk.new(house_style)
   var rng = random.new(seed)
   for _ in 0..20 {

@@ -10,7 +10,7 @@ test "a stop ends a sentence before a capital or a digit" {
   ])
 }
 
-test "a listed title never ends one" {
+test "a listed title never ends a sentence" {
   expect_endings([
     "Dr. Lee met Lt. Gov. Diaz and then-SEN. Ng.~ They left.",
     "Call the Dr. The pain is back",
@@ -20,7 +20,7 @@ test "a listed title never ends one" {
   ])
 }
 
-test "one that a period or & joins to another word is only an abbreviation" {
+test "a title that a period or & joins to another word is only an abbreviation" {
   expect_endings([
     "Mars recalled M&Ms.~ The bags split.",
     "Apply at FEMA.gov. Roads are shut.",
@@ -30,7 +30,7 @@ test "one that a period or & joins to another word is only an abbreviation" {
   expect_endings(["SEE WEATHER.GROSS. ROADS ARE SHUT."], Style { titles: ["Groß."] })
 }
 
-test "an abbreviation or an initial only ends one before an opener or a new paragraph" {
+test "an abbreviation or an initial only ends a sentence before an opener or a new paragraph" {
   expect_endings([
     "The U.S. Army left St. Louis on Jan. 5 at 4 p.m. Monday.~ It's No. 1.",
     "He left the U.S.~ The trip ended at 4 p.m.~ \"It's over.\"",
@@ -73,7 +73,7 @@ test "a symbol that has a case isn't an initial" {
   expect_endings(["It was built for Henry Ⅷ.~ Lee bought it."])
 }
 
-test "a decimal, an address or a list's number doesn't end one" {
+test "a decimal, an address or a list's number doesn't end a sentence" {
   expect_endings([
     "It rose 3.5% to $1.25.~ 12 fell .5 point, says Example.Com.~ Lee is 42.~ Ng isn't.",
     "Do this:\n1. Boil water.~\n  12. Wait until\n2027.~ Drink.",
@@ -81,7 +81,7 @@ test "a decimal, an address or a list's number doesn't end one" {
   ])
 }
 
-test "a wrapped date ends one, even if the line above starts with a number" {
+test "a wrapped date ends a sentence, even if the line above starts with a number" {
   expect_endings([
     "It fell on Jan.\n5.~ It rose on Jan.\n5.~ It shut on Feb.\n6.~ Lee left.",
     "It fell at\n4 p.m. on Jan.\n5.~ Lee left.",
@@ -90,14 +90,14 @@ test "a wrapped date ends one, even if the line above starts with a number" {
   ])
 }
 
-test "an ellipsis only ends one before a closing mark or a new paragraph" {
+test "an ellipsis only ends a sentence before a closing mark or a new paragraph" {
   expect_endings([
     "We saw ... Lee… Ng . . . Diaz... Cho.",
     "\"We tried ...\"~ Lee left…~\n\nNg stayed.",
   ])
 }
 
-test "a desk's exceptions don't end one" {
+test "a desk's exceptions don't end a sentence" {
   expect_endings(
     [
       "Panic! At The\nDisco met Yahoo! Finance.~ Don't panic!~ At the end, they left.",

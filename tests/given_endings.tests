@@ -21,7 +21,7 @@ test "a story can be trimmed at an ending that was missed" {
   expect story.trim(:characters(46)) == "{to_time} Police shut the road."
 }
 
-test "a message can be cut there" {
+test "a message can be cut at an ending that was missed" {
   story = Desk.new().read(fire, endings: [24])
   web = Outlet { continuation_mark: " (MORE)", credit: " (AP)" }
   expect story.send(Outlet { ..web, limits: [:characters(36)] })
@@ -52,7 +52,7 @@ test "an ending comes after the closing marks" {
   expect bounds(text, [20]) fails BadEnding { offset: 20, .. }
 }
 
-test "those may have spaces between a single mark and a double one" {
+test "an editor's ending may have spaces between a single closing mark and a double one" {
   text = `Lee said, "He told me, 'Go.' " eBay shut.`
   expect bounds(text, [30]) == [(0, 30), (31, 41)]
   expect Desk.new().read(text, endings: [30]).trim(:bytes(40)) == text[..30]
@@ -78,13 +78,13 @@ test "an ending that's found anyway changes nothing, even a last one with no sto
   expect desk.read(text, endings: [25]).sentences == desk.read(text).sentences
 }
 
-test "any other offset is refused" {
+test "an ending is refused if it isn't just past a stop, with white space next" {
   offset = each(-1, 0, 8, 22, 25, 57, Int.min_value(), Int.max_value())
   expect bounds(fire, [offset]) fails BadEnding(error)
     and error == BadEnding { offset, story_size: 56 }
 }
 
-test "so is one inside a character, in the last spaces, or in a blank story" {
+test "an ending is refused inside a character, in the last spaces, or in a blank story" {
   (text, offset) = each(("So… it fell", 4), ("It fell.\n", 9), ("", 0), (" \n", 0), (" \n", 2))
   expect bounds(text, [offset]) fails BadEnding(error) and error.offset == offset
 }
@@ -112,7 +112,7 @@ test "an ending after a title is tied, whatever marks follow the title" {
     and report.cause == :tie(:title)
 }
 
-test "one after a web address isn't" {
+test "an ending after a web address isn't tied" {
   expect ties("SEE WEATHER.GOV.^ ROADS ARE SHUT.") == [none, none]
 }
 

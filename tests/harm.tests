@@ -192,7 +192,7 @@ test "a long quotation isn't cut, whatever is inside it and wherever it's wrappe
 const paragraph_starts = ["", " ", " ... ", "... ", " 'Stop,' he cried. ", "<Jaws> was on. "]
 const inner_leads = ["I saw ", "I saw—", "I saw–", "I saw --", "I saw (", "I said, '", "I said, «"]
 
-test "nor is it cut for how its straight marks are spaced, or what they open after" (seed: u64) {
+test "a long quotation isn't cut for its straight marks' spacing, or what they follow" (seed: u64) {
   var rng = random.new(seed)
   (gap, paragraph_per_line) = each(("\n\n", false), ("\r\n\t", false), ("\n", true))
   var quoted = ""

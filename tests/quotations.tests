@@ -91,7 +91,7 @@ test "a straight double mark that starts a paragraph with words reopens its quot
   expect_cuts(["Lee said: \"We ran.\n\n\"\n\nIt fell.| All left.|"])
 }
 
-test "one between a dash or another mark and a letter opens an inner quotation" {
+test "a straight double mark between a dash or another mark and a letter opens an inner quotation" {
   expect_cuts([
     "\"He told me, '\"Cats\" is over.' We ran.\n\n\"We hid,\" Lee said.|",
     `It fell.| “"Hamlet" was great. We loved it,” Lee said.|`,
@@ -109,7 +109,7 @@ test "a quotation that's never closed holds back the rest of the story" {
   ])
 }
 
-test "it doesn't hold back the sentences before its own" {
+test "a quotation that's never closed doesn't hold back the sentences before its own" {
   expect_cuts([
     "The bridge fell.|\n\n\"We ran,\nLee said.\n\nTwo died.",
     "It fell.| “We ran ”, Lee said. All left.",
@@ -117,7 +117,7 @@ test "it doesn't hold back the sentences before its own" {
   ])
 }
 
-test "a closed quotation that needs it as a neighbor stays tied to it" {
+test "a closed quotation stays tied to an unclosed one that it needs as a neighbor" {
   expect_cuts([
     "It fell.|\n\n\"Shame!\" \"Resign, the crowd cried.",
     "It fell.|\n\n\"Shame!\" \"Go!\" \"Resign, the crowd cried.",
@@ -143,7 +143,7 @@ test "apostrophes and units don't open a quotation" {
   })
 }
 
-test "nor do they close one that goes on" {
+test "apostrophes and units don't close a quotation that goes on" {
   expect_cuts([
     "It fell.| ‘The players’ bus crashed. We ran,’ Lee said.| All left.|",
     "It fell.| ‘The players’ bus crashed. Blame the drivers’, Lee said.| All left.|",
@@ -153,7 +153,7 @@ test "nor do they close one that goes on" {
   ])
 }
 
-test "nor do they, or a wrapped inner quotation, close one in its first paragraph" {
+test "no apostrophe, unit or wrapped inner quotation closes a long quotation in its first paragraph" {
   expect_cuts([
     each(
       "'We were runnin', and he fell. We hid.\n\n'It stopped,' Lee said.|",
@@ -232,11 +232,11 @@ test "a dateline, a headline or an abbreviated ending isn't an attribution" {
   ])
 }
 
-test "nor is a headline above a quotation that has no words" {
+test "a headline above a quotation that has no words isn't an attribution" {
   expect_cuts(["Bridge falls\n\n“$$$” “We will rebuild.” That was the mayor's vow.| All left.|"])
 }
 
-test "nor is a headline that has a speech verb" {
+test "a headline that has a speech verb isn't an attribution" {
   expect_cuts([
     "Bridge is unsafe, police say\n\n\"We will rebuild.\" The mayor said so.| All left.|",
     "Bridge is unsafe, police say\n\nOSLO (AP) — \"We will rebuild.\" That was Ng's vow.| All left.|",
@@ -263,7 +263,7 @@ test "a sentence that ends on quoted words keeps the next one, if only that has 
   ])
 }
 
-test "so a charge doesn't go out with no source" {
+test "a quoted charge doesn't go out if the source after it won't fit" {
   opening = `Lee is "a thief!" Mayor Bill de Blasio said.`
   text = "{opening} Lee denies it."
   story = Desk.new().read(text)
@@ -274,7 +274,7 @@ test "so a charge doesn't go out with no source" {
     == :unsent(:too_long(TooLong { opening, broken, cause: :tie(:attribution) }))
 }
 
-test "it doesn't if it has a verb of its own, or the next has none or is in another paragraph" {
+test "quoted words keep no neighbor if they have a speech verb, or it has none in their paragraph" {
   expect_cuts([
     `Ng called Lee "a thief."| Police said no.|`,
     `Ng said, "We ran. We hid."| Police said no.|`,
