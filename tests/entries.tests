@@ -77,3 +77,17 @@ test "the refusal of an entry says what was wrong" {
   bad_entry = BadEntry { entry: "Lt. Gov.", reason: "has a space" }
   expect "{bad_entry}" == `the style's entry "Lt. Gov." has a space`
 }
+
+test "a new desk gives each kind of bad entry its own reason" {
+  (style, expected) = each(
+    (Style { titles: ["Lt. Gov."] }, `"Lt. Gov." has a space, so list each of its words`),
+    (
+      Style { titles: ["Dr.."] },
+      `"Dr.." has to end in a letter or a digit, with at most a period after it`,
+    ),
+    (Style { exceptions: ["Yahoo"] }, `"Yahoo" has no mark that could end a sentence`),
+    (Style { openers: ["Don't"] }, `"Don't" has a mark inside it, so it could never match`),
+  )
+
+  expect Desk.new(style) fails BadEntry(error) and "{error}" == "the style's entry {expected}"
+}

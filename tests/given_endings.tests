@@ -1,7 +1,7 @@
 import wirecut {
   BadEnding, BadEssentialEnd, BadSpan, BrokenLimit, Desk, Message, Outlet, Span, Style, TooLong,
 }
-import ./helpers { ties }
+import ./helpers { expect_cuts, ties }
 
 const fire = "The fire began at 5 p.m. Police shut the road. Two died."
 const to_time = "The fire began at 5 p.m."
@@ -52,6 +52,12 @@ test "an ending comes after the closing marks" {
   expect bounds(text, [20]) fails BadEnding { offset: 20, .. }
 }
 
+test "an ending may follow a square bracket or an angled mark" {
+  expect bounds("It began [at 5 p.m.] Police came.", [20]) == [(0, 20), (21, 33)]
+  expect bounds("Lee said «at 5 p.m.» Police came.", [22]) == [(0, 22), (23, 35)]
+  expect_cuts(["It began [at 5 p.m.]^| Police came.|", "Lee said «at 5 p.m.»^| Police came.|"])
+}
+
 test "an editor's ending may have spaces between a single closing mark and a double one" {
   text = `Lee said, "He told me, 'Go.' " eBay shut.`
   expect bounds(text, [30]) == [(0, 30), (31, 41)]
@@ -62,6 +68,15 @@ test "an editor's ending may have spaces between a single closing mark and a dou
 
   lead = each("Go.' '", "Go.\" \"", "Go. \"", "Go.) \"", "Go' \"", "Go.'\n\n\"")
   expect bounds("{lead} eBay shut.", [lead.size]) fails BadEnding { .. }
+}
+
+test "a line break between an ending's closing marks is refused only if it starts a paragraph" {
+  text = "Lee said, \"He told me, 'Go.'\n\" eBay shut."
+  expect Desk.new().read(text, endings: [30]).trim_each([:bytes(29), :bytes(40)])
+    == [none, text[..30]]
+  expect Desk.new(Style { paragraph_per_line: true }).read(text, endings: [30]) fails BadEnding(
+    error
+  ) and "{error}" == "no sentence can end at offset 30 in this story of 41 bytes"
 }
 
 test "an ending overrules an exception, and the desk doesn't learn from it" {
@@ -110,6 +125,11 @@ test "an ending after a title is tied, whatever marks follow the title" {
   expect story.trim(:bytes(19)) is none
   expect story.send(Outlet { limits: [:bytes(19)] }) is :unsent(:too_long(report))
     and report.cause == :tie(:title)
+}
+
+test "an ending is taken on trust in mid-sentence, but doesn't overrule a title" {
+  expect_cuts([`"We ran," Acme Inc.^| Chairman Lee said.|`])
+  expect ties("He has MS.^ Doctors agree.") == [:title, none]
 }
 
 test "an ending after a web address isn't tied" {

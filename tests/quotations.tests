@@ -10,6 +10,10 @@ test "sentences that share a quotation are tied, whatever its marks" {
   ])
 }
 
+test "brackets tie nothing" {
+  expect_cuts(["The man (he was 45.| He lived alone.) died.|"])
+}
+
 test "two backticks open a quotation, and two apostrophes close it" {
   expect_cuts([
     "It fell.|\n\n``We ran. We hid.\n\n``We left,'' Lee said.| Roads are shut.|",

@@ -133,6 +133,16 @@ test "an editor is told what an opening needs in each unit" {
     == "{start} 12 UTF-16 units (limit 11) and 14 bytes (limit 13) {end}"
 }
 
+test "a reason has a size of one in the singular, and a large one with commas" {
+  desk = Desk.new()
+  expect printed(desk.read("Go.").send(outlet([:words(0)])))
+    == "The shortest acceptable opening, “Go.”, needs 1 word (limit 0) as a message, and is one sentence."
+
+  long = "x".repeat(1199) + "."
+  expect printed(desk.read(long).send(outlet([:characters(1000)])))
+    .contains("needs 1,200 characters (limit 1,000)")
+}
+
 test "an editor is told why an opening isn't shorter" {
   desk = Desk.new()
   (story, harm) = each(
@@ -147,4 +157,11 @@ test "an editor is told why an opening isn't shorter" {
 
   expect printed(story.send(outlet([:words(3)])))
     .ends_with(" words (limit 3) as a message, and without its last sentence it would {harm}.")
+}
+
+test "an editor is told that a shorter opening would stop after a title" {
+  story = Desk.new().read("He met Dr. Lee left.", endings: [10])
+  expect printed(story.send(outlet([:bytes(19)])))
+    == "The shortest acceptable opening, “He met Dr. Lee left.”, needs 20 bytes (limit 19) as a "
+      + "message, and without its last sentence it would stop after a title."
 }

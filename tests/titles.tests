@@ -3,7 +3,7 @@
 import random
 import unicode
 import wirecut { Desk, Style }
-import ./helpers { pick }
+import ./helpers { expect_cuts, expect_endings, pick }
 
 test "a story that breaks off after a title is trimmed back" {
   text = "It fell. They called {each("Dr.", "Dr", "DR. \n", "Dr.,", "(Dr.)", "Dr. ...")}"
@@ -58,6 +58,12 @@ test "a title holds in capitals, and with the other apostrophe" {
   text = lead + rest
   expect desk.read(text).trim_each([:characters(20), :characters(40)]) == [lead, text]
   expect desk.read("IT FELL. HE MET DÑA.").trim(:characters(40)) == "IT FELL."
+}
+
+test "a title keeps its accents, and is an ordinary word if an accented capital is in lowercase" {
+  style = Style { titles: ["Évêq.", "Dña."] }
+  expect_endings(["He met ÉVÊQ. Lee.", "He met dña. Lee."], style)
+  expect_cuts(["He met évêq.| Lee.|", "They took DNA.| Lee left.|"], style)
 }
 
 // Some of these have a capital of another size, or of two letters, or share theirs.
