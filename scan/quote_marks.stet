@@ -70,7 +70,7 @@ pub inline fn role_of(text: Str, at: Size, lexicon: Lexicon) -> Role {
   previous = chars.before(text, at)
   next = chars.at(text, at + mark.utf8_size())
   match kind_of(mark) {
-    :double if mark == '"' and opens_despite_spacing(text, at, lexicon.lines) => :opens
+    :double if mark == '"' => straight_double_role(text, at, lexicon.lines)
     :double => double_role(previous, mark, next)
     :angled => if mark == '«' { :opens } else { :closes }
     :single if chars.is_in_word(next) => role_before_word(text, at, lexicon)
@@ -79,33 +79,26 @@ pub inline fn role_of(text: Str, at: Size, lexicon: Lexicon) -> Role {
   }
 }
 
-// Whether a straight double mark is like the last one of ``"No, of '"Cats or of word—"no, or starts
-// a paragraph, as in " 'Stop. By its spacing alone, it would close the quotation that it's in.
-inline fn opens_despite_spacing(text: Str, at: Size, lines: Lines) -> Bool {
+// A straight double mark has no shape to go by. It opens in three places where its spacing alone
+// would close the quotation that it's in.
+inline fn straight_double_role(text: Str, at: Size, lines: Lines) -> Role {
   proved require text.is_boundary(at) and text.get(at) == '"'
 
   (previous, next) = (chars.before(text, at), chars.at(text, at + 1))
-  if next.is_space() {
-    return previous.is_space() and chars.starts_worded_paragraph(text, at, lines)
+
+  // At the start of a paragraph, though a space follows: " 'Stop,' he told us.
+  if next.is_space() and previous.is_space() and chars.starts_worded_paragraph(text, at, lines) {
+    return :opens
   }
 
-  if text[..at].ends_with("``") { return chars.is_in_word(next) }
-  (chars.is_dash(previous) or is_mark(previous)) and unicode.is_letter(next)
+  // Between two backticks and a word: ``"No," he cried.
+  if text[..at].ends_with("``") and chars.is_in_word(next) { return :opens }
+
+  // Between a dash or another mark and a letter: He had one word—"no."
+  if (chars.is_dash(previous) or is_mark(previous)) and unicode.is_letter(next) { return :opens }
+
+  double_role(previous, '"', next)
 }
-
-// Whether the word before this offset is like those of "runnin'", "the U.S.' role" and "Bros.'
-// film".
-fn takes_apostrophe(text: Str, at: Size, lexicon: Lexicon) -> Bool {
-  proved require text.is_boundary(at)
-
-  before = text[..at]
-  before.ends_with("in")
-    or before.ends_with("IN")
-    or before.ends_with("S.")
-    or (before.ends_with("s.") and lexicon.has(:abbreviation, text, at - 1))
-}
-
-inline fn ends_number(char: Char) -> Bool { char is '0'..='9' | '¼'..='¾' | '⅐'..='⅞' }
 
 // Spacing counts for more than shape, since word processors often curl a mark the wrong way.
 inline fn double_role(previous: Char, mark: Char, next: Char) -> Role {
@@ -119,6 +112,18 @@ inline fn double_role(previous: Char, mark: Char, next: Char) -> Role {
     '”' => :closes
     else => if next is '.' | ',' | ';' | ':' | '!' | '?' | ')' | ']' { :closes } else { :toggles }
   }
+}
+
+// Whether the word before this offset is like those of "runnin'", "the U.S.' role" and "Bros.'
+// film".
+fn takes_apostrophe(text: Str, at: Size, lexicon: Lexicon) -> Bool {
+  proved require text.is_boundary(at)
+
+  before = text[..at]
+  before.ends_with("in")
+    or before.ends_with("IN")
+    or before.ends_with("S.")
+    or (before.ends_with("s.") and lexicon.has(:abbreviation, text, at - 1))
 }
 
 // The role of a single mark that has no letter or digit after it.
@@ -155,6 +160,7 @@ fn role_before_word(text: Str, at: Size, lexicon: Lexicon) -> Role {
   if may_be_year or lexicon.has(:elision, text, end) { :may_open } else { :opens }
 }
 
+inline fn ends_number(char: Char) -> Bool { char is '0'..='9' | '¼'..='¾' | '⅐'..='⅞' }
 inline fn is_before_opening(char: Char) -> Bool { char.is_space() or char is '(' | '[' }
 
 // Whether an opening mark carries on the quotation that it's in, and doesn't start an inner one. A
