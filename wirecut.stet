@@ -63,13 +63,13 @@ pub type Desk { lexicon: Lexicon, glance: Glance, verbs: Verbs }
 
 pub spec fn Desk.has_title(self, word: Str) -> Bool { @lexicon.knows(:title, word) }
 
-// Whether text[..end] neither stops plainly inside a quotation, nor has a title as its last word.
+// Whether text[..end] neither stops clearly inside a quotation, nor has a title as its last word.
 pub spec fn Desk.is_safe_cut(self, text: Str, end: Size) -> Bool {
   opaque
 
   require text.size <= Size.max_items()
 
-  not quotations.is_plainly_quoted(text, end, @lexicon) and not @ends_in_title(text, end)
+  not quotations.is_clearly_quoted(text, end, @lexicon) and not @ends_in_title(text, end)
 }
 
 // A word that's joined to the one before it is only a title if that one is too.

@@ -32,5 +32,5 @@ proof fn cut_is_safe(desk: Desk, text: Str, cut: Sentence) {
   claim desk.is_safe_cut(text, cut.end)
 
   ending_rules.finds_every_title(text, desk.lexicon, cut.end)
-  quotations.holds_plain_quotation(text, desk.lexicon, cut)
+  quotations.holds_clear_quotation(text, desk.lexicon, cut)
 }

@@ -32,7 +32,7 @@ pub type Batch {
   pub readonly start: ProofOnly<Size> = proof_only(0),
   // Each . ! ? or … that might end a sentence.
   pub readonly stops: Places = Places {},
-  // Each quotation mark or backtick, apart from plain apostrophes.
+  // Each quotation mark or backtick, apart from an apostrophe inside a word.
   pub readonly quotes: Places = Places {},
   pub readonly is_last: Bool = false,
   pub readonly marked_to: Size = 0,

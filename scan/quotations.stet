@@ -6,6 +6,7 @@ part plain_quotations, proofs/open_quotations, proofs/quotations
 import unicode
 import ../sentence { Sentence, Span }
 import ./chars { Lines }
+import ./common_pair
 import ./lexicon { Lexicon }
 import ./marks { Batch, Sort }
 import ./quote_marks { Kind, Mark, Role, follows_mark, follows_two, is_mark, mark_before }
@@ -35,22 +36,22 @@ spec fn may_end_quotation(text: Str, after: Int) -> Bool {
   follows_mark(text, after) or follows_two(text, after, '`')
 }
 
-// Whether any reader would say that this offset is inside a quotation: a mark before it plainly
+// Whether any reader would say that this offset is inside a quotation: a mark before it clearly
 // opens one, and no later mark could close that. This owes nothing to the pairing rules.
-pub spec fn is_plainly_quoted(text: Str, cut: Int, lexicon: Lexicon) -> Bool {
+pub spec fn is_clearly_quoted(text: Str, cut: Int, lexicon: Lexicon) -> Bool {
   opaque
 
   require text.size <= Size.max_items()
 
   any after in 1..cut + 1 {
-    plainly_opens(text, after, lexicon)
+    clearly_opens(text, after, lexicon)
       and every later in after + 1..cut + 1 { not could_close(text, after, later, lexicon.lines) }
   }
 }
 
 // Whether the mark that ends here has a space or a bracket before it, and faces a word. A single
 // one mustn't be an elision's, as in '08 or 'em. A straight double one may show it in other ways.
-spec fn plainly_opens(text: Str, after: Int, lexicon: Lexicon) -> Bool {
+spec fn clearly_opens(text: Str, after: Int, lexicon: Lexicon) -> Bool {
   opaque
 
   require text.size <= Size.max_items()
@@ -177,10 +178,10 @@ pub fn Pairing.add(edit self, batch: Batch, lexicon: Lexicon) {
     proof skips_to_next(batch, @text, lexicon, index + 1)
     after = batch.base + ends[index]
     proof if index + 1 < ends.size {
-      plain_pair_is_right(@text, lexicon, after, batch.base + ends[index + 1])
+      common_pair_is_right(@text, lexicon, after, batch.base + ends[index + 1])
     }
 
-    if index + 1 < ends.size and @add_plain_pair(after, batch.base + ends[index + 1]) {
+    if index + 1 < ends.size and @add_common_pair(after, batch.base + ends[index + 1]) {
       index += 2
     } else {
       @step(after, lexicon)
@@ -191,10 +192,10 @@ pub fn Pairing.add(edit self, batch: Batch, lexicon: Lexicon) {
 
 inline fn Pairing.is_open(self, kind: Kind) -> Bool { @opens[Int(kind)] is not none }
 
-// Takes two marks at once if they plainly open and close a double quotation, as most do.
-inline fn Pairing.add_plain_pair(edit self, first_end: Size, second_end: Size) -> Bool {
+// Takes two marks at once if they surely open and close a double quotation, as most do.
+inline fn Pairing.add_common_pair(edit self, first_end: Size, second_end: Size) -> Bool {
   if @is_open(:double) or @doubts[Int(Kind.double)] is not none { return false }
-  start = quote_marks.plain_pair_start(@text, first_end, second_end) else return false
+  start = common_pair.start_of(@text, first_end, second_end) else return false
   @found.push(Span { start, end: second_end })
   true
 }

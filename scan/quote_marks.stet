@@ -186,71 +186,3 @@ fn skip_other_kinds(text: Str, at: Size, kind: Kind) -> Size {
 
   chars.skip_back(text, at, 0, char => is_mark(char) and kind_of(char) != kind)
 }
-
-const plain_spaces = ascii_set(" \n\r\t")
-const before_closing = ascii_set_where(c => c is 'a'..='z' | 'A'..='Z' | ',' | '.' | '?' | '!')
-
-// If two marks that end at these offsets are both double, and the first surely opens and the second
-// surely closes, returns where the first starts.
-pub inline fn plain_pair_start(text: [u8], first_end: Size, second_end: Size) -> Size? {
-  if not (4 <= first_end < second_end <= text.size) { return none }
-  (first_size, before_first) = double_mark(text.load_le32(first_end - 4))
-  (second_size, before_second) = double_mark(text.load_le32(second_end - 4))
-  is_plain = first_size > 0
-    and second_size > 0
-    and plain_spaces.has(before_first)
-    and ' ' < text[first_end] < 0x80
-    and before_closing.has(before_second)
-    and (second_end == text.size or plain_spaces.has(text[second_end]))
-
-  if is_plain { first_end - first_size } else { none }
-}
-
-// Returns the size of the " “ or ” that ends four little-endian bytes, or 0, and the byte before
-// it.
-inline fn double_mark(bytes: u32) -> (Size, u8) {
-  is_curly = (bytes & 0xfeff_ff00) == 0x9c80_e200
-  size = Int((bytes >> 24) == '"') + 3 * Int(is_curly)
-  (size, u8.wrap(if is_curly { bytes } else { bytes >> 16 }))
-}
-
-pub proof fn plain_pair_has_roles(
-  text: Str,
-  lexicon: Lexicon,
-  first_end: Size,
-  second_end: Size,
-  start: Size,
-) {
-  require text.size <= Size.max_items()
-  require plain_pair_start(text, first_end, second_end) == start
-  claim chars.holding(text, start - 1).is_space()
-  claim mark_before(text, first_end, lexicon)
-    == Mark { kind: :double, role: :opens, start, end: first_end }
-  claim mark_before(text, second_end, lexicon) is some(mark)
-    and mark.kind is :double
-    and mark.role is :closes
-    and mark.end == second_end
-
-  finds_double_mark(text, first_end)
-  finds_double_mark(text, second_end)
-}
-
-proof fn finds_double_mark(text: Str, end: Size) {
-  require 4 <= end <= text.size
-
-  spec found = double_mark(text.bytes.load_le32(end - 4))
-  spec mark = chars.holding(text, end - 1)
-
-  require found.0 > 0
-
-  claim mark is '"' | '“' | '”'
-    and found.0 == mark.utf8_size()
-    and chars.is_one(text, end - found.0, end)
-  claim found.1 == text[end - found.0 - 1]
-
-  prove (found.0 == 1 and text[end - 1] == '"')
-    or (found.0 == 3
-      and text[end - 3] == 0xe2
-      and text[end - 2] == 0x80
-      and text[end - 1] is 0x9c | 0x9d)
-}

@@ -1,17 +1,17 @@
-// Why a quotation that's plainly open at a cut is among those that are found.
+// Why a quotation that's clearly open at a cut is among those that are found.
 
 part of quotations
 
-pub proof fn holds_plain_quotation(text: Str, lexicon: Lexicon, cut: Sentence) {
+pub proof fn holds_clear_quotation(text: Str, lexicon: Lexicon, cut: Sentence) {
   require text.size <= Size.max_items()
   require cut.is_inside(text), chars.are_spaces(text, cut.end, cut.next_start)
-  claim if is_plainly_quoted(text, cut.end, lexicon) {
+  claim if is_clearly_quoted(text, cut.end, lexicon) {
     cut.splits_any(plain_quotations(text, lexicon))
   }
 
-  if is_plainly_quoted(text, cut.end, lexicon) {
+  if is_clearly_quoted(text, cut.end, lexicon) {
     prove every after in 1..cut.end + 1 {
-      if plainly_opens(text, after, lexicon)
+      if clearly_opens(text, after, lexicon)
           and (every later in after + 1..cut.end + 1 {
             not could_close(text, after, later, lexicon.lines)
           }) {
@@ -33,7 +33,7 @@ pub proof fn holds_plain_quotation(text: Str, lexicon: Lexicon, cut: Sentence) {
 proof fn opens_by_itself(text: Str, lexicon: Lexicon, after: Int, cut: Sentence) {
   require text.size <= Size.max_items()
   require cut.is_inside(text), chars.are_spaces(text, cut.end, cut.next_start)
-  require 0 < after <= cut.end, plainly_opens(text, after, lexicon)
+  require 0 < after <= cut.end, clearly_opens(text, after, lexicon)
   claim if follows_two(text, after + 1, '\'') {
     after < cut.end and could_close(text, after, after + 1, lexicon.lines)
   }
@@ -49,7 +49,7 @@ spec fn Reading.has_open(self, kind: Kind, offset: Int) -> Bool {
 
 proof fn stays_open(text: Str, lexicon: Lexicon, after: Int, to: Int) {
   require text.size <= Size.max_items()
-  require 0 < after <= to, plainly_opens(text, after, lexicon)
+  require 0 < after <= to, clearly_opens(text, after, lexicon)
   require every later in after + 1..to + 1 { not could_close(text, after, later, lexicon.lines) }
   require not follows_two(text, after + 1, '\'')
   claim read_to(text, lexicon, to).holds(kind_before(text, after), after)
@@ -59,7 +59,7 @@ proof fn stays_open(text: Str, lexicon: Lexicon, after: Int, to: Int) {
   if after < to { stays_open(text, lexicon, after, to - 1) }
   reading_is_sound(text, lexicon, to - 1)
   doubles_only_after_backticks(text, lexicon, to - 1)
-  plain_marks_have_roles(text, lexicon, after, to)
+  clear_marks_have_roles(text, lexicon, after, to)
   if earlier.ends_doubled(text, to) {
     doubled = quote_marks.doubled_mark(text, to)
     mark_holds(Reading { ..earlier, doubled_end: to }, text, doubled, kind, after, lexicon.lines)
@@ -102,11 +102,11 @@ proof fn doubles_only_after_backticks(text: Str, lexicon: Lexicon, to: Int) {
   if to > 0 { doubles_only_after_backticks(text, lexicon, to - 1) }
 }
 
-proof fn plain_marks_have_roles(text: Str, lexicon: Lexicon, opened: Int, after: Int) {
+proof fn clear_marks_have_roles(text: Str, lexicon: Lexicon, opened: Int, after: Int) {
   require text.size <= Size.max_items()
 
   spec found = mark_before(text, after, lexicon)
-  claim if plainly_opens(text, after, lexicon) {
+  claim if clearly_opens(text, after, lexicon) {
     if follows_two(text, after, '`') {
       chars.holding(text, after - 3) != '`' and quote_marks.doubled_mark(text, after).role is :opens
     } else {

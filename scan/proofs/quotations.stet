@@ -102,7 +102,7 @@ spec fn starts_mark(text: Str, at: Int, to: Int) -> Bool {
     and (is_mark(chars.holding(text, at)) or chars.holding(text, at) == '`')
 }
 
-proof fn plain_pair_is_right(text: Str, lexicon: Lexicon, first_end: Size, second_end: Size) {
+proof fn common_pair_is_right(text: Str, lexicon: Lexicon, first_end: Size, second_end: Size) {
   require text.size <= Size.max_items()
   require read_to(text, lexicon, second_end - 1) == read_to(text, lexicon, first_end), 0 < first_end
 
@@ -110,14 +110,14 @@ proof fn plain_pair_is_right(text: Str, lexicon: Lexicon, first_end: Size, secon
   claim before.found.size < first_end
   claim if before.opens[Int(Kind.double)] is none
       and before.doubts[Int(Kind.double)] is none
-      and quote_marks.plain_pair_start(text, first_end, second_end) is some(start) {
+      and common_pair.start_of(text, first_end, second_end) is some(start) {
     read_to(text, lexicon, second_end)
       == Reading { ..before, found: before.found + [Span { start, end: second_end }] }
   }
 
   reading_is_sound(text, lexicon, first_end - 1)
-  if quote_marks.plain_pair_start(text, first_end, second_end) is some(start) {
-    quote_marks.plain_pair_has_roles(text, lexicon, first_end, second_end, start)
+  if common_pair.start_of(text, first_end, second_end) is some(start) {
+    common_pair.has_right_roles(text, lexicon, first_end, second_end, start)
     if mark_before(text, first_end, lexicon) is some(mark) {
       unfold before.after_mark(text, mark, lexicon.lines)
     }
