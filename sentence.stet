@@ -53,6 +53,9 @@ pub spec fn are_laid_out(text: Str, sentences: [Sentence]) -> Bool {
     }
 }
 
+// Whether it fits the text, and ends in a stop unless it's the last. Which spaces a stop's closing
+// marks may have depends on the desk's `lines`. A Story doesn't keep that setting, and no proof
+// that uses this needs to know it, so either one will do.
 pub spec fn Sentence.is_inside(self, text: Str) -> Bool {
   @start < @end <= @next_start
     and text.is_boundary(@start)

@@ -91,30 +91,42 @@ fn skip_spaced(text: Str, from: Size, lines: Lines) -> Size {
   }
 }
 
-// Whether text[..end] ends in a stop and its closing marks. `known` has other such ends, and gains
-// those that are passed, so that a long row of marks and spaces is only read once.
-pub fn follow_stop(text: Str, end: Size, lines: Lines, edit known: Set<Int>) -> Bool {
-  proved require text.is_boundary(end) and not chars.holding(text, end - 1).is_space()
-  proved require every other in known { ends_in_stop(text, other, lines) }
-  claim result == ends_in_stop(text, end, lines)
-  claim if result {
-    every other in known { ends_in_stop(text, other, lines) }
-  }
+// Looks back over closing marks for their stop. It remembers the places from which it has found
+// one, so that a long row of marks and spaces is only read once.
+pub type StopSearch { pub readonly text: Str, pub readonly lines: Lines, known_ends: Set<Int> }
+  claim every end in @known_ends { ends_in_stop(@text, end, @lines) }
 
+pub inline fn StopSearch.new(text: Str, lines: Lines) -> StopSearch {
+  StopSearch { text, lines, known_ends: Set() }
+}
+
+// Whether text[..end] ends in a stop and its closing marks.
+pub fn StopSearch.finds_stop(edit self, end: Size) -> Bool {
+  proved require @text.is_boundary(end) and not chars.holding(@text, end - 1).is_space()
+  claim @text == old @text and @lines == old @lines
+  claim result == ends_in_stop(@text, end, @lines)
   claim terminates
 
+  (text, lines) = (@text, @lines)
   var at = end
   loop {
     decreases at
     invariant ends_in_stop(text, at, lines) == ends_in_stop(text, end, lines)
-    invariant every other in known {
+    invariant every other in @known_ends {
       ends_in_stop(text, other, lines) or (at <= other and not ends_in_stop(text, end, lines))
     }
 
     start = chars.skip_back(text, at, 0, char => chars.is_closer(char))
     proof steps_back(text, start, at, lines)
     at = chars.skip_spaces_back(text, start)
-    if not may_be_inner(text, at, start, lines) { return chars.is_stop(chars.before(text, start)) }
-    if not known.add(at) { return true }
+    if not may_be_inner(text, at, start, lines) {
+      if chars.is_stop(chars.before(text, start)) { return true }
+
+      // The places that were added on the way here have no stop after all.
+      @known_ends.clear()
+      return false
+    }
+
+    if not @known_ends.add(at) { return true }
   }
 }

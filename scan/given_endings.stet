@@ -2,7 +2,7 @@
 
 import ../sentence { Sentence }
 import ./chars { Lines }
-import ./closing_marks
+import ./closing_marks { StopSearch }
 import ./endings { ends_in_title }
 import ./lexicon { Lexicon }
 
@@ -65,13 +65,13 @@ pub fn checked(text: Str, offsets: [Int], lines: Lines) -> List<Int> fails BadEn
   claim terminates
 
   // A repeat isn't checked again, since it may follow a long row of closing marks.
-  var seen = Set<Int>(), stop_ends = Set<Int>()
+  var seen = Set<Int>(), search = StopSearch.new(text, lines)
   for done, offset in offsets {
     invariant every earlier in offsets[..done] { is_possible(text, earlier, lines) }
     invariant every other: Int { seen.has(other) == offsets[..done].has(other) }
-    invariant every end in stop_ends { closing_marks.ends_in_stop(text, end, lines) }
+    invariant search.text == text and search.lines == lines
 
-    if seen.add(offset) and not may_end(text, offset, lines, edit stop_ends) {
+    if seen.add(offset) and not may_end(edit search, offset) {
       fail BadEnding { offset, story_size: text.size }
     }
   }
@@ -79,21 +79,18 @@ pub fn checked(text: Str, offsets: [Int], lines: Lines) -> List<Int> fails BadEn
   seen.keys().sorted()
 }
 
-fn may_end(text: Str, offset: Int, lines: Lines, edit stop_ends: Set<Int>) -> Bool {
-  proved require every end in stop_ends { closing_marks.ends_in_stop(text, end, lines) }
-  claim if result {
-    every end in stop_ends { closing_marks.ends_in_stop(text, end, lines) }
-  }
-
-  claim result == is_possible(text, offset, lines)
+fn may_end(edit search: StopSearch, offset: Int) -> Bool {
+  claim search.text == old search.text and search.lines == old search.lines
+  claim result == is_possible(search.text, offset, search.lines)
   claim terminates
 
+  text = search.text
   if not text.is_boundary(offset) or chars.before(text, offset).is_space() { return false }
 
   // The last sentence needs no stop.
   next_start = chars.skip_spaces(text, offset)
   if next_start == text.size { return true }
-  next_start > offset and closing_marks.follow_stop(text, offset, lines, edit stop_ends)
+  next_start > offset and search.finds_stop(offset)
 }
 
 // Returns the sentences that were found, each split at the checked endings that are inside it.
