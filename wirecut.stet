@@ -4,7 +4,7 @@ pub module
 
 must not panic
 
-part proofs/reading
+part desk_claims, proofs/reading
 
 import ./limit
 import ./outlet
@@ -61,49 +61,6 @@ BadEssentialEnd is Shown {
 pub type Desk { lexicon: Lexicon, glance: Glance, verbs: Verbs }
   claim @glance.suits(@lexicon) and @verbs.suit(@lexicon)
 
-pub spec fn Desk.has_title(self, word: Str) -> Bool { @lexicon.knows(:title, word) }
-
-// Whether text[..end] neither stops clearly inside a quotation, nor has a title as its last word.
-pub spec fn Desk.is_safe_cut(self, text: Str, end: Size) -> Bool {
-  opaque
-
-  require text.size <= Size.max_items()
-
-  not quotations.is_clearly_quoted(text, end, @lexicon) and not @ends_in_title(text, end)
-}
-
-// A word that's joined to the one before it is only a title if that one is too.
-pub spec fn Desk.ends_in_title(self, text: Str, end: Size) -> Bool {
-  require text.size <= Size.max_items()
-
-  any title: Text {
-    @has_title(title)
-      and ending_rules.has_last_word(text, end, title)
-      and (ending_rules.last_joint(text, end, title) is not some(joint) or any first: Text {
-        @has_title(first) and lexicon.spells_title(first, text, joint)
-      })
-  }
-}
-
-// A story as the attribution rules get it: these sentences, before any tie that comes later, and
-// the quotations that a scan finds by trying the full rules at every offset.
-spec fn Desk.plain_layout(self, text: Str, sentences: [Sentence]) -> attribution.Layout {
-  require text.size <= Size.max_items()
-
-  quoted = quotations.plain_quotations(text, @lexicon)
-  tied = sentence.with_ties(sentences.map(cut => as_scanned(text, cut)), quoted, :quotation)
-  attribution.Layout { text, sentences: tied, quotations: quoted, lexicon: @lexicon }
-}
-
-// A scan only ties a story's last sentence, and only for a title.
-spec fn as_scanned(text: Str, cut: Sentence) -> Sentence {
-  if cut.next_start == text.size and cut.tie == :title {
-    cut
-  } else {
-    Sentence { ..cut, tie: none }
-  }
-}
-
 pub fn Desk.new(house_style: Style = Style {}) -> Desk fails BadEntry {
   claim if succeeds {
     every word: Text {
@@ -149,77 +106,33 @@ pub inline fn Desk.read(
 
   claim if succeeds { result.never_splits(inseparable) }
 
-  // Its sentences and quotations are those of a plain scan, with no shortcuts, apart from the
-  // editor's endings. Any that the scan finds may be given too.
+  // Its sentences are those of a plain scan, with no shortcuts, apart from the editor's endings.
+  // Any that the scan finds may be given too.
   spec scanned = ending_rules.plain_sentences(text, @lexicon)
-  spec plain_quoted = quotations.plain_quotations(text, @lexicon)
   claim if succeeds { given_endings.adds_just(scanned, endings, result.sentences) }
   claim if succeeds and endings.is_empty() { sentence.only_gained_ties(scanned, result.sentences) }
   claim if fails BadEnding(error) { not given_endings.has_end(scanned, error.offset) }
-  claim if succeeds { result.never_splits(plain_quoted) }
 
-  // A title is the first reason for a tie, and a quotation the second.
+  // No cut does harm, and none is refused without its reason.
+  claim if succeeds { @ties_titles_and_quotations(text, result.sentences) }
+  claim if succeeds { @allows_no_harm(text, result.sentences) }
   claim if succeeds {
-    every cut in result.sentences {
-      if @ends_in_title(text, cut.end) {
-        cut.tie == :title
-      } else if cut.splits_any(plain_quoted) {
-        cut.tie == :quotation
-      } else {
-        true
-      }
-    }
+    @has_reason_for_each_tie(text, result.sentences, inseparable)
   }
 
-  // No cut does harm.
-  claim if succeeds {
-    @plain_layout(text, result.sentences).strands_no_quotation(result.sentences)
-  }
+  check_spans(text, inseparable)
+  check_essential_end(text, essential_end)
 
-  claim if succeeds {
-    @plain_layout(text, result.sentences).keeps_speakers(result.sentences)
-  }
-
-  claim if succeeds {
-    every cut in result.sentences { cut.tie is not none or @is_safe_cut(text, cut.end) }
-  }
-
-  // No cut is refused without its reason.
-  claim if succeeds {
-    every index, cut in result.sentences {
-      match cut.tie {
-        none => true
-        some(:title) => @ends_in_title(text, cut.end)
-        some(:quotation) => cut.splits_any(plain_quoted)
-        some(:attribution) => @plain_layout(text, result.sentences).may_part_speaker(index)
-        some(:editor) => cut.splits_any(inseparable)
-      }
-    }
-  }
-
-  for span in inseparable {
-    if not (0 <= span.start <= span.end <= text.size) {
-      fail BadSpan { span, story_size: text.size }
-    }
-  }
-
-  if not (0 <= essential_end <= text.size) {
-    fail BadEssentialEnd { offset: essential_end, story_size: text.size }
-  }
-
-  Found { sentences: untied, quoted } = @scan(text)
-  var sentences = untied
-  proof plain_sentences_are_sound(text, @lexicon)
-  proof quotations.plain_quotations_are_sound(text, @lexicon)
+  Found { sentences: found, quoted } = @scan(text)
+  proof scan_is_sound(self, text)
+  var sentences = found
   if not endings.is_empty() {
     offsets = given_endings.checked(text, endings, @lexicon.lines)
     sentences = given_endings.split(text, sentences, offsets, proof_only(@lexicon.lines))
   }
 
   spec split = sentences
-  prove given_endings.adds_just(scanned, endings, split)
   sentence.tie_spans(edit sentences, quoted, :quotation)
-  spec plain = attribution.Layout { text, sentences, quotations: quoted, lexicon: @lexicon }
   attribution.tie(edit sentences, text, quoted, @lexicon, @verbs)
   spec attributed = sentences
   sentence.tie_spans(edit sentences, inseparable.sorted_by(span => span.start), :editor)
@@ -227,24 +140,26 @@ pub inline fn Desk.read(
   // The scan finds no ending after a title, but an editor may give one. This comes last, so that it
   // doesn't hide from the attribution rules that a quotation goes on.
   if not endings.is_empty() { given_endings.tie_titles(edit sentences, text, @lexicon) }
-  prove every index, cut in sentences { cut.tie != :attribution or plain.may_part_speaker(index) }
 
-  prove every cut in sentences { cut.tie != :quotation or cut.splits_any(quoted) }
-  prove every cut in sentences { cut.tie != :editor or cut.splits_any(inseparable) }
-  prove every cut in sentences {
-    (cut.tie == :title) == ending_rules.ends_in_title(text, cut.end, @lexicon)
-  }
-
-  prove sentences.map(cut => as_scanned(text, cut)) == split
-  prove identical(@plain_layout(text, sentences), plain)
-  proof attribution.more_ties_strand_nothing(plain, quoted.size, attributed, sentences)
-  proof attribution.every_speaker_is_kept(plain, sentences)
-  proof cuts_are_safe(self, text, sentences)
+  proof passes_tie_rightly(self, text, inseparable, endings, split, attributed, sentences)
   story.new(text, sentences, essential_end)
+}
+
+inline fn check_spans(text: Str, spans: [Span]) fails BadSpan {
+  for span in spans {
+    if not (0 <= span.start <= span.end <= text.size) {
+      fail BadSpan { span, story_size: text.size }
+    }
+  }
+}
+
+inline fn check_essential_end(text: Str, offset: Int) fails BadEssentialEnd {
+  if not (0 <= offset <= text.size) { fail BadEssentialEnd { offset, story_size: text.size } }
 }
 
 data Found { sentences: List<Sentence>, quoted: List<Span> }
 
+// Finds the endings and the quotations in one pass over the text, a batch of marks at a time.
 fn Desk.scan(self, text: Str) -> Found {
   claim sentence.divide(text, result.sentences)
   claim result.sentences == ending_rules.plain_sentences(text, @lexicon)
