@@ -18,12 +18,13 @@ import ./scan/marks { Batch }
 import ./scan/quotations { Pairing }
 import ./scan/speech_verbs { Verbs }
 import ./scan/splitter { Splitter, plain_sentences_are_sound }
+import ./scan/style_entries
 import ./sentence
 import ./story
 import ./style
 
 pub type Style = style.Style
-pub type BadEntry = lexicon.BadEntry
+pub type BadEntry = style_entries.BadEntry
 pub type BadEnding = given_endings.BadEnding
 pub type Sentence = sentence.Sentence
 pub type Tie = sentence.Tie

@@ -2,22 +2,15 @@
 
 part proofs/lexicon
 
-import unicode
 import ../style { Style }
 import ./chars { Lines }
+import ./style_entries { BadEntry, bare }
 import ./titles
 import ./words { flags, hash, ones }
 
 pub type Kind = title | abbreviation | exception | opener | elision | speech_verb
 
 inline fn Kind.bit(self) -> u8 { u8(1) << Int(self) }
-
-// An entry of a Style that could never match, which would silently leave copy unprotected.
-pub data BadEntry { entry: Text, reason: Text }
-
-pub BadEntry is Shown {
-  fn text(self) -> Text { "the style's entry \"{@entry}\" {@reason}" }
-}
 
 // An entry is looked up at its anchor, which is the end of its last word, or in an exception, one
 // of its stops. `start`, `anchor` and `end` are offsets in the lexicon's spellings.
@@ -150,42 +143,21 @@ pub fn Lexicon.new(style: Style) -> Lexicon fails BadEntry {
   for word in style.abbreviations { draft.add_word(:abbreviation, word) }
   for word in style.openers {
     draft.add_word(:opener, word)
-    if not could_be_opener(bare(word)) { fail BadEntry { entry: word, reason: has_inner_mark } }
+    style_entries.check_opener(word)
   }
 
   for word in style.speech_verbs { draft.add_word(:speech_verb, word) }
   for word in style.elisions {
     invariant draft.has_just(style.titles)
 
-    elided = word.trim().trim_prefix("'").trim_prefix("‘").trim_prefix("’")
-    draft.add_word(:elision, elided)
-    if not could_be_elision(bare(elided)) { fail BadEntry { entry: word, reason: has_inner_mark } }
+    draft.add_word(:elision, style_entries.elided(word))
+    style_entries.check_elision(word)
   }
 
   for phrase in style.exceptions { draft.add_exception(phrase) }
 
   draft.finish(if style.paragraph_per_line { :paragraphs } else { :wrapped })
 }
-
-const has_inner_mark = "has a mark inside it, so it could never match"
-
-// Only a sentence's first word is looked up, so an opener's marks have to come first, as in 'Tis.
-fn could_be_opener(entry: Str) -> Bool {
-  chars.word_end(entry, chars.skip_marks(entry, 0)) == entry.size
-}
-
-// Only the word after a single mark that would open a quotation is looked up. So an elision's last
-// mark has to be such a one, as in rock-'n.
-fn could_be_elision(entry: Str) -> Bool {
-  var lead = entry[..chars.skip_back(entry, entry.size, 0, char => chars.is_in_word(char))]
-  mark = lead.next_back() else return true
-  previous = lead.next_back() else ' '
-  not chars.is_in_word(previous)
-    and (mark == '‘' or (mark == '\'' and previous is not '.' | '!' | '?' | ')' | ']' | ','))
-}
-
-// An entry without its optional period.
-pub fn bare(entry: Str) -> Str { entry.trim().trim_suffix(".") }
 
 fn Draft.add_word(edit self, kind: Kind, entry: Str, from_title: Bool = false) fails BadEntry {
   proved require kind is not :exception and kind.allows(from_title)
@@ -195,35 +167,16 @@ fn Draft.add_word(edit self, kind: Kind, entry: Str, from_title: Bool = false) f
     }
   }
 
+  style_entries.check_word(entry)
   word = bare(entry)
-  if not chars.is_in_word(chars.before(word, word.size)) {
-    fail BadEntry {
-      entry,
-      reason: "has to end in a letter or a digit, with at most a period after it",
-    }
-  }
-
-  if chars.skip(word, 0, char => not char.is_space()) < word.size {
-    fail BadEntry { entry, reason: "has a space, so list each of its words" }
-  }
-
   @add(kind, word, [word.size], from_title)
 }
 
 fn Draft.add_exception(edit self, entry: Str) fails BadEntry {
   claim every word: Text { @has_title(word) == (old self).has_title(word) }
 
-  phrase = unicode.words(entry).join(" ")
-  var stops = List<Size>()
-  for (offset, char) in unicode.char_indices(phrase) {
-    if chars.is_stop(char) { stops.push(offset) }
-  }
-
-  if stops.is_empty() {
-    fail BadEntry { entry, reason: "has no mark that could end a sentence" }
-  }
-
-  @add(:exception, phrase, stops, from_title: false)
+  exception = style_entries.read_exception(entry)
+  @add(:exception, exception.phrase, exception.stops, from_title: false)
 }
 
 fn Draft.add(edit self, kind: Kind, spelling: Str, anchors: [Size], from_title: Bool) {
