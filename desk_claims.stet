@@ -21,7 +21,7 @@ pub spec fn Desk.ends_in_title(self, text: Str, end: Size) -> Bool {
     @has_title(title)
       and ending_rules.has_last_word(text, end, title)
       and (ending_rules.last_joint(text, end, title) is not some(joint) or any first: Text {
-        @has_title(first) and lexicon.spells_title(first, text, joint)
+        @has_title(first) and matching.spells_title(first, text, joint)
       })
   }
 }

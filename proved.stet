@@ -2,7 +2,7 @@
 
 import ./scan/chars
 import ./scan/endings as ending_rules { has_last_word, last_joint }
-import ./scan/lexicon { spells_title }
+import ./scan/matching { spells_title }
 import ./wirecut { Desk, Limit, Outlet, Span, Style }
 
 // A word that's joined to the one before it is only a title if that one is too, as in Lt.Gov.

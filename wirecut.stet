@@ -15,6 +15,7 @@ import ./scan/given_endings
 import ./scan/glance { Glance }
 import ./scan/lexicon { Lexicon }
 import ./scan/marks { Batch }
+import ./scan/matching
 import ./scan/quotations { Pairing }
 import ./scan/speech_verbs { Verbs }
 import ./scan/splitter { Splitter, plain_sentences_are_sound }

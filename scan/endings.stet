@@ -3,7 +3,8 @@
 import ../sentence { Sentence, Tie }
 import ./chars { Lines }
 import ./closing_marks
-import ./lexicon { Lexicon, spells_title }
+import ./lexicon { Lexicon }
+import ./matching { spells_title }
 import ./titles
 
 // A possible ending. In `Inc.") The`, the word ends and the mark is at the period, `end` is after

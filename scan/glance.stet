@@ -9,8 +9,9 @@ import ./chars { Lines }
 import ./closing_marks
 import ./endings
 import ./gaps { Shape }
-import ./lexicon { Kind, Lexicon, Listing, is_spelled }
+import ./lexicon { Lexicon }
 import ./marks
+import ./matching { Kind, Listing, is_spelled }
 import ./titles
 import ./word_table { WordTable }
 import ./words { flags, hash, ones }

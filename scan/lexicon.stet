@@ -4,16 +4,12 @@ part proofs/lexicon
 
 import ../style { Style }
 import ./chars { Lines }
+import ./matching { Kind, Listing }
 import ./style_entries { BadEntry, bare }
 import ./titles
 import ./words { flags, hash, ones }
 
-pub type Kind = title | abbreviation | exception | opener | elision | speech_verb
-
-inline fn Kind.bit(self) -> u8 { u8(1) << Int(self) }
-
-// An entry is looked up at its anchor, which is the end of its last word, or in an exception, one
-// of its stops. `start`, `anchor` and `end` are offsets in the lexicon's spellings.
+// A Listing as it's stored. `start`, `anchor` and `end` are offsets in the lexicon's spellings.
 data Entry {
   kind: Kind,
   needs_capital: Bool,
@@ -38,7 +34,7 @@ pub type Lexicon {
   claim every entry in @entries { entry.is_valid(@spellings) }
   claim every _, range in @ranges { range.0 <= range.1 <= @entries.size }
   claim every index, entry in @entries {
-    is_filed(@kinds, @ranges, entry.listing(@spellings).key(), entry.kind, index)
+    is_filed(@kinds, @ranges, key_of(entry.listing(@spellings)), entry.kind, index)
   }
 
 type Draft { entries: List<Entry> = [], spellings: Text = "" }
@@ -89,36 +85,8 @@ pub spec fn Lexicon.lists_real_title(self, text: Str, anchor: Int) -> Bool {
 pub spec fn Lexicon.spells_real_title(self, title: Str, text: Str, end: Int) -> Bool {
   require text.size <= Size.max_items()
 
-  spells_title(title, text, end)
+  matching.spells_title(title, text, end)
     and (titles.joint_before(title, text, end) is not some(joint) or @lists(:title, text, joint))
-}
-
-// Whether this word ends at this offset of the text, by the rule at the top of style.stet.
-pub spec fn is_spelled(word: Str, text: Str, end: Int) -> Bool {
-  start = end - word.size
-  0 <= start
-    and end <= text.size
-    and (every index in start..end {
-      text[index].lower_ascii() == word[index - start].lower_ascii()
-    })
-    and is_whole(word, text, start, end)
-}
-
-// The same for a title, which has more spellings.
-pub spec fn spells_title(title: Str, text: Str, end: Int) -> Bool {
-  titles.start_of(title, title.size, text, end) is some(start) and is_whole(title, text, start, end)
-}
-
-// Whether text[start..end] isn't part of a longer word, and starts with a capital if the word does.
-spec fn is_whole(word: Str, text: Str, start: Int, end: Int) -> Bool {
-  (chars.is_capital(chars.holding(text, start)) or not chars.is_capital(chars.holding(word, 0)))
-    and not splits_word(text, start)
-    and not splits_word(text, end)
-}
-
-pub spec fn splits_word(text: Str, offset: Int) -> Bool {
-  chars.is_in_word(chars.holding(text, offset - 1))
-    and chars.is_in_word(chars.holding(text, offset))
 }
 
 pub fn Lexicon.new(style: Style) -> Lexicon fails BadEntry {
@@ -219,7 +187,7 @@ fn Draft.finish(take self, lines: Lines) -> Lexicon {
   claim every word: Text { result.knows(:title, word) == (old self).has_title(word) }
 
   Draft { entries: listed, spellings: joined } = take self
-  keys = listed.map(entry => entry.listing(joined).key())
+  keys = listed.map(entry => key_of(entry.listing(joined)))
   var kinds = [u8(0); 1 << filter_bits], ranges = Map<u64, (Size, Size)>(), entries = List<Entry>()
   entries.reserve_exact(listed.size)
   order = keys.sorted_indexes((a, b) => a < b)
@@ -229,10 +197,10 @@ fn Draft.finish(take self, lines: Lines) -> Lexicon {
     invariant every entry in entries { entry.is_valid(joined) }
     invariant every _, range in ranges { range.0 <= range.1 <= entries.size }
     invariant every place, entry in entries {
-      is_filed(kinds, ranges, entry.listing(joined).key(), entry.kind, place)
+      is_filed(kinds, ranges, key_of(entry.listing(joined)), entry.kind, place)
     }
 
-    kinds[filter_slot(keys[index])] |= listed[index].kind.bit()
+    kinds[filter_slot(keys[index])] |= bit_of(listed[index].kind)
     ranges.get_or_insert(keys[index], (entries.size, entries.size)).1 = entries.size + 1
     entries.push(listed[index])
   }
@@ -248,24 +216,9 @@ fn Draft.finish(take self, lines: Lines) -> Lexicon {
   lexicon
 }
 
+fn key_of(listing: Listing) -> u64 { word_key(listing.before, listing.before.size) }
+inline fn bit_of(kind: Kind) -> u8 { u8(1) << Int(kind) }
 inline fn filter_slot(key: u64) -> Int { Int(hash(key) >> (64 - filter_bits)) }
-
-// An entry as it's spelled on each side of its anchor. A title has `from_title`, and so does the
-// abbreviation that it makes in lowercase.
-pub data Listing { kind: Kind, needs_capital: Bool, from_title: Bool, before: Str, after: Str }
-
-spec fn Kind.allows(self, from_title: Bool) -> Bool {
-  self is :abbreviation or from_title == (self is :title)
-}
-
-pub spec fn Listing.is_valid(self) -> Bool {
-  if not @kind.allows(@from_title) { return false }
-  if @kind is :exception { return not @after.is_empty() and @after[0] != ' ' }
-  @after.is_empty()
-    and chars.is_in_word(chars.holding(@before, @before.size - 1))
-    and not @before.bytes.has(' ')
-    and @needs_capital == chars.is_capital(chars.holding(@before, 0))
-}
 
 pub fn Lexicon.listings(self) -> List<Listing> {
   claim never panics
@@ -287,8 +240,6 @@ inline fn Entry.listing(self, spellings: Str) -> Listing {
   }
 }
 
-fn Listing.key(self) -> u64 { word_key(@before, @before.size) }
-
 // Whether an entry of this kind has its anchor at this offset of the text.
 pub inline fn Lexicon.has(self, kind: Kind, text: Str, anchor: Size) -> Bool {
   proved require text.is_boundary(anchor)
@@ -303,7 +254,8 @@ pub inline fn Lexicon.has(self, kind: Kind, text: Str, anchor: Size) -> Bool {
 
   prove every listing in @all() {
     if listing.matches(text, anchor) {
-      listing.key() == word_key(text, anchor) or (listing.kind is :exception and listing.key() == 0)
+      key_of(listing) == word_key(text, anchor)
+        or (listing.kind is :exception and key_of(listing) == 0)
     }
   } by {
     match_has_key(listing, text, anchor)
@@ -326,15 +278,16 @@ pub inline fn Lexicon.has_real_title(self, text: Str, anchor: Size) -> Bool {
 
   proof unfold @all()
   prove every listing in @all() {
-    if listing.kind is :title and spells_title(listing.before, text, anchor) {
-      listing.key() == word_key(text, anchor)
+    if listing.kind is :title and matching.spells_title(listing.before, text, anchor) {
+      key_of(listing) == word_key(text, anchor)
     }
   } by {
     match_has_key(listing, text, anchor)
   }
 
   key = word_key(text, anchor)
-  (@kinds[filter_slot(key)] & Kind.title.bit()) != 0 and @entries_have_real_title(key, text, anchor)
+  (@kinds[filter_slot(key)] & bit_of(Kind.title)) != 0
+    and @entries_have_real_title(key, text, anchor)
 }
 
 fn Lexicon.entries_have_real_title(self, key: u64, text: Str, anchor: Size) -> Bool {
@@ -364,7 +317,7 @@ inline fn Lexicon.is_real_title(self, listing: Listing, text: Str, anchor: Size)
 inline fn Lexicon.has_under(self, key: u64, kind: Kind, text: Str, anchor: Size) -> Bool {
   proved require text.is_boundary(anchor)
 
-  (@kinds[filter_slot(key)] & kind.bit()) != 0 and @entries_have(key, kind, text, anchor)
+  (@kinds[filter_slot(key)] & bit_of(kind)) != 0 and @entries_have(key, kind, text, anchor)
 }
 
 fn Lexicon.entries_have(self, key: u64, kind: Kind, text: Str, anchor: Size) -> Bool {
@@ -380,131 +333,9 @@ fn Lexicon.entries_have(self, key: u64, kind: Kind, text: Str, anchor: Size) -> 
   )
 }
 
-pub inline fn Listing.matches(self, text: Str, anchor: Size) -> Bool {
-  proved require text.is_boundary(anchor)
-  claim if @is_valid() and @kind is not :exception {
-    result
-      == if @from_title {
-        spells_title(@before, text, anchor)
-      } else {
-        is_spelled(@before, text, anchor)
-      }
-  }
-
-  claim if result and not @before.is_empty() { words.ends_like(text, anchor, @before) }
-  claim if result and not @after.is_empty() and @after[0] != ' ' {
-    text.get(anchor)?.lower_ascii() == @after[0].lower_ascii()
-  }
-
-  claim if result and @after.size > 1 and @after[0] != ' ' and @after[1] != ' ' {
-    text.get(anchor + 1)?.lower_ascii() == @after[1].lower_ascii()
-  }
-
-  claim never panics
-  claim terminates
-
-  end = match_after(text, anchor, @after) else return false
-  found = if @from_title {
-    titles.match_before(text, anchor, @before)
-  } else {
-    match_before(text, anchor, @before)
-  }
-
-  start = found else return false
-  proof if @from_title and not @before.is_empty() and not splits_word(text, start) {
-    titles.match_ends_alike(@before, @before.size, text, anchor, start)
-  }
-
-  @fits_at(text, start, end)
-}
-
-// Whether text[start..end] has any capital that it needs, and isn't part of a longer word.
-inline fn Listing.fits_at(self, text: Str, start: Size, end: Size) -> Bool {
-  proved require text.is_boundary(start) and text.is_boundary(end)
-
-  if @needs_capital and not chars.is_capital(chars.at(text, start)) { return false }
-  not is_inside_word(text, start) and not is_inside_word(text, end)
-}
-
-inline fn is_inside_word(text: Str, offset: Size) -> Bool {
-  proved require text.is_boundary(offset)
-  claim result == splits_word(text, offset)
-
-  chars.is_in_word(chars.before(text, offset)) and chars.is_in_word(chars.at(text, offset))
-}
-
-// Returns where the pattern starts, if it ends at the anchor. A space matches any run of them.
-inline fn match_before(text: Str, anchor: Size, pattern: [u8]) -> Size? {
-  proved require text.is_boundary(anchor) and is_utf8(pattern)
-  spec tail = tail_start(pattern)
-  claim if result is some(start) {
-    text.is_boundary(start) and ends_with_part(text, anchor, pattern, tail)
-  }
-
-  claim if result is some(start) {
-    if tail == 0 {
-      start == anchor - pattern.size
-    } else {
-      chars.holding(text, anchor - pattern.size + tail - 1).is_space()
-    }
-  }
-
-  claim if tail == 0 and ends_with_part(text, anchor, pattern, 0) { result is not none }
-  claim never panics
-
-  var start = anchor
-  for at, byte in reverse pattern {
-    invariant start <= anchor and (text.is_boundary(start) or not pattern.is_boundary(at))
-    invariant if at >= tail { start == anchor - pattern.size + at }
-    invariant ends_with_part(text, anchor, pattern, max(at, tail))
-    invariant if at < tail {
-      chars.holding(text, anchor - pattern.size + tail - 1).is_space()
-    }
-
-    if byte == ' ' {
-      if not chars.before(text, start).is_space() { return none }
-      start = chars.skip_spaces_back(text, start)
-    } else {
-      if start == 0 or text[start - 1].lower_ascii() != byte.lower_ascii() { return none }
-      start -= 1
-    }
-  }
-
-  start
-}
-
-// Returns where the pattern ends, if it starts at the anchor.
-inline fn match_after(text: Str, anchor: Size, pattern: [u8]) -> Size? {
-  proved require text.is_boundary(anchor) and is_utf8(pattern)
-  spec head = pattern.find_or_end(' ')
-  claim if result is some(end) {
-    text.is_boundary(end) and starts_with_part(text, anchor, pattern, head)
-  }
-
-  claim if pattern.is_empty() { result == anchor }
-  claim never panics
-
-  var end = anchor
-  for at, byte in pattern {
-    invariant end <= text.size and chars.rest_size(text, end) == chars.rest_size(pattern, at)
-    invariant if at <= head { end == anchor + at }
-
-    if byte == ' ' {
-      if not chars.at(text, end).is_space() { return none }
-      end = chars.skip_spaces(text, end)
-    } else {
-      if end == text.size or text[end].lower_ascii() != byte.lower_ascii() { return none }
-      proof chars.stay_in_step(text, end, pattern, at)
-      end += 1
-    }
-  }
-
-  end
-}
-
 // Packs the ASCII letters and digits that end at an offset, at most eight, in lowercase. It tests
 // all eight bytes at once, since a loop over a word would end at a branch that can't be predicted.
-inline fn word_key(text: [u8], end: Size) -> u64 {
+pub inline fn word_key(text: [u8], end: Size) -> u64 {
   proved require end <= text.size
   spec size = min(words.last_size(text, end), 8)
   claim every k in 0..8 {

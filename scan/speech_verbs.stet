@@ -4,7 +4,8 @@ part proofs/speech_verbs
 
 import masks
 import ./chars
-import ./lexicon { Lexicon, Listing, is_spelled }
+import ./lexicon { Lexicon }
+import ./matching { Listing, is_spelled }
 import ./words { hash }
 
 const filter_bits = 13

@@ -2,6 +2,8 @@
 
 part of lexicon
 
+import ../matching
+
 spec fn Entry.is_inside(self, spellings: Str) -> Bool {
   @start <= @anchor <= @end <= spellings.size
     and spellings.is_boundary(@start)
@@ -31,48 +33,18 @@ spec fn is_filed(
   kind: Kind,
   index: Int,
 ) -> Bool {
-  (kinds[filter_slot(key)] & kind.bit()) != 0
+  (kinds[filter_slot(key)] & bit_of(kind)) != 0
     and ranges.get(key) is some(range)
     and range.0 <= index < range.1
-}
-
-// Where the part of a pattern after its last space starts.
-spec fn tail_start(pattern: [u8]) -> Int {
-  opaque
-
-  claim 0 <= result <= pattern.size and (result == 0 or pattern[result - 1] == ' ')
-  claim every index in result..pattern.size { pattern[index] != ' ' }
-
-  if pattern.is_empty() or pattern[pattern.size - 1] == ' ' { return pattern.size }
-  tail_start(pattern[..pattern.size - 1])
-}
-
-// Whether text[..end] ends with pattern[from..], in any case.
-spec fn ends_with_part(text: [u8], end: Int, pattern: [u8], from: Int) -> Bool {
-  require 0 <= from <= pattern.size, end <= text.size
-
-  start = end - pattern.size
-  start + from >= 0 and every index in start + from..end {
-    text[index].lower_ascii() == pattern[index - start].lower_ascii()
-  }
-}
-
-// Whether text[start..] starts with pattern[..size], in any case.
-spec fn starts_with_part(text: [u8], start: Int, pattern: [u8], size: Int) -> Bool {
-  require 0 <= size <= pattern.size, 0 <= start
-
-  start + size <= text.size and every index in 0..size {
-    text[start + index].lower_ascii() == pattern[index].lower_ascii()
-  }
 }
 
 proof fn match_has_key(listing: Listing, text: Str, anchor: Size) {
   require text.size <= Size.max_items()
   require text.is_boundary(anchor), listing.matches(text, anchor)
-  claim listing.key() == if listing.before.is_empty() { 0 } else { word_key(text, anchor) }
+  claim key_of(listing) == if listing.before.is_empty() { 0 } else { word_key(text, anchor) }
 
   words.same_bytes(
-    listing.key(),
+    key_of(listing),
     if listing.before.is_empty() { 0 } else { word_key(text, anchor) },
   )
 }
