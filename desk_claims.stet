@@ -13,15 +13,17 @@ pub spec fn Desk.is_safe_cut(self, text: Str, end: Size) -> Bool {
   not quotations.is_clearly_quoted(text, end, @lexicon) and not @ends_in_title(text, end)
 }
 
-// A word that's joined to the one before it is only a title if that one is too.
+// Whether the last word of text[..end] is a real title. This is `titles.ends_in_title` in a
+// caller's terms: it goes by `has_title`, and not by the lexicon's entries. A word that's joined to
+// the one before it is only a title if that one is too, as in Lt.Gov.
 pub spec fn Desk.ends_in_title(self, text: Str, end: Size) -> Bool {
   require text.size <= Size.max_items()
 
   any title: Text {
     @has_title(title)
-      and ending_rules.has_last_word(text, end, title)
-      and (ending_rules.last_joint(text, end, title) is not some(joint) or any first: Text {
-        @has_title(first) and matching.spells_title(first, text, joint)
+      and titles.has_last_word(text, end, title)
+      and (titles.last_joint(text, end, title) is not some(joint) or any first: Text {
+        @has_title(first) and titles.spells_title(first, text, joint)
       })
   }
 }

@@ -1,12 +1,13 @@
 // SPEC.md's promises, for the whole way from a desk's style to what an outlet gets.
 
 import ./scan/chars
-import ./scan/endings as ending_rules { has_last_word, last_joint }
-import ./scan/matching { spells_title }
+import ./scan/titles { has_last_word, last_joint, spells_title }
 import ./wirecut { Desk, Limit, Outlet, Span, Style }
 
-// A word that's joined to the one before it is only a title if that one is too, as in Lt.Gov.
-spec fn ends_in_title(style: Style, text: Str, end: Size) -> Bool {
+// Whether the last word of text[..end] is a real title. Unlike `Desk.ends_in_title`, this goes by
+// the style's list as the caller wrote it, so the claims here also cover how a desk takes that in.
+// It leaves out the spellings that a desk adds, such as the GROSS of Groß.
+spec fn ends_in_given_title(style: Style, text: Str, end: Size) -> Bool {
   require text.size <= Size.max_items()
 
   any entry in style.titles {
@@ -33,7 +34,9 @@ pub fn trim(
     chars.are_spaces(text, opening.size, essential_end)
   }
 
-  claim if succeeds and result is some(opening) { not ends_in_title(style, text, opening.size) }
+  claim if succeeds and result is some(opening) {
+    not ends_in_given_title(style, text, opening.size)
+  }
 
   desk = Desk.new(style)
   story = desk.read(text, inseparable, essential_end, endings)
@@ -65,7 +68,8 @@ pub fn send(
 
   // The mark and the credit never go out alone, or after a title.
   claim if succeeds and result is some((opening, _)) {
-    not chars.are_spaces(text, 0, opening.size) and not ends_in_title(style, text, opening.size)
+    not chars.are_spaces(text, 0, opening.size)
+      and not ends_in_given_title(style, text, opening.size)
   }
 
   desk = Desk.new(style)

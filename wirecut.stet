@@ -15,11 +15,11 @@ import ./scan/given_endings
 import ./scan/glance { Glance }
 import ./scan/lexicon { Lexicon }
 import ./scan/marks { Batch }
-import ./scan/matching
 import ./scan/quotations { Pairing }
 import ./scan/speech_verbs { Verbs }
 import ./scan/splitter { Splitter, plain_sentences_are_sound }
 import ./scan/style_entries
+import ./scan/titles
 import ./sentence
 import ./story
 import ./style

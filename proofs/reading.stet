@@ -10,7 +10,7 @@ proof fn scan_is_sound(desk: Desk, text: Str) {
   claim found.is_empty() or chars.are_spaces(text, 0, found[0].start)
   claim every cut in found { given_endings.is_possible(text, cut.end, desk.lexicon.lines) }
   claim every cut in found {
-    if ending_rules.ends_in_title(text, cut.end, desk.lexicon) {
+    if titles.ends_in_title(text, cut.end, desk.lexicon) {
       cut.tie == :title and cut.next_start == text.size
     } else {
       cut.tie is none
@@ -45,8 +45,7 @@ proof fn passes_tie_rightly(
 
   require given_endings.adds_just(scanned, endings, split)
   require every cut in split {
-    breaks_off =
-      cut.next_start == text.size and ending_rules.ends_in_title(text, cut.end, desk.lexicon)
+    breaks_off = cut.next_start == text.size and titles.ends_in_title(text, cut.end, desk.lexicon)
     if breaks_off { cut.tie == :title } else { cut.tie is none }
   }
 
@@ -66,7 +65,7 @@ proof fn passes_tie_rightly(
   prove every cut in tied { cut.tie != :quotation or cut.splits_any(quoted) }
   prove every cut in tied { cut.tie != :editor or cut.splits_any(inseparable) }
   prove every cut in tied {
-    (cut.tie == :title) == ending_rules.ends_in_title(text, cut.end, desk.lexicon)
+    (cut.tie == :title) == titles.ends_in_title(text, cut.end, desk.lexicon)
   }
 
   prove tied.map(cut => as_scanned(text, cut)) == split
@@ -84,7 +83,7 @@ proof fn cuts_are_safe(desk: Desk, text: Str, sentences: [Sentence]) {
   require sentence.are_laid_out(text, sentences)
   require every cut in sentences {
     cut.tie is not none
-      or not (cut.splits_any(quoted) or ending_rules.ends_in_title(text, cut.end, desk.lexicon))
+      or not (cut.splits_any(quoted) or titles.ends_in_title(text, cut.end, desk.lexicon))
   }
 
   claim every cut in sentences { cut.tie is not none or desk.is_safe_cut(text, cut.end) } by {
@@ -92,19 +91,19 @@ proof fn cuts_are_safe(desk: Desk, text: Str, sentences: [Sentence]) {
   }
 
   claim every cut in sentences {
-    desk.ends_in_title(text, cut.end) == ending_rules.ends_in_title(text, cut.end, desk.lexicon)
+    desk.ends_in_title(text, cut.end) == titles.ends_in_title(text, cut.end, desk.lexicon)
   } by {
-    ending_rules.finds_every_title(text, desk.lexicon, cut.end)
+    titles.finds_every_title(text, desk.lexicon, cut.end)
   }
 }
 
 proof fn cut_is_safe(desk: Desk, text: Str, cut: Sentence) {
   require text.size <= Size.max_items()
   require cut.is_inside(text), chars.are_spaces(text, cut.end, cut.next_start)
-  require not ending_rules.ends_in_title(text, cut.end, desk.lexicon)
+  require not titles.ends_in_title(text, cut.end, desk.lexicon)
   require not cut.splits_any(quotations.plain_quotations(text, desk.lexicon))
   claim desk.is_safe_cut(text, cut.end)
 
-  ending_rules.finds_every_title(text, desk.lexicon, cut.end)
+  titles.finds_every_title(text, desk.lexicon, cut.end)
   quotations.holds_clear_quotation(text, desk.lexicon, cut)
 }

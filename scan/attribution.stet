@@ -6,10 +6,10 @@ part attribution_claims, proofs/attribution
 
 import ../sentence { Sentence, Span }
 import ./chars { Lines }
-import ./endings { ends_in_title }
 import ./lexicon { Lexicon }
 import ./quotations { are_quotations, is_quotation }
 import ./speech_verbs { Verbs }
+import ./titles { ends_in_title }
 
 // Sentences that are joined by quotations, or else a single one. It's sentences[first..=last], and
 // holds quotations[first_quote..quotes_end].
@@ -342,7 +342,7 @@ fn Scan.is_split_at_title(self, passage: Passage) -> Bool {
   if passage.last == @sentences.size - 1 { return false }
   word_end =
     chars.skip_back(@text, @end(passage), @start(passage), char => not chars.is_in_word(char))
-  word_end > @start(passage) and @lexicon.has_real_title(@text, word_end)
+  word_end > @start(passage) and titles.is_real(@text, word_end, @lexicon)
 }
 
 // The sides on which it has a neighbor in its own paragraph.

@@ -4,8 +4,7 @@ import ../sentence { Sentence, Tie }
 import ./chars { Lines }
 import ./closing_marks
 import ./lexicon { Lexicon }
-import ./matching { spells_title }
-import ./titles
+import ./titles { ends_in_title }
 
 // A possible ending. In `Inc.") The`, the word ends and the mark is at the period, `end` is after
 // the bracket, and `next_start` is at the T.
@@ -90,59 +89,15 @@ pub spec fn start_after(text: Str, sentences: [Sentence]) -> Size {
   if sentences.last() is some(last) { last.next_start } else { chars.skip_spaces(text, 0) }
 }
 
-// Whether the last word of text[..end] is a title, whatever marks follow it.
-pub spec fn ends_in_title(text: Str, end: Size, lexicon: Lexicon) -> Bool {
-  opaque
-
-  require text.size <= Size.max_items()
-
-  text.is_boundary(end) and lexicon.lists_real_title(text, chars.last_word_end(text, end))
-}
-
-pub spec fn has_last_word(text: Str, end: Size, word: Str) -> Bool {
-  require text.size <= Size.max_items()
-
-  text.is_boundary(end) and spells_title(word, text, chars.last_word_end(text, end))
-}
-
-// If that word is joined to the one before it, this is where that one ends.
-pub spec fn last_joint(text: Str, end: Size, word: Str) -> Int? {
-  require text.size <= Size.max_items()
-
-  if not text.is_boundary(end) { return none }
-  titles.joint_before(word, text, chars.last_word_end(text, end))
-}
-
-pub proof fn finds_every_title(text: Str, lexicon: Lexicon, end: Size) {
-  require text.size <= Size.max_items()
-  claim ends_in_title(text, end, lexicon) == any title: Text {
-    lexicon.knows(:title, title)
-      and has_last_word(text, end, title)
-      and (last_joint(text, end, title) is not some(joint) or any first: Text {
-        lexicon.knows(:title, first) and spells_title(first, text, joint)
-      })
-  }
-
-  if text.is_boundary(end) {
-    prove every title: Text {
-      if last_joint(text, end, title) is some(joint) {
-        lexicon.lists(:title, text, joint) == any first: Text {
-          lexicon.knows(:title, first) and spells_title(first, text, joint)
-        }
-      }
-    }
-  }
-}
-
 // The first rule that applies decides.
 pub fn is_ending(text: Str, candidate: Candidate, lexicon: Lexicon) -> Bool {
   proved require candidate.is_inside(text)
-  claim if result { not lexicon.lists_real_title(text, candidate.word_end) }
+  claim if result { not titles.lists_real(text, candidate.word_end, lexicon) }
   claim never panics
   claim terminates
 
   Candidate { word_end, mark, end, next_start } = candidate
-  if lexicon.has_real_title(text, word_end) { return false }
+  if titles.is_real(text, word_end, lexicon) { return false }
   if chars.breaks_paragraph(text[end..next_start], lexicon.lines) { return true }
 
   next_word = chars.skip_marks(text, next_start)
@@ -175,7 +130,7 @@ fn is_attribution(text: Str, from: Size, lexicon: Lexicon) -> Bool {
     end = chars.skip(text, at, char => chars.is_in_word(char) or char is '.' | '-' | '\'' | '’')
     is_name = text[end - 1] != '.'
       or chars.is_initial(text, end - 1)
-      or lexicon.has_real_title(text, end - 1)
+      or titles.is_real(text, end - 1, lexicon)
     if not is_name or not chars.at(text, end).is_space() { return false }
     at = chars.skip_spaces(text, end)
   }

@@ -3,8 +3,8 @@
 import ../sentence { Sentence }
 import ./chars { Lines }
 import ./closing_marks { StopSearch }
-import ./endings { ends_in_title }
 import ./lexicon { Lexicon }
+import ./titles { ends_in_title }
 
 // An offset at which no sentence can end, as one made for an earlier update may be.
 pub data BadEnding { offset: Int, story_size: Size }
@@ -176,7 +176,7 @@ pub fn tie_titles(edit sentences: List<Sentence>, text: Str, lexicon: Lexicon) {
     reached = chars.skip_back(text, cut.end, searched_to, char => not chars.is_in_word(char))
     if reached > searched_to { word_end = reached }
     searched_to = cut.end
-    if lexicon.has_real_title(text, word_end) { cut.tie = :title }
+    if titles.is_real(text, word_end, lexicon) { cut.tie = :title }
   }
 }
 

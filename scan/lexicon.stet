@@ -71,24 +71,6 @@ pub spec fn Lexicon.lists(self, kind: Kind, text: Str, anchor: Int) -> Bool {
     and any listing in @all() { listing.kind == kind and listing.matches(text, anchor) }
 }
 
-// What `has_real_title` answers.
-pub spec fn Lexicon.lists_real_title(self, text: Str, anchor: Int) -> Bool {
-  opaque
-
-  require text.size <= Size.max_items()
-
-  text.is_boundary(anchor) and any listing in @all() {
-    listing.kind is :title and @spells_real_title(listing.before, text, anchor)
-  }
-}
-
-pub spec fn Lexicon.spells_real_title(self, title: Str, text: Str, end: Int) -> Bool {
-  require text.size <= Size.max_items()
-
-  matching.spells_title(title, text, end)
-    and (titles.joint_before(title, text, end) is not some(joint) or @lists(:title, text, joint))
-}
-
 pub fn Lexicon.new(style: Style) -> Lexicon fails BadEntry {
   claim if succeeds {
     every word: Text { result.knows(:title, word) == is_among(style.titles, word) }
@@ -240,18 +222,34 @@ inline fn Entry.listing(self, spellings: Str) -> Listing {
   }
 }
 
-// Whether an entry of this kind has its anchor at this offset of the text.
+// Whether an entry of this kind has its anchor at this offset of the text. A title's spelling isn't
+// enough to make it one, so ask `titles.is_real` about those.
 pub inline fn Lexicon.has(self, kind: Kind, text: Str, anchor: Size) -> Bool {
-  proved require text.is_boundary(anchor)
+  proved require kind is not :title and text.is_boundary(anchor)
   claim result == @lists(kind, text, anchor)
   claim never panics
   claim terminates
 
-  proof {
-    unfold @lists(kind, text, anchor)
-    unfold @all()
+  proof unfold @lists(kind, text, anchor)
+  @has_where(kind, text, anchor, _ => true)
+}
+
+// Whether an entry of this kind has its anchor there, and starts at an offset that passes the test.
+pub inline fn Lexicon.has_where(
+  self,
+  kind: Kind,
+  text: Str,
+  anchor: Size,
+  may_start_at: fn(Size) -> Bool,
+) -> Bool {
+  proved require text.is_boundary(anchor)
+  claim result == any listing in @all() {
+    listing.kind == kind
+      and listing.match_start(text, anchor) is some(start)
+      and may_start_at(start)
   }
 
+  proof unfold @all()
   prove every listing in @all() {
     if listing.matches(text, anchor) {
       key_of(listing) == word_key(text, anchor)
@@ -264,73 +262,43 @@ pub inline fn Lexicon.has(self, kind: Kind, text: Str, anchor: Size) -> Bool {
   key = word_key(text, anchor)
 
   // An exception that starts with its stop has the key 0, whatever word it follows.
-  @has_under(key, kind, text, anchor)
-    or (kind is :exception and key != 0 and @has_under(0, kind, text, anchor))
+  (@may_have(key, kind) and @entries_have(key, kind, text, anchor, may_start_at))
+    or (kind is :exception
+      and key != 0
+      and @may_have(0, kind)
+      and @entries_have(0, kind, text, anchor, may_start_at))
 }
 
-// Whether a title ends at this offset, and counts as one. The Gov of Lt.Gov. does, but that of
-// WEATHER.GOV is only an abbreviation.
-pub inline fn Lexicon.has_real_title(self, text: Str, anchor: Size) -> Bool {
-  proved require text.is_boundary(anchor)
-  claim result == @lists_real_title(text, anchor)
-  claim never panics
-  claim terminates
+inline fn Lexicon.may_have(self, key: u64, kind: Kind) -> Bool {
+  (@kinds[filter_slot(key)] & bit_of(kind)) != 0
+}
 
-  proof unfold @all()
-  prove every listing in @all() {
-    if listing.kind is :title and matching.spells_title(listing.before, text, anchor) {
-      key_of(listing) == word_key(text, anchor)
+fn Lexicon.entries_have(
+  self,
+  key: u64,
+  kind: Kind,
+  text: Str,
+  anchor: Size,
+  may_start_at: fn(Size) -> Bool,
+) -> Bool {
+  proved require text.is_boundary(anchor)
+  claim result
+    == (@ranges.get(key) is some((first, end)) and any index in first..end {
+      @entries[index].kind == kind
+        and @entries[index].listing(@spellings).match_start(text, anchor) is some(start)
+        and may_start_at(start)
+    })
+
+  (first, end) = @ranges.get(key) else return false
+  for entry in @entries[first..end] {
+    if entry.kind == kind
+        and entry.listing(@spellings).match_start(text, anchor) is some(start)
+        and may_start_at(start) {
+      return true
     }
-  } by {
-    match_has_key(listing, text, anchor)
   }
 
-  key = word_key(text, anchor)
-  (@kinds[filter_slot(key)] & bit_of(Kind.title)) != 0
-    and @entries_have_real_title(key, text, anchor)
-}
-
-fn Lexicon.entries_have_real_title(self, key: u64, text: Str, anchor: Size) -> Bool {
-  proved require text.is_boundary(anchor)
-  claim result
-    == (@ranges.get(key) is some((first, end)) and any index in first..end {
-      listing = @entries[index].listing(@spellings)
-      listing.kind is :title and @spells_real_title(listing.before, text, anchor)
-    })
-
-  (first, end) = @ranges.get(key) else return false
-  @entries[first..end].any(entry => @is_real_title(entry.listing(@spellings), text, anchor))
-}
-
-inline fn Lexicon.is_real_title(self, listing: Listing, text: Str, anchor: Size) -> Bool {
-  proved require text.is_boundary(anchor)
-  claim if listing.is_valid() {
-    result == (listing.kind is :title and @spells_real_title(listing.before, text, anchor))
-  }
-
-  listing.kind is :title
-    and titles.match_before(text, anchor, listing.before) is some(start)
-    and listing.fits_at(text, start, anchor)
-    and (not titles.is_joined(text, start) or @has(:title, text, start - 1))
-}
-
-inline fn Lexicon.has_under(self, key: u64, kind: Kind, text: Str, anchor: Size) -> Bool {
-  proved require text.is_boundary(anchor)
-
-  (@kinds[filter_slot(key)] & bit_of(kind)) != 0 and @entries_have(key, kind, text, anchor)
-}
-
-fn Lexicon.entries_have(self, key: u64, kind: Kind, text: Str, anchor: Size) -> Bool {
-  proved require text.is_boundary(anchor)
-  claim result
-    == (@ranges.get(key) is some((first, end)) and any index in first..end {
-      @entries[index].kind == kind and @entries[index].listing(@spellings).matches(text, anchor)
-    })
-
-  (first, end) = @ranges.get(key) else return false
-  @entries[first..end].any(
-    entry => entry.kind == kind and entry.listing(@spellings).matches(text, anchor)
-  )
+  false
 }
 
 // Packs the ASCII letters and digits that end at an offset, at most eight, in lowercase. It tests

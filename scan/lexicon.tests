@@ -1,6 +1,9 @@
-// In these samples, # is the anchor.
+// In these samples, # is the anchor. A title counts whatever it's joined to.
 fn has(style: Style, kind: Kind, sample: Str) -> Bool {
-  Lexicon.new(style).has(kind, sample.replace("#", ""), sample.bytes.find_or_end('#'))
+  (lexicon, text, anchor) =
+    (Lexicon.new(style), sample.replace("#", ""), sample.bytes.find_or_end('#'))
+  if kind is :title { return lexicon.has_where(kind, text, anchor, _ => true) }
+  lexicon.has(kind, text, anchor)
 }
 
 test "an entry matches a whole word, and needs a capital if it has one" {

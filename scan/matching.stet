@@ -36,13 +36,8 @@ pub spec fn is_spelled(word: Str, text: Str, end: Int) -> Bool {
     and is_whole(word, text, start, end)
 }
 
-// The same for a title, which has more spellings.
-pub spec fn spells_title(title: Str, text: Str, end: Int) -> Bool {
-  titles.start_of(title, title.size, text, end) is some(start) and is_whole(title, text, start, end)
-}
-
 // Whether text[start..end] isn't part of a longer word, and starts with a capital if the word does.
-spec fn is_whole(word: Str, text: Str, start: Int, end: Int) -> Bool {
+pub spec fn is_whole(word: Str, text: Str, start: Int, end: Int) -> Bool {
   (chars.is_capital(chars.holding(text, start)) or not chars.is_capital(chars.holding(word, 0)))
     and not splits_word(text, start)
     and not splits_word(text, end)
@@ -53,50 +48,56 @@ pub spec fn splits_word(text: Str, offset: Int) -> Bool {
     and chars.is_in_word(chars.holding(text, offset))
 }
 
-pub inline fn Listing.matches(self, text: Str, anchor: Size) -> Bool {
+pub spec fn Listing.matches(self, text: Str, anchor: Size) -> Bool {
+  require text.size <= Size.max_items()
+  require text.is_boundary(anchor)
+
+  @match_start(text, anchor) is not none
+}
+
+// Returns where the entry starts in the text, if it matches with its anchor at this offset.
+pub inline fn Listing.match_start(self, text: Str, anchor: Size) -> Size? {
   proved require text.is_boundary(anchor)
   claim if @is_valid() and @kind is not :exception {
-    result
+    (result is not none)
       == if @from_title {
-        spells_title(@before, text, anchor)
+        titles.spells_title(@before, text, anchor)
       } else {
         is_spelled(@before, text, anchor)
       }
   }
 
-  claim if result and not @before.is_empty() { words.ends_like(text, anchor, @before) }
-  claim if result and not @after.is_empty() and @after[0] != ' ' {
+  claim if result is some(start) {
+    text.is_boundary(start)
+      and (not @from_title or start == titles.start_of(@before, @before.size, text, anchor))
+  }
+
+  claim if result is not none and not @before.is_empty() { words.ends_like(text, anchor, @before) }
+  claim if result is not none and not @after.is_empty() and @after[0] != ' ' {
     text.get(anchor)?.lower_ascii() == @after[0].lower_ascii()
   }
 
-  claim if result and @after.size > 1 and @after[0] != ' ' and @after[1] != ' ' {
+  claim if result is not none and @after.size > 1 and @after[0] != ' ' and @after[1] != ' ' {
     text.get(anchor + 1)?.lower_ascii() == @after[1].lower_ascii()
   }
 
   claim never panics
   claim terminates
 
-  end = match_after(text, anchor, @after) else return false
+  end = try match_after(text, anchor, @after)
   found = if @from_title {
     titles.match_before(text, anchor, @before)
   } else {
     match_before(text, anchor, @before)
   }
 
-  start = found else return false
+  start = try found
   proof if @from_title and not @before.is_empty() and not splits_word(text, start) {
     titles.match_ends_alike(@before, @before.size, text, anchor, start)
   }
 
-  @fits_at(text, start, end)
-}
-
-// Whether text[start..end] has any capital that it needs, and isn't part of a longer word.
-pub inline fn Listing.fits_at(self, text: Str, start: Size, end: Size) -> Bool {
-  proved require text.is_boundary(start) and text.is_boundary(end)
-
-  if @needs_capital and not chars.is_capital(chars.at(text, start)) { return false }
-  not is_inside_word(text, start) and not is_inside_word(text, end)
+  if @needs_capital and not chars.is_capital(chars.at(text, start)) { return none }
+  if is_inside_word(text, start) or is_inside_word(text, end) { none } else { start }
 }
 
 inline fn is_inside_word(text: Str, offset: Size) -> Bool {

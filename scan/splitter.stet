@@ -5,10 +5,11 @@ part proofs/splitter
 import ../sentence { Sentence }
 import ./chars
 import ./closing_marks
-import ./endings { Candidate, candidate_at, ended_by, ends_after, ends_in_title, start_after }
+import ./endings { Candidate, candidate_at, ended_by, ends_after, start_after }
 import ./glance { Glance, Judged }
 import ./lexicon { Lexicon }
 import ./marks { Batch, Sort }
+import ./titles { ends_in_title }
 
 // A story's sentences so far.
 pub type Splitter {
@@ -121,7 +122,7 @@ pub fn Splitter.finish(take self, lexicon: Lexicon) -> List<Sentence> {
     end = chars.skip_spaces_back(@text, @text.size)
     last_word_end = chars.last_word_end(@text, end)
     @end_sentence(end, @text.size)
-    if lexicon.has_real_title(@text, last_word_end) { @found[@found.size - 1].tie = :title }
+    if titles.is_real(@text, last_word_end, lexicon) { @found[@found.size - 1].tie = :title }
   }
 
   take @found

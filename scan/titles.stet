@@ -1,21 +1,50 @@
-// Matches a title a character at a time, since its capitals and apostrophes needn't have the size
-// of those that were listed.
+// The rule for titles. A word is a real title if it's a spelling of a listed one, and isn't just
+// the end of an address or a brand. So the Gov of Lt.Gov. is real, but that of WEATHER.GOV is only
+// an abbreviation.
 
-part proofs/titles
+part title_claims, proofs/titles
 
 import unicode
 import ./chars
+import ./lexicon { Lexicon }
+import ./matching
 import ./words
 
-// Where title[..size] starts, if it ends at this offset of the text.
-pub spec fn start_of(title: Str, size: Int, text: Str, end: Int) -> Int? {
-  if size <= 0 { return end }
-  (listed, written) = (chars.holding(title, size - 1), chars.holding(text, end - 1))
-  if end <= 0 or not are_alike(listed, written) { return none }
-  start_of(title, size - listed.utf8_size(), text, end - written.utf8_size())
+// Whether a real title ends at this offset.
+pub inline fn is_real(text: Str, end: Size, lexicon: Lexicon) -> Bool {
+  proved require text.is_boundary(end)
+  claim result == lists_real(text, end, lexicon)
+  claim never panics
+  claim terminates
+
+  lexicon.has_where(
+    :title,
+    text,
+    end,
+    start => not is_joined(text, start) or is_listed(text, start - 1, lexicon),
+  )
 }
 
-// Returns where the title starts, if it ends at the anchor.
+// Whether a spelling of a listed title ends at this offset, whatever it's joined to.
+fn is_listed(text: Str, end: Size, lexicon: Lexicon) -> Bool {
+  proved require text.is_boundary(end)
+  claim result == lexicon.lists(:title, text, end)
+
+  lexicon.has_where(:title, text, end, _ => true)
+}
+
+// Whether a period or & alone joins a word to the one before it, as in WEATHER.GOV and M&Ms. An
+// initial's period doesn't count.
+pub inline fn is_joined(text: Str, start: Size) -> Bool {
+  proved require text.is_boundary(start)
+
+  text.get(start - 1) is some('.' | '&')
+    and chars.is_in_word(chars.before(text, start - 1))
+    and not (text[start - 1] == '.' and chars.is_initial(text, start - 1))
+}
+
+// Returns where the title starts, if it ends at the anchor. It goes a character at a time, since
+// the copy's capitals and apostrophes needn't have the size of those that were listed.
 pub fn match_before(text: Str, anchor: Size, title: Str) -> Size? {
   proved require text.is_boundary(anchor)
   claim result == start_of(title, title.size, text, anchor)
@@ -46,24 +75,6 @@ inline fn are_alike(listed: Char, written: Char) -> Bool {
   }
 
   unicode.fold_char(listed) == unicode.fold_char(written)
-}
-
-// Whether a period or & alone joins a word to the one before it, as in WEATHER.GOV and M&Ms. An
-// initial's period doesn't count.
-pub inline fn is_joined(text: Str, start: Size) -> Bool {
-  proved require text.is_boundary(start)
-
-  text.get(start - 1) is some('.' | '&')
-    and chars.is_in_word(chars.before(text, start - 1))
-    and not (text[start - 1] == '.' and chars.is_initial(text, start - 1))
-}
-
-// If the title that ends at this offset is joined to a word, this is where that word ends.
-pub spec fn joint_before(title: Str, text: Str, end: Int) -> Int? {
-  require text.size <= Size.max_items()
-
-  start = try start_of(title, title.size, text, end)
-  if text.is_boundary(start) and is_joined(text, start) { start - 1 } else { none }
 }
 
 // The title in capitals, if that may have other letters, as ß has SS.

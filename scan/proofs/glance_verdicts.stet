@@ -181,7 +181,7 @@ spec fn Sense.is_listed(self, lexicon: Lexicon, text: Str, period: Int) -> Bool 
 
   self is :doubtful
     or (self is :title
-      and (edge_at(text, period) is :period or lexicon.lists_real_title(text, period)))
+      and (edge_at(text, period) is :period or titles.lists_real(text, period, lexicon)))
     or (self is :abbreviation and lexicon.lists(:abbreviation, text, period))
 }
 
@@ -276,7 +276,7 @@ proof fn invents_no_entry(lexicon: Lexicon, text: Str, period: Size, key: u64) {
     unfold sense_from(listing, Int.wrap(key))
     if sense is :title | :abbreviation { sense_gives_match(listing, text, period, key) }
     if sense is :title and edge_at(text, period) is not :period {
-      prove lexicon.spells_real_title(listing.before, text, period)
+      prove titles.spells_real(listing.before, text, period, lexicon)
     }
   }
 }

@@ -1,4 +1,5 @@
-// Why a title can be looked up by its last ASCII letters and digits, as other entries are.
+// Why a title can be looked up by its last ASCII letters and digits, as other entries are, and
+// why the lookup finds just the desk's titles.
 
 part of titles
 
@@ -28,4 +29,25 @@ pub proof fn ascii_matches(title: Str, size: Int, text: Str, end: Int) {
   claim start_of(title, size, text, end) == end - size
 
   if size > 0 { ascii_matches(title, size - 1, text, end - 1) }
+}
+
+pub proof fn finds_every_title(text: Str, lexicon: Lexicon, end: Size) {
+  require text.size <= Size.max_items()
+  claim ends_in_title(text, end, lexicon) == any title: Text {
+    lexicon.knows(:title, title)
+      and has_last_word(text, end, title)
+      and (last_joint(text, end, title) is not some(joint) or any first: Text {
+        lexicon.knows(:title, first) and spells_title(first, text, joint)
+      })
+  }
+
+  if text.is_boundary(end) {
+    prove every title: Text {
+      if last_joint(text, end, title) is some(joint) {
+        lexicon.lists(:title, text, joint) == any first: Text {
+          lexicon.knows(:title, first) and spells_title(first, text, joint)
+        }
+      }
+    }
+  }
 }
