@@ -75,7 +75,7 @@ proof fn needs_no_neighbor(layout: Layout, index: Int, tied: [Sentence]) {
 
   spec quote = layout.quotations[index]
 
-  require is_mid_sentence(layout.text, quote)
+  require is_safe_to_skip(layout.text, quote)
 
   claim layout.is_attributed(index, tied)
 
@@ -87,7 +87,7 @@ proof fn needs_no_neighbor(layout: Layout, index: Int, tied: [Sentence]) {
 
 proof fn goes_on(text: Str, quote: Span, cut: Sentence) {
   require text.size <= Size.max_items()
-  require is_quotation(text, quote), is_mid_sentence(text, quote)
+  require is_quotation(text, quote), is_safe_to_skip(text, quote)
   require cut.is_inside(text), chars.are_spaces(text, cut.end, cut.next_start)
   claim quote.end + 1 < cut.end or cut.next_start < quote.end
 

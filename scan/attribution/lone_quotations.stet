@@ -1,0 +1,143 @@
+// The rule for lone quotations. One that has no attribution in its own sentences keeps the neighbor
+// that's likeliest to say who spoke, as in `"We will rebuild." The mayor said so twice.`
+
+part of attribution
+
+// Whether none of the passage's own words follow its last quotation, or introduce it. One that's
+// never closed can't go out, so it needs no attribution.
+inline fn Scan.stands_alone(self, passage: Passage) -> Bool {
+  proved require @has(passage) and passage.quotes_end > 0
+  spec span = @quotations[passage.quotes_end - 1]
+  spec is_first = chars.has_no_word(@text, @start(passage), span.start)
+  spec is_last = span.end <= @text.size and chars.has_no_word(@text, span.end, @end(passage))
+  spec follows_another = follows_quotation(@text, @quotations, span.start)
+  claim if result {
+    is_last and (is_first or follows_another or is_set_off(@text, span.start))
+  } else {
+    not (is_first and is_last)
+  }
+
+  if not @ends_with_quotation(passage) { return false }
+
+  // Quoted words introduce nothing, so in `"Shame," "Resign."` it looks before both.
+  var word_end = @quotations[passage.quotes_end - 1].end
+  for done, quote in reverse @quotations[..passage.quotes_end] {
+    invariant if done == passage.quotes_end {
+      word_end == span.end
+    } else {
+      not is_first
+        and word_end <= span.start
+        and (follows_another or chars.has_no_word(@text, word_end, span.start))
+    }
+
+    if quote.end < word_end { break }
+    if quote.start >= word_end { continue }
+    word_end =
+      chars.skip_back(@text, quote.start, @start(passage), char => not chars.is_in_word(char))
+    if word_end <= @start(passage) { return true }
+
+    // The words before it may be a dateline, a headline, or a sentence that ends like "the U.S."
+    starts_paragraph = chars.has_any(@text, word_end, quote.start, char => char == '\n')
+      and chars.next_paragraph(@text[..quote.end], word_end, @lexicon.lines) <= quote.start
+    if starts_paragraph
+        and not chars.has_any(@text, word_end, quote.start, char => char is ':' | ',') {
+      return true
+    }
+
+    if starts_paragraph
+        or chars.has_any(@text, word_end, quote.start, char => chars.is_dash(char) or char == '.') {
+      return not @has_speech_verb(passage, @last_paragraph_start(passage, word_end), @end(passage))
+    }
+  }
+
+  false
+}
+
+// A paragraph that has only quotations also needs a neighbor of its own.
+inline fn Scan.ties_for_lone_quotation(self, quote: Passage) -> Sides {
+  proved require @has(quote)
+  claim @layout().are_right_sides(result, quote.first, quote.last)
+
+  sides = @choose_neighbors(quote)
+  paragraph = @quoted_paragraph(quote) else return sides
+  outer = @choose_neighbors(paragraph)
+  Sides {
+    before: sides.before or (outer.before and paragraph.first == quote.first),
+    after: sides.after or (outer.after and paragraph.last == quote.last),
+  }
+}
+
+// If this passage is at one end of a paragraph of several, and they all stand alone, returns them
+// as one.
+fn Scan.quoted_paragraph(self, quote: Passage) -> Passage? {
+  proved require @has(quote)
+  claim if result is some(paragraph) { @has(paragraph) }
+  claim terminates
+
+  if @near_sides(quote).before == @near_sides(quote).after { return none }
+  var run = quote
+  while @near_sides(run).before {
+    decreases run.first
+
+    previous = @passage_to(run.first - 1, run.first_quote)
+    if previous.first_quote == previous.quotes_end or not @stands_alone(previous) { return none }
+    (run.first, run.first_quote) = (previous.first, previous.first_quote)
+  }
+
+  while @near_sides(run).after {
+    decreases @sentences.size - run.last
+
+    next = @passage_from(run.last + 1, run.quotes_end)
+    if next.first_quote == next.quotes_end or not @stands_alone(next) { return none }
+    (run.last, run.quotes_end) = (next.last, next.quotes_end)
+  }
+
+  run
+}
+
+// Prefers a neighbor in the quotation's own paragraph, and then one with a speech verb. If that
+// doesn't settle it, both are kept.
+inline fn Scan.choose_neighbors(self, quote: Passage) -> Sides {
+  proved require @has(quote)
+  claim @layout().are_right_sides(result, quote.first, quote.last)
+
+  exists = Sides { before: quote.first > 0, after: quote.last < @sentences.size - 1 }
+  if not (exists.before and exists.after) { return exists }
+  near = @near_sides(quote)
+  if near.before != near.after { return near }
+
+  previous = @passage_to(quote.first - 1, quote.first_quote)
+  next = @passage_from(quote.last + 1, quote.quotes_end)
+  speaks = Sides {
+    before: @has_speech_verb(previous, @start(previous), @end(previous)),
+    after: @has_speech_verb(next, @start(next), @end(next)),
+  }
+
+  if speaks.before == speaks.after { return Sides { before: true, after: true } }
+
+  // In `"Why?" Lee mused.`, the sentence goes on whether or not its verb is listed. And a
+  // headline's verb is no reason to let go of what follows.
+  Sides {
+    before: speaks.before,
+    after: speaks.after
+      or (near.after and @is_question_or_cry(quote))
+      or not @has_speech_verb(
+        previous,
+        @last_paragraph_start(previous, @end(previous)),
+        @end(previous),
+      )
+      or @is_split_at_title(next),
+  }
+}
+
+fn Scan.is_question_or_cry(self, passage: Passage) -> Bool {
+  proved require @has(passage)
+
+  end = chars.skip_back(
+    @text,
+    @end(passage),
+    @start(passage),
+    char => chars.is_closer(char) or char.is_space(),
+  )
+  chars.before(@text, end) is '?' | '!'
+}
