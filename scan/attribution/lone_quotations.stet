@@ -18,42 +18,69 @@ inline fn Scan.stands_alone(self, passage: Passage) -> Bool {
   }
 
   if not @ends_with_quotation(passage) { return false }
+  match @lead_to_row(passage) {
+    :nothing | :headline => true
+    :set_off(word_end) =>
+      not @has_speech_verb(passage, @last_paragraph_start(passage, word_end), @end(passage))
+    :running_words(_) => false
+  }
+}
 
-  // Quoted words introduce nothing, so in `"Shame," "Resign."` it looks before both.
-  var word_end = @quotations[passage.quotes_end - 1].end
+// The words that come before a quotation in its passage. An offset is where they end.
+type Lead =
+  | nothing
+  // They're in an earlier paragraph, and no colon or comma leads on from them.
+  | headline
+  // A dash, a period or a new paragraph sets them off. They may be a dateline, or a sentence that
+  // ends like "the U.S.", so they only introduce the quotation if they have a speech verb.
+  | set_off(Size)
+  // They run straight into it.
+  | running_words(Size)
+
+// Quoted words introduce nothing, so in a row like `"Shame," "Resign."` this looks before both.
+inline fn Scan.lead_to_row(self, passage: Passage) -> Lead {
+  proved require @has(passage) and passage.quotes_end > 0 and @ends_with_quotation(passage)
+
+  last = @quotations[passage.quotes_end - 1]
+  var word_end = last.end
   for done, quote in reverse @quotations[..passage.quotes_end] {
     invariant if done == passage.quotes_end {
-      word_end == span.end
+      word_end == last.end
     } else {
-      not is_first
-        and word_end <= span.start
-        and (follows_another or chars.has_no_word(@text, word_end, span.start))
+      not chars.has_no_word(@text, @start(passage), last.start)
+        and 0 <= word_end <= last.start
+        and (follows_quotation(@text, @quotations, last.start)
+          or chars.has_no_word(@text, word_end, last.start))
     }
 
     if quote.end < word_end { break }
     if quote.start >= word_end { continue }
-    word_end =
-      chars.skip_back(@text, quote.start, @start(passage), char => not chars.is_in_word(char))
-    if word_end <= @start(passage) { return true }
-
-    // The words before it may be a dateline, a headline, or a sentence that ends like "the U.S."
-    starts_paragraph = chars.has_any(@text, word_end, quote.start, char => char == '\n')
-      and chars.next_paragraph(@text[..quote.end], word_end, @lexicon.lines) <= quote.start
-    if starts_paragraph
-        and not chars.has_any(@text, word_end, quote.start, char => char is ':' | ',') {
-      return true
-    }
-
-    if starts_paragraph
-        or chars.has_any(@text, word_end, quote.start, char => chars.is_dash(char) or char == '.') {
-      return not @has_speech_verb(passage, @last_paragraph_start(passage, word_end), @end(passage))
-    }
+    lead = @lead_to(passage, quote)
+    :running_words(end) = lead else return lead
+    word_end = end
   }
 
-  false
+  :running_words(word_end)
 }
 
-// A paragraph that has only quotations also needs a neighbor of its own.
+inline fn Scan.lead_to(self, passage: Passage, quote: Span) -> Lead {
+  word_end =
+    chars.skip_back(@text, quote.start, @start(passage), char => not chars.is_in_word(char))
+  if word_end <= @start(passage) { return :nothing }
+
+  starts_paragraph = chars.has_any(@text, word_end, quote.start, char => char == '\n')
+    and chars.next_paragraph(@text[..quote.end], word_end, @lexicon.lines) <= quote.start
+  if starts_paragraph {
+    leads_on = chars.has_any(@text, word_end, quote.start, char => char is ':' | ',')
+    return if leads_on { :set_off(word_end) } else { :headline }
+  }
+
+  is_apart = chars.has_any(@text, word_end, quote.start, char => chars.is_dash(char) or char == '.')
+  if is_apart { :set_off(word_end) } else { :running_words(word_end) }
+}
+
+// The sides on which a passage that stands alone keeps its neighbor. A paragraph that has only
+// quotations also needs a neighbor of its own.
 inline fn Scan.ties_for_lone_quotation(self, quote: Passage) -> Sides {
   proved require @has(quote)
   claim @layout().are_right_sides(result, quote.first, quote.last)
