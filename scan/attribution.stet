@@ -2,7 +2,7 @@
 // attribution/lone_quotations.stet and attribution/quoted_words.stet.
 
 part attribution/passages, attribution/lone_quotations, attribution/quoted_words
-part attribution/claims, proofs/attribution
+part attribution/split_titles, attribution/claims, proofs/attribution
 
 import ../sentence { Sentence, Span }
 import ./chars { Lines }

@@ -141,20 +141,22 @@ inline fn Scan.choose_neighbors(self, quote: Passage) -> Sides {
   }
 
   if speaks.before == speaks.after { return Sides { before: true, after: true } }
+  Sides { ..speaks, after: speaks.after or @may_still_attribute(previous, quote, next) }
+}
 
-  // In `"Why?" Lee mused.`, the sentence goes on whether or not its verb is listed. And a
-  // headline's verb is no reason to let go of what follows.
-  Sides {
-    before: speaks.before,
-    after: speaks.after
-      or (near.after and @is_question_or_cry(quote))
-      or not @has_speech_verb(
-        previous,
-        @last_paragraph_start(previous, @end(previous)),
-        @end(previous),
-      )
-      or @is_split_at_title(next),
-  }
+// Whether the next passage may say who spoke, though only the previous one has a speech verb.
+inline fn Scan.may_still_attribute(self, previous: Passage, quote: Passage, next: Passage) -> Bool {
+  proved require @has(previous) and @has(quote) and @has(next)
+
+  // In `"Why?" Lee mused.`, the sentence goes on whether or not its verb is listed.
+  if @near_sides(quote).after and @is_question_or_cry(quote) { return true }
+
+  // A verb that's only in a headline attributes nothing.
+  end = @end(previous)
+  if not @has_speech_verb(previous, @last_paragraph_start(previous, end), end) { return true }
+
+  // The next one's verb may be yet to come.
+  @is_split_at_title(next)
 }
 
 fn Scan.is_question_or_cry(self, passage: Passage) -> Bool {

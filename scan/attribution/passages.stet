@@ -124,14 +124,3 @@ fn Scan.has_speech_verb(self, passage: Passage, start: Size, end: Size) -> Bool 
 
   @verbs.are_in(@text, from, end, @lexicon)
 }
-
-// Whether an editor ended it after a title, as in `Dr. Lee said so.` Its verb may be yet to come.
-fn Scan.is_split_at_title(self, passage: Passage) -> Bool {
-  proved require @has(passage)
-  claim if result { ends_in_title(@text, @end(passage), @lexicon) }
-
-  if passage.last == @sentences.size - 1 { return false }
-  word_end =
-    chars.skip_back(@text, @end(passage), @start(passage), char => not chars.is_in_word(char))
-  word_end > @start(passage) and titles.is_real(@text, word_end, @lexicon)
-}

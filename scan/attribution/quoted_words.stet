@@ -27,25 +27,19 @@ fn Scan.speaks_next(self, passage: Passage) -> Bool {
   claim if result { @layout().may_need_next(passage.first, passage.last) }
   claim terminates
 
-  is_tied_anyway = @is_split_at_title(passage)
-  var next = passage, is_after_title = false
-  while @near_sides(next).after {
-    decreases @sentences.size - next.last
-    invariant (next == passage and not is_after_title)
-      or (next.last > passage.last
-        and @layout().may_need_next(passage.first, passage.last)
-        and not @layout().needs_next(passage.first, passage.last))
+  next = @passage_from(passage.last + 1, passage.quotes_end)
+  if @first_paragraph_speaks(next) { return true }
 
-    next = @passage_from(next.last + 1, next.quotes_end)
-    end = chars.next_paragraph(@text[..@end(next)], @start(next), @lexicon.lines)
-    if @has_speech_verb(next, @start(next), end) { return true }
-    if chars.has_any(@text, @start(next), end, char => chars.is_in_word(char)) {
-      is_after_title = @is_split_at_title(next)
-    }
+  // If this passage ends in a title too, it's tied anyway, so a long row of those isn't read again
+  // for each.
+  @is_split_at_title(next)
+    and not @is_split_at_title(passage)
+    and @first_paragraph_speaks(@rejoined(next))
+}
 
-    // One that ends in a title is tied anyway, so a long row of those isn't read again for each.
-    if end < @end(next) or not is_after_title or is_tied_anyway { break }
-  }
+inline fn Scan.first_paragraph_speaks(self, passage: Passage) -> Bool {
+  proved require @has(passage)
 
-  false
+  end = chars.next_paragraph(@text[..@end(passage)], @start(passage), @lexicon.lines)
+  @has_speech_verb(passage, @start(passage), end)
 }
