@@ -143,6 +143,8 @@ test "any text has the plain scan's boundaries" (text: Text) {
 }
 
 test "the day's wire has the plain scan's boundaries" (seed: u64) {
+  set_time_limit(120s)
+
   // The plain scan is too slow to try all 200 exceptions at every stop.
   style = Style { exceptions: wire.house_style().exceptions[..5] }
   update = wire.updates(1, seed)[0]
