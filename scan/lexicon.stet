@@ -117,8 +117,7 @@ fn Draft.add_word(edit self, kind: Kind, entry: Str, from_title: Bool = false) f
     }
   }
 
-  style_entries.check_word(entry)
-  word = bare(entry)
+  word = style_entries.read_word(entry)
   @add(kind, word, [word.size], from_title)
 }
 
@@ -231,7 +230,7 @@ pub inline fn Lexicon.has(self, kind: Kind, text: Str, anchor: Size) -> Bool {
   claim terminates
 
   proof unfold @lists(kind, text, anchor)
-  @has_where(kind, text, anchor, _ => true)
+  @has_where(kind, text, anchor, (_, _) => true)
 }
 
 // Whether an entry of this kind has its anchor there, and starts at an offset that passes the test.
@@ -240,13 +239,13 @@ pub inline fn Lexicon.has_where(
   kind: Kind,
   text: Str,
   anchor: Size,
-  may_start_at: fn(Size) -> Bool,
+  may_start_at: fn(Str, Size) -> Bool,
 ) -> Bool {
   proved require text.is_boundary(anchor)
   claim result == any listing in @all() {
     listing.kind == kind
       and listing.match_start(text, anchor) is some(start)
-      and may_start_at(start)
+      and may_start_at(text, start)
   }
 
   proof unfold @all()
@@ -279,26 +278,22 @@ fn Lexicon.entries_have(
   kind: Kind,
   text: Str,
   anchor: Size,
-  may_start_at: fn(Size) -> Bool,
+  may_start_at: fn(Str, Size) -> Bool,
 ) -> Bool {
   proved require text.is_boundary(anchor)
   claim result
     == (@ranges.get(key) is some((first, end)) and any index in first..end {
       @entries[index].kind == kind
         and @entries[index].listing(@spellings).match_start(text, anchor) is some(start)
-        and may_start_at(start)
+        and may_start_at(text, start)
     })
 
   (first, end) = @ranges.get(key) else return false
-  for entry in @entries[first..end] {
-    if entry.kind == kind
-        and entry.listing(@spellings).match_start(text, anchor) is some(start)
-        and may_start_at(start) {
-      return true
-    }
-  }
-
-  false
+  @entries[first..end].any(
+    entry => entry.kind == kind
+      and entry.listing(@spellings).match_start(text, anchor) is some(start)
+      and may_start_at(text, start)
+  )
 }
 
 // Packs the ASCII letters and digits that end at an offset, at most eight, in lowercase. It tests

@@ -18,8 +18,8 @@ pub fn elided(entry: Str) -> Str {
   entry.trim().trim_prefix("'").trim_prefix("‘").trim_prefix("’")
 }
 
-// Every entry but an exception has to be one word.
-pub fn check_word(entry: Str) fails BadEntry {
+// Returns the entry's word. Every entry but an exception has to be just one.
+pub fn read_word(entry: Str) -> Str fails BadEntry {
   word = bare(entry)
   if not chars.is_in_word(chars.before(word, word.size)) {
     fail BadEntry {
@@ -31,6 +31,8 @@ pub fn check_word(entry: Str) fails BadEntry {
   if chars.skip(word, 0, char => not char.is_space()) < word.size {
     fail BadEntry { entry, reason: "has a space, so list each of its words" }
   }
+
+  word
 }
 
 const has_inner_mark = "has a mark inside it, so it could never match"

@@ -17,12 +17,9 @@ pub inline fn is_real(text: Str, end: Size, lexicon: Lexicon) -> Bool {
   claim never panics
   claim terminates
 
-  lexicon.has_where(
-    :title,
-    text,
-    end,
-    start => not is_joined(text, start) or is_listed(text, start - 1, lexicon),
-  )
+  lexicon.has_where(:title, text, end, (story, start) => {
+    not is_joined(story, start) or is_listed(story, start - 1, lexicon)
+  })
 }
 
 // Whether a spelling of a listed title ends at this offset, whatever it's joined to.
@@ -30,7 +27,7 @@ fn is_listed(text: Str, end: Size, lexicon: Lexicon) -> Bool {
   proved require text.is_boundary(end)
   claim result == lexicon.lists(:title, text, end)
 
-  lexicon.has_where(:title, text, end, _ => true)
+  lexicon.has_where(:title, text, end, (_, _) => true)
 }
 
 // Whether a period or & alone joins a word to the one before it, as in WEATHER.GOV and M&Ms. An
