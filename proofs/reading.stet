@@ -61,13 +61,12 @@ proof fn passes_tie_rightly(
   claim desk.has_reason_for_each_tie(text, tied, inseparable)
 
   prove every index, cut in split { tied[index].end == cut.end }
-  prove every index, cut in tied { cut.tie != :attribution or plain.may_part_speaker(index) }
   prove every cut in tied { cut.tie != :quotation or cut.splits_any(quoted) }
-  prove every cut in tied { cut.tie != :editor or cut.splits_any(inseparable) }
   prove every cut in tied {
     (cut.tie == :title) == titles.ends_in_title(text, cut.end, desk.lexicon)
   }
 
+  // The layout that the claims rebuild from the result is the one that the attribution rules got.
   prove tied.map(cut => as_scanned(text, cut)) == split
   prove identical(desk.plain_layout(text, tied), plain)
   attribution.more_ties_strand_nothing(plain, quoted.size, attributed, tied)

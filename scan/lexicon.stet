@@ -229,7 +229,6 @@ pub inline fn Lexicon.has(self, kind: Kind, text: Str, anchor: Size) -> Bool {
   claim never panics
   claim terminates
 
-  proof unfold @lists(kind, text, anchor)
   @has_where(kind, text, anchor, (_, _) => true)
 }
 
