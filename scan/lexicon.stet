@@ -229,70 +229,83 @@ pub inline fn Lexicon.has(self, kind: Kind, text: Str, anchor: Size) -> Bool {
   claim never panics
   claim terminates
 
-  @has_where(kind, text, anchor, (_, _) => true)
-}
-
-// Whether an entry of this kind has its anchor there, and starts at an offset that passes the test.
-pub inline fn Lexicon.has_where(
-  self,
-  kind: Kind,
-  text: Str,
-  anchor: Size,
-  may_start_at: fn(Str, Size) -> Bool,
-) -> Bool {
-  proved require text.is_boundary(anchor)
-  claim result == any listing in @all() {
-    listing.kind == kind
-      and listing.match_start(text, anchor) is some(start)
-      and may_start_at(text, start)
-  }
-
-  proof unfold @all()
-  prove every listing in @all() {
-    if listing.matches(text, anchor) {
-      key_of(listing) == word_key(text, anchor)
-        or (listing.kind is :exception and key_of(listing) == 0)
-    }
-  } by {
-    match_has_key(listing, text, anchor)
+  proof {
+    unfold @all()
+    matches_have_key(self, text, anchor)
   }
 
   key = word_key(text, anchor)
 
   // An exception that starts with its stop has the key 0, whatever word it follows.
-  (@may_have(key, kind) and @entries_have(key, kind, text, anchor, may_start_at))
-    or (kind is :exception
-      and key != 0
-      and @may_have(0, kind)
-      and @entries_have(0, kind, text, anchor, may_start_at))
+  @has_under(key, kind, text, anchor)
+    or (kind is :exception and key != 0 and @has_under(0, kind, text, anchor))
+}
+
+// An entry that matches. `index` is its place in the lexicon, and `start` is an offset in the text.
+pub data Match { index: Size, start: Size }
+
+// Returns the first title, from this index on, whose spelling ends at this offset of the text.
+pub inline fn Lexicon.find_title(self, text: Str, end: Size, from: Size = 0) -> Match? {
+  proved require text.is_boundary(end)
+  claim if result is some(found) {
+    from <= found.index < min(@all().size, Size.max_items())
+      and @all()[found.index].kind is :title
+      and @all()[found.index].match_start(text, end) == found.start
+  }
+
+  claim every index, listing in @all() {
+    if index >= from and listing.kind is :title and listing.matches(text, end) {
+      result is some(found) and found.index <= index
+    }
+  }
+
+  claim never panics
+  claim terminates
+
+  proof {
+    unfold @all()
+    matches_have_key(self, text, end)
+  }
+
+  key = word_key(text, end)
+  if not @may_have(key, :title) { return none }
+  @find_under(key, :title, text, end, from)
+}
+
+inline fn Lexicon.has_under(self, key: u64, kind: Kind, text: Str, anchor: Size) -> Bool {
+  proved require text.is_boundary(anchor)
+
+  @may_have(key, kind) and @find_under(key, kind, text, anchor, 0) is not none
 }
 
 inline fn Lexicon.may_have(self, key: u64, kind: Kind) -> Bool {
   (@kinds[filter_slot(key)] & bit_of(kind)) != 0
 }
 
-fn Lexicon.entries_have(
-  self,
-  key: u64,
-  kind: Kind,
-  text: Str,
-  anchor: Size,
-  may_start_at: fn(Str, Size) -> Bool,
-) -> Bool {
+// Returns the first match, from this index on, among the entries that have this key.
+fn Lexicon.find_under(self, key: u64, kind: Kind, text: Str, anchor: Size, from: Size) -> Match? {
   proved require text.is_boundary(anchor)
-  claim result
-    == (@ranges.get(key) is some((first, end)) and any index in first..end {
-      @entries[index].kind == kind
-        and @entries[index].listing(@spellings).match_start(text, anchor) is some(start)
-        and may_start_at(text, start)
-    })
+  claim if result is some(found) {
+    from <= found.index < @entries.size
+      and @entries[found.index].kind == kind
+      and @entries[found.index].listing(@spellings).match_start(text, anchor) == found.start
+  }
 
-  (first, end) = @ranges.get(key) else return false
-  @entries[first..end].any(
-    entry => entry.kind == kind
-      and entry.listing(@spellings).match_start(text, anchor) is some(start)
-      and may_start_at(text, start)
-  )
+  claim if @ranges.get(key) is some((first, end)) {
+    every index in max(first, from)..(result?.index else end) {
+      @entries[index].kind != kind or not @entries[index].listing(@spellings).matches(text, anchor)
+    }
+  }
+
+  (first, end) = try @ranges.get(key)
+  for index in max(first, from)..end {
+    entry = @entries[index]
+    if entry.kind == kind and entry.listing(@spellings).match_start(text, anchor) is some(start) {
+      return Match { index, start }
+    }
+  }
+
+  none
 }
 
 // Packs the ASCII letters and digits that end at an offset, at most eight, in lowercase. It tests

@@ -2,7 +2,7 @@
 fn has(style: Style, kind: Kind, sample: Str) -> Bool {
   (lexicon, text, anchor) =
     (Lexicon.new(style), sample.replace("#", ""), sample.bytes.find_or_end('#'))
-  if kind is :title { return lexicon.has_where(kind, text, anchor, (_, _) => true) }
+  if kind is :title { return lexicon.find_title(text, anchor) is not none }
   lexicon.has(kind, text, anchor)
 }
 

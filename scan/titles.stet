@@ -6,7 +6,7 @@ part title_claims, proofs/titles
 
 import unicode
 import ./chars
-import ./lexicon { Lexicon }
+import ./lexicon { Lexicon, Match }
 import ./matching
 import ./words
 
@@ -17,17 +17,41 @@ pub inline fn is_real(text: Str, end: Size, lexicon: Lexicon) -> Bool {
   claim never panics
   claim terminates
 
-  lexicon.has_where(:title, text, end, (story, start) => {
-    not is_joined(story, start) or is_listed(story, start - 1, lexicon)
-  })
+  first = lexicon.find_title(text, end) else return false
+  any_is_real(text, end, first, lexicon)
 }
 
-// Whether a spelling of a listed title ends at this offset, whatever it's joined to.
-fn is_listed(text: Str, end: Size, lexicon: Lexicon) -> Bool {
-  proved require text.is_boundary(end)
-  claim result == lexicon.lists(:title, text, end)
+// Several titles may end at one offset, as Gov. and Dep.Gov. would if both were listed. Most words
+// match none, so this loop is kept out of line.
+fn any_is_real(text: Str, end: Size, first: Match, lexicon: Lexicon) -> Bool {
+  proved require text.is_boundary(end) and lexicon.find_title(text, end) == first
+  claim result == lists_real(text, end, lexicon)
+  claim terminates
 
-  lexicon.has_where(:title, text, end, (_, _) => true)
+  var found = first
+  while not may_start_at(text, found.start, lexicon) {
+    decreases lexicon.all().size - found.index
+    invariant found.index < min(lexicon.all().size, Size.max_items())
+      and lexicon.all()[found.index].kind is :title
+      and lexicon.all()[found.index].match_start(text, end) == found.start
+    invariant every index, listing in lexicon.all() {
+      if index < found.index and listing.kind is :title {
+        not spells_real(listing.before, text, end, lexicon)
+      }
+    }
+
+    found = lexicon.find_title(text, end, found.index + 1) else return false
+  }
+
+  true
+}
+
+// A real title isn't joined to a word, unless that's a listed title too.
+inline fn may_start_at(text: Str, start: Size, lexicon: Lexicon) -> Bool {
+  proved require text.is_boundary(start)
+  claim result == (not is_joined(text, start) or lexicon.lists(:title, text, start - 1))
+
+  not is_joined(text, start) or lexicon.find_title(text, start - 1) is not none
 }
 
 // Whether a period or & alone joins a word to the one before it, as in WEATHER.GOV and M&Ms. An

@@ -52,6 +52,13 @@ test "a story that ends in an address or a brand goes whole, unless that's a rea
   }
 }
 
+test "of two titles that end together, it's enough that one is real" {
+  listed: List<Text> = each(["Gov.", "Dep.Gov."], ["Dep.Gov.", "Gov."])
+  expect_cuts(["It fell.| He met the Dep.Gov.", "It fell.| See Weather.Gov.|"], Style {
+    titles: listed,
+  })
+}
+
 test "a title holds in capitals, and with the other apostrophe" {
   desk = Desk.new(Style { titles: ["Dña.", "Ass't."] })
   (lead, rest) = each(("IT FELL.", " DÑA. ANA RUIZ LEFT."), ("It fell.", " Ass’t. Chief Roe left."))

@@ -109,6 +109,9 @@ proof fn table_follows_rules(
   claim verdict is :unsure or (verdict is :ends) == endings.is_ending(text, candidate, lexicon)
 
   knows_list_numbers(lexicon, text, period)
+
+  // A program that imports the package needs this step. See slow/importer.sh.
+  prove lexicon.lists(:title, text, period) or not titles.lists_real(text, period, lexicon)
 }
 
 proof fn knows_list_numbers(lexicon: Lexicon, text: Str, period: Size) {

@@ -38,6 +38,19 @@ spec fn is_filed(
     and range.0 <= index < range.1
 }
 
+proof fn matches_have_key(lexicon: Lexicon, text: Str, anchor: Size) {
+  require text.size <= Size.max_items()
+  require text.is_boundary(anchor)
+  claim every listing in lexicon.all() {
+    if listing.matches(text, anchor) {
+      key_of(listing) == word_key(text, anchor)
+        or (listing.kind is :exception and key_of(listing) == 0)
+    }
+  } by {
+    match_has_key(listing, text, anchor)
+  }
+}
+
 proof fn match_has_key(listing: Listing, text: Str, anchor: Size) {
   require text.size <= Size.max_items()
   require text.is_boundary(anchor), listing.matches(text, anchor)
