@@ -1,5 +1,5 @@
-import wirecut { BrokenLimit, Desk, Outlet, Style, TooLong }
-import ./helpers { expect_cuts }
+import wirecut { BadEnding, BrokenLimit, Desk, Outlet, Style, TooLong }
+import ./helpers { expect_cuts, ties }
 
 test "sentences that share a quotation are tied, whatever its marks" {
   (open, close) = each(("\"", "\""), ("“", "”"), ("'", "'"), ("‘", "’"), ("«", "»"), ("“", "\""))
@@ -325,4 +325,24 @@ test "what README.md tells an editor to do about a limit keeps the story whole" 
     "“He sang one song. “Yesterday”\nwas it. We cried.\n\n“We left,” Lee said.|",
     "“He sang one song.\n‘Yesterday’ was it. We cried.\n\n“We left,” Lee said.|",
   ])
+}
+
+test "a mark that README.md says may open no quotation does once an editor has mended it" {
+  (missed, mended, close) = each(
+    ("OSLO (AP)—\"...We ran.| We hid.|\n\n\"", "OSLO (AP)— \"...We ran. We hid.\n\n\"", "\""),
+    ("OSLO (AP)—\"...We ran.| We hid.|\n\n“", "OSLO (AP)—“...We ran. We hid.\n\n“", "”"),
+    ("‘10s of thousands fled.| We ran.|\n\n‘", "‘Tens of thousands fled. We ran.\n\n‘", "’"),
+    ("Lee said: `We ran.| We hid.|\n\n`", "Lee said: ‘We ran. We hid.\n\n‘", "'"),
+  )
+
+  expect_cuts(["{missed}We left,{close} Lee said.|", "{mended}We left,{close} Lee said.|"])
+}
+
+test "a quotation that breaks off at a dash only ends a sentence if it has a stop" {
+  expect_cuts([
+    "Lee said: \"We were going to—\"\n\nPolice came.|",
+    "Lee said: \"We were going to—{each(".", "…")}\"|\n\nPolice came.|",
+  ])
+
+  expect ties("Lee said: \"We were going to—\"^\n\nPolice came.") fails BadEnding { .. }
 }
