@@ -1,7 +1,18 @@
 # wirecut
-Finds the true sentence endings in English news copy, and trims a story to each outlet's limit without stranding a quotation or its attribution. It can also make each outlet's finished message, or say why nothing can go.
+A news desk sends each story to outlets that have different length limits. wirecut is a Stet package that shortens an English story to fit each of them. It cuts only at the end of a sentence, and avoids a cut that would split a quotation, drop its speaker or stop after a title such as Dr. It can also make each outlet's finished message, or say why nothing can go.
 
-Add it to a Stet program with `stet add PATH/TO/wirecut news/wirecut`.
+## Getting started
+Make a program, and add the package to it.
+
+```sh
+stet new desk tool empty
+cd desk
+stet add PATH/TO/wirecut news/wirecut
+```
+
+The first `stet add` and the first build can take minutes, since Stet proves much of the package again. `stet add` also warns of one loop that may not end. That loop is in Stet's own `unicode` library, and the warning is expected.
+
+Put this in src/main.stet, and run it with `stet run`.
 
 ```stet
 import news/wirecut { Desk }
@@ -21,15 +32,25 @@ Dr. Lee shut the bridge.
 Dr. Lee shut the bridge. "It's unsafe. Stay off," she said.
 ```
 
+A `Desk` holds your word lists, so make one and keep it. Read each story once, and then trim it for as many limits as you like. What you get is an *opening*, which is the start of the story up to the end of some sentence.
+
+A sentence has a *tie* if the story can't be cut after it. Above, `"It's unsafe.` is tied, because its quotation goes on. An editor can also mark the top of a story as its *essential part*. An opening is *acceptable* if its last sentence has no tie, and it has all of that part.
+
+## The calls
 | Call | What it does |
 |-|-|
 | `Desk.new(style)` | Prepares a desk's word lists, or the standard ones if you leave `style` out. Fails with `BadEntry` if an entry could never match, as the opener "Don't" couldn't. |
-| `desk.read(text, inseparable, essential_end, endings)` | Scans a story once. `inseparable` is an optional list of byte `Span`s, and the sentences that one touches go out together or not at all. Fails with `BadSpan` if one isn't inside the text. `essential_end` is a byte offset, 0 by default, and nothing goes out without every character that starts before it, other than white space. Fails with `BadEssentialEnd` if it's below 0 or above the text's size. `endings` is an optional list of byte offsets where a sentence also ends. See Missed endings, below. |
-| `story.trim(limit)` | Returns the longest acceptable opening, or none. An opening is acceptable if its last sentence has no tie, and it has the essential part. |
+| `desk.read(text, inseparable, essential_end, endings)` | Finds a story's sentences and their ties. Only `text` is required. |
+| `story.trim(limit)` | Returns the longest acceptable opening that fits the limit, or none. |
 | `story.trim_each(limits)` | Does the same for each limit. |
 | `story.send(outlet)` | Returns `:sent(message)` or `:unsent(reason)`. See Outlets, below. |
 | `story.send_each(outlets)` | Does the same for each outlet, in order. |
 | `story.sentences` | Each sentence's `start` and `end` in bytes. Its `tie` says why the story can't be cut after it: `:quotation`, `:attribution`, `:editor` or `:title`. |
+
+The optional arguments of `read` come from an editor, and all count in bytes. If several are bad, it fails with the first of these errors.
+- `inseparable` is a list of `Span`s. The sentences that one touches go out together or not at all. A span that's backward or outside the text fails with `BadSpan`.
+- `essential_end` is an offset, which is 0 by default. Nothing goes out without every character that starts before it, other than white space. One that's below 0 or above the text's size fails with `BadEssentialEnd`.
+- `endings` is a list of offsets where a sentence also ends. One where no sentence can end fails with `BadEnding`. See Missed endings, below.
 
 A limit is `:bytes(n)` of UTF-8, `:characters(n)`, which counts code points, `:utf16_units(n)` or `:words(n)`. A word is a longest run of characters that aren't Unicode white space, so a lone dash is one, and a no-break space parts two.
 
@@ -62,7 +83,7 @@ Lee was held. He denies it. (MORE) (AP)
 The shortest acceptable opening, “Lee was held. He denies it.”, needs 39 characters (limit 30) as a message, and without its last sentence it would lose some of the essential part.
 ```
 
-A message's `text` is its `opening`, then the mark if it `is_cut`, then the credit. Nothing is put between them, so give each text its own space. They aren't read as copy, and never go out alone. A story is cut if anything but white space is left out, whatever the cause. Each limit counts the whole message, and the outlet gets the longest acceptable opening whose message meets them all.
+A message's `text` is its `opening`, then the mark if it `is_cut`, then the credit. Nothing is put between them, so give each text its own space, or it runs into the word before it and they count as one. They aren't read as copy, and never go out alone. A story is cut if anything but white space is left out, whatever the cause. Each limit counts the whole message, and the outlet gets the longest acceptable opening whose message meets them all.
 
 When nothing can go, the reason is the first of these that applies. Each prints as a sentence for an editor.
 
@@ -93,11 +114,13 @@ The fire began at 5 p.m.
 
 An ending is the byte offset just past a `.`, `!`, `?` or `…` and any closing quotation marks and brackets, where white space comes next. Those marks may have white space that starts no paragraph between a single one and a double one, as in `'Go.' "`. The next sentence starts after that space, even in lowercase. Endings may be in any order and may repeat, and giving the end of a sentence that's found anyway changes nothing. They belong to the one story, and the desk doesn't learn from them.
 
-Any other offset fails with `BadEnding`, which has the first bad `offset` in the list. `BadSpan` and `BadEssentialEnd` come before that.
+Any other offset fails with `BadEnding`, which has the first bad `offset` in the list.
 
 **A given ending can be tied, like any other.** One that's inside a quotation or a span, or between a quotation and its attribution, shows in `story.sentences`, but the story isn't cut there. Nor is it after a title, such as Dr., where the tie is `:title`.
 
 ## A desk's own rules
+Give a desk a `Style` to change its word lists. This one has a title and two exceptions of its own, and a span keeps the charge with its denial.
+
 ```stet
 import news/wirecut { Desk, Span, Style }
 
@@ -112,16 +135,18 @@ fn main() {
 ```
 style.stet describes the lists: titles, abbreviations, exceptions, sentence openers, elisions and speech verbs. NOTES.md says how unclear copy is read.
 
-If a feed has a paragraph on each line, use `Style { paragraph_per_line: true }`. A story then has the sentences and ties that it would if each line break (LF or CRLF) were a blank line. Offsets and limits still count the story as given. It's off by default, since wire copy is often wrapped.
+If a feed has a paragraph on each line, use `Style { paragraph_per_line: true }`. A story then has the sentences and ties that it would if each line break (LF or CRLF) were a blank line. Offsets and limits still count the story as given. It's off by default, since wire copy is often wrapped, and a bare line break then starts no paragraph.
 
 demo/main.stet sends one update to six outlets. Build it with `stet build demo/main.stet -o tmp/demo`.
 
 ## Limits
-It judges by punctuation and the desk's lists, and not by meaning.
+The package judges by punctuation and the desk's lists, and not by meaning.
 
 - **Other quotation marks, such as „…“ and `&quot;`, aren't known,** so a story can be cut inside them. Convert them to “…” before you read the story, or mark the quotation as a span.
+- **Some opening marks may open no quotation,** so a story can be cut inside one. That's so of the straight mark in `OSLO (AP)—"...We ran.`, the single one in `‘10s of thousands fled.`, and a lone backtick, which isn't a quotation mark. Put a space before the first, spell out the number in the second, and replace the backtick with `‘`. Or use “…”, or mark the quotation as a span.
+- **A paragraph that ends like `"We were going to—"` ends no sentence,** since it has no stop. It runs on into the next paragraph, so an outlet that has room for just the first may get nothing. An editor's ending there is refused. Put a period or an ellipsis before the closing mark.
 - **Copy must be in composed form (NFC), with no soft hyphens,** since a separate accent or a soft hyphen can hide a title. A lone CR or U+2029 starts no paragraph. So first compose the copy, drop its soft hyphens, and turn those breaks into blank lines.
-- **A mark like that of `players’` or `12"` is only doubted so far.** It closes `‘The players’ bus crashed.` unless a later mark in the paragraph closes that, or the next paragraph reopens it. An inner quotation of the same kind ends the doubt. In the same way, an inch mark can close a backtick quotation early, and a story can then be cut inside the rest of it. Use double marks in place of single ones, spell out the inches, or mark the quotation as a span.
+- **A mark like that of `players’` or `12"` can close a quotation early.** It's taken to close `‘The players’ bus crashed.` unless a later mark in the paragraph closes that, or the next paragraph reopens it. Even those don't help if an inner quotation of the same kind comes first. In the same way, an inch mark can close a backtick quotation early, and a story can then be cut inside the rest of it. Use double marks in place of single ones, spell out the inches, or mark the quotation as a span.
 - **One stray opening mark holds back the rest of a story,** as in `The 'Canes won.` Mend the copy, or list the word as an elision.
 - **A lone quotation may keep the wrong neighbor,** as in `Police said it fell. "We will rebuild." That was Ng's vow.` Mark a span over the quotation and its speaker.
 - **Quoted words don't keep a speaker in another paragraph, or one whose verb isn't listed.** A sentence that ends on quoted words, and has no speech verb of its own, keeps the next one in its paragraph if that has one. So `Lee is "a thief!" Ng's lawyer said.` stays together, but not with `fumed` for `said`, or with a blank line after the quotation. Add the verb to the desk's speech verbs, join the paragraphs, or mark a span over the quotation and its speaker.
@@ -148,47 +173,61 @@ A limit in bytes or characters takes a binary search. One in UTF-16 units or wor
 A desk with 200 exceptions holds about 55 KB. Past a few hundred titles, abbreviations and exceptions of its own, more and more stops go to the full rules, which are slower but give the same answers. They all do if an exception starts with a period that could end a sentence, as ". Go" does.
 
 ## What's proved
-These hold for any story, any desk and any endings that an editor gives. The claims are in wirecut.stet, story.stet, sending.stet and proved.stet.
+Stet proves the following for any story, any desk and any endings that an editor gives.
 
-**The proofs use the code's own rules for reading copy:** where a sentence ends, which marks open and close a quotation, what counts as a word or a paragraph, and which spellings match a listed word. They don't show that those rules are good ones, or that they find any ending. So "never inside a quotation" and "never without its attribution" are proved only as far as is said below. Limits, above, has copy on which each fails.
+The proofs read copy by the package's own rules for endings, quotation marks, words, paragraphs and spellings. They don't show that a person would read it the same way, or that those rules find any ending. So a story can still be cut inside a quotation or lose its speaker, as Limits shows.
 
-**What goes out**
-- A trimmed story is an exact prefix of the original, and is within its limit, in any of the four units.
-- It's acceptable: it ends with an untied sentence and has all of the essential part. No longer acceptable opening fits, and you get none only if none fits.
-- A message is an acceptable opening, byte for byte, then the mark exactly when more than white space was left out, and then the credit.
-- The whole message is within every one of its outlet's limits, and no longer acceptable opening's message is. You get a reason only if there's no such message.
-- The reason is the first that applies, and its tie, opening, broken limits, sizes and cause are as Outlets says above.
+### What goes out
+- A trimmed story is an exact prefix of the original, and is within its limit.
+- It's the longest acceptable opening that fits. You get none only if none fits.
+- A message is an acceptable opening, then the continuation mark exactly when the story was cut, and then the credit.
+- A message is within all of its outlet's limits, and has the longest acceptable opening that allows that.
+- You get a reason only if there's no such message. The reason and its details are as Outlets says.
 
-**Where an opening stops,** whether it's trimmed or sent
-- Its last word is never one of the style's titles, whatever marks follow that word. A title that's listed with a capital has to start with one, so this doesn't cover "dr." (see style.stet).
-  - Nor does it cover one that a period or `&` alone joins to the word before it, as in `WEATHER.GOV`, unless that word is a title too, or an initial with its period. Telling such a join, or an initial, is only tested.
+### Where an opening stops
+- It never stops after a listed title, whatever marks follow that. This leaves out the forms that NOTES.md doesn't count as titles, such as "dr." and the end of `WEATHER.GOV`.
 - It never stops between two sentences that an editor's span joins.
-- It never stops between two sentences of a quotation that the rules find, or at the end of a story that leaves such a one open.
-- Whatever the rules find, a plain opening mark never goes out without a later mark that could close it. That the later mark really closes it isn't proved: it may open an inner quotation, or the next paragraph.
-  - A plain opening mark is `"`, `“`, `'`, `‘`, `«` or two backticks. It starts the story or follows a space, `(` or `[`, and has no space after it. A single one doesn't count before a listed elision, or before just one or two digits. A straight double one also counts if it starts a paragraph that has words, or is between a dash or another quotation mark and a letter. Such a one is never a mark that could close.
-  - A double or angled one could be closed by any mark of its own kind, straight or curly. Two backticks count as a double mark, and so do two apostrophes anywhere after those. A single one could be closed by any quotation mark but an apostrophe inside a word.
-- A lone quotation is tied to a neighboring sentence, if there is one. It's lone if it's closed, has all the words of its sentences, and is the last quotation in them. A neighbor in its own paragraph comes first. If two are equally near, it's tied to each that has a speech verb outside quotations.
-  - That doesn't show that the neighbor says who spoke.
-- A sentence whose last word is in a quotation that the rules find, and that has no speech verb outside quotations, never goes out without the next one in its paragraph, if that has such a verb. Sentences that share a quotation count as one, and only their words in that paragraph count. It isn't proved that any other quotation keeps its speaker.
-- No sentence is tied without its reason: it ends in a title, the cut would split a quotation or an editor's span, or the cut is beside a quotation that may need a neighbor. That's a closed one with no words after it in its sentence, and no unquoted word running straight into it. Or else it ends a sentence with no speech verb, as above, and the next one in its paragraph has one or ends in a title.
+- It never stops inside a quotation that the rules find, even one that the story leaves open.
+- A clear opening mark never goes out without a later mark that could close it. The usual clear mark has a space before it and none after, and isn't an elision's, as in `'em` or `'08`. It isn't proved that the later mark really closes the quotation.
+- A closed quotation that has all the words of its sentences, and is the last one in them, is tied to a neighboring sentence if it has one. A neighbor in its own paragraph comes first. Of two that are equally near, it keeps each that has a speech verb. It isn't proved that the neighbor says who spoke.
+- A sentence that ends on quoted words, and has no speech verb, never goes out without the next one in its paragraph, if that has one. Sentences that share a quotation count as one here, and only their words in that paragraph count.
 
-**Reading a story**
+In the last two, a speech verb only counts outside quotations. No other quotation is proved to keep its speaker.
+
+### Why a sentence is tied
+- A `:title` tie is only given to a sentence that ends in a title.
+- A `:quotation` or an `:editor` tie is only given where a cut would split a quotation or an editor's span.
+- An `:attribution` tie is only given in two places. One is beside a closed quotation that ends its sentence, and that no unquoted word runs straight into. The other is after a sentence that ends on quoted words and has no speech verb, if the next one in its paragraph has such a verb or ends in a title.
+
+### Reading a story
 - The fast scan finds exactly the endings and quotations that come from trying the full rules at every byte.
-- Sentences end at each ending that's found, at each that's given, and nowhere else. So the order of the endings, and any repeats, make no difference to where they end.
-- A span is refused exactly when it's backward or outside the text. If the spans are good, the essential offset is refused exactly when it's outside the text.
-- If those are all good, a story is refused exactly when a given ending is bad, and the error gives the first bad one. An ending is good if it's just past a stop and its closing marks with white space next, or is the end of the last sentence. One that's found anyway is always good.
+- Sentences end at each ending that's found, at each that's given, and nowhere else.
+- `read` fails exactly when a span, the essential offset or an ending is bad, with the error that's described above. It always accepts the end of a sentence that's found anyway.
+- Nothing in the package panics, unless memory runs out, and reading and sending always finish.
 
-Nothing in the package panics, unless memory runs out, and reading and sending always finish.
-
-A program that imports the package proves some of this again, which can add two and a half minutes to its first `stet prove`. After you change a proof, run slow/importer.sh to see that such a program still passes.
+The claims have the exact terms. They're in wirecut.stet, story.stet, sending.stet and proved.stet, and scan/quotations.stet defines a clear mark.
 
 ## What's only tested
-- That the full rules suit real copy: where sentences end, which spaces their closing marks may have, which marks open and close a quotation, backticks and doubled apostrophes among them, and what counts as a word or a paragraph. There are hand-written cases, and generated stories whose right cuts are known.
-- That the boundaries and ties match a plain scan that shares no code with the package (tests/plain.stet). It's compared on generated copy, on word lists clipped from that copy, and on each mark beside every two of some 40 characters.
-- The rest of the attribution rules, such as for a quotation after a dateline or a headline, several quotations in a row, keeping both neighbors when neither has a verb, not keeping the second when only one does, and keeping a speaker whose title an editor ended.
-- That the rule for a title's spellings takes in accented capitals, both apostrophes, and the SS of ß.
-- That the ties, too, are the same whatever the order and repeats of an editor's endings, and that giving one that's found anyway changes no tie.
-- That a story with a paragraph on each line reads as it would with blank lines.
-- Which entries `Desk.new` refuses, and that the lists other than titles are taken in as they were given.
-- The sentence that a reason prints as.
-- That reading takes linear time, on 8 MB of awkward copy, with no endings given and with up to 4 million, and that sending does, on 8 MB with a mark and a credit of 2 MB each (test/large.stet).
+- Hand-written cases, and generated stories whose right cuts are known, test that the rules suit real copy. They cover where sentences end, how closing marks may be spaced, which marks open and close a quotation, and what counts as a word or a paragraph.
+- The sentences and ties are compared with those of a plain scan that shares no code with the package (tests/plain.stet). That's done on generated copy, on word lists clipped from that copy, and on each mark beside every two of some 40 characters.
+- The rest of the attribution rules are only tested. They deal with datelines, headlines, quotations in a row, the choice when one neighbor or neither has a speech verb, and a speaker whose title an editor ended.
+- Tests show that a title matches with accented capitals, with either apostrophe, and with the SS of ß. They also cover telling an initial, and a title that's joined to another word.
+- Tests show that no tie changes if an editor's endings are reordered or repeated, or include one that's found anyway.
+- Tests show that a story with a paragraph on each line reads as it would with blank lines.
+- Tests cover which entries `Desk.new` refuses, that it takes in the lists other than titles as they were given, and how reasons and errors print.
+- test/large.stet checks that the time is linear. It reads 8 MB of awkward copy, with no endings given and with up to 4 million, and sends 8 MB with a mark and a credit of 2 MB each.
+
+## Changing the package
+Start at `Desk.read` in wirecut.stet, which calls each pass in turn. NOTES.md has the rules that a change has to keep.
+
+| To change | Look in |
+|-|-|
+| Where a sentence ends | scan/endings.stet, and its shortcut in scan/glance.stet |
+| Which endings an editor may give | scan/given_endings.stet |
+| What counts as a title | scan/titles.stet |
+| How a style's entries are refused, stored and matched | scan/style_entries.stet, scan/lexicon.stet and scan/matching.stet |
+| How quotation marks are judged and paired | scan/quote_marks.stet and scan/quotations.stet |
+| Which neighbor a quotation keeps | scan/attribution.stet |
+| What an outlet gets | story.stet and sending.stet |
+
+Check a change with `stet prove --thorough`, and then `stet test --thorough --scripts`. A program that imports the package proves some of it again, so after you change a proof, also run slow/importer.sh.
