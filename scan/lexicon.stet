@@ -262,11 +262,7 @@ pub inline fn Lexicon.find_title(self, text: Str, end: Size, from: Size = 0) -> 
   claim never panics
   claim terminates
 
-  proof {
-    unfold @all()
-    matches_have_key(self, text, end)
-  }
-
+  proof matches_have_key(self, text, end)
   key = word_key(text, end)
   if not @may_have(key, :title) { return none }
   @find_under(key, :title, text, end, from)
